@@ -1,0 +1,6 @@
+# Meeting Book by Text
+
+A TCP server that rebuilds a savings circle's meeting book from text message fragments.
+
+    stet build
+    tmp/main --listen 127.0.0.1:7000 --data data

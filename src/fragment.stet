@@ -1,0 +1,43 @@
+// The format of a fragment, which is the same in both directions. It begins with the reference, the
+// part number and the part count, as two hex digits each. Then comes a piece of the book. The last
+// part ends with the CRC-32 of the whole book, as eight hex digits.
+
+pub const header_size = 6
+pub const checksum_size = 8
+pub const max_parts = 255
+
+pub type Reference = u8
+pub type PartNumber = Int where 1 <= it <= max_parts
+
+// What a fragment says after its header.
+pub data Piece { body: Text, checksum: u32? = none }
+
+pub data Fragment { reference: Reference, part: PartNumber, count: PartNumber, piece: Piece }
+  where part <= count and (piece.checksum is not none) == (part == count)
+
+pub fn parse(text: Str) -> Fragment? {
+  reference = try Reference.of(try hex_number(text, 0, 2))
+  part = try PartNumber.of(try hex_number(text, 2, 4))
+  count = try PartNumber.of(try hex_number(text, 4, header_size))
+  if part > count { return none }
+
+  rest = text[header_size..]
+  piece = if part == count { try parse_closing(rest) } else { Piece { body: rest } }
+  Fragment { reference, part, count, piece }
+}
+
+fn parse_closing(text: Str) -> Piece? {
+  body_size = text.size - checksum_size
+  checksum = try u32.of(try hex_number(text, body_size, text.size))
+  Piece { body: text[..body_size], checksum }
+}
+
+fn hex_number(text: Str, start: Int, end: Int) -> Int? {
+  (try text.bytes.slice(start, end)).parse_digits(16)
+}
+
+pub fn Fragment.write(self) -> Text {
+  header = "{Int(@reference).hex(2)}{@part.hex(2)}{@count.hex(2)}"
+  closing: Text = if @piece.checksum is some(sum) { Int(sum).hex(checksum_size) } else { "" }
+  "{header}{@piece.body}{closing}"
+}

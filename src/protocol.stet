@@ -1,0 +1,38 @@
+// Parses a line into a request. README.md lists the commands.
+import json
+import time
+import ./fragment { Fragment }
+import ./rejection { Rejection }
+import ./state { Phone }
+
+pub type Request = command(Command)
+
+pub type Command = receive(phone: Phone, sent: Moment, fragment: Fragment)
+
+pub fn parse(line: [u8]) -> Request {
+  text = line.utf8() else fail Rejection.unknown
+  (name, rest) = text.cut(' ')
+  arguments = rest else ""
+  match name {
+    "TEXT" => :command(parse_receive(arguments))
+    else => fail Rejection.unknown
+  }
+}
+
+fn parse_receive(arguments: Str) -> Command {
+  (phone, after_phone) = arguments.cut(' ')
+  (sent, quoted) = (after_phone else fail Rejection.bad).cut(' ')
+  :receive(
+    parse_phone(phone),
+    time.parse(sent) else fail Rejection.bad,
+    parse_fragment(quoted else fail Rejection.bad),
+  )
+}
+
+fn parse_phone(word: Str) -> Phone { Phone.of(word) else fail Rejection.bad }
+
+fn parse_fragment(quoted: Str) -> Fragment {
+  // Plain `decode` would turn half of a surrogate pair into another letter.
+  text = json.decode_strict<Text>(quoted) catch _ { fail Rejection.bad }
+  fragment.parse(text) else fail Rejection.fragment
+}

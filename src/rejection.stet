@@ -1,0 +1,6 @@
+// Why a request was rejected. The gateway gets "ERR" and the case's name.
+pub type Rejection =
+  | unknown   // There's no such command.
+  | bad       // An argument is missing, malformed or out of range.
+  | fragment  // The text isn't a fragment.
+  | full      // The phone has reached one of its quotas.

@@ -1,0 +1,50 @@
+// The stored data, and the rules that every change to it has to follow.
+import server/saved_state
+import server/store
+import ./book { Book }
+import ./rejection { Rejection }
+
+const max_books_per_phone = 10_000
+
+// Only the international form is allowed, so that one phone has one spelling.
+pub type Phone = Text where is_phone(it)
+
+fn is_phone(text: Str) -> Bool {
+  digits = text.strip_prefix("+") else return false
+  1 <= digits.size <= 15 and digits[0] != '0' and digits.bytes.all(byte => byte.is_digit())
+}
+
+// Each phone's books are numbered from 1, in the order that they were joined.
+type BookKey = (Phone, Int)
+
+data BookIndexes { checksum: store.Index<(Phone, u32)> }
+
+BookIndexes is store.Indexes<BookKey, Book> {
+  fn add_keys(edit self, key: BookKey, book: Book) { @checksum.add((key.0, book.checksum)) }
+}
+
+pub type State { books: store.Table<BookKey, Book, store.InMemory, BookIndexes> = store.Table() }
+
+pub State is store.Tables
+
+pub const database = saved_state.Database<State>.new()
+
+pub State is saved_state.Stored {
+  // This runs after every change, and nothing is saved if a rule is broken.
+  fn rules(before: State, after: State, edit tx: saved_state.Tx) {
+    books_are_fixed = after.books.all_old_rows(before.books, _ => false)
+    tx.guard_rule("a book is never changed or removed", books_are_fixed)
+  }
+}
+
+// Returns the book's number. A book that the phone has sent before keeps the one that it had.
+pub fn State.add_book(edit self, phone: Phone, take book: Book) -> Int {
+  for row in @books.all_with_key(it => it.checksum, (phone, book.checksum)) {
+    if row.value().text == book.text { return row.key().1 }
+  }
+
+  number = @books.count_under(phone) + 1
+  if number > max_books_per_phone { fail Rejection.full }
+  @books.insert((phone, number), book)
+  number
+}
