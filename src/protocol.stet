@@ -5,7 +5,9 @@ import ./fragment { Fragment }
 import ./rejection { Rejection }
 import ./state { Phone }
 
-pub type Request = command(Command)
+pub type Request = query(Query) | command(Command)
+
+pub type Query = books(phone: Phone) | book(phone: Phone, number: Int)
 
 pub type Command = receive(phone: Phone, sent: Moment, fragment: Fragment)
 
@@ -15,6 +17,11 @@ pub fn parse(line: [u8]) -> Request {
   arguments = rest else ""
   match name {
     "TEXT" => :command(parse_receive(arguments))
+    "BOOKS" => :query(:books(parse_phone(arguments)))
+    "BOOK" => {
+      [phone, number] = arguments.split(' ').list() else fail Rejection.bad
+      :query(:book(parse_phone(phone), parse_number(number)))
+    }
     else => fail Rejection.unknown
   }
 }
@@ -30,6 +37,8 @@ fn parse_receive(arguments: Str) -> Command {
 }
 
 fn parse_phone(word: Str) -> Phone { Phone.of(word) else fail Rejection.bad }
+
+fn parse_number(word: Str) -> Int { word.parse_digits(10) else fail Rejection.bad }
 
 fn parse_fragment(quoted: Str) -> Fragment {
   // Plain `decode` would turn half of a surrogate pair into another letter.

@@ -29,6 +29,8 @@ pub State is store.Tables
 
 pub const database = saved_state.Database<State>.new()
 
+pub fn State.new() -> State { State {} }
+
 pub State is saved_state.Stored {
   // This runs after every change, and nothing is saved if a rule is broken.
   fn rules(before: State, after: State, edit tx: saved_state.Tx) {
@@ -47,4 +49,15 @@ pub fn State.add_book(edit self, phone: Phone, take book: Book) -> Int {
   if number > max_books_per_phone { fail Rejection.full }
   @books.insert((phone, number), book)
   number
+}
+
+pub fn State.book(self, phone: Phone, number: Int) -> Book {
+  @books.get((phone, number)) else fail Rejection.missing
+}
+
+// Describes each of a phone's books, given its number.
+pub fn State.map_books(self, phone: Phone, describe: fn(Int, Book) -> Text) -> List<Text> {
+  var lines = List<Text>()
+  for row in @books.all().under(phone) { lines.push(describe(row.key().1, row.value())) }
+  lines
 }

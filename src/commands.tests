@@ -1,0 +1,71 @@
+import ./helpers { ama, kofi, text_request, upload }
+import ./queries
+
+// Handles a request as talk.stet does, but without a disk. A rejected request's draft is discarded.
+fn send(edit state: State, line: Str) -> Text {
+  var draft = copy state
+  reply = respond(edit draft, line) catch e { return "ERR {e.name}" }
+  state = draft
+  reply
+}
+
+fn respond(edit state: State, line: Str) -> Text {
+  match protocol.parse(line) {
+    :query(query) => queries.run(state, query)
+    :command(command) => run(edit state, command)
+  }
+}
+
+fn receive(edit state: State, sent: Duration, text: Text) -> Text {
+  send(edit state, text_request(ama, sent, text))
+}
+
+test "a rejected request is told why" {
+  var state = State.new()
+  for (line, rejection) in [
+    ("", "unknown"),
+    ("books {ama}", "unknown"),
+    ("BOOKS", "bad"),
+    ("BOOKS {ama} 1", "bad"),
+    ("BOOKS 0201234567", "bad"),
+    ("BOOKS +0233201234567", "bad"),
+    ("BOOKS +1234567890123456", "bad"),
+    ("BOOK {ama} one", "bad"),
+    ("BOOK {ama} 1", "missing"),
+    ("TEXT {ama} 2027-01-04T10:00:00Z", "bad"),
+    ("TEXT {ama} Monday \"070102a\"", "bad"),
+    ("TEXT {ama} 2027-01-04T10:00:00Z 070102a", "bad"),
+    ("TEXT {ama} 2027-01-04T10:00:00Z \"070102\\ud83d\"", "bad"),
+    ("TEXT {ama} 2027-01-04T10:00:00Z \"Call me back\"", "fragment"),
+  ] {
+    expect send(edit state, line) == "ERR {rejection}"
+  }
+}
+
+test "any line gets a reply" (name: Text, arguments: Text) {
+  var state = State.new()
+  expect not send(edit state, "{each(name, "TEXT {ama}", "BOOK")} {arguments}").is_empty()
+}
+
+test "a book is read back with its letters, spaces and line breaks" {
+  var state = State.new()
+  expect receive(edit state, 0s, upload(7, [" Ɛkɔ \"5\"\nAma "])[0]) == "OK joined 1"
+  expect send(edit state, "BOOK {ama} 1") == `OK " Ɛkɔ \"5\"\nAma "`
+  expect send(edit state, "BOOKS {ama}") == "OK 1\n1 2027-01-01T00:00:00.000Z 15"
+}
+
+test "each phone has its own books, and one that's sent twice is kept once" {
+  var state = State.new()
+  expect receive(edit state, 0s, upload(7, ["week 1"])[0]) == "OK joined 1"
+  expect receive(edit state, 1h, upload(8, ["week 1"])[0]) == "OK joined 1"
+  expect send(edit state, "BOOKS {kofi}") == "OK 0"
+  expect send(edit state, "BOOK {kofi} 1") == "ERR missing"
+  expect send(edit state, text_request(kofi, 0s, upload(7, ["other"])[0])) == "OK joined 1"
+}
+
+// These two words have the same CRC-32.
+test "different books with the same checksum are both kept" {
+  var state = State.new()
+  expect receive(edit state, 0s, upload(7, ["plumless"])[0]) == "OK joined 1"
+  expect receive(edit state, 0s, upload(7, ["buckeroo"])[0]) == "OK joined 2"
+}

@@ -1,0 +1,25 @@
+// What a phone and a gateway do, written from README.md without the server's code.
+import crc
+import json
+import time
+
+pub const ama = "+233201234567"
+pub const kofi = "+233551112222"
+
+// Returns the texts of an upload whose book is these pieces.
+pub fn upload(reference: Int, pieces: [Text]) -> List<Text> {
+  var texts = List<Text>()
+  for index, piece in pieces {
+    texts.push("{reference.hex(2)}{(index + 1).hex(2)}{pieces.size.hex(2)}{piece}")
+  }
+
+  texts[pieces.size - 1].add(Int(crc.crc32(0, pieces.join(""))).hex(8))
+  texts
+}
+
+// Times in the tests count from the start of 2027.
+pub fn at(offset: Duration) -> Moment { Moment.from_seconds(1_798_761_600) + offset }
+
+pub fn text_request(phone: Str, sent: Duration, text: Text) -> Text {
+  "TEXT {phone} {time.format(at(sent))} {json.encode(text)}"
+}
