@@ -1,6 +1,8 @@
 // Handles one gateway's connection. A write gets its reply only once it's safely on disk.
 import error
 import net
+import server/auth_throttle
+import server/config
 import server/listener
 import server/rules
 import ./commands
@@ -18,13 +20,25 @@ pub const options: listener.Options = listener.Options {
   shutdown_timeout: 4s,
 }
 
-pub fn handle_connection(edit connection: listener.Connection) {
+pub fn handle_connection(edit connection: listener.Connection, tokens: config.Tokens) {
+  // No request is carried out until the client has shown a valid token.
+  claim before respond(_) { auth_throttle.verify_token_text returned :valid(_) }
+
+  connection.mark_idle()
+  greeting = connection.read_line(max_line_size)
+  token = greeting.utf8()?.strip_prefix("AUTH ") else return connection.send("ERR denied\n")
+  match auth_throttle.verify_token_text(connection.socket, token, tokens) {
+    :valid(_) => connection.send("OK\n")
+    :invalid => return connection.send("ERR denied\n")
+    :try_later => return connection.send("ERR later\n")
+  }
+
   loop {
     connection.mark_idle()  // A shutdown doesn't wait for a connection that is between requests.
     line = connection.read_line(max_line_size)
     reply = respond(line) catch e {
       match e {
-        // The client may be speaking another protocol, so its later lines mustn't run as commands.
+        // The gateway is out of step, so its later lines mustn't run as commands.
         Rejection(:unknown) => return connection.send("ERR unknown\n")
         Rejection(reason) => "ERR {reason.name}"
         error.Error(failure) => {
