@@ -37,6 +37,8 @@ test "a rejected request is told why" {
     ("TEXT {ama} 2027-01-04T10:00:00Z 070102a", "bad"),
     ("TEXT {ama} 2027-01-04T10:00:00Z \"070102\\ud83d\"", "bad"),
     ("TEXT {ama} 2027-01-04T10:00:00Z \"Call me back\"", "fragment"),
+    (text_request(ama, 0s, "070102" + "a".repeat(155)), "long"),
+    (text_request(ama, 0s, "070102" + "ɛ".repeat(65)), "long"),
   ] {
     expect send(edit state, line) == "ERR {rejection}"
   }

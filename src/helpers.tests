@@ -6,6 +6,12 @@ import time
 pub const ama = "+233201234567"
 pub const kofi = "+233551112222"
 
+// The tables of GSM 03.38, in their own order, without the escape code.
+pub const gsm_basic = "@£$¥èéùìòÇ\nØø\rÅåΔ_ΦΓΛΩΠΨΣΘΞÆæßÉ !\"#¤%&'()*+,-./0123456789:;<=>?"
+  + "¡ABCDEFGHIJKLMNOPQRSTUVWXYZÄÖÑÜ§¿abcdefghijklmnopqrstuvwxyzäöñüà"
+
+pub const gsm_extension = "\u{c}^\{}\\[~]|€"
+
 // Returns the texts of an upload whose book is these pieces.
 pub fn upload(reference: Int, pieces: [Text]) -> List<Text> {
   var texts = List<Text>()

@@ -3,6 +3,7 @@ import json
 import time
 import ./fragment { Fragment }
 import ./rejection { Rejection }
+import ./sms
 import ./state { Phone }
 
 pub type Request = query(Query) | command(Command)
@@ -43,5 +44,6 @@ fn parse_number(word: Str) -> Int { word.parse_digits(10) else fail Rejection.ba
 fn parse_fragment(quoted: Str) -> Fragment {
   // Plain `decode` would turn half of a surrogate pair into another letter.
   text = json.decode_strict<Text>(quoted) catch _ { fail Rejection.bad }
+  if not sms.width(text).fits() { fail Rejection.long }
   fragment.parse(text) else fail Rejection.fragment
 }

@@ -3,5 +3,6 @@ pub type Rejection =
   | unknown   // There's no such command.
   | bad       // An argument is missing, malformed or out of range.
   | fragment  // The text isn't a fragment.
+  | long      // The text wouldn't fit in one message.
   | missing   // The phone has no such book.
   | full      // The phone has reached one of its quotas.
