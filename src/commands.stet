@@ -1,17 +1,28 @@
 // The commands that write. Each edits a draft of the State, which is discarded if it's rejected.
-import ./book { Book }
+import ./fragment { Fragment }
+import ./joining
 import ./protocol { Command }
-import ./rejection { Rejection }
-import ./state { State }
+import ./state { Phone, PileId, State }
 
 // Returns the reply.
 pub fn run(edit state: State, command: Command) -> Text {
   match command {
-    :receive(phone, sent, fragment) => {
-      // So far, only an upload of one part can be joined.
-      checksum = fragment.piece.checksum else fail Rejection.fragment
-      book = Book.checked(fragment.piece.body, checksum, sent) else fail Rejection.fragment
-      "OK joined {state.add_book(phone, book)}"
-    }
+    :receive(phone, sent, fragment) => take_fragment(edit state, phone, sent, fragment)
   }
+}
+
+fn take_fragment(edit state: State, phone: Phone, sent: Moment, fragment: Fragment) -> Text {
+  id = PileId { phone, reference: fragment.reference, count: fragment.count }
+  var pile = state.pile(id)
+  is_known = pile.slots[fragment.part - 1].has_joined(fragment.piece)
+  pile.slots[fragment.part - 1].add(fragment.piece, sent)
+  books = joining.join_books(edit pile)
+  state.save_pile(id, pile)
+  if books.is_empty() {
+    return if is_known { "OK known" } else { "OK pending" }
+  }
+
+  var reply = "OK joined"
+  for book in take books { reply.add(" {state.add_book(phone, book)}") }
+  reply
 }

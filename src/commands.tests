@@ -71,3 +71,29 @@ test "different books with the same checksum are both kept" {
   expect receive(edit state, 0s, upload(7, ["plumless"])[0]) == "OK joined 1"
   expect receive(edit state, 0s, upload(7, ["buckeroo"])[0]) == "OK joined 2"
 }
+
+test "fragments are sorted by phone, reference and part count" {
+  var state = State.new()
+  texts = upload(7, ["Ama ", "ɔdɔ"])
+  expect receive(edit state, 1m, texts[1]) == "OK pending"
+  expect send(edit state, text_request(kofi, 0s, texts[0])) == "OK pending"
+  expect receive(edit state, 0s, upload(8, ["Ama ", "ɔdɔ"])[0]) == "OK pending"
+  expect receive(edit state, 0s, upload(7, ["Ama ", "ɔ", "dɔ"])[0]) == "OK pending"
+
+  expect receive(edit state, 0s, texts[0]) == "OK joined 1"
+  expect send(edit state, "BOOKS {ama}") == "OK 1\n1 2027-01-01T00:00:00.000Z 9"
+  for text in texts { expect receive(edit state, 72h, text) == "OK known" }
+}
+
+test "one fragment can complete two books" {
+  var state = State.new()
+  expect receive(edit state, 0s, upload(7, ["Week 1. ", "5"])[1]) == "OK pending"
+  expect receive(edit state, 24h, upload(7, ["Week 1. ", "5 8"])[1]) == "OK pending"
+  expect receive(edit state, 24h, "070102Week 1. ") == "OK joined 1 2"
+}
+
+test "a wrong checksum makes no book" {
+  var state = State.new()
+  expect receive(edit state, 0s, "070101123456789cbf43927") == "OK pending"
+  expect send(edit state, "BOOKS {ama}") == "OK 0"
+}

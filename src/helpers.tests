@@ -23,6 +23,11 @@ pub fn upload(reference: Int, pieces: [Text]) -> List<Text> {
   texts
 }
 
+// Returns pieces for a book, each different from any other book's.
+pub fn pages(title: Str, count: Size) -> List<Text> {
+  List.filled_by(count, index => "{title} page {index + 1}. ")
+}
+
 // Times in the tests count from the start of 2027.
 pub fn at(offset: Duration) -> Moment { Moment.from_seconds(1_798_761_600) + offset }
 

@@ -1,5 +1,7 @@
 // These tests run the real main on a simulated network, disk and clock.
+import tasks
 import server/scenarios { power_loss, start, write_bytes }
+import ./helpers { ama, text_request, upload }
 
 with scenarios
 
@@ -50,5 +52,35 @@ test "a client that doesn't sign in is turned away, and changes nothing" {
 
     sign_in("gateway")
     expect send("gateway", "BOOKS +233201234567") == "OK 0"
+  })
+}
+
+test "when gateways pass the parts of an upload at once, it's joined once" {
+  with_server(() => {
+    texts = upload(7, ["Ama ", "tua ", "sika"])
+    for i in 0..3 { sign_in("gateway-{i}") }
+    replies = simulate(only: [], () => {
+      tasks.map_index(3, i => send("gateway-{i}", text_request(ama, 0s, texts[i])))
+    })
+
+    expect replies.sorted() == ["OK joined 1", "OK pending", "OK pending"]
+    expect send("gateway-0", "BOOK {ama} 1") == `OK "Ama tua sika"`
+  })
+}
+
+// This runs many times, with a crash, a power loss or a bad disk at each write and sync in turn.
+test "whatever fails, a confirmed fragment is kept, and a retry makes one book" {
+  with_server(() => {
+    requests = upload(7, ["Ama ", "ɔdɔ"]).map(text => text_request(ama, 0s, text))
+    sign_in("first")
+    replies = simulate(() => requests.map(request => send("first", request)))
+
+    sign_in("second")
+    for i, request in requests {
+      if not replies[i].starts_with("OK") { expect send("second", request).starts_with("OK") }
+    }
+
+    expect send("second", "BOOKS {ama}") == "OK 1\n1 2027-01-01T00:00:00.000Z 9"
+    expect send("second", "BOOK {ama} 1") == `OK "Ama ɔdɔ"`
   })
 }

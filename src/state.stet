@@ -2,9 +2,12 @@
 import server/saved_state
 import server/store
 import ./book { Book }
+import ./fragment { PartNumber, Reference }
+import ./pile { Pile, Slot }
 import ./rejection { Rejection }
 
 const max_books_per_phone = 10_000
+const max_pending_parts_per_phone = 10_000
 
 // Only the international form is allowed, so that one phone has one spelling.
 pub type Phone = Text where is_phone(it)
@@ -23,7 +26,25 @@ BookIndexes is store.Indexes<BookKey, Book> {
   fn add_keys(edit self, key: BookKey, book: Book) { @checksum.add((key.0, book.checksum)) }
 }
 
-pub type State { books: store.Table<BookKey, Book, store.InMemory, BookIndexes> = store.Table() }
+pub data PileId { phone: Phone, reference: Reference, count: PartNumber }
+
+// A pile has a row for each part, so that a new fragment doesn't rewrite all of it.
+type SlotKey = (Phone, Reference, PartNumber, Int)
+
+fn PileId.slot_key(self, index: Size) -> SlotKey { (@phone, @reference, @count, index + 1) }
+
+data SlotIndexes { pending: store.Index<Phone> }
+
+SlotIndexes is store.Indexes<SlotKey, Slot> {
+  fn add_keys(edit self, key: SlotKey, slot: Slot) {
+    if slot.has_pending() { @pending.add(key.0) }
+  }
+}
+
+pub type State {
+  slots: store.Table<SlotKey, Slot, store.InMemory, SlotIndexes> = store.Table(),
+  books: store.Table<BookKey, Book, store.InMemory, BookIndexes> = store.Table(),
+}
 
 pub State is store.Tables
 
@@ -38,6 +59,30 @@ pub State is saved_state.Stored {
     tx.guard_rule("a book is never changed or removed", books_are_fixed)
   }
 }
+
+// ## Piles
+
+pub fn State.pile(self, id: PileId) -> Pile {
+  Pile { slots: List.filled_by(id.count, index => @slots.get(id.slot_key(index)) else Slot {}) }
+}
+
+pub fn State.save_pile(edit self, id: PileId, pile: Pile) {
+  require pile.slots.size == id.count
+
+  for index, slot in pile.slots {
+    key = id.slot_key(index)
+    if slot.copies.is_empty() {
+      @slots.remove(key)
+    } else if @slots.get(key) != slot {
+      @slots.put(key, slot)
+    }
+  }
+
+  pending_parts = @slots.count_by(it => it.pending, id.phone)
+  if pending_parts > max_pending_parts_per_phone { fail Rejection.full }
+}
+
+// ## Books
 
 // Returns the book's number. A book that the phone has sent before keeps the one that it had.
 pub fn State.add_book(edit self, phone: Phone, take book: Book) -> Int {

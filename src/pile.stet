@@ -1,0 +1,47 @@
+// A pile holds the fragments from one phone that have the same reference and part count. Since
+// references are reused, they may belong to several uploads.
+import ./fragment { Piece }
+import ./rejection { Rejection }
+
+pub const max_copies = 16
+
+// A fragment stays in its pile after it's joined. A late copy of it is then recognized, and a later
+// backup that has the same piece can still use it.
+pub data Held { piece: Piece, sent: Moment, is_joined: Bool = false }
+
+// Every fragment that claims one part number, in the order that they arrived.
+pub data Slot { copies: List<Held> = [] }
+
+// `slots[0]` is part 1, and the last slot has the closing fragments.
+pub data Pile { slots: List<Slot> } where slots.size >= 1
+
+pub fn Slot.has_pending(self) -> Bool { @copies.any(held => not held.is_joined) }
+
+pub fn Slot.has_joined(self, piece: Piece) -> Bool {
+  @copies.any(held => held.is_joined and held.piece == piece)
+}
+
+// Holds a fragment, unless the gateway has passed this very one before.
+pub fn Slot.add(edit self, piece: Piece, sent: Moment) {
+  if @copies.any(held => held.piece == piece and held.sent == sent) { return }
+
+  is_joined = @has_joined(piece)
+  @copies.push(Held { piece, sent, is_joined })
+  if @copies.size > max_copies { _ = @copies.remove(@first_spare() else fail Rejection.full) }
+}
+
+// A copy is spare if it's part of a book, or if the same piece arrived again later.
+fn Slot.first_spare(self) -> Size? {
+  for at, held in @copies {
+    if held.is_joined or @copies[at + 1..].any(later => later.piece == held.piece) { return at }
+  }
+
+  none
+}
+
+// Marks every copy of a piece as part of a book.
+pub fn Slot.mark_joined(edit self, piece: Piece) {
+  for edit held in @copies {
+    if held.piece == piece { held.is_joined = true }
+  }
+}
