@@ -1,6 +1,6 @@
 import ./fragment
 import ./helpers { at, pages, upload }
-import ./pile { max_copies }
+import ./pile { max_copies, Slot }
 
 fn empty_pile(count: Size) -> Pile { Pile { slots: List.filled(count, Slot {}) } }
 
@@ -70,6 +70,67 @@ test "a phone can use one reference and part count every week" {
     books = upload(7, pieces).flat_map(text => deliver(edit pile, 168h * week, text))
     expect books == [pieces.join("")]
   }
+}
+
+// Sends a part every five seconds from `start`, and returns the books that are completed.
+fn deliver_parts(
+  edit pile: Pile,
+  start: Duration,
+  texts: [Text],
+  keep: fn(Int) -> Bool,
+) -> List<Text> {
+  var books = List<Text>()
+  for index, text in texts {
+    if keep(index + 1) { books += deliver(edit pile, start + 5s * index, text) }
+  }
+
+  books
+}
+
+test "times untangle two long uploads that were sent back to back, and arrive mixed" {
+  first = upload(7, pages("a", 60))
+  second = upload(7, pages("b", 60))
+  var pile = empty_pile(60), books = List<Text>()
+  for index in reverse 0..60 {
+    books += deliver(edit pile, 5s * (60 + index), second[index])
+    books += deliver(edit pile, 5s * index, first[index])
+  }
+
+  expect books == [pages("b", 60).join(""), pages("a", 60).join("")]
+}
+
+test "repeats that come days later, in two rounds, go to the right one of two long uploads" {
+  first = upload(7, pages("a", 90))
+  second = upload(7, pages("b", 90))
+  var pile = empty_pile(90)
+  expect deliver_parts(edit pile, 0s, first, part => part % 3 == 1).is_empty()
+  expect deliver_parts(edit pile, 48h, second, part => part % 3 == 0).is_empty()
+  expect deliver_parts(edit pile, 96h, first, part => part % 3 == 0).is_empty()
+  expect deliver_parts(edit pile, 97h, second, part => part % 3 == 1).is_empty()
+  expect deliver_parts(edit pile, 120h, first, part => part % 3 == 2) == [pages("a", 90).join("")]
+  expect deliver_parts(edit pile, 121h, second, part => part % 3 == 2) == [pages("b", 90).join("")]
+}
+
+test "long uploads that the times can't untangle stay pending until they're sent again" {
+  first = upload(7, pages("a", 40))
+  second = upload(7, pages("b", 40))
+  var pile = empty_pile(40)
+  for index in 0..40 {
+    pair = if index % 3 == 0 { [first, second] } else { [second, first] }
+    for texts in pair { expect deliver(edit pile, 0s, texts[index]).is_empty() }
+  }
+
+  // Once one of them is known, what's left is the other.
+  expect deliver_parts(edit pile, 24h, first, _ => true).sorted()
+    == [pages("a", 40).join(""), pages("b", 40).join("")]
+}
+
+test "a clock that's centuries out doesn't stop a join" {
+  texts = upload(7, ["Ama ", "tua ", "sika"])
+  var pile = empty_pile(3)
+  expect deliver(edit pile, 24h * 365 * 7_000, texts[0]).is_empty()
+  expect deliver(edit pile, -24h * 365 * 2_000, texts[2]).is_empty()
+  expect deliver(edit pile, 0s, texts[1]) == ["Ama tua sika"]
 }
 
 type Letter = a | b | c

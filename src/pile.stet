@@ -15,6 +15,20 @@ pub data Slot { copies: List<Held> = [] }
 // `slots[0]` is part 1, and the last slot has the closing fragments.
 pub data Pile { slots: List<Slot> } where slots.size >= 1
 
+// Where a fragment is in its pile.
+pub data Place { slot: Size, position: Size }
+
+pub fn Pile.held(self, place: Place) -> read Held { @slots[place.slot].copies[place.position] }
+
+pub fn Pile.places(self) -> List<Place> {
+  var places = List<Place>()
+  for slot in 0..@slots.size {
+    for position in 0..@slots[slot].copies.size { places.push(Place { slot, position }) }
+  }
+
+  places
+}
+
 pub fn Slot.has_pending(self) -> Bool { @copies.any(held => not held.is_joined) }
 
 pub fn Slot.has_joined(self, piece: Piece) -> Bool {
