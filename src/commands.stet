@@ -8,6 +8,12 @@ import ./state { Phone, PileId, State }
 pub fn run(edit state: State, command: Command) -> Text {
   match command {
     :receive(phone, sent, fragment) => take_fragment(edit state, phone, sent, fragment)
+    :drop(id) => {
+      var pile = state.pile(id), dropped = 0
+      for edit slot in pile.slots { dropped += slot.drop_pending() }
+      state.save_pile(id, pile)
+      "OK {dropped}"
+    }
   }
 }
 

@@ -53,6 +53,13 @@ fn Slot.first_spare(self) -> Size? {
   none
 }
 
+// Returns how many fragments were dropped.
+pub fn Slot.drop_pending(edit self) -> Size {
+  dropped = @copies.count(held => not held.is_joined)
+  @copies.retain(held => held.is_joined)
+  dropped
+}
+
 // Marks every copy of a piece as part of a book.
 pub fn Slot.mark_joined(edit self, piece: Piece) {
   for edit held in @copies {

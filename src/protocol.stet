@@ -1,16 +1,16 @@
 // Parses a line into a request. README.md lists the commands.
 import json
 import time
-import ./fragment { Fragment }
+import ./fragment { Fragment, PartNumber, Reference }
 import ./rejection { Rejection }
 import ./sms
-import ./state { Phone }
+import ./state { Phone, PileId }
 
 pub type Request = query(Query) | command(Command)
 
-pub type Query = books(phone: Phone) | book(phone: Phone, number: Int)
+pub type Query = books(phone: Phone) | book(phone: Phone, number: Int) | pending(phone: Phone)
 
-pub type Command = receive(phone: Phone, sent: Moment, fragment: Fragment)
+pub type Command = receive(phone: Phone, sent: Moment, fragment: Fragment) | drop(PileId)
 
 pub fn parse(line: [u8]) -> Request {
   text = line.utf8() else fail Rejection.unknown
@@ -18,6 +18,8 @@ pub fn parse(line: [u8]) -> Request {
   arguments = rest else ""
   match name {
     "TEXT" => :command(parse_receive(arguments))
+    "PENDING" => :query(:pending(parse_phone(arguments)))
+    "DROP" => :command(:drop(parse_pile_id(arguments)))
     "BOOKS" => :query(:books(parse_phone(arguments)))
     "BOOK" => {
       [phone, number] = arguments.split(' ').list() else fail Rejection.bad
@@ -35,6 +37,15 @@ fn parse_receive(arguments: Str) -> Command {
     time.parse(sent) else fail Rejection.bad,
     parse_fragment(quoted else fail Rejection.bad),
   )
+}
+
+fn parse_pile_id(arguments: Str) -> PileId {
+  [phone, reference, count] = arguments.split(' ').list() else fail Rejection.bad
+  PileId {
+    phone: parse_phone(phone),
+    reference: Reference.of(parse_number(reference)) else fail Rejection.bad,
+    count: PartNumber.of(parse_number(count)) else fail Rejection.bad,
+  }
 }
 
 fn parse_phone(word: Str) -> Phone { Phone.of(word) else fail Rejection.bad }

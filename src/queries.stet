@@ -1,12 +1,15 @@
 // The commands that only read.
 import json
 import time
+import ./fragment { PartNumber }
+import ./pending
 import ./protocol { Query }
-import ./state { State }
+import ./state { Phone, State }
 
 // Returns the reply.
 pub fn run(state: State, query: Query) -> Text {
   match query {
+    :pending(phone) => listing(describe_pending(state, phone))
     :books(phone) => listing(
       state.map_books(phone, (number, book) => "{number} {time.format(book.sent)} {book.text.size}")
     )
@@ -18,4 +21,31 @@ fn listing(lines: [Text]) -> Text {
   var reply = "OK {lines.size}"
   for line in lines { reply.add("\n{line}") }
   reply
+}
+
+fn describe_pending(state: State, phone: Phone) -> List<Text> {
+  var lines = List<Text>()
+  for id in state.pending_piles(phone) {
+    for upload in pending.uploads(state.pile(id)) {
+      missing = upload.missing()
+      status: Text = if missing.is_empty() { "ambiguous" } else { "missing {ranges(missing)}" }
+      lines.push("{id.reference} {id.count} {time.format(upload.began)} {status}")
+    }
+  }
+
+  lines
+}
+
+// Writes rising numbers as "1-3,5".
+fn ranges(numbers: [PartNumber]) -> Text {
+  var text = ""
+  for at, number in numbers {
+    if at == 0 or numbers[at - 1] != number - 1 {
+      text.add(if at == 0 { "{number}" } else { ",{number}" })
+    } else if numbers.get(at + 1) != number + 1 {
+      text.add("-{number}")
+    }
+  }
+
+  text
 }

@@ -66,6 +66,14 @@ pub fn State.pile(self, id: PileId) -> Pile {
   Pile { slots: List.filled_by(id.count, index => @slots.get(id.slot_key(index)) else Slot {}) }
 }
 
+// Returns the phone's piles that have a pending fragment, in order of reference and part count.
+pub fn State.pending_piles(self, phone: Phone) -> List<PileId> {
+  keys = @slots.all_with_key(it => it.pending, phone).keys()
+  var ids = keys.map(((_, reference, count, _)) => PileId { phone, reference, count })
+  ids.dedup()
+  ids
+}
+
 pub fn State.save_pile(edit self, id: PileId, pile: Pile) {
   require pile.slots.size == id.count
 

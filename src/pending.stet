@@ -1,0 +1,75 @@
+// Sorts a pile's pending fragments into the uploads that they most likely belong to.
+import ./bursts { Burst }
+import ./fragment { PartNumber }
+import ./pile { Pile, Place }
+
+// `parts` has a fragment for each slot, or none where it's missing.
+pub data Upload { began: Moment, parts: List<Place?> }
+
+// Returns the uploads that aren't joined yet, earliest first.
+pub fn uploads(pile: Pile) -> List<Upload> {
+  var found = List<Upload>()
+  for burst in bursts.split(pile) {
+    places = unsettled_places(pile, burst)
+    first = places.first() else continue
+
+    // Repeats belong to an earlier upload.
+    if best_match(pile, found, places) is some(at) {
+      found[at].fill(places)
+    } else {
+      var upload = Upload {
+        began: pile.held(first).sent,
+        parts: List.filled(pile.slots.size, none),
+      }
+
+      upload.fill(places)
+      found.push(upload)
+    }
+  }
+
+  found
+}
+
+// Leaves out what belongs to a book. A joined piece among pending ones is kept, as it's most likely
+// one that two backups share, unless the burst ends with a book's closing fragment.
+fn unsettled_places(pile: Pile, burst: Burst) -> List<Place> {
+  pending = burst.places.filter(place => not pile.held(place).is_joined)
+  last = pile.held(burst.places[burst.places.size - 1])
+  ends_a_book = last.is_joined and last.piece.checksum is not none
+  if pending.is_empty() or ends_a_book { pending } else { burst.places }
+}
+
+// Of the uploads that the fragments don't contradict, returns the one whose gaps they fill most,
+// and then the latest.
+fn best_match(pile: Pile, candidates: [Upload], places: [Place]) -> Size? {
+  var best: Size? = none, most_filled = 0
+  for at, upload in candidates {
+    if places.any(place => upload.contradicts(pile, place)) { continue }
+    filled = places.count(place => upload.parts[place.slot] is none)
+    if filled >= most_filled {
+      best = at
+      most_filled = filled
+    }
+  }
+
+  best
+}
+
+fn Upload.contradicts(self, pile: Pile, place: Place) -> Bool {
+  @parts[place.slot] is some(own) and pile.held(own).piece != pile.held(place).piece
+}
+
+fn Upload.fill(edit self, places: [Place]) {
+  for place in places { @parts[place.slot] = place }
+}
+
+// An upload that lacks no parts is pending because it's ambiguous: either no way of joining it was
+// found to agree with the checksum, or more than one was.
+pub fn Upload.missing(self) -> List<PartNumber> {
+  var numbers = List<PartNumber>()
+  for slot, part in @parts {
+    if part is none { numbers.push(slot + 1) }
+  }
+
+  numbers
+}
