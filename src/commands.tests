@@ -1,4 +1,5 @@
-import ./helpers { ama, kofi, pages, text_request, upload }
+import random
+import ./helpers { ama, kofi, pages, parts_asked_for, text_request, texts_in, upload }
 import ./queries
 
 // Handles a request as talk.stet does, but without a disk. A rejected request's draft is discarded.
@@ -162,4 +163,85 @@ test "DROP discards one pile's pending fragments, which lets an ambiguous upload
   expect send(edit state, "DROP {ama} 7 2") == "OK 0"
   expect send(edit state, "BOOK {ama} 1") == `OK "plumless!"`
   expect receive(edit state, 48h, texts[0]) == "OK known"
+}
+
+// ## Asking for repeats
+
+fn asked_for(edit state: State) -> List<(Int, Int, Int)> {
+  texts_in(send(edit state, "ASK {ama}")).flat_map(text => parts_asked_for(text))
+}
+
+test "one text asks for what several uploads lack, and names a part once" {
+  var state = State.new()
+  expect send(edit state, "ASK {ama}") == "OK 0"
+
+  receive_parts(edit state, 0s, upload(7, pages("a", 4)), [1, 4])
+  receive_parts(edit state, 24h, upload(7, pages("b", 4)), [1, 2])
+  receive_parts(edit state, 48h, upload(9, pages("c", 2)), [2])
+  expect send(edit state, "ASK {ama}") == "OK 1\ngsm7 \"?BwQCwAAACQIBAAAA\""
+  expect asked_for(edit state) == [(7, 4, 2), (7, 4, 3), (7, 4, 4), (9, 2, 1)]
+}
+
+test "all of an ambiguous upload is asked for" {
+  var state = State.new()
+  receive_parts(edit state, 0s, upload(7, pages("a", 3)), [1, 2])
+  receive_parts(edit state, 24h, upload(7, pages("b", 3)), [3])
+  expect asked_for(edit state) == [(7, 3, 1), (7, 3, 2), (7, 3, 3)]
+}
+
+// Texts on their way from a phone, each with the time that it was sent.
+type Network { rng: random.Rng, now: Duration = 0s, carried: List<(Duration, Text)> = [] }
+
+fn Network.carry(edit self, text: Text, loss_percent: Int) {
+  @now += 5s
+  if @rng.below(100) >= loss_percent { @carried.push((@now, text)) }
+}
+
+// Delivers the texts in any order, but may hold a quarter of them back until next time.
+fn Network.deliver(edit self, edit state: State, delays: Bool) {
+  @rng.shuffle(edit @carried)
+  held_back = if delays { @carried.size / 4 } else { 0 }
+  for (sent, text) in @carried.split_off(held_back) {
+    expect receive(edit state, sent, text).starts_with("OK")
+  }
+}
+
+type Backups = Int where 1 <= it <= 4
+type Length = Int where 1 <= it <= 30
+
+test "over a bad network, repeats recover every backup, and no other book is made" (
+  seed: u64,
+  backups: Backups,
+  length: Length,
+) {
+  set_time_limit(120s)
+  var state = State.new(), network = Network { rng: random.new(seed) }
+  var books = List<Text>(), sent_uploads = List<List<Text>>()
+  for backup in 0..backups {
+    // They all have one reference and part count, and may begin alike or be sent back to back.
+    shared = network.rng.below(length)
+    pieces = pages("all", shared) + pages("backup {backup}", length - shared)
+    books.push(pieces.join(""))
+    sent_uploads.push(upload(7, pieces))
+    for text in sent_uploads[backup] { network.carry(text, loss_percent: 30) }
+
+    // The server can't ask for a backup that it has never heard of.
+    network.carry(sent_uploads[backup][length - 1], loss_percent: 0)
+    network.now += 24h * network.rng.below(3)
+  }
+
+  for round in 0..5 {
+    is_bad = round < 2
+    network.deliver(edit state, delays: is_bad)
+    network.now += 24h
+    wanted = asked_for(edit state)
+    for texts in sent_uploads {
+      for (_, _, part) in wanted {
+        network.carry(texts[part - 1], if is_bad { 30 } else { 0 })
+      }
+    }
+  }
+
+  expect state.map_books(ama, (_, book) => book.text).sorted() == books.sorted()
+  expect send(edit state, "ASK {ama}") == "OK 0"
 }

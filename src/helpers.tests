@@ -1,4 +1,5 @@
 // What a phone and a gateway do, written from README.md without the server's code.
+import codec
 import crc
 import json
 import time
@@ -26,6 +27,29 @@ pub fn upload(reference: Int, pieces: [Text]) -> List<Text> {
 // Returns pieces for a book, each different from any other book's.
 pub fn pages(title: Str, count: Size) -> List<Text> {
   List.filled_by(count, index => "{title} page {index + 1}. ")
+}
+
+// Reads a request for repeats, and returns each part that it names, after its reference and count.
+pub fn parts_asked_for(text: Str) -> List<(Int, Int, Int)> {
+  bytes = codec.from_base64(text.strip_prefix("?") else panic("no ?")) else panic("not base64")
+  var parts = List<(Int, Int, Int)>()
+  for entry in bytes.chunks(6) {
+    parts.push((entry[0], entry[1], entry[2]))
+    for bit in 0..24 {
+      if (entry[3 + bit / 8] >> (7 - bit % 8)) % 2 == 1 {
+        parts.push((entry[0], entry[1], Int(entry[2]) + 1 + bit))
+      }
+    }
+  }
+
+  parts
+}
+
+// Returns the texts in a reply to ASK or SEND.
+pub fn texts_in(reply: Str) -> List<Text> {
+  lines = reply.lines()
+  expect lines[0] == "OK {lines.size - 1}"
+  lines[1..].map(line => json.try_decode<Text>(line[5..]) else panic("not a JSON string"))
 }
 
 // Times in the tests count from the start of 2027.

@@ -73,3 +73,20 @@ pub fn Upload.missing(self) -> List<PartNumber> {
 
   numbers
 }
+
+// Returns the parts to ask the phone for, in rising order. Any part of an ambiguous upload may be
+// the wrong one, so all of them are wanted. They then come in one burst, which the search can
+// follow.
+pub fn wanted_parts(pile: Pile) -> List<PartNumber> {
+  var wanted = Set<PartNumber>()
+  for upload in uploads(pile) {
+    missing = upload.missing()
+    if missing.is_empty() {
+      return List.filled_by(pile.slots.size, slot => PartNumber(slot + 1))
+    }
+
+    wanted.extend(missing)
+  }
+
+  wanted.keys().sorted()
+}

@@ -8,7 +8,11 @@ import ./state { Phone, PileId }
 
 pub type Request = query(Query) | command(Command)
 
-pub type Query = books(phone: Phone) | book(phone: Phone, number: Int) | pending(phone: Phone)
+pub type Query =
+  | books(phone: Phone)
+  | book(phone: Phone, number: Int)
+  | pending(phone: Phone)
+  | ask(phone: Phone)
 
 pub type Command = receive(phone: Phone, sent: Moment, fragment: Fragment) | drop(PileId)
 
@@ -19,6 +23,7 @@ pub fn parse(line: [u8]) -> Request {
   match name {
     "TEXT" => :command(parse_receive(arguments))
     "PENDING" => :query(:pending(parse_phone(arguments)))
+    "ASK" => :query(:ask(parse_phone(arguments)))
     "DROP" => :command(:drop(parse_pile_id(arguments)))
     "BOOKS" => :query(:books(parse_phone(arguments)))
     "BOOK" => {

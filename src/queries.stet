@@ -4,12 +4,15 @@ import time
 import ./fragment { PartNumber }
 import ./pending
 import ./protocol { Query }
+import ./repeats { Wanted }
+import ./sms { Sms }
 import ./state { Phone, State }
 
 // Returns the reply.
 pub fn run(state: State, query: Query) -> Text {
   match query {
     :pending(phone) => listing(describe_pending(state, phone))
+    :ask(phone) => outgoing(ask_for_repeats(state, phone))
     :books(phone) => listing(
       state.map_books(phone, (number, book) => "{number} {time.format(book.sent)} {book.text.size}")
     )
@@ -21,6 +24,19 @@ fn listing(lines: [Text]) -> Text {
   var reply = "OK {lines.size}"
   for line in lines { reply.add("\n{line}") }
   reply
+}
+
+// Lists texts for the gateway to send.
+fn outgoing(messages: [Sms]) -> Text {
+  listing(messages.map(message => "{message.encoding.name} {json.encode(message.text)}"))
+}
+
+fn ask_for_repeats(state: State, phone: Phone) -> List<Sms> {
+  repeats.ask_for(state.pending_piles(phone).map(id => Wanted {
+    reference: id.reference,
+    count: id.count,
+    parts: pending.wanted_parts(state.pile(id)),
+  }))
 }
 
 fn describe_pending(state: State, phone: Phone) -> List<Text> {
