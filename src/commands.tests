@@ -36,6 +36,8 @@ test "a rejected request is told why" {
     ("DROP {ama} 7 0", "bad"),
     ("BOOK {ama} one", "bad"),
     ("BOOK {ama} 1", "missing"),
+    ("SEND {ama}", "bad"),
+    ("SEND {ama} 0", "missing"),
     ("TEXT {ama} 2027-01-04T10:00:00Z", "bad"),
     ("TEXT {ama} Monday \"070102a\"", "bad"),
     ("TEXT {ama} 2027-01-04T10:00:00Z 070102a", "bad"),
@@ -244,4 +246,26 @@ test "over a bad network, repeats recover every backup, and no other book is mad
 
   expect state.map_books(ama, (_, book) => book.text).sorted() == books.sorted()
   expect send(edit state, "ASK {ama}") == "OK 0"
+}
+
+// ## Sending books back
+
+test "a book that's sent back can be uploaded again unchanged" {
+  var state = State.new()
+  pieces = pages("Yɛtuaa sika no", 9) + pages("Ama paid €5", 30)
+  receive_parts(edit state, 0s, upload(7, pieces), List.filled_by(39, index => index + 1))
+
+  for text in texts_in(send(edit state, "SEND {ama} 1")) {
+    expect send(edit state, text_request(kofi, 24h, text)).starts_with("OK")
+  }
+
+  expect state.book((kofi, 1)).text == pieces.join("")
+}
+
+test "a book with a letter that fits in no text isn't sent, but can be read" {
+  var state = State.new()
+  pieces: List<Text> = ["ɔ" + "\u{301}".repeat(40), "\u{301}".repeat(40)]
+  receive_parts(edit state, 0s, upload(7, pieces), [1, 2])
+  expect send(edit state, "SEND {ama} 1") == "ERR unsendable"
+  expect send(edit state, "BOOK {ama} 1") == "OK \"{pieces.join("")}\""
 }

@@ -4,13 +4,14 @@ import time
 import ./fragment { Fragment, PartNumber, Reference }
 import ./rejection { Rejection }
 import ./sms
-import ./state { Phone, PileId }
+import ./state { BookKey, Phone, PileId }
 
 pub type Request = query(Query) | command(Command)
 
 pub type Query =
   | books(phone: Phone)
-  | book(phone: Phone, number: Int)
+  | book(BookKey)
+  | send(BookKey)
   | pending(phone: Phone)
   | ask(phone: Phone)
 
@@ -26,9 +27,10 @@ pub fn parse(line: [u8]) -> Request {
     "ASK" => :query(:ask(parse_phone(arguments)))
     "DROP" => :command(:drop(parse_pile_id(arguments)))
     "BOOKS" => :query(:books(parse_phone(arguments)))
-    "BOOK" => {
+    "BOOK" | "SEND" => {
       [phone, number] = arguments.split(' ').list() else fail Rejection.bad
-      :query(:book(parse_phone(phone), parse_number(number)))
+      key: BookKey = (parse_phone(phone), parse_number(number))
+      :query(if name == "BOOK" { :book(key) } else { :send(key) })
     }
     else => fail Rejection.unknown
   }

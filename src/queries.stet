@@ -2,8 +2,10 @@
 import json
 import time
 import ./fragment { PartNumber }
+import ./packing
 import ./pending
 import ./protocol { Query }
+import ./rejection { Rejection }
 import ./repeats { Wanted }
 import ./sms { Sms }
 import ./state { Phone, State }
@@ -16,7 +18,12 @@ pub fn run(state: State, query: Query) -> Text {
     :books(phone) => listing(
       state.map_books(phone, (number, book) => "{number} {time.format(book.sent)} {book.text.size}")
     )
-    :book(phone, number) => "OK {json.encode(state.book(phone, number).text)}"
+    :book(key) => "OK {json.encode(state.book(key).text)}"
+    :send(key) => {
+      // References wrap round on the way back too.
+      reference = u8.wrap(key.1)
+      outgoing(packing.pack(state.book(key), reference) else fail Rejection.unsendable)
+    }
   }
 }
 

@@ -1,8 +1,9 @@
 // Why a request was rejected. The gateway gets "ERR" and the case's name.
 pub type Rejection =
-  | unknown   // There's no such command.
-  | bad       // An argument is missing, malformed or out of range.
-  | fragment  // The text isn't a fragment.
-  | long      // The text wouldn't fit in one message.
-  | missing   // The phone has no such book.
-  | full      // The phone has reached one of its quotas.
+  | unknown     // There's no such command.
+  | bad         // An argument is missing, malformed or out of range.
+  | fragment    // The text isn't a fragment.
+  | long        // The text wouldn't fit in one message.
+  | missing     // The phone has no such book.
+  | unsendable  // The book can't be sent without splitting a letter.
+  | full        // The phone has reached one of its quotas.

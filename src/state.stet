@@ -18,7 +18,7 @@ fn is_phone(text: Str) -> Bool {
 }
 
 // Each phone's books are numbered from 1, in the order that they were joined.
-type BookKey = (Phone, Int)
+pub type BookKey = (Phone, Int)
 
 data BookIndexes { checksum: store.Index<(Phone, u32)> }
 
@@ -104,9 +104,7 @@ pub fn State.add_book(edit self, phone: Phone, take book: Book) -> Int {
   number
 }
 
-pub fn State.book(self, phone: Phone, number: Int) -> Book {
-  @books.get((phone, number)) else fail Rejection.missing
-}
+pub fn State.book(self, key: BookKey) -> Book { @books.get(key) else fail Rejection.missing }
 
 // Describes each of a phone's books, given its number.
 pub fn State.map_books(self, phone: Phone, describe: fn(Int, Book) -> Text) -> List<Text> {
