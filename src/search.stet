@@ -93,6 +93,7 @@ fn Way.fill(edit self, burst: Burst) -> List<Size> {
 }
 
 // Tries the ways of filling the slots from `slot` on. The earlier pieces have the checksum `sum`.
+// allow(may-not-terminate): each call fills its slot or moves to the next, and there are 255 at most
 fn Way.extend(edit self, options: Options, slot: Size, sum: u32, edit findings: Findings) {
   if @chosen[slot] is some(place) {
     piece = options.pile.held(place).piece
