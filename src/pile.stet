@@ -35,8 +35,17 @@ pub fn Slot.has_joined(self, piece: Piece) -> Bool {
   @copies.any(held => held.is_joined and held.piece == piece)
 }
 
+spec fn Slot.holds(self, piece: Piece) -> Bool {
+  any held in @copies { held.piece == piece }
+}
+
 // Holds a fragment, unless the gateway has passed this very one before.
 pub fn Slot.add(edit self, piece: Piece, sent: Moment) {
+  // Making room never loses a piece that isn't in a book yet, whether it's old or new.
+  claim every held in old @copies { held.is_joined or @holds(held.piece) }
+  claim if succeeds { (old self).has_joined(piece) or @holds(piece) }
+  claim if old @copies.size < max_copies { succeeds }
+
   if @copies.any(held => held.piece == piece and held.sent == sent) { return }
 
   is_joined = @has_joined(piece)

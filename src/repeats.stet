@@ -26,8 +26,20 @@ pub fn ask_for(all_wanted: [Wanted]) -> List<Sms> {
 
 // Groups rising part numbers into as few entries as can name them.
 fn windows(parts: [PartNumber]) -> List<List<PartNumber>> {
+  // Each part is in one group, which one entry can span.
+  claim result.flat_map(group => group) == parts
+  claim every group in result { is_within_span(group) }
+
+  // No entry could span the first parts of two groups, so fewer entries wouldn't do.
+  claim every i in 1..result.size { result[i][0] > result[i - 1][0] + 24 }
+
   var groups = List<List<PartNumber>>(), start = 0
   while start < parts.size {
+    invariant 0 <= start <= parts.size and groups.flat_map(group => group) == parts[..start]
+    invariant every group in groups { is_within_span(group) }
+    invariant every i in 1..groups.size { groups[i][0] > groups[i - 1][0] + 24 }
+    invariant if start < parts.size and groups.last() is some(last) { parts[start] > last[0] + 24 }
+
     var end = start + 1
     while end < parts.size and parts[end] <= parts[start] + following_parts { end += 1 }
     groups.push(copy parts[start..end])
@@ -35,6 +47,10 @@ fn windows(parts: [PartNumber]) -> List<List<PartNumber>> {
   }
 
   groups
+}
+
+spec fn is_within_span(group: [PartNumber]) -> Bool {
+  group.size >= 1 and every part in group { part <= group[0] + 24 }
 }
 
 fn entry(wanted: Wanted, window: [PartNumber]) -> Text {

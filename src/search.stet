@@ -15,6 +15,13 @@ const max_ways = 1_024
 pub type Findings = nothing | one(List<Piece>) | ambiguous
 
 fn Findings.add(edit self, take pieces: List<Piece>) {
+  // A second text makes the findings ambiguous for good.
+  claim if old self is :one(earlier) and text_of(earlier) != text_of(old pieces) {
+    self is :ambiguous
+  }
+
+  claim if old self is :ambiguous { self is :ambiguous }
+
   match self {
     :nothing => self = :one(pieces)
     :one(earlier) => if text_of(earlier) != text_of(pieces) { self = :ambiguous }
