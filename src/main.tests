@@ -1,6 +1,6 @@
 // These tests run the real main on a simulated network, disk and clock.
 import tasks
-import server/scenarios { power_loss, start, write_bytes }
+import server/scenarios { power_loss, set_disk_fault, start, write_bytes }
 import ./helpers { ama, text_request, upload }
 
 with scenarios
@@ -65,6 +65,27 @@ test "when gateways pass the parts of an upload at once, it's joined once" {
 
     expect replies.sorted() == ["OK joined 1", "OK pending", "OK pending"]
     expect send("gateway-0", "BOOK {ama} 1") == `OK "Ama tua sika"`
+  })
+}
+
+test "a fragment that can't be saved isn't confirmed, and can be passed again" {
+  with_server(() => {
+    request = text_request(ama, 0s, "070102Ama ")
+    for name in ["first", "second"] { sign_in(name) }
+    set_disk_fault(:full)
+    expect send("first", request) == "ERR down"
+    expect send("second", "PENDING {ama}") == "OK 0"
+
+    set_disk_fault(:ok)
+    expect send("second", request) == "OK pending"
+  })
+}
+
+test "a line that's too long closes the connection" {
+  with_server(() => {
+    sign_in("gateway")
+    reply = write_bytes("gateway", "BOOKS {"1".repeat(5_000)}\n", 5s)
+    expect reply.bytes().is_empty() and reply.is_closed()
   })
 }
 

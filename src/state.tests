@@ -1,0 +1,23 @@
+// These tests break the rule in `State.rules` on purpose, which the commands never do.
+import ./helpers { ama }
+
+fn checked_book(take text: Text, checksum: u32) -> Book {
+  Book.checked(text, checksum, Moment.epoch()) else panic("wrong checksum")
+}
+
+// Returns whether the rules allow this edit, starting from a State with one book.
+fn is_allowed(make_edit: fn(edit State) fails Rejection) -> Bool {
+  var before = State.new()
+  _ = before.add_book(ama, checked_book("123456789", 0xcbf43926))
+
+  var after = copy before, tx = saved_state.fake_tx("", Moment.epoch())
+  make_edit(edit after)
+  saved_state.run_rules(before, after, edit tx)
+  tx.broken_rule is none
+}
+
+test "a book can be added, but not replaced or removed" {
+  expect is_allowed(state => { _ = state.add_book(ama, checked_book("", 0)) })
+  expect not is_allowed(state => state.books.put((ama, 1), checked_book("", 0)))
+  expect not is_allowed(state => state.books.remove((ama, 1)))
+}
