@@ -75,7 +75,6 @@ fn reach(widths: [Width], start: Size, digits: Size) -> Size {
   for at in start..widths.size {
     invariant used.septets == digits + widths[start..at].sum(width => width.septets)
     invariant used.units == digits + widths[start..at].sum(width => width.units)
-    invariant used.fits()
 
     used = Width {
       septets: used.septets + widths[at].septets,

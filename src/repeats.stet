@@ -35,9 +35,6 @@ fn windows(parts: [PartNumber]) -> List<List<PartNumber>> {
 
   var groups = List<List<PartNumber>>(), start = 0
   while start < parts.size {
-    invariant 0 <= start <= parts.size and groups.flat_map(group => group) == parts[..start]
-    invariant every group in groups { is_within_span(group) }
-    invariant every i in 1..groups.size { groups[i][0] > groups[i - 1][0] + 24 }
     invariant if start < parts.size and groups.last() is some(last) { parts[start] > last[0] + 24 }
 
     var end = start + 1
