@@ -1,6 +1,72 @@
 # Meeting Book by Text
 
-A TCP server that rebuilds a savings circle's meeting book from text message fragments.
+A TCP server that rebuilds a savings circle's meeting book from text message fragments. An SMS gateway passes it each text, however late. The server sorts the texts into uploads even when they share a reference number, works out what to ask the phone to repeat, and packs books into texts to send back. It saves everything before it replies.
 
     stet build
-    TOKENS=gateway:a-long-random-token tmp/main --listen 127.0.0.1:7000 --data data
+    TOKENS=gateway:put-a-long-random-token-here tmp/main --listen 127.0.0.1:7000 --data data
+
+`TOKENS` has a `name:token` pair for each gateway, separated by commas. Connections aren't encrypted, so keep the gateway on the same machine or behind a tunnel.
+
+## An example
+The gateway's lines are marked `>`. Two uploads use reference 7, and each loses a part.
+
+    > AUTH put-a-long-random-token-here
+    OK
+    > TEXT +233201234567 2027-01-04T10:00:00Z "070102Ama tuaa 5. "
+    OK pending
+    > TEXT +233201234567 2027-01-06T10:00:00Z "070102Kofi tuaa 8. "
+    OK pending
+    > PENDING +233201234567
+    OK 2
+    7 2 2027-01-04T10:00:00.000Z missing 2
+    7 2 2027-01-06T10:00:00.000Z missing 2
+    > ASK +233201234567
+    OK 1
+    gsm7 "?BwICAAAA"
+    > TEXT +233201234567 2027-01-07T09:00:00Z "070202Yɛda wo ase.b5ae9ca1"
+    OK joined 1
+    > BOOK +233201234567 1
+    OK "Ama tuaa 5. Yɛda wo ase."
+    > SEND +233201234567 1
+    OK 1
+    ucs2 "010101Ama tuaa 5. Yɛda wo ase.b5ae9ca1"
+
+## The gateway's protocol
+A request is one line of UTF-8. A phone is in international form, a time is RFC 3339, numbers are decimal, and a text is a JSON string. A listing is `OK n` and then n lines.
+
+| Request | Reply |
+|-|-|
+| `AUTH token` | `OK`. This has to come first. |
+| `TEXT phone time "text"` | `OK pending`, `OK known` if it's already in a book, or `OK joined` and the numbers of the books that it completed. The time is when the phone sent it. |
+| `PENDING phone` | A listing of uploads: reference, part count, time, and `missing 2-4,7` or `ambiguous` |
+| `ASK phone` | A listing of texts that ask for repeats, each after its encoding, `gsm7` or `ucs2` |
+| `DROP phone reference count` | `OK` and the number of pending fragments that were discarded |
+| `BOOKS phone` | A listing of books: number, time, and size in bytes |
+| `BOOK phone number` | `OK "text"` |
+| `SEND phone number` | A listing of texts that carry the book, each after its encoding |
+
+A rejected request changes nothing, and gets `ERR` and a word from [src/rejection.stet](src/rejection.stet). The server closes the connection after `ERR denied` or `ERR later` (no sign-in), `ERR unknown`, and `ERR down` (the change may not have been saved). It's always safe to pass a `TEXT` again.
+
+## The phone's texts
+A text holds 160 septets of the GSM alphabet, or 70 units of UCS-2 if it has any other character.
+
+**A fragment,** in either direction, begins with a reference, a part number and a part count, as two hex digits each. A piece of the book follows. The last part ends with the CRC-32 of the whole book's UTF-8, as eight hex digits. A phone should send the parts in order, and cut only between letters.
+
+**A request for repeats** is `?` and up to 19 entries of six bytes, in base64. An entry has a reference, a part count, a part to repeat, and then a bit for each of the next 24 parts, highest bit first. The phone repeats those parts of every upload that it has kept with that reference and count.
+
+## How uploads are untangled
+Fragments can only go together if their phone, reference and part count match. For each closing fragment, the server then tries ways of choosing the other parts, and joins them if exactly one text that it tried agrees with the checksum.
+
+It tries every way if there are at most 1,024. Beyond that it tries the likeliest, going by which fragments were sent together and how near they were to the closing one, because among billions of ways a wrong one would agree by chance. An upload that has all its parts and still isn't joined is `ambiguous`, and all of it is asked for again.
+
+## What's proved, and what's tested
+**Proved:**
+- Given each letter's size, a book is cut so that every letter is in exactly one text, every text has room for its header, and no way of cutting it takes fewer texts.
+- Given the parts to ask for, each goes in one entry, and no two entries begin close enough to be served by one.
+- Holding a fragment, and making room for it, never discards a piece that isn't in a book yet.
+- Once a search has found two different texts that agree with a checksum, it stays ambiguous.
+- No request is carried out on a connection until it has shown a valid token.
+
+**Checked on every call,** with a proof that no code can skip the check: a book agrees with its checksum, and a text that's made for sending is within its encoding's limit. The store also checks that no change alters or removes a book.
+
+**Only tested:** the GSM alphabet and the finding of letters; that a book comes back unchanged; reading and writing the formats; that the search finds the books, and joins nothing that it found ambiguous; which parts are missing; that repeats recover every upload over a network that loses and delays texts; and that confirmed fragments and books survive a crash or a power failure.
