@@ -62,8 +62,8 @@ It tries every way if there are at most 1,024. Beyond that it tries the likelies
 ## What's proved, and what's tested
 **Proved:**
 - Given each letter's size, a book is cut so that every letter is in exactly one text, every text has room for its header, and no way of cutting it takes fewer texts.
-- Given the parts to ask for, each goes in one entry, and no two entries begin close enough to be served by one.
-- Holding a fragment, and making room for it, never discards a piece that isn't in a book yet.
+- The parts to ask for from one reference and part count are grouped into entries with none left out or added, and each entry begins too far past the one before for a single entry to serve both.
+- Holding a fragment, and making room for it, never discards a pending piece. Saving the result is only tested.
 - Once a search has found two different texts that agree with a checksum, it stays ambiguous.
 - No request is carried out on a connection until it has shown a valid token.
 

@@ -4,7 +4,7 @@
 
 pub const header_size = 6
 pub const checksum_size = 8
-pub const max_parts = 255
+const max_parts = 255
 
 pub type Reference = u8
 pub type PartNumber = Int where 1 <= it <= max_parts

@@ -2,7 +2,7 @@
 // only narrows the one that it's in.
 import unicode
 import ./book { Book }
-import ./fragment { checksum_size, Fragment, header_size, max_parts, Piece, Reference }
+import ./fragment { checksum_size, Fragment, header_size, PartNumber, Piece, Reference }
 import ./sms { Sms, Width }
 
 // Returns none if the book can't be sent without splitting a letter. That takes a letter with
@@ -11,7 +11,7 @@ pub fn pack(book: Book, reference: Reference) -> List<Sms>? {
   // A letter is what a person sees as one, so ɔ stays with its tone mark.
   letters = unicode.graphemes(book.text).list()
   ends = try cut(letters.map(letter => sms.width(letter)))
-  count = try fragment.PartNumber.of(ends.size)
+  count = try PartNumber.of(ends.size)
 
   var messages = List<Sms>(), start = 0
   for index, end in ends {

@@ -15,7 +15,12 @@ const max_ways = 1_024
 pub type Findings = nothing | one(List<Piece>) | ambiguous
 
 fn Findings.add(edit self, take pieces: List<Piece>) {
-  // A second text makes the findings ambiguous for good.
+  // The first text is remembered, and a second makes the findings ambiguous for good.
+  claim if old self is :nothing { self is :one(first) and first == old pieces }
+  claim if old self is :one(earlier) and text_of(earlier) == text_of(old pieces) {
+    self == old self
+  }
+
   claim if old self is :one(earlier) and text_of(earlier) != text_of(old pieces) {
     self is :ambiguous
   }
