@@ -20,8 +20,8 @@ pub fn run(edit state: State, command: Command) -> Text {
 fn take_fragment(edit state: State, phone: Phone, sent: Moment, fragment: Fragment) -> Text {
   id = PileId { phone, reference: fragment.reference, count: fragment.count }
   var pile = state.pile(id)
-  is_known = pile.slots[fragment.part - 1].has_joined(fragment.piece)
-  pile.slots[fragment.part - 1].add(fragment.piece, sent)
+  is_known = state.has_joined(id, fragment.part - 1, fragment.piece)
+  pile.slots[fragment.part - 1].add(fragment.piece, sent, was_joined: is_known)
   books = joining.join_books(edit pile)
   state.save_pile(id, pile)
   if books.is_empty() {

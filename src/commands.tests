@@ -191,6 +191,31 @@ test "all of an ambiguous upload is asked for" {
   expect asked_for(edit state) == [(7, 3, 1), (7, 3, 2), (7, 3, 3)]
 }
 
+test "repeats of more books than a slot holds are known, and don't crowd out the one that's wanted" {
+  books = each(17, 40)
+  var state = State.new()
+  uploads = List.filled_by(books + 1, week => upload(7, pages("week {week}", 2)))
+  for week in 0..books {
+    receive_parts(edit state, 168h * week, uploads[week], [1, 2])
+  }
+
+  receive_parts(edit state, 168h * books, uploads[books], [2])
+  expect asked_for(edit state) == [(7, 2, 1)]
+
+  later = 168h * (books + 1)
+  for week in 0..books {
+    expect receive(edit state, later + 5s * week, uploads[week][0]) == "OK known"
+  }
+
+  expect pending_lines(edit state).size == 1
+  expect receive(edit state, later + 1h, uploads[books][0]) == "OK joined {books + 1}"
+  for texts in uploads {
+    expect receive(edit state, later + 2h, texts[1]) == "OK known"
+  }
+
+  expect pending_lines(edit state).is_empty()
+}
+
 // Texts on their way from a phone, each with the time that it was sent.
 type Network { rng: random.Rng, now: Duration = 0s, carried: List<(Duration, Text)> = [] }
 
@@ -208,27 +233,24 @@ fn Network.deliver(edit self, edit state: State, delays: Bool) {
   }
 }
 
-type Backups = Int where 1 <= it <= 4
-type Length = Int where 1 <= it <= 30
-
-test "over a bad network, repeats recover every backup, and no other book is made" (
-  seed: u64,
-  backups: Backups,
-  length: Length,
-) {
-  set_time_limit(120s)
+// The phone has kept `history` backups that arrived whole, and then sends `backups` more over a bad
+// network. It repeats what's asked for from all of them.
+fn expect_recovery(seed: u64, history: Size, backups: Size, length: Size) {
   var state = State.new(), network = Network { rng: random.new(seed) }
   var books = List<Text>(), sent_uploads = List<List<Text>>()
-  for backup in 0..backups {
+  for backup in 0..history + backups {
     // They all have one reference and part count, and may begin alike or be sent back to back.
     shared = network.rng.below(length)
     pieces = pages("all", shared) + pages("backup {backup}", length - shared)
     books.push(pieces.join(""))
     sent_uploads.push(upload(7, pieces))
-    for text in sent_uploads[backup] { network.carry(text, loss_percent: 30) }
+    for text in sent_uploads[backup] {
+      network.carry(text, if backup < history { 0 } else { 30 })
+    }
 
     // The server can't ask for a backup that it has never heard of.
     network.carry(sent_uploads[backup][length - 1], loss_percent: 0)
+    if backup < history { network.deliver(edit state, delays: false) }
     network.now += 24h * network.rng.below(3)
   }
 
@@ -246,6 +268,18 @@ test "over a bad network, repeats recover every backup, and no other book is mad
 
   expect state.map_books(ama, (_, book) => book.text).sorted() == books.sorted()
   expect send(edit state, "ASK {ama}") == "OK 0"
+}
+
+type Backups = Int where 1 <= it <= 4
+type Length = Int where 1 <= it <= 30
+
+test "over a bad network, repeats recover every backup, and no other book is made" (
+  seed: u64,
+  backups: Backups,
+  length: Length,
+) {
+  set_time_limit(120s)
+  expect_recovery(seed, 0, backups, length)
 }
 
 // ## Sending books back

@@ -39,16 +39,17 @@ spec fn Slot.holds(self, piece: Piece) -> Bool {
   any held in @copies { held.piece == piece }
 }
 
-// Holds a fragment, unless the gateway has passed this very one before.
-pub fn Slot.add(edit self, piece: Piece, sent: Moment) {
+// Holds a fragment, unless the gateway has passed this very one before. `was_joined` says that its
+// piece is in a book, which the slot can't tell once that piece has left it.
+pub fn Slot.add(edit self, piece: Piece, sent: Moment, was_joined: Bool = false) {
   // Making room never loses a piece that isn't in a book yet, whether it's old or new.
   claim every held in old @copies { held.is_joined or @holds(held.piece) }
-  claim if succeeds { (old self).has_joined(piece) or @holds(piece) }
+  claim if succeeds { was_joined or (old self).has_joined(piece) or @holds(piece) }
   claim if old @copies.size < max_copies { succeeds }
 
   if @copies.any(held => held.piece == piece and held.sent == sent) { return }
 
-  is_joined = @has_joined(piece)
+  is_joined = was_joined or @has_joined(piece)
   @copies.push(Held { piece, sent, is_joined })
   if @copies.size > max_copies { _ = @copies.remove(@first_spare() else fail Rejection.full) }
 }

@@ -2,7 +2,7 @@
 import server/saved_state
 import server/store
 import ./book { Book }
-import ./fragment { PartNumber, Reference }
+import ./fragment { PartNumber, Piece, Reference }
 import ./pile { Pile, Slot }
 import ./rejection { Rejection }
 
@@ -41,8 +41,20 @@ SlotIndexes is store.Indexes<SlotKey, Slot> {
   }
 }
 
+// A slot's key, and then a piece's body and its checksum, or -1 if it has none.
+type PieceKey = (Phone, Reference, PartNumber, Int, Text, Int)
+
+fn piece_key(key: SlotKey, piece: Piece) -> PieceKey {
+  checksum = if piece.checksum is some(sum) { Int(sum) } else { -1 }
+  (key.0, key.1, key.2, key.3, piece.body, checksum)
+}
+
 pub type State {
   slots: store.Table<SlotKey, Slot, store.InMemory, SlotIndexes> = store.Table(),
+
+  // The joined pieces that their slots have had no room for. A phone repeats a part of all the
+  // uploads that it has kept, and the old ones would otherwise fill the slot as if they were new.
+  retired: store.Table<PieceKey, ()> = store.Table(),
   books: store.Table<BookKey, Book, store.InMemory, BookIndexes> = store.Table(),
 }
 
@@ -74,20 +86,32 @@ pub fn State.pending_piles(self, phone: Phone) -> List<PileId> {
   ids
 }
 
+// Returns whether a piece has gone into a book as this part, however long ago.
+pub fn State.has_joined(self, id: PileId, index: Size, piece: Piece) -> Bool {
+  key = id.slot_key(index)
+  (@slots.get(key) is some(slot) and slot.has_joined(piece)) or @retired.has(piece_key(key, piece))
+}
+
 pub fn State.save_pile(edit self, id: PileId, pile: Pile) {
   require pile.slots.size == id.count
 
-  for index, slot in pile.slots {
-    key = id.slot_key(index)
-    if slot.copies.is_empty() {
-      @slots.remove(key)
-    } else if @slots.get(key) != slot {
-      @slots.put(key, slot)
-    }
-  }
+  for index, slot in pile.slots { @save_slot(id.slot_key(index), slot) }
 
   pending_parts = @slots.count_by(it => it.pending, id.phone)
   if pending_parts > max_pending_parts_per_phone { fail Rejection.full }
+}
+
+fn State.save_slot(edit self, key: SlotKey, slot: Slot) {
+  saved = @slots.get(key) else Slot {}
+  if saved == slot { return }
+
+  for held in saved.copies {
+    if held.is_joined and not slot.has_joined(held.piece) {
+      @retired.put(piece_key(key, held.piece), ())
+    }
+  }
+
+  if slot.copies.is_empty() { @slots.remove(key) } else { @slots.put(key, slot) }
 }
 
 // ## Books
