@@ -59,6 +59,10 @@ Fragments can only go together if their phone, reference and part count match. F
 
 It tries every way if there are at most 1,024. Beyond that it tries the likeliest, going by which fragments were sent together and how near they were to the closing one, because among billions of ways a wrong one would agree by chance. An upload that has all its parts and still isn't joined is `ambiguous`, and all of it is asked for again.
 
+Repeats have two limits, which only matter when many uploads have one reference and part count:
+- No more than 16 different fragments can be pending for one part. Another gets `ERR full`, until some are joined or dropped. Fragments that are in books don't count, however many there are.
+- If an upload loses parts that are word for word those of earlier books, their repeats look like repeats of those books, and the search may not get to them. The upload is still listed, and is joined when the phone sends all of it again, in order.
+
 ## What's proved, and what's tested
 **Proved:**
 - Given each letter's size, a book is cut so that every letter is in exactly one text, every text has room for its header, and no way of cutting it takes fewer texts.

@@ -234,23 +234,23 @@ fn Network.deliver(edit self, edit state: State, delays: Bool) {
 }
 
 // The phone has kept `history` backups that arrived whole, and then sends `backups` more over a bad
-// network. It repeats what's asked for from all of them.
-fn expect_recovery(seed: u64, history: Size, backups: Size, length: Size) {
-  var state = State.new(), network = Network { rng: random.new(seed) }
-  var books = List<Text>(), sent_uploads = List<List<Text>>()
-  for backup in 0..history + backups {
-    // They all have one reference and part count, and may begin alike or be sent back to back.
-    shared = network.rng.below(length)
-    pieces = pages("all", shared) + pages("backup {backup}", length - shared)
-    books.push(pieces.join(""))
-    sent_uploads.push(upload(7, pieces))
-    for text in sent_uploads[backup] {
-      network.carry(text, if backup < history { 0 } else { 30 })
+// network. They all have one reference and part count, and may be sent back to back.
+data Trial { seed: u64, history: Size, backups: Size, length: Size, may_begin_alike: Bool }
+
+// The phone repeats what's asked for from all of its backups. Returns the pieces of each.
+fn Trial.play(self, edit state: State) -> List<List<Text>> {
+  var network = Network { rng: random.new(@seed) }, books = List<List<Text>>()
+  for backup in 0..@history + @backups {
+    shared = if @may_begin_alike { network.rng.below(@length) } else { 0 }
+    books.push(pages("all", shared) + pages("backup {backup}", @length - shared))
+    texts = upload(7, books[backup])
+    for text in texts {
+      network.carry(text, if backup < @history { 0 } else { 30 })
     }
 
     // The server can't ask for a backup that it has never heard of.
-    network.carry(sent_uploads[backup][length - 1], loss_percent: 0)
-    if backup < history { network.deliver(edit state, delays: false) }
+    network.carry(texts[@length - 1], loss_percent: 0)
+    if backup < @history { network.deliver(edit state, delays: false) }
     network.now += 24h * network.rng.below(3)
   }
 
@@ -259,14 +259,20 @@ fn expect_recovery(seed: u64, history: Size, backups: Size, length: Size) {
     network.deliver(edit state, delays: is_bad)
     network.now += 24h
     wanted = asked_for(edit state)
-    for texts in sent_uploads {
+    for texts in books.map(pieces => upload(7, pieces)) {
       for (_, _, part) in wanted {
         network.carry(texts[part - 1], if is_bad { 30 } else { 0 })
       }
     }
   }
 
-  expect state.map_books(ama, (_, book) => book.text).sorted() == books.sorted()
+  books
+}
+
+fn saved_texts(state: State) -> List<Text> { state.map_books(ama, (_, book) => book.text) }
+
+fn expect_recovered(edit state: State, books: [List<Text>]) {
+  expect saved_texts(state).sorted() == books.map(pieces => pieces.join("")).sorted()
   expect send(edit state, "ASK {ama}") == "OK 0"
 }
 
@@ -279,7 +285,65 @@ test "over a bad network, repeats recover every backup, and no other book is mad
   length: Length,
 ) {
   set_time_limit(120s)
-  expect_recovery(seed, 0, backups, length)
+  var state = State.new()
+  books = Trial { seed, history: 0, backups, length, may_begin_alike: true }.play(edit state)
+  expect_recovered(edit state, books)
+}
+
+type ShortLength = Int where 1 <= it <= 5
+
+test "repeats recover backups that share no piece, with more of them than a slot holds" (
+  seed: u64,
+  length: ShortLength,
+) {
+  set_time_limit(120s)
+  (history, backups) = each((20, 4), (4, 16))
+  var state = State.new()
+  books = Trial { seed, history, backups, length, may_begin_alike: false }.play(edit state)
+  expect_recovered(edit state, books)
+}
+
+test "a backup that shares pieces with many books is listed until it's sent whole" (
+  seed: u64,
+  length: ShortLength,
+) {
+  set_time_limit(120s)
+  var state = State.new()
+  books = Trial { seed, history: 20, backups: 4, length, may_begin_alike: true }.play(edit state)
+  expect pending_lines(edit state).is_empty() == (saved_texts(state).size == books.size)
+
+  for at, pieces in books[20..] {
+    receive_parts(edit state, 24h * (365 + at), upload(7, pieces), all_parts(length))
+  }
+
+  expect_recovered(edit state, books)
+}
+
+fn all_parts(count: Size) -> List<Int> { List.filled_by(count, index => index + 1) }
+
+// This is the limit that README.md gives. The lost parts come back one at a time, but they look
+// like repeats of those books, and the search has too many other books' parts to try before
+// them.
+test "lost parts that are also in old books may not be placed until the whole upload is sent" {
+  var state = State.new()
+  old_uploads = List.filled_by(16, week => upload(7, pages("week {week}", 5)))
+  for week, texts in old_uploads { receive_parts(edit state, 168h * week, texts, all_parts(5)) }
+
+  pieces = List.filled_by(3, at => pages("week {at + 8}", 3)[at]) + pages("new", 2)
+  texts = upload(7, pieces)
+  receive_parts(edit state, 168h * 16, texts, [4, 5])
+  for part in 1..=3 {
+    for week in 0..16 {
+      receive_parts(edit state, 168h * (16 + part) + 1m * week, old_uploads[week], [part])
+    }
+
+    receive_parts(edit state, 168h * (16 + part) + 1m * 16, texts, [part])
+  }
+
+  expect pending_lines(edit state) == ["7 5 2027-04-23T00:00:03.000Z missing 1-3"]
+
+  receive_parts(edit state, 168h * 50, texts, all_parts(5))
+  expect send(edit state, "BOOK {ama} 17") == "OK \"{pieces.join("")}\""
 }
 
 // ## Sending books back
@@ -287,7 +351,7 @@ test "over a bad network, repeats recover every backup, and no other book is mad
 test "a book that's sent back can be uploaded again unchanged" {
   var state = State.new()
   pieces = pages("Yɛtuaa sika no", 9) + pages("Ama paid €5", 30)
-  receive_parts(edit state, 0s, upload(7, pieces), List.filled_by(39, index => index + 1))
+  receive_parts(edit state, 0s, upload(7, pieces), all_parts(39))
 
   for text in texts_in(send(edit state, "SEND {ama} 1")) {
     expect send(edit state, text_request(kofi, 24h, text)).starts_with("OK")
