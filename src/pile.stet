@@ -35,8 +35,17 @@ pub fn Slot.has_joined(self, piece: Piece) -> Bool {
   @copies.any(held => held.is_joined and held.piece == piece)
 }
 
-spec fn Slot.holds(self, piece: Piece) -> Bool {
+pub spec fn Slot.holds(self, piece: Piece) -> Bool {
   any held in @copies { held.piece == piece }
+}
+
+pub spec fn Slot.is_pending(self, piece: Piece) -> Bool { @holds(piece) and not @has_joined(piece) }
+
+// Whether there's no room for a new piece, as each of 16 others is waiting for its book.
+spec fn Slot.is_full_of_others(self, piece: Piece) -> Bool {
+  @copies.size >= 16
+    and @copies.all_distinct(held => held.piece)
+    and every held in @copies { not held.is_joined and held.piece != piece }
 }
 
 // Holds a fragment, unless the gateway has passed this very one before. `was_joined` says that its
@@ -45,7 +54,24 @@ pub fn Slot.add(edit self, piece: Piece, sent: Moment, was_joined: Bool = false)
   // Making room never loses a piece that isn't in a book yet, whether it's old or new.
   claim every held in old @copies { held.is_joined or @holds(held.piece) }
   claim if succeeds { was_joined or (old self).has_joined(piece) or @holds(piece) }
-  claim if old @copies.size < max_copies { succeeds }
+
+  // Nothing is made up, and nothing comes to count as joined unless it's already in a book.
+  claim every other: Piece {
+    if @holds(other) { other == piece or (old self).holds(other) }
+  }
+
+  claim every other: Piece {
+    if @has_joined(other) {
+      (old self).has_joined(other) or (was_joined and other == piece)
+    }
+  }
+
+  // So a pending piece stays pending.
+  claim every other: Piece {
+    if (old self).is_pending(other) and not (was_joined and other == piece) { @is_pending(other) }
+  }
+
+  claim fails == (not was_joined and (old self).is_full_of_others(piece))
 
   if @copies.any(held => held.piece == piece and held.sent == sent) { return }
 
@@ -65,6 +91,9 @@ fn Slot.first_spare(self) -> Size? {
 
 // Returns how many fragments were dropped.
 pub fn Slot.drop_pending(edit self) -> Size {
+  claim @copies == (old @copies).filter(held => held.is_joined)
+  claim result == old @copies.size - @copies.size
+
   dropped = @copies.count(held => not held.is_joined)
   @copies.retain(held => held.is_joined)
   dropped
@@ -72,6 +101,11 @@ pub fn Slot.drop_pending(edit self) -> Size {
 
 // Marks every copy of a piece as part of a book.
 pub fn Slot.mark_joined(edit self, piece: Piece) {
+  claim @copies.map(held => held.piece) == (old @copies).map(held => held.piece)
+  claim every other: Piece {
+    @has_joined(other) == ((old self).has_joined(other) or (other == piece and @holds(piece)))
+  }
+
   for edit held in @copies {
     if held.piece == piece { held.is_joined = true }
   }
