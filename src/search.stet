@@ -6,7 +6,7 @@
 import crc
 import ./bursts { Burst }
 import ./fragment { Piece }
-import ./pile { Pile, Place }
+import ./pile { Held, Pile, Place, Slot }
 
 // This bounds the work, and also the risk, as each wrong way has one chance in 2^32 of agreeing.
 const max_ways = 1_024
@@ -39,64 +39,119 @@ pub fn text_of(pieces: [Piece]) -> Text { pieces.map(piece => piece.body).join("
 // Searches from each copy of a closing fragment, since each has its own time and burst.
 pub fn find_ways(pile: Pile, all_bursts: [Burst], closing: Piece) -> Findings {
   var findings = Findings.nothing
+  goal = Goal { pile, closing }
   for burst in all_bursts {
     last = burst.places[burst.places.size - 1]
-    if pile.held(last).piece != closing { continue }
+    if pile.held(last).piece == closing { search_bursts(goal, all_bursts, burst, edit findings) }
+  }
 
-    closed = pile.held(last).sent
-    search(pile, all_bursts, burst, closed, edit findings)
-    search(pile, singles(pile, closed), Burst { places: [last] }, closed, edit findings)
+  for held in pile.slots[pile.slots.size - 1].copies {
+    if held.piece == closing { search_parts(goal, held.sent, edit findings) }
   }
 
   findings
 }
 
+data Goal { pile: read Pile, closing: Piece }
+
 // Pending fragments are likelier than joined ones, and then those sent nearest the closing one.
-fn unlikeliness(pile: Pile, place: Place, closed: Moment) -> (Bool, Duration) {
-  held = pile.held(place)
+fn unlikeliness(held: Held, closed: Moment) -> (Bool, Duration) {
   (held.is_joined, max(held.sent - closed, closed - held.sent))
 }
 
-// Returns a burst of one for the likeliest copy of each piece.
-fn singles(pile: Pile, closed: Moment) -> List<Burst> {
-  var seen = Set<(Size, Piece)>(), found = List<Burst>()
-  for place in pile.places().sorted_by(place => unlikeliness(pile, place, closed)) {
-    if seen.add((place.slot, pile.held(place).piece)) { found.push(Burst { places: [place] }) }
+// Tries the way that has the fragments at `picked`, whose checksum is `sum`, and then the closing
+// one.
+fn try_way(goal: Goal, picked: [Size], sum: u32, edit findings: Findings) {
+  if crc.crc32(sum, goal.closing.body) != goal.closing.checksum { return }
+
+  var pieces = List<Piece>()
+  for slot, position in picked { pieces.push(goal.pile.slots[slot].copies[position].piece) }
+  pieces.push(goal.closing)
+  findings.add(pieces)
+}
+
+// ## Taking each part by itself
+
+fn search_parts(goal: Goal, closed: Moment, edit findings: Findings) {
+  choices = goal.pile.slots.map(slot => likeliest_copies(slot, closed))
+  var picked = List<Size>(), tries_left: Size = max_ways
+  try_parts(goal, choices, edit picked, 0, edit tries_left, edit findings)
+}
+
+// Returns the position of the likeliest copy of each piece, likeliest first.
+fn likeliest_copies(slot: Slot, closed: Moment) -> List<Size> {
+  positions = List.filled_by(slot.copies.size, position => position)
+  var found = List<Size>()
+  for position in positions.sorted_by(position => unlikeliness(slot.copies[position], closed)) {
+    if not found.any(other => slot.copies[other].piece == slot.copies[position].piece) {
+      found.push(position)
+    }
   }
 
   found
 }
 
-// Begins with the burst `start`, and fills the parts that it lacks from `sources`.
-fn search(pile: Pile, sources: [Burst], start: Burst, closed: Moment, edit findings: Findings) {
+// Tries the ways that begin with the fragments at `picked`, whose checksum is `sum`.
+fn try_parts(
+  goal: Goal,
+  choices: [List<Size>],
+  edit picked: List<Size>,
+  sum: u32,
+  edit tries_left: Size,
+  edit findings: Findings,
+) {
+  decreases goal.pile.slots.size - picked.size
+
+  slot = picked.size
+  if slot >= goal.pile.slots.size - 1 {
+    tries_left -= 1
+    return try_way(goal, picked, sum, edit findings)
+  }
+
+  for position in choices[slot] {
+    if tries_left == 0 { return }
+    sum_so_far = crc.crc32(sum, goal.pile.slots[slot].copies[position].piece.body)
+    picked.push(position)
+    try_parts(goal, choices, edit picked, sum_so_far, edit tries_left, edit findings)
+    _ = picked.pop()
+  }
+}
+
+// ## Taking whole bursts
+
+// Begins with the burst `start`, and fills the parts that it lacks from the others.
+fn search_bursts(goal: Goal, all_bursts: [Burst], start: Burst, edit findings: Findings) {
+  pile = goal.pile
   var offers = List.filled(pile.slots.size, List<Offer>())
-  for source, burst in sources {
+  for source, burst in all_bursts {
     for place in burst.places { offers[place.slot].push(Offer { place, source }) }
   }
 
+  closed = pile.held(start.places[start.places.size - 1]).sent
   for edit each in offers {
-    each.sort_by(offer => unlikeliness(pile, offer.place, closed))
+    each.sort_by(offer => unlikeliness(pile.held(offer.place), closed))
   }
 
-  var way = Way { chosen: List.filled(pile.slots.size, none) }
+  var way = Way { chosen: List.filled(pile.slots.size, none) }, picked = List<Size>()
   _ = way.fill(start)
-  way.extend(Options { pile, sources, offers }, 0, 0, edit findings)
+  way.extend(goal, Options { sources: all_bursts, offers }, edit picked, 0, edit findings)
 }
 
 // A fragment that could fill a part, and the position of its burst among the sources.
 data Offer { place: Place, source: Size }
 
 // `offers` has a list for each slot, likeliest first.
-data Options { pile: read Pile, sources: [Burst], offers: [List<Offer>] }
+data Options { sources: [Burst], offers: [List<Offer>] }
 
-type Way { chosen: List<Place?>, tries_left: Size = max_ways }
+// `chosen` has a position for each slot that's filled.
+type Way { chosen: List<Size?>, tries_left: Size = max_ways }
 
 // Fills every empty slot that the burst can, and returns those slots.
 fn Way.fill(edit self, burst: Burst) -> List<Size> {
   var filled = List<Size>()
   for place in burst.places {
     if @chosen[place.slot] is none {
-      @chosen[place.slot] = place
+      @chosen[place.slot] = place.position
       filled.push(place.slot)
     }
   }
@@ -104,26 +159,34 @@ fn Way.fill(edit self, burst: Burst) -> List<Size> {
   filled
 }
 
-// Tries the ways of filling the slots from `slot` on. The earlier pieces have the checksum `sum`.
+// Tries the ways of filling the slots after the fragments at `picked`, whose checksum is `sum`.
 // allow(may-not-terminate): each call fills its slot or moves to the next, and there are 255 at most
-fn Way.extend(edit self, options: Options, slot: Size, sum: u32, edit findings: Findings) {
-  if @chosen[slot] is some(place) {
-    piece = options.pile.held(place).piece
-    sum_so_far = crc.crc32(sum, piece.body)
-    checksum = piece.checksum else return @extend(options, slot + 1, sum_so_far, edit findings)
+fn Way.extend(
+  edit self,
+  goal: Goal,
+  options: Options,
+  edit picked: List<Size>,
+  sum: u32,
+  edit findings: Findings,
+) {
+  slot = picked.size
+  if slot >= goal.pile.slots.size - 1 {
     @tries_left -= 1
-    if sum_so_far == checksum { findings.add(@pieces(options.pile)) }
+    return try_way(goal, picked, sum, edit findings)
+  }
+
+  if @chosen[slot] is some(position) {
+    sum_so_far = crc.crc32(sum, goal.pile.slots[slot].copies[position].piece.body)
+    picked.push(position)
+    @extend(goal, options, edit picked, sum_so_far, edit findings)
+    _ = picked.pop()
     return
   }
 
   for offer in options.offers[slot] {
     if @tries_left == 0 { return }
     filled = @fill(options.sources[offer.source])
-    @extend(options, slot, sum, edit findings)
+    @extend(goal, options, edit picked, sum, edit findings)
     for each in filled { @chosen[each] = none }
   }
-}
-
-fn Way.pieces(self, pile: Pile) -> List<Piece> {
-  @chosen.map(place => pile.held(place else panic("the way is complete")).piece)
 }
