@@ -22,13 +22,13 @@ fn take_fragment(edit state: State, phone: Phone, sent: Moment, fragment: Fragme
   var pile = state.pile(id)
   is_known = state.has_joined(id, fragment.part - 1, fragment.piece)
   pile.slots[fragment.part - 1].add(fragment.piece, sent, was_joined: is_known)
-  books = joining.join_books(edit pile)
+  joins = joining.join_books(edit pile)
   state.save_pile(id, pile)
-  if books.is_empty() {
+  if joins.is_empty() {
     return if is_known { "OK known" } else { "OK pending" }
   }
 
   var reply = "OK joined"
-  for book in take books { reply.add(" {state.add_book(phone, book)}") }
+  for each in take joins { reply.add(" {state.add_book(phone, each.book)}") }
   reply
 }

@@ -4,19 +4,58 @@ import ./bursts
 import ./fragment { Piece }
 import ./pile { Pile }
 import ./search
+import ./ways { agrees, bodies, is_way, parts_of }
+
+// A book, and the pieces that it was made of.
+pub data Join { book: Book, way: List<Piece> }
+
+// Whether the book is one piece for each part, in order, and has the closing fragment's checksum.
+pub spec fn Join.is_from(self, parts: [[Piece]]) -> Bool {
+  @way.last() is some(closing)
+    and agrees(parts, closing, @way)
+    and @book.text.bytes == bodies(@way)
+    and closing.checksum == @book.checksum
+}
 
 // Returns the books that can now be joined, and marks their fragments.
-pub fn join_books(edit pile: Pile) -> List<Book> {
-  var books = List<Book>()
-  if pile.slots.any(slot => slot.copies.is_empty()) { return books }
+pub fn join_books(edit pile: Pile) -> List<Join> {
+  claim every each in result { each.is_from(parts_of(pile)) }
+
+  // Every piece is still held, and those that are newly marked are just those of these books.
+  claim parts_of(pile) == parts_of(old pile)
+  claim marks_only(old pile, pile, result)
+
+  spec before = pile
+  var joins = List<Join>()
+  if pile.slots.any(slot => slot.copies.is_empty()) { return joins }
 
   // One join changes which fragments are likeliest for the next, so start again after each.
   all_bursts = bursts.split(pile)
-  while next_way(pile, all_bursts) is some(pieces) { books.push(join(edit pile, pieces)) }
-  books
+  while next_way(pile, all_bursts) is some(way) {
+    invariant parts_of(pile) == parts_of(before)
+    invariant marks_only(before, pile, joins)
+    invariant every each in joins { each.is_from(parts_of(before)) }
+
+    joins.push(Join { book: join(edit pile, way), way })
+  }
+
+  joins
+}
+
+pub spec fn marks_only(before: Pile, after: Pile, joins: [Join]) -> Bool {
+  after.slots.size == before.slots.size and every at in 0..before.slots.size {
+    every piece: Piece {
+      after.slots[at].has_joined(piece)
+        == (before.slots[at].has_joined(piece) or any each in joins { each.way.get(at) == piece })
+    }
+  }
 }
 
 fn next_way(pile: Pile, all_bursts: [bursts.Burst]) -> List<Piece>? {
+  claim if result is some(way) {
+    way.last() is some(closing) and agrees(parts_of(pile), closing, way)
+  }
+
   var closings = List<Piece>()
   for held in pile.slots[pile.slots.size - 1].copies {
     if not held.is_joined { closings.push_unique(held.piece) }
@@ -30,6 +69,15 @@ fn next_way(pile: Pile, all_bursts: [bursts.Burst]) -> List<Piece>? {
 }
 
 fn join(edit pile: Pile, pieces: [Piece]) -> Book {
+  proved require is_way(parts_of(pile), pieces)
+  claim result.text.bytes == bodies(pieces) and pieces.last()?.checksum == result.checksum
+  claim parts_of(pile) == parts_of(old pile)
+  claim every at, slot in pile.slots {
+    every piece: Piece {
+      slot.has_joined(piece) == ((old pile).slots[at].has_joined(piece) or piece == pieces[at])
+    }
+  }
+
   var times = List<Moment>()
   for at, piece in pieces {
     for held in pile.slots[at].copies {

@@ -7,6 +7,7 @@ import crc
 import ./bursts { Burst }
 import ./fragment { Piece }
 import ./pile { Held, Pile, Place, Slot }
+import ./ways { agrees, bodies, is_ambiguous, parts_of }
 
 // This bounds the work, and also the risk, as each wrong way has one chance in 2^32 of agreeing.
 const max_ways = 1_024
@@ -34,10 +35,26 @@ fn Findings.add(edit self, take pieces: List<Piece>) {
   }
 }
 
-pub fn text_of(pieces: [Piece]) -> Text { pieces.map(piece => piece.body).join("") }
+pub fn text_of(pieces: [Piece]) -> Text {
+  claim result.bytes == bodies(pieces)
+
+  pieces.map(piece => piece.body).join("")
+}
+
+// Whether all that the findings say is so.
+pub spec fn Findings.are_true(self, parts: [[Piece]], closing: Piece) -> Bool {
+  match self {
+    :nothing => true
+    :one(way) => agrees(parts, closing, way)
+    :ambiguous => is_ambiguous(parts, closing)
+  }
+}
 
 // Searches from each copy of a closing fragment, since each has its own time and burst.
 pub fn find_ways(pile: Pile, all_bursts: [Burst], closing: Piece) -> Findings {
+  proved require pile.slots[pile.slots.size - 1].holds(closing)
+  claim result.are_true(parts_of(pile), closing)
+
   var findings = Findings.nothing
   goal = Goal { pile, closing }
   for burst in all_bursts {
@@ -54,6 +71,40 @@ pub fn find_ways(pile: Pile, all_bursts: [Burst], closing: Piece) -> Findings {
 
 data Goal { pile: read Pile, closing: Piece }
 
+spec fn Goal.allows(self, findings: Findings) -> Bool {
+  @pile.slots[@pile.slots.size - 1].holds(@closing) and findings.are_true(parts_of(@pile), @closing)
+}
+
+// Whether `picked` has a position in each of the first slots, and `sum` is those pieces' checksum.
+spec fn Goal.has_reached(self, picked: [Size], sum: u32) -> Bool {
+  picked.size < @pile.slots.size
+    and (every slot, position in picked { position < @pile.slots[slot].copies.size })
+    and sum == crc.crc32_of(0, bodies(pieces_at(@pile, picked)))
+}
+
+spec fn pieces_at(pile: Pile, picked: [Size]) -> [Piece] {
+  claim result.size == picked.size
+  claim every slot, position in picked {
+    if pile.slots.get(slot)?.copies.get(position) is some(held) { result[slot] == held.piece }
+  }
+
+  position = picked.last() else return []
+  slot = picked.size - 1
+  piece = pile.slots.get(slot)?.copies.get(position)?.piece else Piece { body: "" }
+  pieces_at(pile, picked[..slot]) + [piece]
+}
+
+// Adds the fragment at `position` in the next slot, and returns the new checksum.
+fn pick(goal: Goal, edit picked: List<Size>, position: Size, sum: u32) -> u32 {
+  proved require goal.has_reached(picked, sum) and picked.size < goal.pile.slots.size - 1
+  claim picked == old picked + [position] and goal.has_reached(picked, result)
+
+  piece = goal.pile.slots[picked.size].copies[position].piece
+  proof crc.crc32_of_concatenation(0, bodies(pieces_at(goal.pile, picked)), piece.body.bytes)
+  picked.push(position)
+  crc.crc32(sum, piece.body)
+}
+
 // Pending fragments are likelier than joined ones, and then those sent nearest the closing one.
 fn unlikeliness(held: Held, closed: Moment) -> (Bool, Duration) {
   (held.is_joined, max(held.sent - closed, closed - held.sent))
@@ -62,17 +113,26 @@ fn unlikeliness(held: Held, closed: Moment) -> (Bool, Duration) {
 // Tries the way that has the fragments at `picked`, whose checksum is `sum`, and then the closing
 // one.
 fn try_way(goal: Goal, picked: [Size], sum: u32, edit findings: Findings) {
+  proved require goal.has_reached(picked, sum) and picked.size == goal.pile.slots.size - 1
+  claim if goal.allows(old findings) { goal.allows(findings) }
+
+  proof crc.crc32_of_concatenation(0, bodies(pieces_at(goal.pile, picked)), goal.closing.body.bytes)
   if crc.crc32(sum, goal.closing.body) != goal.closing.checksum { return }
 
   var pieces = List<Piece>()
   for slot, position in picked { pieces.push(goal.pile.slots[slot].copies[position].piece) }
   pieces.push(goal.closing)
+  prove pieces == pieces_at(goal.pile, picked) + [goal.closing]
+  prove if goal.allows(findings) { agrees(parts_of(goal.pile), goal.closing, pieces) }
   findings.add(pieces)
 }
 
 // ## Taking each part by itself
 
 fn search_parts(goal: Goal, closed: Moment, edit findings: Findings) {
+  claim if goal.allows(old findings) { goal.allows(findings) }
+
+  proof crc.crc32_of_concatenation(0, [], [])
   choices = goal.pile.slots.map(slot => likeliest_copies(slot, closed))
   var picked = List<Size>(), tries_left: Size = max_ways
   try_parts(goal, choices, edit picked, 0, edit tries_left, edit findings)
@@ -92,6 +152,7 @@ fn likeliest_copies(slot: Slot, closed: Moment) -> List<Size> {
 }
 
 // Tries the ways that begin with the fragments at `picked`, whose checksum is `sum`.
+// allow(deep-input): each call takes the next slot, and there are 255 at most
 fn try_parts(
   goal: Goal,
   choices: [List<Size>],
@@ -100,6 +161,9 @@ fn try_parts(
   edit tries_left: Size,
   edit findings: Findings,
 ) {
+  proved require goal.has_reached(picked, sum)
+  claim picked == old picked
+  claim if goal.allows(old findings) { goal.allows(findings) }
   decreases goal.pile.slots.size - picked.size
 
   slot = picked.size
@@ -110,8 +174,7 @@ fn try_parts(
 
   for position in choices[slot] {
     if tries_left == 0 { return }
-    sum_so_far = crc.crc32(sum, goal.pile.slots[slot].copies[position].piece.body)
-    picked.push(position)
+    sum_so_far = pick(goal, edit picked, position, sum)
     try_parts(goal, choices, edit picked, sum_so_far, edit tries_left, edit findings)
     _ = picked.pop()
   }
@@ -121,6 +184,9 @@ fn try_parts(
 
 // Begins with the burst `start`, and fills the parts that it lacks from the others.
 fn search_bursts(goal: Goal, all_bursts: [Burst], start: Burst, edit findings: Findings) {
+  claim if goal.allows(old findings) { goal.allows(findings) }
+
+  proof crc.crc32_of_concatenation(0, [], [])
   pile = goal.pile
   var offers = List.filled(pile.slots.size, List<Offer>())
   for source, burst in all_bursts {
@@ -169,6 +235,10 @@ fn Way.extend(
   sum: u32,
   edit findings: Findings,
 ) {
+  proved require goal.has_reached(picked, sum)
+  claim picked == old picked
+  claim if goal.allows(old findings) { goal.allows(findings) }
+
   slot = picked.size
   if slot >= goal.pile.slots.size - 1 {
     @tries_left -= 1
@@ -176,8 +246,7 @@ fn Way.extend(
   }
 
   if @chosen[slot] is some(position) {
-    sum_so_far = crc.crc32(sum, goal.pile.slots[slot].copies[position].piece.body)
-    picked.push(position)
+    sum_so_far = pick(goal, edit picked, position, sum)
     @extend(goal, options, edit picked, sum_so_far, edit findings)
     _ = picked.pop()
     return
