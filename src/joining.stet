@@ -4,7 +4,7 @@ import ./bursts
 import ./fragment { Piece }
 import ./pile { Pile }
 import ./search
-import ./ways { agrees, bodies, is_way, parts_of }
+import ./ways { agrees, bodies, is_ambiguous, is_small, is_way, parts_of }
 
 // A book, and the pieces that it was made of.
 pub data Join { book: Book, way: List<Piece> }
@@ -17,6 +17,21 @@ pub spec fn Join.is_from(self, parts: [[Piece]]) -> Bool {
     and closing.checksum == @book.checksum
 }
 
+// Whether no other text agrees with the book's closing fragment.
+pub spec fn Join.is_certain(self, parts: [[Piece]]) -> Bool {
+  @way.last() is some(closing) and not is_ambiguous(parts, closing)
+}
+
+// Whether each closing fragment that's pending has no text that agrees with it, or has several.
+pub spec fn has_no_book_left(pile: Pile) -> Bool {
+  every closing: Piece, way: List<Piece> {
+    if pile.slots[pile.slots.size - 1].is_pending(closing)
+        and agrees(parts_of(pile), closing, way) {
+      is_ambiguous(parts_of(pile), closing)
+    }
+  }
+}
+
 // Returns the books that can now be joined, and marks their fragments.
 pub fn join_books(edit pile: Pile) -> List<Join> {
   claim every each in result { each.is_from(parts_of(pile)) }
@@ -24,6 +39,21 @@ pub fn join_books(edit pile: Pile) -> List<Join> {
   // Every piece is still held, and those that are newly marked are just those of these books.
   claim parts_of(pile) == parts_of(old pile)
   claim marks_only(old pile, pile, result)
+
+  // In a small pile, a closing fragment is joined if just one text agrees with it, and only then.
+  claim if is_small(parts_of(pile)) {
+    every each in result { each.is_certain(parts_of(pile)) }
+  }
+
+  claim if is_small(parts_of(pile)) { has_no_book_left(pile) }
+
+  // So one that two texts agree with stays pending.
+  spec last = (old pile).slots.size - 1
+  claim every closing: Piece {
+    if is_small(parts_of(pile)) and is_ambiguous(parts_of(pile), closing) {
+      pile.slots[last].has_joined(closing) == (old pile).slots[last].has_joined(closing)
+    }
+  }
 
   spec before = pile
   var joins = List<Join>()
@@ -35,6 +65,9 @@ pub fn join_books(edit pile: Pile) -> List<Join> {
     invariant parts_of(pile) == parts_of(before)
     invariant marks_only(before, pile, joins)
     invariant every each in joins { each.is_from(parts_of(before)) }
+    invariant if is_small(parts_of(before)) {
+      every each in joins { each.is_certain(parts_of(before)) }
+    }
 
     joins.push(Join { book: join(edit pile, way), way })
   }
@@ -56,12 +89,37 @@ fn next_way(pile: Pile, all_bursts: [bursts.Burst]) -> List<Piece>? {
     way.last() is some(closing) and agrees(parts_of(pile), closing, way)
   }
 
+  // In a pile of any size, nothing is joined whose findings are ambiguous.
+  claim if result is some(way) and way.last() is some(closing) {
+    search.find_ways(pile, all_bursts, closing) is :one(_)
+  }
+
+  claim if is_small(parts_of(pile)) {
+    if result is some(way) and way.last() is some(closing) {
+      not is_ambiguous(parts_of(pile), closing)
+    }
+  }
+
+  claim if is_small(parts_of(pile)) and result is none { has_no_book_left(pile) }
+
   var closings = List<Piece>()
   for held in pile.slots[pile.slots.size - 1].copies {
     if not held.is_joined { closings.push_unique(held.piece) }
   }
 
-  for closing in closings {
+  prove every closing: Piece {
+    if pile.slots[pile.slots.size - 1].is_pending(closing) { closings.has(closing) }
+  }
+
+  for at, closing in closings {
+    invariant every done in closings[..at] {
+      every way: List<Piece> {
+        if is_small(parts_of(pile)) and agrees(parts_of(pile), done, way) {
+          is_ambiguous(parts_of(pile), done)
+        }
+      }
+    }
+
     if search.find_ways(pile, all_bursts, closing) is :one(pieces) { return pieces }
   }
 

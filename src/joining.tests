@@ -54,6 +54,24 @@ test "fragments stay pending when two books agree with the checksum" {
   expect pile.slots.all(slot => slot.copies.all(held => not held.is_joined))
 }
 
+// There are 1,024 ways, and the rival has the unlikeliest fragment for every part.
+test "a rival book is found in the last way of the largest pile that's searched in full" {
+  pieces = ["plumless"] + pages("a", 10)
+  texts = upload(7, pieces)
+  decoys = upload(7, pages("b", 11))
+  var pile = empty_pile(11)
+  expect deliver(edit pile, -2_000h, upload(7, ["buckeroo"] + pieces[1..])[0]).is_empty()
+  for index in 0..10 {
+    expect deliver(edit pile, -1_000h - 2h * index, texts[index]).is_empty()
+    if index > 0 {
+      expect deliver(edit pile, -2h * index, decoys[index]).is_empty()
+    }
+  }
+
+  expect deliver(edit pile, 2h, texts[10]).is_empty()
+  expect pile.slots.all(slot => slot.copies.all(held => not held.is_joined))
+}
+
 test "two backups can share a piece" {
   var pile = empty_pile(2)
   expect upload(7, ["Week 1. ", "5"]).flat_map(text => deliver(edit pile, 0s, text))

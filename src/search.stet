@@ -7,7 +7,9 @@ import crc
 import ./bursts { Burst }
 import ./fragment { Piece }
 import ./pile { Held, Pile, Place, Slot }
-import ./ways { agrees, bodies, is_ambiguous, parts_of }
+import ./ways {
+  a_way_is_counted, agrees, bodies, different, is_ambiguous, is_small, parts_of, ways_from,
+}
 
 // This bounds the work, and also the risk, as each wrong way has one chance in 2^32 of agreeing.
 const max_ways = 1_024
@@ -50,10 +52,28 @@ pub spec fn Findings.are_true(self, parts: [[Piece]], closing: Piece) -> Bool {
   }
 }
 
+// Whether the findings take this way's text into account.
+pub spec fn Findings.cover(self, way: [Piece]) -> Bool {
+  match self {
+    :nothing => false
+    :one(first) => bodies(first) == bodies(way)
+    :ambiguous => true
+  }
+}
+
+spec fn Findings.follow(self, earlier: Findings) -> Bool {
+  earlier is :nothing or self == earlier or self is :ambiguous
+}
+
 // Searches from each copy of a closing fragment, since each has its own time and burst.
 pub fn find_ways(pile: Pile, all_bursts: [Burst], closing: Piece) -> Findings {
   proved require pile.slots[pile.slots.size - 1].holds(closing)
   claim result.are_true(parts_of(pile), closing)
+
+  // In a small pile, no way that agrees is missed.
+  claim every way: List<Piece> {
+    if is_small(parts_of(pile)) and agrees(parts_of(pile), closing, way) { result.cover(way) }
+  }
 
   var findings = Findings.nothing
   goal = Goal { pile, closing }
@@ -62,7 +82,14 @@ pub fn find_ways(pile: Pile, all_bursts: [Burst], closing: Piece) -> Findings {
     if pile.held(last).piece == closing { search_bursts(goal, all_bursts, burst, edit findings) }
   }
 
-  for held in pile.slots[pile.slots.size - 1].copies {
+  for at, held in pile.slots[pile.slots.size - 1].copies {
+    invariant if is_small(parts_of(pile))
+        and any earlier in pile.slots[pile.slots.size - 1].copies[..at] {
+          earlier.piece == closing
+        } {
+      goal.is_searched([], findings)
+    }
+
     if held.piece == closing { search_parts(goal, held.sent, edit findings) }
   }
 
@@ -80,6 +107,13 @@ spec fn Goal.has_reached(self, picked: [Size], sum: u32) -> Bool {
   picked.size < @pile.slots.size
     and (every slot, position in picked { position < @pile.slots[slot].copies.size })
     and sum == crc.crc32_of(0, bodies(pieces_at(@pile, picked)))
+}
+
+// Whether the findings cover every agreeing way that begins with these pieces.
+spec fn Goal.is_searched(self, start: [Piece], findings: Findings) -> Bool {
+  every way: List<Piece> {
+    if agrees(parts_of(@pile), @closing, way) and start.is_prefix_of(way) { findings.cover(way) }
+  }
 }
 
 spec fn pieces_at(pile: Pile, picked: [Size]) -> [Piece] {
@@ -115,8 +149,17 @@ fn unlikeliness(held: Held, closed: Moment) -> (Bool, Duration) {
 fn try_way(goal: Goal, picked: [Size], sum: u32, edit findings: Findings) {
   proved require goal.has_reached(picked, sum) and picked.size == goal.pile.slots.size - 1
   claim if goal.allows(old findings) { goal.allows(findings) }
+  claim findings.follow(old findings)
+  claim goal.is_searched(pieces_at(goal.pile, picked), findings)
 
   proof crc.crc32_of_concatenation(0, bodies(pieces_at(goal.pile, picked)), goal.closing.body.bytes)
+  prove every way: List<Piece> {
+    if agrees(parts_of(goal.pile), goal.closing, way)
+        and pieces_at(goal.pile, picked).is_prefix_of(way) {
+      way == pieces_at(goal.pile, picked) + [goal.closing]
+    }
+  }
+
   if crc.crc32(sum, goal.closing.body) != goal.closing.checksum { return }
 
   var pieces = List<Piece>()
@@ -131,6 +174,8 @@ fn try_way(goal: Goal, picked: [Size], sum: u32, edit findings: Findings) {
 
 fn search_parts(goal: Goal, closed: Moment, edit findings: Findings) {
   claim if goal.allows(old findings) { goal.allows(findings) }
+  claim findings.follow(old findings)
+  claim if is_small(parts_of(goal.pile)) { goal.is_searched([], findings) }
 
   proof crc.crc32_of_concatenation(0, [], [])
   choices = goal.pile.slots.map(slot => likeliest_copies(slot, closed))
@@ -140,15 +185,41 @@ fn search_parts(goal: Goal, closed: Moment, edit findings: Findings) {
 
 // Returns the position of the likeliest copy of each piece, likeliest first.
 fn likeliest_copies(slot: Slot, closed: Moment) -> List<Size> {
+  claim offers_each_piece(result, slot.copies.map(held => held.piece))
+
+  spec pieces = slot.copies.map(held => held.piece)
   positions = List.filled_by(slot.copies.size, position => position)
+  prove every position in 0..pieces.size {
+    positions[position] == position and positions.has(position)
+  }
+
+  in_order = positions.sorted_by(position => unlikeliness(slot.copies[position], closed))
+  prove every position in 0..pieces.size { in_order.has(position) }
+
   var found = List<Size>()
-  for position in positions.sorted_by(position => unlikeliness(slot.copies[position], closed)) {
+  for at, position in in_order {
+    invariant every done in in_order[..at] {
+      any other in found { pieces.get(other) == pieces.get(done) }
+    }
+
     if not found.any(other => slot.copies[other].piece == slot.copies[position].piece) {
       found.push(position)
     }
   }
 
+  proof pigeonhole(
+    found,
+    position => pieces.get(position) else Piece { body: "" },
+    different(pieces),
+  )
   found
+}
+
+// Whether the positions name every piece, and there are no more of them than that takes.
+spec fn offers_each_piece(positions: [Size], pieces: [Piece]) -> Bool {
+  positions.size <= different(pieces).size and every piece in pieces {
+    any position in positions { pieces.get(position) == piece }
+  }
 }
 
 // Tries the ways that begin with the fragments at `picked`, whose checksum is `sum`.
@@ -164,6 +235,17 @@ fn try_parts(
   proved require goal.has_reached(picked, sum)
   claim picked == old picked
   claim if goal.allows(old findings) { goal.allows(findings) }
+  claim findings.follow(old findings)
+
+  // Each way takes one try, and with enough of them none is left out.
+  proved require choices.size == goal.pile.slots.size
+    and every slot, positions in choices { offers_each_piece(positions, parts_of(goal.pile)[slot]) }
+
+  claim old tries_left - tries_left <= ways_from(parts_of(goal.pile), picked.size)
+  claim if old tries_left >= ways_from(parts_of(goal.pile), picked.size) {
+    goal.is_searched(pieces_at(goal.pile, picked), findings)
+  }
+
   decreases goal.pile.slots.size - picked.size
 
   slot = picked.size
@@ -172,9 +254,42 @@ fn try_parts(
     return try_way(goal, picked, sum, edit findings)
   }
 
-  for position in choices[slot] {
+  spec parts = parts_of(goal.pile)
+  spec start = pieces_at(goal.pile, picked)
+  spec each = ways_from(parts, slot + 1)
+  spec tries = tries_left
+  spec first_findings = findings
+  prove choices[slot].size * each <= ways_from(parts, slot)
+  for at, position in choices[slot] {
+    invariant tries - tries_left <= at * each
+    invariant findings.follow(first_findings)
+    invariant if tries >= ways_from(parts, slot) {
+      every way: List<Piece> {
+        if agrees(parts, goal.closing, way) and start.is_prefix_of(way) {
+          every done in choices[slot][..at] {
+            if parts[slot].get(done) == way[slot] { findings.cover(way) }
+          }
+        }
+      }
+    }
+
+    prove (at + 1) * each <= ways_from(parts, slot)
+    prove every way: List<Piece> {
+      if agrees(parts, goal.closing, way) { each >= 1 }
+    } by {
+      a_way_is_counted(parts, way, slot + 1)
+    }
+
     if tries_left == 0 { return }
     sum_so_far = pick(goal, edit picked, position, sum)
+    prove pieces_at(goal.pile, picked) == start + [parts[slot][position]]
+    prove if tries >= ways_from(parts, slot) { tries_left >= each }
+    prove every way: List<Piece> {
+      if start.is_prefix_of(way) and way.get(slot) == parts[slot][position] {
+        pieces_at(goal.pile, picked).is_prefix_of(way)
+      }
+    }
+
     try_parts(goal, choices, edit picked, sum_so_far, edit tries_left, edit findings)
     _ = picked.pop()
   }

@@ -26,3 +26,36 @@ pub spec fn is_ambiguous(parts: [[Piece]], closing: Piece) -> Bool {
     agrees(parts, closing, one) and agrees(parts, closing, other) and bodies(one) != bodies(other)
   }
 }
+
+// Whether there are at most 1,024 ways for each closing fragment.
+pub spec fn is_small(parts: [[Piece]]) -> Bool { ways_from(parts, 0) <= 1_024 }
+
+// The number of ways of choosing the parts from `start` on, up to the closing one.
+pub spec fn ways_from(parts: [[Piece]], start: Int) -> Int {
+  claim result >= 0
+  decreases parts.size - start
+
+  if start < 0 or start >= parts.size - 1 { return 1 }
+  different(parts[start]).size * ways_from(parts, start + 1)
+}
+
+// A piece that was repeated counts once.
+pub spec fn different(pieces: [Piece]) -> [Piece] {
+  claim result.all_distinct(piece => piece)
+  claim every piece: Piece { result.has(piece) == pieces.has(piece) }
+
+  last = pieces.last() else return []
+  earlier = different(pieces[..pieces.size - 1])
+  if earlier.has(last) { earlier } else { earlier + [last] }
+}
+
+pub proof fn a_way_is_counted(parts: [[Piece]], way: [Piece], start: Int) {
+  require is_way(parts, way)
+  claim ways_from(parts, start) >= 1
+  decreases parts.size - start
+
+  if 0 <= start < parts.size - 1 {
+    prove different(parts[start]).has(way[start])
+    a_way_is_counted(parts, way, start + 1)
+  }
+}
