@@ -1,23 +1,121 @@
 // The commands that write. Each edits a draft of the State, which is discarded if it's rejected.
-import ./fragment { Fragment }
+import ./fragment { Fragment, Piece }
 import ./joining
+import ./pile { Pile }
 import ./protocol { Command }
-import ./state { Phone, PileId, State }
+import ./state { BookKey, Phone, PileId, SlotKey, State }
+import ./ways { is_small, parts_of }
 
 // Returns the reply.
 pub fn run(edit state: State, command: Command) -> Text {
+  claim if succeeds { touches_only(old state, state, pile_of(command)) }
+  claim if succeeds { marks_only_books(old state, state) }
+
+  // A fragment that's confirmed is saved, and only a book takes one that was pending before.
+  claim if succeeds and command is :receive(_, _, fragment) {
+    is_kept(state, pile_of(command).slot_key(fragment.part - 1), fragment.piece)
+      and keeps_pending(old state, state)
+  }
+
+  claim if succeeds and command is :receive(_, _, _) {
+    joins_rightly(old state, state, state.pile(pile_of(command)))
+  }
+
+  claim if succeeds and command is :drop(id) { is_dropped(old state, state, id) }
+
   match command {
     :receive(phone, sent, fragment) => take_fragment(edit state, phone, sent, fragment)
-    :drop(id) => {
-      var pile = state.pile(id), dropped = 0
-      for edit slot in pile.slots { dropped += slot.drop_pending() }
-      state.save_pile(id, pile)
-      "OK {dropped}"
+    :drop(id) => drop_pile(edit state, id)
+  }
+}
+
+spec fn pile_of(command: Command) -> PileId {
+  match command {
+    :receive(phone, _, fragment) => PileId {
+      phone,
+      reference: fragment.reference,
+      count: fragment.count,
+    }
+    :drop(id) => id
+  }
+}
+
+// Whether other piles, other phones' books, and the books that this phone had are all unchanged.
+spec fn touches_only(before: State, after: State, id: PileId) -> Bool {
+  after.has_books_of(before)
+    and (every key: BookKey {
+      key.0 == id.phone or after.book_at(key) == before.book_at(key)
+    })
+    and (every key: SlotKey { id.owns(key) or after.slot_at(key) == before.slot_at(key) })
+    and every key: SlotKey, piece: Piece {
+      id.owns(key) or after.is_joined(key, piece) == before.is_joined(key, piece)
+    }
+}
+
+// Whether every mark is kept, and each new one is on a piece of a saved book.
+spec fn marks_only_books(before: State, after: State) -> Bool {
+  every key: SlotKey, piece: Piece {
+    if before.is_joined(key, piece) {
+      after.is_joined(key, piece)
+    } else {
+      not after.is_joined(key, piece) or after.is_in_a_book(key, piece)
     }
   }
 }
 
+spec fn is_kept(state: State, key: SlotKey, piece: Piece) -> Bool {
+  state.is_pending(key, piece) or state.is_joined(key, piece)
+}
+
+spec fn keeps_pending(before: State, after: State) -> Bool {
+  every key: SlotKey, piece: Piece {
+    if before.is_pending(key, piece) {
+      after.is_pending(key, piece) or after.is_in_a_book(key, piece)
+    }
+  }
+}
+
+// Whether each new book is a way through the pile that agrees with its closing fragment. If the
+// pile is small, no other text does, and no such book is left unjoined.
+spec fn joins_rightly(before: State, after: State, pile: Pile) -> Bool {
+  parts = parts_of(pile)
+  (not is_small(parts) or joining.has_no_book_left(pile)) and every key: BookKey {
+    after.book_at(key) == before.book_at(key) or any each: joining.Join {
+      after.book_at(key) == each.book
+        and each.is_from(parts)
+        and (not is_small(parts) or each.is_certain(parts))
+    }
+  }
+}
+
+// Whether the pile has nothing pending, and there's no new book.
+spec fn is_dropped(before: State, after: State, id: PileId) -> Bool {
+  before.has_books_of(after)
+    and every key: SlotKey, piece: Piece { not (id.owns(key) and after.is_pending(key, piece)) }
+}
+
+fn drop_pile(edit state: State, id: PileId) -> Text {
+  claim if succeeds { touches_only(old state, state, id) }
+  claim if succeeds { marks_only_books(old state, state) }
+  claim if succeeds { is_dropped(old state, state, id) }
+
+  var pile = state.pile(id), dropped = 0
+  for edit slot in pile.slots { dropped += slot.drop_pending() }
+  state.save_pile(id, pile)
+  "OK {dropped}"
+}
+
 fn take_fragment(edit state: State, phone: Phone, sent: Moment, fragment: Fragment) -> Text {
+  spec pile_id = PileId { phone, reference: fragment.reference, count: fragment.count }
+  claim if succeeds { touches_only(old state, state, pile_id) }
+  claim if succeeds { marks_only_books(old state, state) }
+  claim if succeeds {
+    is_kept(state, pile_id.slot_key(fragment.part - 1), fragment.piece)
+  }
+
+  claim if succeeds { keeps_pending(old state, state) }
+  claim if succeeds { joins_rightly(old state, state, state.pile(pile_id)) }
+
   id = PileId { phone, reference: fragment.reference, count: fragment.count }
   var pile = state.pile(id)
   is_known = state.has_joined(id, fragment.part - 1, fragment.piece)
@@ -29,6 +127,19 @@ fn take_fragment(edit state: State, phone: Phone, sent: Moment, fragment: Fragme
   }
 
   var reply = "OK joined"
-  for each in take joins { reply.add(" {state.add_book(phone, each.book)}") }
+  spec saved = state
+  for at, each in joins {
+    invariant state.has_piles_of(saved) and state.has_books_of(saved)
+    invariant every key: BookKey { key.0 == phone or state.book_at(key) == saved.book_at(key) }
+    invariant every key: BookKey {
+      state.book_at(key) == saved.book_at(key)
+        or any done in joins { state.book_at(key) == done.book }
+    }
+
+    invariant every done in joins[..at] { state.has_book_of(phone, done.way) }
+
+    reply.add(" {state.add_book(phone, each.book)}")
+  }
+
   reply
 }

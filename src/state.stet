@@ -5,6 +5,7 @@ import ./book { Book }
 import ./fragment { PartNumber, Piece, Reference }
 import ./pile { Pile, Slot }
 import ./rejection { Rejection }
+import ./ways { bodies }
 
 const max_books_per_phone = 10_000
 const max_pending_parts_per_phone = 10_000
@@ -29,9 +30,13 @@ BookIndexes is store.Indexes<BookKey, Book> {
 pub data PileId { phone: Phone, reference: Reference, count: PartNumber }
 
 // A pile has a row for each part, so that a new fragment doesn't rewrite all of it.
-type SlotKey = (Phone, Reference, PartNumber, Int)
+pub type SlotKey = (Phone, Reference, PartNumber, Int)
 
-fn PileId.slot_key(self, index: Size) -> SlotKey { (@phone, @reference, @count, index + 1) }
+pub fn PileId.slot_key(self, index: Size) -> SlotKey { (@phone, @reference, @count, index + 1) }
+
+pub spec fn PileId.owns(self, key: SlotKey) -> Bool {
+  key.0 == @phone and key.1 == @reference and key.2 == @count and 1 <= key.3 <= @count
+}
 
 data SlotIndexes { pending: store.Index<Phone> }
 
@@ -72,9 +77,53 @@ pub State is saved_state.Stored {
   }
 }
 
+// ## What the claims say about the saved data
+
+pub spec fn State.slot_at(self, key: SlotKey) -> Slot { @slots.row(key) else Slot {} }
+
+pub spec fn State.book_at(self, key: BookKey) -> Book? { @books.row(key) }
+
+// Whether a piece is marked as being in a book, in its slot or after leaving it.
+pub spec fn State.is_joined(self, key: SlotKey, piece: Piece) -> Bool {
+  @slot_at(key).has_joined(piece) or @retired.row(piece_key(key, piece)) is not none
+}
+
+pub spec fn State.is_pending(self, key: SlotKey, piece: Piece) -> Bool {
+  @slot_at(key).holds(piece) and not @is_joined(key, piece)
+}
+
+// Whether the phone has a book whose text and checksum are those of this way.
+pub spec fn State.has_book_of(self, phone: Phone, way: [Piece]) -> Bool {
+  any number: Int {
+    @books.row((phone, number)) is some(book)
+      and book.text.bytes == bodies(way)
+      and way.last()?.checksum == book.checksum
+  }
+}
+
+// Whether one of the phone's books has this piece as this part.
+pub spec fn State.is_in_a_book(self, key: SlotKey, piece: Piece) -> Bool {
+  any way: List<Piece> {
+    way.size == key.2 and way.get(key.3 - 1) == piece and @has_book_of(key.0, way)
+  }
+}
+
+pub spec fn State.has_books_of(self, earlier: State) -> Bool {
+  every key: BookKey {
+    if earlier.books.row(key) is some(book) { @books.row(key) == book }
+  }
+}
+
+pub spec fn State.has_piles_of(self, earlier: State) -> Bool {
+  identical(@slots, earlier.slots) and identical(@retired, earlier.retired)
+}
+
 // ## Piles
 
 pub fn State.pile(self, id: PileId) -> Pile {
+  claim result.slots.size == id.count
+  claim every index, slot in result.slots { slot == @slot_at(id.slot_key(index)) }
+
   Pile { slots: List.filled_by(id.count, index => @slots.get(id.slot_key(index)) else Slot {}) }
 }
 
@@ -88,24 +137,70 @@ pub fn State.pending_piles(self, phone: Phone) -> List<PileId> {
 
 // Returns whether a piece has gone into a book as this part, however long ago.
 pub fn State.has_joined(self, id: PileId, index: Size, piece: Piece) -> Bool {
+  claim result == @is_joined(id.slot_key(index), piece)
+
   key = id.slot_key(index)
   (@slots.get(key) is some(slot) and slot.has_joined(piece)) or @retired.has(piece_key(key, piece))
 }
 
 pub fn State.save_pile(edit self, id: PileId, pile: Pile) {
   require pile.slots.size == id.count
+  claim identical(@books, old @books)
+  claim every key: SlotKey {
+    @slot_at(key) == if id.owns(key) { pile.slots[key.3 - 1] } else { (old self).slot_at(key) }
+  }
 
-  for index, slot in pile.slots { @save_slot(id.slot_key(index), slot) }
+  // A mark is never forgotten.
+  claim every key: SlotKey, piece: Piece {
+    @is_joined(key, piece) == ((old self).is_joined(key, piece) or @slot_at(key).has_joined(piece))
+  }
+
+  spec before = self
+  for index, slot in pile.slots {
+    invariant identical(@books, before.books)
+    invariant every key: SlotKey {
+      @slot_at(key)
+        == if id.owns(key) and key.3 <= index { pile.slots[key.3 - 1] } else { before.slot_at(key) }
+    }
+
+    invariant every key: SlotKey, piece: Piece {
+      @is_joined(key, piece) == (before.is_joined(key, piece) or @slot_at(key).has_joined(piece))
+    }
+
+    @save_slot(id.slot_key(index), slot)
+  }
 
   pending_parts = @slots.count_by(it => it.pending, id.phone)
   if pending_parts > max_pending_parts_per_phone { fail Rejection.full }
 }
 
 fn State.save_slot(edit self, key: SlotKey, slot: Slot) {
+  claim identical(@books, old @books)
+  claim every each: SlotKey {
+    @slot_at(each) == if each == key { slot } else { (old self).slot_at(each) }
+  }
+
+  claim every each: SlotKey, piece: Piece {
+    @is_joined(each, piece)
+      == ((old self).is_joined(each, piece) or @slot_at(each).has_joined(piece))
+  }
+
   saved = @slots.get(key) else Slot {}
   if saved == slot { return }
 
-  for held in saved.copies {
+  spec before = self
+  for at, held in saved.copies {
+    invariant identical(@books, before.books) and identical(@slots, before.slots)
+    invariant every each: SlotKey, piece: Piece {
+      @is_joined(each, piece) == before.is_joined(each, piece)
+    }
+
+    invariant every done in saved.copies[..at] {
+      if done.is_joined and not slot.has_joined(done.piece) {
+        @retired.row(piece_key(key, done.piece)) is not none
+      }
+    }
+
     if held.is_joined and not slot.has_joined(held.piece) {
       @retired.put(piece_key(key, held.piece), ())
     }
@@ -118,6 +213,17 @@ fn State.save_slot(edit self, key: SlotKey, slot: Slot) {
 
 // Returns the book's number. A book that the phone has sent before keeps the one that it had.
 pub fn State.add_book(edit self, phone: Phone, take book: Book) -> Int {
+  claim @has_piles_of(old self) and @has_books_of(old self)
+  claim if succeeds {
+    @books.row((phone, result)) is some(saved)
+      and saved.text == (old book).text
+      and saved.checksum == (old book).checksum
+  }
+
+  claim every key: BookKey {
+    @books.row(key) == (old @books).row(key) or (key.0 == phone and @books.row(key) == old book)
+  }
+
   for row in @books.all_with_key(it => it.checksum, (phone, book.checksum)) {
     if row.value().text == book.text { return row.key().1 }
   }
