@@ -3,7 +3,7 @@ import ./fragment { Fragment, Piece }
 import ./joining
 import ./pile { Pile }
 import ./protocol { Command }
-import ./state { BookKey, Phone, PileId, SlotKey, State }
+import ./state { BookKey, marks_only_books, Phone, PileId, SlotKey, State }
 import ./ways { is_small, parts_of }
 
 // Returns the reply.
@@ -50,17 +50,6 @@ spec fn touches_only(before: State, after: State, id: PileId) -> Bool {
     and every key: SlotKey, piece: Piece {
       id.owns(key) or after.is_joined(key, piece) == before.is_joined(key, piece)
     }
-}
-
-// Whether every mark is kept, and each new one is on a piece of a saved book.
-spec fn marks_only_books(before: State, after: State) -> Bool {
-  every key: SlotKey, piece: Piece {
-    if before.is_joined(key, piece) {
-      after.is_joined(key, piece)
-    } else {
-      not after.is_joined(key, piece) or after.is_in_a_book(key, piece)
-    }
-  }
 }
 
 spec fn is_kept(state: State, key: SlotKey, piece: Piece) -> Bool {

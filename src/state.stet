@@ -73,7 +73,13 @@ pub State is saved_state.Stored {
   // This runs after every change, and nothing is saved if a rule is broken.
   fn rules(before: State, after: State, edit tx: saved_state.Tx) {
     books_are_fixed = after.books.all_old_rows(before.books, _ => false)
-    tx.guard_rule("a book is never changed or removed", books_are_fixed)
+    kept_books = tx.keeps_rule("a book is never changed or removed", books_are_fixed)
+    proved require kept_books
+
+    // A marked piece may be let go, so no command may mark one that isn't in a book.
+    if not tx.skips_proof {
+      proved require marks_only_books(before, after)
+    }
   }
 }
 
@@ -105,6 +111,17 @@ pub spec fn State.has_book_of(self, phone: Phone, way: [Piece]) -> Bool {
 pub spec fn State.is_in_a_book(self, key: SlotKey, piece: Piece) -> Bool {
   any way: List<Piece> {
     way.size == key.2 and way.get(key.3 - 1) == piece and @has_book_of(key.0, way)
+  }
+}
+
+// Whether every mark is kept, and each new one is on a piece of a saved book.
+pub spec fn marks_only_books(before: State, after: State) -> Bool {
+  every key: SlotKey, piece: Piece {
+    if before.is_joined(key, piece) {
+      after.is_joined(key, piece)
+    } else {
+      not after.is_joined(key, piece) or after.is_in_a_book(key, piece)
+    }
   }
 }
 
