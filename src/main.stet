@@ -5,11 +5,28 @@ import cli
 import net
 import system
 import tasks
+import server/auth_throttle
 import server/config
 import server/listener
 import server/saved_state
 import ./state { database }
 import ./talk
+
+// Nothing is read from the saved data or changed in it, except for a connection that has signed in.
+claim before saved_state.Database.state(_) inside talk.handle_connection {
+  auth_throttle.verify_token_text returned :valid(_)
+}
+
+claim before saved_state.Database.change(_, _, _) inside talk.handle_connection {
+  auth_throttle.verify_token_text returned :valid(_)
+}
+
+claim never uses saved_state.Store except [
+  saved_state.Database.state,
+  saved_state.Database.change,
+  saved_state.Database.open_in,
+  saved_state.Database.attend,
+]
 
 data Options is cli.Cli {
   listen: net.Address,  // where gateways connect
