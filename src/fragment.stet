@@ -1,6 +1,7 @@
 // The format of a fragment, which is the same in both directions. It begins with the reference, the
 // part number and the part count, as two hex digits each. Then comes a piece of the book. The last
 // part ends with the CRC-32 of the whole book, as eight hex digits.
+import ./sms
 
 pub const header_size = 6
 pub const checksum_size = 8
@@ -40,4 +41,23 @@ pub fn Fragment.write(self) -> Text {
   header = "{Int(@reference).hex(2)}{@part.hex(2)}{@count.hex(2)}"
   closing: Text = if @piece.checksum is some(sum) { Int(sum).hex(checksum_size) } else { "" }
   "{header}{@piece.body}{closing}"
+}
+
+pub proof fn a_fragment_reads_back(fragment: Fragment) { claim parse(fragment.write()) == fragment }
+
+// The header and the checksum take one place for each digit, in either encoding.
+pub proof fn digits_are_narrow(fragment: Fragment) {
+  spec digits = if fragment.part == fragment.count { 14 } else { 6 }
+  claim sms.width(fragment.write()).septets == digits + sms.width(fragment.piece.body).septets
+  claim sms.width(fragment.write()).units == digits + sms.width(fragment.piece.body).units
+
+  text = fragment.write()
+  end = 6 + fragment.piece.body.size
+  prove text.size == fragment.piece.body.size + digits
+  prove text.bytes[6..end] == fragment.piece.body.bytes
+  prove sms.is_plain(text.bytes[..6]) and sms.is_plain(text.bytes[end..])
+  sms.plain_is_narrow(text[..6])
+  sms.plain_is_narrow(text[end..])
+  sms.widths_add(text[..6], fragment.piece.body, text[..end])
+  sms.widths_add(text[..end], text[end..], text)
 }

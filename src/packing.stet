@@ -4,26 +4,127 @@ import unicode
 import ./book { Book }
 import ./fragment { checksum_size, Fragment, header_size, PartNumber, Piece, Reference }
 import ./sms { Sms, Width }
+import ./ways { bodies }
 
 // Returns none if the book can't be sent without splitting a letter. That takes a letter with
 // dozens of marks, or a book of the greatest length that the phone cut inside its letters.
 pub fn pack(book: Book, reference: Reference) -> List<Sms>? {
-  // A letter is what a person sees as one, so ɔ stays with its tone mark.
-  letters = unicode.graphemes(book.text).list()
-  ends = try cut(letters.map(letter => sms.width(letter)))
+  // Read in order, the texts are the parts of one upload, which makes this book.
+  claim if result is some(messages) {
+    any way: List<Piece> {
+      bodies(way) == book.text.bytes
+        and way.last()?.checksum == book.checksum
+        and is_between_letters(way, letters_of(book.text))
+        and way.size == messages.size
+        and every index, message in messages {
+          fragment.parse(message.text) is some(parsed)
+            and parsed.reference == reference
+            and parsed.part == index + 1
+            and parsed.count == messages.size
+            and parsed.piece == way[index]
+        }
+    }
+  }
+
+  // If 255 texts or fewer can carry the letters, then the book is sent, and in no more than that.
+  claim every other: List<Int> {
+    if is_cutting(widths_of(letters_of(book.text)), other) and other.size <= 255 {
+      result is some(messages) and messages.size <= other.size
+    }
+  }
+
+  letters = letters_of(book.text)
+  ends = try cut(widths_of(letters))
   count = try PartNumber.of(ends.size)
 
+  spec var way = List<Piece>()
   var messages = List<Sms>(), start = 0
   for index, end in ends {
+    invariant start == start_of(ends, index) and way.size == index and messages.size == index
+    invariant bodies(way) == spelling(letters[..start])
+    invariant every i, piece in way {
+      piece.body.bytes == spelling(letters[start_of(ends, i)..ends[i]])
+        and piece.checksum == (if i + 1 == count { book.checksum } else { none })
+        and fragment.parse(messages[i].text) is some(parsed)
+        and parsed.reference == reference
+        and parsed.part == i + 1
+        and parsed.count == count
+        and parsed.piece == piece
+    }
+
     part = index + 1
     checksum: u32? = if part == count { book.checksum } else { none }
-    piece = Piece { body: letters[start..end].join(""), checksum }
-    text = Fragment { reference, part, count, piece }.write()
+    piece = Piece { body: spell(letters[start..end]), checksum }
+    prove piece.body.bytes == spelling(letters[start..end])
+    prove spelling(letters[..end]) == spelling(letters[..start]) + spelling(letters[start..end])
+    spec way = way + [piece]
+    outgoing = Fragment { reference, part, count, piece }
+    proof fragment.a_fragment_reads_back(outgoing)
+    text = outgoing.write()
+
+    // So the widths that `cut` goes by are those of the real text, and this can't panic.
+    prove sms.width(text).fits() by { fragment.digits_are_narrow(outgoing) }
+
     messages.push(Sms.checked(text) else panic("`cut` left room for the header and checksum"))
     start = end
   }
 
   messages
+}
+
+// A letter is what a person sees as one, so ɔ stays with its tone mark.
+fn letters_of(text: Str) -> List<Str> {
+  claim spelling(result) == text.bytes
+
+  // The library says nothing to a proof about its slices, so only their sizes are used.
+  var graphemes = unicode.graphemes(text), letters = List<Str>(), start = 0
+  while start < text.size {
+    invariant 0 <= start <= text.size and spelling(letters) == text.bytes[..start]
+
+    letter = graphemes.next() else panic("some of the text is left")
+    letters.push(text[start..start + letter.size])
+    start += letter.size
+  }
+
+  letters
+}
+
+fn spell(letters: [Str]) -> Text {
+  claim result.bytes == spelling(letters)
+  claim sms.width(result).septets == letters.sum(letter => sms.width(letter).septets)
+  claim sms.width(result).units == letters.sum(letter => sms.width(letter).units)
+
+  var text = ""
+  for at, letter in letters {
+    invariant text.bytes == spelling(letters[..at])
+    invariant sms.width(text).septets == letters[..at].sum(each => sms.width(each).septets)
+    invariant sms.width(text).units == letters[..at].sum(each => sms.width(each).units)
+
+    spec before = text
+    text.add(letter)
+    proof sms.widths_add(before, letter, text)
+  }
+
+  text
+}
+
+fn widths_of(letters: [Str]) -> List<Width> {
+  claim result.size == letters.size
+    and every i, letter in letters { result[i] == sms.width(letter) }
+
+  letters.map(letter => sms.width(letter))
+}
+
+spec fn spelling(letters: [Str]) -> [u8] { letters.flat_map(letter => letter.bytes) }
+
+// Whether each piece is a run of whole letters, which begins where the one before ends.
+spec fn is_between_letters(way: [Piece], letters: [Str]) -> Bool {
+  any ends: List<Int> {
+    ends.size == way.size and every i, end in ends {
+      0 <= start_of(ends, i) <= end <= letters.size
+        and way[i].body.bytes == spelling(letters[start_of(ends, i)..end])
+    }
+  }
 }
 
 // Returns where each text ends, or none if some letter fits in no text. Each takes as many letters

@@ -53,3 +53,37 @@ pub fn Sms.checked(take text: Text) -> Sms? {
   if not needed.fits() { return none }
   Sms { text, encoding: if needed.septets <= max_septets { :gsm7 } else { :ucs2 } }
 }
+
+pub proof fn widths_add(first: Str, second: Str, both: Str) {
+  require both.bytes == first.bytes + second.bytes
+  claim width(both).septets == width(first).septets + width(second).septets
+  claim width(both).units == width(first).units + width(second).units
+
+  utf8_chars_join(first.bytes, second.bytes)
+  prove both.char_list() == first.char_list() + second.char_list()
+}
+
+// Whether the text has only the characters of hex, of base64 and of a request's "?".
+pub spec fn is_plain(text: [u8]) -> Bool {
+  every byte in text {
+    byte is '0'..='9' | 'a'..='z' | 'A'..='Z' | '+' | '/' | '=' | '?'
+  }
+}
+
+pub proof fn plain_is_narrow(text: Str) {
+  require is_plain(text.bytes)
+  claim width(text).septets == text.size and width(text).units == text.size
+
+  ascii_decodes_to_itself(text.bytes)
+  prove text.char_list().size == text.size
+  prove every i, char in text.char_list() { Int(u32(char)) == text.bytes[i] }
+  prove every char in text.char_list() { septets(char) == 1 and units(char) == 1 }
+}
+
+proof fn ascii_decodes_to_itself(text: [u8]) {
+  require every byte in text { byte < 128 }
+  claim utf8_chars(text).size == text.size
+  claim every i, byte in text { utf8_chars(text)[i] == byte }
+
+  if text.size > 0 { ascii_decodes_to_itself(text[1..]) }
+}
