@@ -2,6 +2,7 @@
 import ./bursts { Burst }
 import ./fragment { PartNumber }
 import ./pile { Pile, Place }
+import ./repeats { is_rising }
 
 // `parts` has a fragment for each slot, or none where it's missing.
 pub data Upload { began: Moment, parts: List<Place?> }
@@ -78,6 +79,8 @@ pub fn Upload.missing(self) -> List<PartNumber> {
 // the wrong one, so all of them are wanted. They then come in one burst, which the search can
 // follow.
 pub fn wanted_parts(pile: Pile) -> List<PartNumber> {
+  claim is_rising(result)
+
   var wanted = Set<PartNumber>()
   for upload in uploads(pile) {
     missing = upload.missing()
