@@ -21,6 +21,7 @@ pub spec fn is_rising(parts: [PartNumber]) -> Bool {
 
 pub fn ask_for(all_wanted: [Wanted]) -> List<Sms> {
   proved require every wanted in all_wanted { is_rising(wanted.parts) }
+  proved require is_one_for_each_pile(all_wanted)
 
   // A phone that reads the texts finds every wanted part, and no other.
   claim every part: Part {
@@ -31,16 +32,12 @@ pub fn ask_for(all_wanted: [Wanted]) -> List<Sms> {
 
   // No entries that name all of those parts would fit in fewer texts.
   claim every other: List<List<u8>> {
-    if is_one_for_each_pile(all_wanted) and names_all(other, all_wanted) {
-      result.size <= other.size.ceil_div(19)
-    }
+    if names_all(other, all_wanted) { result.size <= other.size.ceil_div(19) }
   }
 
   entries = entries_for(all_wanted)
   prove every other: List<List<u8>> {
-    if is_one_for_each_pile(all_wanted) and names_all(other, all_wanted) {
-      entries.size <= other.size
-    }
+    if names_all(other, all_wanted) { entries.size <= other.size }
   } by {
     none_serves_two(entries, other)
   }
@@ -79,12 +76,13 @@ fn request(entries: [List<u8>]) -> Sms {
 
 fn entries_for(all_wanted: [Wanted]) -> List<List<u8>> {
   proved require every wanted in all_wanted { is_rising(wanted.parts) }
+  proved require is_one_for_each_pile(all_wanted)
   claim every entry in result { entry.size == 6 }
   claim every part: Part {
     is_wanted(all_wanted, part) == any entry in result { names(entry, part) }
   }
 
-  claim if is_one_for_each_pile(all_wanted) { are_far_apart(result) }
+  claim are_far_apart(result)
 
   var entries = List<List<u8>>()
   for at, wanted in all_wanted {
@@ -94,7 +92,7 @@ fn entries_for(all_wanted: [Wanted]) -> List<List<u8>> {
     }
 
     invariant every entry in entries { is_wanted(all_wanted[..at], first_named(entry)) }
-    invariant if is_one_for_each_pile(all_wanted) { are_far_apart(entries) }
+    invariant are_far_apart(entries)
 
     entries += pile_entries(wanted)
   }

@@ -146,10 +146,21 @@ pub fn State.pile(self, id: PileId) -> Pile {
 
 // Returns the phone's piles that have a pending fragment, in order of reference and part count.
 pub fn State.pending_piles(self, phone: Phone) -> List<PileId> {
+  claim result.all_distinct(id => id) and every id in result { id.phone == phone }
+  claim every key: SlotKey {
+    if key.0 == phone and @slot_at(key).has_pending() {
+      any id in result { id.reference == key.1 and id.count == key.2 }
+    }
+  }
+
   keys = @slots.all_with_key(it => it.pending, phone).keys()
-  var ids = keys.map(((_, reference, count, _)) => PileId { phone, reference, count })
-  ids.dedup()
-  ids
+  prove every key: SlotKey {
+    if key.0 == phone and @slot_at(key).has_pending() { keys.has(key) }
+  }
+
+  piles = Set.of(keys.map(((_, reference, count, _)) => (reference, count))).keys().sorted()
+  prove every key in keys { piles.has((key.1, key.2)) }
+  piles.map(((reference, count)) => PileId { phone, reference, count })
 }
 
 // Returns whether a piece has gone into a book as this part, however long ago.
