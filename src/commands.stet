@@ -23,6 +23,12 @@ pub fn run(edit state: State, command: Command) -> Text {
 
   claim if succeeds and command is :drop(id) { is_dropped(old state, state, id) }
 
+  // A fragment is refused only for want of room, and one that's in a book never finds its slot
+  // full.
+  claim if fails and command is :receive(_, _, fragment) {
+    has_no_room(old state, state, pile_of(command), fragment)
+  }
+
   match command {
     :receive(phone, sent, fragment) => take_fragment(edit state, phone, sent, fragment)
     :drop(id) => drop_pile(edit state, id)
@@ -77,6 +83,13 @@ spec fn joins_rightly(before: State, after: State, pile: Pile) -> Bool {
   }
 }
 
+spec fn has_no_room(before: State, draft: State, id: PileId, fragment: Fragment) -> Bool {
+  key = id.slot_key(fragment.part - 1)
+  draft.is_at_a_limit(id.phone)
+    or (before.slot_at(key).is_full_of_others(fragment.piece)
+      and not before.is_joined(key, fragment.piece))
+}
+
 // Whether the pile has nothing pending, and there's no new book.
 spec fn is_dropped(before: State, after: State, id: PileId) -> Bool {
   before.has_books_of(after)
@@ -104,6 +117,7 @@ fn take_fragment(edit state: State, phone: Phone, sent: Moment, fragment: Fragme
 
   claim if succeeds { keeps_pending(old state, state) }
   claim if succeeds { joins_rightly(old state, state, state.pile(pile_id)) }
+  claim if fails { has_no_room(old state, state, pile_id, fragment) }
 
   id = PileId { phone, reference: fragment.reference, count: fragment.count }
   var pile = state.pile(id)

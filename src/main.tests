@@ -32,6 +32,19 @@ test "a confirmed book survives a power failure" {
   })
 }
 
+test "a fragment that its slot has let go is still known after a power failure" {
+  with_server(() => {
+    requests = List.filled_by(17, week => text_request(ama, 0s, upload(7, ["week {week}"])[0]))
+    sign_in("before")
+    for at, request in requests { expect send("before", request) == "OK joined {at + 1}" }
+
+    power_loss()
+    start([])
+    sign_in("after")
+    expect send("after", requests[0]) == "OK known"
+  })
+}
+
 test "a line that isn't a command closes the connection, and the lines after it aren't run" {
   with_server(() => {
     sign_in("stray")

@@ -42,7 +42,7 @@ pub spec fn Slot.holds(self, piece: Piece) -> Bool {
 pub spec fn Slot.is_pending(self, piece: Piece) -> Bool { @holds(piece) and not @has_joined(piece) }
 
 // Whether there's no room for a new piece, as each of 16 others is waiting for its book.
-spec fn Slot.is_full_of_others(self, piece: Piece) -> Bool {
+pub spec fn Slot.is_full_of_others(self, piece: Piece) -> Bool {
   @copies.size >= 16
     and @copies.all_distinct(held => held.piece)
     and every held in @copies { not held.is_joined and held.piece != piece }

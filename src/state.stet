@@ -131,6 +131,12 @@ pub spec fn State.has_books_of(self, earlier: State) -> Bool {
   }
 }
 
+// Whether a phone has too many parts pending, or has no room for another book.
+pub spec fn State.is_at_a_limit(self, phone: Phone) -> Bool {
+  @slots.rows_with(it => it.pending, phone).size() > 10_000
+    or @books.count_in(:under(phone)) >= 10_000
+}
+
 pub spec fn State.has_piles_of(self, earlier: State) -> Bool {
   identical(@slots, earlier.slots) and identical(@retired, earlier.retired)
 }
@@ -173,6 +179,7 @@ pub fn State.has_joined(self, id: PileId, index: Size, piece: Piece) -> Bool {
 
 pub fn State.save_pile(edit self, id: PileId, pile: Pile) {
   require pile.slots.size == id.count
+  claim if fails { @is_at_a_limit(id.phone) }
   claim identical(@books, old @books)
   claim every key: SlotKey {
     @slot_at(key) == if id.owns(key) { pile.slots[key.3 - 1] } else { (old self).slot_at(key) }
@@ -241,6 +248,7 @@ fn State.save_slot(edit self, key: SlotKey, slot: Slot) {
 
 // Returns the book's number. A book that the phone has sent before keeps the one that it had.
 pub fn State.add_book(edit self, phone: Phone, take book: Book) -> Int {
+  claim if fails { @is_at_a_limit(phone) }
   claim @has_piles_of(old self) and @has_books_of(old self)
   claim if succeeds {
     @books.row((phone, result)) is some(saved)
