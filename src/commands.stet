@@ -132,8 +132,6 @@ fn take_fragment(edit state: State, phone: Phone, sent: Moment, fragment: Fragme
   var reply = "OK joined"
   spec saved = state
   for at, each in joins {
-    invariant state.has_piles_of(saved) and state.has_books_of(saved)
-    invariant every key: BookKey { key.0 == phone or state.book_at(key) == saved.book_at(key) }
     invariant every key: BookKey {
       state.book_at(key) == saved.book_at(key)
         or any done in joins { state.book_at(key) == done.book }

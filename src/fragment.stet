@@ -54,7 +54,6 @@ pub proof fn digits_are_narrow(fragment: Fragment) {
   text = fragment.write()
   end = 6 + fragment.piece.body.size
   prove text.size == fragment.piece.body.size + digits
-  prove text.bytes[6..end] == fragment.piece.body.bytes
   prove sms.is_plain(text.bytes[..6]) and sms.is_plain(text.bytes[end..])
   sms.plain_is_narrow(text[..6])
   sms.plain_is_narrow(text[end..])

@@ -55,20 +55,12 @@ pub fn join_books(edit pile: Pile) -> List<Join> {
     }
   }
 
-  spec before = pile
   var joins = List<Join>()
   if pile.slots.any(slot => slot.copies.is_empty()) { return joins }
 
   // One join changes which fragments are likeliest for the next, so start again after each.
   all_bursts = bursts.split(pile)
   while next_way(pile, all_bursts) is some(way) {
-    invariant parts_of(pile) == parts_of(before)
-    invariant marks_only(before, pile, joins)
-    invariant every each in joins { each.is_from(parts_of(before)) }
-    invariant if is_small(parts_of(before)) {
-      every each in joins { each.is_certain(parts_of(before)) }
-    }
-
     joins.push(Join { book: join(edit pile, way), way })
   }
 

@@ -79,8 +79,6 @@ fn letters_of(text: Str) -> List<Str> {
   // The library says nothing to a proof about its slices, so only their sizes are used.
   var graphemes = unicode.graphemes(text), letters = List<Str>(), start = 0
   while start < text.size {
-    invariant 0 <= start <= text.size and spelling(letters) == text.bytes[..start]
-
     letter = graphemes.next() else panic("some of the text is left")
     letters.push(text[start..start + letter.size])
     start += letter.size
@@ -100,9 +98,7 @@ fn spell(letters: [Str]) -> Text {
     invariant sms.width(text).septets == letters[..at].sum(each => sms.width(each).septets)
     invariant sms.width(text).units == letters[..at].sum(each => sms.width(each).units)
 
-    spec before = text
     text.add(letter)
-    proof sms.widths_add(before, letter, text)
   }
 
   text

@@ -168,8 +168,6 @@ fn entry(wanted: Wanted, window: [PartNumber]) -> List<u8> {
   bytes.extend(bits.be_bytes()[1..])
   prove every bit in 0..24 {
     (bytes[3 + bit / 8] >> (7 - bit % 8)) % 2 == (bits >> (23 - bit)) % 2
-  } by {
-    cases bit
   }
 
   bytes

@@ -134,7 +134,6 @@ fn pick(goal: Goal, edit picked: List<Size>, position: Size, sum: u32) -> u32 {
   claim picked == old picked + [position] and goal.has_reached(picked, result)
 
   piece = goal.pile.slots[picked.size].copies[position].piece
-  proof crc.crc32_of_concatenation(0, bodies(pieces_at(goal.pile, picked)), piece.body.bytes)
   picked.push(position)
   crc.crc32(sum, piece.body)
 }
@@ -177,7 +176,6 @@ fn search_parts(goal: Goal, closed: Moment, edit findings: Findings) {
   claim findings.follow(old findings)
   claim if is_small(parts_of(goal.pile)) { goal.is_searched([], findings) }
 
-  proof crc.crc32_of_concatenation(0, [], [])
   choices = goal.pile.slots.map(slot => likeliest_copies(slot, closed))
   var picked = List<Size>(), tries_left: Size = max_ways
   try_parts(goal, choices, edit picked, 0, edit tries_left, edit findings)
@@ -189,12 +187,8 @@ fn likeliest_copies(slot: Slot, closed: Moment) -> List<Size> {
 
   spec pieces = slot.copies.map(held => held.piece)
   positions = List.filled_by(slot.copies.size, position => position)
-  prove every position in 0..pieces.size {
-    positions[position] == position and positions.has(position)
-  }
 
   in_order = positions.sorted_by(position => unlikeliness(slot.copies[position], closed))
-  prove every position in 0..pieces.size { in_order.has(position) }
 
   var found = List<Size>()
   for at, position in in_order {
@@ -258,11 +252,9 @@ fn try_parts(
   spec start = pieces_at(goal.pile, picked)
   spec each = ways_from(parts, slot + 1)
   spec tries = tries_left
-  spec first_findings = findings
   prove choices[slot].size * each <= ways_from(parts, slot)
   for at, position in choices[slot] {
     invariant tries - tries_left <= at * each
-    invariant findings.follow(first_findings)
     invariant if tries >= ways_from(parts, slot) {
       every way: List<Piece> {
         if agrees(parts, goal.closing, way) and start.is_prefix_of(way) {
@@ -273,7 +265,6 @@ fn try_parts(
       }
     }
 
-    prove (at + 1) * each <= ways_from(parts, slot)
     prove every way: List<Piece> {
       if agrees(parts, goal.closing, way) { each >= 1 }
     } by {
@@ -283,12 +274,6 @@ fn try_parts(
     if tries_left == 0 { return }
     sum_so_far = pick(goal, edit picked, position, sum)
     prove pieces_at(goal.pile, picked) == start + [parts[slot][position]]
-    prove if tries >= ways_from(parts, slot) { tries_left >= each }
-    prove every way: List<Piece> {
-      if start.is_prefix_of(way) and way.get(slot) == parts[slot][position] {
-        pieces_at(goal.pile, picked).is_prefix_of(way)
-      }
-    }
 
     try_parts(goal, choices, edit picked, sum_so_far, edit tries_left, edit findings)
     _ = picked.pop()
@@ -301,7 +286,6 @@ fn try_parts(
 fn search_bursts(goal: Goal, all_bursts: [Burst], start: Burst, edit findings: Findings) {
   claim if goal.allows(old findings) { goal.allows(findings) }
 
-  proof crc.crc32_of_concatenation(0, [], [])
   pile = goal.pile
   var offers = List.filled(pile.slots.size, List<Offer>())
   for source, burst in all_bursts {

@@ -58,9 +58,6 @@ pub proof fn widths_add(first: Str, second: Str, both: Str) {
   require both.bytes == first.bytes + second.bytes
   claim width(both).septets == width(first).septets + width(second).septets
   claim width(both).units == width(first).units + width(second).units
-
-  utf8_chars_join(first.bytes, second.bytes)
-  prove both.char_list() == first.char_list() + second.char_list()
 }
 
 // Whether the text has only the characters of hex, of base64 and of a request's "?".
@@ -77,7 +74,6 @@ pub proof fn plain_is_narrow(text: Str) {
   ascii_decodes_to_itself(text.bytes)
   prove text.char_list().size == text.size
   prove every i, char in text.char_list() { Int(u32(char)) == text.bytes[i] }
-  prove every char in text.char_list() { septets(char) == 1 and units(char) == 1 }
 }
 
 proof fn ascii_decodes_to_itself(text: [u8]) {

@@ -192,14 +192,9 @@ pub fn State.save_pile(edit self, id: PileId, pile: Pile) {
 
   spec before = self
   for index, slot in pile.slots {
-    invariant identical(@books, before.books)
     invariant every key: SlotKey {
       @slot_at(key)
         == if id.owns(key) and key.3 <= index { pile.slots[key.3 - 1] } else { before.slot_at(key) }
-    }
-
-    invariant every key: SlotKey, piece: Piece {
-      @is_joined(key, piece) == (before.is_joined(key, piece) or @slot_at(key).has_joined(piece))
     }
 
     @save_slot(id.slot_key(index), slot)
@@ -223,13 +218,7 @@ fn State.save_slot(edit self, key: SlotKey, slot: Slot) {
   saved = @slots.get(key) else Slot {}
   if saved == slot { return }
 
-  spec before = self
   for at, held in saved.copies {
-    invariant identical(@books, before.books) and identical(@slots, before.slots)
-    invariant every each: SlotKey, piece: Piece {
-      @is_joined(each, piece) == before.is_joined(each, piece)
-    }
-
     invariant every done in saved.copies[..at] {
       if done.is_joined and not slot.has_joined(done.piece) {
         @retired.row(piece_key(key, done.piece)) is not none

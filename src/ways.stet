@@ -54,8 +54,5 @@ pub proof fn a_way_is_counted(parts: [[Piece]], way: [Piece], start: Int) {
   claim ways_from(parts, start) >= 1
   decreases parts.size - start
 
-  if 0 <= start < parts.size - 1 {
-    prove different(parts[start]).has(way[start])
-    a_way_is_counted(parts, way, start + 1)
-  }
+  if 0 <= start < parts.size - 1 { a_way_is_counted(parts, way, start + 1) }
 }
