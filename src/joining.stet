@@ -67,6 +67,7 @@ pub fn join_books(edit pile: Pile) -> List<Join> {
   joins
 }
 
+// Whether the marked pieces are those that were marked before, and those of these books.
 pub spec fn marks_only(before: Pile, after: Pile, joins: [Join]) -> Bool {
   after.slots.size == before.slots.size and every at in 0..before.slots.size {
     every piece: Piece {

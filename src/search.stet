@@ -61,6 +61,7 @@ pub spec fn Findings.cover(self, way: [Piece]) -> Bool {
   }
 }
 
+// Whether nothing that was found earlier has been forgotten.
 spec fn Findings.follow(self, earlier: Findings) -> Bool {
   earlier is :nothing or self == earlier or self is :ambiguous
 }
@@ -98,6 +99,7 @@ pub fn find_ways(pile: Pile, all_bursts: [Burst], closing: Piece) -> Findings {
 
 data Goal { pile: read Pile, closing: Piece }
 
+// Whether the closing fragment is in the pile, and the findings are true of it.
 spec fn Goal.allows(self, findings: Findings) -> Bool {
   @pile.slots[@pile.slots.size - 1].holds(@closing) and findings.are_true(parts_of(@pile), @closing)
 }
@@ -285,6 +287,7 @@ fn try_parts(
 // Begins with the burst `start`, and fills the parts that it lacks from the others.
 fn search_bursts(goal: Goal, all_bursts: [Burst], start: Burst, edit findings: Findings) {
   claim if goal.allows(old findings) { goal.allows(findings) }
+  claim findings.follow(old findings)
 
   pile = goal.pile
   var offers = List.filled(pile.slots.size, List<Offer>())
@@ -337,6 +340,7 @@ fn Way.extend(
   proved require goal.has_reached(picked, sum)
   claim picked == old picked
   claim if goal.allows(old findings) { goal.allows(findings) }
+  claim findings.follow(old findings)
 
   slot = picked.size
   if slot >= goal.pile.slots.size - 1 {
