@@ -57,20 +57,26 @@ A text holds 160 septets of the GSM alphabet, or 70 units of UCS-2 if it has any
 ## How uploads are untangled
 Fragments can only go together if their phone, reference and part count match. For each closing fragment, the server then tries ways of choosing the other parts, and joins them if exactly one text that it tried agrees with the checksum.
 
-It tries every way if there are at most 1,024. Beyond that it tries the likeliest, going by which fragments were sent together and how near they were to the closing one, because among billions of ways a wrong one would agree by chance. An upload that has all its parts and still isn't joined is `ambiguous`, and all of it is asked for again.
+It tries every way if there are at most 1,024. That counts each different piece that's held for a part, whether it's pending or already in a book. Beyond that it tries the likeliest, going by which fragments were sent together and how near they were to the closing one, because among billions of ways a wrong one would agree by chance. An upload that has all its parts and still isn't joined is `ambiguous`, and all of it is asked for again.
 
 Repeats have two limits, which only matter when many uploads have one reference and part count:
 - No more than 16 different fragments can be pending for one part. Another gets `ERR full`, until some are joined or dropped. Fragments that are in books don't count, however many there are.
 - If an upload loses parts that are word for word those of earlier books, their repeats look like repeats of those books, and the search may not get to them. The upload is still listed, and is joined when the phone sends all of it again, in order.
 
 ## What's proved, and what's tested
+The numbers are those of the rules in NOTES.md. A pile is the fragments that have one phone, reference and part count. The proofs take the store's word for its tables, and say nothing about a call that panics or never ends.
+
 **Proved:**
-- Given each letter's size, a book is cut so that every letter is in exactly one text, every text has room for its header, and no way of cutting it takes fewer texts.
-- The parts to ask for from one reference and part count are grouped into entries with none left out or added, and each entry begins too far past the one before for a single entry to serve both.
-- Holding a fragment, and making room for it, never discards a pending piece. Saving the result is only tested.
-- Once a search has found two different texts that agree with a checksum, it stays ambiguous.
-- No request is carried out on a connection until it has shown a valid token.
+- **Joining (1).** Each book that `TEXT` saves is one held piece for each part of that fragment's pile, in order, and its text agrees with the checksum in the closing fragment.
+- **Ambiguity (2).** In a pile of at most 1,024 ways, the search misses no way that agrees. After a `TEXT` to such a pile, a closing fragment that just one text agrees with has been joined, and one that two agree with is still pending if it was before. In a larger pile, nothing is joined that the search reports as ambiguous, but it may not find the rival, or the book.
+- **Nothing is lost (3).** When `TEXT` succeeds, its piece is pending or in a book, and each piece that was pending still is, unless it's now in a saved book. `DROP` discards just one pile's pending pieces. Neither changes another pile or another phone's books.
+- **No change of any kind** alters or removes a book, marks a piece as joined unless a saved book of that phone has it, or forgets such a mark.
+- **A well-formed fragment is refused** only when 16 other pieces are pending for its part and it isn't in a book, or the phone is at a quota. The proof stops short of the disk, which can also fail.
+- **Sending a book (4, 6).** Its texts parse as the parts of one upload, in order, whose pieces spell the book and end with its checksum. They're cut only between letters, and no such cutting takes fewer texts. It's refused only if there's none of 255 texts or fewer. Where the letters begin, and how much room each character takes, are only tested.
+- **Asking for repeats (6).** Read as this page describes, the texts name each wanted part and no other, and no entries that name them all would fit in fewer texts. Each pile with a pending fragment is looked at once. Which of its parts are wanted is only tested.
+- **Signing in (7).** The saved data is read or changed only for a connection that has shown a valid token, apart from the store's own start-up and upkeep.
+- A fragment that's written reads back the same.
 
-**Checked on every call,** with a proof that no code can skip the check: a book agrees with its checksum, and a text that's made for sending is within its encoding's limit. The store also checks that no change alters or removes a book.
+**Checked on every call,** with a proof that no code can skip the check: a book agrees with its checksum (1), and a text that's made for sending is within its encoding's limit (5). The store also checks that no change alters or removes a book.
 
-**Only tested:** the GSM alphabet and the finding of letters; that a book comes back unchanged; reading and writing the formats; that the search finds the books, and joins nothing that it found ambiguous; which parts are missing; that repeats recover every upload over a network that loses and delays texts; and that confirmed fragments and books survive a crash or a power failure.
+**Only tested:** reading a request and writing its reply, including that `BOOK`, `SEND` and `ASK` pass on the right book and texts; the GSM alphabet and the finding of letters; that the search finds books in a pile of over 1,024 ways; a book's number and time; what `PENDING` lists; that repeats recover uploads over a network that loses and delays texts, within the two limits above; that gateways can act at once; and that confirmed fragments and books survive a crash or a power failure.
