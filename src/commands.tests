@@ -216,6 +216,25 @@ test "repeats of more books than a slot holds are known, and don't crowd out the
   expect pending_lines(edit state).is_empty()
 }
 
+// The phone repeats what it's asked for from each upload in turn, and nothing is lost.
+fn answer_request(edit state: State, start: Duration, uploads: [List<Text>]) {
+  wanted = asked_for(edit state).map(((_, _, part)) => part)
+  for at, texts in uploads { receive_parts(edit state, start + 5m * at, texts, wanted) }
+}
+
+test "a lost part that's also in a book isn't asked for forever" {
+  var state = State.new()
+  books = List.filled_by(3, week => pages("week {week}", 1) + ["Members. ", "Total {week}"])
+  uploads = books.map(pieces => upload(7, pieces))
+  receive_parts(edit state, 0s, uploads[0], [1, 2, 3])
+  receive_parts(edit state, 168h, uploads[1], [1])
+  receive_parts(edit state, 336h, uploads[2], [3])
+  expect asked_for(edit state) == [(7, 3, 2)]
+
+  for day in 0..3 { answer_request(edit state, 360h + 24h * day, uploads) }
+  expect_recovered(edit state, books)
+}
+
 // Texts on their way from a phone, each with the time that it was sent.
 type Network { rng: random.Rng, now: Duration = 0s, carried: List<(Duration, Text)> = [] }
 
