@@ -235,6 +235,30 @@ test "a lost part that's also in a book isn't asked for forever" {
   expect_recovered(edit state, books)
 }
 
+// The bits of `shared` choose the parts that all three backups have in common, and those of
+// `arrived` choose their fragments that get through.
+test "whatever three short backups share and lose, answering the requests settles them" {
+  (shared, arrived) = (each(0..8), each(0..512))
+  books = List.filled_by(3, week => List.filled_by(3, at => {
+    pages(if (shared >> at) % 2 == 1 { "all" } else { "week {week}" }, 3)[at]
+  }))
+
+  var state = State.new(), heard_of = List<Text>()
+  uploads = books.map(pieces => upload(7, pieces))
+  for week, texts in uploads {
+    parts = all_parts(3).filter(part => (arrived >> (3 * week + part - 1)) % 2 == 1)
+    receive_parts(edit state, 168h * week, texts, parts)
+    if parts.any(part => uploads.count(other => other.has(texts[part - 1])) == 1) {
+      heard_of.push(books[week].join(""))
+    }
+  }
+
+  for day in 0..4 { answer_request(edit state, 360h + 24h * day, uploads) }
+  expect asked_for(edit state).is_empty()
+  expect heard_of.all(text => saved_texts(state).has(text))
+  expect saved_texts(state).all(text => books.any(pieces => pieces.join("") == text))
+}
+
 // Texts on their way from a phone, each with the time that it was sent.
 type Network { rng: random.Rng, now: Duration = 0s, carried: List<(Duration, Text)> = [] }
 
@@ -254,14 +278,40 @@ fn Network.deliver(edit self, edit state: State, delays: Bool) {
 
 // The phone has kept `history` backups that arrived whole, and then sends `backups` more over a bad
 // network. They all have one reference and part count, and may be sent back to back.
-data Trial { seed: u64, history: Size, backups: Size, length: Size, may_begin_alike: Bool }
+data Trial {
+  seed: u64,
+  history: Size,
+  backups: Size,
+  length: Size,
+  likeness: Likeness,
+  good_rounds: Size = 2,  // rounds of repeats in which nothing is lost
+}
+
+// What the backups have in common. One that's `edited` is the last with some parts rewritten.
+type Likeness = nothing | beginning | edited
+
+fn Trial.next_book(self, edit rng: random.Rng, earlier: [List<Text>]) -> List<Text> {
+  title = "backup {earlier.size}"
+  var pieces = pages(title, @length)
+  match @likeness {
+    :nothing => {}
+    :beginning => {
+      shared = rng.below(@length)
+      pieces = pages("all", shared) + pages(title, @length - shared)
+    }
+    :edited => for at in 0..@length - 1 {
+      if earlier.last() is some(last) and rng.below(3) > 0 { pieces[at] = last[at] }
+    }
+  }
+
+  pieces
+}
 
 // The phone repeats what's asked for from all of its backups. Returns the pieces of each.
 fn Trial.play(self, edit state: State) -> List<List<Text>> {
   var network = Network { rng: random.new(@seed) }, books = List<List<Text>>()
   for backup in 0..@history + @backups {
-    shared = if @may_begin_alike { network.rng.below(@length) } else { 0 }
-    books.push(pages("all", shared) + pages("backup {backup}", @length - shared))
+    books.push(@next_book(edit network.rng, books))
     texts = upload(7, books[backup])
     for text in texts {
       network.carry(text, if backup < @history { 0 } else { 30 })
@@ -273,7 +323,7 @@ fn Trial.play(self, edit state: State) -> List<List<Text>> {
     network.now += 24h * network.rng.below(3)
   }
 
-  for round in 0..5 {
+  for round in 0..=2 + @good_rounds {
     is_bad = round < 2
     network.deliver(edit state, delays: is_bad)
     network.now += 24h
@@ -305,7 +355,15 @@ test "over a bad network, repeats recover every backup, and no other book is mad
 ) {
   set_time_limit(120s)
   var state = State.new()
-  books = Trial { seed, history: 0, backups, length, may_begin_alike: true }.play(edit state)
+  books = Trial { seed, history: 0, backups, length, likeness: :beginning }.play(edit state)
+  expect_recovered(edit state, books)
+}
+
+test "repeats recover long backups that are each an edit of the one before" (seed: u64) {
+  set_time_limit(120s)
+  var state = State.new()
+  trial = Trial { seed, history: 5, backups: 3, length: 20, likeness: :edited, good_rounds: 6 }
+  books = trial.play(edit state)
   expect_recovered(edit state, books)
 }
 
@@ -318,7 +376,7 @@ test "repeats recover backups that share no piece, with more of them than a slot
   set_time_limit(120s)
   (history, backups) = each((20, 4), (4, 16))
   var state = State.new()
-  books = Trial { seed, history, backups, length, may_begin_alike: false }.play(edit state)
+  books = Trial { seed, history, backups, length, likeness: :nothing }.play(edit state)
   expect_recovered(edit state, books)
 }
 
@@ -328,7 +386,7 @@ test "a backup that shares pieces with many books is listed until it's sent whol
 ) {
   set_time_limit(120s)
   var state = State.new()
-  books = Trial { seed, history: 20, backups: 4, length, may_begin_alike: true }.play(edit state)
+  books = Trial { seed, history: 20, backups: 4, length, likeness: :beginning }.play(edit state)
   expect pending_lines(edit state).is_empty() == (saved_texts(state).size == books.size)
 
   for at, pieces in books[20..] {
