@@ -6,7 +6,7 @@
 - **Who starts a request for repeats, or the return of a book?** We leave both to the gateway, which knows what a text costs and how long it wants to wait for late ones.
 - **How few is "as few as possible"?** We take it as the fewest that our formats allow, without compressing or respelling the book.
 - **Should a pending fragment ever expire?** SPEC.md says that ambiguous ones stay pending, so none does. One that can never be joined, such as a garbled copy, is listed and asked for until the gateway drops it.
-- **Should the server ever ask for more than the missing parts?** An upload can stay pending when its lost parts are also in earlier books (README.md, "Repeats have two limits"). Asking for all of it would cure that, but the phone would then pay to repeat every part of every upload that it has kept under that reference. So we don't, and someone has to send that backup again.
+- **Should the server ever ask for more than the missing parts?** We add the closing part when the missing ones may already have come back, looking like an earlier book's (README.md). Without it, they'd be asked for forever. If they were really lost again, it costs one needless text for each upload that the phone has kept under that reference.
 
 ## Rules that must always hold
 1. Fragments are never joined into a book unless the closing checksum agrees.

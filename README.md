@@ -59,9 +59,11 @@ Fragments can only go together if their phone, reference and part count match. F
 
 It tries every way if there are at most 1,024. That counts each different piece that's held for a part, whether it's pending or already in a book. Beyond that it tries the likeliest, going by which fragments were sent together and how near they were to the closing one, because among billions of ways a wrong one would agree by chance. An upload that has all its parts and still isn't joined is `ambiguous`, and all of it is asked for again.
 
+Otherwise just the missing parts are asked for. But one that's word for word in an earlier book comes back looking like a repeat of that book. So if each missing part has since come as a piece of a book, the closing part is asked for as well, which shows whose repeats are whose.
+
 Repeats have two limits, which only matter when many uploads have one reference and part count:
 - No more than 16 different fragments can be pending for one part. Another gets `ERR full`, until some are joined or dropped. Fragments that are in books don't count, however many there are.
-- If an upload loses parts that are word for word those of earlier books, their repeats look like repeats of those books, and the search may not get to them. The upload is still listed, and is joined when the phone sends all of it again, in order.
+- If an upload loses parts that are word for word those of earlier books, the repeats of more than 16 uploads can push them out again. The upload is still listed, and is joined when the phone sends all of it again, in order.
 
 ## What's proved, and what's tested
 The numbers are those of the rules in NOTES.md. A pile is the fragments that have one phone, reference and part count. The proofs take the store's word for its tables, and say nothing about a call that panics or never ends.

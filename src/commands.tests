@@ -184,6 +184,13 @@ test "one text asks for what several uploads lack, and names a part once" {
   expect asked_for(edit state) == [(7, 4, 2), (7, 4, 3), (7, 4, 4), (9, 2, 1)]
 }
 
+test "a later backup that arrives whole adds nothing to the request for an earlier one" {
+  var state = State.new()
+  receive_parts(edit state, 0s, upload(7, pages("a", 3)), [1, 3])
+  receive_parts(edit state, 168h, upload(7, pages("b", 3)), [1, 2, 3])
+  expect asked_for(edit state) == [(7, 3, 2)]
+}
+
 test "all of an ambiguous upload is asked for" {
   var state = State.new()
   receive_parts(edit state, 0s, upload(7, pages("a", 3)), [1, 2])
@@ -398,10 +405,9 @@ test "a backup that shares pieces with many books is listed until it's sent whol
 
 fn all_parts(count: Size) -> List<Int> { List.filled_by(count, index => index + 1) }
 
-// This is the limit that README.md gives. The lost parts come back one at a time, but they look
-// like repeats of those books, and the search has too many other books' parts to try before
-// them.
-test "lost parts that are also in old books may not be placed until the whole upload is sent" {
+// The lost parts come back one at a time, but they look like repeats of those books, and the search
+// has too many other books' parts to try before them.
+test "lost parts that are also in old books are placed once they come with the closing fragment" {
   var state = State.new()
   old_uploads = List.filled_by(16, week => upload(7, pages("week {week}", 5)))
   for week, texts in old_uploads { receive_parts(edit state, 168h * week, texts, all_parts(5)) }
@@ -418,8 +424,9 @@ test "lost parts that are also in old books may not be placed until the whole up
   }
 
   expect pending_lines(edit state) == ["7 5 2027-04-23T00:00:03.000Z missing 1-3"]
+  expect asked_for(edit state) == [(7, 5, 1), (7, 5, 2), (7, 5, 3), (7, 5, 5)]
 
-  receive_parts(edit state, 168h * 50, texts, all_parts(5))
+  answer_request(edit state, 168h * 50, old_uploads + [texts])
   expect send(edit state, "BOOK {ama} 17") == "OK \"{pieces.join("")}\""
 }
 

@@ -35,9 +35,12 @@ pub fn uploads(pile: Pile) -> List<Upload> {
 // one that two backups share, unless the burst ends with a book's closing fragment.
 fn unsettled_places(pile: Pile, burst: Burst) -> List<Place> {
   pending = burst.places.filter(place => not pile.held(place).is_joined)
+  if pending.is_empty() or ends_a_book(pile, burst) { pending } else { burst.places }
+}
+
+fn ends_a_book(pile: Pile, burst: Burst) -> Bool {
   last = pile.held(burst.places[burst.places.size - 1])
-  ends_a_book = last.is_joined and last.piece.checksum is not none
-  if pending.is_empty() or ends_a_book { pending } else { burst.places }
+  last.is_joined and last.piece.checksum is not none
 }
 
 // Of the uploads that the fragments don't contradict, returns the one whose gaps they fill most,
@@ -78,9 +81,13 @@ pub fn Upload.missing(self) -> List<PartNumber> {
 // Returns the parts to ask the phone for, in rising order. Any part of an ambiguous upload may be
 // the wrong one, so all of them are wanted. They then come in one burst, which the search can
 // follow.
+//
+// A missing part that's also in a book comes back looking like a repeat of that book. If that may
+// have happened, the closing part is wanted too, as it shows which upload a burst is from.
 pub fn wanted_parts(pile: Pile) -> List<PartNumber> {
   claim is_rising(result)
 
+  repeated = last_known_repeats(pile)
   var wanted = Set<PartNumber>()
   for upload in uploads(pile) {
     missing = upload.missing()
@@ -89,7 +96,23 @@ pub fn wanted_parts(pile: Pile) -> List<PartNumber> {
     }
 
     wanted.extend(missing)
+    if missing.all(part => repeated[part - 1] is some(sent) and sent > upload.began) {
+      wanted.add(PartNumber(pile.slots.size))
+    }
   }
 
   wanted.keys().sorted()
+}
+
+// Returns when each part last came as a piece of a book, in a burst that didn't end one.
+fn last_known_repeats(pile: Pile) -> List<Moment?> {
+  var times: List<Moment?> = List.filled(pile.slots.size, none)
+  for burst in bursts.split(pile) {
+    if ends_a_book(pile, burst) { continue }
+    for place in burst.places {
+      if pile.held(place).is_joined { times[place.slot] = pile.held(place).sent }
+    }
+  }
+
+  times
 }
