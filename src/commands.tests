@@ -223,6 +223,22 @@ test "repeats of more books than a slot holds are known, and don't crowd out the
   expect pending_lines(edit state).is_empty()
 }
 
+test "repeats of many books don't push out a pending upload's part that's also in a book" {
+  var state = State.new()
+  uploads = List.filled_by(20, week => upload(7, pages("week {week}", 3)))
+  for week, texts in uploads { receive_parts(edit state, 168h * week, texts, [1, 2, 3]) }
+
+  receive_parts(edit state, 168h * 20, upload(7, pages("week 19", 1) + pages("new", 2)), [1, 3])
+  listed = pending_lines(edit state)
+  expect listed == ["7 3 2027-05-21T00:00:00.000Z missing 2"]
+
+  for week in 0..19 {
+    receive_parts(edit state, 168h * 21 + 1m * week, uploads[week], [1])
+  }
+
+  expect pending_lines(edit state) == listed
+}
+
 // The phone repeats what it's asked for from each upload in turn, and nothing is lost.
 fn answer_request(edit state: State, start: Duration, uploads: [List<Text>]) {
   wanted = asked_for(edit state).map(((_, _, part)) => part)
