@@ -403,6 +403,15 @@ test "repeats recover backups that share no piece, with more of them than a slot
   expect_recovered(edit state, books)
 }
 
+test "repeats recover backups that share pieces, with more of them than a slot holds" (seed: u64) {
+  set_time_limit(120s)
+  var state = State.new()
+  likeness = each(Likeness.beginning, Likeness.edited)
+  trial = Trial { seed, history: 24, backups: 3, length: 14, likeness, good_rounds: 8 }
+  books = trial.play(edit state)
+  expect_recovered(edit state, books)
+}
+
 test "a backup that shares pieces with many books is listed until it's sent whole" (
   seed: u64,
   length: ShortLength,
