@@ -61,9 +61,7 @@ It tries every way if there are at most 1,024. That counts each different piece 
 
 Otherwise just the missing parts are asked for. But one that's word for word in an earlier book comes back looking like a repeat of that book. So if each missing part has since come as a piece of a book, the closing part is asked for as well, which shows whose repeats are whose.
 
-Repeats have two limits, which only matter when many uploads have one reference and part count:
-- No more than 16 different fragments can be pending for one part. Another gets `ERR full`, until some are joined or dropped. Fragments that are in books don't count, however many there are.
-- If an upload loses parts that are word for word those of earlier books, the repeats of more than 16 uploads can push them out again. The upload is still listed, and is joined when the phone sends all of it again, in order.
+No more than 16 different fragments can be pending for one part. Another gets `ERR full`, until some are joined or dropped. Fragments that are in books don't count, however many there are.
 
 ## What's proved, and what's tested
 The numbers are those of the rules in NOTES.md. A pile is the fragments that have one phone, reference and part count. The proofs take the store's word for its tables, and say nothing about a call that panics or never ends.
@@ -81,4 +79,4 @@ The numbers are those of the rules in NOTES.md. A pile is the fragments that hav
 
 **Checked on every call,** with a proof that no code can skip the check: a book agrees with its checksum (1), and a text that's made for sending is within its encoding's limit (5). The store also checks that no change alters or removes a book.
 
-**Only tested:** reading a request and writing its reply, including that `BOOK`, `SEND` and `ASK` pass on the right book and texts; the GSM alphabet and the finding of letters; that the search finds books in a pile of over 1,024 ways; a book's number and time; what `PENDING` lists; that repeats recover uploads over a network that loses and delays texts, within the two limits above; that gateways can act at once; and that confirmed fragments and books survive a crash or a power failure.
+**Only tested:** reading a request and writing its reply, including that `BOOK`, `SEND` and `ASK` pass on the right book and texts; the GSM alphabet and the finding of letters; that the search finds books in a pile of over 1,024 ways; a book's number and time; what `PENDING` lists; that repeats recover uploads over a network that loses and delays texts, within the limit above; that gateways can act at once; and that confirmed fragments and books survive a crash or a power failure.

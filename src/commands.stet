@@ -1,6 +1,7 @@
 // The commands that write. Each edits a draft of the State, which is discarded if it's rejected.
 import ./fragment { Fragment, Piece }
 import ./joining
+import ./pending
 import ./pile { Pile }
 import ./protocol { Command }
 import ./state { BookKey, marks_only_books, Phone, PileId, SlotKey, State }
@@ -122,7 +123,8 @@ fn take_fragment(edit state: State, phone: Phone, sent: Moment, fragment: Fragme
   id = PileId { phone, reference: fragment.reference, count: fragment.count }
   var pile = state.pile(id)
   is_known = state.has_joined(id, fragment.part - 1, fragment.piece)
-  pile.slots[fragment.part - 1].add(fragment.piece, sent, was_joined: is_known)
+  in_use = pending.copies_in_use(pile, fragment.part - 1)
+  pile.slots[fragment.part - 1].add(fragment.piece, sent, is_known, in_use)
   joins = joining.join_books(edit pile)
   state.save_pile(id, pile)
   if joins.is_empty() {

@@ -31,6 +31,12 @@ pub fn uploads(pile: Pile) -> List<Upload> {
   found
 }
 
+// Returns the positions of a slot's copies that came as part of an upload that isn't joined yet.
+pub fn copies_in_use(pile: Pile, slot: Size) -> List<Size> {
+  places = bursts.split(pile).flat_map(burst => unsettled_places(pile, burst))
+  places.filter(place => place.slot == slot).map(place => place.position)
+}
+
 // Leaves out what belongs to a book. A joined piece among pending ones is kept, as it's most likely
 // one that two backups share, unless the burst ends with a book's closing fragment.
 fn unsettled_places(pile: Pile, burst: Burst) -> List<Place> {

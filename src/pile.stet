@@ -49,8 +49,15 @@ pub spec fn Slot.is_full_of_others(self, piece: Piece) -> Bool {
 }
 
 // Holds a fragment, unless the gateway has passed this very one before. `was_joined` says that its
-// piece is in a book, which the slot can't tell once that piece has left it.
-pub fn Slot.add(edit self, piece: Piece, sent: Moment, was_joined: Bool = false) {
+// piece is in a book, which the slot can't tell once that piece has left it. `in_use` has the
+// positions of the copies that pending uploads are counting on.
+pub fn Slot.add(
+  edit self,
+  piece: Piece,
+  sent: Moment,
+  was_joined: Bool = false,
+  in_use: [Size] = [],
+) {
   // Making room never loses a piece that isn't in a book yet, whether it's old or new.
   claim every held in old @copies { held.is_joined or @holds(held.piece) }
   claim if succeeds { was_joined or (old self).has_joined(piece) or @holds(piece) }
@@ -77,12 +84,17 @@ pub fn Slot.add(edit self, piece: Piece, sent: Moment, was_joined: Bool = false)
 
   is_joined = was_joined or @has_joined(piece)
   @copies.push(Held { piece, sent, is_joined })
-  if @copies.size > max_copies { _ = @copies.remove(@first_spare() else fail Rejection.full) }
+  if @copies.size > max_copies {
+    newest = @copies.size - 1
+    spare = @first_spare(in_use + [newest]) else @first_spare([]) else fail Rejection.full
+    _ = @copies.remove(spare)
+  }
 }
 
 // A copy is spare if it's part of a book, or if the same piece arrived again later.
-fn Slot.first_spare(self) -> Size? {
+fn Slot.first_spare(self, passed_over: [Size]) -> Size? {
   for at, held in @copies {
+    if passed_over.has(at) { continue }
     if held.is_joined or @copies[at + 1..].any(later => later.piece == held.piece) { return at }
   }
 
