@@ -239,6 +239,23 @@ test "repeats of many books don't push out a pending upload's part that's also i
   expect pending_lines(edit state) == listed
 }
 
+test "an upload that lacks just its closing fragment is joined by it, whatever came between" {
+  var state = State.new()
+  uploads = List.filled_by(8, week => upload(7, pages("week {week}", 6)))
+  for week, texts in uploads { receive_parts(edit state, 168h * week, texts, all_parts(6)) }
+
+  texts = upload(7, pages("week 0", 1) + pages("new", 5))
+  receive_parts(edit state, 168h * 8, texts, all_parts(5))
+  for part in 1..=5 {
+    for week in 1..8 {
+      receive_parts(edit state, 168h * 9 + 24h * part + 1m * week, uploads[week], [part])
+    }
+  }
+
+  expect pending_lines(edit state) == ["7 6 2027-02-26T00:00:00.000Z missing 6"]
+  expect receive(edit state, 168h * 10, texts[5]) == "OK joined 9"
+}
+
 // The phone repeats what it's asked for from each upload in turn, and nothing is lost.
 fn answer_request(edit state: State, start: Duration, uploads: [List<Text>]) {
   wanted = asked_for(edit state).map(((_, _, part)) => part)
