@@ -1,3 +1,4 @@
+import crc
 import random
 import ./helpers { ama, kofi, pages, parts_asked_for, text_request, texts_in, upload }
 import ./queries
@@ -313,6 +314,19 @@ fn Network.deliver(edit self, edit state: State, delays: Bool) {
   held_back = if delays { @carried.size / 4 } else { 0 }
   for (sent, text) in @carried.split_off(held_back) {
     expect receive(edit state, sent, text).starts_with("OK")
+  }
+
+  expect_no_book_is_listed(state)
+}
+
+// No two of these tests' books have one checksum, so an upload that agrees with its own is a book.
+fn expect_no_book_is_listed(state: State) {
+  for id in state.pending_piles(ama) {
+    pile = state.pile(id)
+    for listed in pending.uploads(pile).filter(each => each.missing().is_empty()) {
+      pieces = listed.parts.filter_map(part => part).map(place => pile.held(place).piece)
+      expect pieces.last()?.checksum != crc.crc32(0, pieces.map(piece => piece.body).join(""))
+    }
   }
 }
 
