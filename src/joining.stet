@@ -2,6 +2,7 @@
 import ./book { Book }
 import ./bursts
 import ./fragment { Piece }
+import ./pending
 import ./pile { Pile }
 import ./search
 import ./ways { agrees, bodies, is_ambiguous, is_small, is_way, parts_of }
@@ -59,8 +60,7 @@ pub fn join_books(edit pile: Pile) -> List<Join> {
   if pile.slots.any(slot => slot.copies.is_empty()) { return joins }
 
   // One join changes which fragments are likeliest for the next, so start again after each.
-  all_bursts = bursts.split(pile)
-  while next_way(pile, all_bursts) is some(way) {
+  while next_way(pile, bursts.split(pile) + pending.complete_uploads(pile)) is some(way) {
     joins.push(Join { book: join(edit pile, way), way })
   }
 

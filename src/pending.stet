@@ -31,6 +31,13 @@ pub fn uploads(pile: Pile) -> List<Upload> {
   found
 }
 
+// Returns each upload that lacks no parts as if it had come in one burst, so that the search tries
+// it before it's called ambiguous.
+pub fn complete_uploads(pile: Pile) -> List<Burst> {
+  complete = uploads(pile).filter(upload => upload.missing().is_empty())
+  complete.map(upload => Burst { places: upload.parts.filter_map(part => part) })
+}
+
 // Returns the positions of a slot's copies that came as part of an upload that isn't joined yet.
 pub fn copies_in_use(pile: Pile, slot: Size) -> List<Size> {
   places = bursts.split(pile).flat_map(burst => unsettled_places(pile, burst))
