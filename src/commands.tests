@@ -168,6 +168,32 @@ test "DROP discards one pile's pending fragments, which lets an ambiguous upload
   expect receive(edit state, 48h, texts[0]) == "OK known"
 }
 
+// Leaves 16 different pieces pending for part 1 of 2, from uploads that the phone has given up on.
+fn fill_first_slot(edit state: State) {
+  for week in 0..16 {
+    receive_parts(edit state, 168h * week, upload(7, pages("week {week}", 2)), [1])
+  }
+}
+
+test "a full slot takes the fragment that completes a book, and refuses one that doesn't" {
+  var state = State.new()
+  fill_first_slot(edit state)
+  texts = upload(7, pages("new", 2))
+  expect receive(edit state, 168h * 16, texts[0]) == "ERR full"
+  expect receive(edit state, 168h * 16 + 1s, texts[1]) == "OK pending"
+  expect receive(edit state, 168h * 17, texts[0]) == "OK joined 1"
+  expect pending_lines(edit state).size == 16
+}
+
+test "a full slot keeps a piece of a book for the backup that has just sent it again" {
+  var state = State.new()
+  receive_parts(edit state, -168h, upload(7, ["Members. ", "5"]), [1, 2])
+  fill_first_slot(edit state)
+  texts = upload(7, ["Members. ", "8"])
+  expect receive(edit state, 168h * 16, texts[0]) == "OK known"
+  expect receive(edit state, 168h * 16 + 1s, texts[1]) == "OK joined 2"
+}
+
 // ## Asking for repeats
 
 fn asked_for(edit state: State) -> List<(Int, Int, Int)> {
