@@ -12,7 +12,8 @@ pub fn run(edit state: State, command: Command) -> Text {
   claim if succeeds { touches_only(old state, state, pile_of(command)) }
   claim if succeeds { marks_only_books(old state, state) }
 
-  // A fragment that's confirmed is saved, and only a book takes one that was pending before.
+  // A fragment that's confirmed is held for the search, even if a book has it already. Only a book
+  // takes one that was pending before.
   claim if succeeds and command is :receive(_, _, fragment) {
     is_kept(state, pile_of(command).slot_key(fragment.part - 1), fragment.piece)
       and keeps_pending(old state, state)
@@ -24,8 +25,8 @@ pub fn run(edit state: State, command: Command) -> Text {
 
   claim if succeeds and command is :drop(id) { is_dropped(old state, state, id) }
 
-  // A fragment is refused only for want of room, and one that's in a book never finds its slot
-  // full.
+  // A fragment is refused only for want of room. One that's in a book, or completes one, never
+  // finds its slot full.
   claim if fails and command is :receive(_, _, fragment) {
     has_no_room(old state, state, pile_of(command), fragment)
   }
@@ -60,7 +61,7 @@ spec fn touches_only(before: State, after: State, id: PileId) -> Bool {
 }
 
 spec fn is_kept(state: State, key: SlotKey, piece: Piece) -> Bool {
-  state.is_pending(key, piece) or state.is_joined(key, piece)
+  state.slot_at(key).holds(piece)
 }
 
 spec fn keeps_pending(before: State, after: State) -> Bool {
@@ -75,7 +76,7 @@ spec fn keeps_pending(before: State, after: State) -> Bool {
 // pile is small, no other text does, and no such book is left unjoined.
 spec fn joins_rightly(before: State, after: State, pile: Pile) -> Bool {
   parts = parts_of(pile)
-  (not is_small(parts) or joining.has_no_book_left(pile)) and every key: BookKey {
+  is_searched(pile) and every key: BookKey {
     after.book_at(key) == before.book_at(key) or any each: joining.Join {
       after.book_at(key) == each.book
         and each.is_from(parts)
@@ -84,11 +85,18 @@ spec fn joins_rightly(before: State, after: State, pile: Pile) -> Bool {
   }
 }
 
+spec fn is_searched(pile: Pile) -> Bool {
+  not is_small(parts_of(pile)) or joining.has_no_book_left(pile)
+}
+
+// Whether the phone is at a quota, or the slot is full and the fragment was tried in vain.
 spec fn has_no_room(before: State, draft: State, id: PileId, fragment: Fragment) -> Bool {
   key = id.slot_key(fragment.part - 1)
   draft.is_at_a_limit(id.phone)
     or (before.slot_at(key).is_full_of_others(fragment.piece)
-      and not before.is_joined(key, fragment.piece))
+      and draft.is_pending(key, fragment.piece)
+      and not before.is_joined(key, fragment.piece)
+      and is_searched(draft.pile(id)))
 }
 
 // Whether the pile has nothing pending, and there's no new book.
