@@ -30,6 +30,6 @@
 - A letter includes its tone marks and accents. A book that can't be sent in 255 texts without splitting one gets `ERR unsendable`, and can still be read with `BOOK`.
 - Every gateway that has signed in can reach every phone's books.
 - A phone may have 10,000 books, and 10,000 parts with pending fragments. Beyond that, `TEXT` gets `ERR full`.
-- For one phone, reference, part count and part number, 16 fragments are held for the search. To make room, one that's in a book or has been repeated is let go: the first to arrive, passing over those that came with a pending upload if there are others. If there's none, so that 16 different ones are pending, another that isn't in a book gets `ERR full`.
+- For one phone, reference, part count and part number, 17 fragments are held for the search, always including the latest. To make room, one that's in a book or has been repeated is let go: the first to arrive, passing over those that came with a pending upload if there are others.
 - A fragment that's in a book is never pending again, however many books came after it. Once it has been let go, a later upload can use it only when it's sent again. The first version of the server kept no record of those that it let go, so a repeat of one of them is taken as new.
 - A line of over 4,096 bytes, or five minutes of silence, closes the connection without a reply.

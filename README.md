@@ -61,7 +61,7 @@ It tries every way if there are at most 1,024. That counts each different piece 
 
 Otherwise just the missing parts are asked for. But one that's word for word in an earlier book comes back looking like a repeat of that book. So if each missing part has since come as a piece of a book, the closing part is asked for as well, which shows whose repeats are whose.
 
-No more than 16 different fragments can be pending for one part. Another gets `ERR full`, until some are joined or dropped. Fragments that are in books don't count, however many there are.
+No more than 16 different fragments can be pending for one part. Another gets `ERR full` until some are joined or dropped, unless it completes a book. Fragments that are in books don't count, however many there are.
 
 ## What's proved, and what's tested
 The numbers are those of the rules in NOTES.md. A pile is the fragments that have one phone, reference and part count. The proofs take the store's word for its tables, and say nothing about a call that panics or never ends.

@@ -4,6 +4,7 @@ import ./joining
 import ./pending
 import ./pile { Pile }
 import ./protocol { Command }
+import ./rejection { Rejection }
 import ./state { BookKey, marks_only_books, Phone, PileId, SlotKey, State }
 import ./ways { is_small, parts_of }
 
@@ -131,10 +132,15 @@ fn take_fragment(edit state: State, phone: Phone, sent: Moment, fragment: Fragme
   id = PileId { phone, reference: fragment.reference, count: fragment.count }
   var pile = state.pile(id)
   is_known = state.has_joined(id, fragment.part - 1, fragment.piece)
+  has_room = is_known or pile.slots[fragment.part - 1].has_room_for(fragment.piece)
   in_use = pending.copies_in_use(pile, fragment.part - 1)
   pile.slots[fragment.part - 1].add(fragment.piece, sent, is_known, in_use)
   joins = joining.join_books(edit pile)
   state.save_pile(id, pile)
+  if not has_room and not pile.slots[fragment.part - 1].has_joined(fragment.piece) {
+    fail Rejection.full
+  }
+
   if joins.is_empty() {
     return if is_known { "OK known" } else { "OK pending" }
   }

@@ -185,6 +185,18 @@ test "a full slot takes the fragment that completes a book, and refuses one that
   expect pending_lines(edit state).size == 16
 }
 
+test "two full slots don't lock each other" {
+  var state = State.new()
+  books = List.filled_by(32, week => pages("week {week}", 2))
+  uploads = books.map(pieces => upload(7, pieces))
+  for week, texts in uploads {
+    receive_parts(edit state, 168h * week, texts, [week % 2 + 1])
+  }
+
+  answer_request(edit state, 168h * 32, uploads)
+  expect_recovered(edit state, books)
+}
+
 test "a full slot keeps a piece of a book for the backup that has just sent it again" {
   var state = State.new()
   receive_parts(edit state, -168h, upload(7, ["Members. ", "5"]), [1, 2])
@@ -226,7 +238,7 @@ test "all of an ambiguous upload is asked for" {
 }
 
 test "repeats of more books than a slot holds are known, and don't crowd out the one that's wanted" {
-  books = each(17, 40)
+  books = each(17, 18, 40)
   var state = State.new()
   uploads = List.filled_by(books + 1, week => upload(7, pages("week {week}", 2)))
   for week in 0..books {

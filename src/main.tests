@@ -34,7 +34,7 @@ test "a confirmed book survives a power failure" {
 
 test "a fragment that its slot has let go is still known after a power failure" {
   with_server(() => {
-    requests = List.filled_by(17, week => text_request(ama, 0s, upload(7, ["week {week}"])[0]))
+    requests = List.filled_by(18, week => text_request(ama, 0s, upload(7, ["week {week}"])[0]))
     sign_in("before")
     for at, request in requests { expect send("before", request) == "OK joined {at + 1}" }
 

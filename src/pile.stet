@@ -1,9 +1,11 @@
 // A pile holds the fragments from one phone that have the same reference and part count. Since
 // references are reused, they may belong to several uploads.
 import ./fragment { Piece }
-import ./rejection { Rejection }
 
-pub const max_copies = 16
+const max_pending = 16
+
+// There's always room for the fragment that has just arrived, so that the search can try it.
+pub const max_copies = max_pending + 1
 
 // A fragment stays in its pile after it's joined. A late copy of it is then recognized, and a later
 // backup that has the same piece can still use it.
@@ -41,11 +43,28 @@ pub spec fn Slot.holds(self, piece: Piece) -> Bool {
 
 pub spec fn Slot.is_pending(self, piece: Piece) -> Bool { @holds(piece) and not @has_joined(piece) }
 
-// Whether there's no room for a new piece, as each of 16 others is waiting for its book.
+// Whether 16 pieces other than this one are waiting for their books.
 pub spec fn Slot.is_full_of_others(self, piece: Piece) -> Bool {
-  @copies.size >= 16
-    and @copies.all_distinct(held => held.piece)
-    and every held in @copies { not held.is_joined and held.piece != piece }
+  any others: List<Piece> {
+    others.size >= 16
+      and others.all_distinct(other => other)
+      and every other in others { other != piece and @is_pending(other) }
+  }
+}
+
+// Returns whether this piece may stay in the slot if no book takes it.
+pub fn Slot.has_room_for(self, piece: Piece) -> Bool {
+  claim result or @is_full_of_others(piece)
+
+  var others = List<Piece>()
+  for held in @copies {
+    invariant others.all_distinct(other => other)
+    invariant every other in others { other != piece and @is_pending(other) }
+
+    if held.piece != piece and not @has_joined(held.piece) { others.push_unique(held.piece) }
+  }
+
+  others.size < max_pending
 }
 
 // Holds a fragment, unless the gateway has passed this very one before. `was_joined` says that its
@@ -60,7 +79,7 @@ pub fn Slot.add(
 ) {
   // Making room never loses a piece that isn't in a book yet, whether it's old or new.
   claim every held in old @copies { held.is_joined or @holds(held.piece) }
-  claim if succeeds { was_joined or (old self).has_joined(piece) or @holds(piece) }
+  claim @holds(piece)
 
   // Nothing is made up, and nothing comes to count as joined unless it's already in a book.
   claim every other: Piece {
@@ -78,16 +97,14 @@ pub fn Slot.add(
     if (old self).is_pending(other) and not (was_joined and other == piece) { @is_pending(other) }
   }
 
-  claim fails == (not was_joined and (old self).is_full_of_others(piece))
-
   if @copies.any(held => held.piece == piece and held.sent == sent) { return }
 
   is_joined = was_joined or @has_joined(piece)
   @copies.push(Held { piece, sent, is_joined })
   if @copies.size > max_copies {
     newest = @copies.size - 1
-    spare = @first_spare(in_use + [newest]) else @first_spare([]) else fail Rejection.full
-    _ = @copies.remove(spare)
+    spare = @first_spare(in_use + [newest]) else @first_spare([newest])
+    _ = @copies.remove(spare else panic("no more than 16 different pieces were pending"))
   }
 }
 

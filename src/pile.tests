@@ -2,9 +2,9 @@ import ./helpers { at }
 
 fn piece(number: Int) -> Piece { Piece { body: "{number}" } }
 
-fn full_slot() -> Slot {
+fn slot_of(pieces: Size) -> Slot {
   var slot = Slot {}
-  for number in 0..max_copies { slot.add(piece(number), at(0s)) }
+  for number in 0..pieces { slot.add(piece(number), at(0s)) }
   slot
 }
 
@@ -22,22 +22,28 @@ test "a late copy of a joined fragment isn't pending" {
   expect not slot.has_pending()
 }
 
-test "a full slot refuses a new piece rather than lose a pending one" {
-  var slot = full_slot()
-  expect slot.add(piece(99), at(1h)) fails :full
+test "16 pending pieces leave room for their repeats, and for no other until one is joined" {
+  var slot = slot_of(16)
+  expect slot.has_room_for(piece(5)) and not slot.has_room_for(piece(99))
+
+  slot.add(piece(0), at(1h))
+  slot.mark_joined(piece(5))
+  expect slot.has_room_for(piece(99))
 }
 
 test "a full slot makes room by forgetting a joined piece" {
-  var slot = full_slot()
+  var slot = slot_of(max_copies)
   slot.mark_joined(piece(5))
   slot.add(piece(99), at(1h))
   expect slot.copies.map(held => held.piece)
-    == full_slot().copies.map(held => held.piece).filter(each => each != piece(5)) + [piece(99)]
+    == slot_of(max_copies).copies.map(held => held.piece).filter(each => each != piece(5))
+      + [piece(99)]
 }
 
 test "a repeat takes the place of its original in a full slot" {
-  var slot = full_slot()
-  slot.add(piece(5), at(1h))
+  var slot = slot_of(16)
+  for sent in [1h, 2h] { slot.add(piece(5), at(sent)) }
   expect slot.copies.size == max_copies
-  expect slot.copies.filter(held => held.piece == piece(5)).map(held => held.sent) == [at(1h)]
+  expect slot.copies.filter(held => held.piece == piece(5)).map(held => held.sent)
+    == [at(1h), at(2h)]
 }
