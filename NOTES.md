@@ -1,12 +1,16 @@
 # Notes
 
 ## Open questions about the spec
-- **What does the phone send?** SPEC.md gives no format, so the one in README.md is ours. The numbers are in the text itself, and not in a concatenated-SMS header, because the parts of one of those can't be relied on to mix encodings.
+- **What does the phone send?** SPEC.md gives no format, so the one in README.md is ours. It has no marker, so an ordinary text such as `0201234567` is taken for a fragment. The numbers are in the text itself, and not in a concatenated-SMS header, because the parts of one of those can't be relied on to mix encodings.
 - **Whose time is a fragment's?** We take it to be when the network accepted the text from the phone, and not when the gateway passed it on.
 - **Who starts a request for repeats, or the return of a book?** We leave both to the gateway, which knows what a text costs and how long it wants to wait for late ones.
 - **How few is "as few as possible"?** We take it as the fewest that our formats allow, without compressing or respelling the book.
-- **Should a pending fragment ever expire?** SPEC.md says that ambiguous ones stay pending, so none does. One that can never be joined, such as a garbled copy, is listed and asked for until the gateway drops it.
+- **Should a pending fragment ever expire?** SPEC.md says that ambiguous ones stay pending, so none does. One that can never be joined, such as a garbled copy or a saved book that was sent again with other cuts and the same closing fragment, is listed and asked for until the gateway drops it.
 - **Should the server ever ask for more than the missing parts?** We add the closing part when the missing ones may already have come back, looking like an earlier book's (README.md). Without it, they'd be asked for forever. If they were really lost again, it costs one needless text for each upload that the phone has kept under that reference.
+- **Is it enough to look for a rival book in 1,024 ways?** SPEC.md says that ambiguous fragments stay pending. In a larger pile, such as two uploads of 12 parts, we join the text that we find, though one that we didn't try may have the same checksum. Keeping all such piles pending would stop long uploads from sharing a reference. A longer checksum would make a rival all but impossible, for a few more characters in each upload.
+- **Should the server ask about a backup that looks like repeats?** If a book has only grown at its end, and that last part is lost, nothing is listed (README.md, the third limit). Telling it from repeats would take a record of the requests that were sent, or a mark on the phone's repeats.
+- **Is 16 pending fragments for one part enough?** They never expire, so 16 abandoned uploads keep out a new one's part until the gateway drops them all. A higher limit would make the search slower and less sure.
+- **Should a book that's sent again count as the latest?** After backups of A, B and A again, `BOOKS` lists A and then B, so someone who restores the last one gets B.
 
 ## Rules that must always hold
 1. Fragments are never joined into a book unless the closing checksum agrees.

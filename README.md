@@ -52,16 +52,19 @@ A text holds 160 septets of the GSM alphabet, or 70 units of UCS-2 if it has any
 
 **A fragment,** in either direction, begins with a reference, a part number and a part count, as two hex digits each. A piece of the book follows. The last part ends with the CRC-32 of the whole book's UTF-8, as eight hex digits. A phone should send the parts in order, and cut only between letters.
 
-**A request for repeats** is `?` and up to 19 entries of six bytes, in base64. An entry has a reference, a part count, a part to repeat, and then a bit for each of the next 24 parts, highest bit first. The phone repeats those parts of every upload that it has kept with that reference and count.
+**A request for repeats** is `?` and up to 19 entries of six bytes, in base64. An entry has a reference, a part count, a part to repeat, and then a bit for each of the next 24 parts, highest bit first. The phone repeats those parts of every upload that it has kept with that reference and count, one upload after another.
 
 ## How uploads are untangled
 Fragments can only go together if their phone, reference and part count match. For each closing fragment, the server then tries ways of choosing the other parts, and joins them if exactly one text that it tried agrees with the checksum.
 
-It tries every way if there are at most 1,024. That counts each different piece that's held for a part, whether it's pending or already in a book. Beyond that it tries the likeliest, going by which fragments were sent together and how near they were to the closing one, because among billions of ways a wrong one would agree by chance. An upload that has all its parts is always tried, and if it still isn't joined it is `ambiguous`, and all of it is asked for again.
+It tries every way if there are at most 1,024. That counts each different piece that's held for a part, whether it's pending or already in a book. Beyond that it tries the likeliest, going by which fragments were sent together and how near they were to the closing one, because among billions of ways a wrong one would agree by chance.
 
-Otherwise just the missing parts are asked for. But one that's word for word in an earlier book comes back looking like a repeat of that book. So if each missing part has since come as a piece of a book, the closing part is asked for as well, which shows whose repeats are whose.
+An upload that has all its parts is always tried. If it still isn't joined, it's `ambiguous`, and all of it is asked for again. Of any other upload, the missing parts are asked for. But one that's word for word in an earlier book comes back looking like a repeat of that book. So if each missing part has since come as a piece of a book, the closing part is asked for as well, which shows whose repeats are whose.
 
-No more than 16 different fragments can be pending for one part. Another gets `ERR full` until some are joined or dropped, unless it completes a book. Fragments that are in books don't count, however many there are.
+There are three limits, which only matter when uploads have one reference and part count:
+- No more than 16 different fragments can be pending for one part. Another gets `ERR full` until some are joined or dropped, unless it completes a book. Fragments that are in books don't count, however many there are.
+- Repeats are told apart by their times. If the phone mixes several uploads' repeats, or their times are wrong or all the same, an upload may stay pending until it's sent whole by itself.
+- If all that arrives of a new backup is word for word in earlier books, it's taken for repeats of them. It isn't listed or asked for, so only `OK joined` says that a backup is safe.
 
 ## What's proved, and what's tested
 The numbers are those of the rules in NOTES.md. A pile is the fragments that have one phone, reference and part count. The proofs take the store's word for its tables, and say nothing about a call that panics or never ends.
@@ -71,7 +74,7 @@ The numbers are those of the rules in NOTES.md. A pile is the fragments that hav
 - **Ambiguity (2).** In a pile of at most 1,024 ways, the search misses no way that agrees. After a `TEXT` to such a pile, a closing fragment that just one text agrees with has been joined, and one that two agree with is still pending if it was before. In a larger pile, nothing is joined that the search reports as ambiguous, but it may not find the rival, or the book.
 - **Nothing is lost (3).** When `TEXT` succeeds, its piece is pending or in a book, and each piece that was pending still is, unless it's now in a saved book. `DROP` discards just one pile's pending pieces. Neither changes another pile or another phone's books.
 - **No change of any kind** alters or removes a book, marks a piece as joined unless a saved book of that phone has it, or forgets such a mark.
-- **A well-formed fragment is refused** only when 16 other pieces are pending for its part and it isn't in a book, or the phone is at a quota. The proof stops short of the disk, which can also fail.
+- **A well-formed fragment is refused** only when the phone is at a quota, or when 16 other pieces are pending for its part and the search has put it in no book, now or earlier. The proof stops short of the disk, which can also fail.
 - **Sending a book (4, 6).** Its texts parse as the parts of one upload, in order, whose pieces spell the book and end with its checksum. They're cut only between letters, and no such cutting takes fewer texts. It's refused only if there's none of 255 texts or fewer. Where the letters begin, and how much room each character takes, are only tested.
 - **Asking for repeats (6).** Read as this page describes, the texts name each wanted part and no other, and no entries that name them all would fit in fewer texts. Each pile with a pending fragment is looked at once. Which of its parts are wanted is only tested.
 - **Signing in (7).** The saved data is read or changed only for a connection that has shown a valid token, apart from the store's own start-up and upkeep.
@@ -79,4 +82,4 @@ The numbers are those of the rules in NOTES.md. A pile is the fragments that hav
 
 **Checked on every call,** with a proof that no code can skip the check: a book agrees with its checksum (1), and a text that's made for sending is within its encoding's limit (5). The store also checks that no change alters or removes a book.
 
-**Only tested:** reading a request and writing its reply, including that `BOOK`, `SEND` and `ASK` pass on the right book and texts; the GSM alphabet and the finding of letters; that the search finds books in a pile of over 1,024 ways; a book's number and time; what `PENDING` lists; that repeats recover uploads over a network that loses and delays texts, within the limit above; that gateways can act at once; and that confirmed fragments and books survive a crash or a power failure.
+**Only tested:** reading a request and writing its reply, including that `BOOK`, `SEND` and `ASK` pass on the right book and texts; the GSM alphabet and the finding of letters; that the search finds books in a pile of over 1,024 ways; that a pending upload keeps the pieces that it shares with earlier books; a book's number and time; what `PENDING` lists; that repeats recover uploads over a network that loses and delays texts, within the limits above; that gateways can act at once; and that confirmed fragments and books survive a crash or a power failure.
