@@ -50,14 +50,14 @@ A rejected request changes nothing, and gets `ERR` and a word from [src/rejectio
 ## The phone's texts
 A text holds 160 septets of the GSM alphabet, or 70 units of UCS-2 if it has any other character.
 
-**A fragment,** in either direction, begins with a reference, a part number and a part count, as two hex digits each. A piece of the book follows. The last part ends with the CRC-32 of the whole book's UTF-8, as eight hex digits. A phone should send the parts in order, and cut only between letters.
+**A fragment,** in either direction, begins with a reference, a part number and a part count, as two hex digits each. A piece of the book follows. The last part ends with the CRC-32 of the whole book's UTF-8, as eight hex digits. A phone should send the parts in order, and cut only between letters. Nothing else marks a fragment, so an ordinary text such as `0201234567` can look like one, and is then listed and asked for until it's dropped.
 
 **A request for repeats** is `?` and up to 19 entries of six bytes, in base64. An entry has a reference, a part count, a part to repeat, and then a bit for each of the next 24 parts, highest bit first. The phone repeats those parts of every upload that it has kept with that reference and count, one upload after another.
 
 ## How uploads are untangled
 Fragments can only go together if their phone, reference and part count match. For each closing fragment, the server then tries ways of choosing the other parts, and joins them if exactly one text that it tried agrees with the checksum.
 
-It tries every way if there are at most 1,024. That counts each different piece that's held for a part, whether it's pending or already in a book. Beyond that it tries the likeliest, going by which fragments were sent together and how near they were to the closing one, because among billions of ways a wrong one would agree by chance.
+It tries every way if there are at most 1,024. That counts each different piece that's held for a part, whether it's pending or already in a book. Beyond that it tries the likeliest, going by which fragments were sent together and how near they were to the closing one, because among billions of ways a wrong one would agree by chance. So in a larger pile, such as two uploads of 12 parts, it joins the text that it finds, though one that it didn't try may have the same checksum.
 
 An upload that has all its parts is always tried. If it still isn't joined, it's `ambiguous`, and all of it is asked for again. Of any other upload, the missing parts are asked for. But one that's word for word in an earlier book comes back looking like a repeat of that book. So if each missing part has since come as a piece of a book, the closing part is asked for as well, which shows whose repeats are whose.
 
