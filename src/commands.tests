@@ -1,6 +1,9 @@
 import crc
 import random
-import ./helpers { ama, kofi, pages, parts_asked_for, text_request, texts_in, upload }
+import ./helpers {
+  ama, garbled_a, kofi, pages, parts_asked_for, request_on, text_request, texts_in, upload,
+  upload_a, upload_b,
+}
 import ./queries
 
 // Handles a request as talk.stet does, but without a disk. A rejected request's draft is discarded.
@@ -522,6 +525,114 @@ test "lost parts that are also in old books are placed once they come with the c
 
   answer_request(edit state, 168h * 50, old_uploads + [texts])
   expect send(edit state, "BOOK {ama} 17") == "OK \"{pieces.join("")}\""
+}
+
+// ## Strays
+
+// Returns the reply to the last text.
+fn receive_on(edit state: State, day: Int, texts: [Text]) -> Text {
+  var reply = ""
+  for text in texts { reply = send(edit state, request_on(day, text)) }
+  reply
+}
+
+// Sends more books than a slot holds, one a day, each with pieces that no other has.
+fn receive_many_books(edit state: State, first_day: Int) {
+  for day in first_day..first_day + 20 {
+    expect receive_on(edit state, day, upload(7, pages("day {day}", 3))).starts_with("OK joined")
+  }
+}
+
+const garbled_stray = "7 3 2027-01-04T10:00:05.000Z stray 2"
+const recut_a: List<Text> = ["070103Ama ", "0702035. Kɔkɔ 8. ", "070303Yaw 2.6593e4b5"]
+
+fn state_with_a_stray() -> State {
+  var state = State.new()
+  expect receive_on(edit state, 4, garbled_a) == "OK pending"
+  expect pending_lines(edit state) == ["7 3 2027-01-04T10:00:00.000Z ambiguous"]
+  expect send(edit state, "ASK {ama}") == "OK 1\ngsm7 \"?BwMBwAAA\""
+  expect receive_on(edit state, 5, upload_a) == "OK known"
+  expect send(edit state, "BOOKS {ama}") == "OK 1\n1 2027-01-04T10:00:00.000Z 23"
+  state
+}
+
+fn expect_only_strays(edit state: State, lines: [Text]) {
+  expect pending_lines(edit state) == lines
+  expect send(edit state, "ASK {ama}") == "OK 0"
+}
+
+test "a garbled part of a saved book is a stray, which isn't asked about and can be dropped" {
+  var state = state_with_a_stray()
+  expect_only_strays(edit state, [garbled_stray])
+  expect send(edit state, "DROP {ama} 7 3") == "OK 1"
+  expect pending_lines(edit state).is_empty()
+}
+
+test "a stray belongs to no upload, but can still go into a book" {
+  var state = state_with_a_stray()
+  expect receive_on(edit state, 11, upload_b[..2]) == "OK pending"
+  expect pending_lines(edit state) == [garbled_stray, "7 3 2027-01-11T10:00:00.000Z missing 3"]
+  expect send(edit state, "ASK {ama}") == "OK 1\ngsm7 \"?BwMDAAAA\""
+
+  expect receive_on(edit state, 12, ["070303Esi 1.9046f5af"]) == "OK joined 2"
+  expect send(edit state, "BOOK {ama} 2") == `OK "Ama 5. K?k? 8. Esi 1."`
+  expect pending_lines(edit state) == ["7 3 2027-01-11T10:00:00.000Z missing 3"]
+}
+
+test "a garbled closing fragment of a saved book is a stray" {
+  var state = State.new()
+  start: List<Text> = ["070103Ama 5. ", "070203Kofi 8. "]
+  expect receive_on(edit state, 4, start + ["070303Y?da.584ca066"]) == "OK pending"
+  expect receive_on(edit state, 5, start + ["070303Yɛda.584ca066"]) == "OK joined 1"
+  expect_only_strays(edit state, ["7 3 2027-01-04T10:00:10.000Z stray 3"])
+
+  // It's listed after an earlier upload, and adds nothing to the request for that.
+  earlier = upload(7, pages("earlier", 3))
+  expect receive_on(edit state, 3, [earlier[0], earlier[2]]) == "OK pending"
+  expect pending_lines(edit state)
+    == ["7 3 2027-01-03T10:00:00.000Z missing 2", "7 3 2027-01-04T10:00:10.000Z stray 3"]
+  expect asked_for(edit state) == [(7, 3, 2)]
+}
+
+test "a saved book that's sent again with other cuts leaves one line of strays" {
+  var state = State.new()
+  expect receive_on(edit state, 4, upload_a) == "OK joined 1"
+  expect receive_on(edit state, 5, recut_a) == "OK known"
+  expect_only_strays(edit state, ["7 3 2027-01-05T10:00:00.000Z stray 1-2"])
+}
+
+test "a stray stays one, however many books follow" {
+  var state = state_with_a_stray()
+  for day in 6..26 {
+    expect receive_on(edit state, day, upload(7, pages("day {day}", 3))) == "OK joined {day - 4}"
+    expect_only_strays(edit state, [garbled_stray])
+  }
+}
+
+test "a stray is known for one when it arrives many books late" {
+  var state = State.new()
+  expect receive_on(edit state, 4, [garbled_a[0], garbled_a[2]]) == "OK pending"
+  expect receive_on(edit state, 5, [upload_a[1]]) == "OK joined 1"
+  receive_many_books(edit state, 6)
+  expect receive_on(edit state, 4, [garbled_a[1]]) == "OK pending"
+  expect receive_on(edit state, 30, ["070303Y?w 2.6593e4b5"]) == "OK pending"
+  expect_only_strays(edit state, [garbled_stray, "7 3 2027-01-30T10:00:10.000Z stray 3"])
+}
+
+test "an upload that was sent just before a book doesn't turn into a stray as more follow" {
+  var state = State.new()
+  receive_parts(edit state, 0s, upload(7, pages("cut short", 3)), [1])
+  receive_parts(edit state, 1m, upload_a, [1, 2, 3])
+  receive_many_books(edit state, 6)
+  expect pending_lines(edit state) == ["7 3 2027-01-01T00:00:00.000Z missing 2-3"]
+}
+
+test "a book makes no strays under another reference or part count" {
+  var state = State.new()
+  expect receive_on(edit state, 4, upload_a) == "OK joined 1"
+  if each(false, true) { receive_many_books(edit state, 6) }
+  expect receive_on(edit state, 5, ["070202Yaw 2.6593e4b5", "080303Yaw 2.6593e4b5"]) == "OK pending"
+  expect asked_for(edit state) == [(7, 2, 1), (8, 3, 1), (8, 3, 2)]
 }
 
 // ## Sending books back

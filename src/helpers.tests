@@ -58,3 +58,14 @@ pub fn at(offset: Duration) -> Moment { Moment.from_seconds(1_798_761_600) + off
 pub fn text_request(phone: Str, sent: Duration, text: Text) -> Text {
   "TEXT {phone} {time.format(at(sent))} {json.encode(text)}"
 }
+
+// On its day in January, part 1 is sent at 10:00, and each other part five seconds after the last.
+pub fn request_on(day: Int, text: Text) -> Text {
+  part = text[2..4].parse_digits(16) else panic("not a fragment")
+  text_request(ama, 24h * (day - 1) + 10h + 5s * (part - 1), text)
+}
+
+// Two backups that share their first part, and the first of them with a part garbled on its way.
+pub const upload_a: List<Text> = ["070103Ama 5. ", "070203Kɔkɔ 8. ", "070303Yaw 2.6593e4b5"]
+pub const upload_b: List<Text> = ["070103Ama 5. ", "070203Kɔkɔ 9. ", "070303Yaw 3.6bf3c1b7"]
+pub const garbled_a: List<Text> = ["070103Ama 5. ", "070203K?k? 8. ", "070303Yaw 2.6593e4b5"]

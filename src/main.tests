@@ -1,7 +1,7 @@
 // These tests run the real main on a simulated network, disk and clock.
 import tasks
 import server/scenarios { power_loss, set_disk_fault, start, write_bytes }
-import ./helpers { ama, text_request, upload }
+import ./helpers { ama, garbled_a, pages, request_on, text_request, upload, upload_a }
 
 with scenarios
 
@@ -42,6 +42,24 @@ test "a fragment that its slot has let go is still known after a power failure" 
     start([])
     sign_in("after")
     expect send("after", requests[0]) == "OK known"
+  })
+}
+
+test "a stray is still one after many books and a power failure" {
+  with_server(() => {
+    sign_in("before")
+    later = List.filled_by(20, number => upload(7, pages("book {number}", 3)))
+    for days, texts in [garbled_a, upload_a] + later {
+      for text in texts {
+        expect send("before", request_on(4 + days, text)).starts_with("OK")
+      }
+    }
+
+    power_loss()
+    start([])
+    sign_in("after")
+    expect send("after", "PENDING {ama}") == "OK 1\n7 3 2027-01-04T10:00:05.000Z stray 2"
+    expect send("after", "ASK {ama}") == "OK 0"
   })
 }
 
