@@ -1,0 +1,120 @@
+// Compares the server with a gateway that logs every text that was confirmed, and forgets none.
+import crc
+import random
+import time
+import ./commands
+import ./helpers { ama, at, text_request, upload }
+import ./protocol
+import ./queries
+import ./state { PileId, State }
+
+type Count = Int where 1 <= it <= 4
+
+data Sent { time: Duration, part: Int, text: Text }
+
+// Returns the texts of 40 uploads, in the order that they arrive. A third of the uploads repeat an
+// earlier one, and half come straight after the last. A text may be lost, garbled, passed twice, or
+// late by any number of books.
+fn draw_texts(seed: u64, count: Count) -> List<Sent> {
+  var rng = random.new(seed), now = 0s, uploads = List<List<Text>>(), arrivals = List<(Int, Sent)>()
+  for number in 0..40 {
+    pieces = List.filled_by(count, _ => if rng.below(3) == 0 { "ɔ." } else { "ɔ{number}." })
+    uploads.push(if number % 3 == 2 { uploads[rng.below(number)] } else { upload(7, pieces) })
+    now += 24h * rng.below(2)
+    for index, text in uploads[number] {
+      now += if rng.below(10) == 0 { 1h + 1s * rng.below(2) } else { 5s }
+      sent = Sent {
+        time: now,
+        part: index + 1,
+        text: if rng.below(10) == 0 { text.replace("ɔ", "?") } else { text },
+      }
+
+      if rng.below(5) > 0 { arrivals.push((number, sent)) }
+      if rng.below(5) == 0 { arrivals.push((number + rng.below(40), sent)) }
+    }
+  }
+
+  arrivals.sorted_by(((turn, _)) => turn).map(((_, sent)) => sent)
+}
+
+fn request(edit state: State, line: Str) -> Text {
+  var draft = copy state
+  reply = match protocol.parse(line) {
+    :query(query) => queries.run(draft, query)
+    :command(command) => commands.run(edit draft, command)
+  }
+
+  state = draft
+  reply
+}
+
+// Groups the texts that were sent together.
+fn runs_in(log: [Sent]) -> List<List<Sent>> {
+  var runs = List<List<Sent>>()
+  for sent in log.sorted_by(each => each.time) {
+    if runs.last()?.last() is some(last) and last.part < sent.part and sent.time <= last.time + 1h {
+      runs[runs.size - 1].push(sent)
+    } else {
+      runs.push([sent])
+    }
+  }
+
+  runs
+}
+
+// No two texts have the same time, so this says which copies are pending.
+fn pending_times(state: State, count: Count) -> List<Moment> {
+  copies =
+    state.pile(PileId { phone: ama, reference: 7, count }).slots.flat_map(slot => slot.copies)
+  copies.filter(held => not held.is_joined).map(held => held.sent)
+}
+
+// Reads "1-3,5".
+fn parts_in(ranges: Str) -> List<Int> {
+  var parts = List<Int>()
+  for range in ranges.split(',') {
+    ends = range.split('-').map(end => end.to_int() else panic("not a number"))
+    for part in ends[0]..=ends[ends.size - 1] { parts.push(part) }
+  }
+
+  parts
+}
+
+test "the strays are just those that the log shows, and no upload begins with one" (
+  seed: u64,
+  count: Count,
+) {
+  set_time_limit(120s)
+  var state = State.new(), log = List<Sent>()
+  for sent in draw_texts(seed, count) {
+    _ = request(edit state, text_request(ama, sent.time, sent.text)) catch :full { continue }
+    log.push_unique(sent)
+
+    checksums = state.map_books(ama, (_, book) => Int(crc.crc32(0, book.text)).hex(8))
+    pending = pending_times(state, count)
+    var strays = List<Text>(), unfinished = List<Text>()
+    for run in runs_in(log) {
+      left = run.filter(each => pending.has(at(each.time)))
+      if left.is_empty() { continue }
+      if checksums.any(checksum => run[run.size - 1].text.ends_with(checksum)) {
+        strays.push("{time.format(at(left[0].time))} {left.map(each => each.part)}")
+      } else {
+        unfinished += run.map(each => time.format(at(each.time)))
+      }
+    }
+
+    var listed = List<Text>()
+    reply = request(edit state, "PENDING {ama}")
+    for line in reply.lines()[1..] {
+      words = line.split(' ').list()
+      if words[3] == "stray" {
+        listed.push("{words[2]} {parts_in(words[4])}")
+      } else {
+        expect unfinished.has(words[2])
+      }
+    }
+
+    expect listed == strays
+    expect (request(edit state, "ASK {ama}") == "OK 0") == unfinished.is_empty()
+  }
+}
