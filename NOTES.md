@@ -3,11 +3,12 @@
 ## Rules that must always hold
 1. Fragments are never joined into a book unless the closing checksum agrees.
 2. While the server finds two different books that agree with one closing fragment, the fragments stay pending.
-3. A fragment or a book that the server has confirmed is never lost, unless we ask to drop it.
+3. A fragment or a book that the server has confirmed is never lost, stray or not, unless we ask to drop it.
 4. A book comes back exactly as we sent it, with no letter changed or split between texts.
 5. No outgoing text is over its size limit.
 6. We don't pay for more texts than are needed, for a book or for a request for repeats.
 7. Only a gateway that has signed in can read or change anything.
+8. We never pay for repeats on account of a stray.
 
 ## Other rules
 - A book has at most 255 parts, and an incoming text has to fit in one message.
@@ -26,6 +27,7 @@
 - A letter includes its tone marks and accents. A book that can't be sent in 255 texts without splitting one gets `ERR unsendable`, and can still be read with `BOOK`.
 - Every gateway that has signed in can reach every phone's books.
 - A phone may have 10,000 books, and 10,000 parts with pending fragments. Beyond that, `TEXT` gets `ERR full`.
-- For one phone, reference, part count and part number, 17 fragments are held for the search, always including the latest. To make room, one that's in a book or has been repeated is let go: the first to arrive, passing over those that came with a pending upload if there are others.
+- For one phone, reference, part count and part number, 17 fragments are held for the search, always including the latest. To make room, one that's in a book or has been repeated is let go: the first to arrive, but a book's before a stray's, and last those that came with a pending upload.
+- A copy that's let go still counts in deciding what was sent together. Its time, part number and checksums are kept for good.
 - A fragment that's in a book is never pending again, however many books came after it. Once it has been let go, a later upload can use it only when it's sent again. The first version of the server kept no record of those that it let go, so a repeat of one of them is taken as new.
 - A line of over 4,096 bytes, or five minutes of silence, closes the connection without a reply.

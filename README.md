@@ -38,7 +38,7 @@ A request is one line of UTF-8. A phone is in international form, a time is RFC 
 |-|-|
 | `AUTH token` | `OK`. This has to come first. |
 | `TEXT phone time "text"` | `OK pending`, `OK known` if it's already in a book, or `OK joined` and the numbers of the books that it completed. The time is when the phone sent it. |
-| `PENDING phone` | A listing of uploads: reference, part count, time, and `missing 2-4,7` or `ambiguous` |
+| `PENDING phone` | A listing of uploads and strays: reference, part count, time, and `missing 2-4,7`, `ambiguous` or `stray 1-2` |
 | `ASK phone` | A listing of texts that ask for repeats, each after its encoding, `gsm7` or `ucs2` |
 | `DROP phone reference count` | `OK` and the number of pending fragments that were discarded |
 | `BOOKS phone` | A listing of books: number, time, and size in bytes |
@@ -65,6 +65,16 @@ There are three limits, which only matter when uploads have one reference and pa
 - No more than 16 different fragments can be pending for one part. Another gets `ERR full` until some are joined or dropped, unless it completes a book. Fragments that are in books don't count, however many there are.
 - Repeats are told apart by their times. If the phone mixes several uploads' repeats, or their times are wrong or all the same, an upload may stay pending until it's sent whole by itself.
 - If all that arrives of a new backup is word for word in earlier books, it's taken for repeats of them. It isn't listed or asked for, so only `OK joined` says that a backup is safe.
+
+## Strays
+A garbled text, or a saved book that's sent again with other cuts, leaves fragments that no book needs. So take any closing fragment that has the checksum of a book joined under the same phone, reference and part count. It, and each fragment that was sent together with it, is a *stray* if it's pending.
+
+A stray belongs to no upload, and `ASK` wants nothing on its account, however many books follow. It can still go into a book, counts towards the limits, and can be dropped. `PENDING` gives strays that were sent together one line, with their earliest time and their parts, in time order among the uploads.
+
+That's a guess, with these limits:
+- If an upload loses its end, and a saved book's closing fragment comes straight after, its parts are taken for strays. The rest isn't asked for.
+- Each copy of a fragment is judged by itself. If a leftover comes without its closing fragment, even as a repeat of a stray, it's taken for an upload, and may be asked about until it's dropped.
+- Versions of the server from before strays didn't record when a copy that they let go was sent. A leftover whose closing fragment they let go is taken for an upload too.
 
 ## What's proved, and what's tested
 The numbers are those of the rules in NOTES.md. A pile is the fragments that have one phone, reference and part count. The proofs take the store's word for its tables, and say nothing about a call that panics or never ends.

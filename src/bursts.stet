@@ -1,29 +1,59 @@
 // A phone sends an upload's parts in order, one soon after another, and does the same with repeats.
 // So such a run, which is called a burst, is most likely all from one upload. That's only a guess,
 // which decides what to try first and what to ask for, and never whether a book is right.
+import ./history { History }
 import ./pile { Pile, Place }
 
 const max_pause = 1h
 
-// Its places are in order of part number, with at most one for each part.
-pub data Burst { places: List<Place> }
+// Its places are in order of part number, with at most one for each part. It ends a book if its
+// closing fragment has the checksum of one that was joined in this pile.
+pub data Burst { places: List<Place>, ends_a_book: Bool = false }
 
-// Returns the pile's bursts, earliest first. Every fragment is in exactly one.
-pub fn split(pile: Pile) -> List<Burst> {
-  var bursts = List<Burst>(), previous: Place? = none
-  for place in pile.places().sorted_by(place => (pile.held(place).sent, place.slot)) {
-    if previous is some(earlier) and follows(pile, earlier, place) {
-      bursts[bursts.size - 1].places.push(place)
-    } else {
-      bursts.push(Burst { places: [place] })
-    }
+// A fragment that the phone has sent. It has no position if its slot has let it go.
+data Entry { sent: Moment, slot: Size, checksum: u32?, position: Size? }
 
-    previous = place
+// Returns the pile's bursts, earliest first. Every fragment that's held is in exactly one.
+pub fn split(pile: Pile, history: History) -> List<Burst> {
+  var bursts = List<Burst>()
+  all = entries(pile, history)
+  for at, entry in all {
+    if at == 0 or not follows(all[at - 1], entry) { bursts.push(Burst { places: [] }) }
+
+    edit burst = bursts[bursts.size - 1]
+    if entry.position is some(position) { burst.places.push(Place { slot: entry.slot, position }) }
+    if entry.checksum is some(checksum) { burst.ends_a_book = history.has_book(pile, checksum) }
   }
 
+  bursts.retain(burst => not burst.places.is_empty())
   bursts
 }
 
-fn follows(pile: Pile, earlier: Place, later: Place) -> Bool {
-  later.slot > earlier.slot and pile.held(later).sent - pile.held(earlier).sent <= max_pause
+// Returns the fragments in the order that they were sent.
+fn entries(pile: Pile, history: History) -> List<Entry> {
+  var found = List<Entry>()
+  for trace in history.traces {
+    // The gateway may have passed this very one again.
+    copies = pile.slots[trace.slot].copies
+    if copies.any(held => held.sent == trace.sent and trace.is_of(held.piece)) { continue }
+    found.push(Entry {
+      sent: trace.sent,
+      slot: trace.slot,
+      checksum: trace.checksum,
+      position: none,
+    })
+  }
+
+  for slot, each in pile.slots {
+    for position, held in each.copies {
+      found.push(Entry { sent: held.sent, slot, checksum: held.piece.checksum, position })
+    }
+  }
+
+  found.sort_by(entry => (entry.sent, entry.slot))
+  found
+}
+
+fn follows(earlier: Entry, later: Entry) -> Bool {
+  later.slot > earlier.slot and later.sent - earlier.sent <= max_pause
 }

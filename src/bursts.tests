@@ -5,8 +5,8 @@ import ./pile { Slot }
 // Takes each fragment's part number and time, and returns the part numbers in each burst.
 fn parts_by_burst(arrivals: [(Int, Duration)]) -> List<List<Int>> {
   var pile = Pile { slots: List.filled(5, Slot {}) }
-  for (part, sent) in arrivals { pile.slots[part - 1].add(Piece { body: "" }, at(sent)) }
-  split(pile).map(burst => burst.places.map(place => place.slot + 1))
+  for (part, sent) in arrivals { _ = pile.slots[part - 1].add(Piece { body: "" }, at(sent)) }
+  split(pile, History {}).map(burst => burst.places.map(place => place.slot + 1))
 }
 
 expect parts_by_burst([]).is_empty()

@@ -1,5 +1,6 @@
 // The commands that write. Each edits a draft of the State, which is discarded if it's rejected.
 import ./fragment { Fragment, Piece }
+import ./history { trace_of }
 import ./joining
 import ./pending
 import ./pile { Pile }
@@ -133,9 +134,11 @@ fn take_fragment(edit state: State, phone: Phone, sent: Moment, fragment: Fragme
   var pile = state.pile(id)
   is_known = state.has_joined(id, fragment.part - 1, fragment.piece)
   has_room = is_known or pile.slots[fragment.part - 1].has_room_for(fragment.piece)
-  in_use = pending.copies_in_use(pile, fragment.part - 1)
-  pile.slots[fragment.part - 1].add(fragment.piece, sent, is_known, in_use)
-  joins = joining.join_books(edit pile)
+  in_use = pending.copies_in_use(pile, state.history(id, pile), fragment.part - 1)
+  let_go = pile.slots[fragment.part - 1].add(fragment.piece, sent, is_known, in_use)
+  if let_go is some(held) { state.save_trace(id, trace_of(fragment.part - 1, held)) }
+
+  joins = joining.join_books(edit pile, state.history(id, pile))
   state.save_pile(id, pile)
   if not has_room and not pile.slots[fragment.part - 1].has_joined(fragment.piece) {
     fail Rejection.full

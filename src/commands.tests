@@ -143,15 +143,16 @@ test "a piece that a new backup shares with a book isn't missing" {
   expect pending_lines(edit state) == ["7 3 2027-01-08T00:00:00.000Z missing 2"]
 }
 
-test "an upload isn't hidden by another's closing fragment" {
+test "an upload isn't hidden by another's closing fragment, unless they were sent together" {
+  (pause, status) = each((2h, "missing 3"), (1m, "stray 1-2"))
   var state = State.new()
   other = upload(7, pages("b", 3))
   receive_parts(edit state, 0s, upload(7, pages("a", 3)), [1, 2])
-  receive_parts(edit state, 1m, other, [3])
+  receive_parts(edit state, pause, other, [3])
   expect pending_lines(edit state) == ["7 3 2027-01-01T00:00:00.000Z ambiguous"]
 
   receive_parts(edit state, 24h, other, [1, 2])
-  expect pending_lines(edit state) == ["7 3 2027-01-01T00:00:00.000Z missing 3"]
+  expect pending_lines(edit state) == ["7 3 2027-01-01T00:00:00.000Z {status}"]
 }
 
 test "DROP discards one pile's pending fragments, which lets an ambiguous upload be sent again" {
@@ -364,7 +365,8 @@ fn Network.deliver(edit self, edit state: State, delays: Bool) {
 fn expect_no_book_is_listed(state: State) {
   for id in state.pending_piles(ama) {
     pile = state.pile(id)
-    for listed in pending.uploads(pile).filter(each => each.missing().is_empty()) {
+    uploads = pending.uploads(pile, state.history(id, pile))
+    for listed in uploads.filter(each => each.missing().is_empty()) {
       pieces = listed.parts.filter_map(part => part).map(place => pile.held(place).piece)
       expect pieces.last()?.checksum != crc.crc32(0, pieces.map(piece => piece.body).join(""))
     }

@@ -2,6 +2,7 @@
 import ./book { Book }
 import ./bursts
 import ./fragment { Piece }
+import ./history { History }
 import ./pending
 import ./pile { Pile }
 import ./search
@@ -34,7 +35,7 @@ pub spec fn has_no_book_left(pile: Pile) -> Bool {
 }
 
 // Returns the books that can now be joined, and marks their fragments.
-pub fn join_books(edit pile: Pile) -> List<Join> {
+pub fn join_books(edit pile: Pile, history: History) -> List<Join> {
   claim every each in result { each.is_from(parts_of(pile)) }
 
   // Every piece is still held, and those that are newly marked are just those of these books.
@@ -60,7 +61,9 @@ pub fn join_books(edit pile: Pile) -> List<Join> {
   if pile.slots.any(slot => slot.copies.is_empty()) { return joins }
 
   // One join changes which fragments are likeliest for the next, so start again after each.
-  while next_way(pile, bursts.split(pile) + pending.complete_uploads(pile)) is some(way) {
+  loop {
+    sent = bursts.split(pile, history)
+    way = next_way(pile, sent + pending.complete_uploads(pile, history)) else break
     joins.push(Join { book: join(edit pile, way), way })
   }
 

@@ -7,8 +7,8 @@ fn empty_pile(count: Size) -> Pile { Pile { slots: List.filled(count, Slot {}) }
 // Returns the books that the text completes.
 fn deliver(edit pile: Pile, sent: Duration, text: Str) -> List<Text> {
   parsed = fragment.parse(text) else panic("not a fragment")
-  pile.slots[parsed.part - 1].add(parsed.piece, at(sent))
-  join_books(edit pile).map(each => each.book.text)
+  _ = pile.slots[parsed.part - 1].add(parsed.piece, at(sent))
+  join_books(edit pile, History {}).map(each => each.book.text)
 }
 
 fn has_pending(pile: Pile) -> Bool { pile.slots.any(slot => slot.has_pending()) }

@@ -1,25 +1,44 @@
-// Sorts a pile's pending fragments into the uploads that they most likely belong to.
+// Sorts a pile's pending fragments into the uploads that they most likely belong to, and the
+// strays, which belong to none.
 import ./bursts { Burst }
 import ./fragment { PartNumber }
+import ./history { History }
 import ./pile { Pile, Place }
 import ./repeats { is_rising }
 
 // `parts` has a fragment for each slot, or none where it's missing.
 pub data Upload { began: Moment, parts: List<Place?> }
 
+// The pending fragments of a burst that ends a book. They're most likely left over from that book,
+// as a garbled copy is, so nothing is asked for on their account.
+pub data Strays { began: Moment, parts: List<PartNumber> }
+
+pub fn strays(pile: Pile, history: History) -> List<Strays> {
+  var found = List<Strays>()
+  for burst in bursts.split(pile, history) {
+    if not burst.ends_a_book { continue }
+    pending = burst.places.filter(place => not pile.held(place).is_joined)
+    first = pending.first() else continue
+    parts = pending.map(place => PartNumber(place.slot + 1))
+    found.push(Strays { began: pile.held(first).sent, parts })
+  }
+
+  found
+}
+
 // Returns the uploads that aren't joined yet, earliest first.
-pub fn uploads(pile: Pile) -> List<Upload> {
+pub fn uploads(pile: Pile, history: History) -> List<Upload> {
   var found = List<Upload>()
-  for burst in bursts.split(pile) {
-    places = unsettled_places(pile, burst)
-    first = places.first() else continue
+  for burst in bursts.split(pile, history) {
+    if not is_unfinished(pile, burst) { continue }
+    places = burst.places
 
     // Repeats belong to an earlier upload.
     if best_match(pile, found, places) is some(at) {
       found[at].fill(places)
     } else {
       var upload = Upload {
-        began: pile.held(first).sent,
+        began: pile.held(places[0]).sent,
         parts: List.filled(pile.slots.size, none),
       }
 
@@ -33,27 +52,22 @@ pub fn uploads(pile: Pile) -> List<Upload> {
 
 // Returns each upload that lacks no parts as if it had come in one burst, so that the search tries
 // it before it's called ambiguous.
-pub fn complete_uploads(pile: Pile) -> List<Burst> {
-  complete = uploads(pile).filter(upload => upload.missing().is_empty())
+pub fn complete_uploads(pile: Pile, history: History) -> List<Burst> {
+  complete = uploads(pile, history).filter(upload => upload.missing().is_empty())
   complete.map(upload => Burst { places: upload.parts.filter_map(part => part) })
 }
 
 // Returns the positions of a slot's copies that came as part of an upload that isn't joined yet.
-pub fn copies_in_use(pile: Pile, slot: Size) -> List<Size> {
-  places = bursts.split(pile).flat_map(burst => unsettled_places(pile, burst))
+pub fn copies_in_use(pile: Pile, history: History, slot: Size) -> List<Size> {
+  unfinished = bursts.split(pile, history).filter(burst => is_unfinished(pile, burst))
+  places = unfinished.flat_map(burst => burst.places)
   places.filter(place => place.slot == slot).map(place => place.position)
 }
 
-// Leaves out what belongs to a book. A joined piece among pending ones is kept, as it's most likely
-// one that two backups share, unless the burst ends with a book's closing fragment.
-fn unsettled_places(pile: Pile, burst: Burst) -> List<Place> {
-  pending = burst.places.filter(place => not pile.held(place).is_joined)
-  if pending.is_empty() or ends_a_book(pile, burst) { pending } else { burst.places }
-}
-
-fn ends_a_book(pile: Pile, burst: Burst) -> Bool {
-  last = pile.held(burst.places[burst.places.size - 1])
-  last.is_joined and last.piece.checksum is not none
+// Whether the burst is from an upload that isn't joined yet. A joined piece in it is most likely
+// one that two backups share.
+fn is_unfinished(pile: Pile, burst: Burst) -> Bool {
+  not burst.ends_a_book and burst.places.any(place => not pile.held(place).is_joined)
 }
 
 // Of the uploads that the fragments don't contradict, returns the one whose gaps they fill most,
@@ -97,12 +111,12 @@ pub fn Upload.missing(self) -> List<PartNumber> {
 //
 // A missing part that's also in a book comes back looking like a repeat of that book. If that may
 // have happened, the closing part is wanted too, as it shows which upload a burst is from.
-pub fn wanted_parts(pile: Pile) -> List<PartNumber> {
+pub fn wanted_parts(pile: Pile, history: History) -> List<PartNumber> {
   claim is_rising(result)
 
-  repeated = last_known_repeats(pile)
+  repeated = last_known_repeats(pile, history)
   var wanted = Set<PartNumber>()
-  for upload in uploads(pile) {
+  for upload in uploads(pile, history) {
     missing = upload.missing()
     if missing.is_empty() {
       return List.filled_by(pile.slots.size, slot => PartNumber(slot + 1))
@@ -118,10 +132,10 @@ pub fn wanted_parts(pile: Pile) -> List<PartNumber> {
 }
 
 // Returns when each part last came as a piece of a book, in a burst that didn't end one.
-fn last_known_repeats(pile: Pile) -> List<Moment?> {
+fn last_known_repeats(pile: Pile, history: History) -> List<Moment?> {
   var times: List<Moment?> = List.filled(pile.slots.size, none)
-  for burst in bursts.split(pile) {
-    if ends_a_book(pile, burst) { continue }
+  for burst in bursts.split(pile, history) {
+    if burst.ends_a_book { continue }
     for place in burst.places {
       if pile.held(place).is_joined { times[place.slot] = pile.held(place).sent }
     }

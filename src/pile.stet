@@ -37,6 +37,10 @@ pub fn Slot.has_joined(self, piece: Piece) -> Bool {
   @copies.any(held => held.is_joined and held.piece == piece)
 }
 
+pub fn Slot.closes_a_book(self, checksum: u32) -> Bool {
+  @copies.any(held => held.is_joined and held.piece.checksum == checksum)
+}
+
 pub spec fn Slot.holds(self, piece: Piece) -> Bool {
   any held in @copies { held.piece == piece }
 }
@@ -69,14 +73,15 @@ pub fn Slot.has_room_for(self, piece: Piece) -> Bool {
 
 // Holds a fragment, unless the gateway has passed this very one before. `was_joined` says that its
 // piece is in a book, which the slot can't tell once that piece has left it. `in_use` has the
-// positions of the copies that pending uploads are counting on.
+// positions of the copies that pending uploads are counting on. Returns the copy that was let go to
+// make room, if any.
 pub fn Slot.add(
   edit self,
   piece: Piece,
   sent: Moment,
   was_joined: Bool = false,
   in_use: [Size] = [],
-) {
+) -> Held? {
   // Making room never loses a piece that isn't in a book yet, whether it's old or new.
   claim every held in old @copies { held.is_joined or @holds(held.piece) }
   claim @holds(piece)
@@ -97,15 +102,19 @@ pub fn Slot.add(
     if (old self).is_pending(other) and not (was_joined and other == piece) { @is_pending(other) }
   }
 
-  if @copies.any(held => held.piece == piece and held.sent == sent) { return }
+  if @copies.any(held => held.piece == piece and held.sent == sent) { return none }
 
   is_joined = was_joined or @has_joined(piece)
   @copies.push(Held { piece, sent, is_joined })
-  if @copies.size > max_copies {
-    newest = @copies.size - 1
-    spare = @first_spare(in_use + [newest]) else @first_spare([newest])
-    _ = @copies.remove(spare else panic("no more than 16 different pieces were pending"))
-  }
+  if @copies.size <= max_copies { return none }
+
+  // A book's copy goes first, then a stray's, and a pending upload's last.
+  newest = @copies.size - 1
+  pending = List.filled_by(newest, at => Size(at)).filter(at => not @copies[at].is_joined)
+  spare = @first_spare(in_use + pending + [newest])
+    else @first_spare(in_use + [newest])
+    else @first_spare([newest])
+  @copies.remove(spare else panic("no more than 16 different pieces were pending"))
 }
 
 // A copy is spare if it's part of a book, or if the same piece arrived again later.

@@ -4,21 +4,21 @@ fn piece(number: Int) -> Piece { Piece { body: "{number}" } }
 
 fn slot_of(pieces: Size) -> Slot {
   var slot = Slot {}
-  for number in 0..pieces { slot.add(piece(number), at(0s)) }
+  for number in 0..pieces { _ = slot.add(piece(number), at(0s)) }
   slot
 }
 
 test "a fragment that the gateway passes twice is held once, but a repeat is held again" {
   var slot = Slot {}
-  for sent in [0s, 0s, 1h] { slot.add(piece(1), at(sent)) }
+  for sent in [0s, 0s, 1h] { _ = slot.add(piece(1), at(sent)) }
   expect slot.copies.map(held => held.sent) == [at(0s), at(1h)]
 }
 
 test "a late copy of a joined fragment isn't pending" {
   var slot = Slot {}
-  slot.add(piece(1), at(1h))
+  _ = slot.add(piece(1), at(1h))
   slot.mark_joined(piece(1))
-  slot.add(piece(1), at(0s))
+  _ = slot.add(piece(1), at(0s))
   expect not slot.has_pending()
 }
 
@@ -26,7 +26,7 @@ test "16 pending pieces leave room for their repeats, and for no other until one
   var slot = slot_of(16)
   expect slot.has_room_for(piece(5)) and not slot.has_room_for(piece(99))
 
-  slot.add(piece(0), at(1h))
+  _ = slot.add(piece(0), at(1h))
   slot.mark_joined(piece(5))
   expect slot.has_room_for(piece(99))
 }
@@ -34,7 +34,7 @@ test "16 pending pieces leave room for their repeats, and for no other until one
 test "a full slot makes room by forgetting a joined piece" {
   var slot = slot_of(max_copies)
   slot.mark_joined(piece(5))
-  slot.add(piece(99), at(1h))
+  _ = slot.add(piece(99), at(1h))
   expect slot.copies.map(held => held.piece)
     == slot_of(max_copies).copies.map(held => held.piece).filter(each => each != piece(5))
       + [piece(99)]
@@ -42,8 +42,17 @@ test "a full slot makes room by forgetting a joined piece" {
 
 test "a repeat takes the place of its original in a full slot" {
   var slot = slot_of(16)
-  for sent in [1h, 2h] { slot.add(piece(5), at(sent)) }
+  for sent in [1h, 2h] { _ = slot.add(piece(5), at(sent)) }
   expect slot.copies.size == max_copies
   expect slot.copies.filter(held => held.piece == piece(5)).map(held => held.sent)
     == [at(1h), at(2h)]
+}
+
+test "a full slot lets go of a book's copy, then a stray's, and then a pending upload's" {
+  var slot = slot_of(15)
+  for number in [0, 1] { _ = slot.add(piece(number), at(1h)) }
+  slot.mark_joined(piece(2))
+  for number in [2, 1, 0] {
+    expect slot.add(piece(90 + number), at(2h), in_use: [0])?.piece == piece(number)
+  }
 }

@@ -2,8 +2,10 @@
 import json
 import time
 import ./fragment { PartNumber }
+import ./history { History }
 import ./packing
 import ./pending
+import ./pile { Pile }
 import ./protocol { Query }
 import ./rejection { Rejection }
 import ./repeats { Wanted }
@@ -39,24 +41,39 @@ fn outgoing(messages: [Sms]) -> Text {
 }
 
 fn ask_for_repeats(state: State, phone: Phone) -> List<Sms> {
-  repeats.ask_for(state.pending_piles(phone).map(id => Wanted {
-    reference: id.reference,
-    count: id.count,
-    parts: pending.wanted_parts(state.pile(id)),
+  repeats.ask_for(state.pending_piles(phone).map(id => {
+    pile = state.pile(id)
+    parts = pending.wanted_parts(pile, state.history(id, pile))
+    Wanted { reference: id.reference, count: id.count, parts }
   }))
 }
 
 fn describe_pending(state: State, phone: Phone) -> List<Text> {
   var lines = List<Text>()
   for id in state.pending_piles(phone) {
-    for upload in pending.uploads(state.pile(id)) {
-      missing = upload.missing()
-      status: Text = if missing.is_empty() { "ambiguous" } else { "missing {ranges(missing)}" }
-      lines.push("{id.reference} {id.count} {time.format(upload.began)} {status}")
+    pile = state.pile(id)
+    for (began, status) in statuses(pile, state.history(id, pile)) {
+      lines.push("{id.reference} {id.count} {time.format(began)} {status}")
     }
   }
 
   lines
+}
+
+// Describes a pile's uploads and strays, each after its time, earliest first.
+fn statuses(pile: Pile, history: History) -> List<(Moment, Text)> {
+  var found = List<(Moment, Text)>()
+  for upload in pending.uploads(pile, history) {
+    missing = upload.missing()
+    status: Text = if missing.is_empty() { "ambiguous" } else { "missing {ranges(missing)}" }
+    found.push((upload.began, status))
+  }
+
+  for strays in pending.strays(pile, history) {
+    found.push((strays.began, "stray {ranges(strays.parts)}"))
+  }
+
+  found.sorted_by(((began, _)) => began)
 }
 
 // Writes rising numbers as "1-3,5".

@@ -3,6 +3,7 @@ import server/saved_state
 import server/store
 import ./book { Book }
 import ./fragment { PartNumber, Piece, Reference }
+import ./history { History, Trace }
 import ./pile { Pile, Slot }
 import ./rejection { Rejection }
 import ./ways { bodies }
@@ -54,12 +55,30 @@ fn piece_key(key: SlotKey, piece: Piece) -> PieceKey {
   (key.0, key.1, key.2, key.3, piece.body, checksum)
 }
 
+data RetiredIndexes { closing: store.Index<(Phone, Reference, PartNumber, u32)> }
+
+RetiredIndexes is store.Indexes<PieceKey, ()> {
+  fn add_keys(edit self, key: PieceKey, _row: ()) {
+    if u32.of(key.5) is some(checksum) { @closing.add((key.0, key.1, key.2, checksum)) }
+  }
+}
+
+// A pile's traces are in the order that they were sent, by time and then by slot.
+type TraceKey = (Phone, Reference, PartNumber, Moment, Int)
+
+fn PileId.trace_key(self, sent: Moment, slot: Size) -> TraceKey {
+  (@phone, @reference, @count, sent, slot)
+}
+
 pub type State {
   slots: store.Table<SlotKey, Slot, store.InMemory, SlotIndexes> = store.Table(),
 
   // The joined pieces that their slots have had no room for. A phone repeats a part of all the
   // uploads that it has kept, and the old ones would otherwise fill the slot as if they were new.
-  retired: store.Table<PieceKey, ()> = store.Table(),
+  retired: store.Table<PieceKey, (), store.InMemory, RetiredIndexes> = store.Table(),
+
+  // These are kept for good, since a fragment that was sent with one may arrive however late.
+  traces: store.Table<TraceKey, Trace> = store.Table(),
   books: store.Table<BookKey, Book, store.InMemory, BookIndexes> = store.Table(),
 }
 
@@ -231,6 +250,55 @@ fn State.save_slot(edit self, key: SlotKey, slot: Slot) {
   }
 
   if slot.copies.is_empty() { @slots.remove(key) } else { @slots.put(key, slot) }
+}
+
+// ## Copies that were let go
+
+pub fn State.save_trace(edit self, id: PileId, trace: Trace) {
+  @traces.put(id.trace_key(trace.sent, trace.slot), trace)
+}
+
+// Looks up the history of a pile, which may have changed since it was saved.
+pub fn State.history(self, id: PileId, pile: Pile) -> History {
+  traces = @traces_near_pending(id, pile)
+  closings = pile.slots[id.count - 1].copies
+  checksums =
+    closings.filter_map(held => held.piece.checksum) + traces.filter_map(each => each.checksum)
+  History {
+    traces,
+    book_checksums: Set.of(checksums.filter(checksum => @has_book_in(id, checksum))),
+  }
+}
+
+fn State.has_book_in(self, id: PileId, checksum: u32) -> Bool {
+  @retired.count_by(it => it.closing, (id.phone, id.reference, id.count, checksum)) > 0
+    or @slots.read(id.slot_key(id.count - 1), slot => slot.closes_a_book(checksum)) == true
+}
+
+// Returns the traces on each side of each pending fragment, as far as its burst could reach. The
+// rest aren't read, so a long history doesn't slow a pile down.
+fn State.traces_near_pending(self, id: PileId, pile: Pile) -> List<Trace> {
+  prefix = (id.phone, id.reference, id.count)
+  if @traces.count_under(prefix) == 0 { return [] }
+
+  pending = pile.places().filter(place => not pile.held(place).is_joined)
+  keys = pending.map(place => id.trace_key(pile.held(place).sent, place.slot)).sorted()
+
+  // A walk that meets the one before it would find nothing more.
+  var earlier = Set<Trace>(), later = Set<Trace>()
+  for key in keys {
+    for row in @traces.all().under(prefix).before(key).reversed().limit(id.count) {
+      if not earlier.add(row.value()) { break }
+    }
+  }
+
+  for key in reverse keys {
+    for row in @traces.all().under(prefix).from(key).limit(id.count) {
+      if not later.add(row.value()) { break }
+    }
+  }
+
+  earlier.union(later).keys()
 }
 
 // ## Books
