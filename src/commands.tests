@@ -637,6 +637,26 @@ test "a book makes no strays under another reference or part count" {
   expect asked_for(edit state) == [(7, 2, 1), (8, 3, 1), (8, 3, 2)]
 }
 
+// ## A book's time
+
+test "a backup isn't dated by a piece that it shares with an unfinished upload" {
+  var state = State.new()
+  expect receive_on(edit state, 4, upload_a[..2]) == "OK pending"
+  expect receive_on(edit state, 11, upload_b) == "OK joined 1"
+  expect receive_on(edit state, 12, upload_a[2..]) == "OK joined 2"
+  expect send(edit state, "BOOKS {ama}")
+    == "OK 2\n1 2027-01-11T10:00:00.000Z 23\n2 2027-01-04T10:00:05.000Z 23"
+}
+
+test "a backup isn't dated by another upload's piece, however many books came between" {
+  var state = State.new()
+  expect receive_on(edit state, 3, upload_a) == "OK joined 1"
+  _ = receive_on(edit state, 4, [upload_b[1], upload_a[each(0, 2)]])
+  receive_many_books(edit state, 6)
+  expect receive_on(edit state, 30, upload(7, ["Esi 1. ", "Kɔkɔ 9. ", "Yaw 4."])) == "OK joined 22"
+  expect send(edit state, "BOOKS {ama}").ends_with("22 2027-01-30T10:00:00.000Z 23")
+}
+
 // ## Sending books back
 
 test "a book that's sent back can be uploaded again unchanged" {
