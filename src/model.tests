@@ -4,6 +4,7 @@ import random
 import time
 import ./commands
 import ./helpers { ama, at, text_request, upload }
+import ./pile { Held }
 import ./protocol
 import ./queries
 import ./state { PileId, State }
@@ -62,11 +63,9 @@ fn runs_in(log: [Sent]) -> List<List<Sent>> {
   runs
 }
 
-// No two texts have the same time, so this says which copies are pending.
-fn pending_times(state: State, count: Count) -> List<Moment> {
-  copies =
-    state.pile(PileId { phone: ama, reference: 7, count }).slots.flat_map(slot => slot.copies)
-  copies.filter(held => not held.is_joined).map(held => held.sent)
+// No two texts have the same time, so a copy's time says which one it is.
+fn held_copies(state: State, count: Count) -> List<Held> {
+  state.pile(PileId { phone: ama, reference: 7, count }).slots.flat_map(slot => slot.copies)
 }
 
 // Reads "1-3,5".
@@ -91,7 +90,7 @@ test "the strays are just those that the log shows, and no upload begins with on
     log.push_unique(sent)
 
     checksums = state.map_books(ama, (_, book) => Int(crc.crc32(0, book.text)).hex(8))
-    pending = pending_times(state, count)
+    pending = held_copies(state, count).filter(held => not held.is_joined).map(held => held.sent)
     var strays = List<Text>(), unfinished = List<Text>()
     for run in runs_in(log) {
       left = run.filter(each => pending.has(at(each.time)))
@@ -116,5 +115,34 @@ test "the strays are just those that the log shows, and no upload begins with on
 
     expect listed == strays
     expect (request(edit state, "ASK {ama}") == "OK 0") == unfinished.is_empty()
+  }
+}
+
+test "a book is dated by the first of its new texts that wasn't sent as part of something else" (
+  seed: u64,
+  count: Count,
+) {
+  set_time_limit(120s)
+  var state = State.new(), log = List<Sent>(), in_books = List<Text>(), times = List<Text>()
+  for sent in draw_texts(seed, count) {
+    _ = request(edit state, text_request(ama, sent.time, sent.text)) catch :full { continue }
+    log.push_unique(sent)
+
+    held = held_copies(state, count).map(each => each.sent)
+    for book in state.map_books(ama, (_, each) => each.text)[times.size..] {
+      texts = upload(7, book.trim_suffix(".").split('.').map(piece => "{piece}."))
+      own_runs = runs_in(log).filter(run => {
+        run.all(each => texts.has(each.text)) or run.any(each => each.text == texts[count - 1])
+      })
+
+      first = own_runs.flat_map(run => run).first_where(each => {
+        texts.has(each.text) and not in_books.has(each.text) and held.has(at(each.time))
+      })
+
+      times.push(time.format(at(first?.time else panic("its closing fragment is new"))))
+      in_books += texts
+    }
+
+    expect state.map_books(ama, (_, book) => time.format(book.sent)) == times
   }
 }
