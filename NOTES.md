@@ -18,7 +18,7 @@
 - Fragments count as sent together while their part numbers rise and no more than an hour passes between them.
 - A book is joined as soon as it can be. A rival fragment that arrives later doesn't undo it, and stays pending.
 - A fragment that's in a book can also be used by a later upload with the same reference and part count.
-- A phone's books are numbered from 1 in the order that they're joined. A book's time is that of the earliest pending fragment that went into it.
+- A phone's books are numbered from 1 in the order that they're joined.
 - A book with the same text as one that the phone already has keeps that one's number and time.
 - The gateway starts every request for repeats, and every return of a book.
 - The fewest texts are the fewest that our formats allow, without compressing or respelling the book.

@@ -76,6 +76,16 @@ That's a guess, with these limits:
 - Each copy of a fragment is judged by itself. If a leftover comes without its closing fragment, even as a repeat of a stray, it's taken for an upload, and may be asked about until it's dropped.
 - Versions of the server from before strays didn't record when a copy that they let go was sent. A leftover whose closing fragment they let go is taken for an upload too.
 
+## Which book to restore
+**Restore the book with the latest time, rather than the highest number.** `BOOKS` is in order of number, and an old upload may be joined after a newer one.
+
+A book's time is that of the earliest pending fragment that went into it. But one that was sent together with a fragment that isn't in the book is passed over, unless it's the book's closing fragment or was sent together with that.
+
+That's a guess too, with these limits:
+- A backup is dated too early if it has every piece that came in one go from an older, unfinished upload.
+- One is dated too late if its first texts were passed over, as when its closing fragment came garbled. It gets the time of their repeats, which may be after a newer backup.
+- Books that were saved before this rule aren't dated afresh.
+
 ## What's proved, and what's tested
 The numbers are those of the rules in NOTES.md. A pile is the fragments that have one phone, reference and part count. The proofs take the store's word for its tables, and say nothing about a call that panics or never ends.
 

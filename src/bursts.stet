@@ -1,17 +1,18 @@
 // A phone sends an upload's parts in order, one soon after another, and does the same with repeats.
 // So such a run, which is called a burst, is most likely all from one upload. That's only a guess,
 // which decides what to try first and what to ask for, and never whether a book is right.
-import ./history { History }
+import ./history { History, Trace }
 import ./pile { Pile, Place }
 
 const max_pause = 1h
 
 // Its places are in order of part number, with at most one for each part. It ends a book if its
 // closing fragment has the checksum of one that was joined in this pile.
-pub data Burst { places: List<Place>, ends_a_book: Bool = false }
+pub data Burst { places: List<Place>, let_go: List<Trace> = [], ends_a_book: Bool = false }
 
-// A fragment that the phone has sent. It has no position if its slot has let it go.
-data Entry { sent: Moment, slot: Size, checksum: u32?, position: Size? }
+// A fragment that the phone has sent, and what's left of it.
+data Entry { sent: Moment, slot: Size, checksum: u32?, kept: Kept }
+type Kept = held(Place) | let_go(Trace)
 
 // Returns the pile's bursts, earliest first. Every fragment that's held is in exactly one.
 pub fn split(pile: Pile, history: History) -> List<Burst> {
@@ -21,7 +22,11 @@ pub fn split(pile: Pile, history: History) -> List<Burst> {
     if at == 0 or not follows(all[at - 1], entry) { bursts.push(Burst { places: [] }) }
 
     edit burst = bursts[bursts.size - 1]
-    if entry.position is some(position) { burst.places.push(Place { slot: entry.slot, position }) }
+    match entry.kept {
+      :held(place) => burst.places.push(place)
+      :let_go(trace) => burst.let_go.push(trace)
+    }
+
     if entry.checksum is some(checksum) { burst.ends_a_book = history.has_book(pile, checksum) }
   }
 
@@ -40,14 +45,18 @@ fn entries(pile: Pile, history: History) -> List<Entry> {
       sent: trace.sent,
       slot: trace.slot,
       checksum: trace.checksum,
-      position: none,
+      kept: :let_go(trace),
     })
   }
 
-  for slot, each in pile.slots {
-    for position, held in each.copies {
-      found.push(Entry { sent: held.sent, slot, checksum: held.piece.checksum, position })
-    }
+  for place in pile.places() {
+    held = pile.held(place)
+    found.push(Entry {
+      sent: held.sent,
+      slot: place.slot,
+      checksum: held.piece.checksum,
+      kept: :held(place),
+    })
   }
 
   found.sort_by(entry => (entry.sent, entry.slot))

@@ -62,9 +62,10 @@ pub fn join_books(edit pile: Pile, history: History) -> List<Join> {
 
   // One join changes which fragments are likeliest for the next, so start again after each.
   loop {
-    sent = bursts.split(pile, history)
-    way = next_way(pile, sent + pending.complete_uploads(pile, history)) else break
-    joins.push(Join { book: join(edit pile, way), way })
+    all_bursts = bursts.split(pile, history)
+    way = next_way(pile, all_bursts + pending.complete_uploads(pile, history)) else break
+    began = time_of(pile, all_bursts, way)
+    joins.push(Join { book: join(edit pile, way, began), way })
   }
 
   joins
@@ -122,7 +123,28 @@ fn next_way(pile: Pile, all_bursts: [bursts.Burst]) -> List<Piece>? {
   none
 }
 
-fn join(edit pile: Pile, pieces: [Piece]) -> Book {
+// Returns when the first of a way's pending fragments was sent, passing over those that seem to
+// have come as part of another upload.
+fn time_of(pile: Pile, all_bursts: [bursts.Burst], way: [Piece]) -> Moment {
+  for burst in all_bursts {
+    if not is_burst_of(pile, burst, way) { continue }
+    for place in burst.places {
+      held = pile.held(place)
+      if held.piece == way[place.slot] and not held.is_joined { return held.sent }
+    }
+  }
+
+  panic("the closing fragment was pending")
+}
+
+// Whether a burst has the way's closing fragment, or else has nothing that isn't in the way.
+fn is_burst_of(pile: Pile, burst: bursts.Burst, way: [Piece]) -> Bool {
+  own = burst.places.filter(place => pile.held(place).piece == way[place.slot])
+  own.last()?.slot == way.size - 1
+    or (own.size == burst.places.size and burst.let_go.all(trace => trace.is_of(way[trace.slot])))
+}
+
+fn join(edit pile: Pile, pieces: [Piece], began: Moment) -> Book {
   proved require is_way(parts_of(pile), pieces)
   claim result.text.bytes == bodies(pieces) and pieces.last()?.checksum == result.checksum
   claim parts_of(pile) == parts_of(old pile)
@@ -132,16 +154,8 @@ fn join(edit pile: Pile, pieces: [Piece]) -> Book {
     }
   }
 
-  var times = List<Moment>()
-  for at, piece in pieces {
-    for held in pile.slots[at].copies {
-      if held.piece == piece and not held.is_joined { times.push(held.sent) }
-    }
+  for at, piece in pieces { pile.slots[at].mark_joined(piece) }
 
-    pile.slots[at].mark_joined(piece)
-  }
-
-  began = times.min() else panic("the closing fragment was pending")
   checksum = pieces.last()?.checksum else panic("a way ends with a closing fragment")
   Book.checked(search.text_of(pieces), checksum, began) else panic("the search tested the checksum")
 }
