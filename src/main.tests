@@ -63,6 +63,29 @@ test "a stray is still one after many books and a power failure" {
   })
 }
 
+test "after backups A, B and A again, A has the latest time, and keeps it" {
+  with_server(() => {
+    sign_in("before")
+    expect send("before", request_on(4, "010101Ama 5.d154d269")) == "OK joined 1"
+    expect send("before", request_on(5, "020101Ama 50.ee2a50b3")) == "OK joined 2"
+
+    listing = "OK 2\n1 2027-01-06T10:00:00.000Z 6\n2 2027-01-05T10:00:00.000Z 7"
+    for (day, text, reply) in [
+      (6, "030101Ama 5.d154d269", "OK joined 1"),
+      (3, "040101Ama 5.d154d269", "OK joined 1"),
+      (7, "020101Ama 50.ee2a50b3", "OK known"),
+    ] {
+      expect send("before", request_on(day, text)) == reply
+      expect send("before", "BOOKS {ama}") == listing
+    }
+
+    power_loss()
+    start([])
+    sign_in("after")
+    expect send("after", "BOOKS {ama}") == listing
+  })
+}
+
 test "a line that isn't a command closes the connection, and the lines after it aren't run" {
   with_server(() => {
     sign_in("stray")
