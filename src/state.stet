@@ -313,6 +313,12 @@ pub fn State.add_book(edit self, phone: Phone, take book: Book) -> Int {
       and saved.checksum == (old book).checksum
   }
 
+  // It never looks older than this backup, or than it did before.
+  claim if succeeds {
+    before = (old @books).row((phone, result)) else old book
+    @books.row((phone, result))?.sent == max(before.sent, (old book).sent)
+  }
+
   claim every key: BookKey {
     @books.row(key) == (old @books).row(key) or (key.0 == phone and @books.row(key) == old book)
   }
