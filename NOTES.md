@@ -9,6 +9,7 @@
 6. We don't pay for more texts than are needed, for a book or for a request for repeats.
 7. Only a gateway that has signed in can read or change anything.
 8. We never pay for repeats on account of a stray.
+9. A saved book's number and text never change, and its time never goes back.
 
 ## Other rules
 - A book has at most 255 parts, and an incoming text has to fit in one message.
@@ -19,7 +20,6 @@
 - A book is joined as soon as it can be. A rival fragment that arrives later doesn't undo it, and stays pending.
 - A fragment that's in a book can also be used by a later upload with the same reference and part count.
 - A phone's books are numbered from 1 in the order that they're joined.
-- A book with the same text as one that the phone already has keeps that one's number and time.
 - The gateway starts every request for repeats, and every return of a book.
 - The fewest texts are the fewest that our formats allow, without compressing or respelling the book.
 - `ASK` and `SEND` change nothing, so each gives the same texts until the fragments change.

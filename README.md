@@ -81,10 +81,13 @@ That's a guess, with these limits:
 
 A book's time is that of the earliest pending fragment that went into it. But one that was sent together with a fragment that isn't in the book is passed over, unless it's the book's closing fragment or was sent together with that.
 
-That's a guess too, with these limits:
+When `TEXT` joins a book that the phone already has, the book keeps its number and takes the later of the two times. `OK known` changes no book's time.
+
+Those are guesses too, with these limits:
 - A backup is dated too early if it has every piece that came in one go from an older, unfinished upload.
 - One is dated too late if its first texts were passed over, as when its closing fragment came garbled. It gets the time of their repeats, which may be after a newer backup.
-- Books that were saved before this rule aren't dated afresh.
+- A backup that's made again with the same reference, part count and closing fragment looks like repeats, so its time stays. The phone should give each backup a new reference.
+- Books that were saved before these rules aren't dated afresh.
 
 ## What's proved, and what's tested
 The numbers are those of the rules in NOTES.md. A pile is the fragments that have one phone, reference and part count. The proofs take the store's word for its tables, and say nothing about a call that panics or never ends.

@@ -91,8 +91,13 @@ pub fn State.new() -> State { State {} }
 pub State is saved_state.Stored {
   // This runs after every change, and nothing is saved if a rule is broken.
   fn rules(before: State, after: State, edit tx: saved_state.Tx) {
-    books_are_fixed = after.books.all_old_rows(before.books, _ => false)
-    kept_books = tx.keeps_rule("a book is never changed or removed", books_are_fixed)
+    books_are_kept = after.books.all_changes(before.books, (_, old_row, new_row) => {
+      was = old_row else return true
+      new_row is some(book) and book.text == was.text and book.sent >= was.sent
+    })
+
+    kept_books =
+      tx.keeps_rule("a book keeps its text, and its time never goes back", books_are_kept)
     proved require kept_books
 
     // A marked piece may be let go, so no command may mark one that isn't in a book.
@@ -144,9 +149,15 @@ pub spec fn marks_only_books(before: State, after: State) -> Bool {
   }
 }
 
+// Whether each earlier book is here with its number and text, and a time that's no earlier.
 pub spec fn State.has_books_of(self, earlier: State) -> Bool {
   every key: BookKey {
-    if earlier.books.row(key) is some(book) { @books.row(key) == book }
+    if earlier.books.row(key) is some(book) {
+      @books.row(key) is some(kept)
+        and kept.text == book.text
+        and kept.checksum == book.checksum
+        and kept.sent >= book.sent
+    }
   }
 }
 
@@ -303,7 +314,8 @@ fn State.traces_near_pending(self, id: PileId, pile: Pile) -> List<Trace> {
 
 // ## Books
 
-// Returns the book's number. A book that the phone has sent before keeps the one that it had.
+// Returns the book's number. A book that the phone has sent before keeps the one that it had, and
+// takes the later of the two times.
 pub fn State.add_book(edit self, phone: Phone, take book: Book) -> Int {
   claim if fails { @is_at_a_limit(phone) }
   claim @has_piles_of(old self) and @has_books_of(old self)
@@ -323,8 +335,11 @@ pub fn State.add_book(edit self, phone: Phone, take book: Book) -> Int {
     @books.row(key) == (old @books).row(key) or (key.0 == phone and @books.row(key) == old book)
   }
 
-  for row in @books.all_with_key(it => it.checksum, (phone, book.checksum)) {
-    if row.value().text == book.text { return row.key().1 }
+  for key in @books.all_with_key(it => it.checksum, (phone, book.checksum)).keys() {
+    saved = @books.get(key) else panic("the index has just named it")
+    if saved.text != book.text { continue }
+    if book.sent > saved.sent { @books.put(key, book) }
+    return key.1
   }
 
   number = @books.count_under(phone) + 1

@@ -1,8 +1,8 @@
 // These tests break the rule in `State.rules` on purpose, which the commands never do.
-import ./helpers { ama }
+import ./helpers { ama, at }
 
-fn checked_book(take text: Text, checksum: u32) -> Book {
-  Book.checked(text, checksum, Moment.epoch()) else panic("wrong checksum")
+fn checked_book(take text: Text, checksum: u32, sent: Duration = 0s) -> Book {
+  Book.checked(text, checksum, at(sent)) else panic("wrong checksum")
 }
 
 // Returns whether the rules allow this edit, starting from a State with one book.
@@ -20,4 +20,12 @@ test "a book can be added, but not replaced or removed" {
   expect is_allowed(state => { _ = state.add_book(ama, checked_book("", 0)) })
   expect not is_allowed(state => state.books.put((ama, 1), checked_book("", 0)))
   expect not is_allowed(state => state.books.remove((ama, 1)))
+}
+
+test "a book's time can go forward, but not back" {
+  expect is_allowed(state => state.books.put((ama, 1), checked_book("123456789", 0xcbf43926, 1s)))
+  expect not is_allowed(
+    state => state.books.put((ama, 1), checked_book("123456789", 0xcbf43926, -1s))
+  )
+  expect not is_allowed(state => state.books.put((ama, 1), checked_book("", 0, 1s)))
 }
