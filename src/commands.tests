@@ -38,6 +38,9 @@ test "a rejected request is told why" {
     ("DROP {ama} 7", "bad"),
     ("DROP {ama} 256 2", "bad"),
     ("DROP {ama} 7 0", "bad"),
+    ("DROP {ama} 7 2 ", "bad"),
+    ("DROP {ama} 7 2 2027-01-19", "bad"),
+    ("DROP {ama} 7 2 2027-01-19T10:00:00Z 1", "bad"),
     ("BOOK {ama} one", "bad"),
     ("BOOK {ama} 1", "missing"),
     ("SEND {ama}", "bad"),
@@ -208,6 +211,40 @@ test "a full slot keeps a piece of a book for the backup that has just sent it a
   texts = upload(7, ["Members. ", "8"])
   expect receive(edit state, 168h * 16, texts[0]) == "OK known"
   expect receive(edit state, 168h * 16 + 1s, texts[1]) == "OK joined 2"
+}
+
+test "DROP with a time clears abandoned uploads, and keeps this week's" {
+  var state = State.new()
+  for week in 1..=16 {
+    expect receive_on(edit state, 3 + week, ["070102week {week}"]) == "OK pending"
+  }
+
+  expect receive_on(edit state, 20, ["070102week 17"]) == "ERR full"
+
+  expect send(edit state, "DROP {ama} 7 2 yesterday") == "ERR bad"
+  expect send(edit state, "DROP {ama} 7 2 2027-01-19T10:00:00Z") == "OK 15"
+  expect receive_on(edit state, 20, ["070102week 17"]) == "OK pending"
+  expect receive_on(edit state, 19, ["070202.7cb34034"]) == "OK joined 1"
+  expect send(edit state, "BOOK {ama} 1") == `OK "week 16."`
+}
+
+test "each copy of a fragment is dropped by its own time" {
+  var state = State.new()
+  for day in [6, 4, 5] {
+    expect receive_on(edit state, day, ["070102Ama "]) == "OK pending"
+  }
+
+  expect send(edit state, "DROP {ama} 7 2 2027-01-06T11:00:00+01:00") == "OK 2"
+  expect pending_lines(edit state) == ["7 2 2027-01-06T10:00:00.000Z missing 2"]
+}
+
+test "once its rival is dropped, an upload is joined by passing one of its texts again" {
+  var state = State.new()
+  texts = upload(7, ["plumless", "!"])
+  expect receive_on(edit state, 4, ["070102buckeroo"]) == "OK pending"
+  expect receive_on(edit state, 5, texts) == "OK pending"
+  expect send(edit state, "DROP {ama} 7 2 2027-01-05T00:00:00Z") == "OK 1"
+  expect receive_on(edit state, 5, texts[..1]) == "OK joined 1"
 }
 
 // ## Asking for repeats
