@@ -15,7 +15,7 @@ data Sent { time: Duration, part: Int, text: Text }
 
 // Returns the texts of 40 uploads, in the order that they arrive. A third of the uploads repeat an
 // earlier one, and half come straight after the last. A text may be lost, garbled, passed twice, or
-// late by any number of books.
+// late by any number of books. No two have the same time, so a copy's time says which one it is.
 fn draw_texts(seed: u64, count: Count) -> List<Sent> {
   var rng = random.new(seed), now = 0s, uploads = List<List<Text>>(), arrivals = List<(Int, Sent)>()
   for number in 0..40 {
@@ -63,7 +63,6 @@ fn runs_in(log: [Sent]) -> List<List<Sent>> {
   runs
 }
 
-// No two texts have the same time, so a copy's time says which one it is.
 fn held_copies(state: State, count: Count) -> List<Held> {
   state.pile(PileId { phone: ama, reference: 7, count }).slots.flat_map(slot => slot.copies)
 }
@@ -144,5 +143,30 @@ test "a book is dated by the first of its new texts that wasn't sent as part of 
     }
 
     expect state.map_books(ama, (_, book) => time.format(book.sent)) == times
+  }
+}
+
+// Repeats arrive in any order, and keep the slots full.
+test "a DROP takes just the copies from before its time, and no other fragment is lost" (
+  seed: u64,
+) {
+  set_time_limit(120s)
+  var rng = random.new(seed), state = State.new(), log = List<Sent>()
+  for _ in 0..4 {
+    for _ in 0..30 {
+      sent = Sent { time: 1h * rng.below(50), part: 1, text: "070102{rng.below(18)}" }
+      _ = request(edit state, text_request(ama, sent.time, sent.text)) catch :full { continue }
+      log.push(sent)
+    }
+
+    cutoff = at(1h * rng.below(50))
+    before = held_copies(state, 2)
+    reply = request(edit state, "DROP {ama} 7 2 {time.format(cutoff)}")
+    after = held_copies(state, 2)
+    expect after == before.filter(held => held.sent >= cutoff)
+    expect reply == "OK {before.size - after.size}"
+
+    log.retain(sent => at(sent.time) >= cutoff)
+    expect log.all(sent => after.any(held => held.piece.body == sent.text[6..]))
   }
 }

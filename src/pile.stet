@@ -45,6 +45,11 @@ pub spec fn Slot.holds(self, piece: Piece) -> Bool {
   any held in @copies { held.piece == piece }
 }
 
+// Whether it holds a copy of the piece that a DROP with this time would keep.
+pub spec fn Slot.holds_since(self, piece: Piece, time: Moment) -> Bool {
+  any held in @copies { held.piece == piece and held.sent >= time }
+}
+
 pub spec fn Slot.is_pending(self, piece: Piece) -> Bool { @holds(piece) and not @has_joined(piece) }
 
 // Whether 16 pieces other than this one are waiting for their books.
@@ -82,9 +87,9 @@ pub fn Slot.add(
   was_joined: Bool = false,
   in_use: [Size] = [],
 ) -> Held? {
-  // Making room never loses a piece that isn't in a book yet, whether it's old or new.
-  claim every held in old @copies { held.is_joined or @holds(held.piece) }
-  claim @holds(piece)
+  // Making room never loses a piece that isn't in a book yet, whether it's old or new, or leaves only an earlier copy of it.
+  claim every held in old @copies { held.is_joined or @holds_since(held.piece, held.sent) }
+  claim @holds_since(piece, sent)
 
   // Nothing is made up, and nothing comes to count as joined unless it's already in a book.
   claim every other: Piece {
