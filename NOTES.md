@@ -3,7 +3,7 @@
 ## Rules that must always hold
 1. Fragments are never joined into a book unless the closing checksum agrees.
 2. While the server finds two different books that agree with one closing fragment, the fragments stay pending.
-3. A fragment or a book that the server has confirmed is never lost, stray or not, unless we ask to drop it.
+3. A fragment or a book that the server has confirmed is never lost, stray or not, unless a `DROP` covers it. A fragment sent at or after a `DROP`'s time is kept.
 4. A book comes back exactly as we sent it, with no letter changed or split between texts.
 5. No outgoing text is over its size limit.
 6. We don't pay for more texts than are needed, for a book or for a request for repeats.
@@ -17,7 +17,8 @@
 - Nothing expires by itself.
 - Times never rule a join out, however far apart they are.
 - Fragments count as sent together while their part numbers rise and no more than an hour passes between them.
-- A book is joined as soon as it can be. A rival fragment that arrives later doesn't undo it, and stays pending.
+- A book is joined by the first `TEXT` that can join it. A rival fragment that arrives later doesn't undo it, and stays pending.
+- `DROP` joins nothing. If it removes an upload's rival, the upload is listed as `ambiguous` until the next `TEXT` with its reference and part count, even one that's passed again.
 - A fragment that's in a book can also be used by a later upload with the same reference and part count.
 - A phone's books are numbered from 1 in the order that they're joined.
 - The gateway starts every request for repeats, and every return of a book.
@@ -27,7 +28,7 @@
 - A letter includes its tone marks and accents. A book that can't be sent in 255 texts without splitting one gets `ERR unsendable`, and can still be read with `BOOK`.
 - Every gateway that has signed in can reach every phone's books.
 - A phone may have 10,000 books, and 10,000 parts with pending fragments. Beyond that, `TEXT` gets `ERR full`.
-- For one phone, reference, part count and part number, 17 fragments are held for the search, always including the latest. To make room, one that's in a book or has been repeated is let go: the first to arrive, but a book's before a stray's, and last those that came with a pending upload.
+- For one phone, reference, part count and part number, 17 fragments are held for the search, always including the latest. To make room, one that's in a book or was sent again later is let go: the first to arrive, but a book's before a stray's, and last those that came with a pending upload.
 - A copy that's let go still counts in deciding what was sent together. Its time, part number and checksums are kept for good.
 - A fragment that's in a book is never pending again, however many books came after it. Once it has been let go, a later upload can use it only when it's sent again. The first version of the server kept no record of those that it let go, so a repeat of one of them is taken as new.
 - A line of over 4,096 bytes, or five minutes of silence, closes the connection without a reply.

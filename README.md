@@ -41,6 +41,7 @@ A request is one line of UTF-8. A phone is in international form, a time is RFC 
 | `PENDING phone` | A listing of uploads and strays: reference, part count, time, and `missing 2-4,7`, `ambiguous` or `stray 1-2` |
 | `ASK phone` | A listing of texts that ask for repeats, each after its encoding, `gsm7` or `ucs2` |
 | `DROP phone reference count` | `OK` and the number of pending fragments that were discarded |
+| `DROP phone reference count time` | The same, but it only discards those sent strictly before that time. Each copy of a repeated fragment goes by its own time. |
 | `BOOKS phone` | A listing of books: number, time, and size in bytes |
 | `BOOK phone number` | `OK "text"` |
 | `SEND phone number` | A listing of texts that carry the book, each after its encoding |
@@ -62,7 +63,7 @@ It tries every way if there are at most 1,024. That counts each different piece 
 An upload that has all its parts is always tried. If it still isn't joined, it's `ambiguous`, and all of it is asked for again. Of any other upload, the missing parts are asked for. But one that's word for word in an earlier book comes back looking like a repeat of that book. So if each missing part has since come as a piece of a book, the closing part is asked for as well, which shows whose repeats are whose.
 
 There are three limits, which only matter when uploads have one reference and part count:
-- No more than 16 different fragments can be pending for one part. Another gets `ERR full` until some are joined or dropped, unless it completes a book. Fragments that are in books don't count, however many there are.
+- No more than 16 different fragments can be pending for one part. Another gets `ERR full` until some are joined or dropped, unless it completes a book. `DROP` with a time clears abandoned uploads, and keeps newer ones. Fragments that are in books don't count, however many there are.
 - Repeats are told apart by their times. If the phone mixes several uploads' repeats, or their times are wrong or all the same, an upload may stay pending until it's sent whole by itself.
 - If all that arrives of a new backup is word for word in earlier books, it's taken for repeats of them. It isn't listed or asked for, so only `OK joined` says that a backup is safe.
 

@@ -16,8 +16,8 @@ pub fn run(edit state: State, command: Command) -> Text {
 
   // A fragment that's confirmed is held for the search, even if a book has it already. Only a book
   // takes one that was pending before.
-  claim if succeeds and command is :receive(_, _, fragment) {
-    is_kept(state, pile_of(command).slot_key(fragment.part - 1), fragment.piece)
+  claim if succeeds and command is :receive(_, sent, fragment) {
+    is_kept(state, pile_of(command).slot_key(fragment.part - 1), fragment.piece, sent)
       and keeps_pending(old state, state)
   }
 
@@ -25,7 +25,7 @@ pub fn run(edit state: State, command: Command) -> Text {
     joins_rightly(old state, state, state.pile(pile_of(command)))
   }
 
-  claim if succeeds and command is :drop(id) { is_dropped(old state, state, id) }
+  claim if succeeds and command is :drop(id, cutoff) { is_dropped(old state, state, id, cutoff) }
 
   // A fragment is refused only for want of room. One that's in a book, or completes one, never
   // finds its slot full.
@@ -35,7 +35,7 @@ pub fn run(edit state: State, command: Command) -> Text {
 
   match command {
     :receive(phone, sent, fragment) => take_fragment(edit state, phone, sent, fragment)
-    :drop(id) => drop_pile(edit state, id)
+    :drop(id, cutoff) => drop_pile(edit state, id, cutoff)
   }
 }
 
@@ -46,11 +46,11 @@ spec fn pile_of(command: Command) -> PileId {
       reference: fragment.reference,
       count: fragment.count,
     }
-    :drop(id) => id
+    :drop(id, _) => id
   }
 }
 
-// Whether other piles, other phones' books, and the books that this phone had are all unchanged.
+// Whether other piles and other phones' books are unchanged, and this phone still has its books.
 spec fn touches_only(before: State, after: State, id: PileId) -> Bool {
   after.has_books_of(before)
     and (every key: BookKey {
@@ -62,20 +62,22 @@ spec fn touches_only(before: State, after: State, id: PileId) -> Bool {
     }
 }
 
-spec fn is_kept(state: State, key: SlotKey, piece: Piece) -> Bool {
-  state.slot_at(key).holds(piece)
+spec fn is_kept(state: State, key: SlotKey, piece: Piece, sent: Moment) -> Bool {
+  state.slot_at(key).holds_since(piece, sent)
 }
 
+// Whether each pending piece is now in a book, or is still pending with a time that's no earlier.
 spec fn keeps_pending(before: State, after: State) -> Bool {
-  every key: SlotKey, piece: Piece {
-    if before.is_pending(key, piece) {
-      after.is_pending(key, piece) or after.is_in_a_book(key, piece)
+  every key: SlotKey, piece: Piece, sent: Moment {
+    if before.is_pending(key, piece) and is_kept(before, key, piece, sent) {
+      (after.is_pending(key, piece) and is_kept(after, key, piece, sent))
+        or after.is_in_a_book(key, piece)
     }
   }
 }
 
-// Whether each new book is a way through the pile that agrees with its closing fragment. If the
-// pile is small, no other text does, and no such book is left unjoined.
+// Whether each book that's new or has a new time is a way through the pile that agrees with its
+// closing fragment. If the pile is small, no other text does, and no such book is left unjoined.
 spec fn joins_rightly(before: State, after: State, pile: Pile) -> Bool {
   parts = parts_of(pile)
   is_searched(pile) and every key: BookKey {
@@ -101,19 +103,22 @@ spec fn has_no_room(before: State, draft: State, id: PileId, fragment: Fragment)
       and is_searched(draft.pile(id)))
 }
 
-// Whether the pile has nothing pending, and there's no new book.
-spec fn is_dropped(before: State, after: State, id: PileId) -> Bool {
-  before.has_books_of(after)
-    and every key: SlotKey, piece: Piece { not (id.owns(key) and after.is_pending(key, piece)) }
+// Whether the pile has lost just the copies that the DROP covers, and no book is new or later.
+spec fn is_dropped(before: State, after: State, id: PileId, cutoff: Moment?) -> Bool {
+  before.has_books_of(after) and every key: SlotKey {
+    if id.owns(key) {
+      after.slot_at(key).copies == before.slot_at(key).left_by_drop(cutoff)
+    }
+  }
 }
 
-fn drop_pile(edit state: State, id: PileId) -> Text {
+fn drop_pile(edit state: State, id: PileId, cutoff: Moment?) -> Text {
   claim if succeeds { touches_only(old state, state, id) }
   claim if succeeds { marks_only_books(old state, state) }
-  claim if succeeds { is_dropped(old state, state, id) }
+  claim if succeeds { is_dropped(old state, state, id, cutoff) }
 
   var pile = state.pile(id), dropped = 0
-  for edit slot in pile.slots { dropped += slot.drop_pending() }
+  for edit slot in pile.slots { dropped += slot.drop_pending(cutoff) }
   state.save_pile(id, pile)
   "OK {dropped}"
 }
@@ -123,7 +128,7 @@ fn take_fragment(edit state: State, phone: Phone, sent: Moment, fragment: Fragme
   claim if succeeds { touches_only(old state, state, pile_id) }
   claim if succeeds { marks_only_books(old state, state) }
   claim if succeeds {
-    is_kept(state, pile_id.slot_key(fragment.part - 1), fragment.piece)
+    is_kept(state, pile_id.slot_key(fragment.part - 1), fragment.piece, sent)
   }
 
   claim if succeeds { keeps_pending(old state, state) }

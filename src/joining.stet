@@ -39,7 +39,7 @@ pub fn join_books(edit pile: Pile, history: History) -> List<Join> {
   claim every each in result { each.is_from(parts_of(pile)) }
 
   // Every piece is still held, and those that are newly marked are just those of these books.
-  claim parts_of(pile) == parts_of(old pile)
+  claim parts_of(pile) == parts_of(old pile) and keeps_times(old pile, pile)
   claim marks_only(old pile, pile, result)
 
   // In a small pile, a closing fragment is joined if just one text agrees with it, and only then.
@@ -69,6 +69,14 @@ pub fn join_books(edit pile: Pile, history: History) -> List<Join> {
   }
 
   joins
+}
+
+pub spec fn keeps_times(before: Pile, after: Pile) -> Bool {
+  after.slots.size == before.slots.size and every at in 0..before.slots.size {
+    every piece: Piece, sent: Moment {
+      after.slots[at].holds_since(piece, sent) == before.slots[at].holds_since(piece, sent)
+    }
+  }
 }
 
 // Whether the marked pieces are those that were marked before, and those of these books.
@@ -147,7 +155,7 @@ fn is_burst_of(pile: Pile, burst: bursts.Burst, way: [Piece]) -> Bool {
 fn join(edit pile: Pile, pieces: [Piece], began: Moment) -> Book {
   proved require is_way(parts_of(pile), pieces)
   claim result.text.bytes == bodies(pieces) and pieces.last()?.checksum == result.checksum
-  claim parts_of(pile) == parts_of(old pile)
+  claim parts_of(pile) == parts_of(old pile) and keeps_times(old pile, pile)
   claim every at, slot in pile.slots {
     every piece: Piece {
       slot.has_joined(piece) == ((old pile).slots[at].has_joined(piece) or piece == pieces[at])

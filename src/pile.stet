@@ -87,7 +87,8 @@ pub fn Slot.add(
   was_joined: Bool = false,
   in_use: [Size] = [],
 ) -> Held? {
-  // Making room never loses a piece that isn't in a book yet, whether it's old or new, or leaves only an earlier copy of it.
+  // Making room never loses a piece that isn't in a book yet, whether it's old or new, or leaves
+  // only an earlier copy of it.
   claim every held in old @copies { held.is_joined or @holds_since(held.piece, held.sent) }
   claim @holds_since(piece, sent)
 
@@ -122,29 +123,38 @@ pub fn Slot.add(
   @copies.remove(spare else panic("no more than 16 different pieces were pending"))
 }
 
-// A copy is spare if it's part of a book, or if the same piece arrived again later.
+// A copy is spare if it's part of a book, or if the same piece was sent again later.
 fn Slot.first_spare(self, passed_over: [Size]) -> Size? {
   for at, held in @copies {
     if passed_over.has(at) { continue }
-    if held.is_joined or @copies[at + 1..].any(later => later.piece == held.piece) { return at }
+    if held.is_joined
+        or @copies.any(other => other.sent > held.sent and other.piece == held.piece) {
+      return at
+    }
   }
 
   none
 }
 
-// Returns how many fragments were dropped.
-pub fn Slot.drop_pending(edit self) -> Size {
-  claim @copies == (old @copies).filter(held => held.is_joined)
+// Drops the pending fragments that were sent before `cutoff`, or all of them, and returns how many.
+pub fn Slot.drop_pending(edit self, cutoff: Moment?) -> Size {
+  claim @copies == (old self).left_by_drop(cutoff)
   claim result == old @copies.size - @copies.size
 
-  dropped = @copies.count(held => not held.is_joined)
-  @copies.retain(held => held.is_joined)
-  dropped
+  size_before = @copies.size
+  @copies.retain(held => held.is_joined or (cutoff is some(time) and held.sent >= time))
+  size_before - @copies.size
+}
+
+pub spec fn Slot.left_by_drop(self, cutoff: Moment?) -> [Held] {
+  time = cutoff else return @copies.filter(held => held.is_joined)
+  @copies.filter(held => held.is_joined or not (held.sent < time))
 }
 
 // Marks every copy of a piece as part of a book.
 pub fn Slot.mark_joined(edit self, piece: Piece) {
   claim @copies.map(held => held.piece) == (old @copies).map(held => held.piece)
+  claim @copies.map(held => held.sent) == (old @copies).map(held => held.sent)
   claim every other: Piece {
     @has_joined(other) == ((old self).has_joined(other) or (other == piece and @holds(piece)))
   }

@@ -15,7 +15,9 @@ pub type Query =
   | pending(phone: Phone)
   | ask(phone: Phone)
 
-pub type Command = receive(phone: Phone, sent: Moment, fragment: Fragment) | drop(PileId)
+pub type Command =
+  | receive(phone: Phone, sent: Moment, fragment: Fragment)
+  | drop(id: PileId, cutoff: Moment?)
 
 pub fn parse(line: [u8]) -> Request {
   text = line.utf8() else fail Rejection.unknown
@@ -25,7 +27,7 @@ pub fn parse(line: [u8]) -> Request {
     "TEXT" => :command(parse_receive(arguments))
     "PENDING" => :query(:pending(parse_phone(arguments)))
     "ASK" => :query(:ask(parse_phone(arguments)))
-    "DROP" => :command(:drop(parse_pile_id(arguments)))
+    "DROP" => :command(parse_drop(arguments))
     "BOOKS" => :query(:books(parse_phone(arguments)))
     "BOOK" | "SEND" => {
       [phone, number] = arguments.split(' ').list() else fail Rejection.bad
@@ -39,15 +41,19 @@ pub fn parse(line: [u8]) -> Request {
 fn parse_receive(arguments: Str) -> Command {
   (phone, after_phone) = arguments.cut(' ')
   (sent, quoted) = (after_phone else fail Rejection.bad).cut(' ')
-  :receive(
-    parse_phone(phone),
-    time.parse(sent) else fail Rejection.bad,
-    parse_fragment(quoted else fail Rejection.bad),
-  )
+  :receive(parse_phone(phone), parse_time(sent), parse_fragment(quoted else fail Rejection.bad))
 }
 
-fn parse_pile_id(arguments: Str) -> PileId {
-  [phone, reference, count] = arguments.split(' ').list() else fail Rejection.bad
+fn parse_drop(arguments: Str) -> Command {
+  match arguments.split(' ').list() {
+    [phone, reference, count] => :drop(parse_pile_id(phone, reference, count), none)
+    [phone, reference, count, cutoff] =>
+      :drop(parse_pile_id(phone, reference, count), parse_time(cutoff))
+    else => fail Rejection.bad
+  }
+}
+
+fn parse_pile_id(phone: Str, reference: Str, count: Str) -> PileId {
   PileId {
     phone: parse_phone(phone),
     reference: Reference.of(parse_number(reference)) else fail Rejection.bad,
@@ -58,6 +64,8 @@ fn parse_pile_id(arguments: Str) -> PileId {
 fn parse_phone(word: Str) -> Phone { Phone.of(word) else fail Rejection.bad }
 
 fn parse_number(word: Str) -> Int { word.parse_digits(10) else fail Rejection.bad }
+
+fn parse_time(word: Str) -> Moment { time.parse(word) else fail Rejection.bad }
 
 fn parse_fragment(quoted: Str) -> Fragment {
   // Plain `decode` would turn half of a surrogate pair into another letter.
