@@ -26,8 +26,18 @@ pub fn strays(pile: Pile, history: History) -> List<Strays> {
   found
 }
 
+pub spec fn has_only_strays(pile: Pile, all_bursts: [Burst]) -> Bool {
+  every burst in all_bursts {
+    burst.ends_a_book or every place in burst.places {
+      pile.slots.get(place.slot)?.copies.get(place.position)?.is_joined == true
+    }
+  }
+}
+
 // Returns the uploads that aren't joined yet, earliest first.
 pub fn uploads(pile: Pile, history: History) -> List<Upload> {
+  claim if has_only_strays(pile, bursts.split(pile, history)) { result.is_empty() }
+
   var found = List<Upload>()
   for burst in bursts.split(pile, history) {
     if not is_unfinished(pile, burst) { continue }
@@ -113,6 +123,7 @@ pub fn Upload.missing(self) -> List<PartNumber> {
 // have happened, the closing part is wanted too, as it shows which upload a burst is from.
 pub fn wanted_parts(pile: Pile, history: History) -> List<PartNumber> {
   claim is_rising(result)
+  claim if has_only_strays(pile, bursts.split(pile, history)) { result.is_empty() }
 
   repeated = last_known_repeats(pile, history)
   var wanted = Set<PartNumber>()
