@@ -106,7 +106,32 @@ def fullest_pile():
     assert server.text(phone, 5_000, "0701ffone more") == "ERR full"
     assert len(server.listing(f"PENDING {phone}")) == 16
     assert len(server.listing(f"ASK {phone}")) == 1
-    assert server.request(f"DROP {phone} 7 255") == "OK 4080"
+    assert server.request(f"DROP {phone} 7 255 2027-01-01T00:00:01Z") == "OK 1"
+    assert server.request(f"DROP {phone} 7 255") == "OK 4079"
+
+
+# A book is sent again 15 times with every part but the last garbled, and more books then push out
+# the closing fragments that those came with.
+def most_strays():
+    global server
+    phone = "+233200000005"
+    saved = upload(7, longest_book("Saved"))
+    garbled = [upload(7, longest_book(f"?{n}"))[:-1] + saved[-1:] for n in range(15)]
+    later = [upload(7, longest_book(f"Book {n}")) for n in range(18)]
+    for day, texts in enumerate([saved] + garbled + later):
+        for index, text in enumerate(texts):
+            assert server.text(phone, day * 86_400 + index, text).startswith("OK")
+
+    server.process.kill()
+    server.process.wait()
+    server = Server()
+
+    assert len(server.listing(f"BOOKS {phone}")) == 19
+    strays = [f"7 255 2027-01-{day:02}T00:00:00.000Z stray 1-254" for day in range(2, 17)]
+    assert server.listing(f"PENDING {phone}") == strays
+    assert server.listing(f"ASK {phone}") == []
+    assert server.request(f"DROP {phone} 7 255 2027-01-16T00:00:00Z") == f"OK {14 * 254}"
+    assert server.listing(f"PENDING {phone}") == strays[-1:]
 
 
 def most_pending_parts():
@@ -138,7 +163,9 @@ def most_books():
 os.mkdir("data", 0o700)
 server = Server()
 try:
-    for check in [longest_uploads_share_a_reference, fullest_pile, most_pending_parts, most_books]:
+    for check in [
+        longest_uploads_share_a_reference, fullest_pile, most_strays, most_pending_parts, most_books
+    ]:
         began = time.monotonic()
         check()
         print(f"{check.__name__}: {time.monotonic() - began:.1f} s", flush=True)
