@@ -17,10 +17,12 @@ pub fn Trace.is_of(self, piece: Piece) -> Bool {
 }
 
 // As much of a pile's past as bears on its pending fragments.
-pub data History { traces: List<Trace> = [], book_checksums: Set<u32> = Set() }
+pub data History {
+  traces: List<Trace> = [],
+  book_checksums: Set<u32> = Set(),  // This may leave out a book whose closing fragment is held.
+}
 
-// Returns whether a book with this checksum was joined in the pile, even since the history was
-// read.
+// Returns whether a book with this checksum has been joined in the pile.
 pub fn History.has_book(self, pile: Pile, checksum: u32) -> Bool {
   @book_checksums.has(checksum) or pile.slots[pile.slots.size - 1].closes_a_book(checksum)
 }

@@ -272,7 +272,7 @@ pub fn State.save_trace(edit self, id: PileId, trace: Trace) {
 // Looks up the history of a pile, which may have changed since it was saved.
 pub fn State.history(self, id: PileId, pile: Pile) -> History {
   traces = @traces_near_pending(id, pile)
-  closings = pile.slots[id.count - 1].copies
+  closings = pile.slots[id.count - 1].copies.filter(held => not held.is_joined)
   checksums =
     closings.filter_map(held => held.piece.checksum) + traces.filter_map(each => each.checksum)
   History {
