@@ -60,7 +60,7 @@ Fragments can only go together if their phone, reference and part count match. F
 
 It tries every way if there are at most 1,024. That counts each different piece that's held for a part, whether it's pending or already in a book. Beyond that it tries the likeliest, going by which fragments were sent together and how near they were to the closing one, because among billions of ways a wrong one would agree by chance. So in a larger pile, such as two uploads of 12 parts, it joins the text that it finds, though one that it didn't try may have the same checksum.
 
-An upload that has all its parts is always tried. If it still isn't joined, it's `ambiguous`, and all of it is asked for again. Of any other upload, the missing parts are asked for. But one that's word for word in an earlier book comes back looking like a repeat of that book. So if each missing part has since come as a piece of a book, the closing part is asked for as well, which shows whose repeats are whose.
+`TEXT` always tries an upload that has all its parts. If it still isn't joined, it's `ambiguous`, and all of it is asked for again. Of any other upload, the missing parts are asked for. But one that's word for word in an earlier book comes back looking like a repeat of that book. So if each missing part has since come as a piece of a book, the closing part is asked for as well, which shows whose repeats are whose.
 
 There are three limits, which only matter when uploads have one reference and part count:
 - No more than 16 different fragments can be pending for one part. Another gets `ERR full` until some are joined or dropped, unless it completes a book. `DROP` with a time clears abandoned uploads, and keeps newer ones. Fragments that are in books don't count, however many there are.
@@ -96,14 +96,16 @@ The numbers are those of the rules in NOTES.md. A pile is the fragments that hav
 **Proved:**
 - **Joining (1).** Each book that `TEXT` saves is one held piece for each part of that fragment's pile, in order, and its text agrees with the checksum in the closing fragment.
 - **Ambiguity (2).** In a pile of at most 1,024 ways, the search misses no way that agrees. After a `TEXT` to such a pile, a closing fragment that just one text agrees with has been joined, and one that two agree with is still pending if it was before. In a larger pile, nothing is joined that the search reports as ambiguous, but it may not find the rival, or the book.
-- **Nothing is lost (3).** When `TEXT` succeeds, its piece is pending or in a book, and each piece that was pending still is, unless it's now in a saved book. `DROP` discards just one pile's pending pieces. Neither changes another pile or another phone's books.
-- **No change of any kind** alters or removes a book, marks a piece as joined unless a saved book of that phone has it, or forgets such a mark.
+- **Nothing is lost (3).** When `TEXT` succeeds, its piece is pending or in a book, and each piece that was pending still is, unless it's now in a saved book. If a copy of a pending piece is let go, one that was sent no earlier is kept. `DROP` discards just one pile's pending copies, and with a time, just those sent before it. Neither changes another pile or another phone's books.
+- **No change of any kind (9)** removes a book, alters its number or text, puts its time back, marks a piece as joined unless a saved book of that phone has it, or forgets such a mark.
+- **Saving a book again** leaves it with the later of its two times. Which time a join gives it is only tested.
 - **A well-formed fragment is refused** only when the phone is at a quota, or when 16 other pieces are pending for its part and the search has put it in no book, now or earlier. The proof stops short of the disk, which can also fail.
 - **Sending a book (4, 6).** Its texts parse as the parts of one upload, in order, whose pieces spell the book and end with its checksum. They're cut only between letters, and no such cutting takes fewer texts. It's refused only if there's none of 255 texts or fewer. Where the letters begin, and how much room each character takes, are only tested.
-- **Asking for repeats (6).** Read as this page describes, the texts name each wanted part and no other, and no entries that name them all would fit in fewer texts. Each pile with a pending fragment is looked at once. Which of its parts are wanted is only tested.
+- **Asking for repeats (6).** Read as this page describes, the texts name each wanted part and no other, and no entries that name them all would fit in fewer texts. Each pile with a pending fragment is looked at once. Which of its parts are wanted is only tested, but for the next line.
+- **Strays (8).** No part is wanted of a pile whose pending fragments were all found to be strays. Finding them is only tested, and so is that they add nothing to an upload's request.
 - **Signing in (7).** The saved data is read or changed only for a connection that has shown a valid token, apart from the store's own start-up and upkeep.
 - A fragment that's written reads back the same.
 
-**Checked on every call,** with a proof that no code can skip the check: a book agrees with its checksum (1), and a text that's made for sending is within its encoding's limit (5). The store also checks that no change alters or removes a book.
+**Checked on every call,** with a proof that no code can skip the check: a book agrees with its checksum (1), and a text that's made for sending is within its encoding's limit (5). The store also checks that no change removes a book, alters its text or puts its time back.
 
-**Only tested:** reading a request and writing its reply, including that `BOOK`, `SEND` and `ASK` pass on the right book and texts; the GSM alphabet and the finding of letters; that the search finds books in a pile of over 1,024 ways; that a pending upload keeps the pieces that it shares with earlier books; a book's number and time; what `PENDING` lists; that repeats recover uploads over a network that loses and delays texts, within the limits above; that gateways can act at once; and that confirmed fragments and books survive a crash or a power failure.
+**Only tested:** reading a request and writing its reply, including that `BOOK`, `SEND` and `ASK` pass on the right book and texts; the GSM alphabet and the finding of letters; that the search finds books in a pile of over 1,024 ways; that a pending upload keeps the pieces that it shares with earlier books; a book's number and time, and that `OK known` changes neither; what `PENDING` lists; that repeats recover uploads over a network that loses and delays texts, within the limits above; that gateways can act at once; and that confirmed fragments and books survive a crash or a power failure. Strays, books' times and `DROP` with a time are compared with a log of every text, in [src/model.tests](src/model.tests).

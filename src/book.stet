@@ -6,7 +6,7 @@ import server/store
 pub type Book {
   pub readonly text: Text,
   pub readonly checksum: u32,  // from the upload's last part
-  pub readonly sent: Moment,   // when the upload began
+  pub readonly sent: Moment,   // when its latest upload began
 }
   claim crc.crc32(0, @text) == @checksum
 

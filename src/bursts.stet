@@ -1,6 +1,7 @@
 // A phone sends an upload's parts in order, one soon after another, and does the same with repeats.
 // So such a run, which is called a burst, is most likely all from one upload. That's only a guess,
-// which decides what to try first and what to ask for, and never whether a book is right.
+// which decides what to try first, what to ask for and a book's time, and never whether a book is
+// right.
 import ./history { History, Trace }
 import ./pile { Pile, Place }
 

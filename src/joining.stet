@@ -71,6 +71,7 @@ pub fn join_books(edit pile: Pile, history: History) -> List<Join> {
   joins
 }
 
+// Whether each piece's latest copy has the time that it had.
 pub spec fn keeps_times(before: Pile, after: Pile) -> Bool {
   after.slots.size == before.slots.size and every at in 0..before.slots.size {
     every piece: Piece, sent: Moment {
