@@ -29,6 +29,6 @@
 - Every gateway that has signed in can reach every phone's books.
 - A phone may have 10,000 books, and 10,000 parts with pending fragments. Beyond that, `TEXT` gets `ERR full`.
 - For one phone, reference, part count and part number, 17 fragments are held for the search, always including the latest. To make room, one that's in a book or was sent again later is let go: the first to arrive, but a book's before a stray's, and last those that came with a pending upload.
-- A copy that's let go still counts in deciding what was sent together. Its time, part number and checksums are kept for good.
+- A copy that's let go still counts in deciding what was sent together. Its time, part number and checksums are kept for good, under no quota.
 - A fragment that's in a book is never pending again, however many books came after it. Once it has been let go, a later upload can use it only when it's sent again. The first version of the server kept no record of those that it let go, so a repeat of one of them is taken as new.
 - A line of over 4,096 bytes, or five minutes of silence, closes the connection without a reply.

@@ -98,7 +98,7 @@ The numbers are those of the rules in NOTES.md. A pile is the fragments that hav
 - **Ambiguity (2).** In a pile of at most 1,024 ways, the search misses no way that agrees. After a `TEXT` to such a pile, a closing fragment that just one text agrees with has been joined, and one that two agree with is still pending if it was before. In a larger pile, nothing is joined that the search reports as ambiguous, but it may not find the rival, or the book.
 - **Nothing is lost (3).** When `TEXT` succeeds, its piece is pending or in a book, and each piece that was pending still is, unless it's now in a saved book. If a copy of a pending piece is let go, one that was sent no earlier is kept. `DROP` discards just one pile's pending copies, and with a time, just those sent before it. Neither changes another pile or another phone's books.
 - **No change of any kind (9)** removes a book, alters its number or text, puts its time back, marks a piece as joined unless a saved book of that phone has it, or forgets such a mark.
-- **Saving a book again** leaves it with the later of its two times. Which time a join gives it is only tested.
+- **A book that's joined** is saved with that join's time, or keeps its own if that's later. Working out a join's time is only tested.
 - **A well-formed fragment is refused** only when the phone is at a quota, or when 16 other pieces are pending for its part and the search has put it in no book, now or earlier. The proof stops short of the disk, which can also fail.
 - **Sending a book (4, 6).** Its texts parse as the parts of one upload, in order, whose pieces spell the book and end with its checksum. They're cut only between letters, and no such cutting takes fewer texts. It's refused only if there's none of 255 texts or fewer. Where the letters begin, and how much room each character takes, are only tested.
 - **Asking for repeats (6).** Read as this page describes, the texts name each wanted part and no other, and no entries that name them all would fit in fewer texts. Each pile with a pending fragment is looked at once. Which of its parts are wanted is only tested, but for the next line.

@@ -156,6 +156,7 @@ fn take_fragment(edit state: State, phone: Phone, sent: Moment, fragment: Fragme
   var reply = "OK joined"
   spec saved = state
   for at, each in joins {
+    // Each row that has changed so far holds one of these books.
     invariant every key: BookKey {
       state.book_at(key) == saved.book_at(key)
         or any done in joins { state.book_at(key) == done.book }
