@@ -292,8 +292,7 @@ fn State.traces_near_pending(self, id: PileId, pile: Pile) -> List<Trace> {
   prefix = (id.phone, id.reference, id.count)
   if @traces.count_under(prefix) == 0 { return [] }
 
-  pending = pile.places().filter(place => not pile.held(place).is_joined)
-  keys = pending.map(place => id.trace_key(pile.held(place).sent, place.slot)).sorted()
+  keys = @gaps_with_pending(id, pile)
 
   // A walk that meets the one before it would find nothing more.
   var earlier = Set<Trace>(), later = Set<Trace>()
@@ -310,6 +309,23 @@ fn State.traces_near_pending(self, id: PileId, pile: Pile) -> List<Trace> {
   }
 
   earlier.union(later).keys()
+}
+
+// Returns one key from each gap between the pile's traces in which a pending fragment was sent.
+fn State.gaps_with_pending(self, id: PileId, pile: Pile) -> List<TraceKey> {
+  pending = pile.places().filter(place => not pile.held(place).is_joined)
+  var keys = List<TraceKey>(), gap_end: Trace? = none
+  for (sent, slot) in pending.map(place => (pile.held(place).sent, place.slot)).sorted() {
+    if gap_end is some(end) and (sent, slot) <= (end.sent, end.slot) { continue }
+
+    key = id.trace_key(sent, slot)
+    keys.push(key)
+    next = @traces.all().under((id.phone, id.reference, id.count)).from(key).limit(1).values()
+    if next.is_empty() { break }
+    gap_end = next[0]
+  }
+
+  keys
 }
 
 // ## Books
