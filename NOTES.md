@@ -10,9 +10,12 @@
 7. Only a gateway that has signed in can read or change anything.
 8. We never pay for repeats on account of a stray.
 9. A saved book's number and text never change, and its time never goes back.
+10. An addition only ever makes a book that is one of that phone's saved books, followed by exactly the text that was sent.
+11. In whatever order texts arrive, no addition is left waiting for a base that's saved.
+12. A receipt only names a book that's safely saved.
 
 ## Other rules
-- A book has at most 255 parts, and an incoming text has to fit in one message.
+- An upload has at most 255 parts, and an incoming text has to fit in one message. A book may have 100,000 bytes, and an addition that would make a larger one is `oversize`, stays pending and isn't asked for.
 - A fragment's time is when the network accepted it from the phone, and not when the gateway passed it on.
 - Nothing expires by itself.
 - Times never rule a join out, however far apart they are.
@@ -20,10 +23,15 @@
 - A book is joined by the first `TEXT` that can join it. A rival fragment that arrives later doesn't undo it, and stays pending.
 - `DROP` joins nothing. If it removes an upload's rival, the upload is listed as `ambiguous` until the next `TEXT` with its reference and part count, even one that's passed again.
 - A fragment that's in a book can also be used by a later upload with the same reference and part count.
+- An addition's base is found by its checksum. If two of the phone's books have that, the addition is `ambiguous`. While none does, one that has all its parts is `waiting`, and isn't asked for.
+- The `TEXT` that saves a book also joins the additions that this completes, under any reference, and those that they complete in turn. If the phone's quota hasn't room for all of those books, it gets `ERR full` and saves none.
+- An addition's time is raised to its base's, as that stands at the join.
+- `RECEIPT` names the newest book, which has the latest time, and among those the highest number.
+- `SEND` with a held book lists an addition only if the book begins with that one's text, at the start of a letter, and the addition takes fewer texts than the whole.
 - A phone's books are numbered from 1 in the order that they're joined.
 - The gateway starts every request for repeats, and every return of a book.
 - The fewest texts are the fewest that our formats allow, without compressing or respelling the book.
-- `ASK` and `SEND` change nothing, so each gives the same texts until the fragments change.
+- `ASK`, `SEND` and `RECEIPT` change nothing, so each gives the same texts until the fragments change.
 - A book is sent back with its number, modulo 256, as its reference. Its last text may hold only the checksum.
 - A letter includes its tone marks and accents. A book that can't be sent in 255 texts without splitting one gets `ERR unsendable`, and can still be read with `BOOK`.
 - Every gateway that has signed in can reach every phone's books.
