@@ -35,6 +35,8 @@ test "a rejected request is told why" {
     ("BOOKS 0201234567", "bad"),
     ("BOOKS +0233201234567", "bad"),
     ("BOOKS +1234567890123456", "bad"),
+    ("RECEIPT", "bad"),
+    ("RECEIPT {ama} 1", "bad"),
     ("DROP {ama} 7", "bad"),
     ("DROP {ama} 256 2", "bad"),
     ("DROP {ama} 7 0", "bad"),
@@ -692,6 +694,26 @@ test "a backup isn't dated by another upload's piece, however many books came be
   receive_many_books(edit state, 6)
   expect receive_on(edit state, 30, upload(7, ["Esi 1. ", "Kɔkɔ 9. ", "Yaw 4."])) == "OK joined 22"
   expect send(edit state, "BOOKS {ama}").ends_with("22 2027-01-30T10:00:00.000Z 23")
+}
+
+// ## Receipts
+
+fn receipt_for(checksum: Str) -> Text { "OK 1\ngsm7 \"!{checksum}\"" }
+
+test "a receipt names the book with the latest time, and among those the highest number" {
+  var state = State.new()
+  expect send(edit state, "RECEIPT {ama}") == "OK 0"
+  for (day, text, checksum) in [
+    (5, "010101Ama 5.D154D269", "d154d269"),
+    (4, "020101Ama 50.ee2a50b3", "d154d269"),
+    (5, "03010100000000", "00000000"),
+    (6, "040101Ama 50.ee2a50b3", "ee2a50b3"),
+  ] {
+    expect receive_on(edit state, day, [text]).starts_with("OK joined")
+    expect send(edit state, "RECEIPT {ama}") == receipt_for(checksum)
+  }
+
+  expect send(edit state, "RECEIPT {kofi}") == "OK 0"
 }
 
 // ## Sending books back

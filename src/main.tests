@@ -159,3 +159,20 @@ test "whatever fails, a confirmed fragment is kept, and a retry makes one book" 
     expect send("second", "BOOK {ama} 1") == `OK "Ama ɔdɔ"`
   })
 }
+
+test "whatever fails, a book that a receipt has named is kept" {
+  with_server(() => {
+    for i in 0..2 { sign_in("gateway-{i}") }
+    requests: List<Text> = [request_on(4, "010101Ama 5. ddd3426b"), "RECEIPT {ama}"]
+    replies = simulate(() => {
+      tasks.map_index(2, i => List.filled_by(2, _ => send("gateway-{i}", requests[i])))
+    })
+
+    power_loss()
+    start([])
+    sign_in("after")
+    if replies[1].any(reply => reply.contains("!ddd3426b")) {
+      expect send("after", "BOOK {ama} 1") == `OK "Ama 5. "`
+    }
+  })
+}

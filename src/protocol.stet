@@ -14,6 +14,7 @@ pub type Query =
   | send(BookKey)
   | pending(phone: Phone)
   | ask(phone: Phone)
+  | receipt(phone: Phone)
 
 pub type Command =
   | receive(phone: Phone, sent: Moment, fragment: Fragment)
@@ -27,6 +28,7 @@ pub fn parse(line: [u8]) -> Request {
     "TEXT" => :command(parse_receive(arguments))
     "PENDING" => :query(:pending(parse_phone(arguments)))
     "ASK" => :query(:ask(parse_phone(arguments)))
+    "RECEIPT" => :query(:receipt(parse_phone(arguments)))
     "DROP" => :command(parse_drop(arguments))
     "BOOKS" => :query(:books(parse_phone(arguments)))
     "BOOK" | "SEND" => {

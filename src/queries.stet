@@ -1,7 +1,7 @@
 // The commands that only read.
 import json
 import time
-import ./fragment { PartNumber }
+import ./fragment { checksum_size, PartNumber }
 import ./history { History }
 import ./packing
 import ./pending
@@ -17,6 +17,7 @@ pub fn run(state: State, query: Query) -> Text {
   match query {
     :pending(phone) => listing(describe_pending(state, phone))
     :ask(phone) => outgoing(ask_for_repeats(state, phone))
+    :receipt(phone) => outgoing(receipt(state, phone))
     :books(phone) => listing(
       state.map_books(phone, (number, book) => "{number} {time.format(book.sent)} {book.text.size}")
     )
@@ -46,6 +47,26 @@ fn ask_for_repeats(state: State, phone: Phone) -> List<Sms> {
     parts = pending.wanted_parts(pile, state.history(id, pile))
     Wanted { reference: id.reference, count: id.count, parts }
   }))
+}
+
+// Tells the phone which book it can add to, if it has any.
+fn receipt(state: State, phone: Phone) -> List<Sms> {
+  claim result.size <= 1
+  claim if result.is_empty() {
+    every number: Int { state.book_at((phone, number)) is none }
+  }
+
+  claim every message in result {
+    any number: Int {
+      state.is_newest(phone, number)
+        and state.book_at((phone, number)) is some(book)
+        and message.text == "!{Int(book.checksum).hex(8)}"
+    }
+  }
+
+  book = state.newest_book(phone) else return []
+  text = "!{Int(book.checksum).hex(checksum_size)}"
+  [Sms.checked(text) else panic("nine characters fit in a text")]
 }
 
 fn describe_pending(state: State, phone: Phone) -> List<Text> {

@@ -161,6 +161,16 @@ pub spec fn State.has_books_of(self, earlier: State) -> Bool {
   }
 }
 
+// Whether the phone has this book, and none with a later time, or the same time and a higher
+// number.
+pub spec fn State.is_newest(self, phone: Phone, number: Int) -> Bool {
+  @books.row((phone, number)) is some(book) and every other: Int {
+    if @books.row((phone, other)) is some(rival) {
+      rival.sent < book.sent or (rival.sent == book.sent and other <= number)
+    }
+  }
+}
+
 // Whether a phone has too many parts pending, or has no room for another book.
 pub spec fn State.is_at_a_limit(self, phone: Phone) -> Bool {
   @slots.rows_with(it => it.pending, phone).size() > 10_000
@@ -365,6 +375,22 @@ pub fn State.add_book(edit self, phone: Phone, take book: Book) -> Int {
 }
 
 pub fn State.book(self, key: BookKey) -> Book { @books.get(key) else fail Rejection.missing }
+
+// Returns the book to restore, or none if the phone has no books.
+pub fn State.newest_book(self, phone: Phone) -> Book? {
+  claim if result is some(book) {
+    any number: Int {
+      @is_newest(phone, number) and @book_at((phone, number)) == book
+    }
+  } else {
+    every number: Int { @book_at((phone, number)) is none }
+  }
+
+  var dates = List<(Moment, Int)>()
+  for row in @books.all().under(phone) { dates.push((row.value().sent, row.key().1)) }
+  (_, number) = try dates.max()
+  @books.get((phone, number))
+}
 
 // Describes each of a phone's books, given its number.
 pub fn State.map_books(self, phone: Phone, describe: fn(Int, Book) -> Text) -> List<Text> {
