@@ -52,6 +52,9 @@ test "a rejected request is told why" {
     ("TEXT {ama} 2027-01-04T10:00:00Z 070102a", "bad"),
     ("TEXT {ama} 2027-01-04T10:00:00Z \"070102\\ud83d\"", "bad"),
     ("TEXT {ama} 2027-01-04T10:00:00Z \"Call me back\"", "fragment"),
+    (text_request(ama, 0s, "+020102Kɔkɔ "), "fragment"),
+    (text_request(ama, 0s, "+010101ddd3426b"), "fragment"),
+    (text_request(ama, 0s, "+070101" + "a".repeat(154)), "long"),
     (text_request(ama, 0s, "070102" + "a".repeat(155)), "long"),
     (text_request(ama, 0s, "070102" + "ɛ".repeat(65)), "long"),
   ] {
@@ -694,6 +697,16 @@ test "a backup isn't dated by another upload's piece, however many books came be
   receive_many_books(edit state, 6)
   expect receive_on(edit state, 30, upload(7, ["Esi 1. ", "Kɔkɔ 9. ", "Yaw 4."])) == "OK joined 22"
   expect send(edit state, "BOOKS {ama}").ends_with("22 2027-01-30T10:00:00.000Z 23")
+}
+
+// ## Additions
+
+test "an addition's closing fragment is held and asked about like any other" {
+  var state = State.new()
+  expect receive_on(edit state, 11, ["+0202028. ddd3426b8068b804"]) == "OK pending"
+  expect pending_lines(edit state) == ["2 2 2027-01-11T10:00:05.000Z missing 1"]
+  expect asked_for(edit state) == [(2, 2, 1)]
+  expect send(edit state, "DROP {ama} 2 2") == "OK 1"
 }
 
 // ## Receipts

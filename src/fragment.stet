@@ -1,6 +1,9 @@
 // The format of a fragment, which is the same in both directions. It begins with the reference, the
 // part number and the part count, as two hex digits each. Then comes a piece of the book. The last
 // part ends with the CRC-32 of the whole book, as eight hex digits.
+//
+// An addition's pieces spell only what follows an earlier book, its base. Its last part begins with
+// "+", and has the base's checksum before the whole book's.
 import ./sms
 
 pub const header_size = 6
@@ -10,13 +13,23 @@ const max_parts = 255
 pub type Reference = u8
 pub type PartNumber = Int where 1 <= it <= max_parts
 
-// What a fragment says after its header.
-pub data Piece { body: Text, checksum: u32? = none }
+// What a fragment says after its header. `base` is a checksum too.
+pub data Piece { body: Text, checksum: u32? = none, base: u32? = none }
 
 pub data Fragment { reference: Reference, part: PartNumber, count: PartNumber, piece: Piece }
-  where part <= count and (piece.checksum is not none) == (part == count)
+  where part <= count
+    and (piece.checksum is not none) == (part == count)
+    and (piece.base is none or part == count)
 
 pub fn parse(text: Str) -> Fragment? {
+  unmarked = text.strip_prefix("+") else return parse_unmarked(text)
+  closing = try parse_unmarked(unmarked)
+  checksum = try closing.piece.checksum
+  before = try parse_closing(closing.piece.body)
+  Fragment { ..closing, piece: Piece { body: before.body, checksum, base: before.checksum } }
+}
+
+fn parse_unmarked(text: Str) -> Fragment? {
   reference = try Reference.of(try hex_number(text, 0, 2))
   part = try PartNumber.of(try hex_number(text, 2, 4))
   count = try PartNumber.of(try hex_number(text, 4, header_size))
@@ -38,6 +51,12 @@ fn hex_number(text: Str, start: Int, end: Int) -> Int? {
 }
 
 pub fn Fragment.write(self) -> Text {
+  base = @piece.base else return @write_unmarked()
+  piece = Piece { ..@piece, body: "{@piece.body}{Int(base).hex(checksum_size)}", base: none }
+  "+{Fragment { ..self, piece }.write_unmarked()}"
+}
+
+fn Fragment.write_unmarked(self) -> Text {
   header = "{Int(@reference).hex(2)}{@part.hex(2)}{@count.hex(2)}"
   closing: Text = if @piece.checksum is some(sum) { Int(sum).hex(checksum_size) } else { "" }
   "{header}{@piece.body}{closing}"
@@ -47,6 +66,8 @@ pub proof fn a_fragment_reads_back(fragment: Fragment) { claim parse(fragment.wr
 
 // The header and the checksum take one place for each digit, in either encoding.
 pub proof fn digits_are_narrow(fragment: Fragment) {
+  require fragment.piece.base is none
+
   spec digits = if fragment.part == fragment.count { 14 } else { 6 }
   claim sms.width(fragment.write()).septets == digits + sms.width(fragment.piece.body).septets
   claim sms.width(fragment.write()).units == digits + sms.width(fragment.piece.body).units

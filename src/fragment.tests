@@ -4,6 +4,11 @@ expect parse("2a010bAma ɛ")
 expect parse("FF0202ɔCBF43926")?.piece == Piece { body: "ɔ", checksum: 0xcbf43926 }
 expect parse("00020200000000")?.piece == Piece { body: "", checksum: 0 }
 
+expect parse("+0202028. DDD3426B8068b804")?.piece
+  == Piece { body: "8. ", checksum: 0x8068b804, base: 0xddd3426b }
+
+expect parse("+0401010000000000000000")?.piece == Piece { body: "", checksum: 0, base: 0 }
+
 test "a text that isn't a fragment is refused" {
   for text in [
     "",
@@ -17,6 +22,13 @@ test "a text that isn't a fragment is refused" {
     "2a0202short",
     "2a0202ends in 1234567g",
     "2a0202ɔ1234567",
+    "+",
+    "+020102Kɔkɔ ",
+    "+020102not the last part ddd3426b8068b804",
+    "+010101ddd3426b",
+    "+010101ɔdd3426b8068b804",
+    "+010101+dd3426b8068b804",
+    "++010101ddd3426b8068b804",
   ] {
     expect parse(text) is none
   }

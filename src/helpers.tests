@@ -61,7 +61,7 @@ pub fn text_request(phone: Str, sent: Duration, text: Text) -> Text {
 
 // On its day in January, part 1 is sent at 10:00, and each other part five seconds after the last.
 pub fn request_on(day: Int, text: Text) -> Text {
-  part = text[2..4].parse_digits(16) else panic("not a fragment")
+  part = text.trim_prefix("+")[2..4].parse_digits(16) else panic("not a fragment")
   text_request(ama, 24h * (day - 1) + 10h + 5s * (part - 1), text)
 }
 

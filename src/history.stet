@@ -5,15 +5,15 @@ import ./fragment { Piece }
 import ./pile { Held, Pile }
 
 // All that's left of one copy. `body_sum` is the CRC-32 of its piece's text.
-pub data Trace { sent: Moment, slot: Size, body_sum: u32, checksum: u32? }
+pub data Trace { sent: Moment, slot: Size, body_sum: u32, checksum: u32?, base: u32? = none }
 
 pub fn trace_of(slot: Size, held: Held) -> Trace {
   body_sum = crc.crc32(0, held.piece.body)
-  Trace { sent: held.sent, slot, body_sum, checksum: held.piece.checksum }
+  Trace { sent: held.sent, slot, body_sum, checksum: held.piece.checksum, base: held.piece.base }
 }
 
 pub fn Trace.is_of(self, piece: Piece) -> Bool {
-  @checksum == piece.checksum and @body_sum == crc.crc32(0, piece.body)
+  @checksum == piece.checksum and @base == piece.base and @body_sum == crc.crc32(0, piece.body)
 }
 
 // As much of a pile's past as bears on its pending fragments.

@@ -110,7 +110,7 @@ fn next_way(pile: Pile, all_bursts: [bursts.Burst]) -> List<Piece>? {
 
   var closings = List<Piece>()
   for held in pile.slots[pile.slots.size - 1].copies {
-    if not held.is_joined { closings.push_unique(held.piece) }
+    if not held.is_joined and held.piece.base is none { closings.push_unique(held.piece) }
   }
 
   prove every closing: Piece {

@@ -63,6 +63,19 @@ RetiredIndexes is store.Indexes<PieceKey, ()> {
   }
 }
 
+// A slot's key, and then the body, the checksum and the base of an addition's closing piece.
+type AdditionKey = (Phone, Reference, PartNumber, Int, Text, Int, u32)
+
+fn addition_key(key: PieceKey, base: u32) -> AdditionKey {
+  (key.0, key.1, key.2, key.3, key.4, key.5, base)
+}
+
+RetiredIndexes is store.Indexes<AdditionKey, ()> {
+  fn add_keys(edit self, key: AdditionKey, _row: ()) {
+    if u32.of(key.5) is some(checksum) { @closing.add((key.0, key.1, key.2, checksum)) }
+  }
+}
+
 // A pile's traces are in the order that they were sent, by time and then by slot.
 type TraceKey = (Phone, Reference, PartNumber, Moment, Int)
 
@@ -76,6 +89,7 @@ pub type State {
   // The joined pieces that their slots have had no room for. A phone repeats a part of all the
   // uploads that it has kept, and the old ones would otherwise fill the slot as if they were new.
   retired: store.Table<PieceKey, (), store.InMemory, RetiredIndexes> = store.Table(),
+  retired_additions: store.Table<AdditionKey, (), store.InMemory, RetiredIndexes> = store.Table(),
 
   // These are kept for good, since a fragment that was sent with one may arrive however late.
   traces: store.Table<TraceKey, Trace> = store.Table(),
@@ -115,7 +129,12 @@ pub spec fn State.book_at(self, key: BookKey) -> Book? { @books.row(key) }
 
 // Whether a piece is marked as being in a book, in its slot or after leaving it.
 pub spec fn State.is_joined(self, key: SlotKey, piece: Piece) -> Bool {
-  @slot_at(key).has_joined(piece) or @retired.row(piece_key(key, piece)) is not none
+  @slot_at(key).has_joined(piece) or @is_retired(key, piece)
+}
+
+spec fn State.is_retired(self, key: SlotKey, piece: Piece) -> Bool {
+  base = piece.base else return @retired.row(piece_key(key, piece)) is not none
+  @retired_additions.row(addition_key(piece_key(key, piece), base)) is not none
 }
 
 pub spec fn State.is_pending(self, key: SlotKey, piece: Piece) -> Bool {
@@ -178,7 +197,9 @@ pub spec fn State.is_at_a_limit(self, phone: Phone) -> Bool {
 }
 
 pub spec fn State.has_piles_of(self, earlier: State) -> Bool {
-  identical(@slots, earlier.slots) and identical(@retired, earlier.retired)
+  identical(@slots, earlier.slots)
+    and identical(@retired, earlier.retired)
+    and identical(@retired_additions, earlier.retired_additions)
 }
 
 // ## Piles
@@ -214,7 +235,9 @@ pub fn State.has_joined(self, id: PileId, index: Size, piece: Piece) -> Bool {
   claim result == @is_joined(id.slot_key(index), piece)
 
   key = id.slot_key(index)
-  (@slots.get(key) is some(slot) and slot.has_joined(piece)) or @retired.has(piece_key(key, piece))
+  if @slots.get(key) is some(slot) and slot.has_joined(piece) { return true }
+  base = piece.base else return @retired.has(piece_key(key, piece))
+  @retired_additions.has(addition_key(piece_key(key, piece), base))
 }
 
 pub fn State.save_pile(edit self, id: PileId, pile: Pile) {
@@ -260,17 +283,18 @@ fn State.save_slot(edit self, key: SlotKey, slot: Slot) {
 
   for at, held in saved.copies {
     invariant every done in saved.copies[..at] {
-      if done.is_joined and not slot.has_joined(done.piece) {
-        @retired.row(piece_key(key, done.piece)) is not none
-      }
+      if done.is_joined and not slot.has_joined(done.piece) { @is_retired(key, done.piece) }
     }
 
-    if held.is_joined and not slot.has_joined(held.piece) {
-      @retired.put(piece_key(key, held.piece), ())
-    }
+    if held.is_joined and not slot.has_joined(held.piece) { @retire(key, held.piece) }
   }
 
   if slot.copies.is_empty() { @slots.remove(key) } else { @slots.put(key, slot) }
+}
+
+fn State.retire(edit self, key: SlotKey, piece: Piece) {
+  base = piece.base else return @retired.put(piece_key(key, piece), ())
+  @retired_additions.put(addition_key(piece_key(key, piece), base), ())
 }
 
 // ## Copies that were let go
@@ -292,7 +316,9 @@ pub fn State.history(self, id: PileId, pile: Pile) -> History {
 }
 
 fn State.has_book_in(self, id: PileId, checksum: u32) -> Bool {
-  @retired.count_by(it => it.closing, (id.phone, id.reference, id.count, checksum)) > 0
+  key = (id.phone, id.reference, id.count, checksum)
+  @retired.count_by(it => it.closing, key) > 0
+    or @retired_additions.count_by(it => it.closing, key) > 0
     or @slots.read(id.slot_key(id.count - 1), slot => slot.closes_a_book(checksum)) == true
 }
 
