@@ -22,7 +22,7 @@ pub fn run(edit state: State, command: Command) -> Text {
   }
 
   claim if succeeds and command is :receive(_, _, _) {
-    joins_rightly(old state, state, state.pile(pile_of(command)))
+    joins_rightly(old state, state, pile_of(command))
   }
 
   claim if succeeds and command is :drop(id, cutoff) { is_dropped(old state, state, id, cutoff) }
@@ -78,19 +78,20 @@ spec fn keeps_pending(before: State, after: State) -> Bool {
 
 // Whether each book that's new or has a new time is a way through the pile that agrees with its
 // closing fragment. If the pile is small, no other text does, and no such book is left unjoined.
-spec fn joins_rightly(before: State, after: State, pile: Pile) -> Bool {
-  parts = parts_of(pile)
-  is_searched(pile) and every key: BookKey {
+spec fn joins_rightly(before: State, after: State, id: PileId) -> Bool {
+  parts = parts_of(after.pile(id))
+  is_searched(before, after.pile(id), id.phone) and every key: BookKey {
     after.book_at(key) == before.book_at(key) or any each: joining.Join {
-      after.book_at(key) == each.book
+      after.book_at(key) is some(book)
+        and after.is_made_of(id.phone, book, each.way)
         and each.is_from(parts)
         and (not is_small(parts) or each.is_certain(parts))
     }
   }
 }
 
-spec fn is_searched(pile: Pile) -> Bool {
-  not is_small(parts_of(pile)) or joining.has_no_book_left(pile)
+spec fn is_searched(state: State, pile: Pile, phone: Phone) -> Bool {
+  not is_small(parts_of(pile)) or joining.has_no_book_left(pile, state.bases(phone, pile))
 }
 
 // Whether the phone is at a quota, or the slot is full and the fragment was tried in vain.
@@ -100,7 +101,7 @@ spec fn has_no_room(before: State, draft: State, id: PileId, fragment: Fragment)
     or (before.slot_at(key).is_full_of_others(fragment.piece)
       and draft.is_pending(key, fragment.piece)
       and not before.is_joined(key, fragment.piece)
-      and is_searched(draft.pile(id)))
+      and is_searched(before, draft.pile(id), id.phone))
 }
 
 // Whether the pile has lost just the copies that the DROP covers, and no book is new or later.
@@ -132,7 +133,7 @@ fn take_fragment(edit state: State, phone: Phone, sent: Moment, fragment: Fragme
   }
 
   claim if succeeds { keeps_pending(old state, state) }
-  claim if succeeds { joins_rightly(old state, state, state.pile(pile_id)) }
+  claim if succeeds { joins_rightly(old state, state, pile_id) }
   claim if fails { has_no_room(old state, state, pile_id, fragment) }
 
   id = PileId { phone, reference: fragment.reference, count: fragment.count }
@@ -143,7 +144,7 @@ fn take_fragment(edit state: State, phone: Phone, sent: Moment, fragment: Fragme
   let_go = pile.slots[fragment.part - 1].add(fragment.piece, sent, is_known, in_use)
   if let_go is some(held) { state.save_trace(id, trace_of(fragment.part - 1, held)) }
 
-  joins = joining.join_books(edit pile, state.history(id, pile))
+  joins = joining.join_books(edit pile, state.history(id, pile), state.bases(phone, pile))
   state.save_pile(id, pile)
   if not has_room and not pile.slots[fragment.part - 1].has_joined(fragment.piece) {
     fail Rejection.full
@@ -154,17 +155,9 @@ fn take_fragment(edit state: State, phone: Phone, sent: Moment, fragment: Fragme
   }
 
   var reply = "OK joined"
-  spec saved = state
-  for at, each in joins {
-    // Each row that has changed so far holds one of these books.
-    invariant every key: BookKey {
-      state.book_at(key) == saved.book_at(key)
-        or any done in joins { state.book_at(key) == done.book }
-    }
-
-    invariant every done in joins[..at] { state.has_book_of(phone, done.way) }
-
-    reply.add(" {state.add_book(phone, each.book)}")
+  for each in joins {
+    base = each.base.map(number => state.book((phone, number)))
+    reply.add(" {state.add_book(phone, each.book(base))}")
   }
 
   reply

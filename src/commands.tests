@@ -1,8 +1,8 @@
 import crc
 import random
 import ./helpers {
-  ama, garbled_a, kofi, pages, parts_asked_for, request_on, text_request, texts_in, upload,
-  upload_a, upload_b,
+  addition, ama, garbled_a, kofi, pages, parts_asked_for, request_on, text_request, texts_in,
+  upload, upload_a, upload_b,
 }
 import ./queries
 
@@ -700,6 +700,93 @@ test "a backup isn't dated by another upload's piece, however many books came be
 }
 
 // ## Additions
+
+// Three weeks' backups, of which the second and third each add to the one before.
+const week_1: List<Text> = ["010101Ama 5. ddd3426b"]
+const week_2: List<Text> = ["020102Kɔkɔ ", "+0202028. ddd3426b8068b804"]
+const week_3: List<Text> = ["+030101Yaw 2.8068b8046593e4b5"]
+
+fn state_with_week_1() -> State {
+  var state = State.new()
+  expect receive_on(edit state, 4, week_1) == "OK joined 1"
+  state
+}
+
+test "each addition makes a book of its own, unless the phone has that one already" {
+  var state = state_with_week_1()
+  expect receive_on(edit state, 11, week_2[..1]) == "OK pending"
+  expect receive_on(edit state, 11, week_2[1..]) == "OK joined 2"
+  expect receive_on(edit state, 18, week_3) == "OK joined 3"
+  expect send(edit state, "BOOK {ama} 3") == `OK "Ama 5. Kɔkɔ 8. Yaw 2."`
+  expect send(edit state, "BOOK {ama} 1") == `OK "Ama 5. "`
+  expect send(edit state, "BOOKS {ama}").lines()[1..] == [
+    "1 2027-01-04T10:00:00.000Z 7",
+    "2 2027-01-11T10:00:00.000Z 17",
+    "3 2027-01-18T10:00:00.000Z 23",
+  ]
+
+  expect send(edit state, "RECEIPT {ama}") == receipt_for("6593e4b5")
+  expect receive_on(edit state, 18, week_3) == "OK known"
+  expect receive_on(edit state, 19, ["+040101ddd3426bddd3426b"]) == "OK joined 1"
+  expect send(edit state, "RECEIPT {ama}") == receipt_for("ddd3426b")
+}
+
+test "an addition's time is raised to its base's, as that stands at the join" {
+  var state = state_with_week_1()
+  expect receive_on(edit state, 19, upload(9, ["Ama 5. "])) == "OK joined 1"
+  expect receive_on(edit state, 11, week_2) == "OK joined 2"
+  expect receive_on(edit state, 25, upload(10, ["Ama 5. "])) == "OK joined 1"
+  expect send(edit state, "BOOKS {ama}").ends_with("2 2027-01-19T10:00:00.000Z 17")
+}
+
+test "a garbled addition is asked for again, and leaves a stray, however many follow" {
+  var state = state_with_week_1()
+  expect receive_on(edit state, 11, ["020102K?k? ", week_2[1]]) == "OK pending"
+  expect pending_lines(edit state) == ["2 2 2027-01-11T10:00:00.000Z ambiguous"]
+  expect send(edit state, "ASK {ama}") == "OK 1\ngsm7 \"?AgIBgAAA\""
+  expect receive_on(edit state, 12, week_2[..1]) == "OK joined 2"
+  for day in 13..33 {
+    expect_only_strays(edit state, ["2 2 2027-01-11T10:00:00.000Z stray 1"])
+    texts = addition(2, "Ama 5. ", pages("day {day}", 2))
+    expect receive_on(edit state, day, texts) == "OK joined {day - 10}"
+  }
+
+  // The slot has let this go, and only the very same fragment is known.
+  expect receive_on(edit state, 40, week_2[1..]) == "OK known"
+  expect receive_on(edit state, 41, ["0202028. 8068b804"]) == "OK pending"
+  expect receive_on(edit state, 42, ["+0202028. 000000008068b804"]) == "OK pending"
+}
+
+test "an addition shares a reference with a whole upload, and a book can be a base twice" {
+  var state = state_with_week_1()
+  expect receive_on(edit state, 11, week_2[..1]) == "OK pending"
+  expect receive_on(edit state, 12, ["020102Esi "]) == "OK pending"
+  expect receive_on(edit state, 13, week_2[1..]) == "OK joined 2"
+  expect receive_on(edit state, 14, ["0202021.34cd5477"]) == "OK joined 3"
+  expect receive_on(edit state, 15, ["+040101Yaw 2.ddd3426b30a265be"]) == "OK joined 4"
+  expect saved_texts(state) == ["Ama 5. ", "Ama 5. Kɔkɔ 8. ", "Esi 1.", "Ama 5. Yaw 2."]
+}
+
+test "an addition is ambiguous if two books have its base's checksum" {
+  var state = State.new()
+  expect receive_on(edit state, 4, ["010101plumless4ddb0c25"]) == "OK joined 1"
+  expect receive_on(edit state, 4, ["020101buckeroo4ddb0c25"]) == "OK joined 2"
+  expect receive_on(edit state, 11, ["+030101 5.4ddb0c253ad9909d"]) == "OK pending"
+  expect pending_lines(edit state) == ["3 1 2027-01-11T10:00:00.000Z ambiguous"]
+}
+
+test "an addition is ambiguous if two texts agree with it" {
+  var state = state_with_week_1()
+  expect receive_on(edit state, 11, ["070102buckeroo"]) == "OK pending"
+  expect receive_on(edit state, 12, addition(7, "Ama 5. ", ["plumless", "!"])) == "OK pending"
+  expect pending_lines(edit state).has("7 2 2027-01-12T10:00:00.000Z ambiguous")
+}
+
+test "a base has to be saved, even if it's the empty book" {
+  var state = State.new()
+  expect receive_on(edit state, 4, addition(7, "", ["Ama 5. "])) == "OK pending"
+  expect saved_texts(state).is_empty()
+}
 
 test "an addition's closing fragment is held and asked about like any other" {
   var state = State.new()

@@ -24,6 +24,17 @@ pub fn upload(reference: Int, pieces: [Text]) -> List<Text> {
   texts
 }
 
+// Returns the texts that add these pieces to the book `base`.
+pub fn addition(reference: Int, base: Str, pieces: [Text]) -> List<Text> {
+  var texts = upload(reference, pieces)
+  edit closing = texts[pieces.size - 1]
+  closing.truncate(closing.size - 8)
+  closing = "+{closing}{checksum_of(base)}{checksum_of(base + pieces.join(""))}"
+  texts
+}
+
+pub fn checksum_of(book: Str) -> Text { Int(crc.crc32(0, book)).hex(8) }
+
 // Returns pieces for a book, each different from any other book's.
 pub fn pages(title: Str, count: Size) -> List<Text> {
   List.filled_by(count, index => "{title} page {index + 1}. ")

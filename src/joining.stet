@@ -1,4 +1,5 @@
 // Joins the fragments in a pile when exactly one text is found that agrees with a closing checksum.
+import ./bases { Bases }
 import ./book { Book }
 import ./bursts
 import ./fragment { Piece }
@@ -8,15 +9,39 @@ import ./pile { Pile }
 import ./search
 import ./ways { agrees, bodies, is_ambiguous, is_small, is_way, parts_of }
 
-// A book, and the pieces that it was made of.
-pub data Join { book: Book, way: List<Piece> }
+// The pieces that make a book, the time of their upload, and the number of an addition's base.
+pub data Join { way: List<Piece>, began: Moment, base: Int? }
 
-// Whether the book is one piece for each part, in order, and has the closing fragment's checksum.
+// Returns the book, given its base as that's saved now.
+pub fn Join.book(self, base: Book?) -> Book {
+  claim @way.last()?.checksum == result.checksum
+  claim if base is some(earlier) {
+    result.text.bytes == earlier.text.bytes + bodies(@way)
+      and result.sent == max(@began, earlier.sent)
+  } else {
+    result.text.bytes == bodies(@way) and result.sent == @began
+  }
+
+  var text = search.text_of(@way), sent = @began
+  if base is some(earlier) {
+    text = earlier.text + text
+    sent = max(sent, earlier.sent)
+  }
+
+  checksum = @way.last()?.checksum else panic("a way ends with a closing fragment")
+  Book.checked(text, checksum, sent) else panic("the search tested the checksum")
+}
+
+// Whether it's one piece for each part, in order, and agrees with the closing fragment.
 pub spec fn Join.is_from(self, parts: [[Piece]]) -> Bool {
+  @way.last() is some(closing) and agrees(parts, closing, @way)
+}
+
+// Whether an addition has the only base that it could, and there's room for it there.
+pub spec fn Join.is_on(self, bases: Bases) -> Bool {
   @way.last() is some(closing)
-    and agrees(parts, closing, @way)
-    and @book.text.bytes == bodies(@way)
-    and closing.checksum == @book.checksum
+    and bases.have_room(closing, bodies(@way).size)
+    and @base == bases.number_for(closing)
 }
 
 // Whether no other text agrees with the book's closing fragment.
@@ -24,19 +49,20 @@ pub spec fn Join.is_certain(self, parts: [[Piece]]) -> Bool {
   @way.last() is some(closing) and not is_ambiguous(parts, closing)
 }
 
-// Whether each closing fragment that's pending has no text that agrees with it, or has several.
-pub spec fn has_no_book_left(pile: Pile) -> Bool {
+// Whether each closing fragment that's pending has no text that would make a book, or has several.
+pub spec fn has_no_book_left(pile: Pile, bases: Bases) -> Bool {
   every closing: Piece, way: List<Piece> {
     if pile.slots[pile.slots.size - 1].is_pending(closing)
-        and agrees(parts_of(pile), closing, way) {
+        and agrees(parts_of(pile), closing, way)
+        and bases.have_room(closing, bodies(way).size) {
       is_ambiguous(parts_of(pile), closing)
     }
   }
 }
 
 // Returns the books that can now be joined, and marks their fragments.
-pub fn join_books(edit pile: Pile, history: History) -> List<Join> {
-  claim every each in result { each.is_from(parts_of(pile)) }
+pub fn join_books(edit pile: Pile, history: History, bases: Bases) -> List<Join> {
+  claim every each in result { each.is_from(parts_of(pile)) and each.is_on(bases) }
 
   // Every piece is still held, and those that are newly marked are just those of these books.
   claim parts_of(pile) == parts_of(old pile) and keeps_times(old pile, pile)
@@ -47,7 +73,7 @@ pub fn join_books(edit pile: Pile, history: History) -> List<Join> {
     every each in result { each.is_certain(parts_of(pile)) }
   }
 
-  claim if is_small(parts_of(pile)) { has_no_book_left(pile) }
+  claim if is_small(parts_of(pile)) { has_no_book_left(pile, bases) }
 
   // So one that two texts agree with stays pending.
   spec last = (old pile).slots.size - 1
@@ -63,9 +89,10 @@ pub fn join_books(edit pile: Pile, history: History) -> List<Join> {
   // One join changes which fragments are likeliest for the next, so start again after each.
   loop {
     all_bursts = bursts.split(pile, history)
-    way = next_way(pile, all_bursts + pending.complete_uploads(pile, history)) else break
+    way = next_way(pile, all_bursts + pending.complete_uploads(pile, history), bases) else break
     began = time_of(pile, all_bursts, way)
-    joins.push(Join { book: join(edit pile, way, began), way })
+    mark_joined(edit pile, way)
+    joins.push(Join { way, began, base: bases.number_for(way[way.size - 1]) })
   }
 
   joins
@@ -90,9 +117,11 @@ pub spec fn marks_only(before: Pile, after: Pile, joins: [Join]) -> Bool {
   }
 }
 
-fn next_way(pile: Pile, all_bursts: [bursts.Burst]) -> List<Piece>? {
+fn next_way(pile: Pile, all_bursts: [bursts.Burst], bases: Bases) -> List<Piece>? {
   claim if result is some(way) {
-    way.last() is some(closing) and agrees(parts_of(pile), closing, way)
+    way.last() is some(closing)
+      and agrees(parts_of(pile), closing, way)
+      and bases.have_room(closing, bodies(way).size)
   }
 
   // In a pile of any size, nothing is joined whose findings are ambiguous.
@@ -106,27 +135,23 @@ fn next_way(pile: Pile, all_bursts: [bursts.Burst]) -> List<Piece>? {
     }
   }
 
-  claim if is_small(parts_of(pile)) and result is none { has_no_book_left(pile) }
+  claim if is_small(parts_of(pile)) and result is none { has_no_book_left(pile, bases) }
 
-  var closings = List<Piece>()
-  for held in pile.slots[pile.slots.size - 1].copies {
-    if not held.is_joined and held.piece.base is none { closings.push_unique(held.piece) }
-  }
-
-  prove every closing: Piece {
-    if pile.slots[pile.slots.size - 1].is_pending(closing) { closings.has(closing) }
-  }
-
+  closings = pile.pending_closings()
   for at, closing in closings {
     invariant every done in closings[..at] {
       every way: List<Piece> {
-        if is_small(parts_of(pile)) and agrees(parts_of(pile), done, way) {
+        if is_small(parts_of(pile))
+            and agrees(parts_of(pile), done, way)
+            and bases.have_room(done, bodies(way).size) {
           is_ambiguous(parts_of(pile), done)
         }
       }
     }
 
-    if search.find_ways(pile, all_bursts, closing) is :one(pieces) { return pieces }
+    if not bases.allow(closing, 0) { continue }  // There's no need to search yet.
+    :one(pieces) = search.find_ways(pile, all_bursts, closing) else continue
+    if bases.allow(closing, search.text_of(pieces).size) { return pieces }
   }
 
   none
@@ -153,9 +178,8 @@ fn is_burst_of(pile: Pile, burst: bursts.Burst, way: [Piece]) -> Bool {
     or (own.size == burst.places.size and burst.let_go.all(trace => trace.is_of(way[trace.slot])))
 }
 
-fn join(edit pile: Pile, pieces: [Piece], began: Moment) -> Book {
+fn mark_joined(edit pile: Pile, pieces: [Piece]) {
   proved require is_way(parts_of(pile), pieces)
-  claim result.text.bytes == bodies(pieces) and pieces.last()?.checksum == result.checksum
   claim parts_of(pile) == parts_of(old pile) and keeps_times(old pile, pile)
   claim every at, slot in pile.slots {
     every piece: Piece {
@@ -164,7 +188,4 @@ fn join(edit pile: Pile, pieces: [Piece], began: Moment) -> Book {
   }
 
   for at, piece in pieces { pile.slots[at].mark_joined(piece) }
-
-  checksum = pieces.last()?.checksum else panic("a way ends with a closing fragment")
-  Book.checked(search.text_of(pieces), checksum, began) else panic("the search tested the checksum")
 }

@@ -31,6 +31,21 @@ pub fn Pile.places(self) -> List<Place> {
   places
 }
 
+// Returns each closing piece that's pending, in the order that they arrived.
+pub fn Pile.pending_closings(self) -> List<Piece> {
+  claim every closing in result { @slots[@slots.size - 1].holds(closing) }
+  claim every closing: Piece {
+    if @slots[@slots.size - 1].is_pending(closing) { result.has(closing) }
+  }
+
+  var closings = List<Piece>()
+  for held in @slots[@slots.size - 1].copies {
+    if not held.is_joined { closings.push_unique(held.piece) }
+  }
+
+  closings
+}
+
 pub fn Slot.has_pending(self) -> Bool { @copies.any(held => not held.is_joined) }
 
 pub fn Slot.has_joined(self, piece: Piece) -> Bool {

@@ -99,6 +99,9 @@ pub fn find_ways(pile: Pile, all_bursts: [Burst], closing: Piece) -> Findings {
 
 data Goal { pile: read Pile, closing: Piece }
 
+// Returns the checksum of what comes before the first part, which is nothing but for an addition.
+fn Goal.first_sum(self) -> u32 { @closing.base else 0 }
+
 // Whether the closing fragment is in the pile, and the findings are true of it.
 spec fn Goal.allows(self, findings: Findings) -> Bool {
   @pile.slots[@pile.slots.size - 1].holds(@closing) and findings.are_true(parts_of(@pile), @closing)
@@ -108,7 +111,7 @@ spec fn Goal.allows(self, findings: Findings) -> Bool {
 spec fn Goal.has_reached(self, picked: [Size], sum: u32) -> Bool {
   picked.size < @pile.slots.size
     and (every slot, position in picked { position < @pile.slots[slot].copies.size })
-    and sum == crc.crc32_of(0, bodies(pieces_at(@pile, picked)))
+    and sum == crc.crc32_of(@closing.base else 0, bodies(pieces_at(@pile, picked)))
 }
 
 // Whether the findings cover every agreeing way that begins with these pieces.
@@ -153,7 +156,11 @@ fn try_way(goal: Goal, picked: [Size], sum: u32, edit findings: Findings) {
   claim findings.follow(old findings)
   claim goal.is_searched(pieces_at(goal.pile, picked), findings)
 
-  proof crc.crc32_of_concatenation(0, bodies(pieces_at(goal.pile, picked)), goal.closing.body.bytes)
+  proof crc.crc32_of_concatenation(
+    goal.first_sum(),
+    bodies(pieces_at(goal.pile, picked)),
+    goal.closing.body.bytes,
+  )
   prove every way: List<Piece> {
     if agrees(parts_of(goal.pile), goal.closing, way)
         and pieces_at(goal.pile, picked).is_prefix_of(way) {
@@ -180,7 +187,7 @@ fn search_parts(goal: Goal, closed: Moment, edit findings: Findings) {
 
   choices = goal.pile.slots.map(slot => likeliest_copies(slot, closed))
   var picked = List<Size>(), tries_left: Size = max_ways
-  try_parts(goal, choices, edit picked, 0, edit tries_left, edit findings)
+  try_parts(goal, choices, edit picked, goal.first_sum(), edit tries_left, edit findings)
 }
 
 // Returns the position of the likeliest copy of each piece, likeliest first.
@@ -302,7 +309,8 @@ fn search_bursts(goal: Goal, all_bursts: [Burst], start: Burst, edit findings: F
 
   var way = Way { chosen: List.filled(pile.slots.size, none) }, picked = List<Size>()
   _ = way.fill(start)
-  way.extend(goal, Options { sources: all_bursts, offers }, edit picked, 0, edit findings)
+  options = Options { sources: all_bursts, offers }
+  way.extend(goal, options, edit picked, goal.first_sum(), edit findings)
 }
 
 // A fragment that could fill a part, and the position of its burst among the sources.

@@ -1,6 +1,7 @@
 // The stored data, and the rules that every change to it has to follow.
 import server/saved_state
 import server/store
+import ./bases { Base, Bases }
 import ./book { Book }
 import ./fragment { PartNumber, Piece, Reference }
 import ./history { History, Trace }
@@ -141,12 +142,22 @@ pub spec fn State.is_pending(self, key: SlotKey, piece: Piece) -> Bool {
   @slot_at(key).holds(piece) and not @is_joined(key, piece)
 }
 
-// Whether the phone has a book whose text and checksum are those of this way.
+// Whether a book has this way's checksum and text. An addition's text follows that of one of the
+// phone's saved books, which has its base's checksum.
+pub spec fn State.is_made_of(self, phone: Phone, book: Book, way: [Piece]) -> Bool {
+  closing = way.last() else return false
+  if closing.checksum != book.checksum { return false }
+  checksum = closing.base else return book.text.bytes == bodies(way)
+  any number: Int {
+    @books.row((phone, number)) is some(base)
+      and base.checksum == checksum
+      and book.text.bytes == base.text.bytes + bodies(way)
+  }
+}
+
 pub spec fn State.has_book_of(self, phone: Phone, way: [Piece]) -> Bool {
   any number: Int {
-    @books.row((phone, number)) is some(book)
-      and book.text.bytes == bodies(way)
-      and way.last()?.checksum == book.checksum
+    @books.row((phone, number)) is some(book) and @is_made_of(phone, book, way)
   }
 }
 
@@ -401,6 +412,22 @@ pub fn State.add_book(edit self, phone: Phone, take book: Book) -> Int {
 }
 
 pub fn State.book(self, key: BookKey) -> Book { @books.get(key) else fail Rejection.missing }
+
+// Looks up the books that a pile's pending additions name.
+pub fn State.bases(self, phone: Phone, pile: Pile) -> Bases {
+  var bases = Bases {}
+  for checksum in pile.pending_closings().filter_map(closing => closing.base) {
+    if @base(phone, checksum) is some(base) { bases.by_checksum[checksum] = base }
+  }
+
+  bases
+}
+
+fn State.base(self, phone: Phone, checksum: u32) -> Base? {
+  if @books.count_by(it => it.checksum, (phone, checksum)) > 1 { return :several }
+  key = try @books.all_with_key(it => it.checksum, (phone, checksum)).keys().first()
+  :one(key.1, @books.read(key, book => book.text.size) else panic("the index has just named it"))
+}
 
 // Returns the book to restore, or none if the phone has no books.
 pub fn State.newest_book(self, phone: Phone) -> Book? {

@@ -15,9 +15,12 @@ pub spec fn is_way(parts: [[Piece]], way: [Piece]) -> Bool {
 
 pub spec fn bodies(way: [Piece]) -> [u8] { way.flat_map(piece => piece.body.bytes) }
 
-// Whether a way ends with this closing fragment, and its text has that fragment's checksum.
+// Whether a way ends with this closing fragment, and its text has that fragment's checksum. An
+// addition's text is taken to follow one that has its base's checksum.
 pub spec fn agrees(parts: [[Piece]], closing: Piece, way: [Piece]) -> Bool {
-  is_way(parts, way) and way.last() == closing and closing.checksum == crc.crc32_of(0, bodies(way))
+  is_way(parts, way)
+    and way.last() == closing
+    and closing.checksum == crc.crc32_of(closing.base else 0, bodies(way))
 }
 
 // Whether two different texts agree with the closing fragment.
