@@ -1,7 +1,7 @@
 // The commands that write. Each edits a draft of the State, which is discarded if it's rejected.
 import ./fragment { Fragment, Piece }
 import ./history { trace_of }
-import ./joining
+import ./joining { Join }
 import ./pending
 import ./pile { Pile }
 import ./protocol { Command }
@@ -81,7 +81,7 @@ spec fn keeps_pending(before: State, after: State) -> Bool {
 spec fn joins_rightly(before: State, after: State, id: PileId) -> Bool {
   parts = parts_of(after.pile(id))
   is_searched(before, after.pile(id), id.phone) and every key: BookKey {
-    after.book_at(key) == before.book_at(key) or any each: joining.Join {
+    after.book_at(key) == before.book_at(key) or any each: Join {
       after.book_at(key) is some(book)
         and after.is_made_of(id.phone, book, each.way)
         and each.is_from(parts)
@@ -144,21 +144,65 @@ fn take_fragment(edit state: State, phone: Phone, sent: Moment, fragment: Fragme
   let_go = pile.slots[fragment.part - 1].add(fragment.piece, sent, is_known, in_use)
   if let_go is some(held) { state.save_trace(id, trace_of(fragment.part - 1, held)) }
 
-  joins = joining.join_books(edit pile, state.history(id, pile), state.bases(phone, pile))
-  state.save_pile(id, pile)
-  if not has_room and not pile.slots[fragment.part - 1].has_joined(fragment.piece) {
+  joins = join_pile(edit state, id, pile)
+  numbers = save_with_additions(edit state, phone, joins)
+  if not has_room and not state.has_joined(id, fragment.part - 1, fragment.piece) {
     fail Rejection.full
   }
 
-  if joins.is_empty() {
+  if numbers.is_empty() {
     return if is_known { "OK known" } else { "OK pending" }
   }
 
-  var reply = "OK joined"
-  for each in joins {
-    base = each.base.map(number => state.book((phone, number)))
-    reply.add(" {state.add_book(phone, each.book(base))}")
+  "OK joined {numbers.map(number => "{number}").join(" ")}"
+}
+
+// Saves a pile with what can be joined in it marked, and returns those books for the caller to
+// save.
+fn join_pile(edit state: State, id: PileId, take pile: Pile) -> List<Join> {
+  joins = joining.join_books(edit pile, state.history(id, pile), state.bases(id.phone, pile))
+  state.save_pile(id, pile)
+  joins
+}
+
+// Saves some books, then the additions that were waiting for those, and so on. Returns the numbers.
+//
+// A round's books are all saved before any is added to, so that if two have one checksum, neither
+// is taken for a base.
+fn save_with_additions(edit state: State, phone: Phone, take joins: List<Join>) -> List<Int> {
+  var numbers = List<Int>()
+  while not joins.is_empty() {
+    new_checksums = save_books(edit state, phone, joins, edit numbers)
+    joins = join_additions(edit state, phone, new_checksums)
   }
 
-  reply
+  numbers
+}
+
+// Returns the checksums that the phone had no book for until now.
+fn save_books(
+  edit state: State,
+  phone: Phone,
+  joins: [Join],
+  edit numbers: List<Int>,
+) -> List<u32> {
+  var new_checksums = List<u32>()
+  for each in joins {
+    book = each.book(each.base.map(number => state.book((phone, number))))
+    if state.base(phone, book.checksum) is none { new_checksums.push(book.checksum) }
+    numbers.push(state.add_book(phone, book))
+  }
+
+  new_checksums
+}
+
+// Returns the joins earliest first. So if a late base raises them all to its time, the last that
+// was sent is still the newest book.
+fn join_additions(edit state: State, phone: Phone, checksums: [u32]) -> List<Join> {
+  var joins = List<Join>()
+  for id in state.piles_adding_to(phone, checksums) {
+    joins += join_pile(edit state, id, state.pile(id))
+  }
+
+  joins.sorted_by(each => each.began)
 }

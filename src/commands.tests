@@ -786,6 +786,49 @@ test "a base has to be saved, even if it's the empty book" {
   var state = State.new()
   expect receive_on(edit state, 4, addition(7, "", ["Ama 5. "])) == "OK pending"
   expect saved_texts(state).is_empty()
+  expect receive_on(edit state, 5, upload(8, [""])) == "OK joined 1 2"
+}
+
+test "a base joins the additions that were waiting for it, and those that add to them" {
+  var state = State.new()
+  expect receive_on(edit state, 18, week_3) == "OK pending"
+  expect receive_on(edit state, 11, week_2) == "OK pending"
+  expect send(edit state, text_request(kofi, 0s, week_1[0])) == "OK joined 1"
+  expect saved_texts(state).is_empty()
+
+  expect receive_on(edit state, 19, week_1) == "OK joined 1 2 3"
+  expect state.map_books(ama, (_, book) => "{book.sent}").all(sent => sent.contains("19T10:00:00"))
+  expect pending_lines(edit state).is_empty()
+  expect send(edit state, "RECEIPT {ama}") == receipt_for("6593e4b5")
+}
+
+test "of several additions to a late base, the last that was sent makes the newest book" {
+  var state = State.new()
+  expect receive_on(edit state, 18, addition(0, "Ama 5. ", ["Yaw 2."])) == "OK pending"
+  expect receive_on(edit state, 11, addition(255, "Ama 5. ", ["Esi 1."])) == "OK pending"
+  expect receive_on(edit state, 5, addition(254, "Ama 5. ", [""])) == "OK pending"
+  expect receive_on(edit state, 19, week_1) == "OK joined 1 1 2 3"
+  expect send(edit state, "RECEIPT {ama}") == receipt_for("30a265be")
+}
+
+test "a base completes a slot full of its own additions" {
+  var state = State.new()
+  for week in reverse 1..=16 {
+    expect receive_on(edit state, week, addition(7, "x".repeat(week), ["x"])) == "OK pending"
+  }
+
+  expect receive_on(edit state, 17, addition(7, "x".repeat(17), ["x"])) == "ERR full"
+  expect receive_on(edit state, 18, upload(7, ["x"]))
+    == "OK joined {all_parts(17).map(n => "{n}").join(" ")}"
+  expect saved_texts(state) == all_parts(17).map(size => "x".repeat(size))
+}
+
+test "two books with one checksum that are joined at once are neither of them a base" {
+  var state = State.new()
+  twins = addition(7, "Ama 5. ", ["plumless"]) + addition(9, "Ama 5. ", ["buckeroo"])
+  expect receive_on(edit state, 11, twins) == "OK pending"
+  expect receive_on(edit state, 18, addition(each(7..=9), "Ama 5. buckeroo", ["!"])) == "OK pending"
+  expect receive_on(edit state, 4, week_1) == "OK joined 1 2 3"
 }
 
 test "an addition's closing fragment is held and asked about like any other" {

@@ -1,7 +1,7 @@
 // These tests run the real main on a simulated network, disk and clock.
 import tasks
 import server/scenarios { power_loss, set_disk_fault, start, write_bytes }
-import ./helpers { ama, garbled_a, pages, request_on, text_request, upload, upload_a }
+import ./helpers { addition, ama, garbled_a, pages, request_on, text_request, upload, upload_a }
 
 with scenarios
 
@@ -119,6 +119,32 @@ test "when gateways pass the parts of an upload at once, it's joined once" {
 
     expect replies.sorted() == ["OK joined 1", "OK pending", "OK pending"]
     expect send("gateway-0", "BOOK {ama} 1") == `OK "Ama tua sika"`
+  })
+}
+
+test "when gateways pass a base and its additions at once, each is joined once" {
+  with_server(() => {
+    texts = upload(1, ["a"]) + addition(2, "a", ["b"]) + addition(3, "ab", ["c"])
+    for i in 0..3 { sign_in("gateway-{i}") }
+    replies = simulate(only: [], () => {
+      tasks.map_index(3, i => send("gateway-{i}", text_request(ama, 0s, texts[i])))
+    })
+
+    expect replies.flat_map(reply => reply.split(' ').filter_map(word => word.to_int())).sorted()
+      == [1, 2, 3]
+    expect send("gateway-0", "BOOK {ama} 3") == `OK "abc"`
+  })
+}
+
+test "whatever fails, a base is saved together with the addition that was waiting for it" {
+  with_server(() => {
+    sign_in("first")
+    expect send("first", request_on(11, addition(2, "a", ["b"])[0])) == "OK pending"
+    reply = simulate(() => send("first", request_on(4, upload(1, ["a"])[0])))
+
+    sign_in("second")
+    books = send("second", "BOOKS {ama}")
+    expect books.starts_with("OK 2") or (books == "OK 0" and not reply.starts_with("OK"))
   })
 }
 

@@ -3,7 +3,7 @@ import crc
 import random
 import time
 import ./commands
-import ./helpers { ama, at, text_request, upload }
+import ./helpers { addition, ama, at, text_request, upload }
 import ./pile { Held }
 import ./protocol
 import ./queries
@@ -169,4 +169,90 @@ test "a DROP takes just the copies from before its time, and no other fragment i
     log.retain(sent => at(sent.time) >= cutoff)
     expect log.all(sent => after.any(held => held.piece.body == sent.text[6..]))
   }
+}
+
+// One backup of a book: all of it, or what follows `base`.
+data Backup { base: Text?, book: Text, texts: List<Text> }
+
+// Each adds to any of the books before it, or now and then to none. They share three references,
+// and some of their pieces.
+fn draw_backups(edit rng: random.Rng) -> List<Backup> {
+  var backups = List<Backup>()
+  for number in 0..12 {
+    count = 1 + rng.below(3)
+    pieces = List.filled_by(count, index => ["ɔ{number}-{index}.", "ɔ.", ""][rng.below(3)])
+    reference = rng.below(3)
+    backups.push(
+      if number == 0 or rng.below(5) == 0 {
+        Backup { base: none, book: pieces.join(""), texts: upload(reference, pieces) }
+      } else {
+        base = backups[rng.below(number)].book
+        Backup { base, book: base + pieces.join(""), texts: addition(reference, base, pieces) }
+      }
+    )
+  }
+
+  backups
+}
+
+// Whether the texts so far spell a backup. Another's parts will do, if they have its reference and
+// part count and come to the same text.
+fn is_spelled(backup: Backup, arrived: [Text]) -> Bool {
+  closing = backup.texts[backup.texts.size - 1]
+  if not arrived.has(closing) { return false }
+
+  var wanted: List<Text> = [""]
+  for text in backup.texts[..backup.texts.size - 1] { wanted[0].add(text[6..]) }
+  for text in backup.texts[..backup.texts.size - 1] {
+    bodies = arrived.filter(other => other.starts_with(text[..6])).map(other => "{other[6..]}")
+    wanted = wanted.flat_map(
+      rest => bodies.filter_map(body => rest.strip_prefix(body).map(left => "{left}"))
+    )
+  }
+
+  wanted.has("")
+}
+
+fn books_that_can_be_made(backups: [Backup], arrived: [Text]) -> List<Text> {
+  var books = List<Text>()
+  for _ in backups {
+    for backup in backups.filter(each => is_spelled(each, arrived)) {
+      if backup.base is some(base) and not books.has(base) { continue }
+      books.push_unique(backup.book)
+    }
+  }
+
+  books.sorted()
+}
+
+test "in whatever order additions arrive, the books are just those that can be made so far" (
+  seed: u64,
+) {
+  set_time_limit(120s)
+  var rng = random.new(seed), state = State.new(), arrivals = List<Sent>(), arrived = List<Text>()
+  backups = draw_backups(edit rng)
+  for week, backup in backups {
+    for index, text in backup.texts {
+      arrivals.push(Sent { time: 168h * week + 5s * index, part: index + 1, text })
+    }
+  }
+
+  rng.shuffle(edit arrivals)
+  for sent in arrivals {
+    before = state.map_books(ama, (_, book) => book.text).size
+    reply = request(edit state, text_request(ama, sent.time, sent.text))
+    arrived.push(sent.text)
+
+    books = state.map_books(ama, (_, book) => book.text)
+    expect books.sorted() == books_that_can_be_made(backups, arrived)
+
+    var listed = List<Int>()
+    for number in reply.split(' ').filter_map(word => word.to_int()) {
+      if number > before { listed.push_unique(number) }
+    }
+
+    expect listed == List.filled_by(books.size - before, index => before + index + 1)
+  }
+
+  expect request(edit state, "ASK {ama}") == "OK 0"
 }

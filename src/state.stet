@@ -40,11 +40,15 @@ pub spec fn PileId.owns(self, key: SlotKey) -> Bool {
   key.0 == @phone and key.1 == @reference and key.2 == @count and 1 <= key.3 <= @count
 }
 
-data SlotIndexes { pending: store.Index<Phone> }
+// `base` finds a closing slot by each checksum that its pending additions name.
+data SlotIndexes { pending: store.Index<Phone>, base: store.Index<(Phone, u32)> }
 
 SlotIndexes is store.Indexes<SlotKey, Slot> {
   fn add_keys(edit self, key: SlotKey, slot: Slot) {
     if slot.has_pending() { @pending.add(key.0) }
+    for held in slot.copies {
+      if not held.is_joined and held.piece.base is some(checksum) { @base.add((key.0, checksum)) }
+    }
   }
 }
 
@@ -241,6 +245,18 @@ pub fn State.pending_piles(self, phone: Phone) -> List<PileId> {
   piles.map(((reference, count)) => PileId { phone, reference, count })
 }
 
+// Returns the phone's piles that have a pending addition to a book with one of these checksums.
+pub fn State.piles_adding_to(self, phone: Phone, checksums: [u32]) -> List<PileId> {
+  var piles = Set<PileId>()
+  for checksum in checksums {
+    for (_, reference, count, _) in @slots.all_with_key(it => it.base, (phone, checksum)).keys() {
+      piles.add(PileId { phone, reference, count })
+    }
+  }
+
+  piles.keys()
+}
+
 // Returns whether a piece has gone into a book as this part, however long ago.
 pub fn State.has_joined(self, id: PileId, index: Size, piece: Piece) -> Bool {
   claim result == @is_joined(id.slot_key(index), piece)
@@ -423,7 +439,8 @@ pub fn State.bases(self, phone: Phone, pile: Pile) -> Bases {
   bases
 }
 
-fn State.base(self, phone: Phone, checksum: u32) -> Base? {
+// Returns none if none of the phone's books has this checksum.
+pub fn State.base(self, phone: Phone, checksum: u32) -> Base? {
   if @books.count_by(it => it.checksum, (phone, checksum)) > 1 { return :several }
   key = try @books.all_with_key(it => it.checksum, (phone, checksum)).keys().first()
   :one(key.1, @books.read(key, book => book.text.size) else panic("the index has just named it"))
