@@ -2,6 +2,7 @@
 // So such a run, which is called a burst, is most likely all from one upload. That's only a guess,
 // which decides what to try first, what to ask for and a book's time, and never whether a book is
 // right.
+import ./fragment { Piece }
 import ./history { History, Trace }
 import ./pile { Pile, Place }
 
@@ -10,6 +11,13 @@ const max_pause = 1h
 // Its places are in order of part number, with at most one for each part. It ends a book if its
 // closing fragment has the checksum of one that was joined in this pile.
 pub data Burst { places: List<Place>, let_go: List<Trace> = [], ends_a_book: Bool = false }
+
+// Whether the burst has the way's closing fragment, or else has nothing that isn't in the way.
+pub fn Burst.is_of(self, pile: Pile, way: [Piece]) -> Bool {
+  own = @places.filter(place => pile.held(place).piece == way[place.slot])
+  own.last()?.slot == way.size - 1
+    or (own.size == @places.size and @let_go.all(trace => trace.is_of(way[trace.slot])))
+}
 
 // A fragment that the phone has sent, and what's left of it.
 data Entry { sent: Moment, slot: Size, checksum: u32?, kept: Kept }

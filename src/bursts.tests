@@ -1,4 +1,3 @@
-import ./fragment { Piece }
 import ./helpers { at }
 import ./pile { Slot }
 

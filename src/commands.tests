@@ -600,14 +600,14 @@ fn state_with_a_stray() -> State {
   state
 }
 
-fn expect_only_strays(edit state: State, lines: [Text]) {
+fn expect_unasked(edit state: State, lines: [Text]) {
   expect pending_lines(edit state) == lines
   expect send(edit state, "ASK {ama}") == "OK 0"
 }
 
 test "a garbled part of a saved book is a stray, which isn't asked about and can be dropped" {
   var state = state_with_a_stray()
-  expect_only_strays(edit state, [garbled_stray])
+  expect_unasked(edit state, [garbled_stray])
   expect send(edit state, "DROP {ama} 7 3") == "OK 1"
   expect pending_lines(edit state).is_empty()
 }
@@ -628,7 +628,7 @@ test "a garbled closing fragment of a saved book is a stray" {
   start: List<Text> = ["070103Ama 5. ", "070203Kofi 8. "]
   expect receive_on(edit state, 4, start + ["070303Y?da.584ca066"]) == "OK pending"
   expect receive_on(edit state, 5, start + ["070303Yɛda.584ca066"]) == "OK joined 1"
-  expect_only_strays(edit state, ["7 3 2027-01-04T10:00:10.000Z stray 3"])
+  expect_unasked(edit state, ["7 3 2027-01-04T10:00:10.000Z stray 3"])
 
   // It's listed after an earlier upload, and adds nothing to the request for that.
   earlier = upload(7, pages("earlier", 3))
@@ -642,14 +642,14 @@ test "a saved book that's sent again with other cuts leaves one line of strays" 
   var state = State.new()
   expect receive_on(edit state, 4, upload_a) == "OK joined 1"
   expect receive_on(edit state, 5, recut_a) == "OK known"
-  expect_only_strays(edit state, ["7 3 2027-01-05T10:00:00.000Z stray 1-2"])
+  expect_unasked(edit state, ["7 3 2027-01-05T10:00:00.000Z stray 1-2"])
 }
 
 test "a stray stays one, however many books follow" {
   var state = state_with_a_stray()
   for day in 6..26 {
     expect receive_on(edit state, day, upload(7, pages("day {day}", 3))) == "OK joined {day - 4}"
-    expect_only_strays(edit state, [garbled_stray])
+    expect_unasked(edit state, [garbled_stray])
   }
 }
 
@@ -660,7 +660,7 @@ test "a stray is known for one when it arrives many books late" {
   receive_many_books(edit state, 6)
   expect receive_on(edit state, 4, [garbled_a[1]]) == "OK pending"
   expect receive_on(edit state, 30, ["070303Y?w 2.6593e4b5"]) == "OK pending"
-  expect_only_strays(edit state, [garbled_stray, "7 3 2027-01-30T10:00:10.000Z stray 3"])
+  expect_unasked(edit state, [garbled_stray, "7 3 2027-01-30T10:00:10.000Z stray 3"])
 }
 
 test "an upload that was sent just before a book doesn't turn into a stray as more follow" {
@@ -746,7 +746,7 @@ test "a garbled addition is asked for again, and leaves a stray, however many fo
   expect send(edit state, "ASK {ama}") == "OK 1\ngsm7 \"?AgIBgAAA\""
   expect receive_on(edit state, 12, week_2[..1]) == "OK joined 2"
   for day in 13..33 {
-    expect_only_strays(edit state, ["2 2 2027-01-11T10:00:00.000Z stray 1"])
+    expect_unasked(edit state, ["2 2 2027-01-11T10:00:00.000Z stray 1"])
     texts = addition(2, "Ama 5. ", pages("day {day}", 2))
     expect receive_on(edit state, day, texts) == "OK joined {day - 10}"
   }
@@ -837,6 +837,125 @@ test "an addition's closing fragment is held and asked about like any other" {
   expect pending_lines(edit state) == ["2 2 2027-01-11T10:00:05.000Z missing 1"]
   expect asked_for(edit state) == [(2, 2, 1)]
   expect send(edit state, "DROP {ama} 2 2") == "OK 1"
+}
+
+// ## Additions that no repeat could help
+
+test "an addition is asked for while it lacks parts, and then waits for its base" {
+  var state = State.new()
+  third = "3 1 2027-01-18T10:00:00.000Z waiting 8068b804"
+  expect receive_on(edit state, 18, week_3) == "OK pending"
+  expect receive_on(edit state, 11, week_2[1..]) == "OK pending"
+  expect pending_lines(edit state) == ["2 2 2027-01-11T10:00:05.000Z missing 1", third]
+  expect send(edit state, "ASK {ama}") == "OK 1\ngsm7 \"?AgIBAAAA\""
+
+  expect receive_on(edit state, 11, week_2[..1]) == "OK pending"
+  expect send(edit state, text_request(kofi, 0s, week_1[0])) == "OK joined 1"
+  expect_unasked(edit state, ["2 2 2027-01-11T10:00:00.000Z waiting ddd3426b", third])
+  expect send(edit state, "RECEIPT {ama}") == "OK 0"
+}
+
+test "a waiting addition can be dropped" {
+  var state = State.new()
+  expect receive_on(edit state, 11, week_2) == "OK pending"
+  expect send(edit state, "DROP {ama} 2 2") == "OK 2"
+  expect receive_on(edit state, 4, week_1) == "OK joined 1"
+}
+
+test "a garbled addition waits for its base, and is asked for once that's saved" {
+  var state = State.new()
+  expect receive_on(edit state, 11, ["020102K?k? ", week_2[1]]) == "OK pending"
+  expect_unasked(edit state, ["2 2 2027-01-11T10:00:00.000Z waiting ddd3426b"])
+  expect receive_on(edit state, 4, week_1) == "OK joined 1"
+  expect pending_lines(edit state) == ["2 2 2027-01-11T10:00:00.000Z ambiguous"]
+  expect asked_for(edit state) == [(2, 2, 1), (2, 2, 2)]
+}
+
+test "an addition that two texts agree with waits for its base too" {
+  var state = State.new()
+  texts = addition(7, "Ama 5. ", ["plumless", "!"])
+  for day, text in ["070102buckeroo", texts[0], texts[1]] {
+    expect receive_on(edit state, 11 + day, [text]) == "OK pending"
+  }
+
+  expect pending_lines(edit state)
+    == ["7 2 2027-01-11T10:00:00.000Z missing 2", "7 2 2027-01-12T10:00:00.000Z waiting ddd3426b"]
+}
+
+test "a waiting addition is told from the upload that came between its parts" {
+  var state = State.new()
+  for day, text in [week_2[0], "020102Esi ", week_2[1]] {
+    expect receive_on(edit state, 11 + day, [text]) == "OK pending"
+  }
+
+  expect pending_lines(edit state)
+    == ["2 2 2027-01-11T10:00:00.000Z waiting ddd3426b", "2 2 2027-01-12T10:00:00.000Z missing 2"]
+}
+
+test "a base that lost its end isn't hidden by an addition that lost its beginning" {
+  var state = State.new()
+  base = upload(2, ["Ama ", "5. "])
+  expect receive_on(edit state, 4, base[..1]) == "OK pending"
+  expect receive_on(edit state, 11, week_2[1..]) == "OK pending"
+  answer_request(edit state, 24h * 12, [base, week_2])
+  expect saved_texts(state) == ["Ama 5. ", "Ama 5. Kɔkɔ 8. "]
+}
+
+test "repeats of waiting additions aren't asked about, however they're mixed" {
+  var state = State.new()
+  first = addition(7, "a", pages("first", 3))
+  second = addition(7, "b", pages("second", 3))
+  expect receive_on(edit state, 4, first) == "OK pending"
+  expect receive_on(edit state, 5, second) == "OK pending"
+  listed = pending_lines(edit state)
+  expect receive_on(edit state, 6, [first[0], second[1]]) == "OK pending"
+  expect_unasked(edit state, listed)
+}
+
+test "what came with a waiting addition's closing fragment isn't asked about after that's let go" {
+  var state = State.new()
+  expect receive_on(edit state, 11, ["020102K?k? ", week_2[1]]) == "OK pending"
+  for day in 12..32 { expect receive_on(edit state, day, week_2) == "OK pending" }
+  expect_unasked(edit state, ["2 2 2027-01-11T10:00:00.000Z waiting ddd3426b"])
+}
+
+test "a waiting addition doesn't hide the same book when that's sent whole" {
+  var state = State.new()
+  whole = upload(2, ["Ama 5. ", "Kɔkɔ 8. "])
+  expect receive_on(edit state, 11, week_2) == "OK pending"
+  expect receive_on(edit state, 12, whole[1..]) == "OK pending"
+  expect asked_for(edit state) == [(2, 2, 1)]
+  expect receive_on(edit state, 13, whole[..1]) == "OK joined 1"
+  expect_unasked(edit state, ["2 2 2027-01-11T10:00:00.000Z stray 1-2"])
+}
+
+// Its four books have 25,000 to 100,000 bytes.
+fn state_with_the_largest_book() -> State {
+  var state = State.new()
+  pieces = List.filled(200, "x".repeat(125))
+  receive_parts(edit state, 0s, upload(1, pieces), all_parts(200))
+  for number in 2..=4 {
+    texts = addition(number, "x".repeat(25_000 * (number - 1)), pieces)
+    receive_parts(edit state, 24h * number, texts, all_parts(200))
+  }
+
+  state
+}
+
+test "an addition that would make a book of over 100,000 bytes is oversize" {
+  set_time_limit(120s)
+  var state = state_with_the_largest_book()
+  expect state.book((ama, 4)).text.size == 100_000
+  oversize = "5 1 2027-01-11T10:00:00.000Z oversize"
+  expect receive_on(edit state, 11, ["+050101xfe071171ab205038"]) == "OK pending"
+  expect_unasked(edit state, [oversize])
+
+  // A garbled one is asked for until it's known what it would make.
+  texts = addition(6, "x".repeat(100_000), ["ɔ", ""])
+  expect receive_on(edit state, 12, ["060102?", texts[1]]) == "OK pending"
+  expect asked_for(edit state) == [(6, 2, 1), (6, 2, 2)]
+  expect receive_on(edit state, 13, texts[..1]) == "OK pending"
+  expect_unasked(edit state, [oversize, "6 2 2027-01-12T10:00:00.000Z oversize"])
 }
 
 // ## Receipts

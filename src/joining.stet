@@ -161,7 +161,7 @@ fn next_way(pile: Pile, all_bursts: [bursts.Burst], bases: Bases) -> List<Piece>
 // have come as part of another upload.
 fn time_of(pile: Pile, all_bursts: [bursts.Burst], way: [Piece]) -> Moment {
   for burst in all_bursts {
-    if not is_burst_of(pile, burst, way) { continue }
+    if not burst.is_of(pile, way) { continue }
     for place in burst.places {
       held = pile.held(place)
       if held.piece == way[place.slot] and not held.is_joined { return held.sent }
@@ -169,13 +169,6 @@ fn time_of(pile: Pile, all_bursts: [bursts.Burst], way: [Piece]) -> Moment {
   }
 
   panic("the closing fragment was pending")
-}
-
-// Whether a burst has the way's closing fragment, or else has nothing that isn't in the way.
-fn is_burst_of(pile: Pile, burst: bursts.Burst, way: [Piece]) -> Bool {
-  own = burst.places.filter(place => pile.held(place).piece == way[place.slot])
-  own.last()?.slot == way.size - 1
-    or (own.size == burst.places.size and burst.let_go.all(trace => trace.is_of(way[trace.slot])))
 }
 
 fn mark_joined(edit pile: Pile, pieces: [Piece]) {

@@ -63,6 +63,30 @@ test "a stray is still one after many books and a power failure" {
   })
 }
 
+test "additions are still waiting after a power failure, and their base joins them" {
+  with_server(() => {
+    sign_in("before")
+    for (day, text) in [
+      (18, "+030101Yaw 2.8068b8046593e4b5"),
+      (11, "+0202028. ddd3426b8068b804"),
+      (11, "020102Kɔkɔ "),
+    ] {
+      expect send("before", request_on(day, text)) == "OK pending"
+    }
+
+    power_loss()
+    start([])
+    sign_in("after")
+    expect send("after", "PENDING {ama}").lines()[1..] == [
+      "2 2 2027-01-11T10:00:00.000Z waiting ddd3426b",
+      "3 1 2027-01-18T10:00:00.000Z waiting 8068b804",
+    ]
+
+    for name in ["ASK", "RECEIPT"] { expect send("after", "{name} {ama}") == "OK 0" }
+    expect send("after", request_on(19, "010101Ama 5. ddd3426b")) == "OK joined 1 2 3"
+  })
+}
+
 test "after backups A, B and A again, A has the latest time, and keeps it" {
   with_server(() => {
     sign_in("before")

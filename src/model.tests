@@ -3,7 +3,7 @@ import crc
 import random
 import time
 import ./commands
-import ./helpers { addition, ama, at, text_request, upload }
+import ./helpers { addition, ama, at, checksum_of, text_request, upload }
 import ./pile { Held }
 import ./protocol
 import ./queries
@@ -245,6 +245,13 @@ test "in whatever order additions arrive, the books are just those that can be m
 
     books = state.map_books(ama, (_, book) => book.text)
     expect books.sorted() == books_that_can_be_made(backups, arrived)
+
+    // An addition is waiting if it has all its parts, and never for a book that's saved.
+    listing = request(edit state, "PENDING {ama}")
+    expect not books.any(book => listing.contains("waiting {checksum_of(book)}"))
+    for backup in backups.filter(each => is_spelled(each, arrived) and not books.has(each.book)) {
+      expect backup.base is some(base) and listing.contains("waiting {checksum_of(base)}")
+    }
 
     var listed = List<Int>()
     for number in reply.split(' ').filter_map(word => word.to_int()) {

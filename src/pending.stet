@@ -1,7 +1,7 @@
 // Sorts a pile's pending fragments into the uploads that they most likely belong to, and the
 // strays, which belong to none.
 import ./bursts { Burst }
-import ./fragment { PartNumber }
+import ./fragment { PartNumber, Piece }
 import ./history { History }
 import ./pile { Pile, Place }
 import ./repeats { is_rising }
@@ -34,13 +34,14 @@ pub spec fn has_only_strays(pile: Pile, all_bursts: [Burst]) -> Bool {
   }
 }
 
-// Returns the uploads that aren't joined yet, earliest first.
-pub fn uploads(pile: Pile, history: History) -> List<Upload> {
+// Returns the uploads that aren't joined yet, earliest first, apart from the additions whose pieces
+// are in `stalled`.
+pub fn uploads(pile: Pile, history: History, stalled: [List<Piece>] = []) -> List<Upload> {
   claim if has_only_strays(pile, bursts.split(pile, history)) { result.is_empty() }
 
   var found = List<Upload>()
   for burst in bursts.split(pile, history) {
-    if not is_unfinished(pile, burst) { continue }
+    if not is_unfinished(pile, burst) or is_stalled(pile, burst, stalled) { continue }
     places = burst.places
 
     // Repeats belong to an earlier upload.
@@ -76,8 +77,23 @@ pub fn copies_in_use(pile: Pile, history: History, slot: Size) -> List<Size> {
 
 // Whether the burst is from an upload that isn't joined yet. A joined piece in it is most likely
 // one that two backups share.
-fn is_unfinished(pile: Pile, burst: Burst) -> Bool {
+pub fn is_unfinished(pile: Pile, burst: Burst) -> Bool {
   not burst.ends_a_book and burst.places.any(place => not pile.held(place).is_joined)
+}
+
+// Whether the burst will be strays, or have nothing pending, if these additions are ever joined.
+fn is_stalled(pile: Pile, burst: Burst, stalled: [List<Piece>]) -> Bool {
+  last = pile.held(burst.places[burst.places.size - 1]).piece
+  ends_one = stalled.any(way => {
+    closing = way[way.size - 1]
+    (last.base, last.checksum) == (closing.base, closing.checksum)
+      or burst.let_go.any(trace => (trace.base, trace.checksum) == (closing.base, closing.checksum))
+  })
+
+  ends_one or burst.places.all(place => {
+    held = pile.held(place)
+    held.is_joined or stalled.any(way => way[place.slot] == held.piece)
+  })
 }
 
 // Of the uploads that the fragments don't contradict, returns the one whose gaps they fill most,
@@ -121,13 +137,13 @@ pub fn Upload.missing(self) -> List<PartNumber> {
 //
 // A missing part that's also in a book comes back looking like a repeat of that book. If that may
 // have happened, the closing part is wanted too, as it shows which upload a burst is from.
-pub fn wanted_parts(pile: Pile, history: History) -> List<PartNumber> {
+pub fn wanted_parts(pile: Pile, history: History, stalled: [List<Piece>]) -> List<PartNumber> {
   claim is_rising(result)
   claim if has_only_strays(pile, bursts.split(pile, history)) { result.is_empty() }
 
   repeated = last_known_repeats(pile, history)
   var wanted = Set<PartNumber>()
-  for upload in uploads(pile, history) {
+  for upload in uploads(pile, history, stalled) {
     missing = upload.missing()
     if missing.is_empty() {
       return List.filled_by(pile.slots.size, slot => PartNumber(slot + 1))

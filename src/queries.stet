@@ -1,6 +1,7 @@
 // The commands that only read.
 import json
 import time
+import ./bases { Bases }
 import ./fragment { checksum_size, PartNumber }
 import ./history { History }
 import ./packing
@@ -10,6 +11,7 @@ import ./protocol { Query }
 import ./rejection { Rejection }
 import ./repeats { Wanted }
 import ./sms { Sms }
+import ./stalled
 import ./state { Phone, State }
 
 // Returns the reply.
@@ -44,7 +46,9 @@ fn outgoing(messages: [Sms]) -> Text {
 fn ask_for_repeats(state: State, phone: Phone) -> List<Sms> {
   repeats.ask_for(state.pending_piles(phone).map(id => {
     pile = state.pile(id)
-    parts = pending.wanted_parts(pile, state.history(id, pile))
+    history = state.history(id, pile)
+    additions = stalled.find(pile, history, state.bases(phone, pile))
+    parts = pending.wanted_parts(pile, history, additions.map(each => each.way))
     Wanted { reference: id.reference, count: id.count, parts }
   }))
 }
@@ -73,7 +77,7 @@ fn describe_pending(state: State, phone: Phone) -> List<Text> {
   var lines = List<Text>()
   for id in state.pending_piles(phone) {
     pile = state.pile(id)
-    for (began, status) in statuses(pile, state.history(id, pile)) {
+    for (began, status) in statuses(pile, state.history(id, pile), state.bases(phone, pile)) {
       lines.push("{id.reference} {id.count} {time.format(began)} {status}")
     }
   }
@@ -82,9 +86,19 @@ fn describe_pending(state: State, phone: Phone) -> List<Text> {
 }
 
 // Describes a pile's uploads and strays, each after its time, earliest first.
-fn statuses(pile: Pile, history: History) -> List<(Moment, Text)> {
+fn statuses(pile: Pile, history: History, bases: Bases) -> List<(Moment, Text)> {
   var found = List<(Moment, Text)>()
-  for upload in pending.uploads(pile, history) {
+  additions = stalled.find(pile, history, bases)
+  for each in additions {
+    status: Text = match each.cause {
+      :waiting(base) => "waiting {Int(base).hex(checksum_size)}"
+      :oversize => "oversize"
+    }
+
+    found.push((each.began, status))
+  }
+
+  for upload in pending.uploads(pile, history, additions.map(each => each.way)) {
     missing = upload.missing()
     status: Text = if missing.is_empty() { "ambiguous" } else { "missing {ranges(missing)}" }
     found.push((upload.began, status))
