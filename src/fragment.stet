@@ -21,6 +21,15 @@ pub data Fragment { reference: Reference, part: PartNumber, count: PartNumber, p
     and (piece.checksum is not none) == (part == count)
     and (piece.base is none or part == count)
 
+// Returns how many places a last part takes besides its piece's body.
+pub fn closing_overhead(base: u32?) -> Size {
+  if base is none {
+    header_size + checksum_size
+  } else {
+    "+".size + header_size + 2 * checksum_size
+  }
+}
+
 pub fn parse(text: Str) -> Fragment? {
   unmarked = text.strip_prefix("+") else return parse_unmarked(text)
   closing = try parse_unmarked(unmarked)
@@ -64,20 +73,26 @@ fn Fragment.write_unmarked(self) -> Text {
 
 pub proof fn a_fragment_reads_back(fragment: Fragment) { claim parse(fragment.write()) == fragment }
 
-// The header and the checksum take one place for each digit, in either encoding.
+// The header and the checksums take one place for each digit, in either encoding.
 pub proof fn digits_are_narrow(fragment: Fragment) {
-  require fragment.piece.base is none
+  spec digits = if fragment.part < fragment.count {
+    6
+  } else if fragment.piece.base is none {
+    14
+  } else {
+    23
+  }
 
-  spec digits = if fragment.part == fragment.count { 14 } else { 6 }
   claim sms.width(fragment.write()).septets == digits + sms.width(fragment.piece.body).septets
   claim sms.width(fragment.write()).units == digits + sms.width(fragment.piece.body).units
 
   text = fragment.write()
-  end = 6 + fragment.piece.body.size
+  start = if fragment.piece.base is none { 6 } else { 7 }
+  end = start + fragment.piece.body.size
   prove text.size == fragment.piece.body.size + digits
-  prove sms.is_plain(text.bytes[..6]) and sms.is_plain(text.bytes[end..])
-  sms.plain_is_narrow(text[..6])
+  prove sms.is_plain(text.bytes[..start]) and sms.is_plain(text.bytes[end..])
+  sms.plain_is_narrow(text[..start])
   sms.plain_is_narrow(text[end..])
-  sms.widths_add(text[..6], fragment.piece.body, text[..end])
+  sms.widths_add(text[..start], fragment.piece.body, text[..end])
   sms.widths_add(text[..end], text[end..], text)
 }

@@ -2,39 +2,73 @@
 // only narrows the one that it's in.
 import unicode
 import ./book { Book }
-import ./fragment { checksum_size, Fragment, header_size, PartNumber, Piece, Reference }
+import ./fragment { Fragment, header_size, PartNumber, Piece, Reference }
 import ./sms { Sms, Width }
 import ./ways { bodies }
 
-// Returns none if the book can't be sent without splitting a letter. That takes a letter with
-// dozens of marks, or a book of the greatest length that the phone cut inside its letters.
+// Returns none if the book is too long for 255 texts, or can't be sent without splitting a letter.
 pub fn pack(book: Book, reference: Reference) -> List<Sms>? {
   // Read in order, the texts are the parts of one upload, which makes this book.
+  claim spelling(letters_of(book.text)) == book.text.bytes
   claim if result is some(messages) {
-    any way: List<Piece> {
-      bodies(way) == book.text.bytes
-        and way.last()?.checksum == book.checksum
-        and is_between_letters(way, letters_of(book.text))
-        and way.size == messages.size
-        and every index, message in messages {
-          fragment.parse(message.text) is some(parsed)
-            and parsed.reference == reference
-            and parsed.part == index + 1
-            and parsed.count == messages.size
-            and parsed.piece == way[index]
-        }
-    }
+    carries(messages, letters_of(book.text), reference, book.checksum, none)
   }
 
   // If 255 texts or fewer can carry the letters, then the book is sent, and in no more than that.
-  claim every other: List<Int> {
-    if is_cutting(widths_of(letters_of(book.text)), other) and other.size <= 255 {
-      result is some(messages) and messages.size <= other.size
-    }
+  claim is_fewest(result, letters_of(book.text), 14)
+
+  pack_letters(letters_of(book.text), reference, book.checksum, none)
+}
+
+// Packs a book for a phone that has `held`, as an addition to that if it takes fewer texts.
+pub fn pack_after(book: Book, held: Book, reference: Reference) -> List<Sms>? {
+  spec letters = letters_of(book.text)
+  spec whole = pack(book, reference)
+
+  // It's the whole book, or else in fewer texts, just the letters that follow the held text.
+  claim result == whole
+    or (result is some(messages)
+      and (if whole is some(others) { messages.size < others.size })
+      and any first in 0..=letters.size {
+        spelling(letters[..first]) == held.text.bytes
+          and carries(messages, letters[first..], reference, book.checksum, held.checksum)
+      })
+
+  // Neither way could take fewer texts.
+  claim is_fewest(result, letters, 14)
+  claim every first in 0..=letters.size {
+    if spelling(letters[..first]) == held.text.bytes { is_fewest(result, letters[first..], 23) }
   }
 
+  all = pack(book, reference)
+  added = pack_addition(book, held, reference) else return all
+  if all is some(messages) and messages.size <= added.size { all } else { added }
+}
+
+fn pack_addition(book: Book, held: Book, reference: Reference) -> List<Sms>? {
+  if not book.text.starts_with(held.text) { return none }
+
   letters = letters_of(book.text)
-  ends = try cut(widths_of(letters))
+  first = try letter_at(letters, held.text.size)
+  pack_letters(letters[first..], reference, book.checksum, held.checksum)
+}
+
+// Returns how many letters come before this byte, or none if it's inside one.
+fn letter_at(letters: [Str], offset: Size) -> Size? {
+  var count: Size = 0, size = 0
+  while size < offset {
+    size += (try letters.get(count)).size
+    count += 1
+  }
+
+  if size == offset { count } else { none }
+}
+
+fn pack_letters(letters: [Str], reference: Reference, sum: u32, base: u32?) -> List<Sms>? {
+  claim if result is some(messages) { carries(messages, letters, reference, sum, base) }
+  claim is_fewest(result, letters, if base is none { 14 } else { 23 })
+
+  ends = try cut(widths_of(letters), fragment.closing_overhead(base))
   count = try PartNumber.of(ends.size)
 
   spec var way = List<Piece>()
@@ -44,7 +78,8 @@ pub fn pack(book: Book, reference: Reference) -> List<Sms>? {
     invariant bodies(way) == spelling(letters[..start])
     invariant every i, piece in way {
       piece.body.bytes == spelling(letters[start_of(ends, i)..ends[i]])
-        and piece.checksum == (if i + 1 == count { book.checksum } else { none })
+        and piece.checksum == (if i + 1 == count { sum } else { none })
+        and piece.base == (if i + 1 == count { base } else { none })
         and fragment.parse(messages[i].text) is some(parsed)
         and parsed.reference == reference
         and parsed.part == i + 1
@@ -53,8 +88,8 @@ pub fn pack(book: Book, reference: Reference) -> List<Sms>? {
     }
 
     part = index + 1
-    checksum: u32? = if part == count { book.checksum } else { none }
-    piece = Piece { body: spell(letters[start..end]), checksum }
+    body = spell(letters[start..end])
+    piece = if part == count { Piece { body, checksum: sum, base } } else { Piece { body } }
     prove piece.body.bytes == spelling(letters[start..end])
     prove spelling(letters[..end]) == spelling(letters[..start]) + spelling(letters[start..end])
     spec way = way + [piece]
@@ -113,6 +148,40 @@ fn widths_of(letters: [Str]) -> List<Width> {
 
 spec fn spelling(letters: [Str]) -> [u8] { letters.flat_map(letter => letter.bytes) }
 
+// Whether the texts, read in order, are the parts of one upload that spells these letters.
+spec fn carries(
+  messages: [Sms],
+  letters: [Str],
+  reference: Reference,
+  sum: u32,
+  base: u32?,
+) -> Bool {
+  any way: List<Piece> {
+    bodies(way) == spelling(letters)
+      and way.last() is some(closing)
+      and closing.checksum == sum
+      and closing.base == base
+      and is_between_letters(way, letters)
+      and way.size == messages.size
+      and every index, message in messages {
+        fragment.parse(message.text) is some(parsed)
+          and parsed.reference == reference
+          and parsed.part == index + 1
+          and parsed.count == messages.size
+          and parsed.piece == way[index]
+      }
+  }
+}
+
+// Whether there are texts if 255 or fewer can carry the letters, and no cutting takes fewer.
+spec fn is_fewest(packed: List<Sms>?, letters: [Str], overhead: Int) -> Bool {
+  every other: List<Int> {
+    if is_cutting(widths_of(letters), other, overhead) and other.size <= 255 {
+      packed is some(messages) and messages.size <= other.size
+    }
+  }
+}
+
 // Whether each piece is a run of whole letters, which begins where the one before ends.
 spec fn is_between_letters(way: [Piece], letters: [Str]) -> Bool {
   any ends: List<Int> {
@@ -124,29 +193,30 @@ spec fn is_between_letters(way: [Piece], letters: [Str]) -> Bool {
 }
 
 // Returns where each text ends, or none if some letter fits in no text. Each takes as many letters
-// as it can, and the last may have only the checksum.
-fn cut(widths: [Width]) -> List<Size>? {
-  claim if result is some(ends) { is_cutting(widths, ends) }
+// as it can, and the last may have none, as `overhead` of its places are taken.
+fn cut(widths: [Width], overhead: Size) -> List<Size>? {
+  require header_size <= overhead <= sms.max_units
+  claim if result is some(ends) { is_cutting(widths, ends, overhead) }
 
   // If the letters can be cut at all, then they are, and into no more texts.
   claim every other: List<Int> {
-    if is_cutting(widths, other) { result is some(ends) and ends.size <= other.size }
+    if is_cutting(widths, other, overhead) { result is some(ends) and ends.size <= other.size }
   }
 
   var ends = List<Size>(), start: Size = 0
-  while reach(widths, start, header_size + checksum_size) < widths.size {
+  while reach(widths, start, overhead) < widths.size {
     invariant start == start_of(ends, ends.size) and start <= widths.size
     invariant every i, end in ends { fit(widths, start_of(ends, i), end, 6) }
     invariant every other: List<Int> {
-      if is_cutting(widths, other) {
+      if is_cutting(widths, other, overhead) {
         ends.size < other.size and start_of(other, ends.size) <= start
       }
     }
 
     end = reach(widths, start, header_size)
     if end == start {
-      prove every other: List<Int> { not is_cutting(widths, other) } by {
-        no_text_passes(widths, other, start, other.size)
+      prove every other: List<Int> { not is_cutting(widths, other, overhead) } by {
+        no_text_passes(widths, other, overhead, start, other.size)
       }
 
       return none
@@ -197,21 +267,22 @@ spec fn start_of(ends: [Int], index: Int) -> Int {
   if 1 <= index <= ends.size { ends[index - 1] } else { 0 }
 }
 
-// Whether the texts hold every letter once, with room for their headers and the closing checksum.
-spec fn is_cutting(widths: [Width], ends: [Int]) -> Bool {
+// Whether the texts hold every letter once, with room for their headers and the last one's
+// overhead.
+spec fn is_cutting(widths: [Width], ends: [Int], overhead: Int) -> Bool {
   ends.size >= 1 and ends[ends.size - 1] == widths.size and every i, end in ends {
-    fit(widths, start_of(ends, i), end, if i == ends.size - 1 { 14 } else { 6 })
+    fit(widths, start_of(ends, i), end, if i == ends.size - 1 { overhead } else { 6 })
   }
 }
 
 // No cutting gets past a letter that fits in no text.
-proof fn no_text_passes(widths: [Width], ends: [Int], letter: Int, count: Int) {
-  require 0 <= letter and 0 <= count <= ends.size
+proof fn no_text_passes(widths: [Width], ends: [Int], overhead: Int, letter: Int, count: Int) {
+  require overhead >= 6 and 0 <= letter and 0 <= count <= ends.size
   require every from in 0..=letter {
     every to in letter + 1..=widths.size { not fit(widths, from, to, 6) }
   }
 
-  claim if is_cutting(widths, ends) { start_of(ends, count) <= letter }
+  claim if is_cutting(widths, ends, overhead) { start_of(ends, count) <= letter }
 
-  if count > 0 { no_text_passes(widths, ends, letter, count - 1) }
+  if count > 0 { no_text_passes(widths, ends, overhead, letter, count - 1) }
 }

@@ -1,10 +1,12 @@
 import crc
-import ./helpers { gsm_basic, gsm_extension, upload }
+import ./helpers { addition, gsm_basic, gsm_extension, upload }
 
-fn try_pack(take text: Text) -> List<Sms>? {
+fn book_of(take text: Text) -> Book {
   checksum = crc.crc32(0, text)
-  pack(Book.checked(text, checksum, Moment.epoch()) else panic("the checksum is right"), 7)
+  Book.checked(text, checksum, Moment.epoch()) else panic("the checksum is right")
 }
+
+fn try_pack(take text: Text) -> List<Sms>? { pack(book_of(text), 7) }
 
 fn packed(take text: Text) -> List<Sms> { try_pack(text) else panic("it can't be sent") }
 
@@ -41,6 +43,25 @@ expect try_pack(plain(154 * 255 - 7)) is none
 expect texts("ɔ" + "\u{301}".repeat(63)).size == 2
 expect try_pack("ɔ" + "\u{301}".repeat(64)) is none
 
+// ## Additions
+
+fn texts_after(held: Text, rest: Text) -> List<Text>? {
+  (try pack_after(book_of(held + rest), book_of(held), 7)).map(message => message.text)
+}
+
+expect texts_after(plain(200), "ɛ" + plain(46)) == addition(7, plain(200), ["ɛ" + plain(46)])
+expect texts_after(plain(400), "ɛ" + plain(47)) == addition(7, plain(400), ["ɛ" + plain(47), ""])
+expect texts_after(plain(200), plain(154 * 255 - 17))?.size == 255
+expect texts_after(plain(200), plain(154 * 255 - 16)) is none
+
+// The longer ending can cost an addition a text, even the 256th.
+expect texts_after("a", plain(145)) == upload(7, [plain(146)])
+expect texts_after("a", plain(154 * 255 - 9))?.size == 255
+
+// The phone has the letter that fits in no text, or just a part of a letter.
+expect texts_after("ɔ" + "\u{301}".repeat(64), "a")?.size == 1
+expect texts_after(plain(200) + "\r", "\n") == texts(plain(200) + "\r\n")
+
 // ## A plain model
 
 table Letter | text: Str  | septets: Int? | units: Int {
@@ -52,7 +73,8 @@ table Letter | text: Str  | septets: Int? | units: Int {
 }
 
 // Tries every place for every cut. The answer for `end` is the fewest texts that hold `..end`.
-fn fewest_texts(letters: [Letter]) -> Int {
+// The last text has `ending` fewer places.
+fn fewest_texts(letters: [Letter], ending: Int = 8) -> Int {
   var fewest = List.filled(letters.size + 1, 999), best = 999
   fewest[0] = 0
   for start in 0..=letters.size {
@@ -63,7 +85,10 @@ fn fewest_texts(letters: [Letter]) -> Int {
       }
 
       letter = letters.get(end) else {
-        if (is_gsm and septets <= 146) or units <= 56 { best = min(best, fewest[start] + 1) }
+        if (is_gsm and septets <= 154 - ending) or units <= 64 - ending {
+          best = min(best, fewest[start] + 1)
+        }
+
         break
       }
 
@@ -102,5 +127,30 @@ test "a book comes back whole, within the limits, in the fewest texts" (runs: Li
   last.truncate(last.size - 8)
   expect pieces.join("") == text
   expect messages.map(message => message.text) == upload(7, pieces)
+  expect not pieces.any(piece => piece.starts_with("\u{301}"))
+}
+
+test "a phone that has the start of a book is sent the fewest texts, of either kind" (
+  held_runs: List<Run>,
+  new_runs: List<Run>,
+) {
+  held = held_runs.first_items(4).flat_map(run => List.filled(run.length, run.letter))
+  new = new_runs.first_items(4).flat_map(run => List.filled(run.length, run.letter))
+  base = held.map(letter => "{letter.text}").join("")
+  rest = new.map(letter => "{letter.text}").join("")
+  messages = pack_after(book_of(base + rest), book_of(base), 7) else panic("it can't be sent")
+  if fewest_texts(held + new) <= fewest_texts(new, ending: 17) {
+    expect messages.map(message => message.text) == texts(base + rest)
+    return
+  }
+
+  expect messages.size == fewest_texts(new, ending: 17)
+  expect messages.all(message => is_within_limit(message))
+
+  var pieces = messages.map(message => "{message.text.trim_prefix("+")[6..]}")
+  edit last = pieces[pieces.size - 1]
+  last.truncate(last.size - 16)
+  expect pieces.join("") == rest
+  expect messages.map(message => message.text) == addition(7, base, pieces)
   expect not pieces.any(piece => piece.starts_with("\u{301}"))
 }

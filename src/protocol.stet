@@ -11,7 +11,7 @@ pub type Request = query(Query) | command(Command)
 pub type Query =
   | books(phone: Phone)
   | book(BookKey)
-  | send(BookKey)
+  | send(key: BookKey, held: Int?)
   | pending(phone: Phone)
   | ask(phone: Phone)
   | receipt(phone: Phone)
@@ -31,11 +31,11 @@ pub fn parse(line: [u8]) -> Request {
     "RECEIPT" => :query(:receipt(parse_phone(arguments)))
     "DROP" => :command(parse_drop(arguments))
     "BOOKS" => :query(:books(parse_phone(arguments)))
-    "BOOK" | "SEND" => {
+    "BOOK" => {
       [phone, number] = arguments.split(' ').list() else fail Rejection.bad
-      key: BookKey = (parse_phone(phone), parse_number(number))
-      :query(if name == "BOOK" { :book(key) } else { :send(key) })
+      :query(:book(parse_book_key(phone, number)))
     }
+    "SEND" => :query(parse_send(arguments))
     else => fail Rejection.unknown
   }
 }
@@ -54,6 +54,16 @@ fn parse_drop(arguments: Str) -> Command {
     else => fail Rejection.bad
   }
 }
+
+fn parse_send(arguments: Str) -> Query {
+  match arguments.split(' ').list() {
+    [phone, number] => :send(parse_book_key(phone, number), none)
+    [phone, number, held] => :send(parse_book_key(phone, number), parse_number(held))
+    else => fail Rejection.bad
+  }
+}
+
+fn parse_book_key(phone: Str, number: Str) -> BookKey { (parse_phone(phone), parse_number(number)) }
 
 fn parse_pile_id(phone: Str, reference: Str, count: Str) -> PileId {
   PileId {

@@ -24,10 +24,16 @@ pub fn run(state: State, query: Query) -> Text {
       state.map_books(phone, (number, book) => "{number} {time.format(book.sent)} {book.text.size}")
     )
     :book(key) => "OK {json.encode(state.book(key).text)}"
-    :send(key) => {
+    :send(key, held) => {
       // References wrap round on the way back too.
       reference = u8.wrap(key.1)
-      outgoing(packing.pack(state.book(key), reference) else fail Rejection.unsendable)
+      book = state.book(key)
+      messages = match held {
+        some(number) => packing.pack_after(book, state.book((key.0, number)), reference)
+        none => packing.pack(book, reference)
+      }
+
+      outgoing(messages else fail Rejection.unsendable)
     }
   }
 }

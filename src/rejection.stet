@@ -5,5 +5,5 @@ pub type Rejection =
   | fragment    // The text isn't a fragment.
   | long        // The text wouldn't fit in one message.
   | missing     // The phone has no such book.
-  | unsendable  // The book can't be sent without splitting a letter.
+  | unsendable  // The book can't be sent in 255 texts without splitting a letter.
   | full        // The phone has reached one of its quotas.
