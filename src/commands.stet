@@ -201,6 +201,7 @@ fn save_books(
 fn join_additions(edit state: State, phone: Phone, checksums: [u32]) -> List<Join> {
   var joins = List<Join>()
   for id in state.piles_adding_to(phone, checksums) {
+    if state.lacks_a_part(id) { continue }  // This is much quicker than reading the pile.
     joins += join_pile(edit state, id, state.pile(id))
   }
 

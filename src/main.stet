@@ -52,7 +52,11 @@ fn main() {
   options = cli.read<Options>("meeting-book")
   tokens = config.tokens_from_env("TOKENS")
   data: Path = options.data?.path() else "data"
-  with saved_state.Store = database.open_in(data, saved_state.Options {}) {
+
+  // A base is saved with all the additions that were waiting for it, which may be a gigabyte of
+  // books. The phone's quotas bound that.
+  saving = saved_state.Options { max_change_bytes: system.no_limit }
+  with saved_state.Store = database.open_in(data, saving) {
     database.upkeep().run(() => run_listener(options.listen, tokens))
   }
 }

@@ -257,6 +257,18 @@ pub fn State.piles_adding_to(self, phone: Phone, checksums: [u32]) -> List<PileI
   piles.keys()
 }
 
+pub fn State.lacks_a_part(self, id: PileId) -> Bool {
+  claim if result {
+    any index in 0..id.count { @slot_at(id.slot_key(index)).copies.is_empty() }
+  }
+
+  for index in 0..id.count {
+    if not @slots.has(id.slot_key(index)) { return true }
+  }
+
+  false
+}
+
 // Returns whether a piece has gone into a book as this part, however long ago.
 pub fn State.has_joined(self, id: PileId, index: Size, piece: Piece) -> Bool {
   claim result == @is_joined(id.slot_key(index), piece)
@@ -456,10 +468,15 @@ pub fn State.newest_book(self, phone: Phone) -> Book? {
     every number: Int { @book_at((phone, number)) is none }
   }
 
-  var dates = List<(Moment, Int)>()
-  for row in @books.all().under(phone) { dates.push((row.value().sent, row.key().1)) }
-  (_, number) = try dates.max()
-  @books.get((phone, number))
+  var newest: BookKey? = none, latest = Moment.epoch()
+  for key in @books.keys_in(:under(phone)) {
+    sent = @books.read(key, book => book.sent) else panic("the table has just named it")
+    if newest is some(best) and (sent, key.1) < (latest, best.1) { continue }
+    newest = key
+    latest = sent
+  }
+
+  @books.get(try newest)
 }
 
 // Describes each of a phone's books, given its number.

@@ -1,0 +1,70 @@
+#!/usr/bin/env python3
+# Runs the largest books and the longest chain of additions through the built server.
+import json
+import os
+
+from gateway import Server, addition, upload
+
+
+# Every addition arrives before its base, so one text saves all of the books. They have over 64 MiB
+# between them, which is as much as the store would take in one change by default.
+def largest_books_all_at_once():
+    global server
+    count = 1_000
+    phone = "+233200000006"
+    books = ["x"]
+    for size in [33_000, 33_000, 34_003 - count]:
+        pieces = ["y" * min(size - start, 137) for start in range(0, size, 137)]
+        for text in addition(len(books), books[-1], pieces):
+            assert server.text(phone, 0, text) == "OK pending"
+        books.append(books[-1] + "y" * size)
+
+    book = books[-1]
+    for number in range(5, count + 2):
+        [text] = addition(number % 256, book, ["z"])
+        assert server.text(phone, number, text) == "OK pending"
+        book += "z"
+
+    assert len(server.listing(f"PENDING {phone}")) == count
+    assert server.listing(f"ASK {phone}") == []
+    numbers = " ".join(str(number) for number in range(1, count + 1))
+    assert server.text(phone, 0, upload(0, ["x"])[0]) == f"OK joined {numbers}"
+
+    server.process.kill()
+    server.process.wait()
+    server = Server()
+
+    [left] = server.listing(f"PENDING {phone}")
+    assert left.endswith(" oversize")
+    assert json.loads(server.request(f"BOOK {phone} {count}")[3:]) == book[:100_000]
+    assert server.request(f"SEND {phone} {count} 2") == "ERR unsendable"
+    assert len(server.listing(f"SEND {phone} {count} 3")) == 221
+
+
+# One text would make a book more than the quota allows, so it makes none until one is dropped.
+def most_additions_waiting():
+    phone = "+233200000007"
+    for number in range(2, 10_001):
+        pieces = [""] * (number // 255 % 3) + ["x"]
+        for text in addition(number % 255, "x" * (number - 1), pieces):
+            assert server.text(phone, number, text) == "OK pending"
+
+    assert server.text(phone, 0, addition(255, "x", ["y"])[0]) == "OK pending"
+    assert len(server.listing(f"PENDING {phone}")) == 10_000
+    assert server.listing(f"ASK {phone}") == []
+
+    [base] = upload(255, ["x"])
+    assert server.text(phone, 0, base) == "ERR full"
+    assert server.listing(f"RECEIPT {phone}") == []
+    assert server.request(f"DROP {phone} 255 1") == "OK 1"
+    assert server.text(phone, 0, base) == "OK joined " + " ".join(map(str, range(1, 10_001)))
+    assert server.listing(f"PENDING {phone}") == []
+
+
+os.mkdir("data", 0o700)
+server = Server()
+try:
+    largest_books_all_at_once()
+    most_additions_waiting()
+finally:
+    server.process.kill()
