@@ -7,7 +7,7 @@ import ./fragment { PartNumber, Piece, Reference }
 import ./history { History, Trace }
 import ./pile { Pile, Slot }
 import ./rejection { Rejection }
-import ./ways { bodies }
+import ./ways { bodies, parts_of }
 
 const max_books_per_phone = 10_000
 const max_pending_parts_per_phone = 10_000
@@ -45,6 +45,17 @@ data SlotIndexes { pending: store.Index<Phone>, base: store.Index<(Phone, u32)> 
 
 SlotIndexes is store.Indexes<SlotKey, Slot> {
   fn add_keys(edit self, key: SlotKey, slot: Slot) {
+    claim every phone: Phone {
+      @pending.has(phone) == ((old @pending).has(phone) or (phone == key.0 and slot.has_pending()))
+    }
+
+    claim every phone: Phone, checksum: u32 {
+      @base.has((phone, checksum))
+        == ((old @base).has((phone, checksum))
+          or (phone == key.0
+            and any held in slot.copies { not held.is_joined and held.piece.base == checksum }))
+    }
+
     if slot.has_pending() { @pending.add(key.0) }
     for held in slot.copies {
       if not held.is_joined and held.piece.base is some(checksum) { @base.add((key.0, checksum)) }
@@ -132,6 +143,25 @@ pub spec fn State.slot_at(self, key: SlotKey) -> Slot { @slots.row(key) else Slo
 
 pub spec fn State.book_at(self, key: BookKey) -> Book? { @books.row(key) }
 
+// The pieces that are held for each part of a pile.
+pub spec fn State.parts(self, id: PileId) -> [[Piece]] {
+  range_list(0, id.count).map(
+    index => @slot_at((id.phone, id.reference, id.count, index + 1)).copies.map(held => held.piece)
+  )
+}
+
+// Whether the slot's pile holds an addition's closing fragment.
+pub spec fn State.holds_an_addition(self, key: SlotKey) -> Bool {
+  any closing: Piece {
+    closing.base is not none and @slot_at((key.0, key.1, key.2, key.2)).holds(closing)
+  }
+}
+
+pub spec fn State.has_slot_of(self, earlier: State, key: SlotKey) -> Bool {
+  @slot_at(key) == earlier.slot_at(key)
+    and every piece: Piece { @is_joined(key, piece) == earlier.is_joined(key, piece) }
+}
+
 // Whether a piece is marked as being in a book, in its slot or after leaving it.
 pub spec fn State.is_joined(self, key: SlotKey, piece: Piece) -> Bool {
   @slot_at(key).has_joined(piece) or @is_retired(key, piece)
@@ -195,6 +225,49 @@ pub spec fn State.has_books_of(self, earlier: State) -> Bool {
   }
 }
 
+pub spec fn State.has_same_books(self, earlier: State) -> Bool { identical(@books, earlier.books) }
+
+pub spec fn State.has_checksum(self, phone: Phone, checksum: u32) -> Bool {
+  any number: Int {
+    @books.row((phone, number)) is some(book) and book.checksum == checksum
+  }
+}
+
+// Whether two of the phone's books have this checksum.
+pub spec fn State.has_twins(self, phone: Phone, checksum: u32) -> Bool {
+  any one: Int, other: Int {
+    one != other
+      and @books.row((phone, one))?.checksum == checksum
+      and @books.row((phone, other))?.checksum == checksum
+  }
+}
+
+// Whether this is the phone's only book with the checksum, and has room for `size` more bytes.
+pub spec fn State.can_extend(self, phone: Phone, number: Int, checksum: u32, size: Int) -> Bool {
+  @books.row((phone, number)) is some(book)
+    and book.checksum == checksum
+    and book.text.size + size <= 100_000
+    and not @has_twins(phone, checksum)
+}
+
+// Whether a closing fragment needs no base, or has one that can take this many bytes.
+pub spec fn State.has_room(self, phone: Phone, closing: Piece, size: Int) -> Bool {
+  checksum = closing.base else return true
+  any number: Int { @can_extend(phone, number, checksum, size) }
+}
+
+// Whether this is what the phone has with that checksum.
+spec fn State.has_base(self, phone: Phone, checksum: u32, base: Base?) -> Bool {
+  match base {
+    none => not @has_checksum(phone, checksum)
+    some(:several) => @has_twins(phone, checksum)
+    some(:one(number, size)) => not @has_twins(phone, checksum)
+      and @books.row((phone, number)) is some(book)
+      and book.checksum == checksum
+      and book.text.size == size
+  }
+}
+
 // Whether the phone has this book, and none with a later time, or the same time and a higher
 // number.
 pub spec fn State.is_newest(self, phone: Phone, number: Int) -> Bool {
@@ -222,6 +295,7 @@ pub spec fn State.has_piles_of(self, earlier: State) -> Bool {
 pub fn State.pile(self, id: PileId) -> Pile {
   claim result.slots.size == id.count
   claim every index, slot in result.slots { slot == @slot_at(id.slot_key(index)) }
+  claim parts_of(result) == @parts(id)
 
   Pile { slots: List.filled_by(id.count, index => @slots.get(id.slot_key(index)) else Slot {}) }
 }
@@ -247,6 +321,16 @@ pub fn State.pending_piles(self, phone: Phone) -> List<PileId> {
 
 // Returns the phone's piles that have a pending addition to a book with one of these checksums.
 pub fn State.piles_adding_to(self, phone: Phone, checksums: [u32]) -> List<PileId> {
+  claim every id in result { id.phone == phone }
+  claim every key: SlotKey, closing: Piece {
+    if key.0 == phone
+        and @slot_at(key).is_pending(closing)
+        and closing.base is some(checksum)
+        and checksums.has(checksum) {
+      result.has(PileId { phone, reference: key.1, count: key.2 })
+    }
+  }
+
   var piles = Set<PileId>()
   for checksum in checksums {
     for (_, reference, count, _) in @slots.all_with_key(it => it.base, (phone, checksum)).keys() {
@@ -443,6 +527,16 @@ pub fn State.book(self, key: BookKey) -> Book { @books.get(key) else fail Reject
 
 // Looks up the books that a pile's pending additions name.
 pub fn State.bases(self, phone: Phone, pile: Pile) -> Bases {
+  claim every checksum: u32 {
+    if result.by_checksum.get(checksum) is some(base) { @has_base(phone, checksum, base) }
+  }
+
+  claim every closing: Piece {
+    if pile.slots[pile.slots.size - 1].is_pending(closing) and closing.base is some(checksum) {
+      @has_base(phone, checksum, result.by_checksum.get(checksum))
+    }
+  }
+
   var bases = Bases {}
   for checksum in pile.pending_closings().filter_map(closing => closing.base) {
     if @base(phone, checksum) is some(base) { bases.by_checksum[checksum] = base }
@@ -453,8 +547,11 @@ pub fn State.bases(self, phone: Phone, pile: Pile) -> Bases {
 
 // Returns none if none of the phone's books has this checksum.
 pub fn State.base(self, phone: Phone, checksum: u32) -> Base? {
-  if @books.count_by(it => it.checksum, (phone, checksum)) > 1 { return :several }
-  key = try @books.all_with_key(it => it.checksum, (phone, checksum)).keys().first()
+  claim @has_base(phone, checksum, result)
+
+  keys = @books.all_with_key(it => it.checksum, (phone, checksum)).keys()
+  if keys.size > 1 { return :several }
+  key = try keys.first()
   :one(key.1, @books.read(key, book => book.text.size) else panic("the index has just named it"))
 }
 

@@ -1,0 +1,263 @@
+// Saves the books that a text completes, then the additions that were waiting for those, and so on.
+// Each round first marks its fragments in their piles, and then saves its books.
+import ./fragment { Piece }
+import ./joining { Join }
+import ./pile { Pile }
+import ./state { BookKey, marks_only_books, Phone, PileId, SlotKey, State }
+import ./ways { agrees, bodies, is_ambiguous, is_small, parts_of }
+
+// Saves a pile with what can be joined in it marked, and returns those books for the caller to
+// save.
+pub fn join_pile(edit state: State, id: PileId, take pile: Pile) -> List<Join> {
+  require pile.slots.size == id.count
+  claim if fails { state.is_at_a_limit(id.phone) }
+  claim if succeeds { state.has_same_books(old state) }
+  claim if succeeds {
+    every each in result { is_ready(state, id.phone, each) }
+  }
+
+  claim if succeeds { is_searched(state, id) }
+
+  // The pile is saved as it was given, but for the marks of these books, and no other is changed.
+  claim if succeeds { state.parts(id) == parts_of(old pile) }
+  claim if succeeds {
+    every key: SlotKey {
+      id.owns(key) or state.slot_at(key) == (old state).slot_at(key)
+    }
+  }
+
+  claim if succeeds {
+    every key: SlotKey, piece: Piece, sent: Moment {
+      if id.owns(key) {
+        state.slot_at(key).holds_since(piece, sent)
+          == (old pile).slots[key.3 - 1].holds_since(piece, sent)
+      }
+    }
+  }
+
+  claim if succeeds {
+    every key: SlotKey, piece: Piece {
+      if id.owns(key) {
+        state.slot_at(key).has_joined(piece)
+          == ((old pile).slots[key.3 - 1].has_joined(piece) or has_piece(result, key, piece))
+      }
+    }
+  }
+
+  claim if succeeds {
+    every key: SlotKey, piece: Piece {
+      state.is_joined(key, piece)
+        == ((old state).is_joined(key, piece) or state.slot_at(key).has_joined(piece))
+    }
+  }
+
+  joins = joining.join_books(edit pile, state.history(id, pile), state.bases(id.phone, pile))
+  state.save_pile(id, pile)
+  prove state.parts(id) == parts_of(pile)
+  joins
+}
+
+// Saves these books, and every addition that they lead to. Returns the numbers.
+//
+// A round's books are all saved before any is added to, so that if two have one checksum, neither
+// is taken for a base.
+pub fn save_with_additions(edit state: State, phone: Phone, first: [Join]) -> List<Int> {
+  proved require every each in first { is_ready(state, phone, each) }
+  claim if fails { state.is_at_a_limit(phone) }
+  claim if succeeds {
+    only_marks(old state, state, phone) and marks_only_books(old state, state)
+  }
+
+  claim if succeeds {
+    every each in first { state.has_book_of(phone, each.way) }
+  }
+
+  claim if succeeds { adds_rightly(old state, state, phone) }
+  claim if succeeds { leaves_no_more(old state, state, phone) }
+
+  spec start = state
+  var numbers = List<Int>(), joins = copy first
+  while not joins.is_empty() {
+    invariant every each in joins { is_ready(state, phone, each) }
+    invariant every each in first { joins.has(each) or state.has_book_of(phone, each.way) }
+    invariant only_marks(start, state, phone)
+    invariant marks_for(start, state, phone, joins)
+    invariant adds_rightly(start, state, phone)
+    invariant leaves_no_more(start, state, phone)
+
+    new_checksums = save_books(edit state, phone, joins, edit numbers)
+    joins = join_additions(edit state, phone, new_checksums)
+  }
+
+  numbers
+}
+
+// Returns the checksums that the phone had no book for until now.
+fn save_books(
+  edit state: State,
+  phone: Phone,
+  joins: [Join],
+  edit numbers: List<Int>,
+) -> List<u32> {
+  proved require every each in joins { is_ready(state, phone, each) }
+  claim if fails { state.is_at_a_limit(phone) }
+  claim if succeeds {
+    state.has_piles_of(old state) and adds_rightly(old state, state, phone)
+  }
+
+  claim if succeeds {
+    every each in joins { state.has_book_of(phone, each.way) }
+  }
+
+  claim if succeeds { has_new_checksums(old state, state, phone, result) }
+
+  spec start = state
+  var new_checksums = List<u32>()
+  for at, each in joins {
+    invariant state.has_piles_of(start) and adds_rightly(start, state, phone)
+    invariant every done in joins[..at] { state.has_book_of(phone, done.way) }
+    invariant has_new_checksums(start, state, phone, new_checksums)
+
+    book = each.book(each.base.map(number => state.book((phone, number))))
+    if state.base(phone, book.checksum) is none { new_checksums.push(book.checksum) }
+    numbers.push(state.add_book(phone, book))
+  }
+
+  new_checksums
+}
+
+// Returns the joins earliest first. So if a late base raises them all to its time, the last that
+// was sent is still the newest book.
+fn join_additions(edit state: State, phone: Phone, checksums: [u32]) -> List<Join> {
+  claim if fails { state.is_at_a_limit(phone) }
+  claim if succeeds {
+    state.has_same_books(old state) and only_marks(old state, state, phone)
+  }
+
+  claim if succeeds { marks_for(old state, state, phone, result) }
+  claim if succeeds {
+    every each in result { is_ready(state, phone, each) }
+  }
+
+  claim if succeeds {
+    every id: PileId, closing: Piece, way: List<Piece> {
+      if id.phone == phone and is_left(state, id, closing, way) {
+        is_left(old state, id, closing, way) and not adds_to(closing, checksums)
+      }
+    }
+  }
+
+  spec start = state
+  var joins = List<Join>()
+  piles = state.piles_adding_to(phone, checksums)
+  for at, id in piles {
+    invariant state.has_same_books(start) and only_marks(start, state, phone)
+    invariant marks_for(start, state, phone, joins)
+    invariant every each in joins { is_ready(state, phone, each) }
+    invariant every done in piles[..at] { is_searched(state, done) }
+
+    if state.lacks_a_part(id) { continue }  // This is much quicker than reading the pile.
+    joins += join_pile(edit state, id, state.pile(id))
+  }
+
+  joins.sorted_by(each => each.began)
+}
+
+// ## What the claims say
+
+// Whether a way through one of the phone's piles agrees with its closing fragment, and if the pile
+// is small, no other text does.
+spec fn is_found(state: State, phone: Phone, way: [Piece]) -> Bool {
+  way.last() is some(closing) and any id: PileId {
+    id.phone == phone
+      and agrees(state.parts(id), closing, way)
+      and not (is_small(state.parts(id)) and is_ambiguous(state.parts(id), closing))
+  }
+}
+
+// Whether a join can be saved. An addition has the only base that it could, and room there.
+pub spec fn is_ready(state: State, phone: Phone, join: Join) -> Bool {
+  closing = join.way.last() else return false
+  if not is_found(state, phone, join.way) { return false }
+  checksum = closing.base else return join.base is none
+  join.base is some(number) and state.can_extend(phone, number, checksum, bodies(join.way).size)
+}
+
+// Whether no book is lost, and each that's new or has a new time is made of a way that was found.
+// If that's an addition, it has at most 100,000 bytes, and its base had no rival beforehand.
+pub spec fn adds_rightly(before: State, after: State, phone: Phone) -> Bool {
+  after.has_books_of(before) and every key: BookKey {
+    after.book_at(key) == before.book_at(key) or any way: List<Piece> {
+      key.0 == phone
+        and after.book_at(key) is some(book)
+        and after.is_made_of(phone, book, way)
+        and is_found(after, phone, way)
+        and if way.last()?.base is some(checksum) {
+          book.text.size <= 100_000 and not before.has_twins(phone, checksum)
+        }
+    }
+  }
+}
+
+// Whether a small pile has a pending closing fragment that ought to be joined, by this way.
+pub spec fn is_left(state: State, id: PileId, closing: Piece, way: [Piece]) -> Bool {
+  is_small(state.parts(id))
+    and state.slot_at(id.slot_key(id.count - 1)).is_pending(closing)
+    and agrees(state.parts(id), closing, way)
+    and not is_ambiguous(state.parts(id), closing)
+    and state.has_room(id.phone, closing, bodies(way).size)
+}
+
+pub spec fn is_searched(state: State, id: PileId) -> Bool {
+  every closing: Piece, way: List<Piece> { not is_left(state, id, closing, way) }
+}
+
+// Whether all that's left unjoined was left before.
+pub spec fn leaves_no_more(before: State, after: State, phone: Phone) -> Bool {
+  every id: PileId, closing: Piece, way: List<Piece> {
+    if id.phone == phone and is_left(after, id, closing, way) { is_left(before, id, closing, way) }
+  }
+}
+
+spec fn adds_to(closing: Piece, checksums: [u32]) -> Bool {
+  closing.base is some(checksum) and checksums.has(checksum)
+}
+
+spec fn has_new_checksums(before: State, after: State, phone: Phone, checksums: [u32]) -> Bool {
+  every checksum: u32 {
+    if after.has_checksum(phone, checksum) {
+      before.has_checksum(phone, checksum) or checksums.has(checksum)
+    }
+  }
+}
+
+// Whether the piles have only gained marks, and only those of this phone that hold an addition.
+pub spec fn only_marks(before: State, after: State, phone: Phone) -> Bool {
+  (every id: PileId { after.parts(id) == before.parts(id) })
+    and (every key: SlotKey, piece: Piece, sent: Moment {
+      after.slot_at(key).holds_since(piece, sent) == before.slot_at(key).holds_since(piece, sent)
+    })
+    and (every key: SlotKey, piece: Piece {
+      if before.slot_at(key).has_joined(piece) { after.slot_at(key).has_joined(piece) }
+    })
+    and every key: SlotKey {
+      (key.0 == phone and before.holds_an_addition(key)) or after.has_slot_of(before, key)
+    }
+}
+
+// Whether every mark is kept, and each new one is on a piece of a saved book or of these joins.
+spec fn marks_for(before: State, after: State, phone: Phone, joins: [Join]) -> Bool {
+  every key: SlotKey, piece: Piece {
+    if before.is_joined(key, piece) {
+      after.is_joined(key, piece)
+    } else {
+      not after.is_joined(key, piece)
+        or after.is_in_a_book(key, piece)
+        or (key.0 == phone and has_piece(joins, key, piece))
+    }
+  }
+}
+
+pub spec fn has_piece(joins: [Join], key: SlotKey, piece: Piece) -> Bool {
+  any each in joins { each.way.size == key.2 and each.way.get(key.3 - 1) == piece }
+}
