@@ -138,6 +138,7 @@ fn take_fragment(edit state: State, phone: Phone, sent: Moment, fragment: Fragme
   claim if fails { has_no_room(old state, state, pile_id, fragment) }
 
   id = PileId { phone, reference: fragment.reference, count: fragment.count }
+  spec start = state
   var pile = state.pile(id)
   is_known = state.has_joined(id, fragment.part - 1, fragment.piece)
   has_room = is_known or pile.slots[fragment.part - 1].has_room_for(fragment.piece)
@@ -146,7 +147,11 @@ fn take_fragment(edit state: State, phone: Phone, sent: Moment, fragment: Fragme
   if let_go is some(held) { state.save_trace(id, trace_of(fragment.part - 1, held)) }
 
   joins = rounds.join_pile(edit state, id, pile)
+  spec marked = state
+  prove rounds.leaves_no_more(start, marked, phone)
   numbers = rounds.save_with_additions(edit state, phone, joins)
+  proof rounds.marks_change_little(marked, state, phone)
+  prove marks_only_books(start, state)
   if not has_room and not state.has_joined(id, fragment.part - 1, fragment.piece) {
     fail Rejection.full
   }

@@ -71,7 +71,25 @@ fn Fragment.write_unmarked(self) -> Text {
   "{header}{@piece.body}{closing}"
 }
 
-pub proof fn a_fragment_reads_back(fragment: Fragment) { claim parse(fragment.write()) == fragment }
+pub proof fn a_fragment_reads_back(fragment: Fragment) {
+  claim parse(fragment.write()) == fragment
+
+  if fragment.piece.base is some(base) {
+    body = "{fragment.piece.body}{Int(base).hex(checksum_size)}"
+    unmarked = Fragment { ..fragment, piece: Piece { ..fragment.piece, body, base: none } }
+    an_unmarked_one_reads_back(unmarked)
+    prove fragment.write().strip_prefix("+") == unmarked.write_unmarked()
+    prove parse_closing(body) == Piece { body: fragment.piece.body, checksum: base }
+  } else {
+    an_unmarked_one_reads_back(fragment)
+    prove fragment.write().strip_prefix("+") is none
+  }
+}
+
+proof fn an_unmarked_one_reads_back(fragment: Fragment) {
+  require fragment.piece.base is none
+  claim parse_unmarked(fragment.write_unmarked()) == fragment
+}
 
 // The header and the checksums take one place for each digit, in either encoding.
 pub proof fn digits_are_narrow(fragment: Fragment) {

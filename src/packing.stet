@@ -36,8 +36,8 @@ pub fn pack_after(book: Book, held: Book, reference: Reference) -> List<Sms>? {
 
   // Neither way could take fewer texts.
   claim is_fewest(result, letters, 14)
-  claim every first in 0..=letters.size {
-    if spelling(letters[..first]) == held.text.bytes { is_fewest(result, letters[first..], 23) }
+  claim if book.text.starts_with(held.text) and letter_at(letters, held.text.size) is some(first) {
+    is_fewest(result, letters[first..], 23)
   }
 
   all = pack(book, reference)
@@ -46,19 +46,44 @@ pub fn pack_after(book: Book, held: Book, reference: Reference) -> List<Sms>? {
 }
 
 fn pack_addition(book: Book, held: Book, reference: Reference) -> List<Sms>? {
+  spec all = letters_of(book.text)
+  claim if book.text.starts_with(held.text) and letter_at(all, held.text.size) is some(first) {
+    spelling(all[..first]) == held.text.bytes
+      and is_fewest(result, all[first..], 23)
+      and if result is some(messages) {
+        carries(messages, all[first..], reference, book.checksum, held.checksum)
+      }
+  } else {
+    result is none
+  }
+
   if not book.text.starts_with(held.text) { return none }
 
   letters = letters_of(book.text)
   first = try letter_at(letters, held.text.size)
+  prove spelling(letters) == spelling(letters[..first]) + spelling(letters[first..])
   pack_letters(letters[first..], reference, book.checksum, held.checksum)
 }
 
 // Returns how many letters come before this byte, or none if it's inside one.
 fn letter_at(letters: [Str], offset: Size) -> Size? {
+  claim if result is some(count) {
+    count <= letters.size and spelling(letters[..count]).size == offset
+  } else {
+    every count in 0..=letters.size { spelling(letters[..count]).size != offset }
+  }
+
   var count: Size = 0, size = 0
   while size < offset {
+    invariant count <= letters.size and size == spelling(letters[..count]).size
+    invariant every fewer in 0..count { spelling(letters[..fewer]).size < offset }
+
     size += (try letters.get(count)).size
     count += 1
+  }
+
+  prove every more in count..=letters.size { spelling(letters[..more]).size >= size } by {
+    prove spelling(letters[..more]) == spelling(letters[..count]) + spelling(letters[count..more])
   }
 
   if size == offset { count } else { none }
@@ -98,6 +123,16 @@ fn pack_letters(letters: [Str], reference: Reference, sum: u32, base: u32?) -> L
     text = outgoing.write()
 
     // So the widths that `cut` goes by are those of the real text, and this can't panic.
+    prove fit(
+      widths_of(letters),
+      start,
+      end,
+      if part < count { 6 } else if base is none { 14 } else { 23 },
+    )
+    prove sms.width(outgoing.piece.body).septets
+      == widths_of(letters)[start..end].sum(width => width.septets)
+    prove sms.width(outgoing.piece.body).units
+      == widths_of(letters)[start..end].sum(width => width.units)
     prove sms.width(text).fits() by { fragment.digits_are_narrow(outgoing) }
 
     messages.push(Sms.checked(text) else panic("`cut` left room for the header and checksum"))

@@ -21,8 +21,22 @@ pub fn join_pile(edit state: State, id: PileId, take pile: Pile) -> List<Join> {
   // The pile is saved as it was given, but for the marks of these books, and no other is changed.
   claim if succeeds { state.parts(id) == parts_of(old pile) }
   claim if succeeds {
+    every other: PileId {
+      other == id or state.parts(other) == (old state).parts(other)
+    }
+  }
+
+  claim if succeeds {
     every key: SlotKey {
       id.owns(key) or state.slot_at(key) == (old state).slot_at(key)
+    }
+  }
+
+  claim if succeeds {
+    every key: SlotKey, piece: Piece {
+      if id.owns(key) {
+        state.slot_at(key).holds(piece) == (old pile).slots[key.3 - 1].holds(piece)
+      }
     }
   }
 
@@ -156,11 +170,31 @@ fn join_additions(edit state: State, phone: Phone, checksums: [u32]) -> List<Joi
     invariant every each in joins { is_ready(state, phone, each) }
     invariant every done in piles[..at] { is_searched(state, done) }
 
-    if state.lacks_a_part(id) { continue }  // This is much quicker than reading the pile.
-    joins += join_pile(edit state, id, state.pile(id))
+    spec before = state
+    found = join_saved_pile(edit state, id)
+    proof marks_change_little(before, state, phone)
+    proof marks_add_up(start, before, state, phone)
+    joins += found
   }
 
+  proof marks_change_little(start, state, phone)
   joins.sorted_by(each => each.began)
+}
+
+fn join_saved_pile(edit state: State, id: PileId) -> List<Join> {
+  claim if fails { state.is_at_a_limit(id.phone) }
+  claim if succeeds { state.has_same_books(old state) and is_searched(state, id) }
+  claim if succeeds and (old state).holds_an_addition(id.slot_key(0)) {
+    only_marks(old state, state, id.phone)
+  }
+
+  claim if succeeds { marks_for(old state, state, id.phone, result) }
+  claim if succeeds {
+    every each in result { is_ready(state, id.phone, each) }
+  }
+
+  if state.lacks_a_part(id) { return [] }  // This is much quicker than reading the pile.
+  join_pile(edit state, id, state.pile(id))
 }
 
 // ## What the claims say
@@ -238,6 +272,9 @@ pub spec fn only_marks(before: State, after: State, phone: Phone) -> Bool {
       after.slot_at(key).holds_since(piece, sent) == before.slot_at(key).holds_since(piece, sent)
     })
     and (every key: SlotKey, piece: Piece {
+      after.slot_at(key).holds(piece) == before.slot_at(key).holds(piece)
+    })
+    and (every key: SlotKey, piece: Piece {
       if before.slot_at(key).has_joined(piece) { after.slot_at(key).has_joined(piece) }
     })
     and every key: SlotKey {
@@ -260,4 +297,27 @@ spec fn marks_for(before: State, after: State, phone: Phone, joins: [Join]) -> B
 
 pub spec fn has_piece(joins: [Join], key: SlotKey, piece: Piece) -> Bool {
   any each in joins { each.way.size == key.2 and each.way.get(key.3 - 1) == piece }
+}
+
+// ## Lemmas
+
+pub proof fn marks_change_little(before: State, after: State, phone: Phone) {
+  require only_marks(before, after, phone)
+  claim every key: SlotKey {
+    after.holds_an_addition(key) == before.holds_an_addition(key)
+  }
+
+  claim if after.has_same_books(before) { leaves_no_more(before, after, phone) }
+  claim every each: Join {
+    if after.has_same_books(before) and is_ready(before, phone, each) {
+      is_ready(after, phone, each)
+    }
+  }
+}
+
+proof fn marks_add_up(first: State, second: State, third: State, phone: Phone) {
+  require only_marks(first, second, phone) and only_marks(second, third, phone)
+  claim only_marks(first, third, phone)
+
+  marks_change_little(first, second, phone)
 }

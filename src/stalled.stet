@@ -42,6 +42,8 @@ fn examine(
   closing: Piece,
   bases: Bases,
 ) -> (List<Piece>, Cause)? {
+  proved require pile.slots[pile.slots.size - 1].holds(closing)
+
   checksum = try closing.base
   match (bases.by_checksum.get(checksum), search.find_ways(pile, sources, closing)) {
     (none, :one(way)) => (way, :waiting(checksum))

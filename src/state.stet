@@ -145,15 +145,27 @@ pub spec fn State.book_at(self, key: BookKey) -> Book? { @books.row(key) }
 
 // The pieces that are held for each part of a pile.
 pub spec fn State.parts(self, id: PileId) -> [[Piece]] {
-  range_list(0, id.count).map(
-    index => @slot_at((id.phone, id.reference, id.count, index + 1)).copies.map(held => held.piece)
-  )
+  claim result.size == id.count
+  claim every index in 0..id.count {
+    result[index] == @slot_at(id.slot_key(index)).copies.map(held => held.piece)
+  }
+
+  range_list(0, id.count).map(index => @pieces_at(id, index))
+}
+
+spec fn State.pieces_at(self, id: PileId, index: Int) -> [Piece] {
+  if index < 0 or index >= id.count { return [] }
+  @slot_at(id.slot_key(index)).copies.map(held => held.piece)
 }
 
 // Whether the slot's pile holds an addition's closing fragment.
 pub spec fn State.holds_an_addition(self, key: SlotKey) -> Bool {
-  any closing: Piece {
-    closing.base is not none and @slot_at((key.0, key.1, key.2, key.2)).holds(closing)
+  any other: SlotKey, closing: Piece {
+    other.0 == key.0
+      and other.1 == key.1
+      and other.2 == key.2
+      and closing.base is not none
+      and @slot_at(other).holds(closing)
   }
 }
 
@@ -321,7 +333,7 @@ pub fn State.pending_piles(self, phone: Phone) -> List<PileId> {
 
 // Returns the phone's piles that have a pending addition to a book with one of these checksums.
 pub fn State.piles_adding_to(self, phone: Phone, checksums: [u32]) -> List<PileId> {
-  claim every id in result { id.phone == phone }
+  claim every id in result { id.phone == phone and @holds_an_addition(id.slot_key(0)) }
   claim every key: SlotKey, closing: Piece {
     if key.0 == phone
         and @slot_at(key).is_pending(closing)
@@ -332,10 +344,32 @@ pub fn State.piles_adding_to(self, phone: Phone, checksums: [u32]) -> List<PileI
   }
 
   var piles = Set<PileId>()
-  for checksum in checksums {
-    for (_, reference, count, _) in @slots.all_with_key(it => it.base, (phone, checksum)).keys() {
-      piles.add(PileId { phone, reference, count })
+  for at, checksum in checksums {
+    invariant every id in piles { id.phone == phone and @holds_an_addition(id.slot_key(0)) }
+    invariant every key: SlotKey, closing: Piece {
+      if key.0 == phone
+          and @slot_at(key).is_pending(closing)
+          and closing.base is some(done)
+          and checksums[..at].has(done) {
+        piles.has(PileId { phone, reference: key.1, count: key.2 })
+      }
     }
+
+    keys = @slots.all_with_key(it => it.base, (phone, checksum)).keys()
+    prove every key: SlotKey, closing: Piece {
+      if key.0 == phone and @slot_at(key).is_pending(closing) and closing.base == checksum {
+        keys.has(key)
+      }
+    }
+
+    prove every key in keys {
+      key.0 == phone and any held in @slot_at(key).copies {
+        held.piece.base == checksum and @slot_at(key).holds(held.piece)
+      }
+    }
+
+    prove every key in keys { @holds_an_addition((phone, key.1, key.2, 1)) }
+    piles.extend(keys.map(((_, reference, count, _)) => PileId { phone, reference, count }))
   }
 
   piles.keys()
@@ -538,7 +572,13 @@ pub fn State.bases(self, phone: Phone, pile: Pile) -> Bases {
   }
 
   var bases = Bases {}
-  for checksum in pile.pending_closings().filter_map(closing => closing.base) {
+  closings = pile.pending_closings()
+  for at, closing in closings {
+    invariant every done in closings[..at] {
+      if done.base is some(sum) { bases.by_checksum.has(sum) or not @has_checksum(phone, sum) }
+    }
+
+    checksum = closing.base else continue
     if @base(phone, checksum) is some(base) { bases.by_checksum[checksum] = base }
   }
 
@@ -550,6 +590,11 @@ pub fn State.base(self, phone: Phone, checksum: u32) -> Base? {
   claim @has_base(phone, checksum, result)
 
   keys = @books.all_with_key(it => it.checksum, (phone, checksum)).keys()
+  prove every key in keys {
+    key.0 == phone and @books.row((phone, key.1))?.checksum == checksum
+  }
+
+  prove if keys.size > 1 { keys[0].1 != keys[1].1 }
   if keys.size > 1 { return :several }
   key = try keys.first()
   :one(key.1, @books.read(key, book => book.text.size) else panic("the index has just named it"))
@@ -566,13 +611,24 @@ pub fn State.newest_book(self, phone: Phone) -> Book? {
   }
 
   var newest: BookKey? = none, latest = Moment.epoch()
-  for key in @books.keys_in(:under(phone)) {
+  keys = @books.keys_in(:under(phone))
+  for at, key in keys {
+    invariant if newest is some(best) {
+      best.0 == phone and @books.row(best)?.sent == latest and every done in keys[..at] {
+        @books.row(done) is some(book)
+          and (book.sent < latest or (book.sent == latest and done.1 <= best.1))
+      }
+    } else {
+      at == 0
+    }
+
     sent = @books.read(key, book => book.sent) else panic("the table has just named it")
     if newest is some(best) and (sent, key.1) < (latest, best.1) { continue }
     newest = key
     latest = sent
   }
 
+  prove if newest is some(best) { @is_newest(phone, best.1) }
   @books.get(try newest)
 }
 
