@@ -5,6 +5,7 @@ import ./helpers {
   upload, upload_a, upload_b,
 }
 import ./queries
+import ./stalled
 
 // Handles a request as talk.stet does, but without a disk. A rejected request's draft is discarded.
 fn send(edit state: State, line: Str) -> Text {
@@ -410,10 +411,12 @@ fn Network.deliver(edit self, edit state: State, delays: Bool) {
 fn expect_no_book_is_listed(state: State) {
   for id in state.pending_piles(ama) {
     pile = state.pile(id)
-    uploads = pending.uploads(pile, state.history(id, pile))
+    history = state.history(id, pile)
+    uploads = pending.uploads(pile, history, stalled.find(pile, history, state.bases(ama, pile)))
     for listed in uploads.filter(each => each.missing().is_empty()) {
       pieces = listed.parts.filter_map(part => part).map(place => pile.held(place).piece)
-      expect pieces.last()?.checksum != crc.crc32(0, pieces.map(piece => piece.body).join(""))
+      expect pieces.last()?.checksum
+        != crc.crc32(pieces.last()?.base else 0, pieces.map(piece => piece.body).join(""))
     }
   }
 }
@@ -902,6 +905,61 @@ test "a base that lost its end isn't hidden by an addition that lost its beginni
   expect receive_on(edit state, 11, week_2[1..]) == "OK pending"
   answer_request(edit state, 24h * 12, [base, week_2])
   expect saved_texts(state) == ["Ama 5. ", "Ama 5. Kɔkɔ 8. "]
+}
+
+test "a base isn't hidden by its repeat that came together with an addition's" {
+  var state = State.new()
+  base = upload(2, ["Ama ", "5. "])
+  expect receive_on(edit state, 4, base[..1]) == "OK pending"
+  expect receive_on(edit state, 11, week_2[1..]) == "OK pending"
+  expect receive_on(edit state, 12, [base[0], week_2[1]]) == "OK pending"
+  for day in 13..15 { answer_request(edit state, 24h * day, [base, week_2]) }
+  expect saved_texts(state) == ["Ama 5. ", "Ama 5. Kɔkɔ 8. "]
+}
+
+// The backups share a reference and a part count, and any one text of each gets through at first.
+fn recover_a_chain(seed: u64, backups: Size, length: Size) {
+  var state = State.new(), network = Network { rng: random.new(seed) }
+  var uploads = List<List<Text>>(), books = List<List<Text>>()
+  for backup in 0..=backups {
+    pieces = pages("backup {backup}", length)
+    base = books.last()?.join("")
+    uploads.push(if base is some(text) { addition(7, text, pieces) } else { upload(7, pieces) })
+    books.push([base else ""] + pieces)
+    safe = network.rng.below(length)
+    for at, text in uploads[backup] {
+      network.carry(text, if at == safe { 0 } else { 30 })
+    }
+
+    network.now += 168h
+  }
+
+  for round in 0..8 {
+    is_bad = round < 2
+    network.deliver(edit state, delays: is_bad)
+    network.now += 24h
+    wanted = asked_for(edit state)
+    for texts in uploads {
+      for (_, _, part) in wanted {
+        network.carry(texts[part - 1], if is_bad { 30 } else { 0 })
+      }
+    }
+  }
+
+  expect_recovered(edit state, books)
+}
+
+test "over a bad network, repeats recover a chain of additions" (
+  seed: u64,
+  backups: Backups,
+  length: Length,
+) {
+  set_time_limit(120s)
+  recover_a_chain(seed, backups, length)
+}
+
+test "an upload that's whole once the waiting additions are set aside is tried" {
+  recover_a_chain(u64.max_value(), backups: 4, length: 16)
 }
 
 test "repeats of waiting additions aren't asked about, however they're mixed" {

@@ -7,6 +7,7 @@ import ./history { History }
 import ./pending
 import ./pile { Pile }
 import ./search
+import ./stalled
 import ./ways { agrees, bodies, is_ambiguous, is_small, is_way, parts_of }
 
 // The pieces that make a book, the time of their upload, and the number of an addition's base.
@@ -89,7 +90,9 @@ pub fn join_books(edit pile: Pile, history: History, bases: Bases) -> List<Join>
   // One join changes which fragments are likeliest for the next, so start again after each.
   loop {
     all_bursts = bursts.split(pile, history)
-    way = next_way(pile, all_bursts + pending.complete_uploads(pile, history), bases) else break
+    way = next_way(pile, all_bursts + pending.complete_uploads(pile, history), bases)
+      else next_way_past_stalled(pile, history, all_bursts, bases)
+      else break
     began = time_of(pile, all_bursts, way)
     mark_joined(edit pile, way)
     joins.push(Join { way, began, base: bases.number_for(way[way.size - 1]) })
@@ -155,6 +158,19 @@ fn next_way(pile: Pile, all_bursts: [bursts.Burst], bases: Bases) -> List<Piece>
   }
 
   none
+}
+
+// PENDING sets stalled additions aside before it sorts the rest into uploads, so try those too.
+fn next_way_past_stalled(
+  pile: Pile,
+  history: History,
+  all_bursts: [bursts.Burst],
+  bases: Bases,
+) -> List<Piece>? {
+  if not pile.pending_closings().any(closing => bases.allow(closing, 0)) { return none }
+  additions = stalled.find(pile, history, bases)
+  if additions.is_empty() { return none }
+  next_way(pile, all_bursts + pending.complete_uploads(pile, history, additions), bases)
 }
 
 // Returns when the first of a way's pending fragments was sent, passing over those that seem to

@@ -1,10 +1,11 @@
 // Sorts a pile's pending fragments into the uploads that they most likely belong to, and the
 // strays, which belong to none.
 import ./bursts { Burst }
-import ./fragment { PartNumber, Piece }
+import ./fragment { PartNumber }
 import ./history { History }
 import ./pile { Pile, Place }
 import ./repeats { is_rising }
+import ./stalled { Stalled }
 
 // `parts` has a fragment for each slot, or none where it's missing.
 pub data Upload { began: Moment, parts: List<Place?> }
@@ -34,14 +35,13 @@ pub spec fn has_only_strays(pile: Pile, all_bursts: [Burst]) -> Bool {
   }
 }
 
-// Returns the uploads that aren't joined yet, earliest first, apart from the additions whose pieces
-// are in `stalled`.
-pub fn uploads(pile: Pile, history: History, stalled: [List<Piece>] = []) -> List<Upload> {
+// Returns the uploads that aren't joined yet, earliest first, apart from the stalled additions.
+pub fn uploads(pile: Pile, history: History, additions: [Stalled] = []) -> List<Upload> {
   claim if has_only_strays(pile, bursts.split(pile, history)) { result.is_empty() }
 
   var found = List<Upload>()
   for burst in bursts.split(pile, history) {
-    if not is_unfinished(pile, burst) or is_stalled(pile, burst, stalled) { continue }
+    if not is_unfinished(pile, burst) or is_stalled(pile, burst, additions) { continue }
     places = burst.places
 
     // Repeats belong to an earlier upload.
@@ -63,8 +63,8 @@ pub fn uploads(pile: Pile, history: History, stalled: [List<Piece>] = []) -> Lis
 
 // Returns each upload that lacks no parts as if it had come in one burst, so that the search tries
 // it before it's called ambiguous.
-pub fn complete_uploads(pile: Pile, history: History) -> List<Burst> {
-  complete = uploads(pile, history).filter(upload => upload.missing().is_empty())
+pub fn complete_uploads(pile: Pile, history: History, additions: [Stalled] = []) -> List<Burst> {
+  complete = uploads(pile, history, additions).filter(upload => upload.missing().is_empty())
   complete.map(upload => Burst { places: upload.parts.filter_map(part => part) })
 }
 
@@ -82,17 +82,17 @@ pub fn is_unfinished(pile: Pile, burst: Burst) -> Bool {
 }
 
 // Whether the burst will be strays, or have nothing pending, if these additions are ever joined.
-fn is_stalled(pile: Pile, burst: Burst, stalled: [List<Piece>]) -> Bool {
+fn is_stalled(pile: Pile, burst: Burst, additions: [Stalled]) -> Bool {
   last = pile.held(burst.places[burst.places.size - 1]).piece
-  ends_one = stalled.any(way => {
-    closing = way[way.size - 1]
-    (last.base, last.checksum) == (closing.base, closing.checksum)
-      or burst.let_go.any(trace => (trace.base, trace.checksum) == (closing.base, closing.checksum))
+  ends_one = additions.any(each => {
+    sums = (each.closing.base, each.closing.checksum)
+    (last.base, last.checksum) == sums
+      or burst.let_go.any(trace => (trace.base, trace.checksum) == sums)
   })
 
   ends_one or burst.places.all(place => {
     held = pile.held(place)
-    held.is_joined or stalled.any(way => way[place.slot] == held.piece)
+    held.is_joined or additions.any(each => each.way is some(way) and way[place.slot] == held.piece)
   })
 }
 
@@ -137,13 +137,13 @@ pub fn Upload.missing(self) -> List<PartNumber> {
 //
 // A missing part that's also in a book comes back looking like a repeat of that book. If that may
 // have happened, the closing part is wanted too, as it shows which upload a burst is from.
-pub fn wanted_parts(pile: Pile, history: History, stalled: [List<Piece>]) -> List<PartNumber> {
+pub fn wanted_parts(pile: Pile, history: History, additions: [Stalled]) -> List<PartNumber> {
   claim is_rising(result)
   claim if has_only_strays(pile, bursts.split(pile, history)) { result.is_empty() }
 
   repeated = last_known_repeats(pile, history)
   var wanted = Set<PartNumber>()
-  for upload in uploads(pile, history, stalled) {
+  for upload in uploads(pile, history, additions) {
     missing = upload.missing()
     if missing.is_empty() {
       return List.filled_by(pile.slots.size, slot => PartNumber(slot + 1))

@@ -54,7 +54,7 @@ fn ask_for_repeats(state: State, phone: Phone) -> List<Sms> {
     pile = state.pile(id)
     history = state.history(id, pile)
     additions = stalled.find(pile, history, state.bases(phone, pile))
-    parts = pending.wanted_parts(pile, history, additions.map(each => each.way))
+    parts = pending.wanted_parts(pile, history, additions)
     Wanted { reference: id.reference, count: id.count, parts }
   }))
 }
@@ -104,7 +104,7 @@ fn statuses(pile: Pile, history: History, bases: Bases) -> List<(Moment, Text)> 
     found.push((each.began, status))
   }
 
-  for upload in pending.uploads(pile, history, additions.map(each => each.way)) {
+  for upload in pending.uploads(pile, history, additions) {
     missing = upload.missing()
     status: Text = if missing.is_empty() { "ambiguous" } else { "missing {ranges(missing)}" }
     found.push((upload.began, status))

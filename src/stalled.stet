@@ -9,50 +9,64 @@ import ./search
 
 pub type Cause = waiting(base: u32) | oversize
 
-pub data Stalled { began: Moment, way: List<Piece>, cause: Cause }
+// `way` is none if no text agrees with the checksum, since it then isn't sure of any other piece.
+pub data Stalled { began: Moment, closing: Piece, way: List<Piece>?, cause: Cause }
 
 pub fn find(pile: Pile, history: History, bases: Bases) -> List<Stalled> {
   var found = List<Stalled>()
-  closings = pile.pending_closings().filter(closing => closing.base is not none)
+  var closings = pile.pending_closings().filter(closing => closing.base is not none)
   if closings.is_empty() or pile.slots.any(slot => slot.copies.is_empty()) { return found }
 
+  // A stray isn't listed as an addition.
+  closings.retain(closing => not (closing.checksum is some(sum) and history.has_book(pile, sum)))
+
+  // Setting some aside changes how the rest are sorted into uploads, so try those again.
   all_bursts = bursts.split(pile, history)
-  unfinished = all_bursts.filter(burst => pending.is_unfinished(pile, burst))
-  sources = all_bursts + pending.complete_uploads(pile, history)
-  for closing in closings {
-    if closing.checksum is some(sum) and history.has_book(pile, sum) { continue }  // It's a stray.
-
-    (way, cause) = examine(pile, unfinished, sources, closing, bases) else continue
-    first = unfinished.first_where(burst => {
-      burst.is_of(pile, way) or burst.let_go.any(trace => trace.is_of(closing))
-    }) else panic("the closing fragment is pending")
-
-    found.push(Stalled { began: pile.held(first.places[0]).sent, way, cause })
+  while not closings.is_empty() {
+    sources = copy all_bursts + pending.complete_uploads(pile, history, found)
+    more = closings.filter_map(closing => examine(pile, all_bursts, sources, closing, bases))
+    if more.is_empty() { break }
+    closings.retain(closing => not more.any(each => each.closing == closing))
+    found += more
   }
 
   found
 }
 
-// Parts that came apart and don't agree with the checksum may be from two uploads, and the other
-// may even be the base. So they aren't taken to be all of the addition, and are still asked for.
 fn examine(
   pile: Pile,
-  unfinished: [Burst],
+  all_bursts: [Burst],
   sources: [Burst],
   closing: Piece,
   bases: Bases,
-) -> (List<Piece>, Cause)? {
+) -> Stalled? {
   proved require pile.slots[pile.slots.size - 1].holds(closing)
 
-  checksum = try closing.base
-  match (bases.by_checksum.get(checksum), search.find_ways(pile, sources, closing)) {
-    (none, :one(way)) => (way, :waiting(checksum))
-    (none, :ambiguous) => (try whole_way(pile, sources, closing), :waiting(checksum))
-    (none, :nothing) => (try whole_way(pile, unfinished, closing), :waiting(checksum))
-    (some(:one(_, _)), :one(way)) if not bases.allow(closing, search.text_of(way).size) =>
-      (way, :oversize)
-    else => none
+  findings = search.find_ways(pile, sources, closing)
+  way = match findings {
+    :one(pieces) => pieces
+    :ambiguous => try whole_way(pile, sources, closing)
+
+    // Parts that came apart and don't agree may be from two uploads, and the other may even be the
+    // base. So they're still asked for.
+    :nothing => try whole_way(pile, all_bursts, closing)
   }
+
+  base = try closing.base
+  is_too_long = findings is :one(_) and not bases.allow(closing, search.text_of(way).size)
+  cause: Cause = match bases.by_checksum.get(base) {
+    none => :waiting(base)
+    some(:one(_, _)) if is_too_long => :oversize
+    else => return none
+  }
+
+  first = all_bursts.first_where(burst => {
+    pending.is_unfinished(pile, burst)
+      and (burst.is_of(pile, way) or burst.let_go.any(trace => trace.is_of(closing)))
+  }) else panic("the closing fragment is pending")
+
+  began = pile.held(first.places[0]).sent
+  Stalled { began, closing, way: if findings is :nothing { none } else { way }, cause }
 }
 
 // Returns the pieces of the first burst that has every part, and ends with this closing fragment.
