@@ -80,9 +80,6 @@ pub proof fn a_fragment_reads_back(fragment: Fragment) {
     an_unmarked_one_reads_back(unmarked)
     prove fragment.write().strip_prefix("+") == unmarked.write_unmarked()
     prove parse_closing(body) == Piece { body: fragment.piece.body, checksum: base }
-  } else {
-    an_unmarked_one_reads_back(fragment)
-    prove fragment.write().strip_prefix("+") is none
   }
 }
 

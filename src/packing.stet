@@ -61,7 +61,6 @@ fn pack_addition(book: Book, held: Book, reference: Reference) -> List<Sms>? {
 
   letters = letters_of(book.text)
   first = try letter_at(letters, held.text.size)
-  prove spelling(letters) == spelling(letters[..first]) + spelling(letters[first..])
   pack_letters(letters[first..], reference, book.checksum, held.checksum)
 }
 
@@ -76,14 +75,9 @@ fn letter_at(letters: [Str], offset: Size) -> Size? {
   var count: Size = 0, size = 0
   while size < offset {
     invariant count <= letters.size and size == spelling(letters[..count]).size
-    invariant every fewer in 0..count { spelling(letters[..fewer]).size < offset }
 
     size += (try letters.get(count)).size
     count += 1
-  }
-
-  prove every more in count..=letters.size { spelling(letters[..more]).size >= size } by {
-    prove spelling(letters[..more]) == spelling(letters[..count]) + spelling(letters[count..more])
   }
 
   if size == offset { count } else { none }
@@ -115,24 +109,25 @@ fn pack_letters(letters: [Str], reference: Reference, sum: u32, base: u32?) -> L
     part = index + 1
     body = spell(letters[start..end])
     piece = if part == count { Piece { body, checksum: sum, base } } else { Piece { body } }
-    prove piece.body.bytes == spelling(letters[start..end])
     prove spelling(letters[..end]) == spelling(letters[..start]) + spelling(letters[start..end])
     spec way = way + [piece]
     outgoing = Fragment { reference, part, count, piece }
     proof fragment.a_fragment_reads_back(outgoing)
     text = outgoing.write()
 
-    // So the widths that `cut` goes by are those of the real text, and this can't panic.
     prove fit(
       widths_of(letters),
       start,
       end,
       if part < count { 6 } else if base is none { 14 } else { 23 },
     )
+
     prove sms.width(outgoing.piece.body).septets
       == widths_of(letters)[start..end].sum(width => width.septets)
     prove sms.width(outgoing.piece.body).units
       == widths_of(letters)[start..end].sum(width => width.units)
+
+    // So the widths that `cut` goes by are those of the real text, and this can't panic.
     prove sms.width(text).fits() by { fragment.digits_are_narrow(outgoing) }
 
     messages.push(Sms.checked(text) else panic("`cut` left room for the header and checksum"))
@@ -164,7 +159,6 @@ fn spell(letters: [Str]) -> Text {
 
   var text = ""
   for at, letter in letters {
-    invariant text.bytes == spelling(letters[..at])
     invariant sms.width(text).septets == letters[..at].sum(each => sms.width(each).septets)
     invariant sms.width(text).units == letters[..at].sum(each => sms.width(each).units)
 

@@ -130,7 +130,6 @@ fn save_books(
   for at, each in joins {
     invariant state.has_piles_of(start) and adds_rightly(start, state, phone)
     invariant every done in joins[..at] { state.has_book_of(phone, done.way) }
-    invariant has_new_checksums(start, state, phone, new_checksums)
 
     book = each.book(each.base.map(number => state.book((phone, number))))
     if state.base(phone, book.checksum) is none { new_checksums.push(book.checksum) }
@@ -167,17 +166,14 @@ fn join_additions(edit state: State, phone: Phone, checksums: [u32]) -> List<Joi
   for at, id in piles {
     invariant state.has_same_books(start) and only_marks(start, state, phone)
     invariant marks_for(start, state, phone, joins)
-    invariant every each in joins { is_ready(state, phone, each) }
     invariant every done in piles[..at] { is_searched(state, done) }
 
     spec before = state
     found = join_saved_pile(edit state, id)
     proof marks_change_little(before, state, phone)
-    proof marks_add_up(start, before, state, phone)
     joins += found
   }
 
-  proof marks_change_little(start, state, phone)
   joins.sorted_by(each => each.began)
 }
 
@@ -313,11 +309,4 @@ pub proof fn marks_change_little(before: State, after: State, phone: Phone) {
       is_ready(after, phone, each)
     }
   }
-}
-
-proof fn marks_add_up(first: State, second: State, third: State, phone: Phone) {
-  require only_marks(first, second, phone) and only_marks(second, third, phone)
-  claim only_marks(first, third, phone)
-
-  marks_change_little(first, second, phone)
 }

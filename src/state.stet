@@ -368,7 +368,6 @@ pub fn State.piles_adding_to(self, phone: Phone, checksums: [u32]) -> List<PileI
       }
     }
 
-    prove every key in keys { @holds_an_addition((phone, key.1, key.2, 1)) }
     piles.extend(keys.map(((_, reference, count, _)) => PileId { phone, reference, count }))
   }
 
@@ -594,7 +593,6 @@ pub fn State.base(self, phone: Phone, checksum: u32) -> Base? {
     key.0 == phone and @books.row((phone, key.1))?.checksum == checksum
   }
 
-  prove if keys.size > 1 { keys[0].1 != keys[1].1 }
   if keys.size > 1 { return :several }
   key = try keys.first()
   :one(key.1, @books.read(key, book => book.text.size) else panic("the index has just named it"))
