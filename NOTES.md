@@ -1,5 +1,8 @@
 # Notes
 
+## Open questions
+- Is an addition `waiting` if its base isn't saved, and its parts came at different times and don't agree with its checksum? It may have them all, with one garbled. Or it may lack some, and the rest be another upload's, even the base's, which would then never be asked for. The server can't tell which, so for now it's `ambiguous` and is asked for. If the parts agree, or all came in one go, it's `waiting`.
+
 ## Rules that must always hold
 1. Fragments are never joined into a book unless the closing checksum agrees.
 2. While the server finds two different books that agree with one closing fragment, the fragments stay pending.
@@ -21,10 +24,12 @@
 - Times never rule a join out, however far apart they are.
 - Fragments count as sent together while their part numbers rise and no more than an hour passes between them.
 - A book is joined by the first `TEXT` that can join it. A rival fragment that arrives later doesn't undo it, and stays pending.
-- `DROP` joins nothing. If it removes an upload's rival, the upload is listed as `ambiguous` until the next `TEXT` with its reference and part count, even one that's passed again.
+- `DROP` joins nothing. If it removes an upload's rival, the upload is listed as `ambiguous` until the next `TEXT` with its reference and part count, even one that's passed again, or one that saves the base of a pending addition with those.
 - A fragment that's in a book can also be used by a later upload with the same reference and part count.
 - An addition's base is found by its checksum. If two of the phone's books have that, the addition is `ambiguous`. While none does, one that has all its parts is `waiting`, and isn't asked for.
 - The `TEXT` that saves a book also joins the additions that this completes, under any reference, and those that they complete in turn. If the phone's quota hasn't room for all of those books, it gets `ERR full` and saves none.
+- `OK joined` has a number for each upload that was joined, so a base and an empty addition to it give `1 1`. Additions that were waiting for the same base are saved in the order that they were sent.
+- An addition with two bases is `ambiguous`, even if one or both have no room for it. One that's garbled is `ambiguous` until it's known to be `oversize`.
 - An addition's time is raised to its base's, as that stands at the join.
 - `RECEIPT` names the newest book, which has the latest time, and among those the highest number.
 - `SEND` with a held book lists an addition only if the book begins with that one's text, at the start of a letter, and the addition takes fewer texts than the whole.

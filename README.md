@@ -1,6 +1,6 @@
 # Meeting Book by Text
 
-A TCP server that rebuilds a savings circle's meeting book from text message fragments. An SMS gateway passes it each text, however late. The server sorts the texts into uploads even when they share a reference number, works out what to ask the phone to repeat, and packs books into texts to send back. It saves everything before it replies.
+A TCP server that rebuilds a savings circle's meeting book from text message fragments. An SMS gateway passes it each text, however late. The server sorts the texts into uploads even when they share a reference number, works out what to ask the phone to repeat, and packs books into texts to send back. A phone can back up just its new pages. The server saves everything before it replies.
 
     stet build
     TOKENS=gateway:put-a-long-random-token-here tmp/main --listen 127.0.0.1:7000 --data data
@@ -31,6 +31,24 @@ The gateway's lines are marked `>`. Two uploads use reference 7, and each loses 
     OK 1
     ucs2 "010101Ama tuaa 5. Yɛda wo ase.b5ae9ca1"
 
+## A weekly backup
+The first week's backup is the whole book. After that, the phone sends an *addition* to the book that its last receipt named, which is the addition's *base*. If a week's texts are all lost, the receipt stays the same, and the next addition has both weeks' pages.
+
+    > TEXT +233551112222 2027-01-04T10:00:00Z "010101Ama 5. ddd3426b"
+    OK joined 1
+    > RECEIPT +233551112222
+    OK 1
+    gsm7 "!ddd3426b"
+    > TEXT +233551112222 2027-01-11T10:00:00Z "020102Kɔkɔ "
+    OK pending
+    > TEXT +233551112222 2027-01-11T10:00:05Z "+0202028. ddd3426b8068b804"
+    OK joined 2
+    > RECEIPT +233551112222
+    OK 1
+    gsm7 "!8068b804"
+    > BOOK +233551112222 2
+    OK "Ama 5. Kɔkɔ 8. "
+
 ## The gateway's protocol
 A request is one line of UTF-8. A phone is in international form, a time is RFC 3339, numbers are decimal, and a text is a JSON string. A listing is `OK n` and then n lines.
 
@@ -38,13 +56,15 @@ A request is one line of UTF-8. A phone is in international form, a time is RFC 
 |-|-|
 | `AUTH token` | `OK`. This has to come first. |
 | `TEXT phone time "text"` | `OK pending`, `OK known` if it's already in a book, or `OK joined` and the numbers of the books that it completed. The time is when the phone sent it. |
-| `PENDING phone` | A listing of uploads and strays: reference, part count, time, and `missing 2-4,7`, `ambiguous` or `stray 1-2` |
+| `PENDING phone` | A listing of uploads and strays: reference, part count, time, and `missing 2-4,7`, `ambiguous`, `waiting ddd3426b`, `oversize` or `stray 1-2` |
 | `ASK phone` | A listing of texts that ask for repeats, each after its encoding, `gsm7` or `ucs2` |
 | `DROP phone reference count` | `OK` and the number of pending fragments that were discarded |
 | `DROP phone reference count time` | The same, but it only discards those sent strictly before that time. Each copy of a repeated fragment goes by its own time. |
 | `BOOKS phone` | A listing of books: number, time, and size in bytes |
 | `BOOK phone number` | `OK "text"` |
 | `SEND phone number` | A listing of texts that carry the book, each after its encoding |
+| `SEND phone number held` | The same, for a phone that has book `held`. It's an addition to that if the book begins with its text, at the start of a letter, and that takes fewer texts. Otherwise it's the whole book. |
+| `RECEIPT phone` | A listing of one text that names the newest book, after its encoding, or `OK 0` if there are no books |
 
 A rejected request changes nothing, and gets `ERR` and a word from [src/rejection.stet](src/rejection.stet). The server closes the connection after `ERR denied` or `ERR later` (no sign-in), `ERR unknown`, and `ERR down` (the change may not have been saved). It's always safe to pass a `TEXT` again.
 
@@ -53,6 +73,10 @@ A text holds 160 septets of the GSM alphabet, or 70 units of UCS-2 if it has any
 
 **A fragment,** in either direction, begins with a reference, a part number and a part count, as two hex digits each. A piece of the book follows. The last part ends with the CRC-32 of the whole book's UTF-8, as eight hex digits. A phone should send the parts in order, and cut only between letters. Nothing else marks a fragment, so an ordinary text such as `0201234567` can look like one, and is then listed and asked for until it's dropped.
 
+**An addition** is an upload whose pieces spell only the new text, which may be empty. Its last part begins with `+`, and ends with two checksums: the base's, and then the whole new book's. Its other parts look like any others.
+
+**A receipt** is `!` and the newest book's checksum, in lower case.
+
 **A request for repeats** is `?` and up to 19 entries of six bytes, in base64. An entry has a reference, a part count, a part to repeat, and then a bit for each of the next 24 parts, highest bit first. The phone repeats those parts of every upload that it has kept with that reference and count, one upload after another.
 
 ## How uploads are untangled
@@ -60,12 +84,30 @@ Fragments can only go together if their phone, reference and part count match. F
 
 It tries every way if there are at most 1,024. That counts each different piece that's held for a part, whether it's pending or already in a book. Beyond that it tries the likeliest, going by which fragments were sent together and how near they were to the closing one, because among billions of ways a wrong one would agree by chance. So in a larger pile, such as two uploads of 12 parts, it joins the text that it finds, though one that it didn't try may have the same checksum.
 
-`TEXT` always tries an upload that has all its parts. If it still isn't joined, it's `ambiguous`, and all of it is asked for again. Of any other upload, the missing parts are asked for. But one that's word for word in an earlier book comes back looking like a repeat of that book. So if each missing part has since come as a piece of a book, the closing part is asked for as well, which shows whose repeats are whose.
+`TEXT` always tries an upload that has all its parts. If it still isn't joined, and isn't `waiting` or `oversize`, it's `ambiguous`, and all of it is asked for again. Of any other upload, the missing parts are asked for. But one that's word for word in an earlier book comes back looking like a repeat of that book. So if each missing part has since come as a piece of a book, the closing part is asked for as well, which shows whose repeats are whose.
 
 There are three limits, which only matter when uploads have one reference and part count:
 - No more than 16 different fragments can be pending for one part. Another gets `ERR full` until some are joined or dropped, unless it completes a book. `DROP` with a time clears abandoned uploads, and keeps newer ones. Fragments that are in books don't count, however many there are.
 - Repeats are told apart by their times. If the phone mixes several uploads' repeats, or their times are wrong or all the same, an upload may stay pending until it's sent whole by itself.
 - If all that arrives of a new backup is word for word in earlier books, it's taken for repeats of them. It isn't listed or asked for, so only `OK joined` says that a backup is safe.
+
+## How additions are joined
+Additions share references, limits, repeats, strays and `DROP` with other uploads. The new book is the base followed by the new text. It's saved as a book of its own, or keeps its number if the phone has it already. Any of the phone's books can be a base, any number of times.
+
+An addition that has all its parts stays pending in these cases:
+
+| `PENDING` says | Because | Is it asked for? |
+|-|-|-|
+| `waiting` and a checksum | None of the phone's books has its base's checksum. | No |
+| `oversize` | The book would have over 100,000 bytes. | No |
+| `ambiguous` | No text agrees with the closing fragment, or several do, or two books have its base's checksum. | Yes |
+
+The `TEXT` that saves a book also joins the additions that this completes, under any reference, and those that they complete in turn. `OK joined` lists them all, each after its base. They're saved together, so if the phone's quota hasn't room for them all, the `TEXT` gets `ERR full`. `DROP` some, and pass it again.
+
+There are these limits:
+- Repeats can't tell two bases with one checksum apart. `DROP` the addition, and have the phone send the whole book or add to another.
+- If one upload's beginning and an addition's end come in one go, they look like a garbled addition. Nothing is asked for while that's `waiting`, even if the other upload is its base. A phone that only adds to the book on its last receipt never has to wait.
+- Waiting additions count towards the 16 fragments for a part, so the phone should give each a new reference.
 
 ## Strays
 A garbled text, or a saved book that's sent again with other cuts, leaves fragments that no book needs. So take any closing fragment that has the checksum of a book joined under the same phone, reference and part count. It, and each fragment that was sent together with it, is a *stray* if it's pending.
@@ -78,9 +120,9 @@ That's a guess, with these limits:
 - Versions of the server from before strays didn't record when a copy that they let go was sent. A leftover whose closing fragment they let go is taken for an upload too.
 
 ## Which book to restore
-**Restore the book with the latest time, rather than the highest number.** `BOOKS` is in order of number, and an old upload may be joined after a newer one.
+**Restore the newest book, which has the latest time, and among those the highest number.** `BOOKS` is in order of number, and an old upload may be joined after a newer one.
 
-A book's time is that of the earliest pending fragment that went into it. But one that was sent together with a fragment that isn't in the book is passed over, unless it's the book's closing fragment or was sent together with that.
+A book's time is that of the earliest pending fragment that went into it. But one that was sent together with a fragment that isn't in the book is passed over, unless it's the book's closing fragment or was sent together with that. An addition's time is raised to its base's, as that stands at the join, if that's later.
 
 When `TEXT` joins a book that the phone already has, the book keeps its number and takes the later of the two times. `OK known` changes no book's time.
 
@@ -90,17 +132,40 @@ Those are guesses too, with these limits:
 - A backup that's made again with the same reference, part count and closing fragment looks like repeats, so its time stays. The phone should give each backup a new reference.
 - Books that were saved before these rules aren't dated afresh.
 
+### Restoring a long book in steps
+One upload carries about 39,000 plain letters, and fewer wide ones, so `SEND` gives `ERR unsendable` for a longer book. Send an earlier book whole, and then each later one as an addition to the last that the phone has. Say that `BOOKS` lists four books of 25,000, 50,000, 75,000 and 100,000 bytes, each of which begins with the one before:
+
+    > SEND +233551112222 4
+    ERR unsendable
+    > SEND +233551112222 1
+    OK 163
+    …
+    > SEND +233551112222 2 1
+    OK 163
+    …
+    > SEND +233551112222 3 2
+    OK 163
+    …
+    > SEND +233551112222 4 3
+    OK 163
+    …
+
+A step can skip any number of books. If it gets `ERR unsendable`, as `SEND +233551112222 4 2` does here, take a book in between.
+
 ## What's proved, and what's tested
 The numbers are those of the rules in NOTES.md. A pile is the fragments that have one phone, reference and part count. The proofs take the store's word for its tables, and say nothing about a call that panics or never ends.
 
 **Proved:**
-- **Joining (1).** Each book that `TEXT` saves is one held piece for each part of that fragment's pile, in order, and its text agrees with the checksum in the closing fragment.
-- **Ambiguity (2).** In a pile of at most 1,024 ways, the search misses no way that agrees. After a `TEXT` to such a pile, a closing fragment that just one text agrees with has been joined, and one that two agree with is still pending if it was before. In a larger pile, nothing is joined that the search reports as ambiguous, but it may not find the rival, or the book.
-- **Nothing is lost (3).** When `TEXT` succeeds, its piece is pending or in a book, and each piece that was pending still is, unless it's now in a saved book. If a copy of a pending piece is let go, one that was sent no earlier is kept. `DROP` discards just one pile's pending copies, and with a time, just those sent before it. Neither changes another pile or another phone's books.
+- **Joining (1, 10).** Each book that `TEXT` saves is one held piece for each part of one of that phone's piles, in order, and its text agrees with the checksum in the closing fragment. If it's an addition, those pieces follow the text of one of that phone's saved books, which has the base's checksum, and it has at most 100,000 bytes.
+- **Ambiguity (2).** In a pile of at most 1,024 ways, the search misses no way that agrees. After a `TEXT` to such a pile, a closing fragment that just one text agrees with has been joined, unless it's an addition that has no base, several, or no room. One that two agree with is still pending if it was before. No addition is joined if two books had its base's checksum before the `TEXT`. In a larger pile, nothing is joined that the search reports as ambiguous, but it may not find the rival, or the book.
+- **No addition is left waiting (11).** When `TEXT` saves a base, it joins each addition to it that's in a pile of at most 1,024 ways, and has one text, one base and room. So it does with the additions to those, and so on. Larger piles are only tested.
+- **Nothing is lost (3).** When `TEXT` succeeds, its piece is pending or in a book, and each piece that was pending still is, unless it's now in a saved book. If a copy of a pending piece is let go, one that was sent no earlier is kept. `DROP` discards just one pile's pending copies, and with a time, just those sent before it. Neither changes another phone's piles or books. `DROP` changes no other pile, and `TEXT` only marks pieces as joined, in those that hold an addition.
 - **No change of any kind (9)** removes a book, alters its number or text, puts its time back, marks a piece as joined unless a saved book of that phone has it, or forgets such a mark.
-- **A book that's joined** is saved with that join's time, or keeps its own if that's later. Working out a join's time is only tested.
+- **A book that's joined** is saved with that join's time, or keeps its own if that's later. Working out a join's time, and looking up its base's, are only tested.
 - **A well-formed fragment is refused** only when the phone is at a quota, or when 16 other pieces are pending for its part and the search has put it in no book, now or earlier. The proof stops short of the disk, which can also fail.
 - **Sending a book (4, 6).** Its texts parse as the parts of one upload, in order, whose pieces spell the book and end with its checksum. They're cut only between letters, and no such cutting takes fewer texts. It's refused only if there's none of 255 texts or fewer. Where the letters begin, and how much room each character takes, are only tested.
+- **Sending to a phone that has a book.** It gets the whole book, or else fewer texts that spell just the letters after the held text, and end with both checksums. No cutting of either kind takes fewer texts, and it's refused only if neither fits in 255.
+- **Receipts (12).** A receipt names the newest of the phone's books in the data that it reads, and there's none only if there are no books. That this data is safely on disk is only tested.
 - **Asking for repeats (6).** Read as this page describes, the texts name each wanted part and no other, and no entries that name them all would fit in fewer texts. Each pile with a pending fragment is looked at once. Which of its parts are wanted is only tested, but for the next line.
 - **Strays (8).** No part is wanted of a pile whose pending fragments were all found to be strays. Finding them is only tested, and so is that they add nothing to an upload's request.
 - **Signing in (7).** The saved data is read or changed only for a connection that has shown a valid token, apart from the store's own start-up and upkeep.
@@ -108,4 +173,4 @@ The numbers are those of the rules in NOTES.md. A pile is the fragments that hav
 
 **Checked on every call,** with a proof that no code can skip the check: a book agrees with its checksum (1), and a text that's made for sending is within its encoding's limit (5). The store also checks that no change removes a book, alters its text or puts its time back.
 
-**Only tested:** reading a request and writing its reply, including that `BOOK`, `SEND` and `ASK` pass on the right book and texts; the GSM alphabet and the finding of letters; that the search finds books in a pile of over 1,024 ways; that a pending upload keeps the pieces that it shares with earlier books; a book's number and time, and that `OK known` changes neither; what `PENDING` lists; that repeats recover uploads over a network that loses and delays texts, within the limits above; that gateways can act at once; and that confirmed fragments and books survive a crash or a power failure. Strays, books' times and `DROP` with a time are compared with a log of every text, in [src/model.tests](src/model.tests).
+**Only tested:** reading a request and writing its reply, including that `BOOK`, `SEND`, `ASK` and `RECEIPT` pass on the right book and texts; the GSM alphabet and the finding of letters; that the search finds books in a pile of over 1,024 ways; that a pending upload keeps the pieces that it shares with earlier books; a book's number and time, and that `OK known` changes neither; what `PENDING` lists, and that `waiting` and `oversize` additions aren't asked for; the order of the numbers in `OK joined`; that repeats recover uploads over a network that loses and delays texts, within the limits above; that gateways can act at once; and that confirmed fragments and books survive a crash or a power failure. Strays, books' times and `DROP` with a time are compared with a log of every text, and so are the books that additions make in any order, in [src/model.tests](src/model.tests).
