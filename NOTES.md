@@ -1,7 +1,7 @@
 # Notes
 
 ## Open questions
-- Is an addition `waiting` if its base isn't saved, and its parts came at different times and don't agree with its checksum? It may have them all, with one garbled. Or it may lack some, and the rest be another upload's, even the base's, which would then never be asked for. The server can't tell which, so for now it's `ambiguous` and is asked for. If the parts agree, or all came in one go, it's `waiting`.
+None.
 
 ## Rules that must always hold
 1. Fragments are never joined into a book unless the closing checksum agrees.
@@ -16,6 +16,8 @@
 10. An addition only ever makes a book that is one of that phone's saved books, followed by exactly the text that was sent.
 11. In whatever order texts arrive, no addition is left waiting for a base that's saved.
 12. A receipt only names a book that's safely saved.
+13. A copy is, letter for letter, the book that was named.
+14. `COPY` changes nothing of any phone but the one that it copies to.
 
 ## Other rules
 - An upload has at most 255 parts, and an incoming text has to fit in one message. A book may have 100,000 bytes, and an addition that would make a larger one is `oversize`, stays pending and isn't asked for.
@@ -24,24 +26,28 @@
 - Times never rule a join out, however far apart they are.
 - Fragments count as sent together while their part numbers rise and no more than an hour passes between them.
 - A book is joined by the first `TEXT` that can join it. A rival fragment that arrives later doesn't undo it, and stays pending.
-- `DROP` joins nothing. If it removes an upload's rival, the upload is listed as `ambiguous` until the next `TEXT` with its reference and part count, even one that's passed again, or one that saves the base of a pending addition with those.
+- `DROP` joins nothing. If it removes an upload's rival, the upload is listed as `ambiguous` until the next `TEXT` with its reference and part count, even one that's passed again, or a `TEXT` or `COPY` that first saves the base of a pending addition with those.
 - A fragment that's in a book can also be used by a later upload with the same reference and part count.
-- An addition's base is found by its checksum. If two of the phone's books have that, the addition is `ambiguous`. While none does, one that has all its parts is `waiting`, and isn't asked for.
-- The `TEXT` that saves a book also joins the additions that this completes, under any reference, and those that they complete in turn. If the phone's quota hasn't room for all of those books, it gets `ERR full` and saves none.
+- An addition's base is found by its checksum. If two of the phone's books have that, the addition is `ambiguous`.
+- While an addition's base isn't saved, it's `waiting` and isn't asked for if it has all its parts, and they agree with its checksum or all came in one go. If they came at different times and don't agree, it's `ambiguous` and is asked for, since some may be another upload's, even the base's.
+- The `TEXT` or `COPY` that saves a book also joins the additions that this completes, under any reference, and those that they complete in turn. If the phone's quota hasn't room for all of those books, it gets `ERR full` and saves none.
 - `OK joined` has a number for each upload that was joined, so a base and an empty addition to it give `1 1`. Additions that were waiting for the same base are saved in the order that they were sent.
+- `COPY` replies with the copy's number alone, even if it joins additions. An empty one that was waiting gives the copy its own time, if that's later.
+- A `COPY` of a text that the phone already has joins nothing, and needs no room in the quota.
+- A copied book has no reference or part count, so it makes no fragment a stray. An unfinished upload of the same text is still asked for.
 - An addition with two bases is `ambiguous`, even if one or both have no room for it. One that's garbled is `ambiguous` until it's known to be `oversize`.
 - An addition's time is raised to its base's, as that stands at the join.
 - `RECEIPT` names the newest book, which has the latest time, and among those the highest number.
 - `SEND` with a held book lists an addition only if the book begins with that one's text, at the start of a letter, and the addition takes fewer texts than the whole.
-- A phone's books are numbered from 1 in the order that they're joined.
+- A phone's books are numbered from 1 in the order that they're joined or copied to it.
 - The gateway starts every request for repeats, and every return of a book.
 - The fewest texts are the fewest that our formats allow, without compressing or respelling the book.
-- `ASK`, `SEND` and `RECEIPT` change nothing, so each gives the same texts until the fragments change.
+- `ASK`, `SEND` and `RECEIPT` change nothing, so each gives the same texts until the fragments or books change.
 - A book is sent back with its number, modulo 256, as its reference. Its last text may hold only the checksum.
 - A letter includes its tone marks and accents. A book that can't be sent in 255 texts without splitting one gets `ERR unsendable`, and can still be read with `BOOK`.
 - Every gateway that has signed in can reach every phone's books.
-- A phone may have 10,000 books, and 10,000 parts with pending fragments. Beyond that, `TEXT` gets `ERR full`.
+- A phone may have 10,000 books, and 10,000 parts with pending fragments. Beyond that, `TEXT` or `COPY` gets `ERR full`.
 - For one phone, reference, part count and part number, 17 fragments are held for the search, always including the latest. To make room, one that's in a book or was sent again later is let go: the first to arrive, but a book's before a stray's, and last those that came with a pending upload.
-- A copy that's let go still counts in deciding what was sent together. Its time, part number and checksums are kept for good, under no quota.
+- A fragment's copy that's let go still counts in deciding what was sent together. Its time, part number and checksums are kept for good, under no quota.
 - A fragment that's in a book is never pending again, however many books came after it. Once it has been let go, a later upload can use it only when it's sent again. The first version of the server kept no record of those that it let go, so a repeat of one of them is taken as new.
 - A line of over 4,096 bytes, or five minutes of silence, closes the connection without a reply.
