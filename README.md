@@ -102,6 +102,8 @@ An addition that has all its parts stays pending in these cases:
 | `oversize` | The book would have over 100,000 bytes. | No |
 | `ambiguous` | No text agrees with the closing fragment, or several do, or two books have its base's checksum. | Yes |
 
+If its parts came at different times and don't agree with its checksum, it's `ambiguous` even with no base saved, since some of them may be another upload's.
+
 The `TEXT` that saves a book also joins the additions that this completes, under any reference, and those that they complete in turn. `OK joined` lists them all, each after its base. They're saved together, so if the phone's quota hasn't room for them all, the `TEXT` gets `ERR full`. `DROP` some, and pass it again.
 
 There are these limits:

@@ -898,6 +898,14 @@ test "a waiting addition is told from the upload that came between its parts" {
     == ["2 2 2027-01-11T10:00:00.000Z waiting ddd3426b", "2 2 2027-01-12T10:00:00.000Z missing 2"]
 }
 
+test "with no base, an addition whose parts came apart and don't agree is asked for" {
+  var state = State.new()
+  expect receive_on(edit state, 11, ["020102K?k? "]) == "OK pending"
+  expect receive_on(edit state, 12, week_2[1..]) == "OK pending"
+  expect pending_lines(edit state) == ["2 2 2027-01-11T10:00:00.000Z ambiguous"]
+  expect asked_for(edit state) == [(2, 2, 1), (2, 2, 2)]
+}
+
 test "a base that lost its end isn't hidden by an addition that lost its beginning" {
   var state = State.new()
   base = upload(2, ["Ama ", "5. "])
