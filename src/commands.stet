@@ -13,14 +13,14 @@ pub fn run(edit state: State, command: Command) -> Text {
 
   // A fragment that's confirmed is held for the search, even if a book has it already. Only a book
   // takes one that was pending before.
-  claim if succeeds and command is :receive(_, sent, fragment) {
-    is_kept(state, pile_of(command).slot_key(fragment.part - 1), fragment.piece, sent)
+  claim if succeeds and command is :receive(phone, sent, fragment) {
+    is_kept(state, pile_of(phone, fragment).slot_key(fragment.part - 1), fragment.piece, sent)
       and keeps_pending(old state, state)
   }
 
-  claim if succeeds and command is :receive(_, _, _) {
-    joins_rightly(old state, state, pile_of(command))
-      and only_marks_others(old state, state, pile_of(command))
+  claim if succeeds and command is :receive(phone, _, fragment) {
+    joins_rightly(old state, state, pile_of(phone, fragment))
+      and only_marks_others(old state, state, pile_of(phone, fragment))
   }
 
   claim if succeeds and command is :drop(id, cutoff) {
@@ -29,25 +29,19 @@ pub fn run(edit state: State, command: Command) -> Text {
 
   // A fragment is refused only for want of room. One that's in a book, or completes one, never
   // finds its slot full.
-  claim if fails and command is :receive(_, _, fragment) {
-    has_no_room(old state, state, pile_of(command), fragment)
+  claim if fails and command is :receive(phone, _, fragment) {
+    has_no_room(old state, state, pile_of(phone, fragment), fragment)
   }
 
   match command {
     :receive(phone, sent, fragment) => take_fragment(edit state, phone, sent, fragment)
     :drop(id, cutoff) => drop_pile(edit state, id, cutoff)
+    :copy_book(original, other) => "OK {state.add_book(other, state.book(original))}"
   }
 }
 
-spec fn pile_of(command: Command) -> PileId {
-  match command {
-    :receive(phone, _, fragment) => PileId {
-      phone,
-      reference: fragment.reference,
-      count: fragment.count,
-    }
-    :drop(id, _) => id
-  }
+spec fn pile_of(phone: Phone, fragment: Fragment) -> PileId {
+  PileId { phone, reference: fragment.reference, count: fragment.count }
 }
 
 // Whether other piles and other phones' books are unchanged, and this phone still has its books.

@@ -68,7 +68,8 @@ test "a rejected request is told why" {
 
 test "any line gets a reply" (name: Text, arguments: Text) {
   var state = State.new()
-  expect not send(edit state, "{each(name, "TEXT {ama}", "BOOK")} {arguments}").is_empty()
+  expect not send(edit state, "{each(name, "TEXT {ama}", "BOOK", "COPY {ama}")} {arguments}")
+    .is_empty()
 }
 
 test "a book is read back with its letters, spaces and line breaks" {
@@ -580,9 +581,9 @@ test "lost parts that are also in old books are placed once they come with the c
 // ## Strays
 
 // Returns the reply to the last text.
-fn receive_on(edit state: State, day: Int, texts: [Text]) -> Text {
+fn receive_on(edit state: State, day: Int, texts: [Text], phone: Str = ama) -> Text {
   var reply = ""
-  for text in texts { reply = send(edit state, request_on(day, text)) }
+  for text in texts { reply = send(edit state, request_on(day, text, phone)) }
   reply
 }
 
@@ -1110,4 +1111,99 @@ test "a book that's too long to send whole is restored in steps" {
   }
 
   expect state.book((kofi, 4)).text == "x".repeat(100_000)
+}
+
+// ## Copying a book
+
+// Ama's is the circle's old number, and Kofi's is the new one.
+fn kofi_sends(edit state: State, day: Int, texts: [Text]) -> Text {
+  receive_on(edit state, day, texts, kofi)
+}
+
+fn state_with_two_weeks() -> State {
+  var state = state_with_week_1()
+  expect receive_on(edit state, 11, week_2) == "OK joined 2"
+  state
+}
+
+const two_weeks_listed = "OK 2\n1 2027-01-04T10:00:00.000Z 7\n2 2027-01-11T10:00:00.000Z 17"
+
+test "a copy is a book like any other, and the new phone can add to it" {
+  var state = state_with_two_weeks()
+  expect send(edit state, "COPY {ama} 2 {kofi}") == "OK 1"
+  expect send(edit state, "BOOKS {kofi}") == "OK 1\n1 2027-01-11T10:00:00.000Z 17"
+  expect send(edit state, "BOOK {kofi} 1") == `OK "Ama 5. Kɔkɔ 8. "`
+  expect send(edit state, "RECEIPT {kofi}") == receipt_for("8068b804")
+  expect send(edit state, "SEND {kofi} 1") == "OK 1\nucs2 \"010101Ama 5. Kɔkɔ 8. 8068b804\""
+
+  expect send(edit state, "COPY {ama} 2 {kofi}") == "OK 1"
+  expect kofi_sends(edit state, 18, week_3) == "OK joined 2"
+  expect send(edit state, "BOOKS {ama}") == two_weeks_listed
+  expect send(edit state, "RECEIPT {ama}") == receipt_for("8068b804")
+}
+
+test "a copy takes the next number but keeps its time, and fragments stay behind" {
+  var state = state_with_two_weeks()
+  expect kofi_sends(edit state, 12, ["050101Esi 1.34cd5477"]) == "OK joined 1"
+  expect receive_on(edit state, 13, ["070102Kofi "]) == "OK pending"
+  expect send(edit state, "COPY {ama} 1 {kofi}") == "OK 2"
+  expect send(edit state, "BOOKS {kofi}")
+    == "OK 2\n1 2027-01-12T10:00:00.000Z 6\n2 2027-01-04T10:00:00.000Z 7"
+  expect send(edit state, "RECEIPT {kofi}") == receipt_for("34cd5477")
+  expect send(edit state, "PENDING {kofi}") == "OK 0"
+  expect pending_lines(edit state) == ["7 2 2027-01-13T10:00:00.000Z missing 2"]
+}
+
+test "a book that's copied to a phone that has it keeps its number, and takes the later time" {
+  var state = state_with_two_weeks()
+  expect send(edit state, "COPY {ama} 2 {ama}") == "OK 2"
+  expect send(edit state, "BOOKS {ama}") == two_weeks_listed
+
+  expect kofi_sends(edit state, 19, ["090101Ama 5. ddd3426b"]) == "OK joined 1"
+  expect send(edit state, "COPY {ama} 1 {kofi}") == "OK 1"
+  expect send(edit state, "BOOKS {kofi}") == "OK 1\n1 2027-01-19T10:00:00.000Z 7"
+
+  expect send(edit state, "COPY {kofi} 1 {ama}") == "OK 1"
+  expect send(edit state, "BOOKS {ama}")
+    == "OK 2\n1 2027-01-19T10:00:00.000Z 7\n2 2027-01-11T10:00:00.000Z 17"
+  expect send(edit state, "RECEIPT {ama}") == receipt_for("ddd3426b")
+}
+
+test "a rejected COPY is told why, and a bad argument comes before a missing book" {
+  var state = state_with_two_weeks()
+  for (arguments, rejection) in [
+    ("{ama} 3 {kofi}", "missing"),
+    ("{ama} 0 {kofi}", "missing"),
+    ("{kofi} 1 {kofi}", "missing"),
+    ("{ama} 1", "bad"),
+    ("{ama} 1 ", "bad"),
+    ("{ama} x {kofi}", "bad"),
+    ("{ama} -1 {kofi}", "bad"),
+    ("{ama} 1 {kofi} 1", "bad"),
+    ("{ama} 3 0551112222", "bad"),
+    ("0201234567 1 {kofi}", "bad"),
+  ] {
+    expect send(edit state, "COPY {arguments}") == "ERR {rejection}"
+  }
+
+  expect send(edit state, "BOOKS {kofi}") == "OK 0"
+}
+
+test "a copy isn't mistaken for another book with its checksum" {
+  var state = State.new()
+  expect receive_on(edit state, 4, ["010101plumless4ddb0c25"]) == "OK joined 1"
+  expect kofi_sends(edit state, 4, ["010101buckeroo4ddb0c25"]) == "OK joined 1"
+  expect send(edit state, "COPY {ama} 1 {kofi}") == "OK 2"
+  expect send(edit state, "BOOK {kofi} 1") == `OK "buckeroo"`
+  expect send(edit state, "BOOK {kofi} 2") == `OK "plumless"`
+}
+
+test "books that are too long to send whole can be copied" {
+  set_time_limit(120s)
+  var state = state_with_the_largest_book()
+  expect send(edit state, "COPY {ama} 3 {kofi}") == "OK 1"
+  expect send(edit state, "COPY {ama} 4 {kofi}") == "OK 2"
+  expect state.book((kofi, 2)).text == "x".repeat(100_000)
+  expect send(edit state, "RECEIPT {kofi}") == receipt_for("fe071171")
+  expect texts_in(send(edit state, "SEND {kofi} 2 1")).size == 163
 }

@@ -71,9 +71,9 @@ pub fn text_request(phone: Str, sent: Duration, text: Text) -> Text {
 }
 
 // On its day in January, part 1 is sent at 10:00, and each other part five seconds after the last.
-pub fn request_on(day: Int, text: Text) -> Text {
+pub fn request_on(day: Int, text: Text, phone: Str = ama) -> Text {
   part = text.trim_prefix("+")[2..4].parse_digits(16) else panic("not a fragment")
-  text_request(ama, 24h * (day - 1) + 10h + 5s * (part - 1), text)
+  text_request(phone, 24h * (day - 1) + 10h + 5s * (part - 1), text)
 }
 
 // Two backups that share their first part, and the first of them with a part garbled on its way.

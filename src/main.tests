@@ -1,7 +1,9 @@
 // These tests run the real main on a simulated network, disk and clock.
 import tasks
 import server/scenarios { power_loss, set_disk_fault, start, write_bytes }
-import ./helpers { addition, ama, garbled_a, pages, request_on, text_request, upload, upload_a }
+import ./helpers {
+  addition, ama, garbled_a, kofi, pages, request_on, text_request, upload, upload_a,
+}
 
 with scenarios
 
@@ -224,5 +226,23 @@ test "whatever fails, a book that a receipt has named is kept" {
     if replies[1].any(reply => reply.contains("!ddd3426b")) {
       expect send("after", "BOOK {ama} 1") == `OK "Ama 5. "`
     }
+  })
+}
+
+test "a confirmed copy survives a power failure, and can be added to" {
+  with_server(() => {
+    sign_in("before")
+    expect send("before", request_on(4, "010101Ama 5. ddd3426b")) == "OK joined 1"
+    expect send("before", request_on(11, "020102Kɔkɔ ")) == "OK pending"
+    expect send("before", request_on(11, "+0202028. ddd3426b8068b804")) == "OK joined 2"
+    expect send("before", "COPY {ama} 2 {kofi}") == "OK 1"
+
+    power_loss()
+    start([])
+    sign_in("after")
+    expect send("after", "BOOKS {kofi}") == "OK 1\n1 2027-01-11T10:00:00.000Z 17"
+    expect send("after", "BOOK {kofi} 1") == `OK "Ama 5. Kɔkɔ 8. "`
+    expect send("after", "COPY {ama} 2 {kofi}") == "OK 1"
+    expect send("after", request_on(18, "+030101Yaw 2.8068b8046593e4b5", kofi)) == "OK joined 2"
   })
 }

@@ -19,6 +19,7 @@ pub type Query =
 pub type Command =
   | receive(phone: Phone, sent: Moment, fragment: Fragment)
   | drop(id: PileId, cutoff: Moment?)
+  | copy_book(original: BookKey, other: Phone)
 
 pub fn parse(line: [u8]) -> Request {
   text = line.utf8() else fail Rejection.unknown
@@ -30,6 +31,10 @@ pub fn parse(line: [u8]) -> Request {
     "ASK" => :query(:ask(parse_phone(arguments)))
     "RECEIPT" => :query(:receipt(parse_phone(arguments)))
     "DROP" => :command(parse_drop(arguments))
+    "COPY" => {
+      [phone, number, other] = arguments.split(' ').list() else fail Rejection.bad
+      :command(:copy_book(parse_book_key(phone, number), parse_phone(other)))
+    }
     "BOOKS" => :query(:books(parse_phone(arguments)))
     "BOOK" => {
       [phone, number] = arguments.split(' ').list() else fail Rejection.bad

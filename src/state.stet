@@ -20,7 +20,7 @@ fn is_phone(text: Str) -> Bool {
   1 <= digits.size <= 15 and digits[0] != '0' and digits.bytes.all(byte => byte.is_digit())
 }
 
-// Each phone's books are numbered from 1, in the order that they were joined.
+// Each phone's books are numbered from 1, in the order that they were joined or copied.
 pub type BookKey = (Phone, Int)
 
 data BookIndexes { checksum: store.Index<(Phone, u32)> }
@@ -522,7 +522,7 @@ fn State.gaps_with_pending(self, id: PileId, pile: Pile) -> List<TraceKey> {
 
 // ## Books
 
-// Returns the book's number. A book that the phone has sent before keeps the one that it had, and
+// Returns the book's number. A book that the phone already has keeps the one that it had, and
 // takes the later of the two times.
 pub fn State.add_book(edit self, phone: Phone, take book: Book) -> Int {
   claim if fails { @is_at_a_limit(phone) }
