@@ -36,7 +36,10 @@ pub fn run(edit state: State, command: Command) -> Text {
   match command {
     :receive(phone, sent, fragment) => take_fragment(edit state, phone, sent, fragment)
     :drop(id, cutoff) => drop_pile(edit state, id, cutoff)
-    :copy_book(original, other) => "OK {state.add_book(other, state.book(original))}"
+    :copy_book(original, other) => {
+      number = rounds.save_copy(edit state, other, state.book(original))
+      "OK {number}"
+    }
   }
 }
 

@@ -1207,3 +1207,62 @@ test "books that are too long to send whole can be copied" {
   expect send(edit state, "RECEIPT {kofi}") == receipt_for("fe071171")
   expect texts_in(send(edit state, "SEND {kofi} 2 1")).size == 163
 }
+
+test "a copy joins the additions that were waiting for it, and only on its new phone" {
+  var state = state_with_week_1()
+  yaw = "+233241234567"
+  for phone in [kofi, yaw] {
+    expect receive_on(edit state, 18, week_3, phone) == "OK pending"
+    expect receive_on(edit state, 11, week_2, phone) == "OK pending"
+  }
+
+  waiting = send(edit state, "PENDING {yaw}")
+  expect send(edit state, "COPY {ama} 1 {kofi}") == "OK 1"
+  expect send(edit state, "BOOKS {kofi}").lines()[1..] == [
+    "1 2027-01-04T10:00:00.000Z 7",
+    "2 2027-01-11T10:00:00.000Z 17",
+    "3 2027-01-18T10:00:00.000Z 23",
+  ]
+
+  expect send(edit state, "BOOK {kofi} 3") == `OK "Ama 5. Kɔkɔ 8. Yaw 2."`
+  expect send(edit state, "PENDING {kofi}") == "OK 0"
+  expect kofi_sends(edit state, 18, week_3) == "OK known"
+  expect saved_texts(state) == ["Ama 5. "]
+  expect send(edit state, "PENDING {yaw}") == waiting
+}
+
+test "a copy raises an earlier addition's time, and an empty addition raises the copy's" {
+  var state = state_with_week_1()
+  expect kofi_sends(edit state, 2, week_2) == "OK pending"
+  expect kofi_sends(edit state, 9, addition(4, "Ama 5. ", [""])) == "OK pending"
+  expect send(edit state, "COPY {ama} 1 {kofi}") == "OK 1"
+  expect send(edit state, "BOOKS {kofi}")
+    == "OK 2\n1 2027-01-09T10:00:00.000Z 7\n2 2027-01-04T10:00:00.000Z 17"
+}
+
+test "a garbled addition is asked for once its base is copied" {
+  var state = state_with_week_1()
+  expect kofi_sends(edit state, 11, ["020102K?k? ", week_2[1]]) == "OK pending"
+  expect send(edit state, "ASK {kofi}") == "OK 0"
+  expect send(edit state, "COPY {ama} 1 {kofi}") == "OK 1"
+  expect send(edit state, "ASK {kofi}") == "OK 1\ngsm7 \"?AgIBgAAA\""
+  expect kofi_sends(edit state, 12, week_2[..1]) == "OK joined 2"
+}
+
+test "an upload of a book that's been copied is still asked for, and makes no second book" {
+  var state = state_with_week_1()
+  texts = upload(7, ["Ama ", "5. "])
+  expect kofi_sends(edit state, 11, texts[1..]) == "OK pending"
+  expect send(edit state, "COPY {ama} 1 {kofi}") == "OK 1"
+  expect send(edit state, "PENDING {kofi}") == "OK 1\n7 2 2027-01-11T10:00:05.000Z missing 1"
+  expect kofi_sends(edit state, 12, texts[..1]) == "OK joined 1"
+}
+
+test "copying a book to its own phone joins nothing, even what a DROP has left without a rival" {
+  var state = state_with_week_1()
+  expect receive_on(edit state, 11, ["070102buckeroo"]) == "OK pending"
+  expect receive_on(edit state, 12, addition(7, "Ama 5. ", ["plumless", "!"])) == "OK pending"
+  expect send(edit state, "DROP {ama} 7 2 2027-01-12T00:00:00Z") == "OK 1"
+  expect send(edit state, "COPY {ama} 1 {ama}") == "OK 1"
+  expect saved_texts(state) == ["Ama 5. "]
+}

@@ -246,3 +246,36 @@ test "a confirmed copy survives a power failure, and can be added to" {
     expect send("after", request_on(18, "+030101Yaw 2.8068b8046593e4b5", kofi)) == "OK joined 2"
   })
 }
+
+test "when gateways pass a COPY twice and an addition at once, each book is saved once" {
+  with_server(() => {
+    for i in 0..3 { sign_in("gateway-{i}") }
+    expect send("gateway-0", request_on(4, upload(1, ["a"])[0])) == "OK joined 1"
+    copying = "COPY {ama} 1 {kofi}"
+    requests = [copying, copying, request_on(11, addition(2, "a", ["b"])[0], kofi)]
+    replies = simulate(only: [], () => tasks.map_index(3, i => send("gateway-{i}", requests[i])))
+
+    expect replies[..2] == ["OK 1", "OK 1"]
+    expect replies[2] == "OK pending" or replies[2] == "OK joined 2"
+    expect send("gateway-0", "BOOKS {kofi}")
+      == "OK 2\n1 2027-01-04T10:00:00.000Z 1\n2 2027-01-11T10:00:00.000Z 2"
+  })
+}
+
+// The second COPY has nothing to change, but mustn't be confirmed before the first is on disk.
+test "whatever fails, a copy is saved together with its addition, and before either reply" {
+  with_server(() => {
+    for i in 0..2 { sign_in("gateway-{i}") }
+    expect send("gateway-0", request_on(4, upload(1, ["a"])[0])) == "OK joined 1"
+    expect send("gateway-0", request_on(11, addition(2, "a", ["b"])[0], kofi)) == "OK pending"
+    replies = simulate(() => tasks.map_index(2, i => send("gateway-{i}", "COPY {ama} 1 {kofi}")))
+
+    power_loss()
+    start([])
+    sign_in("after")
+    books = send("after", "BOOKS {kofi}")
+    expect books.starts_with("OK 2") or (books == "OK 0" and not replies.has("OK 1"))
+    expect send("after", "COPY {ama} 1 {kofi}") == "OK 1"
+    expect send("after", "BOOK {kofi} 2") == `OK "ab"`
+  })
+}

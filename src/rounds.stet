@@ -1,5 +1,6 @@
-// Saves the books that a text completes, then the additions that were waiting for those, and so on.
-// Each round first marks its fragments in their piles, and then saves its books.
+// Saves a copied book or those that a text completes, then the additions that were waiting for
+// them, and so on. Each round first marks its fragments in their piles, and then saves its books.
+import ./book { Book }
 import ./fragment { Piece }
 import ./joining { Join }
 import ./pile { Pile }
@@ -104,6 +105,18 @@ pub fn save_with_additions(edit state: State, phone: Phone, first: [Join]) -> Li
   }
 
   numbers
+}
+
+// Saves a book as one of this phone's, and every addition that it leads to. Returns its own number.
+pub fn save_copy(edit state: State, phone: Phone, book: Book) -> Int {
+  is_new_base = state.base(phone, book.checksum) is none
+  number = state.add_book(phone, book)
+  if is_new_base {
+    joins = join_additions(edit state, phone, [book.checksum])
+    _ = save_with_additions(edit state, phone, joins)
+  }
+
+  number
 }
 
 // Returns the checksums that the phone had no book for until now.
