@@ -3,11 +3,11 @@ import crc
 import random
 import time
 import ./commands
-import ./helpers { addition, ama, at, checksum_of, text_request, upload }
+import ./helpers { addition, ama, at, checksum_of, kofi, text_request, upload }
 import ./pile { Held }
 import ./protocol
 import ./queries
-import ./state { PileId, State }
+import ./state { Phone, PileId, State }
 
 type Count = Int where 1 <= it <= 4
 
@@ -213,8 +213,8 @@ fn is_spelled(backup: Backup, arrived: [Text]) -> Bool {
   wanted.has("")
 }
 
-fn books_that_can_be_made(backups: [Backup], arrived: [Text]) -> List<Text> {
-  var books = List<Text>()
+fn books_that_can_be_made(backups: [Backup], arrived: [Text], copied: [Text] = []) -> List<Text> {
+  var books = copy copied
   for _ in backups {
     for backup in backups.filter(each => is_spelled(each, arrived)) {
       if backup.base is some(base) and not books.has(base) { continue }
@@ -225,12 +225,9 @@ fn books_that_can_be_made(backups: [Backup], arrived: [Text]) -> List<Text> {
   books.sorted()
 }
 
-test "in whatever order additions arrive, the books are just those that can be made so far" (
-  seed: u64,
-) {
-  set_time_limit(120s)
-  var rng = random.new(seed), state = State.new(), arrivals = List<Sent>(), arrived = List<Text>()
-  backups = draw_backups(edit rng)
+// The backups are sent a week apart, and their texts arrive in any order.
+fn draw_arrivals(edit rng: random.Rng, backups: [Backup]) -> List<Sent> {
+  var arrivals = List<Sent>()
   for week, backup in backups {
     for index, text in backup.texts {
       arrivals.push(Sent { time: 168h * week + 5s * index, part: index + 1, text })
@@ -238,7 +235,16 @@ test "in whatever order additions arrive, the books are just those that can be m
   }
 
   rng.shuffle(edit arrivals)
-  for sent in arrivals {
+  arrivals
+}
+
+test "in whatever order additions arrive, the books are just those that can be made so far" (
+  seed: u64,
+) {
+  set_time_limit(120s)
+  var rng = random.new(seed), state = State.new(), arrived = List<Text>()
+  backups = draw_backups(edit rng)
+  for sent in draw_arrivals(edit rng, backups) {
     before = state.map_books(ama, (_, book) => book.text).size
     reply = request(edit state, text_request(ama, sent.time, sent.text))
     arrived.push(sent.text)
@@ -262,4 +268,54 @@ test "in whatever order additions arrive, the books are just those that can be m
   }
 
   expect request(edit state, "ASK {ama}") == "OK 0"
+}
+
+// What one phone has sent, and the books that have been copied to it.
+data PhoneLog { phone: Phone, arrived: List<Text> = [], copied: List<Text> = [] }
+
+fn texts_of(state: State, phone: Phone) -> List<Text> {
+  state.map_books(phone, (_, book) => book.text)
+}
+
+fn listings_of(edit state: State, phone: Phone) -> List<Text> {
+  ["BOOKS", "PENDING", "ASK"].map(name => request(edit state, "{name} {phone}"))
+}
+
+// Each text comes from one phone or both, so a phone often gets a base only by a COPY.
+test "with copies among the texts, each phone's books are just those that it could have" (
+  seed: u64,
+) {
+  set_time_limit(120s)
+  var rng = random.new(seed), state = State.new()
+  var logs = [PhoneLog { phone: ama }, PhoneLog { phone: kofi }]
+  backups = draw_backups(edit rng)
+  for sent in draw_arrivals(edit rng, backups) {
+    silent = rng.below(3)
+    for index, edit log in logs {
+      if index == silent { continue }
+      _ = request(edit state, text_request(log.phone, sent.time, sent.text))
+      log.arrived.push(sent.text)
+    }
+
+    source = logs[rng.below(2)].phone
+    originals = texts_of(state, source)
+    if not originals.is_empty() {
+      index = rng.below(originals.size)
+      target = rng.below(2)
+      (other, bystander) = (logs[target].phone, logs[1 - target].phone)
+      books = texts_of(state, other)
+      listings = listings_of(edit state, bystander)
+
+      number = (books.find(originals[index]) else books.size) + 1
+      expect request(edit state, "COPY {source} {index + 1} {other}") == "OK {number}"
+      expect state.book((other, number)).text == originals[index]
+      expect listings_of(edit state, bystander) == listings
+      logs[target].copied.push_unique(originals[index])
+    }
+
+    for log in logs {
+      expect texts_of(state, log.phone).sorted()
+        == books_that_can_be_made(backups, log.arrived, log.copied)
+    }
+  }
 }
