@@ -33,6 +33,27 @@ pub fn run(edit state: State, command: Command) -> Text {
     has_no_room(old state, state, pile_of(phone, fragment), fragment)
   }
 
+  // The reply names the copy. Any addition that it completes in a small pile is joined.
+  claim if succeeds and command is :copy_book(original, other) {
+    (old state).book_at(original) is some(book) and any number: Int {
+      result == "OK {number}" and rounds.copies_rightly(old state, state, book, (other, number))
+    }
+  }
+
+  claim if succeeds and command is :copy_book(_, other) {
+    rounds.leaves_no_more(old state, state, other)
+      and keeps_pending(old state, state)
+      and spares_other_phones(old state, state, other)
+  }
+
+  // A book that exists is refused only for want of room, which one that's there already doesn't
+  // need.
+  claim if fails
+      and command is :copy_book(original, other)
+      and (old state).book_at(original) is some(book) {
+    state.is_at_a_limit(other) and not (old state).has_text(other, book.text)
+  }
+
   match command {
     :receive(phone, sent, fragment) => take_fragment(edit state, phone, sent, fragment)
     :drop(id, cutoff) => drop_pile(edit state, id, cutoff)
@@ -68,6 +89,13 @@ spec fn only_marks_others(before: State, after: State, id: PileId) -> Bool {
         is_kept(after, key, piece, sent) == is_kept(before, key, piece, sent)
       })
   }
+}
+
+// Whether nothing has changed of any phone but this one.
+spec fn spares_other_phones(before: State, after: State, phone: Phone) -> Bool {
+  after.has_traces_of(before)
+    and (every key: BookKey { key.0 == phone or after.book_at(key) == before.book_at(key) })
+    and every key: SlotKey { key.0 == phone or after.has_slot_of(before, key) }
 }
 
 spec fn is_kept(state: State, key: SlotKey, piece: Piece, sent: Moment) -> Bool {

@@ -109,6 +109,17 @@ pub fn save_with_additions(edit state: State, phone: Phone, first: [Join]) -> Li
 
 // Saves a book as one of this phone's, and every addition that it leads to. Returns its own number.
 pub fn save_copy(edit state: State, phone: Phone, book: Book) -> Int {
+  claim if fails {
+    state.is_at_a_limit(phone) and not (old state).has_text(phone, book.text)
+  }
+
+  claim if succeeds { copies_rightly(old state, state, book, (phone, result)) }
+  claim if succeeds {
+    only_marks(old state, state, phone) and marks_only_books(old state, state)
+  }
+
+  claim if succeeds { leaves_no_more(old state, state, phone) }
+
   is_new_base = state.base(phone, book.checksum) is none
   number = state.add_book(phone, book)
   if is_new_base {
@@ -226,20 +237,41 @@ pub spec fn is_ready(state: State, phone: Phone, join: Join) -> Bool {
   join.base is some(number) and state.can_extend(phone, number, checksum, bodies(join.way).size)
 }
 
-// Whether no book is lost, and each that's new or has a new time is made of a way that was found.
-// If that's an addition, it has at most 100,000 bytes, and its base had no rival beforehand.
+// Whether no book is lost, and each that's new or has a new time was rightly joined.
 pub spec fn adds_rightly(before: State, after: State, phone: Phone) -> Bool {
   after.has_books_of(before) and every key: BookKey {
-    after.book_at(key) == before.book_at(key) or any way: List<Piece> {
-      key.0 == phone
-        and after.book_at(key) is some(book)
-        and after.is_made_of(phone, book, way)
-        and is_found(after, phone, way)
-        and if way.last()?.base is some(checksum) {
-          book.text.size <= 100_000 and not before.has_twins(phone, checksum)
-        }
-    }
+    after.book_at(key) == before.book_at(key) or is_rightly_joined(before, after, phone, key)
   }
+}
+
+// Whether the book is this phone's, and is made of a way that was found. If that's an addition, it
+// has at most 100,000 bytes, and its base had no rival beforehand.
+spec fn is_rightly_joined(before: State, after: State, phone: Phone, key: BookKey) -> Bool {
+  any way: List<Piece> {
+    key.0 == phone
+      and after.book_at(key) is some(book)
+      and after.is_made_of(phone, book, way)
+      and is_found(after, phone, way)
+      and if way.last()?.base is some(checksum) {
+        book.text.size <= 100_000 and not before.has_twins(phone, checksum)
+      }
+  }
+}
+
+// Whether the book at `target` has the original's text and is no older, and is new only if its
+// phone lacked that text. No book is lost, and any other that's new or has a new time was rightly
+// joined.
+pub spec fn copies_rightly(before: State, after: State, original: Book, target: BookKey) -> Bool {
+  after.book_at(target) is some(book)
+    and book.text == original.text
+    and book.sent >= original.sent
+    and (before.book_at(target) is not none or not before.has_text(target.0, original.text))
+    and after.has_books_of(before)
+    and every key: BookKey {
+      key == target
+        or after.book_at(key) == before.book_at(key)
+        or is_rightly_joined(before, after, target.0, key)
+    }
 }
 
 // Whether a small pile has a pending closing fragment that ought to be joined, by this way.

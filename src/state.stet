@@ -245,6 +245,12 @@ pub spec fn State.has_checksum(self, phone: Phone, checksum: u32) -> Bool {
   }
 }
 
+pub spec fn State.has_text(self, phone: Phone, text: Str) -> Bool {
+  any number: Int {
+    @books.row((phone, number)) is some(book) and book.text == text
+  }
+}
+
 // Whether two of the phone's books have this checksum.
 pub spec fn State.has_twins(self, phone: Phone, checksum: u32) -> Bool {
   any one: Int, other: Int {
@@ -301,6 +307,8 @@ pub spec fn State.has_piles_of(self, earlier: State) -> Bool {
     and identical(@retired, earlier.retired)
     and identical(@retired_additions, earlier.retired_additions)
 }
+
+pub spec fn State.has_traces_of(self, earlier: State) -> Bool { identical(@traces, earlier.traces) }
 
 // ## Piles
 
@@ -533,6 +541,10 @@ pub fn State.add_book(edit self, phone: Phone, take book: Book) -> Int {
       and saved.checksum == (old book).checksum
   }
 
+  claim if (old self).has_text(phone, (old book).text) {
+    succeeds and (old @books).row((phone, result)) is not none
+  }
+
   // It never looks older than this backup, or than it did before.
   claim if succeeds {
     before = (old @books).row((phone, result)) else old book
@@ -541,6 +553,12 @@ pub fn State.add_book(edit self, phone: Phone, take book: Book) -> Int {
 
   claim every key: BookKey {
     @books.row(key) == (old @books).row(key) or (key.0 == phone and @books.row(key) == old book)
+  }
+
+  claim if succeeds {
+    every key: BookKey {
+      key == (phone, result) or @books.row(key) == (old @books).row(key)
+    }
   }
 
   for key in @books.all_with_key(it => it.checksum, (phone, book.checksum)).keys() {
