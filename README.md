@@ -49,6 +49,27 @@ The first week's backup is the whole book. After that, the phone sends an *addit
     > BOOK +233551112222 2
     OK "Ama 5. Kɔkɔ 8. "
 
+## Changing a circle's number
+The circle above loses its SIM. The gateway copies its newest book to the new number, whose first backup can then be an addition.
+
+    > BOOKS +233551112222
+    OK 2
+    1 2027-01-04T10:00:00.000Z 7
+    2 2027-01-11T10:00:00.000Z 17
+    > COPY +233551112222 2 +233241234567
+    OK 1
+    > RECEIPT +233241234567
+    OK 1
+    gsm7 "!8068b804"
+    > TEXT +233241234567 2027-01-18T10:00:00Z "+030101Yaw 2.8068b8046593e4b5"
+    OK joined 2
+    > BOOK +233241234567 2
+    OK "Ama 5. Kɔkɔ 8. Yaw 2."
+
+The copy has the original's text and time, and the new phone's next number. If that phone already has the text, that book keeps its number and takes the later of the two times. The old phone keeps all of its books and fragments.
+
+If the new phone's additions come first, they wait, and the `COPY` of their base joins them. It still replies with just the copy's number, so use `BOOKS` or `RECEIPT` to see the rest.
+
 ## The gateway's protocol
 A request is one line of UTF-8. A phone is in international form, a time is RFC 3339, numbers are decimal, and a text is a JSON string. A listing is `OK n` and then n lines.
 
@@ -62,11 +83,12 @@ A request is one line of UTF-8. A phone is in international form, a time is RFC 
 | `DROP phone reference count time` | The same, but it only discards those sent strictly before that time. Each copy of a repeated fragment goes by its own time. |
 | `BOOKS phone` | A listing of books: number, time, and size in bytes |
 | `BOOK phone number` | `OK "text"` |
+| `COPY phone number other` | `OK` and the book's number at the phone `other`, where it's now saved too |
 | `SEND phone number` | A listing of texts that carry the book, each after its encoding |
 | `SEND phone number held` | The same, for a phone that has book `held`. It's an addition to that if the book begins with its text, at the start of a letter, and that takes fewer texts. Otherwise it's the whole book. |
 | `RECEIPT phone` | A listing of one text that names the newest book, after its encoding, or `OK 0` if there are no books |
 
-A rejected request changes nothing, and gets `ERR` and a word from [src/rejection.stet](src/rejection.stet). The server closes the connection after `ERR denied` or `ERR later` (no sign-in), `ERR unknown`, and `ERR down` (the change may not have been saved). It's always safe to pass a `TEXT` again.
+A rejected request changes nothing, and gets `ERR` and a word from [src/rejection.stet](src/rejection.stet). The server closes the connection after `ERR denied` or `ERR later` (no sign-in), `ERR unknown`, and `ERR down` (the change may not have been saved). It's always safe to pass a `TEXT` or a `COPY` again.
 
 ## The phone's texts
 A text holds 160 septets of the GSM alphabet, or 70 units of UCS-2 if it has any other character.
@@ -104,7 +126,7 @@ An addition that has all its parts stays pending in these cases:
 
 If its parts came at different times and don't agree with its checksum, it's `ambiguous` even with no base saved, since some of them may be another upload's.
 
-The `TEXT` that saves a book also joins the additions that this completes, under any reference, and those that they complete in turn. `OK joined` lists them all, each after its base. They're saved together, so if the phone's quota hasn't room for them all, the `TEXT` gets `ERR full`. `DROP` some, and pass it again.
+The `TEXT` that saves a book also joins the additions that this completes, under any reference, and those that they complete in turn. `OK joined` lists them all, each after its base. They're saved together, so if the phone's quota hasn't room for them all, the `TEXT` gets `ERR full`. `DROP` some, and pass it again. A `COPY` joins them in the same way and under the same quota, but doesn't list them.
 
 There are these limits:
 - Repeats can't tell two bases with one checksum apart. `DROP` the addition, and have the phone send the whole book or add to another.
@@ -122,7 +144,7 @@ That's a guess, with these limits:
 - Versions of the server from before strays didn't record when a copy that they let go was sent. A leftover whose closing fragment they let go is taken for an upload too.
 
 ## Which book to restore
-**Restore the newest book, which has the latest time, and among those the highest number.** `BOOKS` is in order of number, and an old upload may be joined after a newer one.
+**Restore the newest book, which has the latest time, and among those the highest number.** `BOOKS` is in order of number, and an old upload may be joined, or an old book copied, after a newer one.
 
 A book's time is that of the earliest pending fragment that went into it. But one that was sent together with a fragment that isn't in the book is passed over, unless it's the book's closing fragment or was sent together with that. An addition's time is raised to its base's, as that stands at the join, if that's later.
 
@@ -160,8 +182,9 @@ The numbers are those of the rules in NOTES.md. A pile is the fragments that hav
 **Proved:**
 - **Joining (1, 10).** Each book that `TEXT` saves is one held piece for each part of one of that phone's piles, in order, and its text agrees with the checksum in the closing fragment. If it's an addition, those pieces follow the text of one of that phone's saved books, which has the base's checksum, and it has at most 100,000 bytes.
 - **Ambiguity (2).** In a pile of at most 1,024 ways, the search misses no way that agrees. After a `TEXT` to such a pile, a closing fragment that just one text agrees with has been joined, unless it's an addition that has no base, several, or no room. One that two agree with is still pending if it was before. No addition is joined if two books had its base's checksum before the `TEXT`. In a larger pile, nothing is joined that the search reports as ambiguous, but it may not find the rival, or the book.
-- **No addition is left waiting (11).** When `TEXT` saves a base, it joins each addition to it that's in a pile of at most 1,024 ways, and has one text, one base and room. So it does with the additions to those, and so on. Larger piles are only tested.
+- **No addition is left waiting (11).** When `TEXT` or `COPY` first saves a base, it joins each addition to it that's in a pile of at most 1,024 ways, and has one text, one base and room. So it does with the additions to those, and so on. Larger piles are only tested.
 - **Nothing is lost (3).** When `TEXT` succeeds, its piece is pending or in a book, and each piece that was pending still is, unless it's now in a saved book. If a copy of a pending piece is let go, one that was sent no earlier is kept. `DROP` discards just one pile's pending copies, and with a time, just those sent before it. Neither changes another phone's piles or books. `DROP` changes no other pile, and `TEXT` only marks pieces as joined, in those that hold an addition.
+- **Copying (13, 14).** When `COPY` succeeds, the book that was named exists, and the reply has the number of a book of `other` with just that text, and a time that's no earlier. If `other` had the text, it's a book that it had. Any other book that's new or has a new time was joined from `other`'s fragments, as above. No pending piece is lost, and nothing changes of any other phone. A book that exists is refused only if `other` lacks its text, and is at a quota or reaches one on the way. The copy's exact time, that it takes the next number, and that a rejected `COPY` changes nothing are only tested.
 - **No change of any kind (9)** removes a book, alters its number or text, puts its time back, marks a piece as joined unless a saved book of that phone has it, or forgets such a mark.
 - **A book that's joined** is saved with that join's time, or keeps its own if that's later. Working out a join's time, and looking up its base's, are only tested.
 - **A well-formed fragment is refused** only when the phone is at a quota, or when 16 other pieces are pending for its part and the search has put it in no book, now or earlier. The proof stops short of the disk, which can also fail.
@@ -175,4 +198,4 @@ The numbers are those of the rules in NOTES.md. A pile is the fragments that hav
 
 **Checked on every call,** with a proof that no code can skip the check: a book agrees with its checksum (1), and a text that's made for sending is within its encoding's limit (5). The store also checks that no change removes a book, alters its text or puts its time back.
 
-**Only tested:** reading a request and writing its reply, including that `BOOK`, `SEND`, `ASK` and `RECEIPT` pass on the right book and texts; the GSM alphabet and the finding of letters; that the search finds books in a pile of over 1,024 ways; that a pending upload keeps the pieces that it shares with earlier books; a book's number and time, and that `OK known` changes neither; what `PENDING` lists, and that `waiting` and `oversize` additions aren't asked for; the order of the numbers in `OK joined`; that repeats recover uploads over a network that loses and delays texts, within the limits above; that gateways can act at once; and that confirmed fragments and books survive a crash or a power failure. Strays, books' times and `DROP` with a time are compared with a log of every text, and so are the books that additions make in any order, in [src/model.tests](src/model.tests).
+**Only tested:** reading a request and writing its reply, including that `BOOK`, `SEND`, `ASK` and `RECEIPT` pass on the right book and texts; the GSM alphabet and the finding of letters; that the search finds books in a pile of over 1,024 ways; that a pending upload keeps the pieces that it shares with earlier books; a book's number and time, and that `OK known` changes neither; what `PENDING` lists, and that `waiting` and `oversize` additions aren't asked for; the order of the numbers in `OK joined`; that repeats recover uploads over a network that loses and delays texts, within the limits above; that gateways can act at once; and that confirmed fragments and books survive a crash or a power failure. Strays, books' times and `DROP` with a time are compared with a log of every text, and so are the books that additions and `COPY` make in any order, in [src/model.tests](src/model.tests).
