@@ -177,25 +177,37 @@ One upload carries about 39,000 plain letters, and fewer wide ones, so `SEND` gi
 A step can skip any number of books. If it gets `ERR unsendable`, as `SEND +233551112222 4 2` does here, take a book in between.
 
 ## What's proved, and what's tested
-The numbers are those of the rules in NOTES.md. A pile is the fragments that have one phone, reference and part count. The proofs take the store's word for its tables, and say nothing about a call that panics or never ends.
+The numbers are those of the rules in NOTES.md. A *pile* is the fragments that have one phone, reference and part count. It's *small* if there are at most 1,024 ways to choose the parts before the closing one, counting pieces that are already in books. Two wholly different uploads of 12 parts are too many.
+
+The proofs cover what the server does between reading a request and saving the change. They take the store's word for its tables, and say nothing about a call that panics or never ends. Any change can also fail with `ERR down`, if the disk fails or memory is full.
 
 **Proved:**
-- **Joining (1, 10).** Each book that `TEXT` saves is one held piece for each part of one of that phone's piles, in order, and its text agrees with the checksum in the closing fragment. If it's an addition, those pieces follow the text of one of that phone's saved books, which has the base's checksum, and it has at most 100,000 bytes.
-- **Ambiguity (2).** In a pile of at most 1,024 ways, the search misses no way that agrees. After a `TEXT` to such a pile, a closing fragment that just one text agrees with has been joined, unless it's an addition that has no base, several, or no room. One that two agree with is still pending if it was before. No addition is joined if two books had its base's checksum before the `TEXT`. In a larger pile, nothing is joined that the search reports as ambiguous, but it may not find the rival, or the book.
-- **No addition is left waiting (11).** When `TEXT` or `COPY` first saves a base, it joins each addition to it that's in a pile of at most 1,024 ways, and has one text, one base and room. So it does with the additions to those, and so on. Larger piles are only tested.
-- **Nothing is lost (3).** When `TEXT` succeeds, its piece is pending or in a book, and each piece that was pending still is, unless it's now in a saved book. If a copy of a pending piece is let go, one that was sent no earlier is kept. `DROP` discards just one pile's pending copies, and with a time, just those sent before it. Neither changes another phone's piles or books. `DROP` changes no other pile, and `TEXT` only marks pieces as joined, in those that hold an addition.
-- **Copying (13, 14).** When `COPY` succeeds, the book that was named exists, and the reply has the number of a book of `other` with just that text, and a time that's no earlier. If `other` had the text, it's a book that it had. Any other book that's new or has a new time was joined from `other`'s fragments, as above. No pending piece is lost, and nothing changes of any other phone. A book that exists is refused only if `other` lacks its text, and is at a quota or reaches one on the way. The copy's exact time, that it takes the next number, and that a rejected `COPY` changes nothing are only tested.
-- **No change of any kind (9)** removes a book, alters its number or text, puts its time back, marks a piece as joined unless a saved book of that phone has it, or forgets such a mark.
-- **A book that's joined** is saved with that join's time, or keeps its own if that's later. Working out a join's time, and looking up its base's, are only tested.
-- **A well-formed fragment is refused** only when the phone is at a quota, or when 16 other pieces are pending for its part and the search has put it in no book, now or earlier. The proof stops short of the disk, which can also fail.
-- **Sending a book (4, 6).** Its texts parse as the parts of one upload, in order, whose pieces spell the book and end with its checksum. They're cut only between letters, and no such cutting takes fewer texts. It's refused only if there's none of 255 texts or fewer. Where the letters begin, and how much room each character takes, are only tested.
+- **Joining (1, 10).** Each book that `TEXT` saves has one piece for each part of one of that phone's piles, in order, and agrees with the closing fragment's checksum. If it's an addition, those pieces follow one of that phone's saved books, which has the base's checksum, and the new book has at most 100,000 bytes.
+- **Ambiguity (2).** After a `TEXT` to a small pile, a closing fragment that just one text agrees with has been joined, unless it's an addition that has no base, several, or no room. A pending one that two texts agree with stays pending. In a larger pile, the server may miss the book, or join it though another text agrees too. In any pile, an addition isn't joined if two books already had its base's checksum.
+- **No addition is left waiting (11).** When `TEXT` or `COPY` first saves a base, it joins each addition to it that's in a small pile, and has one text, one base and room. It then joins the additions to those, and so on. Larger piles are only tested.
+- **Nothing is lost (3).** When `TEXT` succeeds, its piece is pending or in a saved book. After `TEXT` or `COPY`, so is each piece that was pending before. Of a pending piece that came several times, only the latest copy is sure to be kept.
+- **`DROP` (3)** discards just one pile's pending fragments, and with a time, just those sent before it.
+- **Phones are kept apart (14).** `TEXT` and `DROP` change no other phone's fragments or books. `COPY` changes only those of the phone that it copies to.
+- **Copying (13).** When `COPY` succeeds, its reply has the number of a book of `other` with exactly the named book's text, and a time that's no earlier. If `other` had that text, no second book is made. The only other books that it saves are joined from `other`'s fragments. The copy's exact time, and that it takes the next number, are only tested.
+- **Books are kept (9).** No change removes a book, alters its number or text, or puts its time back. A piece counts as joined only if a saved book of that phone has it, and it then does so for good.
+- **Only a lack of room gets `ERR full`.** `TEXT` or `COPY` gets it only if the phone is at a quota, or would reach one with the books that this completes. `TEXT` can also get it if 16 other pieces are pending for its part, and its own has gone into no book. A `COPY` of a text that `other` already has never gets it.
+- **Sending a book (4, 6).** Its texts read as the parts of one upload, in order, whose pieces spell the book and end with its checksum. They're cut only between letters, and no such cutting takes fewer texts. It's refused only if there's none of 255 texts or fewer.
 - **Sending to a phone that has a book.** It gets the whole book, or else fewer texts that spell just the letters after the held text, and end with both checksums. No cutting of either kind takes fewer texts, and it's refused only if neither fits in 255.
-- **Receipts (12).** A receipt names the newest of the phone's books in the data that it reads, and there's none only if there are no books. That this data is safely on disk is only tested.
-- **Asking for repeats (6).** Read as this page describes, the texts name each wanted part and no other, and no entries that name them all would fit in fewer texts. Each pile with a pending fragment is looked at once. Which of its parts are wanted is only tested, but for the next line.
+- **Receipts (12).** A receipt names the phone's book with the latest time, and among those the highest number. There's none only if there are no books. That this is the circle's latest backup isn't proved, since a book's time is a guess, and [can be wrong](REVIEWS.md).
+- **Asking for repeats (6).** Given the parts that are wanted, the texts name each of them and no other, and no entries that name them all would fit in fewer texts. Working out which parts are wanted is only tested.
 - **Strays (8).** No part is wanted of a pile whose pending fragments were all found to be strays. Finding them is only tested, and so is that they add nothing to an upload's request.
 - **Signing in (7).** The saved data is read or changed only for a connection that has shown a valid token, apart from the store's own start-up and upkeep.
 - A fragment that's written reads back the same.
 
 **Checked on every call,** with a proof that no code can skip the check: a book agrees with its checksum (1), and a text that's made for sending is within its encoding's limit (5). The store also checks that no change removes a book, alters its text or puts its time back.
 
-**Only tested:** reading a request and writing its reply, including that `BOOK`, `SEND`, `ASK` and `RECEIPT` pass on the right book and texts; the GSM alphabet and the finding of letters; that the search finds books in a pile of over 1,024 ways; that a pending upload keeps the pieces that it shares with earlier books; a book's number and time, and that `OK known` changes neither; what `PENDING` lists, and that `waiting` and `oversize` additions aren't asked for; the order of the numbers in `OK joined`; that repeats recover uploads over a network that loses and delays texts, within the limits above; that gateways can act at once; and that confirmed fragments and books survive a crash or a power failure. Strays, books' times and `DROP` with a time are compared with a log of every text, and so are the books that additions and `COPY` make in any order, in [src/model.tests](src/model.tests).
+**Only tested:**
+- Reading a request and writing its reply, including that `BOOK`, `SEND`, `ASK` and `RECEIPT` pass on the right book and texts, and that a rejected request changes nothing.
+- Where letters begin, and how much room each character takes in a text (4, 5, 6).
+- That books are found in a pile that isn't small, and that a pending upload keeps the pieces that it shares with earlier books.
+- A book's number and time, including that one that's joined again takes the later time, and that `OK known` changes neither.
+- What `PENDING` lists, that `waiting` and `oversize` additions aren't asked for, and the order of the numbers in `OK joined`.
+- That repeats recover uploads over a network that loses and delays texts, within the limits above.
+- That gateways can act at once, and that confirmed fragments and books, and those that a receipt has named, survive a crash or a power failure (3, 12).
+
+[src/model.tests](src/model.tests) compares strays, books' times and `DROP` with a log of every text. It does the same for the books that additions and `COPY` make in any order. Its tests of strays and times have no two texts with the same time, and date a book only by the copies that the server still holds.
