@@ -52,3 +52,46 @@ Each of these follows README.md or NOTES.md, and each was seen.
 
 11. SPEC.md says that ambiguous fragments stay pending, but in a pile of over 1,024 ways they may not. With two uploads of 12 parts, one beginning `plumless` is joined, though the other's `buckeroo` agrees just as well. And an addition to `plumless` is joined to `buckeroo` if only that is saved. Both need two texts with one checksum.
 12. Every book is held whole in memory, and none can be removed. With `STET_MEMORY` at 256 MB, 1,680 copies of a 99 KB book filled the server, and another phone's `TEXT` then got `ERR down`. One phone's quota allows about 1 GB.
+
+## 2027-01-08, at 9198ac1
+I looked where the review above didn't, and found two more bugs. Both are smaller than its two, and no book's text was lost or changed. The code is the same as it was then, so its bugs and gaps are still open. The numbers and the conventions for cases carry on from it.
+
+All of this was tried on the built server:
+- Data written by four earlier releases, singly and one after another, and then going back. Every book came through, and a release that couldn't keep all of the data refused to start.
+- Writes that fail and then work again, and a data folder that's moved, removed or replaced while in use. Each got `ERR down`. A `DROP` cut off before its time dropped nothing.
+- Over 5,000 piles of additions whose parts came in scraps, with their bases in any order.
+- Nearly 500 phones with up to 22 uploads of up to 25 parts under one reference, with times in whole seconds, and mostly with every text passed a second time. Once the network was good, answering `ASK` always brought the requests to an end.
+- About 60,000 texts with empty pieces, tied times and equal checksums, among `DROP`, `COPY` and kills. Nothing panicked, and a `TEXT` that was rejected or passed twice running changed no listing.
+- The time taken by long backups that differ in different places, and times from the years 0 and 9999 in one pile.
+
+### Bugs
+**3. An addition that's listed as `waiting` isn't always joined when its base comes, and the phone is asked to send all of it again.** This is rare: it took a large pile in many scraps, and showed in one of those 5,000.
+- *Input:* Five additions, a to e, have reference 7 and seven parts. The pieces of a are `"a1 "` to `"a7 "`, and its base is `"A. "`, so its texts run from `"070107a1 "` to `"+070707a7 be701701c969d824"`. The others are alike, with their own letters. These parts come, one group a day from the 1st to the 18th, with part n sent 5 × (n − 1) seconds after 10:00:00Z:
+
+      e1 e2 | d2 | c4 | b1 | d4 | a4 a6 | a7 | b3 | e5 | e3 | e7 | c1 c5 | b2 | a2 a3 | d1 | a1 a5 | b4 b5 b6 b7 | e4 e6
+
+  `PENDING` now lists a, b and e as `waiting`. On the 19th comes a's base, `"010101A. be701701"`.
+- *Right:* `OK joined 1 2`, and `RECEIPT` lists `"!c969d824"`. By NOTES.md, an addition whose parts came apart is only `waiting` if they agree with its checksum, and the `TEXT` that saves its base joins it (rule 11). README.md allows that a book may not be found in a large pile, but this one had been. It is joined if b's base or e's comes first.
+- *Got:* `OK joined 1`. The addition becomes `ambiguous`, `ASK` wants all seven parts, and `RECEIPT` names the base. A `COPY` of the base does the same. A repeat from the phone does join it, but after a lost SIM there may be none.
+
+**4. Repeats of long backups that differ near their beginning take minutes.** That's a book with its running totals at the top.
+- *Input:* Six uploads of 170 parts come under reference 7, one a day from the 4th, with five seconds between texts. In upload k, piece i is `"Week k page i. "` for parts 1 to 4 and 170, and otherwise `"Page i. "`, filled to 140 letters with `x`. But piece 85 is just `"Kɔkɔ 8. "`, and comes garbled as `"K?k? 8. "`. `ASK` wants every part. All six come again in the same way on the 10th and the 11th, and the gateway passes each day's 1,020 texts one after another.
+- *Right:* Seconds. If the uploads differ in parts 166 to 169 instead of 1 to 4, the two days take 5 s and 11 s.
+- *Got:* 88 s and 153 s. Meanwhile another phone's `TEXT`, on another connection, typically took 35 ms and then 93 ms, against 3 ms and 8 ms. Just two such uploads, which differ in their first ten parts, took 46 s for their sixth round of 340 texts. The answers were right, and no one text took half a second, so this matters when a gateway has a backlog.
+
+### For the owner to decide
+Each of these was seen, and all but the last follow README.md or NOTES.md.
+
+**More ways for `RECEIPT` to name an old book**
+
+13. Clearing an abandoned upload, as README.md suggests, can make it the newest book, since the phone still repeats it. `"070102Ama "` comes on the 4th, and is dropped. On the 11th come the garbled `"070102K?k? "` and `"0702028. 1b8d7f78"`. On the 12th the phone answers `ASK` for both uploads, and the old one, which ends with `"0702025. ddd3426b"`, is dated the 12th. Without the `DROP`, it's dated the 4th and the receipt is right.
+14. Copying books that have one time can reverse them. A late base has the same time as the addition that waited for it. After `COPY old 2 new` and then `COPY old 1 new`, the new phone's receipt names the base, and copying book 2 again doesn't mend it.
+15. README.md calls it always safe to pass a `COPY` again, but that takes the original's time as it is by then. Book 1 is copied, the new phone adds to it on the 11th, and the old phone sends an empty addition to it on the 12th. The same `COPY` again puts the new phone's receipt back to the copy.
+16. Data from the first release can do it too. It joined 20 uploads of `"week n"` and `"."` under reference 7. After an upgrade, a repeat of the first gets `OK joined 1`, and week 1 becomes the newest book.
+
+**A book can't be sent back or added to**
+
+17. README.md has a circle copy just its newest book. If that has 50,000 letters, `SEND new 1` gets `ERR unsendable`, and the new number has no earlier book to restore in steps from. Copying those afterwards can lead to 14. A step is also refused if its addition began with a tone mark and the whole book is too long, which can leave only `BOOK`.
+18. Once a book has 100,000 bytes, which is about four years at the ticket's rate, the circle's backups stop. Each week's addition gets `OK pending`, the receipt stays the same, and only `PENDING` says `oversize`. Nothing tells the phone.
+19. An addition that came in one go with its base's checksum garbled, as in `"+030101Yaw 2.ddd3426c30a265be"`, is `waiting` for good and isn't asked for, though its base is saved.
+20. If memory runs out during a change, the connection closes with no reply, where README.md says `ERR down`. It took `STET_MEMORY` at 256 MB, and a base of 38,000 bytes with 9,000 additions waiting. No book was saved, and the server carried on.
