@@ -686,6 +686,58 @@ test "a book makes no strays under another reference or part count" {
   expect asked_for(edit state) == [(7, 2, 1), (8, 3, 1), (8, 3, 2)]
 }
 
+// ## Fragments with the same time
+
+test "an unfinished upload is still asked for once the fragment that came after it is let go" {
+  var state = State.new()
+  expect receive_on(edit state, 4, ["070102Kofi ", "070102Ama ", "0702025. ddd3426b"])
+    == "OK joined 1"
+  for day in 5..=20 {
+    expect receive_on(edit state, day, upload(7, ["week {day}", "."])) == "OK joined {day - 3}"
+    expect pending_lines(edit state) == ["7 2 2027-01-04T10:00:00.000Z missing 2"]
+    expect send(edit state, "ASK {ama}") == "OK 1\ngsm7 \"?BwICAAAA\""
+  }
+}
+
+test "a stray stays one, however often the fragment that came after its closing one is repeated" {
+  var state = State.new()
+  esi: List<Text> = ["070303Esi 1.34cd5477"]
+  expect receive_on(edit state, 4, garbled_a + esi) == "OK pending"
+  expect receive_on(edit state, 5, upload_a) == "OK known"
+  for day in 6..=22 {
+    expect receive_on(edit state, day, esi) == "OK pending"
+    lines = pending_lines(edit state)
+    expect lines.size == 2 and lines[0] == garbled_stray and lines[1].ends_with("missing 1-2")
+    expect send(edit state, "ASK {ama}") == "OK 1\ngsm7 \"?BwMBgAAA\""
+  }
+}
+
+test "a fragment that's passed again after it was let go keeps its place" {
+  var state = State.new()
+  (first, second) = each(("Ama ", "Kofi "), ("plumless", "buckeroo"))
+  expect receive_on(edit state, 3, upload(7, [first, "1."])) == "OK joined 1"
+  expect receive_on(edit state, 4, ["070102{first}"]) == "OK known"
+  expect receive_on(edit state, 4, ["070102{second}", upload(7, [first, "1."])[1]]) == "OK known"
+  for day in 5..45 {
+    expect receive_on(edit state, day, upload(7, ["week {day}", "."])) == "OK joined {day - 3}"
+    if day == 25 {
+      expect receive_on(edit state, 4, ["070102{first}"]) == "OK known"
+    }
+
+    expect_unasked(edit state, ["7 2 2027-01-04T10:00:00.000Z stray 1"])
+  }
+}
+
+test "later books add nothing to a request once their closing fragments are let go" {
+  var state = State.new()
+  expect receive_on(edit state, 4, upload(7, pages("cut short", 2))[1..]) == "OK pending"
+  for day in 5..30 {
+    texts = upload(7, pages("day {min(day, 10)}", 2))
+    expect receive_on(edit state, day, if day <= 10 { texts } else { texts[1..] }).starts_with("OK")
+    expect asked_for(edit state) == [(7, 2, 1)]
+  }
+}
+
 // ## A book's time
 
 test "a backup isn't dated by a piece that it shares with an unfinished upload" {
