@@ -2,7 +2,9 @@
 import crc
 import random
 import time
+import ./bursts
 import ./commands
+import ./fragment { Fragment }
 import ./helpers { addition, ama, at, checksum_of, kofi, text_request, upload }
 import ./pile { Held }
 import ./protocol
@@ -38,6 +40,11 @@ fn draw_texts(seed: u64, count: Count) -> List<Sent> {
   arrivals.sorted_by(((turn, _)) => turn).map(((_, sent)) => sent)
 }
 
+// Returns such texts with their times rounded down to a whole step, so that many tie.
+fn draw_tied_texts(seed: u64, count: Count, step: Duration) -> List<Sent> {
+  draw_texts(seed, count).map(sent => Sent { ..sent, time: step * (sent.time.ms() / step.ms()) })
+}
+
 fn request(edit state: State, line: Str) -> Text {
   var draft = copy state
   reply = match protocol.parse(line) {
@@ -49,10 +56,10 @@ fn request(edit state: State, line: Str) -> Text {
   reply
 }
 
-// Groups the texts that were sent together.
+// Groups the texts that were sent together. The log is in the order that they first arrived.
 fn runs_in(log: [Sent]) -> List<List<Sent>> {
   var runs = List<List<Sent>>()
-  for sent in log.sorted_by(each => each.time) {
+  for sent in log.sorted_by(each => (each.time, each.part)) {
     if runs.last()?.last() is some(last) and last.part < sent.part and sent.time <= last.time + 1h {
       runs[runs.size - 1].push(sent)
     } else {
@@ -65,6 +72,41 @@ fn runs_in(log: [Sent]) -> List<List<Sent>> {
 
 fn held_copies(state: State, count: Count) -> List<Held> {
   state.pile(PileId { phone: ama, reference: 7, count }).slots.flat_map(slot => slot.copies)
+}
+
+fn as_sent(held: Held, part: Int, count: Count) -> Sent {
+  text = Fragment { reference: 7, part, count, piece: held.piece }.write()
+  Sent { time: held.sent - at(0s), part, text }
+}
+
+test "what's held is grouped as the whole log shows, whatever times are the same" (
+  seed: u64,
+  count: Count,
+) {
+  set_time_limit(120s)
+  var state = State.new(), log = List<Sent>()
+  id = PileId { phone: ama, reference: 7, count }
+  for sent in draw_tied_texts(seed, count, each(1s, 1m, 24h)) {
+    _ = request(edit state, text_request(ama, sent.time, sent.text)) catch :full { continue }
+    log.push_unique(sent)
+    if state.pending_piles(ama).is_empty() { continue }
+
+    pile = state.pile(id)
+    found = bursts.split(pile, state.history(id, pile)).map(burst => {
+      texts = burst.places.map(place => as_sent(pile.held(place), place.slot + 1, count))
+      (texts, burst.ends_a_book)
+    })
+
+    held = found.flat_map(((texts, _)) => texts)
+    checksums = state.map_books(ama, (_, book) => checksum_of(book.text))
+    expected = runs_in(log).map(run => {
+      ends_a_book = checksums.any(checksum => run[run.size - 1].text.ends_with(checksum))
+      (run.filter(each => held.has(each)), ends_a_book)
+    })
+
+    expect held.size == held_copies(state, count).size
+    expect found == expected.filter(((texts, _)) => not texts.is_empty())
+  }
 }
 
 // Reads "1-3,5".
