@@ -18,13 +18,14 @@ None.
 12. A receipt only names a book that's safely saved.
 13. A copy is, letter for letter, the book that was named.
 14. `COPY` changes nothing of any phone but the one that it copies to.
+15. A copy of a fragment that hasn't been dropped counts in deciding what was sent together, however many texts come after it.
 
 ## Other rules
 - An upload has at most 255 parts, and an incoming text has to fit in one message. A book may have 100,000 bytes, and an addition that would make a larger one is `oversize`, stays pending and isn't asked for.
 - A fragment's time is when the network accepted it from the phone, and not when the gateway passed it on.
 - Nothing expires by itself.
 - Times never rule a join out, however far apart they are.
-- Fragments count as sent together while their part numbers rise and no more than an hour passes between them.
+- Fragments count as sent together while their part numbers rise and no more than an hour passes between them. Those with the same time and part number go in the order that they first arrived.
 - A book is joined by the first `TEXT` that can join it. A rival fragment that arrives later doesn't undo it, and stays pending.
 - `DROP` joins nothing. If it removes an upload's rival, the upload is listed as `ambiguous` until the next `TEXT` with its reference and part count, even one that's passed again, or a `TEXT` or `COPY` that first saves the base of a pending addition with those.
 - A fragment that's in a book can also be used by a later upload with the same reference and part count.

@@ -142,6 +142,7 @@ That's a guess, with these limits:
 - If an upload loses its end, and a saved book's closing fragment comes straight after, its parts are taken for strays. The rest isn't asked for.
 - Each copy of a fragment is judged by itself. If a leftover comes without its closing fragment, even as a repeat of a stray, it's taken for an upload, and may be asked about until it's dropped.
 - Versions of the server from before strays didn't record when a copy that they let go was sent. A leftover whose closing fragment they let go is taken for an upload too.
+- Fragments with the same time and part number go in the order that they first arrived. Earlier versions didn't record that for a copy that they let go, so it goes first, and if they let several go, only the last counts.
 
 ## Which book to restore
 **Restore the newest book, which has the latest time, and among those the highest number.** `BOOKS` is in order of number, and an old upload may be joined, or an old book copied, after a newer one.

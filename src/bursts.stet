@@ -20,7 +20,7 @@ pub fn Burst.is_of(self, pile: Pile, way: [Piece]) -> Bool {
 }
 
 // A fragment that the phone has sent, and what's left of it.
-data Entry { sent: Moment, slot: Size, checksum: u32?, kept: Kept }
+data Entry { sent: Moment, slot: Size, rank: Int, checksum: u32?, kept: Kept }
 type Kept = held(Place) | let_go(Trace)
 
 // Returns the pile's bursts, earliest first. Every fragment that's held is in exactly one.
@@ -53,6 +53,7 @@ fn entries(pile: Pile, history: History) -> List<Entry> {
     found.push(Entry {
       sent: trace.sent,
       slot: trace.slot,
+      rank: trace.rank,
       checksum: trace.checksum,
       kept: :let_go(trace),
     })
@@ -63,12 +64,13 @@ fn entries(pile: Pile, history: History) -> List<Entry> {
     found.push(Entry {
       sent: held.sent,
       slot: place.slot,
+      rank: held.rank,
       checksum: held.piece.checksum,
       kept: :held(place),
     })
   }
 
-  found.sort_by(entry => (entry.sent, entry.slot))
+  found.sort_by(entry => (entry.sent, entry.slot, entry.rank))
   found
 }
 

@@ -1,6 +1,5 @@
 // The commands that write. Each edits a draft of the State, which is discarded if it's rejected.
 import ./fragment { Fragment, Piece }
-import ./history { trace_of }
 import ./pending
 import ./protocol { Command }
 import ./rejection { Rejection }
@@ -168,8 +167,9 @@ fn take_fragment(edit state: State, phone: Phone, sent: Moment, fragment: Fragme
   is_known = state.has_joined(id, fragment.part - 1, fragment.piece)
   has_room = is_known or pile.slots[fragment.part - 1].has_room_for(fragment.piece)
   in_use = pending.copies_in_use(pile, state.history(id, pile), fragment.part - 1)
-  let_go = pile.slots[fragment.part - 1].add(fragment.piece, sent, is_known, in_use)
-  if let_go is some(held) { state.save_trace(id, trace_of(fragment.part - 1, held)) }
+  rank = state.rank_for(id, pile, fragment.part - 1, fragment.piece, sent)
+  let_go = pile.slots[fragment.part - 1].add(fragment.piece, sent, is_known, in_use, rank)
+  if let_go is some(held) { state.save_trace(id, fragment.part - 1, held) }
 
   joins = rounds.join_pile(edit state, id, pile)
   spec marked = state

@@ -65,6 +65,22 @@ test "a stray is still one after many books and a power failure" {
   })
 }
 
+test "fragments with the same time keep their order through power failures" {
+  with_server(() => {
+    first: List<Text> = ["070102Kofi ", "070102Ama ", "0702025. ddd3426b"]
+    for days, texts in [first] + List.filled_by(20, n => upload(7, ["week {n}", "."])) {
+      sign_in("day-{days}")
+      for text in texts {
+        expect send("day-{days}", request_on(4 + days, text)).starts_with("OK")
+      }
+
+      expect send("day-{days}", "PENDING {ama}") == "OK 1\n7 2 2027-01-04T10:00:00.000Z missing 2"
+      power_loss()
+      start([])
+    }
+  })
+}
+
 test "additions are still waiting after a power failure, and their base joins them" {
   with_server(() => {
     sign_in("before")

@@ -1,5 +1,6 @@
 // A pile holds the fragments from one phone that have the same reference and part count. Since
 // references are reused, they may belong to several uploads.
+import server/store
 import ./fragment { Piece }
 
 const max_pending = 16
@@ -8,11 +9,24 @@ const max_pending = 16
 pub const max_copies = max_pending + 1
 
 // A fragment stays in its pile after it's joined. A late copy of it is then recognized, and a later
-// backup that has the same piece can still use it.
-pub data Held { piece: Piece, sent: Moment, is_joined: Bool = false }
+// backup that has the same piece can still use it. Of a part's copies that have one time, the first
+// to arrive has the lowest `rank`.
+pub data Held { piece: Piece, sent: Moment, is_joined: Bool = false, rank: Int = 0 }
 
 // Every fragment that claims one part number, in the order that they arrived.
 pub data Slot { copies: List<Held> = [] }
+
+pub Slot is store.Row {
+  version = 2
+
+  fn upgrade(take old: SlotV1) -> Slot {
+    Slot { copies: List.filled_by(old.copies.size, at => Held { ..old.copies[at], rank: at + 1 }) }
+  }
+}
+
+// Its copies had no ranks. They go after those that it had let go, which have rank 0.
+data SlotV1 { copies: List<Held> = [] }
+pub SlotV1 is store.Row
 
 // `slots[0]` is part 1, and the last slot has the closing fragments.
 pub data Pile { slots: List<Slot> } where slots.size >= 1
@@ -101,6 +115,7 @@ pub fn Slot.add(
   sent: Moment,
   was_joined: Bool = false,
   in_use: [Size] = [],
+  rank: Int = 0,
 ) -> Held? {
   // Making room never loses a piece that isn't in a book yet, whether it's old or new, or leaves
   // only an earlier copy of it.
@@ -126,7 +141,7 @@ pub fn Slot.add(
   if @copies.any(held => held.piece == piece and held.sent == sent) { return none }
 
   is_joined = was_joined or @has_joined(piece)
-  @copies.push(Held { piece, sent, is_joined })
+  @copies.push(Held { piece, sent, is_joined, rank })
   if @copies.size <= max_copies { return none }
 
   // A book's copy goes first, then a stray's, and a pending upload's last.

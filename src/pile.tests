@@ -56,3 +56,9 @@ test "a full slot lets go of a book's copy, then a stray's, and then a pending u
     expect slot.add(piece(90 + number), at(2h), in_use: [0])?.piece == piece(number)
   }
 }
+
+test "the copies in a slot from before ranks are ranked as they arrived" {
+  slot = Slot.upgrade(SlotV1 { copies: slot_of(3).copies })
+  expect slot.copies.map(held => (held.piece, held.rank))
+    == [(piece(0), 1), (piece(1), 2), (piece(2), 3)]
+}

@@ -1,11 +1,12 @@
 // The stored data, and the rules that every change to it has to follow.
+import crc
 import server/saved_state
 import server/store
 import ./bases { Base, Bases }
 import ./book { Book }
 import ./fragment { PartNumber, Piece, Reference }
-import ./history { History, Trace }
-import ./pile { Pile, Slot }
+import ./history { History, Trace, trace_of }
+import ./pile { Held, Pile, Slot }
 import ./rejection { Rejection }
 import ./ways { bodies, parts_of }
 
@@ -92,11 +93,24 @@ RetiredIndexes is store.Indexes<AdditionKey, ()> {
   }
 }
 
-// A pile's traces are in the order that they were sent, by time and then by slot.
-type TraceKey = (Phone, Reference, PartNumber, Moment, Int)
+// A pile's traces are in the order that they were sent, by time, then slot and then rank.
+type TraceKey = (Phone, Reference, PartNumber, Moment, Int, Int)
 
-fn PileId.trace_key(self, sent: Moment, slot: Size) -> TraceKey {
-  (@phone, @reference, @count, sent, slot)
+fn PileId.trace_key(self, sent: Moment, slot: Size, rank: Int) -> TraceKey {
+  (@phone, @reference, @count, sent, slot, rank)
+}
+
+fn with_first_rank(old: (Phone, Reference, PartNumber, Moment, Int)) -> TraceKey? {
+  (old.0, old.1, old.2, old.3, old.4, 0)
+}
+
+// `piece` has a pile, a slot, the CRC-32 of a piece's body, and its checksum or else 0.
+data TraceIndexes { piece: store.Index<(Phone, Reference, PartNumber, Int, u32, u32)> }
+
+TraceIndexes is store.Indexes<TraceKey, Trace> {
+  fn add_keys(edit self, key: TraceKey, trace: Trace) {
+    @piece.add((key.0, key.1, key.2, key.4, trace.body_sum, trace.checksum else 0))
+  }
 }
 
 pub type State {
@@ -108,11 +122,11 @@ pub type State {
   retired_additions: store.Table<AdditionKey, (), store.InMemory, RetiredIndexes> = store.Table(),
 
   // These are kept for good, since a fragment that was sent with one may arrive however late.
-  traces: store.Table<TraceKey, Trace> = store.Table(),
+  traces: store.Table<TraceKey, Trace, store.InMemory, TraceIndexes> = store.Table(),
   books: store.Table<BookKey, Book, store.InMemory, BookIndexes> = store.Table(),
 }
 
-pub State is store.Tables
+pub State is store.Tables { traces as store.key_version(2, by: with_first_rank) }
 
 pub const database = saved_state.Database<State>.new()
 
@@ -463,13 +477,43 @@ fn State.retire(edit self, key: SlotKey, piece: Piece) {
 
 // ## Copies that were let go
 
-pub fn State.save_trace(edit self, id: PileId, trace: Trace) {
-  @traces.put(id.trace_key(trace.sent, trace.slot), trace)
+pub fn State.save_trace(edit self, id: PileId, index: Size, held: Held) {
+  // A copy that was passed again has a trace already, and an older one may have another rank.
+  if @trace_of_copy(id, index, held.piece, held.sent) is some(earlier) {
+    @traces.remove(id.trace_key(held.sent, index, earlier.rank))
+  }
+
+  @traces.put(id.trace_key(held.sent, index, held.rank), trace_of(index, held))
+}
+
+fn State.trace_of_copy(self, id: PileId, index: Size, piece: Piece, sent: Moment) -> Trace? {
+  sums = (id.phone, id.reference, id.count, index, crc.crc32(0, piece.body), piece.checksum else 0)
+  tied = (id.phone, id.reference, id.count, sent)
+  traces = @traces.all_with_key(it => it.piece, sums).under(tied).values()
+  traces.first_where(trace => trace.is_of(piece))
+}
+
+// Returns the rank of a copy that's arriving. It goes after the others with its time and part
+// number, unless it's one of them that was let go.
+pub fn State.rank_for(
+  self,
+  id: PileId,
+  pile: Pile,
+  index: Size,
+  piece: Piece,
+  sent: Moment,
+) -> Int {
+  if @trace_of_copy(id, index, piece, sent) is some(trace) { return trace.rank }
+
+  tied = (id.phone, id.reference, id.count, sent, index)
+  ranks = @traces.all().under(tied).reversed().limit(1).values().map(trace => trace.rank)
+    + pile.slots[index].copies.filter(held => held.sent == sent).map(held => held.rank)
+  (ranks.max() else 0) + 1
 }
 
 // Looks up the history of a pile, which may have changed since it was saved.
 pub fn State.history(self, id: PileId, pile: Pile) -> History {
-  traces = @traces_near_pending(id, pile)
+  traces = @traces_near_held(id, pile)
   closings = pile.slots[id.count - 1].copies.filter(held => not held.is_joined)
   checksums =
     closings.filter_map(held => held.piece.checksum) + traces.filter_map(each => each.checksum)
@@ -486,13 +530,13 @@ fn State.has_book_in(self, id: PileId, checksum: u32) -> Bool {
     or @slots.read(id.slot_key(id.count - 1), slot => slot.closes_a_book(checksum)) == true
 }
 
-// Returns the traces on each side of each pending fragment, as far as its burst could reach. The
+// Returns the traces on each side of each copy that's held, as far as its burst could reach. The
 // rest aren't read, so a long history doesn't slow a pile down.
-fn State.traces_near_pending(self, id: PileId, pile: Pile) -> List<Trace> {
+fn State.traces_near_held(self, id: PileId, pile: Pile) -> List<Trace> {
   prefix = (id.phone, id.reference, id.count)
   if @traces.count_under(prefix) == 0 { return [] }
 
-  keys = @gaps_with_pending(id, pile)
+  keys = @gaps_with_held(id, pile)
 
   // A walk that meets the one before it would find nothing more.
   var earlier = Set<Trace>(), later = Set<Trace>()
@@ -511,14 +555,14 @@ fn State.traces_near_pending(self, id: PileId, pile: Pile) -> List<Trace> {
   earlier.union(later).keys()
 }
 
-// Returns one key from each gap between the pile's traces in which a pending fragment was sent.
-fn State.gaps_with_pending(self, id: PileId, pile: Pile) -> List<TraceKey> {
-  pending = pile.places().filter(place => not pile.held(place).is_joined)
+// Returns one key from each gap between the pile's traces in which a copy that's held was sent.
+fn State.gaps_with_held(self, id: PileId, pile: Pile) -> List<TraceKey> {
+  held = pile.places().map(place => (pile.held(place).sent, place.slot, pile.held(place).rank))
   var keys = List<TraceKey>(), gap_end: Trace? = none
-  for (sent, slot) in pending.map(place => (pile.held(place).sent, place.slot)).sorted() {
-    if gap_end is some(end) and (sent, slot) <= (end.sent, end.slot) { continue }
+  for (sent, slot, rank) in held.sorted() {
+    if gap_end is some(end) and (sent, slot, rank) <= (end.sent, end.slot, end.rank) { continue }
 
-    key = id.trace_key(sent, slot)
+    key = id.trace_key(sent, slot, rank)
     keys.push(key)
     next = @traces.all().under((id.phone, id.reference, id.count)).from(key).limit(1).values()
     if next.is_empty() { break }

@@ -1,4 +1,4 @@
-// These tests break the rule in `State.rules` on purpose, which the commands never do.
+// The first tests break the rule in `State.rules` on purpose, which the commands never do.
 import ./helpers { ama, at }
 
 fn checked_book(take text: Text, checksum: u32, sent: Duration = 0s) -> Book {
@@ -28,4 +28,17 @@ test "a book's time can go forward, but not back" {
     state => state.books.put((ama, 1), checked_book("123456789", 0xcbf43926, -1s))
   )
   expect not is_allowed(state => state.books.put((ama, 1), checked_book("", 0, 1s)))
+}
+
+test "a copy that an earlier version let go keeps its rank, and never has two traces" {
+  var state = State.new()
+  id = PileId { phone: ama, reference: 7, count: 2 }
+  held = Held { piece: Piece { body: "Ama " }, sent: at(0s), rank: 3 }
+  key = with_first_rank((id.phone, 7, 2, at(0s), 0)) else panic("every key can be upgraded")
+  state.traces.put(key, Trace { ..trace_of(0, held), rank: 0, long_sum: none })
+  expect state.rank_for(id, state.pile(id), 0, held.piece, at(0s)) == 0
+  expect state.rank_for(id, state.pile(id), 0, Piece { body: "Kofi " }, at(0s)) == 1
+
+  state.save_trace(id, 0, held)
+  expect state.traces.all().values() == [trace_of(0, held)]
 }
