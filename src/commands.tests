@@ -1,5 +1,6 @@
 import crc
 import random
+import time
 import ./helpers {
   addition, ama, garbled_a, kofi, pages, parts_asked_for, request_on, text_request, texts_in,
   upload, upload_a, upload_b,
@@ -756,6 +757,62 @@ test "a backup isn't dated by another upload's piece, however many books came be
   receive_many_books(edit state, 6)
   expect receive_on(edit state, 30, upload(7, ["Esi 1. ", "Kɔkɔ 9. ", "Yaw 4."])) == "OK joined 22"
   expect send(edit state, "BOOKS {ama}").ends_with("22 2027-01-30T10:00:00.000Z 23")
+}
+
+const esi_book: List<Text> = ["080101Esi 1.34cd5477"]
+
+fn time_of_book(state: State, number: Int) -> Text { time.format(state.book((ama, number)).sent) }
+
+test "a backup keeps its date however often it's repeated, but for the copies that are dropped" {
+  (drop, day_of_book, newest) = each(
+    ("8 3", "04", "34cd5477"),
+    ("7 3 2027-01-08T00:00:00Z", "08", "34cd5477"),
+    ("7 3", "29", "6593e4b5"),
+  )
+
+  var state = State.new()
+  for day in 4..=28 {
+    expect receive_on(edit state, day, garbled_a) == "OK pending"
+    if day == 11 {
+      expect receive_on(edit state, day, esi_book) == "OK joined 1"
+    }
+  }
+
+  expect send(edit state, "DROP {ama} {drop}").starts_with("OK")
+  expect receive_on(edit state, 29, upload_a).starts_with("OK")
+  expect time_of_book(state, 2) == "2027-01-{day_of_book}T10:00:00.000Z"
+  expect send(edit state, "RECEIPT {ama}") == receipt_for(newest)
+}
+
+// Sends texts five seconds apart, from 10:00 on this day.
+fn receive_run(edit state: State, day: Int, texts: [Text]) {
+  for at, text in texts {
+    expect receive(edit state, 24h * (day - 1) + 10h + 5s * at, text).starts_with("OK")
+  }
+}
+
+test "six backups that are repeated together each keep their date" {
+  var state = State.new()
+  texts = List.filled_by(6, k => upload(7, ["Ama {k}. ", "Kɔkɔ {k}. ", "Yaw 2."])).join([])
+  garbled = texts.map(text => text.replace("ɔ", "?"))
+  for k in 0..6 { receive_run(edit state, 4 + k, garbled[3 * k..3 * k + 3]) }
+  expect receive_on(edit state, 11, esi_book) == "OK joined 1"
+  for day in 12..=13 { receive_run(edit state, day, garbled) }
+  receive_run(edit state, 14, texts)
+
+  for k in 0..6 {
+    expect time_of_book(state, 2 + k) == "2027-01-0{4 + k}T10:00:00.000Z"
+  }
+
+  expect send(edit state, "RECEIPT {ama}") == receipt_for("34cd5477")
+}
+
+test "a book isn't dated by a copy of another text with the same checksum" {
+  var state = State.new()
+  expect receive_on(edit state, 4, upload(7, ["plumless"])) == "OK joined 1"
+  for day in 5..25 { _ = receive_on(edit state, day, upload(7, ["week {day}"])) }
+  expect receive_on(edit state, 25, upload(7, ["buckeroo"])) == "OK joined 22"
+  expect time_of_book(state, 22) == "2027-01-25T10:00:00.000Z"
 }
 
 // ## Additions
