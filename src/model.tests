@@ -159,26 +159,59 @@ test "the strays are just those that the log shows, and no upload begins with on
   }
 }
 
-test "a book is dated by the first of its new texts that wasn't sent as part of something else" (
-  seed: u64,
-  count: Count,
-) {
-  set_time_limit(120s)
+// Returns the texts of three uploads that are repeated for 25 days, and then come rightly. Until
+// then each has one part that's garbled or lost. A text may be late, and uploads may have one time.
+fn draw_repeats(seed: u64, count: Count) -> List<Sent> {
+  var rng = random.new(seed), arrivals = List<(Int, Sent)>()
+  uploads = List.filled_by(3, number => {
+    upload(7, List.filled_by(count, _ => if rng.below(3) == 0 { "ɔ." } else { "ɔ{number}." }))
+  })
+
+  for day in 0..=25 {
+    for number, texts in uploads {
+      start = 24h * day + 1m * rng.below(3)
+      for index, text in texts {
+        is_bad = day < 25 and index == number % count
+        if day < 25 and rng.below(5) == 0 { continue }
+        sent = Sent {
+          time: start + 5s * index,
+          part: index + 1,
+          text: if is_bad { text.replace("ɔ", "?") } else { text },
+        }
+
+        arrivals.push((day, sent))
+        if rng.below(10) == 0 { arrivals.push((day + rng.below(25), sent)) }
+      }
+    }
+  }
+
+  arrivals.sorted_by(((turn, _)) => turn).map(((_, sent)) => sent)
+}
+
+// Passes the texts, with up to two DROPs among them. The log knows nothing of what's held.
+fn expect_dated_by_the_log(arrivals: [Sent], count: Count, seed: u64) {
   var state = State.new(), log = List<Sent>(), in_books = List<Text>(), times = List<Text>()
-  for sent in draw_texts(seed, count) {
+  var rng = random.new(seed)
+  drops = List.filled_by(rng.below(3), _ => rng.below(arrivals.size))
+  for turn, sent in arrivals {
+    if drops.has(turn) {
+      cutoff = arrivals[rng.below(turn + 1)].time
+      _ = request(edit state, "DROP {ama} 7 {count} {time.format(at(cutoff))}")
+      log.retain(each => in_books.has(each.text) or each.time >= cutoff)
+    }
+
     _ = request(edit state, text_request(ama, sent.time, sent.text)) catch :full { continue }
     log.push_unique(sent)
 
-    held = held_copies(state, count).map(each => each.sent)
     for book in state.map_books(ama, (_, each) => each.text)[times.size..] {
       texts = upload(7, book.trim_suffix(".").split('.').map(piece => "{piece}."))
       own_runs = runs_in(log).filter(run => {
         run.all(each => texts.has(each.text)) or run.any(each => each.text == texts[count - 1])
       })
 
-      first = own_runs.flat_map(run => run).first_where(each => {
-        texts.has(each.text) and not in_books.has(each.text) and held.has(at(each.time))
-      })
+      first = own_runs
+        .flat_map(run => run)
+        .first_where(each => { texts.has(each.text) and not in_books.has(each.text) })
 
       times.push(time.format(at(first?.time else panic("its closing fragment is new"))))
       in_books += texts
@@ -186,6 +219,22 @@ test "a book is dated by the first of its new texts that wasn't sent as part of 
 
     expect state.map_books(ama, (_, book) => time.format(book.sent)) == times
   }
+}
+
+test "a book is dated by the first of its new texts that wasn't sent as part of something else" (
+  seed: u64,
+  count: Count,
+) {
+  set_time_limit(120s)
+  expect_dated_by_the_log(draw_tied_texts(seed, count, each(1s, 1m)), count, seed)
+}
+
+test "every copy that hasn't been dropped dates a book, however many came after it" (
+  seed: u64,
+  count: Count,
+) {
+  set_time_limit(120s)
+  expect_dated_by_the_log(draw_repeats(seed, count), count, seed)
 }
 
 // Repeats arrive in any order, and keep the slots full.
