@@ -147,7 +147,7 @@ That's a guess, with these limits:
 ## Which book to restore
 **Restore the newest book, which has the latest time, and among those the highest number.** `BOOKS` is in order of number, and an old upload may be joined, or an old book copied, after a newer one.
 
-A book's time is that of the earliest pending fragment that went into it. But one that was sent together with a fragment that isn't in the book is passed over, unless it's the book's closing fragment or was sent together with that. An addition's time is raised to its base's, as that stands at the join, if that's later.
+A book's time is that of the earliest pending fragment that went into it. But one that was sent together with a fragment that isn't in the book is passed over, unless it's the book's closing fragment or was sent together with that. Every copy of a fragment counts in this, however many came afterwards, unless a `DROP` covered that copy. An addition's time is raised to its base's, as that stands at the join, if that's later.
 
 When `TEXT` joins a book that the phone already has, the book keeps its number and takes the later of the two times. `OK known` changes no book's time.
 
@@ -156,6 +156,7 @@ Those are guesses too, with these limits:
 - One is dated too late if its first texts were passed over, as when its closing fragment came garbled. It gets the time of their repeats, which may be after a newer backup.
 - A backup that's made again with the same reference, part count and closing fragment looks like repeats, so its time stays. The phone should give each backup a new reference.
 - Books that were saved before these rules aren't dated afresh.
+- Earlier versions didn't record whether a `DROP` covered a copy that they had let go. Those copies count as never dropped, so one that was can date a book too early. So can one of another text with the same CRC-32.
 
 ### Restoring a long book in steps
 One upload carries about 39,000 plain letters, and fewer wide ones, so `SEND` gives `ERR unsendable` for a longer book. Send an earlier book whole, and then each later one as an addition to the last that the phone has. Say that `BOOKS` lists four books of 25,000, 50,000, 75,000 and 100,000 bytes, each of which begins with the one before:

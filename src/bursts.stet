@@ -15,16 +15,26 @@ pub data Burst { places: List<Place>, let_go: List<Trace> = [], ends_a_book: Boo
 // Whether the burst has the way's closing fragment, or else has nothing that isn't in the way.
 pub fn Burst.is_of(self, pile: Pile, way: [Piece]) -> Bool {
   own = @places.filter(place => pile.held(place).piece == way[place.slot])
+  own_let_go = @let_go.filter(trace => trace.is_of(way[trace.slot]))
   own.last()?.slot == way.size - 1
-    or (own.size == @places.size and @let_go.all(trace => trace.is_of(way[trace.slot])))
+    or own_let_go.last()?.slot == way.size - 1
+    or (own.size == @places.size and own_let_go.size == @let_go.size)
 }
 
 // A fragment that the phone has sent, and what's left of it.
 data Entry { sent: Moment, slot: Size, rank: Int, checksum: u32?, kept: Kept }
 type Kept = held(Place) | let_go(Trace)
 
-// Returns the pile's bursts, earliest first. Every fragment that's held is in exactly one.
+// Returns the bursts that the pile holds some of, earliest first. Every fragment that's held is in
+// exactly one.
 pub fn split(pile: Pile, history: History) -> List<Burst> {
+  var bursts = split_all(pile, history)
+  bursts.retain(burst => not burst.places.is_empty())
+  bursts
+}
+
+// Returns the bursts that have been wholly let go as well.
+pub fn split_all(pile: Pile, history: History) -> List<Burst> {
   var bursts = List<Burst>()
   all = entries(pile, history)
   for at, entry in all {
@@ -39,7 +49,6 @@ pub fn split(pile: Pile, history: History) -> List<Burst> {
     if entry.checksum is some(checksum) { burst.ends_a_book = history.has_book(pile, checksum) }
   }
 
-  bursts.retain(burst => not burst.places.is_empty())
   bursts
 }
 

@@ -144,6 +144,7 @@ fn drop_pile(edit state: State, id: PileId, cutoff: Moment?) -> Text {
   claim if succeeds { is_dropped(old state, state, id, cutoff) }
 
   var pile = state.pile(id), dropped = 0
+  state.drop_traces(id, pile, cutoff)
   for edit slot in pile.slots { dropped += slot.drop_pending(cutoff) }
   state.save_pile(id, pile)
   "OK {dropped}"

@@ -61,8 +61,14 @@ pub spec fn has_no_book_left(pile: Pile, bases: Bases) -> Bool {
   }
 }
 
-// Returns the books that can now be joined, and marks their fragments.
-pub fn join_books(edit pile: Pile, history: History, bases: Bases) -> List<Join> {
+// Returns the books that can now be joined, and marks their fragments. `history_of` looks up as
+// much of the pile's past as it takes to date a way.
+pub fn join_books(
+  edit pile: Pile,
+  history: History,
+  bases: Bases,
+  history_of: fn(Pile, [Piece]) -> History,
+) -> List<Join> {
   claim every each in result { each.is_from(parts_of(pile)) and each.is_on(bases) }
 
   // Every piece is still held, and those that are newly marked are just those of these books.
@@ -93,7 +99,7 @@ pub fn join_books(edit pile: Pile, history: History, bases: Bases) -> List<Join>
     way = next_way(pile, all_bursts + pending.complete_uploads(pile, history), bases)
       else next_way_past_stalled(pile, history, all_bursts, bases)
       else break
-    began = time_of(pile, all_bursts, way)
+    began = time_of(pile, history_of(pile, way), way)
     mark_joined(edit pile, way)
     joins.push(Join { way, began, base: bases.number_for(way[way.size - 1]) })
   }
@@ -173,15 +179,17 @@ fn next_way_past_stalled(
   next_way(pile, all_bursts + pending.complete_uploads(pile, history, additions), bases)
 }
 
-// Returns when the first of a way's pending fragments was sent, passing over those that seem to
-// have come as part of another upload.
-fn time_of(pile: Pile, all_bursts: [bursts.Burst], way: [Piece]) -> Moment {
-  for burst in all_bursts {
+// Returns when the first copy of a way's pending fragments was sent, whether it's held or was let
+// go, passing over those that seem to have come as part of another upload.
+fn time_of(pile: Pile, history: History, way: [Piece]) -> Moment {
+  for burst in bursts.split_all(pile, history) {
     if not burst.is_of(pile, way) { continue }
-    for place in burst.places {
-      held = pile.held(place)
-      if held.piece == way[place.slot] and not held.is_joined { return held.sent }
-    }
+    held = burst.places.filter(place => pile.held(place).piece == way[place.slot])
+    let_go = burst.let_go.filter(trace => trace.is_of(way[trace.slot]))
+    own = held.map(place => (pile.held(place).sent, place.slot))
+      + let_go.map(trace => (trace.sent, trace.slot))
+    first = own.filter(((_, slot)) => not pile.slots[slot].has_joined(way[slot])).min()
+    if first is some((sent, _)) { return sent }
   }
 
   panic("the closing fragment was pending")

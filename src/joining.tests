@@ -8,7 +8,8 @@ fn empty_pile(count: Size) -> Pile { Pile { slots: List.filled(count, Slot {}) }
 fn deliver(edit pile: Pile, sent: Duration, text: Str) -> List<Text> {
   parsed = fragment.parse(text) else panic("not a fragment")
   _ = pile.slots[parsed.part - 1].add(parsed.piece, at(sent))
-  join_books(edit pile, History {}, Bases {}).map(each => each.book(none).text)
+  joins = join_books(edit pile, History {}, Bases {}, (_, _) => History {})
+  joins.map(each => each.book(none).text)
 }
 
 fn has_pending(pile: Pile) -> Bool { pile.slots.any(slot => slot.has_pending()) }

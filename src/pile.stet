@@ -52,12 +52,16 @@ pub fn Pile.pending_closings(self) -> List<Piece> {
     if @slots[@slots.size - 1].is_pending(closing) { result.has(closing) }
   }
 
-  var closings = List<Piece>()
-  for held in @slots[@slots.size - 1].copies {
-    if not held.is_joined { closings.push_unique(held.piece) }
+  @slots[@slots.size - 1].pending_pieces()
+}
+
+pub fn Slot.pending_pieces(self) -> List<Piece> {
+  var pieces = List<Piece>()
+  for held in @copies {
+    if not held.is_joined { pieces.push_unique(held.piece) }
   }
 
-  closings
+  pieces
 }
 
 pub fn Slot.has_pending(self) -> Bool { @copies.any(held => not held.is_joined) }

@@ -66,7 +66,13 @@ pub fn join_pile(edit state: State, id: PileId, take pile: Pile) -> List<Join> {
     }
   }
 
-  joins = joining.join_books(edit pile, state.history(id, pile), state.bases(id.phone, pile))
+  joins = joining.join_books(
+    edit pile,
+    state.history(id, pile),
+    state.bases(id.phone, pile),
+    (marked, way) => state.history(id, marked, way),
+  )
+
   state.save_pile(id, pile)
   prove state.parts(id) == parts_of(pile)
   joins

@@ -61,8 +61,7 @@ fn examine(
   }
 
   first = all_bursts.first_where(burst => {
-    pending.is_unfinished(pile, burst)
-      and (burst.is_of(pile, way) or burst.let_go.any(trace => trace.is_of(closing)))
+    pending.is_unfinished(pile, burst) and burst.is_of(pile, way)
   }) else panic("the closing fragment is pending")
 
   began = pile.held(first.places[0]).sent

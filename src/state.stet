@@ -100,12 +100,18 @@ fn PileId.trace_key(self, sent: Moment, slot: Size, rank: Int) -> TraceKey {
   (@phone, @reference, @count, sent, slot, rank)
 }
 
+fn PileId.sums_key(self, slot: Size, piece: Piece) -> SumsKey {
+  (@phone, @reference, @count, slot, crc.crc32(0, piece.body), piece.checksum else 0)
+}
+
 fn with_first_rank(old: (Phone, Reference, PartNumber, Moment, Int)) -> TraceKey? {
   (old.0, old.1, old.2, old.3, old.4, 0)
 }
 
-// `piece` has a pile, a slot, the CRC-32 of a piece's body, and its checksum or else 0.
-data TraceIndexes { piece: store.Index<(Phone, Reference, PartNumber, Int, u32, u32)> }
+// A pile, a slot, the CRC-32 of a piece's body, and its checksum or else 0.
+type SumsKey = (Phone, Reference, PartNumber, Int, u32, u32)
+
+data TraceIndexes { piece: store.Index<SumsKey> }
 
 TraceIndexes is store.Indexes<TraceKey, Trace> {
   fn add_keys(edit self, key: TraceKey, trace: Trace) {
@@ -121,7 +127,7 @@ pub type State {
   retired: store.Table<PieceKey, (), store.InMemory, RetiredIndexes> = store.Table(),
   retired_additions: store.Table<AdditionKey, (), store.InMemory, RetiredIndexes> = store.Table(),
 
-  // These are kept for good, since a fragment that was sent with one may arrive however late.
+  // Only a DROP removes these, since a fragment that was sent with one may arrive however late.
   traces: store.Table<TraceKey, Trace, store.InMemory, TraceIndexes> = store.Table(),
   books: store.Table<BookKey, Book, store.InMemory, BookIndexes> = store.Table(),
 }
@@ -487,10 +493,28 @@ pub fn State.save_trace(edit self, id: PileId, index: Size, held: Held) {
 }
 
 fn State.trace_of_copy(self, id: PileId, index: Size, piece: Piece, sent: Moment) -> Trace? {
-  sums = (id.phone, id.reference, id.count, index, crc.crc32(0, piece.body), piece.checksum else 0)
   tied = (id.phone, id.reference, id.count, sent)
-  traces = @traces.all_with_key(it => it.piece, sums).under(tied).values()
+  traces = @traces.all_with_key(it => it.piece, id.sums_key(index, piece)).under(tied).values()
   traces.first_where(trace => trace.is_of(piece))
+}
+
+// Returns the traces of all of a piece's copies.
+fn State.traces_of(self, id: PileId, index: Size, piece: Piece) -> List<Trace> {
+  traces = @traces.all_with_key(it => it.piece, id.sums_key(index, piece)).values()
+  traces.filter(trace => trace.is_of(piece))
+}
+
+// Forgets the pending copies that were let go, if they were sent before `cutoff` or there's none.
+// A pending piece's latest copy is always held, so the pile shows which pieces those are.
+pub fn State.drop_traces(edit self, id: PileId, pile: Pile, cutoff: Moment?) {
+  for index, slot in pile.slots {
+    for piece in slot.pending_pieces() {
+      for trace in @traces_of(id, index, piece) {
+        if cutoff is some(time) and trace.sent >= time { continue }
+        @traces.remove(id.trace_key(trace.sent, index, trace.rank))
+      }
+    }
+  }
 }
 
 // Returns the rank of a copy that's arriving. It goes after the others with its time and part
@@ -511,9 +535,10 @@ pub fn State.rank_for(
   (ranks.max() else 0) + 1
 }
 
-// Looks up the history of a pile, which may have changed since it was saved.
-pub fn State.history(self, id: PileId, pile: Pile) -> History {
-  traces = @traces_near_held(id, pile)
+// Looks up the history of a pile, which may have changed since it was saved. If a way is given,
+// that goes back to the first copy of each of its pending pieces.
+pub fn State.history(self, id: PileId, pile: Pile, way: [Piece] = []) -> History {
+  traces = @traces_near(id, pile, way)
   closings = pile.slots[id.count - 1].copies.filter(held => not held.is_joined)
   checksums =
     closings.filter_map(held => held.piece.checksum) + traces.filter_map(each => each.checksum)
@@ -530,13 +555,20 @@ fn State.has_book_in(self, id: PileId, checksum: u32) -> Bool {
     or @slots.read(id.slot_key(id.count - 1), slot => slot.closes_a_book(checksum)) == true
 }
 
-// Returns the traces on each side of each copy that's held, as far as its burst could reach. The
-// rest aren't read, so a long history doesn't slow a pile down.
-fn State.traces_near_held(self, id: PileId, pile: Pile) -> List<Trace> {
+// Returns the traces on each side of each copy that's held, or is of one of the way's pending
+// pieces, as far as its burst could reach. The rest aren't read, so a long history doesn't slow a
+// pile down.
+fn State.traces_near(self, id: PileId, pile: Pile, way: [Piece]) -> List<Trace> {
   prefix = (id.phone, id.reference, id.count)
   if @traces.count_under(prefix) == 0 { return [] }
 
-  keys = @gaps_with_held(id, pile)
+  var keys = @gaps_with_held(id, pile)
+  for index, piece in way {
+    if pile.slots[index].has_joined(piece) { continue }
+    keys += @traces_of(id, index, piece).map(trace => id.trace_key(trace.sent, index, trace.rank))
+  }
+
+  keys.sort()
 
   // A walk that meets the one before it would find nothing more.
   var earlier = Set<Trace>(), later = Set<Trace>()
