@@ -1157,6 +1157,37 @@ test "a receipt names the book with the latest time, and among those the highest
   expect send(edit state, "RECEIPT {kofi}") == "OK 0"
 }
 
+test "a receipt passes over an earlier book that's copied after the newest, with the same time" {
+  var state = State.new()
+  expect receive_on(edit state, 11, ["+030101Yaw 2.ddd3426b30a265be"]) == "OK pending"
+  expect receive_on(edit state, 12, week_1) == "OK joined 1 2"
+  expect send(edit state, "COPY {ama} 2 {kofi}") == "OK 1"
+  expect send(edit state, "COPY {ama} 1 {kofi}") == "OK 2"
+  for phone in [ama, kofi] {
+    expect send(edit state, "RECEIPT {phone}") == receipt_for("30a265be")
+  }
+
+  expect kofi_sends(edit state, 12, esi_book) == "OK joined 3"
+  expect send(edit state, "RECEIPT {kofi}") == receipt_for("34cd5477")
+  expect kofi_sends(edit state, 13, week_1) == "OK joined 2"
+  expect send(edit state, "RECEIPT {kofi}") == receipt_for("ddd3426b")
+}
+
+test "a receipt passes over the end of a chain if another addition has its pages and more" {
+  var state = State.new()
+  for (day, text) in [
+    (11, "+020101Yaw 2. ddd3426bc585f3ab"),
+    (12, "+030101Esi 1. c585f3abc9062b7b"),
+    (18, "+040101Yaw 2. Esi 1. Kofi 8.ddd3426b869babca"),
+  ] {
+    expect receive_on(edit state, day, [text]) == "OK pending"
+  }
+
+  expect receive_on(edit state, 19, week_1) == "OK joined 1 2 3 4"
+  expect send(edit state, "BOOK {ama} 3") == `OK "Ama 5. Yaw 2. Esi 1. Kofi 8."`
+  expect send(edit state, "RECEIPT {ama}") == receipt_for("869babca")
+}
+
 // ## Sending books back
 
 test "a book that's sent back can be uploaded again unchanged" {
