@@ -74,6 +74,21 @@ fn receipt(state: State, phone: Phone) -> List<Sms> {
     }
   }
 
+  // Whoever restores the book that's named loses no pages that we have with its time.
+  claim every message in result {
+    any number: Int {
+      state.book_at((phone, number)) is some(book)
+        and message.text == "!{Int(book.checksum).hex(8)}"
+        and every other: Int {
+          if state.book_at((phone, other)) is some(rival)
+              and rival.sent >= book.sent
+              and book.text.bytes.is_prefix_of(rival.text.bytes) {
+            rival.text == book.text
+          }
+        }
+    }
+  }
+
   book = state.newest_book(phone) else return []
   text = "!{Int(book.checksum).hex(checksum_size)}"
   [Sms.checked(text) else panic("nine characters fit in a text")]

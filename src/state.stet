@@ -306,13 +306,27 @@ spec fn State.has_base(self, phone: Phone, checksum: u32, base: Base?) -> Bool {
   }
 }
 
-// Whether the phone has this book, and none with a later time, or the same time and a higher
-// number.
-pub spec fn State.is_newest(self, phone: Phone, number: Int) -> Bool {
+// Whether the phone has this book, and none with a later time.
+spec fn State.is_latest(self, phone: Phone, number: Int) -> Bool {
   @books.row((phone, number)) is some(book) and every other: Int {
-    if @books.row((phone, other)) is some(rival) {
-      rival.sent < book.sent or (rival.sent == book.sent and other <= number)
-    }
+    if @books.row((phone, other)) is some(rival) { rival.sent <= book.sent }
+  }
+}
+
+// Whether the book's whole text is only the beginning of another with the same time.
+pub spec fn State.is_passed_over(self, phone: Phone, number: Int) -> Bool {
+  @books.row((phone, number)) is some(book) and any other: Int {
+    @books.row((phone, other)) is some(longer)
+      and longer.sent == book.sent
+      and longer.text.size > book.text.size
+      and book.text.bytes.is_prefix_of(longer.text.bytes)
+  }
+}
+
+// Whether it's the highest number among the books with the latest time that aren't passed over.
+pub spec fn State.is_newest(self, phone: Phone, number: Int) -> Bool {
+  @is_latest(phone, number) and not @is_passed_over(phone, number) and every other: Int {
+    if other > number and @is_latest(phone, other) { @is_passed_over(phone, other) }
   }
 }
 
