@@ -19,6 +19,7 @@ None.
 13. A copy is, letter for letter, the book that was named.
 14. `COPY` changes nothing of any phone but the one that it copies to.
 15. A copy of a fragment that hasn't been dropped counts, both in dating a book and in deciding what was sent together, however many texts come after it.
+16. A receipt never names a book that's only the beginning of another with the same time.
 
 ## Other rules
 - An upload has at most 255 parts, and an incoming text has to fit in one message. A book may have 100,000 bytes, and an addition that would make a larger one is `oversize`, stays pending and isn't asked for.
@@ -38,7 +39,6 @@ None.
 - A copied book has no reference or part count, so it makes no fragment a stray. An unfinished upload of the same text is still asked for.
 - An addition with two bases is `ambiguous`, even if one or both have no room for it. One that's garbled is `ambiguous` until it's known to be `oversize`.
 - An addition's time is raised to its base's, as that stands at the join.
-- `RECEIPT` names the newest book, which has the latest time, and among those the highest number.
 - `SEND` with a held book lists an addition only if the book begins with that one's text, at the start of a letter, and the addition takes fewer texts than the whole.
 - A phone's books are numbered from 1 in the order that they're joined or copied to it.
 - The gateway starts every request for repeats, and every return of a book.

@@ -145,7 +145,7 @@ That's a guess, with these limits:
 - Fragments with the same time and part number go in the order that they first arrived. Earlier versions didn't record that for a copy that they let go, so it goes first, and if they let several go, only the last counts.
 
 ## Which book to restore
-**Restore the newest book, which has the latest time, and among those the highest number.** `BOOKS` is in order of number, and an old upload may be joined, or an old book copied, after a newer one.
+**Restore the newest book, which is the one that the receipt names.** Of a phone's books with the latest time, pass over any whose whole text is the beginning of another of them. The newest is the highest number of those that are left. `BOOKS` is in order of number, and an old upload may be joined, or an old book copied, after a newer one.
 
 A book's time is that of the earliest pending fragment that went into it. But one that was sent together with a fragment that isn't in the book is passed over, unless it's the book's closing fragment or was sent together with that. Every copy of a fragment counts in this, however many came afterwards, unless a `DROP` covered that copy. An addition's time is raised to its base's, as that stands at the join, if that's later.
 

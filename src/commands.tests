@@ -1141,13 +1141,14 @@ test "an addition that would make a book of over 100,000 bytes is oversize" {
 
 fn receipt_for(checksum: Str) -> Text { "OK 1\ngsm7 \"!{checksum}\"" }
 
-test "a receipt names the book with the latest time, and among those the highest number" {
+test "a receipt names the book with the latest time, and of those left the highest number" {
   var state = State.new()
   expect send(edit state, "RECEIPT {ama}") == "OK 0"
   for (day, text, checksum) in [
     (5, "010101Ama 5.D154D269", "d154d269"),
     (4, "020101Ama 50.ee2a50b3", "d154d269"),
-    (5, "03010100000000", "00000000"),
+    (5, "03010100000000", "d154d269"),
+    (5, "050101Esi 1.34cd5477", "34cd5477"),
     (6, "040101Ama 50.ee2a50b3", "ee2a50b3"),
   ] {
     expect receive_on(edit state, day, [text]).starts_with("OK joined")

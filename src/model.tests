@@ -361,6 +361,28 @@ test "in whatever order additions arrive, the books are just those that can be m
   expect request(edit state, "ASK {ama}") == "OK 0"
 }
 
+type Letter = a | b
+
+// With two letters and two times, most books are the beginning of another, and many tie.
+test "a receipt names the highest of the latest books that isn't the beginning of another" (
+  books: List<(List<Letter>, Bool)>,
+) {
+  var state = State.new()
+  for index, (letters, is_later) in books.first_items(40) {
+    text = letters.first_items(4).map(letter => "{letter.name}").join("")
+    sent = if is_later { 1s } else { 0s }
+    _ = request(edit state, text_request(ama, sent, upload(index, [text])[0]))
+
+    saved = List.filled_by(texts_of(state, ama).size, before => state.book((ama, before + 1)))
+    latest = saved.filter(book => saved.all(other => other.sent <= book.sent))
+    newest = latest.last_where(book => {
+      latest.count(other => other.text.starts_with(book.text)) == 1
+    }) else panic("the longest is left")
+
+    expect request(edit state, "RECEIPT {ama}") == "OK 1\ngsm7 \"!{checksum_of(newest.text)}\""
+  }
+}
+
 // What one phone has sent, and the books that have been copied to it.
 data PhoneLog { phone: Phone, arrived: List<Text> = [], copied: List<Text> = [] }
 

@@ -170,7 +170,7 @@ fn save_books(
 }
 
 // Returns the joins earliest first. So if a late base raises them all to its time, the last that
-// was sent is still the newest book.
+// was sent still has the highest number.
 fn join_additions(edit state: State, phone: Phone, checksums: [u32]) -> List<Join> {
   claim if fails { state.is_at_a_limit(phone) }
   claim if succeeds {

@@ -716,26 +716,52 @@ pub fn State.newest_book(self, phone: Phone) -> Book? {
     every number: Int { @book_at((phone, number)) is none }
   }
 
-  var newest: BookKey? = none, latest = Moment.epoch()
-  keys = @books.keys_in(:under(phone))
-  for at, key in keys {
-    invariant if newest is some(best) {
-      best.0 == phone and @books.row(best)?.sent == latest and every done in keys[..at] {
-        @books.row(done) is some(book)
-          and (book.sent < latest or (book.sent == latest and done.1 <= best.1))
-      }
-    } else {
-      at == 0
-    }
+  // Thousands of long books may have one time, so they aren't compared in pairs. In order of text,
+  // those that begin with a book come straight after it.
+  var numbers = @latest_books(phone)
+  numbers.sort_with((one, other) => @sorts_before(phone, one, other))
 
-    sent = @books.read(key, book => book.sent) else panic("the table has just named it")
-    if newest is some(best) and (sent, key.1) < (latest, best.1) { continue }
-    newest = key
-    latest = sent
+  var newest: Int? = none, last_kept: Int? = none
+  for number in reverse numbers {
+    if last_kept is some(other) and @is_beginning_of(phone, number, other) { continue }
+    last_kept = number
+    newest = max(number, newest else number)
   }
 
-  prove if newest is some(best) { @is_newest(phone, best.1) }
-  @books.get(try newest)
+  @books.get((phone, try newest))
+}
+
+// Returns the numbers of the phone's books that have the latest time.
+fn State.latest_books(self, phone: Phone) -> List<Int> {
+  var numbers = List<Int>(), latest = Moment.epoch()
+  for key in @books.keys_in(:under(phone)) {
+    sent = @books.read(key, book => book.sent) else panic("the table has just named it")
+    if numbers.is_empty() or sent > latest {
+      numbers = [key.1]
+      latest = sent
+    } else if sent == latest {
+      numbers.push(key.1)
+    }
+  }
+
+  numbers
+}
+
+fn State.sorts_before(self, phone: Phone, one: Int, other: Int) -> Bool {
+  @compare_texts(phone, one, other, (first, second) => first < second)
+}
+
+fn State.is_beginning_of(self, phone: Phone, one: Int, other: Int) -> Bool {
+  @compare_texts(phone, one, other, (start, whole) => {
+    start.size < whole.size and whole.starts_with(start)
+  })
+}
+
+// Reads two books' texts without copying them.
+fn State.compare_texts(self, phone: Phone, one: Int, other: Int, f: fn(Str, Str) -> Bool) -> Bool {
+  @books.read((phone, one), first => {
+    @books.read((phone, other), second => f(first.text, second.text)) else panic("no such book")
+  }) else panic("no such book")
 }
 
 // Describes each of a phone's books, given its number.
