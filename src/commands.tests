@@ -2,8 +2,8 @@ import crc
 import random
 import time
 import ./helpers {
-  addition, ama, garbled_a, kofi, pages, parts_asked_for, request_on, text_request, texts_in,
-  upload, upload_a, upload_b,
+  addition, ama, checksum_of, garbled_a, kofi, pages, parts_asked_for, request_on, text_request,
+  texts_in, upload, upload_a, upload_b,
 }
 import ./queries
 import ./stalled
@@ -1106,6 +1106,58 @@ test "a waiting addition doesn't hide the same book when that's sent whole" {
   expect asked_for(edit state) == [(2, 2, 1)]
   expect receive_on(edit state, 13, whole[..1]) == "OK joined 1"
   expect_unasked(edit state, ["2 2 2027-01-11T10:00:00.000Z stray 1-2"])
+}
+
+// Returns the texts of an addition of seven parts to the book "A. ", or "B. " and so on.
+fn lettered_addition(letter: Str) -> List<Text> {
+  addition(7, "{letter.upper_ascii()}. ", List.filled_by(7, at => "{letter}{at + 1} "))
+}
+
+fn state_with_additions_in_scraps() -> State {
+  var state = State.new()
+  groups = "e1 e2|d2|c4|b1|d4|a4 a6|a7|b3|e5|e3|e7|c1 c5|b2|a2 a3|d1|a1 a5|b4 b5 b6 b7|e4 e6"
+  for days, group in groups.split('|').list() {
+    texts = group.words().map(name => lettered_addition(name[..1])[Int(name[1] - '1')])
+    expect receive_on(edit state, 1 + days, texts) == "OK pending"
+  }
+
+  for base in ["A. ", "B. ", "E. "] {
+    expect pending_lines(edit state).any(line => line.ends_with("waiting {checksum_of(base)}"))
+  }
+
+  state
+}
+
+test "a waiting addition that came in scraps among others is joined by its base, or a copy of it" {
+  var state = state_with_additions_in_scraps()
+  if each(false, true) {
+    expect kofi_sends(edit state, 19, ["010101A. be701701"]) == "OK joined 1"
+    expect send(edit state, "COPY {kofi} 1 {ama}") == "OK 1"
+  } else {
+    expect receive_on(edit state, 19, ["010101A. be701701"]) == "OK joined 1 2"
+  }
+
+  expect saved_texts(state) == ["A. ", "A. a1 a2 a3 a4 a5 a6 a7 "]
+  expect send(edit state, "RECEIPT {ama}") == receipt_for("c969d824")
+}
+
+test "a waiting addition keeps a piece that it shares with a book, even from its own base" {
+  var state = State.new()
+  expect receive_on(edit state, 1, upload(7, ["Members. ", "1."])) == "OK joined 1"
+  texts = addition(7, "Ama 5. ", ["Members. ", "2."])
+  for days, text in texts { _ = receive_on(edit state, 2 + days, [text]) }
+
+  // These fill the first slot, with books or with uploads that lost their ends.
+  (others, parts) = each((15, 2), (16, 2), (30, 2), (16, 1))
+  for day in 4..4 + others {
+    _ = receive_on(edit state, day, upload(7, pages("day {day}", 2))[..parts])
+  }
+
+  base = upload(7, ["Ama ", "5. "])
+  expect receive_on(edit state, 40, base[1..]) == "OK pending"
+  expect pending_lines(edit state).any(line => line.ends_with("waiting ddd3426b"))
+  expect receive_on(edit state, 40, base[..1]).starts_with("OK joined")
+  expect saved_texts(state).last() == "Ama 5. Members. 2."
 }
 
 // Its four books have 25,000 to 100,000 bytes.
