@@ -2,8 +2,8 @@ import crc
 import random
 import time
 import ./helpers {
-  addition, ama, checksum_of, garbled_a, kofi, pages, parts_asked_for, request_on, text_request,
-  texts_in, upload, upload_a, upload_b,
+  addition, ama, checksum_of, garbled_a, kofi, pages, parts_asked_for, request_on, tangled_scraps,
+  text_request, texts_in, upload, upload_a, upload_b,
 }
 import ./queries
 import ./stalled
@@ -1115,9 +1115,9 @@ fn lettered_addition(letter: Str) -> List<Text> {
 
 fn state_with_additions_in_scraps() -> State {
   var state = State.new()
-  groups = "e1 e2|d2|c4|b1|d4|a4 a6|a7|b3|e5|e3|e7|c1 c5|b2|a2 a3|d1|a1 a5|b4 b5 b6 b7|e4 e6"
-  for days, group in groups.split('|').list() {
-    texts = group.words().map(name => lettered_addition(name[..1])[Int(name[1] - '1')])
+  uploads = ["a", "b", "c", "d", "e"].map(letter => lettered_addition(letter))
+  for days, scrap in tangled_scraps() {
+    texts = scrap.map(((number, slot)) => uploads[number][slot])
     expect receive_on(edit state, 1 + days, texts) == "OK pending"
   }
 

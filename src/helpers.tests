@@ -80,3 +80,10 @@ pub fn request_on(day: Int, text: Text, phone: Str = ama) -> Text {
 pub const upload_a: List<Text> = ["070103Ama 5. ", "070203Kɔkɔ 8. ", "070303Yaw 2.6593e4b5"]
 pub const upload_b: List<Text> = ["070103Ama 5. ", "070203Kɔkɔ 9. ", "070303Yaw 3.6bf3c1b7"]
 pub const garbled_a: List<Text> = ["070103Ama 5. ", "070203K?k? 8. ", "070303Yaw 2.6593e4b5"]
+
+// The parts of five uploads of seven parts, a to e, that come on each of 18 days. Each is given as
+// its upload's position and its slot.
+pub fn tangled_scraps() -> List<List<(Int, Int)>> {
+  days = "e1 e2|d2|c4|b1|d4|a4 a6|a7|b3|e5|e3|e7|c1 c5|b2|a2 a3|d1|a1 a5|b4 b5 b6 b7|e4 e6"
+  days.split('|').map(day => day.words().map(name => (Int(name[0] - 'a'), Int(name[1] - '1'))))
+}

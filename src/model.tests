@@ -5,7 +5,9 @@ import time
 import ./bursts
 import ./commands
 import ./fragment { Fragment }
-import ./helpers { addition, ama, at, checksum_of, kofi, text_request, upload }
+import ./helpers {
+  addition, ama, at, checksum_of, kofi, pages, request_on, tangled_scraps, text_request, upload,
+}
 import ./pile { Held }
 import ./protocol
 import ./queries
@@ -359,6 +361,76 @@ test "in whatever order additions arrive, the books are just those that can be m
   }
 
   expect request(edit state, "ASK {ama}") == "OK 0"
+}
+
+// Returns each day's parts of five uploads, by upload and slot. It's rare for a random order to
+// confuse the search, so this begins with one that does, and makes up to three changes, or thirty.
+fn draw_scraps(edit rng: random.Rng) -> List<List<(Int, Int)>> {
+  var days = tangled_scraps()
+  for _ in 0..if rng.below(4) == 0 { 30 } else { rng.below(4) } {
+    scrap = if rng.below(2) == 0 {
+      days.remove(rng.below(days.size))
+    } else {
+      [(rng.below(5), rng.below(7))]
+    }
+
+    days.insert(rng.below(days.size + 1), scrap)
+  }
+
+  days
+}
+
+// Each adds to a book of its own, to another's base, or to another's book.
+fn draw_additions(edit rng: random.Rng) -> List<Backup> {
+  var additions = List<Backup>()
+  for number in 0..5 {
+    var base = "Book {number}."
+    if number > 0 and rng.below(2) == 0 {
+      other = additions[rng.below(number)]
+      base = if rng.below(2) == 0 and other.base is some(text) { text } else { other.book }
+    }
+
+    pieces = pages("addition {number}", 7)
+    additions.push(Backup { base, book: base + pieces.join(""), texts: addition(7, base, pieces) })
+  }
+
+  rng.shuffle(edit additions)
+  additions
+}
+
+// A base is copied, or sent under another reference, or under the additions' own.
+test "in a large pile, what's listed as waiting is joined by the request that saves its base" (
+  seed: u64,
+) {
+  set_time_limit(120s)
+  var rng = random.new(seed), state = State.new()
+  additions = draw_additions(edit rng)
+  for day, scrap in draw_scraps(edit rng) {
+    for (number, slot) in scrap {
+      _ = request(edit state, request_on(day, additions[number].texts[slot]))
+    }
+  }
+
+  bases = Set.of(additions.filter_map(each => each.base)).keys()
+  for index, base in bases.filter(text => text.size == 7) {
+    _ = request(edit state, request_on(50, upload(index, [base])[0], kofi))
+    letters = List.filled_by(7, part => "{base[part..part + 1]}")
+    lines: List<Text> = match rng.below(3) {
+      0 => ["COPY {kofi} {index + 1} {ama}"]
+      1 => [request_on(50 + index, upload(index, [base])[0])]
+      else => upload(7, letters).map(text => request_on(50 + index, text))
+    }
+
+    for line in lines {
+      listing = request(edit state, "PENDING {ama}")
+      _ = request(edit state, line)
+      books = texts_of(state, ama)
+      for saved in books {
+        joined = additions.count(each => each.base == saved and books.has(each.book))
+        expect joined >= listing.count("waiting {checksum_of(saved)}")
+      }
+    }
+  }
 }
 
 type Letter = a | b
