@@ -20,6 +20,7 @@ None.
 14. `COPY` changes nothing of any phone but the one that it copies to.
 15. A copy of a fragment that hasn't been dropped counts, both in dating a book and in deciding what was sent together, however many texts come after it.
 16. A receipt never names a book that's only the beginning of another with the same time.
+17. An addition that's waiting with the right text is joined when its base is saved, in whatever order its parts came.
 
 ## Other rules
 - An upload has at most 255 parts, and an incoming text has to fit in one message. A book may have 100,000 bytes, and an addition that would make a larger one is `oversize`, stays pending and isn't asked for.
@@ -48,7 +49,7 @@ None.
 - A letter includes its tone marks and accents. A book that can't be sent in 255 texts without splitting one gets `ERR unsendable`, and can still be read with `BOOK`.
 - Every gateway that has signed in can reach every phone's books.
 - A phone may have 10,000 books, and 10,000 parts with pending fragments. Beyond that, `TEXT` or `COPY` gets `ERR full`.
-- For one phone, reference, part count and part number, 17 fragments are held for the search, always including the latest. To make room, one that's in a book or was sent again later is let go: the first to arrive, but a book's before a stray's, and last those that came with a pending upload.
+- For one phone, reference, part count and part number, 17 fragments are held for the search, always including the latest. To make room, one that's in a book or was sent again later is let go: the first to arrive, but a book's before a stray's, and last those that came with a pending upload. The last copy of a piece that a `waiting` addition needs is never let go, even if more than 17 are then held.
 - When a fragment's copy is let go, its time, part number and checksums are kept, under no quota, until a `DROP` covers it. It then counts for nothing. `DROP`'s reply and `PENDING`'s times go by just the copies that are held.
 - A fragment that's in a book is never pending again, however many books came after it. Once it has been let go, a later upload can use it only when it's sent again. The first version of the server kept no record of those that it let go, so a repeat of one of them is taken as new.
 - A line of over 4,096 bytes, or five minutes of silence, closes the connection without a reply.

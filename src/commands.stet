@@ -4,6 +4,7 @@ import ./pending
 import ./protocol { Command }
 import ./rejection { Rejection }
 import ./rounds
+import ./stalled
 import ./state { BookKey, marks_only_books, Phone, PileId, SlotKey, State }
 
 // Returns the reply.
@@ -163,19 +164,21 @@ fn take_fragment(edit state: State, phone: Phone, sent: Moment, fragment: Fragme
   claim if fails { has_no_room(old state, state, pile_id, fragment) }
 
   id = PileId { phone, reference: fragment.reference, count: fragment.count }
-  spec start = state
+  start = copy state
   var pile = state.pile(id)
   is_known = state.has_joined(id, fragment.part - 1, fragment.piece)
   has_room = is_known or pile.slots[fragment.part - 1].has_room_for(fragment.piece)
-  in_use = pending.copies_in_use(pile, state.history(id, pile), fragment.part - 1)
+  history = state.history(id, pile)
+  in_use = pending.copies_in_use(pile, history, fragment.part - 1)
+  needed = stalled.copies_needed(pile, history, state.bases(phone, pile), fragment.part - 1)
   rank = state.rank_for(id, pile, fragment.part - 1, fragment.piece, sent)
-  let_go = pile.slots[fragment.part - 1].add(fragment.piece, sent, is_known, in_use, rank)
+  let_go = pile.slots[fragment.part - 1].add(fragment.piece, sent, is_known, in_use, needed, rank)
   if let_go is some(held) { state.save_trace(id, fragment.part - 1, held) }
 
-  joins = rounds.join_pile(edit state, id, pile)
+  joins = rounds.join_pile(edit state, id, pile, waiting: [])
   spec marked = state
   prove rounds.leaves_no_more(start, marked, phone)
-  numbers = rounds.save_with_additions(edit state, phone, joins)
+  numbers = rounds.save_with_additions(edit state, start, phone, joins)
   proof rounds.marks_change_little(marked, state, phone)
   prove marks_only_books(start, state)
   if not has_room and not state.has_joined(id, fragment.part - 1, fragment.piece) {

@@ -61,12 +61,27 @@ pub spec fn has_no_book_left(pile: Pile, bases: Bases) -> Bool {
   }
 }
 
-// Returns the books that can now be joined, and marks their fragments. `history_of` looks up as
-// much of the pile's past as it takes to date a way.
+// Whether each of these ways that would make a book has had its closing fragment joined, unless
+// another text agrees too.
+spec fn leaves_none_of(ways: [List<Piece>], pile: Pile, bases: Bases) -> Bool {
+  every way in ways {
+    if way.last() is some(closing)
+        and pile.slots[pile.slots.size - 1].is_pending(closing)
+        and agrees(parts_of(pile), closing, way)
+        and bases.have_room(closing, bodies(way).size) {
+      is_ambiguous(parts_of(pile), closing)
+    }
+  }
+}
+
+// Returns the books that can now be joined, and marks their fragments. `waiting` has the ways of
+// the additions that were waiting. `history_of` looks up as much of the pile's past as it takes to
+// date a way.
 pub fn join_books(
   edit pile: Pile,
   history: History,
   bases: Bases,
+  waiting: [List<Piece>],
   history_of: fn(Pile, [Piece]) -> History,
 ) -> List<Join> {
   claim every each in result { each.is_from(parts_of(pile)) and each.is_on(bases) }
@@ -90,14 +105,17 @@ pub fn join_books(
     }
   }
 
+  // In a pile of any size, an addition that was waiting is joined if it now has a base.
+  claim leaves_none_of(waiting, pile, bases)
+
   var joins = List<Join>()
   if pile.slots.any(slot => slot.copies.is_empty()) { return joins }
 
   // One join changes which fragments are likeliest for the next, so start again after each.
   loop {
     all_bursts = bursts.split(pile, history)
-    way = next_way(pile, all_bursts + pending.complete_uploads(pile, history), bases)
-      else next_way_past_stalled(pile, history, all_bursts, bases)
+    way = next_way(pile, all_bursts + pending.complete_uploads(pile, history), bases, waiting)
+      else next_way_past_stalled(pile, history, all_bursts, bases, waiting)
       else break
     began = time_of(pile, history_of(pile, way), way)
     mark_joined(edit pile, way)
@@ -126,7 +144,12 @@ pub spec fn marks_only(before: Pile, after: Pile, joins: [Join]) -> Bool {
   }
 }
 
-fn next_way(pile: Pile, all_bursts: [bursts.Burst], bases: Bases) -> List<Piece>? {
+fn next_way(
+  pile: Pile,
+  all_bursts: [bursts.Burst],
+  bases: Bases,
+  waiting: [List<Piece>],
+) -> List<Piece>? {
   claim if result is some(way) {
     way.last() is some(closing)
       and agrees(parts_of(pile), closing, way)
@@ -135,7 +158,7 @@ fn next_way(pile: Pile, all_bursts: [bursts.Burst], bases: Bases) -> List<Piece>
 
   // In a pile of any size, nothing is joined whose findings are ambiguous.
   claim if result is some(way) and way.last() is some(closing) {
-    search.find_ways(pile, all_bursts, closing) is :one(_)
+    search.find_ways(pile, all_bursts, closing, waiting) is :one(_)
   }
 
   claim if is_small(parts_of(pile)) {
@@ -145,6 +168,7 @@ fn next_way(pile: Pile, all_bursts: [bursts.Burst], bases: Bases) -> List<Piece>
   }
 
   claim if is_small(parts_of(pile)) and result is none { has_no_book_left(pile, bases) }
+  claim if result is none { leaves_none_of(waiting, pile, bases) }
 
   closings = pile.pending_closings()
   for at, closing in closings {
@@ -159,7 +183,7 @@ fn next_way(pile: Pile, all_bursts: [bursts.Burst], bases: Bases) -> List<Piece>
     }
 
     if not bases.allow(closing, 0) { continue }  // There's no need to search yet.
-    :one(pieces) = search.find_ways(pile, all_bursts, closing) else continue
+    :one(pieces) = search.find_ways(pile, all_bursts, closing, waiting) else continue
     if bases.allow(closing, search.text_of(pieces).size) { return pieces }
   }
 
@@ -172,11 +196,12 @@ fn next_way_past_stalled(
   history: History,
   all_bursts: [bursts.Burst],
   bases: Bases,
+  waiting: [List<Piece>],
 ) -> List<Piece>? {
   if not pile.pending_closings().any(closing => bases.allow(closing, 0)) { return none }
   additions = stalled.find(pile, history, bases)
   if additions.is_empty() { return none }
-  next_way(pile, all_bursts + pending.complete_uploads(pile, history, additions), bases)
+  next_way(pile, all_bursts + pending.complete_uploads(pile, history, additions), bases, waiting)
 }
 
 // Returns when the first copy of a way's pending fragments was sent, whether it's held or was let

@@ -111,14 +111,15 @@ pub fn Slot.has_room_for(self, piece: Piece) -> Bool {
 
 // Holds a fragment, unless the gateway has passed this very one before. `was_joined` says that its
 // piece is in a book, which the slot can't tell once that piece has left it. `in_use` has the
-// positions of the copies that pending uploads are counting on. Returns the copy that was let go to
-// make room, if any.
+// positions of the copies that pending uploads are counting on, and `needed` has those that must
+// stay even if the slot has to grow. Returns the copy that was let go to make room, if any.
 pub fn Slot.add(
   edit self,
   piece: Piece,
   sent: Moment,
   was_joined: Bool = false,
   in_use: [Size] = [],
+  needed: [Size] = [],
   rank: Int = 0,
 ) -> Held? {
   // Making room never loses a piece that isn't in a book yet, whether it's old or new, or leaves
@@ -151,10 +152,10 @@ pub fn Slot.add(
   // A book's copy goes first, then a stray's, and a pending upload's last.
   newest = @copies.size - 1
   pending = List.filled_by(newest, at => Size(at)).filter(at => not @copies[at].is_joined)
-  spare = @first_spare(in_use + pending + [newest])
-    else @first_spare(in_use + [newest])
-    else @first_spare([newest])
-  @copies.remove(spare else panic("no more than 16 different pieces were pending"))
+  kept = needed + [newest]
+  spare =
+    @first_spare(in_use + pending + kept) else @first_spare(in_use + kept) else @first_spare(kept)
+  @copies.remove(try spare)
 }
 
 // A copy is spare if it's part of a book, or if the same piece was sent again later.

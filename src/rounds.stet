@@ -4,12 +4,18 @@ import ./book { Book }
 import ./fragment { Piece }
 import ./joining { Join }
 import ./pile { Pile }
+import ./stalled
 import ./state { BookKey, marks_only_books, Phone, PileId, SlotKey, State }
 import ./ways { agrees, bodies, is_ambiguous, is_small, parts_of }
 
 // Saves a pile with what can be joined in it marked, and returns those books for the caller to
 // save.
-pub fn join_pile(edit state: State, id: PileId, take pile: Pile) -> List<Join> {
+pub fn join_pile(
+  edit state: State,
+  id: PileId,
+  take pile: Pile,
+  waiting: [List<Piece>],
+) -> List<Join> {
   require pile.slots.size == id.count
   claim if fails { state.is_at_a_limit(id.phone) }
   claim if succeeds { state.has_same_books(old state) }
@@ -70,6 +76,7 @@ pub fn join_pile(edit state: State, id: PileId, take pile: Pile) -> List<Join> {
     edit pile,
     state.history(id, pile),
     state.bases(id.phone, pile),
+    waiting,
     (marked, way) => state.history(id, marked, way),
   )
 
@@ -81,8 +88,13 @@ pub fn join_pile(edit state: State, id: PileId, take pile: Pile) -> List<Join> {
 // Saves these books, and every addition that they lead to. Returns the numbers.
 //
 // A round's books are all saved before any is added to, so that if two have one checksum, neither
-// is taken for a base.
-pub fn save_with_additions(edit state: State, phone: Phone, first: [Join]) -> List<Int> {
+// is taken for a base. `listed` is the state before the request, as PENDING would have shown it.
+pub fn save_with_additions(
+  edit state: State,
+  listed: State,
+  phone: Phone,
+  first: [Join],
+) -> List<Int> {
   proved require every each in first { is_ready(state, phone, each) }
   claim if fails { state.is_at_a_limit(phone) }
   claim if succeeds {
@@ -107,7 +119,7 @@ pub fn save_with_additions(edit state: State, phone: Phone, first: [Join]) -> Li
     invariant leaves_no_more(start, state, phone)
 
     new_checksums = save_books(edit state, phone, joins, edit numbers)
-    joins = join_additions(edit state, phone, new_checksums)
+    joins = join_additions(edit state, listed, phone, new_checksums)
   }
 
   numbers
@@ -126,11 +138,12 @@ pub fn save_copy(edit state: State, phone: Phone, book: Book) -> Int {
 
   claim if succeeds { leaves_no_more(old state, state, phone) }
 
+  listed = copy state
   is_new_base = state.base(phone, book.checksum) is none
   number = state.add_book(phone, book)
   if is_new_base {
-    joins = join_additions(edit state, phone, [book.checksum])
-    _ = save_with_additions(edit state, phone, joins)
+    joins = join_additions(edit state, listed, phone, [book.checksum])
+    _ = save_with_additions(edit state, listed, phone, joins)
   }
 
   number
@@ -171,7 +184,7 @@ fn save_books(
 
 // Returns the joins earliest first. So if a late base raises them all to its time, the last that
 // was sent still has the highest number.
-fn join_additions(edit state: State, phone: Phone, checksums: [u32]) -> List<Join> {
+fn join_additions(edit state: State, listed: State, phone: Phone, checksums: [u32]) -> List<Join> {
   claim if fails { state.is_at_a_limit(phone) }
   claim if succeeds {
     state.has_same_books(old state) and only_marks(old state, state, phone)
@@ -199,7 +212,7 @@ fn join_additions(edit state: State, phone: Phone, checksums: [u32]) -> List<Joi
     invariant every done in piles[..at] { is_searched(state, done) }
 
     spec before = state
-    found = join_saved_pile(edit state, id)
+    found = join_saved_pile(edit state, listed, id)
     proof marks_change_little(before, state, phone)
     joins += found
   }
@@ -207,7 +220,7 @@ fn join_additions(edit state: State, phone: Phone, checksums: [u32]) -> List<Joi
   joins.sorted_by(each => each.began)
 }
 
-fn join_saved_pile(edit state: State, id: PileId) -> List<Join> {
+fn join_saved_pile(edit state: State, listed: State, id: PileId) -> List<Join> {
   claim if fails { state.is_at_a_limit(id.phone) }
   claim if succeeds { state.has_same_books(old state) and is_searched(state, id) }
   claim if succeeds and (old state).holds_an_addition(id.slot_key(0)) {
@@ -220,7 +233,13 @@ fn join_saved_pile(edit state: State, id: PileId) -> List<Join> {
   }
 
   if state.lacks_a_part(id) { return [] }  // This is much quicker than reading the pile.
-  join_pile(edit state, id, state.pile(id))
+
+  // What a search of a large pile finds depends on all that's in it, and on which bases are saved.
+  // So the ways that were found before this request changed those have to be handed on.
+  earlier = listed.pile(id)
+  waiting =
+    stalled.waiting_ways(earlier, listed.history(id, earlier), listed.bases(id.phone, earlier))
+  join_pile(edit state, id, state.pile(id), waiting)
 }
 
 // ## What the claims say

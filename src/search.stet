@@ -66,14 +66,24 @@ spec fn Findings.follow(self, earlier: Findings) -> Bool {
   earlier is :nothing or self == earlier or self is :ambiguous
 }
 
-// Searches from each copy of a closing fragment, since each has its own time and burst.
-pub fn find_ways(pile: Pile, all_bursts: [Burst], closing: Piece) -> Findings {
+// Searches from each copy of a closing fragment, since each has its own time and burst. It
+// also tries the `known` ways, which an earlier search found and this one might not.
+pub fn find_ways(
+  pile: Pile,
+  all_bursts: [Burst],
+  closing: Piece,
+  known: [List<Piece>] = [],
+) -> Findings {
   proved require pile.slots[pile.slots.size - 1].holds(closing)
   claim result.are_true(parts_of(pile), closing)
 
   // In a small pile, no way that agrees is missed.
   claim every way: List<Piece> {
     if is_small(parts_of(pile)) and agrees(parts_of(pile), closing, way) { result.cover(way) }
+  }
+
+  claim every way in known {
+    if agrees(parts_of(pile), closing, way) { result.cover(way) }
   }
 
   var findings = Findings.nothing
@@ -94,6 +104,10 @@ pub fn find_ways(pile: Pile, all_bursts: [Burst], closing: Piece) -> Findings {
     if held.piece == closing { search_parts(goal, held.sent, edit findings) }
   }
 
+  for way in known {
+    if goal.is_met_by(way) { findings.add(way) }
+  }
+
   findings
 }
 
@@ -101,6 +115,17 @@ data Goal { pile: read Pile, closing: Piece }
 
 // Returns the checksum of what comes before the first part, which is nothing but for an addition.
 fn Goal.first_sum(self) -> u32 { @closing.base else 0 }
+
+fn Goal.is_met_by(self, way: [Piece]) -> Bool {
+  claim result == agrees(parts_of(@pile), @closing, way)
+
+  if way.size != @pile.slots.size or way.last() != @closing { return false }
+  for slot, piece in way {
+    if not @pile.slots[slot].copies.any(held => held.piece == piece) { return false }
+  }
+
+  crc.crc32(@first_sum(), text_of(way)) == @closing.checksum
+}
 
 // Whether the closing fragment is in the pile, and the findings are true of it.
 spec fn Goal.allows(self, findings: Findings) -> Bool {

@@ -4,13 +4,19 @@ import ./bursts { Burst }
 import ./fragment { Piece }
 import ./history { History }
 import ./pending
-import ./pile { Pile }
+import ./pile { max_copies, Pile }
 import ./search
 
 pub type Cause = waiting(base: u32) | oversize
 
 // `way` is none if no text agrees with the checksum, since it then isn't sure of any other piece.
-pub data Stalled { began: Moment, closing: Piece, way: List<Piece>?, cause: Cause }
+pub data Stalled {
+  began: Moment,
+  closing: Piece,
+  way: List<Piece>?,
+  has_one_text: Bool,
+  cause: Cause,
+}
 
 pub fn find(pile: Pile, history: History, bases: Bases) -> List<Stalled> {
   var found = List<Stalled>()
@@ -31,6 +37,30 @@ pub fn find(pile: Pile, history: History, bases: Bases) -> List<Stalled> {
   }
 
   found
+}
+
+// Returns the ways of the additions that lack nothing but a base.
+pub fn waiting_ways(pile: Pile, history: History, bases: Bases) -> List<List<Piece>> {
+  needed = pile.pending_closings().filter_map(closing => closing.base)
+  if needed.all(checksum => bases.by_checksum.has(checksum)) { return [] }
+
+  waiting = find(pile, history, bases).filter(each => each.cause is :waiting(_))
+  waiting.filter(each => each.has_one_text).filter_map(each => each.way)
+}
+
+// Returns the positions of the copies that a full slot can't let go without spoiling such a way. A
+// pending piece is always kept, so each is the only copy of one that's also in a book.
+pub fn copies_needed(pile: Pile, history: History, bases: Bases, slot: Size) -> List<Size> {
+  copies = pile.slots[slot].copies
+  if copies.size < max_copies { return [] }
+
+  at_risk = List.filled_by(copies.size, at => Size(at)).filter(at => {
+    copies[at].is_joined and copies.count(other => other.piece == copies[at].piece) == 1
+  })
+
+  if at_risk.is_empty() { return [] }
+  ways = waiting_ways(pile, history, bases)
+  at_risk.filter(at => ways.any(way => way[slot] == copies[at].piece))
 }
 
 fn examine(
@@ -65,7 +95,13 @@ fn examine(
   }) else panic("the closing fragment is pending")
 
   began = pile.held(first.places[0]).sent
-  Stalled { began, closing, way: if findings is :nothing { none } else { way }, cause }
+  Stalled {
+    began,
+    closing,
+    way: if findings is :nothing { none } else { way },
+    has_one_text: findings is :one(_),
+    cause,
+  }
 }
 
 // Returns the pieces of the first burst that has every part, and ends with this closing fragment.
