@@ -2,6 +2,7 @@
 # Times repeats of long backups through the built server. It goes by the processor time that the
 # server uses, since other scripts run beside this one.
 import os
+import random
 
 from gateway import Server, upload
 
@@ -57,9 +58,24 @@ def totals_at_the_top():
     assert server.listing(f"RECEIPT {phone}") == ['gsm7 "!c2e08d9c"']
 
 
+# Two backups that differ in ten parts make as many ways as are tried.
+def differences_anywhere():
+    def time_with(number, differing):
+        return time_repeats(f"+2332000001{number:02}", [backup(week, differing) for week in [0, 1]])
+
+    end = time_with(0, range(160, 170))
+    places = [range(start, start + 10) for start in [1, 60, 120]]
+    places += [range(1, 170, 17), [*range(1, 10), 169], random.Random(1).sample(range(1, 170), 10)]
+    for number, differing in enumerate(places, 1):
+        seconds = time_with(number, differing)
+        print(f"{sorted(differing)}: {seconds:.1f} s, end: {end:.1f} s", flush=True)
+        assert seconds < 3 * end
+
+
 os.mkdir("data", 0o700)
 server = Server()
 try:
+    differences_anywhere()
     totals_at_the_top()
 finally:
     server.process.kill()
