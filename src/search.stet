@@ -7,6 +7,7 @@ import crc
 import ./bursts { Burst }
 import ./fragment { Piece }
 import ./pile { Held, Pile, Place, Slot }
+import ./shortcut { Shortcut }
 import ./ways {
   a_way_is_counted, agrees, bodies, different, is_ambiguous, is_small, parts_of, ways_from,
 }
@@ -93,6 +94,7 @@ pub fn find_ways(
     if pile.held(last).piece == closing { search_bursts(goal, all_bursts, burst, edit findings) }
   }
 
+  stretches = stretches_in(pile)
   for at, held in pile.slots[pile.slots.size - 1].copies {
     invariant if is_small(parts_of(pile))
         and any earlier in pile.slots[pile.slots.size - 1].copies[..at] {
@@ -101,7 +103,7 @@ pub fn find_ways(
       goal.is_searched([], findings)
     }
 
-    if held.piece == closing { search_parts(goal, held.sent, edit findings) }
+    if held.piece == closing { search_parts(goal, stretches, held.sent, edit findings) }
   }
 
   for way in known {
@@ -205,14 +207,45 @@ fn try_way(goal: Goal, picked: [Size], sum: u32, edit findings: Findings) {
 
 // ## Taking each part by itself
 
-fn search_parts(goal: Goal, closed: Moment, edit findings: Findings) {
+// Slots in a row that each hold just one piece. Every way has those pieces, so the search steps
+// over them at once. Otherwise each way that differs before them would read them all again.
+data Stretch { size: Size, shortcut: Shortcut }
+
+// Returns the stretch that begins at each slot, if one does. None has the closing slot, or the
+// first, which is only read once.
+fn stretches_in(pile: Pile) -> List<Stretch?> {
+  var stretches: List<Stretch?> = List.filled(pile.slots.size, none)
+  var start: Size = 0, shared = List<Piece>()
+  for at, slot in pile.slots {
+    if at < pile.slots.size - 1 and only_piece(slot) is some(piece) {
+      shared.push(piece)
+      continue
+    }
+
+    if start > 0 and not shared.is_empty() {
+      stretches[start] = Stretch { size: shared.size, shortcut: Shortcut.over(text_of(shared)) }
+    }
+
+    start = at + 1
+    shared.clear()
+  }
+
+  stretches
+}
+
+fn only_piece(slot: Slot) -> Piece? {
+  first = try slot.copies.first()
+  if slot.copies.all(held => held.piece == first.piece) { first.piece } else { none }
+}
+
+fn search_parts(goal: Goal, stretches: [Stretch?], closed: Moment, edit findings: Findings) {
   claim if goal.allows(old findings) { goal.allows(findings) }
   claim findings.follow(old findings)
   claim if is_small(parts_of(goal.pile)) { goal.is_searched([], findings) }
 
   choices = goal.pile.slots.map(slot => likeliest_copies(slot, closed))
   var picked = List<Size>(), tries_left: Size = max_ways
-  try_parts(goal, choices, edit picked, goal.first_sum(), edit tries_left, edit findings)
+  try_parts(goal, choices, stretches, edit picked, goal.first_sum(), edit tries_left, edit findings)
 }
 
 // Returns the position of the likeliest copy of each piece, likeliest first.
@@ -255,6 +288,7 @@ spec fn offers_each_piece(positions: [Size], pieces: [Piece]) -> Bool {
 fn try_parts(
   goal: Goal,
   choices: [List<Size>],
+  stretches: [Stretch?],
   edit picked: List<Size>,
   sum: u32,
   edit tries_left: Size,
@@ -280,6 +314,14 @@ fn try_parts(
   if slot >= goal.pile.slots.size - 1 {
     tries_left -= 1
     return try_way(goal, picked, sum, edit findings)
+  }
+
+  if stretches[slot] is some(stretch) {
+    picked.grow_by(stretch.size, 0)
+    sum_past = stretch.shortcut.after(sum)
+    try_parts(goal, choices, stretches, edit picked, sum_past, edit tries_left, edit findings)
+    picked.truncate(slot)
+    return
   }
 
   spec parts = parts_of(goal.pile)
@@ -309,7 +351,7 @@ fn try_parts(
     sum_so_far = pick(goal, edit picked, position, sum)
     prove pieces_at(goal.pile, picked) == start + [parts[slot][position]]
 
-    try_parts(goal, choices, edit picked, sum_so_far, edit tries_left, edit findings)
+    try_parts(goal, choices, stretches, edit picked, sum_so_far, edit tries_left, edit findings)
     _ = picked.pop()
   }
 }
