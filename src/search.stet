@@ -7,9 +7,10 @@ import crc
 import ./bursts { Burst }
 import ./fragment { Piece }
 import ./pile { Held, Pile, Place, Slot }
-import ./shortcut { Shortcut }
+import ./shortcut { it_reads_the_text, Shortcut }
 import ./ways {
-  a_way_is_counted, agrees, bodies, different, is_ambiguous, is_small, parts_of, ways_from,
+  fewer_ways_later, a_way_is_counted, agrees, bodies, different, is_ambiguous, is_small, is_way,
+  parts_of, ways_from,
 }
 
 // This bounds the work, and also the risk, as each wrong way has one chance in 2^32 of agreeing.
@@ -209,21 +210,42 @@ fn try_way(goal: Goal, picked: [Size], sum: u32, edit findings: Findings) {
 
 // Slots in a row that each hold just one piece. Every way has those pieces, so the search steps
 // over them at once. Otherwise each way that differs before them would read them all again.
-data Stretch { size: Size, shortcut: Shortcut }
+data Stretch { pieces: List<Piece>, shortcut: Shortcut }
+
+spec fn Stretch.begins_at(self, pile: Pile, start: Int) -> Bool {
+  0 <= start < start + @pieces.size < pile.slots.size
+    and (every at, piece in @pieces { holds_only(pile.slots[start + at], piece) })
+    and @shortcut.is_for(bodies(@pieces))
+}
+
+spec fn holds_only(slot: Slot, piece: Piece) -> Bool {
+  slot.copies.size > 0 and every held in slot.copies { held.piece == piece }
+}
+
+spec fn are_stretches_of(pile: Pile, stretches: [Stretch?]) -> Bool {
+  every start, found in stretches {
+    if found is some(stretch) { stretch.begins_at(pile, start) }
+  }
+}
 
 // Returns the stretch that begins at each slot, if one does. None has the closing slot, or the
 // first, which is only read once.
 fn stretches_in(pile: Pile) -> List<Stretch?> {
+  claim are_stretches_of(pile, result)
+
   var stretches: List<Stretch?> = List.filled(pile.slots.size, none)
   var start: Size = 0, shared = List<Piece>()
   for at, slot in pile.slots {
+    invariant start + shared.size == at and are_stretches_of(pile, stretches)
+    invariant every done, piece in shared { holds_only(pile.slots[start + done], piece) }
+
     if at < pile.slots.size - 1 and only_piece(slot) is some(piece) {
       shared.push(piece)
       continue
     }
 
     if start > 0 and not shared.is_empty() {
-      stretches[start] = Stretch { size: shared.size, shortcut: Shortcut.over(text_of(shared)) }
+      stretches[start] = Stretch { pieces: shared, shortcut: Shortcut.over(text_of(shared)) }
     }
 
     start = at + 1
@@ -234,11 +256,36 @@ fn stretches_in(pile: Pile) -> List<Stretch?> {
 }
 
 fn only_piece(slot: Slot) -> Piece? {
+  claim if result is some(piece) { holds_only(slot, piece) }
+
   first = try slot.copies.first()
   if slot.copies.all(held => held.piece == first.piece) { first.piece } else { none }
 }
 
+// Adds the stretch's pieces, and returns the new checksum.
+fn step_over(goal: Goal, edit picked: List<Size>, stretch: Stretch, sum: u32) -> u32 {
+  proved require goal.has_reached(picked, sum) and stretch.begins_at(goal.pile, picked.size)
+  claim picked.size == old picked.size + stretch.pieces.size and (old picked).is_prefix_of(picked)
+  claim goal.has_reached(picked, result)
+
+  // No way is left out.
+  claim every way: List<Piece> {
+    if is_way(parts_of(goal.pile), way) and pieces_at(goal.pile, old picked).is_prefix_of(way) {
+      pieces_at(goal.pile, picked).is_prefix_of(way)
+    }
+  }
+
+  spec start = pieces_at(goal.pile, picked)
+  picked.grow_by(stretch.pieces.size, 0)
+  prove pieces_at(goal.pile, picked) == start + stretch.pieces
+  proof crc.crc32_of_concatenation(goal.first_sum(), bodies(start), bodies(stretch.pieces))
+  proof it_reads_the_text(stretch.shortcut, bodies(stretch.pieces), sum)
+  prove bodies(start + stretch.pieces) == bodies(start) + bodies(stretch.pieces)
+  stretch.shortcut.after(sum)
+}
+
 fn search_parts(goal: Goal, stretches: [Stretch?], closed: Moment, edit findings: Findings) {
+  proved require are_stretches_of(goal.pile, stretches)
   claim if goal.allows(old findings) { goal.allows(findings) }
   claim findings.follow(old findings)
   claim if is_small(parts_of(goal.pile)) { goal.is_searched([], findings) }
@@ -285,6 +332,7 @@ spec fn offers_each_piece(positions: [Size], pieces: [Piece]) -> Bool {
 
 // Tries the ways that begin with the fragments at `picked`, whose checksum is `sum`.
 // allow(deep-input): each call takes the next slot, and there are 255 at most
+// allow(may-not-terminate): a stretch has at least one slot
 fn try_parts(
   goal: Goal,
   choices: [List<Size>],
@@ -298,6 +346,8 @@ fn try_parts(
   claim picked == old picked
   claim if goal.allows(old findings) { goal.allows(findings) }
   claim findings.follow(old findings)
+
+  proved require are_stretches_of(goal.pile, stretches)
 
   // Each way takes one try, and with enough of them none is left out.
   proved require choices.size == goal.pile.slots.size
@@ -317,8 +367,8 @@ fn try_parts(
   }
 
   if stretches[slot] is some(stretch) {
-    picked.grow_by(stretch.size, 0)
-    sum_past = stretch.shortcut.after(sum)
+    sum_past = step_over(goal, edit picked, stretch, sum)
+    proof fewer_ways_later(parts_of(goal.pile), slot, picked.size)
     try_parts(goal, choices, stretches, edit picked, sum_past, edit tries_left, edit findings)
     picked.truncate(slot)
     return

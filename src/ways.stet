@@ -59,3 +59,14 @@ pub proof fn a_way_is_counted(parts: [[Piece]], way: [Piece], start: Int) {
 
   if 0 <= start < parts.size - 1 { a_way_is_counted(parts, way, start + 1) }
 }
+
+pub proof fn fewer_ways_later(parts: [[Piece]], start: Int, end: Int) {
+  require 0 <= start <= end < parts.size and every at in start..end { parts[at].size > 0 }
+  claim ways_from(parts, end) <= ways_from(parts, start)
+  decreases end - start
+
+  if start < end {
+    fewer_ways_later(parts, start + 1, end)
+    prove different(parts[start]).has(parts[start][0])
+  }
+}
