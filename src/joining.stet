@@ -171,17 +171,7 @@ fn next_way(
   claim if result is none { leaves_none_of(waiting, pile, bases) }
 
   closings = pile.pending_closings()
-  for at, closing in closings {
-    invariant every done in closings[..at] {
-      every way: List<Piece> {
-        if is_small(parts_of(pile))
-            and agrees(parts_of(pile), done, way)
-            and bases.have_room(done, bodies(way).size) {
-          is_ambiguous(parts_of(pile), done)
-        }
-      }
-    }
-
+  for closing in closings {
     if not bases.allow(closing, 0) { continue }  // There's no need to search yet.
     :one(pieces) = search.find_ways(pile, all_bursts, closing, waiting) else continue
     if bases.allow(closing, search.text_of(pieces).size) { return pieces }

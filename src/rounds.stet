@@ -170,9 +170,8 @@ fn save_books(
 
   spec start = state
   var new_checksums = List<u32>()
-  for at, each in joins {
+  for each in joins {
     invariant state.has_piles_of(start) and adds_rightly(start, state, phone)
-    invariant every done in joins[..at] { state.has_book_of(phone, done.way) }
 
     book = each.book(each.base.map(number => state.book((phone, number))))
     if state.base(phone, book.checksum) is none { new_checksums.push(book.checksum) }

@@ -278,9 +278,7 @@ fn step_over(goal: Goal, edit picked: List<Size>, stretch: Stretch, sum: u32) ->
   spec start = pieces_at(goal.pile, picked)
   picked.grow_by(stretch.pieces.size, 0)
   prove pieces_at(goal.pile, picked) == start + stretch.pieces
-  proof crc.crc32_of_concatenation(goal.first_sum(), bodies(start), bodies(stretch.pieces))
   proof it_reads_the_text(stretch.shortcut, bodies(stretch.pieces), sum)
-  prove bodies(start + stretch.pieces) == bodies(start) + bodies(stretch.pieces)
   stretch.shortcut.after(sum)
 }
 

@@ -90,14 +90,7 @@ proof fn flips_add_up(one: u32, other: u32, text: [u8]) {
     == crc.crc32_of(one, text) ^ (crc.crc32_of(other, text) ^ crc.crc32_of(0, text))
 
   registers_add_up(one, other, text, text.size)
-  inverting_all(
-    register(one, text, text.size),
-    register(other, text, text.size),
-    register(0, text, text.size),
-  )
 }
-
-proof fn inverting_all(a: u32, b: u32, c: u32) { claim ~(a ^ b ^ c) == ~a ^ (~b ^ ~c) }
 
 proof fn adding_to_all(a: u32, b: u32, c: u32, byte: u32) {
   claim a ^ b ^ c ^ byte == (a ^ byte) ^ (b ^ byte) ^ (c ^ byte)
@@ -125,6 +118,8 @@ proof fn registers_add_up(one: u32, other: u32, text: [u8], size: Int) {
     prove register(0, text, size) == crc.Crc.shift_bits(third, 0xedb8_8320, 8)
     prove register(one ^ other, text, size)
       == crc.Crc.shift_bits(first ^ second ^ third, 0xedb8_8320, 8)
+
+    // This is the heart of it: shifting an xor gives the xor of the shifted values.
     crc.shift_bits_xor(first, second, 0xedb8_8320, 8)
     crc.shift_bits_xor(first ^ second, third, 0xedb8_8320, 8)
   }

@@ -71,15 +71,6 @@ pub proof fn plain_is_narrow(text: Str) {
   require is_plain(text.bytes)
   claim width(text).septets == text.size and width(text).units == text.size
 
-  ascii_decodes_to_itself(text.bytes)
   prove text.char_list().size == text.size
   prove every i, char in text.char_list() { Int(u32(char)) == text.bytes[i] }
-}
-
-proof fn ascii_decodes_to_itself(text: [u8]) {
-  require every byte in text { byte < 128 }
-  claim utf8_chars(text).size == text.size
-  claim every i, byte in text { utf8_chars(text)[i] == byte }
-
-  if text.size > 0 { ascii_decodes_to_itself(text[1..]) }
 }

@@ -408,11 +408,6 @@ pub fn State.piles_adding_to(self, phone: Phone, checksums: [u32]) -> List<PileI
     }
 
     keys = @slots.all_with_key(it => it.base, (phone, checksum)).keys()
-    prove every key: SlotKey, closing: Piece {
-      if key.0 == phone and @slot_at(key).is_pending(closing) and closing.base == checksum {
-        keys.has(key)
-      }
-    }
 
     prove every key in keys {
       key.0 == phone and any held in @slot_at(key).copies {
@@ -850,16 +845,6 @@ proof fn passed_over_for_a_latest(state: State, phone: Phone, number: Int) {
 proof fn beginnings_sort_together(start: [u8], between: [u8], whole: [u8]) {
   claim if start.is_prefix_of(whole) and not between.less(start) and not whole.less(between) {
     start.is_prefix_of(between)
-  }
-
-  size = min(start.size, between.size)
-  if start.is_prefix_of(whole) {
-    if start[..size] == between[..size] {
-      less_past(between, start, size)
-    } else {
-      less_before(between, start, size)
-      less_before(whole, between, size)
-    }
   }
 }
 

@@ -65,8 +65,5 @@ pub proof fn fewer_ways_later(parts: [[Piece]], start: Int, end: Int) {
   claim ways_from(parts, end) <= ways_from(parts, start)
   decreases end - start
 
-  if start < end {
-    fewer_ways_later(parts, start + 1, end)
-    prove different(parts[start]).has(parts[start][0])
-  }
+  if start < end { fewer_ways_later(parts, start + 1, end) }
 }
