@@ -1,6 +1,7 @@
 // The commands that write. Each edits a draft of the State, which is discarded if it's rejected.
 import ./fragment { Fragment, Piece }
 import ./pending
+import ./pile { max_copies, Pile }
 import ./protocol { Command }
 import ./rejection { Rejection }
 import ./rounds
@@ -168,9 +169,7 @@ fn take_fragment(edit state: State, phone: Phone, sent: Moment, fragment: Fragme
   var pile = state.pile(id)
   is_known = state.has_joined(id, fragment.part - 1, fragment.piece)
   has_room = is_known or pile.slots[fragment.part - 1].has_room_for(fragment.piece)
-  history = state.history(id, pile)
-  in_use = pending.copies_in_use(pile, history, fragment.part - 1)
-  needed = stalled.copies_needed(pile, history, state.bases(phone, pile), fragment.part - 1)
+  (in_use, needed) = copies_to_keep(state, id, pile, fragment.part - 1)
   rank = state.rank_for(id, pile, fragment.part - 1, fragment.piece, sent)
   let_go = pile.slots[fragment.part - 1].add(fragment.piece, sent, is_known, in_use, needed, rank)
   if let_go is some(held) { state.save_trace(id, fragment.part - 1, held) }
@@ -190,4 +189,14 @@ fn take_fragment(edit state: State, phone: Phone, sent: Moment, fragment: Fragme
   }
 
   "OK joined {numbers.map(number => "{number}").join(" ")}"
+}
+
+// Returns the positions of a slot's copies that are in use, and of those that are needed. That
+// takes time to work out, and only matters if one has to go.
+fn copies_to_keep(state: State, id: PileId, pile: Pile, index: Size) -> (List<Size>, List<Size>) {
+  if pile.slots[index].copies.size < max_copies { return ([], []) }
+
+  history = state.history(id, pile)
+  needed = stalled.copies_needed(pile, history, state.bases(id.phone, pile), index)
+  (pending.copies_in_use(pile, history, index), needed)
 }

@@ -4,7 +4,7 @@ import ./bursts { Burst }
 import ./fragment { Piece }
 import ./history { History }
 import ./pending
-import ./pile { max_copies, Pile }
+import ./pile { Pile }
 import ./search
 
 pub type Cause = waiting(base: u32) | oversize
@@ -52,8 +52,6 @@ pub fn waiting_ways(pile: Pile, history: History, bases: Bases) -> List<List<Pie
 // pending piece is always kept, so each is the only copy of one that's also in a book.
 pub fn copies_needed(pile: Pile, history: History, bases: Bases, slot: Size) -> List<Size> {
   copies = pile.slots[slot].copies
-  if copies.size < max_copies { return [] }
-
   at_risk = List.filled_by(copies.size, at => Size(at)).filter(at => {
     copies[at].is_joined and copies.count(other => other.piece == copies[at].piece) == 1
   })
