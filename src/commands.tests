@@ -1141,6 +1141,13 @@ test "a waiting addition that came in scraps among others is joined by its base,
   expect send(edit state, "RECEIPT {ama}") == receipt_for("c969d824")
 }
 
+test "a waiting addition is joined by a base that has its reference and part count" {
+  var state = state_with_additions_in_scraps()
+  texts = upload(7, ["A", ".", " ", "", "", "", ""])
+  expect receive_on(edit state, 19, each(texts, texts.reversed())) == "OK joined 1 2"
+  expect send(edit state, "RECEIPT {ama}") == receipt_for("c969d824")
+}
+
 test "a waiting addition keeps a piece that it shares with a book, even from its own base" {
   var state = State.new()
   expect receive_on(edit state, 1, upload(7, ["Members. ", "1."])) == "OK joined 1"

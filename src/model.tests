@@ -398,39 +398,42 @@ fn draw_additions(edit rng: random.Rng) -> List<Backup> {
   additions
 }
 
+// Makes a request. `listings` has every earlier reply to PENDING, and each addition that one of
+// them showed as waiting has to be joined if its base is saved.
+fn expect_none_left(edit state: State, line: Str, additions: [Backup], edit listings: List<Text>) {
+  _ = request(edit state, line)
+  books = texts_of(state, ama)
+  for saved in books {
+    joined = additions.count(each => each.base == saved and books.has(each.book))
+    expect listings.all(listing => joined >= listing.count("waiting {checksum_of(saved)}"))
+  }
+
+  listings.push(request(edit state, "PENDING {ama}"))
+}
+
 // A base is copied, or sent under another reference, or under the additions' own.
-test "in a large pile, what's listed as waiting is joined by the request that saves its base" (
+test "in a large pile, what has been listed as waiting is joined by whatever saves its base" (
   seed: u64,
 ) {
   set_time_limit(120s)
-  var rng = random.new(seed), state = State.new()
+  var rng = random.new(seed), state = State.new(), lines = List<Text>(), listings = List<Text>()
   additions = draw_additions(edit rng)
   for day, scrap in draw_scraps(edit rng) {
-    for (number, slot) in scrap {
-      _ = request(edit state, request_on(day, additions[number].texts[slot]))
-    }
+    lines += scrap.map(((number, slot)) => request_on(day, additions[number].texts[slot]))
   }
 
   bases = Set.of(additions.filter_map(each => each.base)).keys()
   for index, base in bases.filter(text => text.size == 7) {
     _ = request(edit state, request_on(50, upload(index, [base])[0], kofi))
     letters = List.filled_by(7, part => "{base[part..part + 1]}")
-    lines: List<Text> = match rng.below(3) {
-      0 => ["COPY {kofi} {index + 1} {ama}"]
-      1 => [request_on(50 + index, upload(index, [base])[0])]
-      else => upload(7, letters).map(text => request_on(50 + index, text))
-    }
-
-    for line in lines {
-      listing = request(edit state, "PENDING {ama}")
-      _ = request(edit state, line)
-      books = texts_of(state, ama)
-      for saved in books {
-        joined = additions.count(each => each.base == saved and books.has(each.book))
-        expect joined >= listing.count("waiting {checksum_of(saved)}")
-      }
+    match rng.below(3) {
+      0 => lines.push("COPY {kofi} {index + 1} {ama}")
+      1 => lines.push(request_on(50 + index, upload(index, [base])[0]))
+      else => lines += upload(7, letters).map(text => request_on(50 + index, text))
     }
   }
+
+  for line in lines { expect_none_left(edit state, line, additions, edit listings) }
 }
 
 type Letter = a | b
