@@ -126,12 +126,12 @@ An addition that has all its parts stays pending in these cases:
 
 If its parts came at different times and don't agree with its checksum, it's `ambiguous` even with no base saved, since some of them may be another upload's.
 
-The `TEXT` that saves a book also joins the additions that this completes, under any reference, and those that they complete in turn. That includes each one that's listed as `waiting` and agrees with its checksum, however large its pile. `OK joined` lists them all, each after its base. They're saved together, so if the phone's quota hasn't room for them all, the `TEXT` gets `ERR full`. `DROP` some, and pass it again. A `COPY` joins them in the same way and under the same quota, but doesn't list them.
+The `TEXT` that saves a book also joins the additions that this completes, under any reference, and those that they complete in turn. That includes each one that has ever been listed as `waiting` and agrees with its checksum, however large its pile. `OK joined` lists them all, each after its base. They're saved together, so if the phone's quota hasn't room for them all, the `TEXT` gets `ERR full`. `DROP` some, and pass it again. A `COPY` joins them in the same way and under the same quota, but doesn't list them.
 
 There are these limits:
 - Repeats can't tell two bases with one checksum apart. `DROP` the addition, and have the phone send the whole book or add to another.
 - If one upload's beginning and an addition's end come in one go, they look like a garbled addition. Nothing is asked for while that's `waiting`, even if the other upload is its base. A phone that only adds to the book on its last receipt never has to wait.
-- In a pile of over 1,024 ways, later texts can hide which parts are a waiting addition's, if those came apart. It's then no longer listed as `waiting`, and is asked for.
+- In a pile of over 1,024 ways, later texts can hide which parts are a waiting addition's, if those came apart. It's then no longer listed as `waiting`, and is asked for, though its base still joins it.
 - Waiting additions count towards the 16 fragments for a part, so the phone should give each a new reference.
 
 ## Strays

@@ -5,7 +5,6 @@ import ./pile { max_copies, Pile }
 import ./protocol { Command }
 import ./rejection { Rejection }
 import ./rounds
-import ./stalled
 import ./state { BookKey, marks_only_books, Phone, PileId, SlotKey, State }
 
 // Returns the reply.
@@ -145,6 +144,7 @@ fn drop_pile(edit state: State, id: PileId, cutoff: Moment?) -> Text {
   claim if succeeds { marks_only_books(old state, state) }
   claim if succeeds { is_dropped(old state, state, id, cutoff) }
 
+  rounds.remember_waiting(edit state, id)
   var pile = state.pile(id), dropped = 0
   state.drop_traces(id, pile, cutoff)
   for edit slot in pile.slots { dropped += slot.drop_pending(cutoff) }
@@ -165,7 +165,8 @@ fn take_fragment(edit state: State, phone: Phone, sent: Moment, fragment: Fragme
   claim if fails { has_no_room(old state, state, pile_id, fragment) }
 
   id = PileId { phone, reference: fragment.reference, count: fragment.count }
-  start = copy state
+  spec start = state
+  rounds.remember_waiting(edit state, id)
   var pile = state.pile(id)
   is_known = state.has_joined(id, fragment.part - 1, fragment.piece)
   has_room = is_known or pile.slots[fragment.part - 1].has_room_for(fragment.piece)
@@ -174,10 +175,10 @@ fn take_fragment(edit state: State, phone: Phone, sent: Moment, fragment: Fragme
   let_go = pile.slots[fragment.part - 1].add(fragment.piece, sent, is_known, in_use, needed, rank)
   if let_go is some(held) { state.save_trace(id, fragment.part - 1, held) }
 
-  joins = rounds.join_pile(edit state, id, pile, waiting: [])
+  joins = rounds.join_pile(edit state, id, pile)
   spec marked = state
   prove rounds.leaves_no_more(start, marked, phone)
-  numbers = rounds.save_with_additions(edit state, start, phone, joins)
+  numbers = rounds.save_with_additions(edit state, phone, joins)
   proof rounds.marks_change_little(marked, state, phone)
   prove marks_only_books(start, state)
   if not has_room and not state.has_joined(id, fragment.part - 1, fragment.piece) {
@@ -191,12 +192,13 @@ fn take_fragment(edit state: State, phone: Phone, sent: Moment, fragment: Fragme
   "OK joined {numbers.map(number => "{number}").join(" ")}"
 }
 
-// Returns the positions of a slot's copies that are in use, and of those that are needed. That
-// takes time to work out, and only matters if one has to go.
+// Returns the positions of a slot's copies that pending uploads are counting on, and of those that
+// a waiting addition can't do without. That takes time to work out, and only matters if one has to
+// go.
 fn copies_to_keep(state: State, id: PileId, pile: Pile, index: Size) -> (List<Size>, List<Size>) {
   if pile.slots[index].copies.size < max_copies { return ([], []) }
 
   history = state.history(id, pile)
-  needed = stalled.copies_needed(pile, history, state.bases(id.phone, pile), index)
+  needed = history.waiting.filter_map(way => pile.slots[index].only_copy_of(way[index]))
   (pending.copies_in_use(pile, history, index), needed)
 }

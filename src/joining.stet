@@ -74,14 +74,12 @@ spec fn leaves_none_of(ways: [List<Piece>], pile: Pile, bases: Bases) -> Bool {
   }
 }
 
-// Returns the books that can now be joined, and marks their fragments. `waiting` has the ways of
-// the additions that were waiting. `history_of` looks up as much of the pile's past as it takes to
-// date a way.
+// Returns the books that can now be joined, and marks their fragments. `history_of` looks up as
+// much of the pile's past as it takes to date a way.
 pub fn join_books(
   edit pile: Pile,
   history: History,
   bases: Bases,
-  waiting: [List<Piece>],
   history_of: fn(Pile, [Piece]) -> History,
 ) -> List<Join> {
   claim every each in result { each.is_from(parts_of(pile)) and each.is_on(bases) }
@@ -106,7 +104,7 @@ pub fn join_books(
   }
 
   // In a pile of any size, an addition that was waiting is joined if it now has a base.
-  claim leaves_none_of(waiting, pile, bases)
+  claim leaves_none_of(history.waiting, pile, bases)
 
   var joins = List<Join>()
   if pile.slots.any(slot => slot.copies.is_empty()) { return joins }
@@ -114,8 +112,13 @@ pub fn join_books(
   // One join changes which fragments are likeliest for the next, so start again after each.
   loop {
     all_bursts = bursts.split(pile, history)
-    way = next_way(pile, all_bursts + pending.complete_uploads(pile, history), bases, waiting)
-      else next_way_past_stalled(pile, history, all_bursts, bases, waiting)
+    way = next_way(
+      pile,
+      all_bursts + pending.complete_uploads(pile, history),
+      bases,
+      history.waiting,
+    )
+      else next_way_past_stalled(pile, history, all_bursts, bases)
       else break
     began = time_of(pile, history_of(pile, way), way)
     mark_joined(edit pile, way)
@@ -186,12 +189,16 @@ fn next_way_past_stalled(
   history: History,
   all_bursts: [bursts.Burst],
   bases: Bases,
-  waiting: [List<Piece>],
 ) -> List<Piece>? {
   if not pile.pending_closings().any(closing => bases.allow(closing, 0)) { return none }
   additions = stalled.find(pile, history, bases)
   if additions.is_empty() { return none }
-  next_way(pile, all_bursts + pending.complete_uploads(pile, history, additions), bases, waiting)
+  next_way(
+    pile,
+    all_bursts + pending.complete_uploads(pile, history, additions),
+    bases,
+    history.waiting,
+  )
 }
 
 // Returns when the first copy of a way's pending fragments was sent, whether it's held or was let

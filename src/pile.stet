@@ -2,6 +2,7 @@
 // references are reused, they may belong to several uploads.
 import server/store
 import ./fragment { Piece }
+import ./ways { is_way, parts_of }
 
 const max_pending = 16
 
@@ -55,6 +56,18 @@ pub fn Pile.pending_closings(self) -> List<Piece> {
   @slots[@slots.size - 1].pending_pieces()
 }
 
+// Returns whether the pile holds each of a way's pieces.
+pub fn Pile.has_way(self, way: [Piece]) -> Bool {
+  claim result == is_way(parts_of(self), way)
+
+  if way.size != @slots.size { return false }
+  for slot, piece in way {
+    if not @slots[slot].copies.any(held => held.piece == piece) { return false }
+  }
+
+  true
+}
+
 pub fn Slot.pending_pieces(self) -> List<Piece> {
   var pieces = List<Piece>()
   for held in @copies {
@@ -68,6 +81,12 @@ pub fn Slot.has_pending(self) -> Bool { @copies.any(held => not held.is_joined) 
 
 pub fn Slot.has_joined(self, piece: Piece) -> Bool {
   @copies.any(held => held.is_joined and held.piece == piece)
+}
+
+// Returns the position of a piece's only copy, unless it has several or none.
+pub fn Slot.only_copy_of(self, piece: Piece) -> Size? {
+  if @copies.count(held => held.piece == piece) > 1 { return none }
+  @copies.find_where(held => held.piece == piece)
 }
 
 pub fn Slot.closes_a_book(self, checksum: u32) -> Bool {

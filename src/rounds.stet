@@ -10,12 +10,7 @@ import ./ways { agrees, bodies, is_ambiguous, is_small, parts_of }
 
 // Saves a pile with what can be joined in it marked, and returns those books for the caller to
 // save.
-pub fn join_pile(
-  edit state: State,
-  id: PileId,
-  take pile: Pile,
-  waiting: [List<Piece>],
-) -> List<Join> {
+pub fn join_pile(edit state: State, id: PileId, take pile: Pile) -> List<Join> {
   require pile.slots.size == id.count
   claim if fails { state.is_at_a_limit(id.phone) }
   claim if succeeds { state.has_same_books(old state) }
@@ -76,7 +71,6 @@ pub fn join_pile(
     edit pile,
     state.history(id, pile),
     state.bases(id.phone, pile),
-    waiting,
     (marked, way) => state.history(id, marked, way),
   )
 
@@ -88,13 +82,8 @@ pub fn join_pile(
 // Saves these books, and every addition that they lead to. Returns the numbers.
 //
 // A round's books are all saved before any is added to, so that if two have one checksum, neither
-// is taken for a base. `listed` is the state before the request, as PENDING would have shown it.
-pub fn save_with_additions(
-  edit state: State,
-  listed: State,
-  phone: Phone,
-  first: [Join],
-) -> List<Int> {
+// is taken for a base.
+pub fn save_with_additions(edit state: State, phone: Phone, first: [Join]) -> List<Int> {
   proved require every each in first { is_ready(state, phone, each) }
   claim if fails { state.is_at_a_limit(phone) }
   claim if succeeds {
@@ -119,7 +108,7 @@ pub fn save_with_additions(
     invariant leaves_no_more(start, state, phone)
 
     new_checksums = save_books(edit state, phone, joins, edit numbers)
-    joins = join_additions(edit state, listed, phone, new_checksums)
+    joins = join_additions(edit state, phone, new_checksums)
   }
 
   numbers
@@ -138,12 +127,12 @@ pub fn save_copy(edit state: State, phone: Phone, book: Book) -> Int {
 
   claim if succeeds { leaves_no_more(old state, state, phone) }
 
-  listed = copy state
   is_new_base = state.base(phone, book.checksum) is none
+  if is_new_base { remember_waiting_for(edit state, phone, book.checksum) }
   number = state.add_book(phone, book)
   if is_new_base {
-    joins = join_additions(edit state, listed, phone, [book.checksum])
-    _ = save_with_additions(edit state, listed, phone, joins)
+    joins = join_additions(edit state, phone, [book.checksum])
+    _ = save_with_additions(edit state, phone, joins)
   }
 
   number
@@ -174,7 +163,11 @@ fn save_books(
     invariant state.has_piles_of(start) and adds_rightly(start, state, phone)
 
     book = each.book(each.base.map(number => state.book((phone, number))))
-    if state.base(phone, book.checksum) is none { new_checksums.push(book.checksum) }
+    if state.base(phone, book.checksum) is none {
+      new_checksums.push(book.checksum)
+      remember_waiting_for(edit state, phone, book.checksum)
+    }
+
     numbers.push(state.add_book(phone, book))
   }
 
@@ -183,7 +176,7 @@ fn save_books(
 
 // Returns the joins earliest first. So if a late base raises them all to its time, the last that
 // was sent still has the highest number.
-fn join_additions(edit state: State, listed: State, phone: Phone, checksums: [u32]) -> List<Join> {
+fn join_additions(edit state: State, phone: Phone, checksums: [u32]) -> List<Join> {
   claim if fails { state.is_at_a_limit(phone) }
   claim if succeeds {
     state.has_same_books(old state) and only_marks(old state, state, phone)
@@ -211,7 +204,7 @@ fn join_additions(edit state: State, listed: State, phone: Phone, checksums: [u3
     invariant every done in piles[..at] { is_searched(state, done) }
 
     spec before = state
-    found = join_saved_pile(edit state, listed, id)
+    found = join_saved_pile(edit state, id)
     proof marks_change_little(before, state, phone)
     joins += found
   }
@@ -219,7 +212,7 @@ fn join_additions(edit state: State, listed: State, phone: Phone, checksums: [u3
   joins.sorted_by(each => each.began)
 }
 
-fn join_saved_pile(edit state: State, listed: State, id: PileId) -> List<Join> {
+fn join_saved_pile(edit state: State, id: PileId) -> List<Join> {
   claim if fails { state.is_at_a_limit(id.phone) }
   claim if succeeds { state.has_same_books(old state) and is_searched(state, id) }
   claim if succeeds and (old state).holds_an_addition(id.slot_key(0)) {
@@ -232,13 +225,22 @@ fn join_saved_pile(edit state: State, listed: State, id: PileId) -> List<Join> {
   }
 
   if state.lacks_a_part(id) { return [] }  // This is much quicker than reading the pile.
+  join_pile(edit state, id, state.pile(id))
+}
 
-  // What a search of a large pile finds depends on all that's in it, and on which bases are saved.
-  // So the ways that were found before this request changed those have to be handed on.
-  earlier = listed.pile(id)
-  waiting =
-    stalled.waiting_ways(earlier, listed.history(id, earlier), listed.bases(id.phone, earlier))
-  join_pile(edit state, id, state.pile(id), waiting)
+// Saves the ways of the additions that PENDING would list as waiting. What a search of a large pile
+// finds depends on all that's in it, and on which bases are saved, so this has to come before any
+// change to those.
+pub fn remember_waiting(edit state: State, id: PileId) {
+  if not state.has_pending_addition(id) or state.lacks_a_part(id) { return }
+
+  pile = state.pile(id)
+  ways = stalled.new_ways(pile, state.history(id, pile), state.bases(id.phone, pile))
+  state.add_waiting(id, ways)
+}
+
+fn remember_waiting_for(edit state: State, phone: Phone, base: u32) {
+  for id in state.piles_adding_to(phone, [base]) { remember_waiting(edit state, id) }
 }
 
 // ## What the claims say

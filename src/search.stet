@@ -122,12 +122,9 @@ fn Goal.first_sum(self) -> u32 { @closing.base else 0 }
 fn Goal.is_met_by(self, way: [Piece]) -> Bool {
   claim result == agrees(parts_of(@pile), @closing, way)
 
-  if way.size != @pile.slots.size or way.last() != @closing { return false }
-  for slot, piece in way {
-    if not @pile.slots[slot].copies.any(held => held.piece == piece) { return false }
-  }
-
-  crc.crc32(@first_sum(), text_of(way)) == @closing.checksum
+  way.last() == @closing
+    and @pile.has_way(way)
+    and crc.crc32(@first_sum(), text_of(way)) == @closing.checksum
 }
 
 // Whether the closing fragment is in the pile, and the findings are true of it.

@@ -39,26 +39,18 @@ pub fn find(pile: Pile, history: History, bases: Bases) -> List<Stalled> {
   found
 }
 
-// Returns the ways of the additions that lack nothing but a base.
-pub fn waiting_ways(pile: Pile, history: History, bases: Bases) -> List<List<Piece>> {
-  needed = pile.pending_closings().filter_map(closing => closing.base)
-  if needed.all(checksum => bases.by_checksum.has(checksum)) { return [] }
-
-  waiting = find(pile, history, bases).filter(each => each.cause is :waiting(_))
-  waiting.filter(each => each.has_one_text).filter_map(each => each.way)
-}
-
-// Returns the positions of the copies that a full slot can't let go without spoiling such a way. A
-// pending piece is always kept, so each is the only copy of one that's also in a book.
-pub fn copies_needed(pile: Pile, history: History, bases: Bases, slot: Size) -> List<Size> {
-  copies = pile.slots[slot].copies
-  at_risk = List.filled_by(copies.size, at => Size(at)).filter(at => {
-    copies[at].is_joined and copies.count(other => other.piece == copies[at].piece) == 1
+// Returns the ways of the additions that lack nothing but a base, apart from those in the history.
+pub fn new_ways(pile: Pile, history: History, bases: Bases) -> List<List<Piece>> {
+  closings = pile.pending_closings().filter(closing => {
+    closing.base is some(checksum)
+      and not bases.by_checksum.has(checksum)
+      and not history.waiting.any(way => way.last() == closing)
   })
 
-  if at_risk.is_empty() { return [] }
-  ways = waiting_ways(pile, history, bases)
-  at_risk.filter(at => ways.any(way => way[slot] == copies[at].piece))
+  if closings.is_empty() { return [] }
+  found =
+    find(pile, history, bases).filter(each => each.has_one_text and closings.has(each.closing))
+  found.filter_map(each => each.way)
 }
 
 fn examine(

@@ -119,6 +119,8 @@ TraceIndexes is store.Indexes<TraceKey, Trace> {
   }
 }
 
+data Waiting { ways: List<List<Piece>> }
+
 pub type State {
   slots: store.Table<SlotKey, Slot, store.InMemory, SlotIndexes> = store.Table(),
 
@@ -129,6 +131,10 @@ pub type State {
 
   // Only a DROP removes these, since a fragment that was sent with one may arrive however late.
   traces: store.Table<TraceKey, Trace, store.InMemory, TraceIndexes> = store.Table(),
+
+  // The ways that have been found for each pile's waiting additions, until they're joined or
+  // dropped.
+  waiting: store.Table<(Phone, Reference, PartNumber), Waiting> = store.Table(),
   books: store.Table<BookKey, Book, store.InMemory, BookIndexes> = store.Table(),
 }
 
@@ -466,6 +472,7 @@ pub fn State.save_pile(edit self, id: PileId, pile: Pile) {
     @save_slot(id.slot_key(index), slot)
   }
 
+  @forget_finished_ways(id, pile)
   pending_parts = @slots.count_by(it => it.pending, id.phone)
   if pending_parts > max_pending_parts_per_phone { fail Rejection.full }
 }
@@ -498,6 +505,36 @@ fn State.save_slot(edit self, key: SlotKey, slot: Slot) {
 fn State.retire(edit self, key: SlotKey, piece: Piece) {
   base = piece.base else return @retired.put(piece_key(key, piece), ())
   @retired_additions.put(addition_key(piece_key(key, piece), base), ())
+}
+
+// ## Waiting additions
+
+pub fn State.has_pending_addition(self, id: PileId) -> Bool {
+  @slots.read(id.slot_key(id.count - 1), slot => {
+    slot.copies.any(held => not held.is_joined and held.piece.base is not none)
+  }) == true
+}
+
+fn State.waiting_ways(self, id: PileId) -> List<List<Piece>> {
+  @waiting.get((id.phone, id.reference, id.count))?.ways else []
+}
+
+pub fn State.add_waiting(edit self, id: PileId, ways: [List<Piece>]) {
+  if ways.is_empty() { return }
+  @waiting.put((id.phone, id.reference, id.count), Waiting { ways: @waiting_ways(id) + ways })
+}
+
+// Forgets the ways that have been joined, or have lost a piece to a DROP.
+fn State.forget_finished_ways(edit self, id: PileId, pile: Pile) {
+  var ways = @waiting_ways(id)
+  size_before = ways.size
+  ways.retain(
+    way => pile.has_way(way) and not pile.slots[id.count - 1].has_joined(way[id.count - 1])
+  )
+  if ways.size == size_before { return }
+
+  key = (id.phone, id.reference, id.count)
+  if ways.is_empty() { @waiting.remove(key) } else { @waiting.put(key, Waiting { ways }) }
 }
 
 // ## Copies that were let go
@@ -564,6 +601,7 @@ pub fn State.history(self, id: PileId, pile: Pile, way: [Piece] = []) -> History
   History {
     traces,
     book_checksums: Set.of(checksums.filter(checksum => @has_book_in(id, checksum))),
+    waiting: @waiting_ways(id),
   }
 }
 
