@@ -2,6 +2,8 @@
 # Runs the largest books and the longest chain of additions through the built server.
 import json
 import os
+import random
+import zlib
 
 from gateway import Server, addition, upload
 
@@ -61,10 +63,28 @@ def most_additions_waiting():
     assert server.listing(f"PENDING {phone}") == []
 
 
+# A phone's books all have one time and a long beginning, and come in no order. Each that has a high
+# number is only the beginning of one with a low number.
+def most_books_with_one_time():
+    phone = "+233200000013"
+    base = "x" * 10_000
+    for text in upload(0, ["x" * 100] * 100):
+        assert server.text(phone, 0, text).startswith("OK")
+
+    endings = [f"{number}," for number in random.Random(1).sample(range(4_999), 4_999)]
+    for number, ending in enumerate([each + "z" for each in endings] + endings, 2):
+        [text] = addition(number % 256, base, [ending])
+        assert server.text(phone, 0, text) == f"OK joined {number}"
+
+    newest = base + endings[-1] + "z"
+    assert server.listing(f"RECEIPT {phone}") == [f'gsm7 "!{zlib.crc32(newest.encode()):08x}"']
+
+
 os.mkdir("data", 0o700)
 server = Server()
 try:
     largest_books_all_at_once()
     most_additions_waiting()
+    most_books_with_one_time()
 finally:
     server.process.kill()
