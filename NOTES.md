@@ -49,7 +49,7 @@ None.
 - A letter includes its tone marks and accents. A book that can't be sent in 255 texts without splitting one gets `ERR unsendable`, and can still be read with `BOOK`.
 - Every gateway that has signed in can reach every phone's books.
 - A phone may have 10,000 books, and 10,000 parts with pending fragments. Beyond that, `TEXT` or `COPY` gets `ERR full`.
-- For one phone, reference, part count and part number, 17 fragments are held for the search, always including the latest. To make room, one that's in a book or was sent again later is let go: the first to arrive, but a book's before a stray's, and last those that came with a pending upload. The last copy of a piece that a `waiting` addition needs is never let go, even if more than 17 are then held.
+- For one phone, reference, part count and part number, 17 fragments are held for the search, always including the latest. To make room, one that's in a book or was sent again later is let go: the first to arrive, but a book's before a stray's, and last those that came with a pending upload. The last copy of a piece that a `waiting` addition needs is kept until that's joined or dropped, even if more than 17 are then held.
 - When a fragment's copy is let go, its time, part number and checksums are kept, under no quota, until a `DROP` covers it. It then counts for nothing. `DROP`'s reply and `PENDING`'s times go by just the copies that are held.
 - A fragment that's in a book is never pending again, however many books came after it. Once it has been let go, a later upload can use it only when it's sent again. The first version of the server kept no record of those that it let go, so a repeat of one of them is taken as new.
 - A line of over 4,096 bytes, or five minutes of silence, closes the connection without a reply.

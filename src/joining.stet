@@ -112,12 +112,8 @@ pub fn join_books(
   // One join changes which fragments are likeliest for the next, so start again after each.
   loop {
     all_bursts = bursts.split(pile, history)
-    way = next_way(
-      pile,
-      all_bursts + pending.complete_uploads(pile, history),
-      bases,
-      history.waiting,
-    )
+    sources = copy all_bursts + pending.complete_uploads(pile, history)
+    way = next_way(pile, sources, bases, history.waiting)
       else next_way_past_stalled(pile, history, all_bursts, bases)
       else break
     began = time_of(pile, history_of(pile, way), way)
