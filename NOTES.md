@@ -9,21 +9,17 @@ None.
 3. A fragment or a book that the server has confirmed is never lost, stray or not, unless a `DROP` covers it. A fragment sent at or after a `DROP`'s time is kept.
 4. A book comes back exactly as we sent it, with no letter changed or split between texts.
 5. No outgoing text is over its size limit.
-6. We don't pay for more texts than are needed, for a book or for a request for repeats.
+6. We don't pay for more texts than are needed, for a book or for a request for repeats, and never for repeats on account of a stray.
 7. Only a gateway that has signed in can read or change anything.
-8. We never pay for repeats on account of a stray.
-9. A saved book's number and text never change, and its time never goes back.
-10. An addition only ever makes a book that is one of that phone's saved books, followed by exactly the text that was sent.
-11. In whatever order texts arrive, no addition is left waiting for a base that's saved.
-12. A receipt only names a book that's safely saved.
-13. A copy is, letter for letter, the book that was named.
-14. `COPY` changes nothing of any phone but the one that it copies to.
-15. A copy of a fragment that hasn't been dropped counts, both in dating a book and in deciding what was sent together, however many texts come after it.
-16. A receipt never names a book that's only the beginning of another with the same time.
-17. An addition that's waiting with the right text is joined when its base is saved, in whatever order its parts came.
+8. A saved book's number and text never change, and its time never goes back.
+9. An addition only ever makes a book that is one of that phone's saved books, followed by exactly the text that was sent.
+10. In whatever order texts arrive, no addition is left waiting for a base that's saved. One that was waiting with the right text is joined when its base is saved.
+11. A receipt only names a book that's safely saved, and never one that's only the beginning of another with the same time.
+12. `COPY` saves, letter for letter, the book that was named, and changes nothing of any phone but the one that it copies to.
+13. A copy of a fragment that hasn't been dropped counts, both in dating a book and in deciding what was sent together, however many texts come after it.
 
 ## Other rules
-- An upload has at most 255 parts, and an incoming text has to fit in one message. A book may have 100,000 bytes, and an addition that would make a larger one is `oversize`, stays pending and isn't asked for.
+- An upload has at most 255 parts, and an incoming text has to fit in one message.
 - A fragment's time is when the network accepted it from the phone, and not when the gateway passed it on.
 - Nothing expires by itself.
 - Times never rule a join out, however far apart they are.
@@ -31,16 +27,11 @@ None.
 - A book is joined by the first `TEXT` that can join it. A rival fragment that arrives later doesn't undo it, and stays pending.
 - `DROP` joins nothing. If it removes an upload's rival, the upload is listed as `ambiguous` until the next `TEXT` with its reference and part count, even one that's passed again, or a `TEXT` or `COPY` that first saves the base of a pending addition with those.
 - A fragment that's in a book can also be used by a later upload with the same reference and part count.
-- An addition's base is found by its checksum. If two of the phone's books have that, the addition is `ambiguous`.
-- While an addition's base isn't saved, it's `waiting` and isn't asked for if it has all its parts, and they agree with its checksum or all came in one go. If they came at different times and don't agree, it's `ambiguous` and is asked for, since some may be another upload's, even the base's.
-- The `TEXT` or `COPY` that saves a book also joins the additions that this completes, under any reference, and those that they complete in turn. If the phone's quota hasn't room for all of those books, it gets `ERR full` and saves none.
 - `OK joined` has a number for each upload that was joined, so a base and an empty addition to it give `1 1`. Additions that were waiting for the same base are saved in the order that they were sent.
-- `COPY` replies with the copy's number alone, even if it joins additions. An empty one that was waiting gives the copy its own time, if that's later.
+- An empty addition that was waiting for a copied book gives the copy its own time, if that's later.
 - A `COPY` of a text that the phone already has joins nothing, and needs no room in the quota.
 - A copied book has no reference or part count, so it makes no fragment a stray. An unfinished upload of the same text is still asked for.
 - An addition with two bases is `ambiguous`, even if one or both have no room for it. One that's garbled is `ambiguous` until it's known to be `oversize`.
-- An addition's time is raised to its base's, as that stands at the join.
-- `SEND` with a held book lists an addition only if the book begins with that one's text, at the start of a letter, and the addition takes fewer texts than the whole.
 - A phone's books are numbered from 1 in the order that they're joined or copied to it.
 - The gateway starts every request for repeats, and every return of a book.
 - The fewest texts are the fewest that our formats allow, without compressing or respelling the book.

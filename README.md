@@ -187,20 +187,20 @@ The numbers are those of the rules in NOTES.md. A *pile* is the fragments that h
 The proofs cover what the server does between reading a request and saving the change. They take the store's word for its tables, and say nothing about a call that panics or never ends. Any change can also fail with `ERR down`, if the disk fails or memory is full.
 
 **Proved:**
-- **Joining (1, 10).** Each book that `TEXT` saves has one piece for each part of one of that phone's piles, in order, and agrees with the closing fragment's checksum. If it's an addition, those pieces follow one of that phone's saved books, which has the base's checksum, and the new book has at most 100,000 bytes.
+- **Joining (1, 9).** Each book that `TEXT` saves has one piece for each part of one of that phone's piles, in order, and agrees with the closing fragment's checksum. If it's an addition, those pieces follow one of that phone's saved books, which has the base's checksum, and the new book has at most 100,000 bytes.
 - **Ambiguity (2).** After a `TEXT` to a small pile, a closing fragment that just one text agrees with has been joined, unless it's an addition that has no base, several, or no room. A pending one that two texts agree with stays pending. In a larger pile, the server may miss the book, or join it though another text agrees too. In any pile, an addition isn't joined if two books already had its base's checksum.
-- **No addition is left waiting (11).** When `TEXT` or `COPY` first saves a base, it joins each addition to it that's in a small pile, and has one text, one base and room. It then joins the additions to those, and so on. Larger piles are only tested.
+- **No addition is left waiting (10).** When `TEXT` or `COPY` first saves a base, it joins each addition to it that's in a small pile, and has one text, one base and room. It then joins the additions to those, and so on. Larger piles are only tested.
 - **Nothing is lost (3).** When `TEXT` succeeds, its piece is pending or in a saved book. After `TEXT` or `COPY`, so is each piece that was pending before. Of a pending piece that came several times, only the latest copy is sure to be kept.
 - **`DROP` (3)** discards just one pile's pending fragments, and with a time, just those sent before it. That it treats the copies that were let go in the same way is only tested.
-- **Phones are kept apart (14).** `TEXT` and `DROP` change no other phone's fragments or books. `COPY` changes only those of the phone that it copies to.
-- **Copying (13).** When `COPY` succeeds, its reply has the number of a book of `other` with exactly the named book's text, and a time that's no earlier. If `other` had that text, no second book is made. The only other books that it saves are joined from `other`'s fragments. The copy's exact time, and that it takes the next number, are only tested.
-- **Books are kept (9).** No change removes a book, alters its number or text, or puts its time back. A piece counts as joined only if a saved book of that phone has it, and it then does so for good.
+- **Phones are kept apart (12).** `TEXT` and `DROP` change no other phone's fragments or books. `COPY` changes only those of the phone that it copies to.
+- **Copying (12).** When `COPY` succeeds, its reply has the number of a book of `other` with exactly the named book's text, and a time that's no earlier. If `other` had that text, no second book is made. The only other books that it saves are joined from `other`'s fragments. The copy's exact time, and that it takes the next number, are only tested.
+- **Books are kept (8).** No change removes a book, alters its number or text, or puts its time back. A piece counts as joined only if a saved book of that phone has it, and it then does so for good.
 - **Only a lack of room gets `ERR full`.** `TEXT` or `COPY` gets it only if the phone is at a quota, or would reach one with the books that this completes. `TEXT` can also get it if 16 other pieces are pending for its part, and its own has gone into no book. A `COPY` of a text that `other` already has never gets it.
 - **Sending a book (4, 6).** Its texts read as the parts of one upload, in order, whose pieces spell the book and end with its checksum. They're cut only between letters, and no such cutting takes fewer texts. It's refused only if there's none of 255 texts or fewer.
 - **Sending to a phone that has a book.** It gets the whole book, or else fewer texts that spell just the letters after the held text, and end with both checksums. No cutting of either kind takes fewer texts, and it's refused only if neither fits in 255.
-- **Receipts (12, 16).** A receipt names the phone's newest book, by the rule above. No book with that time is that one's text and more. There's none only if there are no books. That this is the circle's latest backup isn't proved, since a book's time is a guess, and [can be wrong](REVIEWS.md).
+- **Receipts (11).** A receipt names the phone's newest book, by the rule above. No book with that time is that one's text and more. There's none only if there are no books. That this is the circle's latest backup isn't proved, since a book's time is a guess, and can be wrong.
 - **Asking for repeats (6).** Given the parts that are wanted, the texts name each of them and no other, and no entries that name them all would fit in fewer texts. Working out which parts are wanted is only tested.
-- **Strays (8).** No part is wanted of a pile whose pending fragments were all found to be strays. Finding them is only tested, and so is that they add nothing to an upload's request.
+- **Strays (6).** No part is wanted of a pile whose pending fragments were all found to be strays. Finding them is only tested, and so is that they add nothing to an upload's request.
 - **Signing in (7).** The saved data is read or changed only for a connection that has shown a valid token, apart from the store's own start-up and upkeep.
 - A fragment that's written reads back the same.
 
@@ -210,11 +210,11 @@ The proofs cover what the server does between reading a request and saving the c
 - Reading a request and writing its reply, including that `BOOK`, `SEND`, `ASK` and `RECEIPT` pass on the right book and texts, and that a rejected request changes nothing.
 - Where letters begin, and how much room each character takes in a text (4, 5, 6).
 - That books are found in a pile that isn't small, and that a pending upload keeps the pieces that it shares with earlier books.
-- That a waiting addition is joined in a pile that isn't small (17), and that repeats take about as long wherever uploads differ.
-- What counts as sent together, and that every copy that hasn't been dropped counts in that and in a book's time (15).
+- That a waiting addition is joined in a pile that isn't small (10), and that repeats take about as long wherever uploads differ.
+- What counts as sent together, and that every copy that hasn't been dropped counts in that and in a book's time (13).
 - A book's number and time, including that one that's joined again takes the later time, and that `OK known` changes neither.
 - What `PENDING` lists, that `waiting` and `oversize` additions aren't asked for, and the order of the numbers in `OK joined`.
 - That repeats recover uploads over a network that loses and delays texts, within the limits above.
-- That gateways can act at once, and that confirmed fragments and books, and those that a receipt has named, survive a crash or a power failure (3, 12).
+- That gateways can act at once, and that confirmed fragments and books, and those that a receipt has named, survive a crash or a power failure (3, 11).
 
 [src/model.tests](src/model.tests) compares strays, books' times and `DROP` with a log of every text. It does the same for the books that additions and `COPY` make in any order. Its tests of what was sent together and of books' times have texts with the same time, and those of times have `DROP`s among them.
