@@ -2,29 +2,17 @@ import crc
 import random
 import time
 import ./helpers {
-  addition, ama, checksum_of, garbled_a, kofi, pages, parts_asked_for, request_on, tangled_scraps,
-  text_request, texts_in, upload, upload_a, upload_b,
+  addition, ama, checksum_of, garbled_a, kofi, pages, request_on, tangled_scraps, text_request,
+  texts_in, upload, upload_a, upload_b,
 }
-import ./queries
 import ./stalled
-
-// Handles a request as talk.stet does, but without a disk. A rejected request's draft is discarded.
-fn send(edit state: State, line: Str) -> Text {
-  var draft = copy state
-  reply = respond(edit draft, line) catch e { return "ERR {e.name}" }
-  state = draft
-  reply
+import ./tests/gateway {
+  all_parts, answer_request, asked_for, expect_recovered, expect_unasked, kofi_sends, pending_lines,
+  receipt_for, receive, receive_on, receive_parts, saved_texts, send,
 }
-
-fn respond(edit state: State, line: Str) -> Text {
-  match protocol.parse(line) {
-    :query(query) => queries.run(state, query)
-    :command(command) => run(edit state, command)
-  }
-}
-
-fn receive(edit state: State, sent: Duration, text: Text) -> Text {
-  send(edit state, text_request(ama, sent, text))
+import ./tests/samples {
+  esi_book, receive_many_books, state_with_the_largest_book, state_with_week_1, week_1, week_2,
+  week_3,
 }
 
 test "a rejected request is told why" {
@@ -123,17 +111,6 @@ test "a wrong checksum makes no book" {
 }
 
 // ## Pending uploads
-
-// Sends these parts of an upload in one burst.
-fn receive_parts(edit state: State, start: Duration, texts: [Text], parts: [Int]) {
-  for part in parts {
-    expect receive(edit state, start + 1s * (part - 1), texts[part - 1]).starts_with("OK")
-  }
-}
-
-fn pending_lines(edit state: State) -> List<Text> {
-  send(edit state, "PENDING {ama}").lines()[1..].map(line => "{line}")
-}
 
 test "uploads that share a reference are listed apart, and repeats go to the one that needs them" {
   var state = State.new()
@@ -260,10 +237,6 @@ test "once its rival is dropped, an upload is joined by passing one of its texts
 
 // ## Asking for repeats
 
-fn asked_for(edit state: State) -> List<(Int, Int, Int)> {
-  texts_in(send(edit state, "ASK {ama}")).flat_map(text => parts_asked_for(text))
-}
-
 test "one text asks for what several uploads lack, and names a part once" {
   var state = State.new()
   expect send(edit state, "ASK {ama}") == "OK 0"
@@ -345,12 +318,6 @@ test "an upload that lacks just its closing fragment is joined by it, whatever c
 
   expect pending_lines(edit state) == ["7 6 2027-02-26T00:00:00.000Z missing 6"]
   expect receive(edit state, 168h * 10, texts[5]) == "OK joined 9"
-}
-
-// The phone repeats what it's asked for from each upload in turn, and nothing is lost.
-fn answer_request(edit state: State, start: Duration, uploads: [List<Text>]) {
-  wanted = asked_for(edit state).map(((_, _, part)) => part)
-  for at, texts in uploads { receive_parts(edit state, start + 5m * at, texts, wanted) }
 }
 
 test "a lost part that's also in a book isn't asked for forever" {
@@ -485,13 +452,6 @@ fn Trial.play(self, edit state: State) -> List<List<Text>> {
   books
 }
 
-fn saved_texts(state: State) -> List<Text> { state.map_books(ama, (_, book) => book.text) }
-
-fn expect_recovered(edit state: State, books: [List<Text>]) {
-  expect saved_texts(state).sorted() == books.map(pieces => pieces.join("")).sorted()
-  expect send(edit state, "ASK {ama}") == "OK 0"
-}
-
 type Backups = Int where 1 <= it <= 4
 type Length = Int where 1 <= it <= 30
 
@@ -552,8 +512,6 @@ test "a backup that shares pieces with many books is listed until it's sent whol
   expect_recovered(edit state, books)
 }
 
-fn all_parts(count: Size) -> List<Int> { List.filled_by(count, index => index + 1) }
-
 // The lost parts come back one at a time, but they look like repeats of those books, and the search
 // has too many other books' parts to try before them.
 test "lost parts that are also in old books are placed once they come with the closing fragment" {
@@ -581,20 +539,6 @@ test "lost parts that are also in old books are placed once they come with the c
 
 // ## Strays
 
-// Returns the reply to the last text.
-fn receive_on(edit state: State, day: Int, texts: [Text], phone: Str = ama) -> Text {
-  var reply = ""
-  for text in texts { reply = send(edit state, request_on(day, text, phone)) }
-  reply
-}
-
-// Sends more books than a slot holds, one a day, each with pieces that no other has.
-fn receive_many_books(edit state: State, first_day: Int) {
-  for day in first_day..first_day + 20 {
-    expect receive_on(edit state, day, upload(7, pages("day {day}", 3))).starts_with("OK joined")
-  }
-}
-
 const garbled_stray = "7 3 2027-01-04T10:00:05.000Z stray 2"
 const recut_a: List<Text> = ["070103Ama ", "0702035. Kɔkɔ 8. ", "070303Yaw 2.6593e4b5"]
 
@@ -606,11 +550,6 @@ fn state_with_a_stray() -> State {
   expect receive_on(edit state, 5, upload_a) == "OK known"
   expect send(edit state, "BOOKS {ama}") == "OK 1\n1 2027-01-04T10:00:00.000Z 23"
   state
-}
-
-fn expect_unasked(edit state: State, lines: [Text]) {
-  expect pending_lines(edit state) == lines
-  expect send(edit state, "ASK {ama}") == "OK 0"
 }
 
 test "a garbled part of a saved book is a stray, which isn't asked about and can be dropped" {
@@ -759,8 +698,6 @@ test "a backup isn't dated by another upload's piece, however many books came be
   expect send(edit state, "BOOKS {ama}").ends_with("22 2027-01-30T10:00:00.000Z 23")
 }
 
-const esi_book: List<Text> = ["080101Esi 1.34cd5477"]
-
 fn time_of_book(state: State, number: Int) -> Text { time.format(state.book((ama, number)).sent) }
 
 test "a backup keeps its date however often it's repeated, but for the copies that are dropped" {
@@ -816,17 +753,6 @@ test "a book isn't dated by a copy of another text with the same checksum" {
 }
 
 // ## Additions
-
-// Three weeks' backups, of which the second and third each add to the one before.
-const week_1: List<Text> = ["010101Ama 5. ddd3426b"]
-const week_2: List<Text> = ["020102Kɔkɔ ", "+0202028. ddd3426b8068b804"]
-const week_3: List<Text> = ["+030101Yaw 2.8068b8046593e4b5"]
-
-fn state_with_week_1() -> State {
-  var state = State.new()
-  expect receive_on(edit state, 4, week_1) == "OK joined 1"
-  state
-}
 
 test "each addition makes a book of its own, unless the phone has that one already" {
   var state = state_with_week_1()
@@ -1179,19 +1105,6 @@ test "a waiting addition keeps a piece that it shares with a book, even from its
   expect saved_texts(state).last() == "Ama 5. Members. 2."
 }
 
-// Its four books have 25,000 to 100,000 bytes.
-fn state_with_the_largest_book() -> State {
-  var state = State.new()
-  pieces = List.filled(200, "x".repeat(125))
-  receive_parts(edit state, 0s, upload(1, pieces), all_parts(200))
-  for number in 2..=4 {
-    texts = addition(number, "x".repeat(25_000 * (number - 1)), pieces)
-    receive_parts(edit state, 24h * number, texts, all_parts(200))
-  }
-
-  state
-}
-
 test "an addition that would make a book of over 100,000 bytes is oversize" {
   set_time_limit(120s)
   var state = state_with_the_largest_book()
@@ -1209,8 +1122,6 @@ test "an addition that would make a book of over 100,000 bytes is oversize" {
 }
 
 // ## Receipts
-
-fn receipt_for(checksum: Str) -> Text { "OK 1\ngsm7 \"!{checksum}\"" }
 
 test "a receipt names the book with the latest time, and of those left the highest number" {
   var state = State.new()
@@ -1326,11 +1237,6 @@ test "a book that's too long to send whole is restored in steps" {
 }
 
 // ## Copying a book
-
-// Ama's is the circle's old number, and Kofi's is the new one.
-fn kofi_sends(edit state: State, day: Int, texts: [Text]) -> Text {
-  receive_on(edit state, day, texts, kofi)
-}
 
 fn state_with_two_weeks() -> State {
   var state = state_with_week_1()

@@ -3,15 +3,13 @@ import crc
 import random
 import time
 import ./bursts
-import ./commands
 import ./fragment { Fragment }
 import ./helpers {
   addition, ama, at, checksum_of, kofi, pages, request_on, tangled_scraps, text_request, upload,
 }
 import ./pile { Held }
-import ./protocol
-import ./queries
 import ./state { Phone, PileId, State }
+import ./tests/gateway { request, saved_texts }
 
 type Count = Int where 1 <= it <= 4
 
@@ -45,17 +43,6 @@ fn draw_texts(seed: u64, count: Count) -> List<Sent> {
 // Returns such texts with their times rounded down to a whole step, so that many tie.
 fn draw_tied_texts(seed: u64, count: Count, step: Duration) -> List<Sent> {
   draw_texts(seed, count).map(sent => Sent { ..sent, time: step * (sent.time.ms() / step.ms()) })
-}
-
-fn request(edit state: State, line: Str) -> Text {
-  var draft = copy state
-  reply = match protocol.parse(line) {
-    :query(query) => queries.run(draft, query)
-    :command(command) => commands.run(edit draft, command)
-  }
-
-  state = draft
-  reply
 }
 
 // Groups the texts that were sent together. The log is in the order that they first arrived.
@@ -205,7 +192,7 @@ fn expect_dated_by_the_log(arrivals: [Sent], count: Count, seed: u64) {
     _ = request(edit state, text_request(ama, sent.time, sent.text)) catch :full { continue }
     log.push_unique(sent)
 
-    for book in state.map_books(ama, (_, each) => each.text)[times.size..] {
+    for book in saved_texts(state)[times.size..] {
       texts = upload(7, book.trim_suffix(".").split('.').map(piece => "{piece}."))
       own_runs = runs_in(log).filter(run => {
         run.all(each => texts.has(each.text)) or run.any(each => each.text == texts[count - 1])
@@ -338,11 +325,11 @@ test "in whatever order additions arrive, the books are just those that can be m
   var rng = random.new(seed), state = State.new(), arrived = List<Text>()
   backups = draw_backups(edit rng)
   for sent in draw_arrivals(edit rng, backups) {
-    before = state.map_books(ama, (_, book) => book.text).size
+    before = saved_texts(state).size
     reply = request(edit state, text_request(ama, sent.time, sent.text))
     arrived.push(sent.text)
 
-    books = state.map_books(ama, (_, book) => book.text)
+    books = saved_texts(state)
     expect books.sorted() == books_that_can_be_made(backups, arrived)
 
     // An addition is waiting if it has all its parts, and never for a book that's saved.
@@ -402,7 +389,7 @@ fn draw_additions(edit rng: random.Rng) -> List<Backup> {
 // them showed as waiting has to be joined if its base is saved.
 fn expect_none_left(edit state: State, line: Str, additions: [Backup], edit listings: List<Text>) {
   _ = request(edit state, line)
-  books = texts_of(state, ama)
+  books = saved_texts(state)
   for saved in books {
     joined = additions.count(each => each.base == saved and books.has(each.book))
     expect listings.all(listing => joined >= listing.count("waiting {checksum_of(saved)}"))
@@ -448,7 +435,7 @@ test "a receipt names the highest of the latest books that isn't the beginning o
     sent = if is_later { 1s } else { 0s }
     _ = request(edit state, text_request(ama, sent, upload(index, [text])[0]))
 
-    saved = List.filled_by(texts_of(state, ama).size, before => state.book((ama, before + 1)))
+    saved = List.filled_by(saved_texts(state).size, before => state.book((ama, before + 1)))
     latest = saved.filter(book => saved.all(other => other.sent <= book.sent))
     newest = latest.last_where(book => {
       latest.count(other => other.text.starts_with(book.text)) == 1
@@ -460,10 +447,6 @@ test "a receipt names the highest of the latest books that isn't the beginning o
 
 // What one phone has sent, and the books that have been copied to it.
 data PhoneLog { phone: Phone, arrived: List<Text> = [], copied: List<Text> = [] }
-
-fn texts_of(state: State, phone: Phone) -> List<Text> {
-  state.map_books(phone, (_, book) => book.text)
-}
 
 fn listings_of(edit state: State, phone: Phone) -> List<Text> {
   ["BOOKS", "PENDING", "ASK"].map(name => request(edit state, "{name} {phone}"))
@@ -486,12 +469,12 @@ test "with copies among the texts, each phone's books are just those that it cou
     }
 
     source = logs[rng.below(2)].phone
-    originals = texts_of(state, source)
+    originals = saved_texts(state, source)
     if not originals.is_empty() {
       index = rng.below(originals.size)
       target = rng.below(2)
       (other, bystander) = (logs[target].phone, logs[1 - target].phone)
-      books = texts_of(state, other)
+      books = saved_texts(state, other)
       listings = listings_of(edit state, bystander)
 
       number = (books.find(originals[index]) else books.size) + 1
@@ -502,7 +485,7 @@ test "with copies among the texts, each phone's books are just those that it cou
     }
 
     for log in logs {
-      expect texts_of(state, log.phone).sorted()
+      expect saved_texts(state, log.phone).sorted()
         == books_that_can_be_made(backups, log.arrived, log.copied)
     }
   }
