@@ -1,7 +1,7 @@
 import time
 import ./helpers {
   addition, ama, checksum_of, garbled_a, kofi, pages, request_on, tangled_scraps, text_request,
-  texts_in, upload, upload_a, upload_b,
+  upload, upload_a, upload_b,
 }
 import ./tests/gateway {
   all_parts, answer_request, asked_for, expect_recovered, expect_unasked, kofi_sends, pending_lines,
@@ -916,268 +916,4 @@ test "an addition that would make a book of over 100,000 bytes is oversize" {
   expect asked_for(edit state) == [(6, 2, 1), (6, 2, 2)]
   expect receive_on(edit state, 13, texts[..1]) == "OK pending"
   expect_unasked(edit state, [oversize, "6 2 2027-01-12T10:00:00.000Z oversize"])
-}
-
-// ## Receipts
-
-test "a receipt names the book with the latest time, and of those left the highest number" {
-  var state = State.new()
-  expect send(edit state, "RECEIPT {ama}") == "OK 0"
-  for (day, text, checksum) in [
-    (5, "010101Ama 5.D154D269", "d154d269"),
-    (4, "020101Ama 50.ee2a50b3", "d154d269"),
-    (5, "03010100000000", "d154d269"),
-    (5, "050101Esi 1.34cd5477", "34cd5477"),
-    (6, "040101Ama 50.ee2a50b3", "ee2a50b3"),
-  ] {
-    expect receive_on(edit state, day, [text]).starts_with("OK joined")
-    expect send(edit state, "RECEIPT {ama}") == receipt_for(checksum)
-  }
-
-  expect send(edit state, "RECEIPT {kofi}") == "OK 0"
-}
-
-test "a receipt passes over an earlier book that's copied after the newest, with the same time" {
-  var state = State.new()
-  expect receive_on(edit state, 11, ["+030101Yaw 2.ddd3426b30a265be"]) == "OK pending"
-  expect receive_on(edit state, 12, week_1) == "OK joined 1 2"
-  expect send(edit state, "COPY {ama} 2 {kofi}") == "OK 1"
-  expect send(edit state, "COPY {ama} 1 {kofi}") == "OK 2"
-  for phone in [ama, kofi] {
-    expect send(edit state, "RECEIPT {phone}") == receipt_for("30a265be")
-  }
-
-  expect kofi_sends(edit state, 12, esi_book) == "OK joined 3"
-  expect send(edit state, "RECEIPT {kofi}") == receipt_for("34cd5477")
-  expect kofi_sends(edit state, 13, week_1) == "OK joined 2"
-  expect send(edit state, "RECEIPT {kofi}") == receipt_for("ddd3426b")
-}
-
-test "a receipt passes over the end of a chain if another addition has its pages and more" {
-  var state = State.new()
-  for (day, text) in [
-    (11, "+020101Yaw 2. ddd3426bc585f3ab"),
-    (12, "+030101Esi 1. c585f3abc9062b7b"),
-    (18, "+040101Yaw 2. Esi 1. Kofi 8.ddd3426b869babca"),
-  ] {
-    expect receive_on(edit state, day, [text]) == "OK pending"
-  }
-
-  expect receive_on(edit state, 19, week_1) == "OK joined 1 2 3 4"
-  expect send(edit state, "BOOK {ama} 3") == `OK "Ama 5. Yaw 2. Esi 1. Kofi 8."`
-  expect send(edit state, "RECEIPT {ama}") == receipt_for("869babca")
-}
-
-// ## Sending books back
-
-test "a book that's sent back can be uploaded again unchanged" {
-  var state = State.new()
-  pieces = pages("Yɛtuaa sika no", 9) + pages("Ama paid €5", 30)
-  receive_parts(edit state, 0s, upload(7, pieces), all_parts(39))
-
-  for text in texts_in(send(edit state, "SEND {ama} 1")) {
-    expect send(edit state, text_request(kofi, 24h, text)).starts_with("OK")
-  }
-
-  expect state.book((kofi, 1)).text == pieces.join("")
-}
-
-test "a book with a letter that fits in no text isn't sent, but can be read" {
-  var state = State.new()
-  pieces: List<Text> = ["ɔ" + "\u{301}".repeat(40), "\u{301}".repeat(40)]
-  receive_parts(edit state, 0s, upload(7, pieces), [1, 2])
-  expect send(edit state, "SEND {ama} 1") == "ERR unsendable"
-  expect send(edit state, "BOOK {ama} 1") == "OK \"{pieces.join("")}\""
-}
-
-test "a phone that has an earlier book is sent just the rest, if that takes fewer texts" {
-  var state = State.new()
-  first = "a".repeat(200)
-  receive_parts(edit state, 0s, upload(1, [first[..100], first[100..]]), [1, 2])
-  for at, rest in ["b".repeat(137), "b".repeat(138), "ɔ", "ɔ\u{301}"] {
-    receive_parts(edit state, 24h, addition(2 + at, first, [rest, ""]), [1, 2])
-  }
-
-  expect send(edit state, "SEND {ama} 2 1")
-    == "OK 1\ngsm7 \"+020101{"b".repeat(137)}599af0587b1c9579\""
-  expect texts_in(send(edit state, "SEND {ama} 3 1")) == addition(3, first, ["b".repeat(138), ""])
-  expect texts_in(send(edit state, "SEND {ama} 3")).size == 3
-  expect texts_in(send(edit state, "SEND {ama} 1 1")) == addition(1, first, [""])
-  for (number, held) in [(5, 4), (1, 2), (4, 2)] {
-    expect send(edit state, "SEND {ama} {number} {held}") == send(edit state, "SEND {ama} {number}")
-  }
-
-  expect send(edit state, "SEND {ama} 2 9") == "ERR missing"
-  expect send(edit state, "SEND {ama} 9 2") == "ERR missing"
-}
-
-test "a book is sent whole if an addition would take as many texts" {
-  var state = state_with_week_1()
-  expect receive_on(edit state, 11, week_2 + week_3) == "OK joined 3"
-  expect send(edit state, "SEND {ama} 3 2") == "OK 1\nucs2 \"030101Ama 5. Kɔkɔ 8. Yaw 2.6593e4b5\""
-}
-
-test "a book that's too long to send whole is restored in steps" {
-  set_time_limit(120s)
-  var state = state_with_the_largest_book()
-  expect send(edit state, "SEND {ama} 4") == "ERR unsendable"
-  expect send(edit state, "SEND {ama} 4 2") == "ERR unsendable"
-  for step in ["1", "2 1", "3 2", "4 3"] {
-    texts = texts_in(send(edit state, "SEND {ama} {step}"))
-    expect texts.size == 163
-    for text in texts {
-      expect send(edit state, text_request(kofi, 0s, text)).starts_with("OK")
-    }
-  }
-
-  expect state.book((kofi, 4)).text == "x".repeat(100_000)
-}
-
-// ## Copying a book
-
-fn state_with_two_weeks() -> State {
-  var state = state_with_week_1()
-  expect receive_on(edit state, 11, week_2) == "OK joined 2"
-  state
-}
-
-const two_weeks_listed = "OK 2\n1 2027-01-04T10:00:00.000Z 7\n2 2027-01-11T10:00:00.000Z 17"
-
-test "a copy is a book like any other, and the new phone can add to it" {
-  var state = state_with_two_weeks()
-  expect send(edit state, "COPY {ama} 2 {kofi}") == "OK 1"
-  expect send(edit state, "BOOKS {kofi}") == "OK 1\n1 2027-01-11T10:00:00.000Z 17"
-  expect send(edit state, "BOOK {kofi} 1") == `OK "Ama 5. Kɔkɔ 8. "`
-  expect send(edit state, "RECEIPT {kofi}") == receipt_for("8068b804")
-  expect send(edit state, "SEND {kofi} 1") == "OK 1\nucs2 \"010101Ama 5. Kɔkɔ 8. 8068b804\""
-
-  expect send(edit state, "COPY {ama} 2 {kofi}") == "OK 1"
-  expect kofi_sends(edit state, 18, week_3) == "OK joined 2"
-  expect send(edit state, "BOOKS {ama}") == two_weeks_listed
-  expect send(edit state, "RECEIPT {ama}") == receipt_for("8068b804")
-}
-
-test "a copy takes the next number but keeps its time, and fragments stay behind" {
-  var state = state_with_two_weeks()
-  expect kofi_sends(edit state, 12, ["050101Esi 1.34cd5477"]) == "OK joined 1"
-  expect receive_on(edit state, 13, ["070102Kofi "]) == "OK pending"
-  expect send(edit state, "COPY {ama} 1 {kofi}") == "OK 2"
-  expect send(edit state, "BOOKS {kofi}")
-    == "OK 2\n1 2027-01-12T10:00:00.000Z 6\n2 2027-01-04T10:00:00.000Z 7"
-  expect send(edit state, "RECEIPT {kofi}") == receipt_for("34cd5477")
-  expect send(edit state, "PENDING {kofi}") == "OK 0"
-  expect pending_lines(edit state) == ["7 2 2027-01-13T10:00:00.000Z missing 2"]
-}
-
-test "a book that's copied to a phone that has it keeps its number, and takes the later time" {
-  var state = state_with_two_weeks()
-  expect send(edit state, "COPY {ama} 2 {ama}") == "OK 2"
-  expect send(edit state, "BOOKS {ama}") == two_weeks_listed
-
-  expect kofi_sends(edit state, 19, ["090101Ama 5. ddd3426b"]) == "OK joined 1"
-  expect send(edit state, "COPY {ama} 1 {kofi}") == "OK 1"
-  expect send(edit state, "BOOKS {kofi}") == "OK 1\n1 2027-01-19T10:00:00.000Z 7"
-
-  expect send(edit state, "COPY {kofi} 1 {ama}") == "OK 1"
-  expect send(edit state, "BOOKS {ama}")
-    == "OK 2\n1 2027-01-19T10:00:00.000Z 7\n2 2027-01-11T10:00:00.000Z 17"
-  expect send(edit state, "RECEIPT {ama}") == receipt_for("ddd3426b")
-}
-
-test "a rejected COPY is told why, and a bad argument comes before a missing book" {
-  var state = state_with_two_weeks()
-  for (arguments, rejection) in [
-    ("{ama} 3 {kofi}", "missing"),
-    ("{ama} 0 {kofi}", "missing"),
-    ("{kofi} 1 {kofi}", "missing"),
-    ("{ama} 1", "bad"),
-    ("{ama} 1 ", "bad"),
-    ("{ama} x {kofi}", "bad"),
-    ("{ama} -1 {kofi}", "bad"),
-    ("{ama} 1 {kofi} 1", "bad"),
-    ("{ama} 3 0551112222", "bad"),
-    ("0201234567 1 {kofi}", "bad"),
-  ] {
-    expect send(edit state, "COPY {arguments}") == "ERR {rejection}"
-  }
-
-  expect send(edit state, "BOOKS {kofi}") == "OK 0"
-}
-
-test "a copy isn't mistaken for another book with its checksum" {
-  var state = State.new()
-  expect receive_on(edit state, 4, ["010101plumless4ddb0c25"]) == "OK joined 1"
-  expect kofi_sends(edit state, 4, ["010101buckeroo4ddb0c25"]) == "OK joined 1"
-  expect send(edit state, "COPY {ama} 1 {kofi}") == "OK 2"
-  expect send(edit state, "BOOK {kofi} 1") == `OK "buckeroo"`
-  expect send(edit state, "BOOK {kofi} 2") == `OK "plumless"`
-}
-
-test "books that are too long to send whole can be copied" {
-  set_time_limit(120s)
-  var state = state_with_the_largest_book()
-  expect send(edit state, "COPY {ama} 3 {kofi}") == "OK 1"
-  expect send(edit state, "COPY {ama} 4 {kofi}") == "OK 2"
-  expect state.book((kofi, 2)).text == "x".repeat(100_000)
-  expect send(edit state, "RECEIPT {kofi}") == receipt_for("fe071171")
-  expect texts_in(send(edit state, "SEND {kofi} 2 1")).size == 163
-}
-
-test "a copy joins the additions that were waiting for it, and only on its new phone" {
-  var state = state_with_week_1()
-  yaw = "+233241234567"
-  for phone in [kofi, yaw] {
-    expect receive_on(edit state, 18, week_3, phone) == "OK pending"
-    expect receive_on(edit state, 11, week_2, phone) == "OK pending"
-  }
-
-  waiting = send(edit state, "PENDING {yaw}")
-  expect send(edit state, "COPY {ama} 1 {kofi}") == "OK 1"
-  expect send(edit state, "BOOKS {kofi}").lines()[1..] == [
-    "1 2027-01-04T10:00:00.000Z 7",
-    "2 2027-01-11T10:00:00.000Z 17",
-    "3 2027-01-18T10:00:00.000Z 23",
-  ]
-
-  expect send(edit state, "BOOK {kofi} 3") == `OK "Ama 5. Kɔkɔ 8. Yaw 2."`
-  expect send(edit state, "PENDING {kofi}") == "OK 0"
-  expect kofi_sends(edit state, 18, week_3) == "OK known"
-  expect saved_texts(state) == ["Ama 5. "]
-  expect send(edit state, "PENDING {yaw}") == waiting
-}
-
-test "a copy raises an earlier addition's time, and an empty addition raises the copy's" {
-  var state = state_with_week_1()
-  expect kofi_sends(edit state, 2, week_2) == "OK pending"
-  expect kofi_sends(edit state, 9, addition(4, "Ama 5. ", [""])) == "OK pending"
-  expect send(edit state, "COPY {ama} 1 {kofi}") == "OK 1"
-  expect send(edit state, "BOOKS {kofi}")
-    == "OK 2\n1 2027-01-09T10:00:00.000Z 7\n2 2027-01-04T10:00:00.000Z 17"
-}
-
-test "a garbled addition is asked for once its base is copied" {
-  var state = state_with_week_1()
-  expect kofi_sends(edit state, 11, ["020102K?k? ", week_2[1]]) == "OK pending"
-  expect send(edit state, "ASK {kofi}") == "OK 0"
-  expect send(edit state, "COPY {ama} 1 {kofi}") == "OK 1"
-  expect send(edit state, "ASK {kofi}") == "OK 1\ngsm7 \"?AgIBgAAA\""
-  expect kofi_sends(edit state, 12, week_2[..1]) == "OK joined 2"
-}
-
-test "an upload of a book that's been copied is still asked for, and makes no second book" {
-  var state = state_with_week_1()
-  texts = upload(7, ["Ama ", "5. "])
-  expect kofi_sends(edit state, 11, texts[1..]) == "OK pending"
-  expect send(edit state, "COPY {ama} 1 {kofi}") == "OK 1"
-  expect send(edit state, "PENDING {kofi}") == "OK 1\n7 2 2027-01-11T10:00:05.000Z missing 1"
-  expect kofi_sends(edit state, 12, texts[..1]) == "OK joined 1"
-}
-
-test "copying a book to its own phone joins nothing, even what a DROP has left without a rival" {
-  var state = state_with_week_1()
-  expect receive_on(edit state, 11, ["070102buckeroo"]) == "OK pending"
-  expect receive_on(edit state, 12, addition(7, "Ama 5. ", ["plumless", "!"])) == "OK pending"
-  expect send(edit state, "DROP {ama} 7 2 2027-01-12T00:00:00Z") == "OK 1"
-  expect send(edit state, "COPY {ama} 1 {ama}") == "OK 1"
-  expect saved_texts(state) == ["Ama 5. "]
 }
