@@ -2,14 +2,14 @@
 import crc
 import random
 import time
-import ./bursts
-import ./fragment { Fragment }
-import ./helpers {
+import ../bursts
+import ../fragment { Fragment }
+import ../helpers {
   addition, ama, at, checksum_of, kofi, pages, request_on, tangled_scraps, text_request, upload,
 }
-import ./pile { Held }
-import ./state { Phone, PileId, State }
-import ./tests/gateway { request, saved_texts }
+import ../pile { Held }
+import ../state { Phone, PileId, State }
+import ./gateway { request, saved_texts }
 
 type Count = Int where 1 <= it <= 4
 
