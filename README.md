@@ -217,4 +217,4 @@ The proofs cover what the server does between reading a request and saving the c
 - That repeats recover uploads over a network that loses and delays texts, within the limits above.
 - That gateways can act at once, and that confirmed fragments and books, and those that a receipt has named, survive a crash or a power failure (3, 11).
 
-[src/model.tests](src/model.tests) compares strays, books' times and `DROP` with a log of every text. It does the same for the books that additions and `COPY` make in any order. Its tests of what was sent together and of books' times have texts with the same time, and those of times have `DROP`s among them.
+[src/tests/model.tests](src/tests/model.tests) compares strays, books' times and `DROP` with a log of every text. It does the same for the books that additions and `COPY` make in any order. Its tests of what was sent together and of books' times have texts with the same time, and those of times have `DROP`s among them.
