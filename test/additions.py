@@ -1,17 +1,15 @@
 #!/usr/bin/env python3
 # Runs the largest books and the longest chain of additions through the built server.
 import json
-import os
 import random
 import zlib
 
-from gateway import Server, addition, upload
+from gateway import Server, addition, leave_most_additions_waiting, upload
 
 
 # Every addition arrives before its base, so one text saves all of the books. They have over 64 MiB
 # between them, which is as much as the store would take in one change by default.
 def largest_books_all_at_once():
-    global server
     count = 1_000
     phone = "+233200000006"
     books = ["x"]
@@ -32,9 +30,7 @@ def largest_books_all_at_once():
     numbers = " ".join(str(number) for number in range(1, count + 1))
     assert server.text(phone, 0, upload(0, ["x"])[0]) == f"OK joined {numbers}"
 
-    server.process.kill()
-    server.process.wait()
-    server = Server()
+    server.kill_and_restart()
 
     [left] = server.listing(f"PENDING {phone}")
     assert left.endswith(" oversize")
@@ -46,12 +42,7 @@ def largest_books_all_at_once():
 # One text would make a book more than the quota allows, so it makes none until one is dropped.
 def most_additions_waiting():
     phone = "+233200000007"
-    for number in range(2, 10_001):
-        pieces = [""] * (number // 255 % 3) + ["x"]
-        for text in addition(number % 255, "x" * (number - 1), pieces):
-            assert server.text(phone, number, text) == "OK pending"
-
-    assert server.text(phone, 0, addition(255, "x", ["y"])[0]) == "OK pending"
+    leave_most_additions_waiting(server, phone)
     assert len(server.listing(f"PENDING {phone}")) == 10_000
     assert server.listing(f"ASK {phone}") == []
 
@@ -80,11 +71,7 @@ def most_books_with_one_time():
     assert server.listing(f"RECEIPT {phone}") == [f'gsm7 "!{zlib.crc32(newest.encode()):08x}"']
 
 
-os.mkdir("data", 0o700)
-server = Server()
-try:
+with Server() as server:
     largest_books_all_at_once()
     most_additions_waiting()
     most_books_with_one_time()
-finally:
-    server.process.kill()

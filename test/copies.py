@@ -1,15 +1,13 @@
 #!/usr/bin/env python3
 # Runs COPY through the built server, with the largest books and at the quota.
 import json
-import os
 
-from gateway import Server, addition, upload
+from gateway import Server, addition, leave_most_additions_waiting, upload
 
 OLD = "+233200000008"
 
 
 def copy_joins_the_largest_books():
-    global server
     new = "+233200000009"
     book = "x"
     for number in [3, 4, 5]:
@@ -25,9 +23,7 @@ def copy_joins_the_largest_books():
     assert server.request(f"COPY {OLD} 5 {new}") == "OK 1"
     assert server.request(f"COPY {new} 1000 {OLD}") == "OK 6"
 
-    server.process.kill()
-    server.process.wait()
-    server = Server()
+    server.kill_and_restart()
 
     assert len(server.listing(f"BOOKS {new}")) == 1_000
     assert server.listing(f"PENDING {new}") == []
@@ -38,12 +34,7 @@ def copy_joins_the_largest_books():
 # The copy would make a book more than the quota allows, so it makes none until one is dropped.
 def copy_at_the_quota():
     new = "+233200000010"
-    for number in range(2, 10_001):
-        pieces = [""] * (number // 255 % 3) + ["x"]
-        for text in addition(number % 255, "x" * (number - 1), pieces):
-            assert server.text(new, number, text) == "OK pending"
-
-    assert server.text(new, 0, addition(255, "x", ["y"])[0]) == "OK pending"
+    leave_most_additions_waiting(server, new)
     waiting = server.listing(f"PENDING {new}")
     assert server.request(f"COPY {OLD} 1 {new}") == "ERR full"
     assert server.listing(f"BOOKS {new}") == []
@@ -62,12 +53,8 @@ def copy_at_the_quota():
     assert server.listing(f"BOOKS {new}") == books
 
 
-os.mkdir("data", 0o700)
-server = Server()
-try:
+with Server() as server:
     assert server.text(OLD, 0, upload(1, ["x"])[0]) == "OK joined 1"
     assert server.text(OLD, 0, upload(2, ["one more"])[0]) == "OK joined 2"
     copy_joins_the_largest_books()
     copy_at_the_quota()
-finally:
-    server.process.kill()

@@ -9,18 +9,34 @@ import zlib
 TOKEN = os.urandom(16).hex()
 PORT = int(os.environ["PORT"])
 START = datetime.datetime(2027, 1, 1, tzinfo=datetime.timezone.utc)
+COMMAND = [os.environ["PROGRAM"], "--listen", f"127.0.0.1:{PORT}", "--data", "data"]
 
 
+# The built server, and one gateway that has signed in. It's killed at the end of its `with`.
 class Server:
-    def __init__(self):
+    def __enter__(self):
+        os.mkdir("data", 0o700)
+        self.start()
+        return self
+
+    def __exit__(self, *_):
+        self.kill()
+
+    def start(self):
         self.process = subprocess.Popen(
-            [os.environ["PROGRAM"], "--listen", f"127.0.0.1:{PORT}", "--data", "data"],
-            env={**os.environ, "TOKENS": f"gateway:{TOKEN}"},
-            stdout=subprocess.PIPE,
+            COMMAND, env={**os.environ, "TOKENS": f"gateway:{TOKEN}"}, stdout=subprocess.PIPE
         )
         assert self.process.stdout.readline().startswith(b"listening")
         self.stream = socket.create_connection(("127.0.0.1", PORT), timeout=60).makefile("rwb")
         assert self.request(f"AUTH {TOKEN}") == "OK"
+
+    def kill(self):
+        self.process.kill()
+        self.process.wait()
+
+    def kill_and_restart(self):
+        self.kill()
+        self.start()
 
     def read_line(self):
         return self.stream.readline().decode().removesuffix("\n")
@@ -51,3 +67,14 @@ def addition(reference, base, pieces):
     whole_sum = zlib.crc32("".join(pieces).encode(), base_sum)
     texts[-1] = f"+{texts[-1][:-8]}{base_sum:08x}{whole_sum:08x}"
     return texts
+
+
+# Leaves 10,000 additions waiting on the book "x", so that saving it would make a book more than the
+# quota allows. They're a chain, but for one under reference 255, which can be dropped by itself.
+def leave_most_additions_waiting(server, phone):
+    for number in range(2, 10_001):
+        pieces = [""] * (number // 255 % 3) + ["x"]
+        for text in addition(number % 255, "x" * (number - 1), pieces):
+            assert server.text(phone, number, text) == "OK pending"
+
+    assert server.text(phone, 0, addition(255, "x", ["y"])[0]) == "OK pending"

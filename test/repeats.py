@@ -72,10 +72,6 @@ def differences_anywhere():
         assert seconds < 3 * end
 
 
-os.mkdir("data", 0o700)
-server = Server()
-try:
+with Server() as server:
     differences_anywhere()
     totals_at_the_top()
-finally:
-    server.process.kill()

@@ -1,8 +1,7 @@
 #!/usr/bin/env python3
-# Runs the built server at its largest sizes, through a kill and a shutdown.
+# Takes the built server to the limits on whole uploads, through kills and a shutdown.
 import base64
 import json
-import os
 import time
 import zlib
 
@@ -21,7 +20,6 @@ def longest_book(title):
 
 
 def longest_uploads_share_a_reference():
-    global server
     phone = "+233200000001"
     books = [longest_book("Monday"), longest_book("Friday")]
     uploads = [upload(7, pieces) for pieces in books]
@@ -30,9 +28,7 @@ def longest_uploads_share_a_reference():
             if index % 3 != day:
                 assert server.text(phone, day * 345_600 + index, texts[index]) == "OK pending"
 
-    server.process.kill()
-    server.process.wait()
-    server = Server()
+    server.kill_and_restart()
 
     [request] = server.listing(f"ASK {phone}")
     entries = base64.b64decode(json.loads(request.removeprefix("gsm7 "))[1:])
@@ -73,7 +69,6 @@ def fullest_pile():
 # A book is sent again 15 times with every part but the last garbled, and more books then push out
 # the closing fragments that those came with.
 def most_strays():
-    global server
     phone = "+233200000005"
     saved = upload(7, longest_book("Saved"))
     garbled = [upload(7, longest_book(f"?{n}"))[:-1] + saved[-1:] for n in range(15)]
@@ -82,9 +77,7 @@ def most_strays():
         for index, text in enumerate(texts):
             assert server.text(phone, day * 86_400 + index, text).startswith("OK")
 
-    server.process.kill()
-    server.process.wait()
-    server = Server()
+    server.kill_and_restart()
 
     assert len(server.listing(f"BOOKS {phone}")) == 19
     strays = [f"7 255 2027-01-{day:02}T00:00:00.000Z stray 1-254" for day in range(2, 17)]
@@ -121,9 +114,7 @@ def most_books():
     assert server.listing(f"RECEIPT {phone}") == [f'gsm7 "!{zlib.crc32(b"Week 10000"):08x}"']
 
 
-os.mkdir("data", 0o700)
-server = Server()
-try:
+with Server() as server:
     for check in [
         longest_uploads_share_a_reference, fullest_pile, most_strays, most_pending_parts, most_books
     ]:
@@ -133,5 +124,3 @@ try:
 
     server.process.terminate()
     assert server.process.wait(20) == 0
-finally:
-    server.process.kill()
