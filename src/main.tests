@@ -1,6 +1,6 @@
 // These tests run the real main on a simulated network, disk and clock.
 import tasks
-import server/scenarios { power_loss, set_disk_fault, start, write_bytes }
+import server/scenarios { power_loss, set_disk_fault, start, wait, write_bytes }
 import ./helpers {
   addition, ama, garbled_a, kofi, pages, request_on, text_request, upload, upload_a,
 }
@@ -293,5 +293,31 @@ test "whatever fails, a copy is saved together with its addition, and before eit
     expect books.starts_with("OK 2") or (books == "OK 0" and not replies.has("OK 1"))
     expect send("after", "COPY {ama} 1 {kofi}") == "OK 1"
     expect send("after", "BOOK {kofi} 2") == `OK "ab"`
+  })
+}
+
+test "each gateway signs in with its own token, and can read what another has passed" {
+  with_server(() => {
+    other_token = "fedcba9876543210fedcba9876543210"
+    start(["TOKENS=gateway:{token},other:{other_token}"])
+    sign_in("gateway")
+    expect send("gateway", request_on(4, "010101Ama 5. ddd3426b")) == "OK joined 1"
+    expect send("other", "AUTH {other_token}") == "OK"
+    expect send("other", "BOOK {ama} 1") == `OK "Ama 5. "`
+  })
+}
+
+test "five minutes of silence close a connection without a reply" {
+  with_server(() => {
+    for name in ["silent", "asking"] { sign_in(name) }
+    expect send("asking", request_on(4, "010101Ama 5. ddd3426b")) == "OK joined 1"
+
+    wait(4m)
+    expect send("asking", "BOOK {ama} 1") == `OK "Ama 5. "`
+    early = write_bytes("silent", "", 55s)
+    expect early.bytes().is_empty() and not early.is_closed()
+
+    late = write_bytes("silent", "", 10s)
+    expect late.bytes().is_empty() and late.is_closed()
   })
 }

@@ -2,7 +2,7 @@
 import time
 import ../helpers { ama, garbled_a, upload, upload_a, upload_b }
 import ../state { State }
-import ./gateway { receipt_for, receive, receive_on, send }
+import ./gateway { pending_lines, receipt_for, receive, receive_on, send }
 import ./samples { esi_book, receive_many_books }
 
 fn time_of_book(state: State, number: Int) -> Text { time.format(state.book((ama, number)).sent) }
@@ -75,4 +75,27 @@ test "a book isn't dated by a copy of another text with the same checksum" {
   for day in 5..25 { _ = receive_on(edit state, day, upload(7, ["week {day}"])) }
   expect receive_on(edit state, 25, upload(7, ["buckeroo"])) == "OK joined 22"
   expect time_of_book(state, 22) == "2027-01-25T10:00:00.000Z"
+}
+
+test "times are compared to the millisecond, whatever their offsets" {
+  var state = State.new()
+  expect send(edit state, "TEXT {ama} 2027-01-04T11:00:00.250+01:00 \"010101Ama 5. ddd3426b\"")
+    == "OK joined 1"
+  expect send(edit state, "TEXT {ama} 2027-01-04T10:00:00.249Z \"080101Esi 1.34cd5477\"")
+    == "OK joined 2"
+  expect send(edit state, "BOOKS {ama}")
+    == "OK 2\n1 2027-01-04T10:00:00.250Z 7\n2 2027-01-04T10:00:00.249Z 6"
+  expect send(edit state, "RECEIPT {ama}") == receipt_for("ddd3426b")
+}
+
+test "copies that were let go date a book, though PENDING and DROP's reply leave them out" {
+  var state = State.new()
+  for day in 4..=28 {
+    expect receive_on(edit state, day, ["070102Ama "]) == "OK pending"
+  }
+
+  expect pending_lines(edit state) == ["7 2 2027-01-12T10:00:00.000Z missing 2"]
+  expect send(edit state, "DROP {ama} 7 2 2027-01-08T10:00:00Z") == "OK 0"
+  expect receive_on(edit state, 29, ["0702025. ddd3426b"]) == "OK joined 1"
+  expect send(edit state, "BOOKS {ama}") == "OK 1\n1 2027-01-08T10:00:00.000Z 7"
 }

@@ -127,3 +127,18 @@ test "once its rival is dropped, an upload is joined by passing one of its texts
   expect send(edit state, "DROP {ama} 7 2 2027-01-05T00:00:00Z") == "OK 1"
   expect receive_on(edit state, 5, texts[..1]) == "OK joined 1"
 }
+
+test "PENDING and ASK go by reference and then part count" {
+  var state = State.new()
+  for days, text in ["0a0102a", "090103b", "090102c"] {
+    expect receive_on(edit state, 4 + days, [text]) == "OK pending"
+  }
+
+  expect pending_lines(edit state) == [
+    "9 2 2027-01-06T10:00:00.000Z missing 2",
+    "9 3 2027-01-05T10:00:00.000Z missing 2-3",
+    "10 2 2027-01-04T10:00:00.000Z missing 2",
+  ]
+
+  expect send(edit state, "ASK {ama}") == "OK 1\ngsm7 \"?CQICAAAACQMCgAAACgICAAAA\""
+}

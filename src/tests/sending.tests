@@ -66,3 +66,14 @@ test "a book that's too long to send whole is restored in steps" {
 
   expect state.book((kofi, 4)).text == "x".repeat(100_000)
 }
+
+test "a book is sent back with its number, modulo 256, as its reference" {
+  var state = State.new()
+  for week in 1..=257 {
+    expect receive_on(edit state, 4, upload(7, ["Week {week}"])) == "OK joined {week}"
+  }
+
+  expect send(edit state, "SEND {ama} 255") == "OK 1\ngsm7 \"ff0101Week 25526cb0614\""
+  expect send(edit state, "SEND {ama} 256") == "OK 1\ngsm7 \"000101Week 256bfc257ae\""
+  expect send(edit state, "SEND {ama} 257") == "OK 1\ngsm7 \"010101Week 257c8c56738\""
+}

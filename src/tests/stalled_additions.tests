@@ -7,7 +7,7 @@ import ./gateway {
   answer_request, asked_for, expect_unasked, kofi_sends, pending_lines, receipt_for, receive_on,
   saved_texts, send,
 }
-import ./samples { state_with_the_largest_book, week_1, week_2, week_3 }
+import ./samples { state_with_the_largest_book, state_with_week_1, week_1, week_2, week_3 }
 
 // Returns the texts of an addition of seven parts to the book "A. ", or "B. " and so on.
 fn lettered_addition(letter: Str) -> List<Text> {
@@ -200,4 +200,12 @@ test "an addition that would make a book of over 100,000 bytes is oversize" {
   expect asked_for(edit state) == [(6, 2, 1), (6, 2, 2)]
   expect receive_on(edit state, 13, texts[..1]) == "OK pending"
   expect_unasked(edit state, [oversize, "6 2 2027-01-12T10:00:00.000Z oversize"])
+}
+
+test "an addition whose base's checksum is garbled waits, and is a stray once it comes rightly" {
+  var state = state_with_week_1()
+  expect receive_on(edit state, 11, ["+030101Yaw 2.ddd3426c30a265be"]) == "OK pending"
+  expect_unasked(edit state, ["3 1 2027-01-11T10:00:00.000Z waiting ddd3426c"])
+  expect receive_on(edit state, 12, ["+030101Yaw 2.ddd3426b30a265be"]) == "OK joined 2"
+  expect pending_lines(edit state) == ["3 1 2027-01-11T10:00:00.000Z stray 1"]
 }
