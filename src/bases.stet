@@ -18,13 +18,13 @@ pub fn Bases.number_for(self, closing: Piece) -> Int? {
 
 // Returns whether this many bytes that agree with the closing fragment would make a book.
 pub fn Bases.allow(self, closing: Piece, size: Size) -> Bool {
-  claim result == @have_room(closing, size)
+  claim result == @can_take(closing, size)
 
   checksum = closing.base else return true
   @by_checksum.get(checksum) is some(:one(_, base_size)) and base_size + size <= max_book_size
 }
 
-pub spec fn Bases.have_room(self, closing: Piece, size: Int) -> Bool {
+pub spec fn Bases.can_take(self, closing: Piece, size: Int) -> Bool {
   checksum = closing.base else return true
   @by_checksum.get(checksum) is some(:one(_, base_size)) and base_size + size <= 100_000
 }

@@ -1,15 +1,15 @@
 // The commands that write. Each edits a draft of the State, which is discarded if it's rejected.
 import ./fragment { Fragment, Piece }
 import ./pending
-import ./pile { max_copies, Pile }
+import ./pile { soft_copy_limit, Pile }
 import ./protocol { Command }
 import ./rejection { Rejection }
 import ./rounds
-import ./state { BookKey, marks_only_books, Phone, PileId, SlotKey, State }
+import ./state { BookKey, new_marks_are_in_books, Phone, PileId, SlotKey, State }
 
 // Returns the reply.
 pub fn run(edit state: State, command: Command) -> Text {
-  claim if succeeds { marks_only_books(old state, state) }
+  claim if succeeds { new_marks_are_in_books(old state, state) }
 
   // A fragment that's confirmed is held for the search, even if a book has it already. Only a book
   // takes one that was pending before.
@@ -20,7 +20,7 @@ pub fn run(edit state: State, command: Command) -> Text {
 
   claim if succeeds and command is :receive(phone, _, fragment) {
     joins_rightly(old state, state, pile_of(phone, fragment))
-      and only_marks_others(old state, state, pile_of(phone, fragment))
+      and spares_other_piles(old state, state, pile_of(phone, fragment))
   }
 
   claim if succeeds and command is :drop(id, cutoff) {
@@ -30,7 +30,7 @@ pub fn run(edit state: State, command: Command) -> Text {
   // A fragment is refused only for want of room. One that's in a book, or completes one, never
   // finds its slot full.
   claim if fails and command is :receive(phone, _, fragment) {
-    has_no_room(old state, state, pile_of(phone, fragment), fragment)
+    is_quota_or_slot_full(old state, state, pile_of(phone, fragment), fragment)
   }
 
   // The reply names the copy. Any addition that it completes in a small pile is joined.
@@ -51,7 +51,7 @@ pub fn run(edit state: State, command: Command) -> Text {
   claim if fails
       and command is :copy_book(original, other)
       and (old state).book_at(original) is some(book) {
-    state.is_at_a_limit(other) and not (old state).has_text(other, book.text)
+    state.is_at_a_quota(other) and not (old state).has_text(other, book.text)
   }
 
   match command {
@@ -81,7 +81,7 @@ spec fn touches_only(before: State, after: State, id: PileId) -> Bool {
 }
 
 // Whether other piles are unchanged, but for marks in those of this phone that hold an addition.
-spec fn only_marks_others(before: State, after: State, id: PileId) -> Bool {
+spec fn spares_other_piles(before: State, after: State, id: PileId) -> Bool {
   every key: SlotKey {
     id.owns(key)
       or after.has_slot_of(before, key)
@@ -121,9 +121,9 @@ spec fn joins_rightly(before: State, after: State, id: PileId) -> Bool {
 }
 
 // Whether the phone is at a quota, or the slot is full and the fragment was tried in vain.
-spec fn has_no_room(before: State, draft: State, id: PileId, fragment: Fragment) -> Bool {
+spec fn is_quota_or_slot_full(before: State, draft: State, id: PileId, fragment: Fragment) -> Bool {
   key = id.slot_key(fragment.part - 1)
-  draft.is_at_a_limit(id.phone)
+  draft.is_at_a_quota(id.phone)
     or (before.slot_at(key).is_full_of_others(fragment.piece)
       and draft.is_pending(key, fragment.piece)
       and not before.is_joined(key, fragment.piece)
@@ -141,7 +141,7 @@ spec fn is_dropped(before: State, after: State, id: PileId, cutoff: Moment?) -> 
 
 fn drop_pile(edit state: State, id: PileId, cutoff: Moment?) -> Text {
   claim if succeeds { touches_only(old state, state, id) }
-  claim if succeeds { marks_only_books(old state, state) }
+  claim if succeeds { new_marks_are_in_books(old state, state) }
   claim if succeeds { is_dropped(old state, state, id, cutoff) }
 
   rounds.remember_waiting(edit state, id)
@@ -154,22 +154,22 @@ fn drop_pile(edit state: State, id: PileId, cutoff: Moment?) -> Text {
 
 fn take_fragment(edit state: State, phone: Phone, sent: Moment, fragment: Fragment) -> Text {
   spec pile_id = PileId { phone, reference: fragment.reference, count: fragment.count }
-  claim if succeeds { only_marks_others(old state, state, pile_id) }
-  claim if succeeds { marks_only_books(old state, state) }
+  claim if succeeds { spares_other_piles(old state, state, pile_id) }
+  claim if succeeds { new_marks_are_in_books(old state, state) }
   claim if succeeds {
     is_kept(state, pile_id.slot_key(fragment.part - 1), fragment.piece, sent)
   }
 
   claim if succeeds { keeps_pending(old state, state) }
   claim if succeeds { joins_rightly(old state, state, pile_id) }
-  claim if fails { has_no_room(old state, state, pile_id, fragment) }
+  claim if fails { is_quota_or_slot_full(old state, state, pile_id, fragment) }
 
   id = PileId { phone, reference: fragment.reference, count: fragment.count }
   spec start = state
   rounds.remember_waiting(edit state, id)
   var pile = state.pile(id)
   is_known = state.has_joined(id, fragment.part - 1, fragment.piece)
-  has_room = is_known or pile.slots[fragment.part - 1].has_room_for(fragment.piece)
+  can_stay = is_known or pile.slots[fragment.part - 1].can_keep_pending(fragment.piece)
   (in_use, needed) = copies_to_keep(state, id, pile, fragment.part - 1)
   rank = state.rank_for(id, pile, fragment.part - 1, fragment.piece, sent)
   let_go = pile.slots[fragment.part - 1].add(fragment.piece, sent, is_known, in_use, needed, rank)
@@ -180,8 +180,8 @@ fn take_fragment(edit state: State, phone: Phone, sent: Moment, fragment: Fragme
   prove rounds.leaves_no_more(start, marked, phone)
   numbers = rounds.save_with_additions(edit state, phone, joins)
   proof rounds.marks_change_little(marked, state, phone)
-  prove marks_only_books(start, state)
-  if not has_room and not state.has_joined(id, fragment.part - 1, fragment.piece) {
+  prove new_marks_are_in_books(start, state)
+  if not can_stay and not state.has_joined(id, fragment.part - 1, fragment.piece) {
     fail Rejection.full
   }
 
@@ -196,7 +196,7 @@ fn take_fragment(edit state: State, phone: Phone, sent: Moment, fragment: Fragme
 // a waiting addition can't do without. That takes time to work out, and only matters if one has to
 // go.
 fn copies_to_keep(state: State, id: PileId, pile: Pile, index: Size) -> (List<Size>, List<Size>) {
-  if pile.slots[index].copies.size < max_copies { return ([], []) }
+  if pile.slots[index].copies.size < soft_copy_limit { return ([], []) }
 
   history = state.history(id, pile)
   needed = history.waiting.filter_map(way => pile.slots[index].only_copy_of(way[index]))

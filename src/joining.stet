@@ -41,7 +41,7 @@ pub spec fn Join.is_from(self, parts: [[Piece]]) -> Bool {
 // Whether an addition has the only base that it could, and there's room for it there.
 pub spec fn Join.is_on(self, bases: Bases) -> Bool {
   @way.last() is some(closing)
-    and bases.have_room(closing, bodies(@way).size)
+    and bases.can_take(closing, bodies(@way).size)
     and @base == bases.number_for(closing)
 }
 
@@ -55,7 +55,7 @@ pub spec fn has_no_book_left(pile: Pile, bases: Bases) -> Bool {
   every closing: Piece, way: List<Piece> {
     if pile.slots[pile.slots.size - 1].is_pending(closing)
         and agrees(parts_of(pile), closing, way)
-        and bases.have_room(closing, bodies(way).size) {
+        and bases.can_take(closing, bodies(way).size) {
       is_ambiguous(parts_of(pile), closing)
     }
   }
@@ -68,7 +68,7 @@ spec fn leaves_none_of(ways: [List<Piece>], pile: Pile, bases: Bases) -> Bool {
     if way.last() is some(closing)
         and pile.slots[pile.slots.size - 1].is_pending(closing)
         and agrees(parts_of(pile), closing, way)
-        and bases.have_room(closing, bodies(way).size) {
+        and bases.can_take(closing, bodies(way).size) {
       is_ambiguous(parts_of(pile), closing)
     }
   }
@@ -86,7 +86,7 @@ pub fn join_books(
 
   // Every piece is still held, and those that are newly marked are just those of these books.
   claim parts_of(pile) == parts_of(old pile) and keeps_times(old pile, pile)
-  claim marks_only(old pile, pile, result)
+  claim marks_match_joins(old pile, pile, result)
 
   // In a small pile, a closing fragment is joined if just one text agrees with it, and only then.
   claim if is_small(parts_of(pile)) {
@@ -134,7 +134,7 @@ pub spec fn keeps_times(before: Pile, after: Pile) -> Bool {
 }
 
 // Whether the marked pieces are those that were marked before, and those of these books.
-pub spec fn marks_only(before: Pile, after: Pile, joins: [Join]) -> Bool {
+pub spec fn marks_match_joins(before: Pile, after: Pile, joins: [Join]) -> Bool {
   after.slots.size == before.slots.size and every at in 0..before.slots.size {
     every piece: Piece {
       after.slots[at].has_joined(piece)
@@ -152,7 +152,7 @@ fn next_way(
   claim if result is some(way) {
     way.last() is some(closing)
       and agrees(parts_of(pile), closing, way)
-      and bases.have_room(closing, bodies(way).size)
+      and bases.can_take(closing, bodies(way).size)
   }
 
   // In a pile of any size, nothing is joined whose findings are ambiguous.

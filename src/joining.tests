@@ -1,6 +1,6 @@
 import ./fragment
 import ./helpers { at, pages, upload }
-import ./pile { max_copies, Slot }
+import ./pile { soft_copy_limit, Slot }
 
 fn empty_pile(count: Size) -> Pile { Pile { slots: List.filled(count, Slot {}) } }
 
@@ -172,7 +172,7 @@ fn possible_books(texts: [Text]) -> List<Text> {
 
 test "a small pile gives just the books that trying everything finds" (arrivals: List<Arrival>) {
   var pile = empty_pile(3), texts = List<Text>(), books = List<Text>()
-  for arrival in arrivals.first_items(max_copies) {
+  for arrival in arrivals.first_items(soft_copy_limit) {
     text = upload(7, arrival.letters.map(letter => "{letter.name}"))[arrival.part]
     texts.push(text)
     books += deliver(edit pile, 1h * arrival.hour, text)

@@ -6,8 +6,9 @@ import ./ways { is_way, parts_of }
 
 const max_pending = 16
 
-// There's always room for the fragment that has just arrived, so that the search can try it.
-pub const max_copies = max_pending + 1
+// Beyond this, a slot lets a copy go if it can spare one, and otherwise grows. It leaves room for
+// the fragment that has just arrived, so that the search can try it.
+pub const soft_copy_limit = max_pending + 1
 
 // A fragment stays in its pile after it's joined. A late copy of it is then recognized, and a later
 // backup that has the same piece can still use it. Of a part's copies that have one time, the first
@@ -114,7 +115,7 @@ pub spec fn Slot.is_full_of_others(self, piece: Piece) -> Bool {
 }
 
 // Returns whether this piece may stay in the slot if no book takes it.
-pub fn Slot.has_room_for(self, piece: Piece) -> Bool {
+pub fn Slot.can_keep_pending(self, piece: Piece) -> Bool {
   claim result or @is_full_of_others(piece)
 
   var others = List<Piece>()
@@ -166,7 +167,7 @@ pub fn Slot.add(
 
   is_joined = was_joined or @has_joined(piece)
   @copies.push(Held { piece, sent, is_joined, rank })
-  if @copies.size <= max_copies { return none }
+  if @copies.size <= soft_copy_limit { return none }
 
   // A book's copy goes first, then a stray's, and a pending upload's last.
   newest = @copies.size - 1

@@ -24,26 +24,26 @@ test "a late copy of a joined fragment isn't pending" {
 
 test "16 pending pieces leave room for their repeats, and for no other until one is joined" {
   var slot = slot_of(16)
-  expect slot.has_room_for(piece(5)) and not slot.has_room_for(piece(99))
+  expect slot.can_keep_pending(piece(5)) and not slot.can_keep_pending(piece(99))
 
   _ = slot.add(piece(0), at(1h))
   slot.mark_joined(piece(5))
-  expect slot.has_room_for(piece(99))
+  expect slot.can_keep_pending(piece(99))
 }
 
 test "a full slot makes room by forgetting a joined piece" {
-  var slot = slot_of(max_copies)
+  var slot = slot_of(soft_copy_limit)
   slot.mark_joined(piece(5))
   _ = slot.add(piece(99), at(1h))
   expect slot.copies.map(held => held.piece)
-    == slot_of(max_copies).copies.map(held => held.piece).filter(each => each != piece(5))
+    == slot_of(soft_copy_limit).copies.map(held => held.piece).filter(each => each != piece(5))
       + [piece(99)]
 }
 
 test "a repeat takes the place of its original in a full slot" {
   var slot = slot_of(16)
   for sent in [1h, 2h] { _ = slot.add(piece(5), at(sent)) }
-  expect slot.copies.size == max_copies
+  expect slot.copies.size == soft_copy_limit
   expect slot.copies.filter(held => held.piece == piece(5)).map(held => held.sent)
     == [at(1h), at(2h)]
 }

@@ -6,4 +6,4 @@ pub type Rejection =
   | long        // The text wouldn't fit in one message.
   | missing     // The phone has no such book.
   | unsendable  // The book can't be sent in 255 texts without splitting a letter.
-  | full        // The phone has reached one of its quotas.
+  | full        // The phone is at a quota, or 16 other fragments are pending for this part.

@@ -5,14 +5,14 @@ import ./fragment { Piece }
 import ./joining { Join }
 import ./pile { Pile }
 import ./stalled
-import ./state { BookKey, marks_only_books, Phone, PileId, SlotKey, State }
+import ./state { BookKey, new_marks_are_in_books, Phone, PileId, SlotKey, State }
 import ./ways { agrees, bodies, is_ambiguous, is_small, parts_of }
 
 // Saves a pile with what can be joined in it marked, and returns those books for the caller to
 // save.
 pub fn join_pile(edit state: State, id: PileId, take pile: Pile) -> List<Join> {
   require pile.slots.size == id.count
-  claim if fails { state.is_at_a_limit(id.phone) }
+  claim if fails { state.is_at_a_quota(id.phone) }
   claim if succeeds { state.has_same_books(old state) }
   claim if succeeds {
     every each in result { is_ready(state, id.phone, each) }
@@ -85,9 +85,9 @@ pub fn join_pile(edit state: State, id: PileId, take pile: Pile) -> List<Join> {
 // is taken for a base.
 pub fn save_with_additions(edit state: State, phone: Phone, first: [Join]) -> List<Int> {
   proved require every each in first { is_ready(state, phone, each) }
-  claim if fails { state.is_at_a_limit(phone) }
+  claim if fails { state.is_at_a_quota(phone) }
   claim if succeeds {
-    only_marks(old state, state, phone) and marks_only_books(old state, state)
+    piles_keep_their_fragments(old state, state, phone) and new_marks_are_in_books(old state, state)
   }
 
   claim if succeeds {
@@ -102,8 +102,8 @@ pub fn save_with_additions(edit state: State, phone: Phone, first: [Join]) -> Li
   while not joins.is_empty() {
     invariant every each in joins { is_ready(state, phone, each) }
     invariant every each in first { joins.has(each) or state.has_book_of(phone, each.way) }
-    invariant only_marks(start, state, phone)
-    invariant marks_for(start, state, phone, joins)
+    invariant piles_keep_their_fragments(start, state, phone)
+    invariant new_marks_are_saved_or_due(start, state, phone, joins)
     invariant adds_rightly(start, state, phone)
     invariant leaves_no_more(start, state, phone)
 
@@ -117,12 +117,12 @@ pub fn save_with_additions(edit state: State, phone: Phone, first: [Join]) -> Li
 // Saves a book as one of this phone's, and every addition that it leads to. Returns its own number.
 pub fn save_copy(edit state: State, phone: Phone, book: Book) -> Int {
   claim if fails {
-    state.is_at_a_limit(phone) and not (old state).has_text(phone, book.text)
+    state.is_at_a_quota(phone) and not (old state).has_text(phone, book.text)
   }
 
   claim if succeeds { copies_rightly(old state, state, book, (phone, result)) }
   claim if succeeds {
-    only_marks(old state, state, phone) and marks_only_books(old state, state)
+    piles_keep_their_fragments(old state, state, phone) and new_marks_are_in_books(old state, state)
   }
 
   claim if succeeds { leaves_no_more(old state, state, phone) }
@@ -146,7 +146,7 @@ fn save_books(
   edit numbers: List<Int>,
 ) -> List<u32> {
   proved require every each in joins { is_ready(state, phone, each) }
-  claim if fails { state.is_at_a_limit(phone) }
+  claim if fails { state.is_at_a_quota(phone) }
   claim if succeeds {
     state.has_piles_of(old state) and adds_rightly(old state, state, phone)
   }
@@ -177,12 +177,12 @@ fn save_books(
 // Returns the joins earliest first. So if a late base raises them all to its time, the last that
 // was sent still has the highest number.
 fn join_additions(edit state: State, phone: Phone, checksums: [u32]) -> List<Join> {
-  claim if fails { state.is_at_a_limit(phone) }
+  claim if fails { state.is_at_a_quota(phone) }
   claim if succeeds {
-    state.has_same_books(old state) and only_marks(old state, state, phone)
+    state.has_same_books(old state) and piles_keep_their_fragments(old state, state, phone)
   }
 
-  claim if succeeds { marks_for(old state, state, phone, result) }
+  claim if succeeds { new_marks_are_saved_or_due(old state, state, phone, result) }
   claim if succeeds {
     every each in result { is_ready(state, phone, each) }
   }
@@ -199,8 +199,8 @@ fn join_additions(edit state: State, phone: Phone, checksums: [u32]) -> List<Joi
   var joins = List<Join>()
   piles = state.piles_adding_to(phone, checksums)
   for at, id in piles {
-    invariant state.has_same_books(start) and only_marks(start, state, phone)
-    invariant marks_for(start, state, phone, joins)
+    invariant state.has_same_books(start) and piles_keep_their_fragments(start, state, phone)
+    invariant new_marks_are_saved_or_due(start, state, phone, joins)
     invariant every done in piles[..at] { is_searched(state, done) }
 
     spec before = state
@@ -213,13 +213,16 @@ fn join_additions(edit state: State, phone: Phone, checksums: [u32]) -> List<Joi
 }
 
 fn join_saved_pile(edit state: State, id: PileId) -> List<Join> {
-  claim if fails { state.is_at_a_limit(id.phone) }
+  claim if fails { state.is_at_a_quota(id.phone) }
   claim if succeeds { state.has_same_books(old state) and is_searched(state, id) }
   claim if succeeds and (old state).holds_an_addition(id.slot_key(0)) {
-    only_marks(old state, state, id.phone)
+    piles_keep_their_fragments(old state, state, id.phone)
   }
 
-  claim if succeeds { marks_for(old state, state, id.phone, result) }
+  claim if succeeds {
+    new_marks_are_saved_or_due(old state, state, id.phone, result)
+  }
+
   claim if succeeds {
     every each in result { is_ready(state, id.phone, each) }
   }
@@ -306,7 +309,7 @@ pub spec fn is_left(state: State, id: PileId, closing: Piece, way: [Piece]) -> B
     and state.slot_at(id.slot_key(id.count - 1)).is_pending(closing)
     and agrees(state.parts(id), closing, way)
     and not is_ambiguous(state.parts(id), closing)
-    and state.has_room(id.phone, closing, bodies(way).size)
+    and state.base_can_take(id.phone, closing, bodies(way).size)
 }
 
 pub spec fn is_searched(state: State, id: PileId) -> Bool {
@@ -333,7 +336,7 @@ spec fn has_new_checksums(before: State, after: State, phone: Phone, checksums: 
 }
 
 // Whether the piles have only gained marks, and only those of this phone that hold an addition.
-pub spec fn only_marks(before: State, after: State, phone: Phone) -> Bool {
+pub spec fn piles_keep_their_fragments(before: State, after: State, phone: Phone) -> Bool {
   (every id: PileId { after.parts(id) == before.parts(id) })
     and (every key: SlotKey, piece: Piece, sent: Moment {
       after.slot_at(key).holds_since(piece, sent) == before.slot_at(key).holds_since(piece, sent)
@@ -349,8 +352,14 @@ pub spec fn only_marks(before: State, after: State, phone: Phone) -> Bool {
     }
 }
 
-// Whether every mark is kept, and each new one is on a piece of a saved book or of these joins.
-spec fn marks_for(before: State, after: State, phone: Phone, joins: [Join]) -> Bool {
+// Whether every mark is kept, and each new one is on a piece of a saved book or of these joins,
+// which are due to be saved.
+spec fn new_marks_are_saved_or_due(
+  before: State,
+  after: State,
+  phone: Phone,
+  joins: [Join],
+) -> Bool {
   every key: SlotKey, piece: Piece {
     if before.is_joined(key, piece) {
       after.is_joined(key, piece)
@@ -369,7 +378,7 @@ pub spec fn has_piece(joins: [Join], key: SlotKey, piece: Piece) -> Bool {
 // ## Lemmas
 
 pub proof fn marks_change_little(before: State, after: State, phone: Phone) {
-  require only_marks(before, after, phone)
+  require piles_keep_their_fragments(before, after, phone)
   claim every key: SlotKey {
     after.holds_an_addition(key) == before.holds_an_addition(key)
   }

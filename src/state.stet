@@ -158,7 +158,7 @@ pub State is saved_state.Stored {
 
     // A marked piece may be let go, so no command may mark one that isn't in a book.
     if not tx.skips_proof {
-      proved require marks_only_books(before, after)
+      proved require new_marks_are_in_books(before, after)
     }
   }
 }
@@ -241,7 +241,7 @@ pub spec fn State.is_in_a_book(self, key: SlotKey, piece: Piece) -> Bool {
 }
 
 // Whether every mark is kept, and each new one is on a piece of a saved book.
-pub spec fn marks_only_books(before: State, after: State) -> Bool {
+pub spec fn new_marks_are_in_books(before: State, after: State) -> Bool {
   every key: SlotKey, piece: Piece {
     if before.is_joined(key, piece) {
       after.is_joined(key, piece)
@@ -295,7 +295,7 @@ pub spec fn State.can_extend(self, phone: Phone, number: Int, checksum: u32, siz
 }
 
 // Whether a closing fragment needs no base, or has one that can take this many bytes.
-pub spec fn State.has_room(self, phone: Phone, closing: Piece, size: Int) -> Bool {
+pub spec fn State.base_can_take(self, phone: Phone, closing: Piece, size: Int) -> Bool {
   checksum = closing.base else return true
   any number: Int { @can_extend(phone, number, checksum, size) }
 }
@@ -347,7 +347,7 @@ pub spec fn State.is_newest(self, phone: Phone, number: Int) -> Bool {
 }
 
 // Whether a phone has too many parts pending, or has no room for another book.
-pub spec fn State.is_at_a_limit(self, phone: Phone) -> Bool {
+pub spec fn State.is_at_a_quota(self, phone: Phone) -> Bool {
   @slots.rows_with(it => it.pending, phone).size() > 10_000
     or @books.count_in(:under(phone)) >= 10_000
 }
@@ -451,7 +451,7 @@ pub fn State.has_joined(self, id: PileId, index: Size, piece: Piece) -> Bool {
 
 pub fn State.save_pile(edit self, id: PileId, pile: Pile) {
   require pile.slots.size == id.count
-  claim if fails { @is_at_a_limit(id.phone) }
+  claim if fails { @is_at_a_quota(id.phone) }
   claim identical(@books, old @books)
   claim every key: SlotKey {
     @slot_at(key) == if id.owns(key) { pile.slots[key.3 - 1] } else { (old self).slot_at(key) }
@@ -666,7 +666,7 @@ fn State.gaps_with_held(self, id: PileId, pile: Pile) -> List<TraceKey> {
 // Returns the book's number. A book that the phone already has keeps the one that it had, and
 // takes the later of the two times.
 pub fn State.add_book(edit self, phone: Phone, take book: Book) -> Int {
-  claim if fails { @is_at_a_limit(phone) }
+  claim if fails { @is_at_a_quota(phone) }
   claim @has_piles_of(old self) and @has_books_of(old self)
   claim if succeeds {
     @books.row((phone, result)) is some(saved)
