@@ -88,7 +88,8 @@ proof fn an_unmarked_one_reads_back(fragment: Fragment) {
   claim parse_unmarked(fragment.write_unmarked()) == fragment
 }
 
-// The header and the checksums take one place for each digit, in either encoding.
+// The header and the checksums take one place for each digit, in either encoding. That's 6 for
+// the header, 8 more for each checksum, and 1 for an addition's "+".
 pub proof fn digits_are_narrow(fragment: Fragment) {
   spec digits = if fragment.part < fragment.count {
     6

@@ -6,6 +6,12 @@ import ./fragment { Fragment, header_size, PartNumber, Piece, Reference }
 import ./sms { Sms, Width }
 import ./ways { bodies }
 
+// The places that a text spends on anything but letters. Only claims use these. They're taken from
+// README.md and not from fragment.stet, so that a slip there can't change the claims too.
+const part_overhead = 6           // two hex digits each for the reference, part number and count
+const book_end_overhead = 14      // those, and eight for the checksum
+const addition_end_overhead = 23  // those, the "+", and eight for the base's checksum
+
 // Returns none if the book is too long for 255 texts, or can't be sent without splitting a letter.
 pub fn pack(book: Book, reference: Reference) -> List<Sms>? {
   // Read in order, the texts are the parts of one upload, which makes this book.
@@ -15,7 +21,7 @@ pub fn pack(book: Book, reference: Reference) -> List<Sms>? {
   }
 
   // If 255 texts or fewer can carry the letters, then the book is sent, and in no more than that.
-  claim is_fewest(result, letters_of(book.text), 14)
+  claim is_fewest(result, letters_of(book.text), book_end_overhead)
 
   pack_letters(letters_of(book.text), reference, book.checksum, none)
 }
@@ -35,9 +41,9 @@ pub fn pack_after(book: Book, held: Book, reference: Reference) -> List<Sms>? {
       })
 
   // Neither way could take fewer texts.
-  claim is_fewest(result, letters, 14)
+  claim is_fewest(result, letters, book_end_overhead)
   claim if book.text.starts_with(held.text) and letter_at(letters, held.text.size) is some(first) {
-    is_fewest(result, letters[first..], 23)
+    is_fewest(result, letters[first..], addition_end_overhead)
   }
 
   all = pack(book, reference)
@@ -49,7 +55,7 @@ fn pack_addition(book: Book, held: Book, reference: Reference) -> List<Sms>? {
   spec all = letters_of(book.text)
   claim if book.text.starts_with(held.text) and letter_at(all, held.text.size) is some(first) {
     spelling(all[..first]) == held.text.bytes
-      and is_fewest(result, all[first..], 23)
+      and is_fewest(result, all[first..], addition_end_overhead)
       and if result is some(messages) {
         carries(messages, all[first..], reference, book.checksum, held.checksum)
       }
@@ -85,7 +91,7 @@ fn letter_at(letters: [Str], offset: Size) -> Size? {
 
 fn pack_letters(letters: [Str], reference: Reference, sum: u32, base: u32?) -> List<Sms>? {
   claim if result is some(messages) { carries(messages, letters, reference, sum, base) }
-  claim is_fewest(result, letters, if base is none { 14 } else { 23 })
+  claim is_fewest(result, letters, last_overhead(base))
 
   ends = try cut(widths_of(letters), fragment.closing_overhead(base))
   count = try PartNumber.of(ends.size)
@@ -119,7 +125,7 @@ fn pack_letters(letters: [Str], reference: Reference, sum: u32, base: u32?) -> L
       widths_of(letters),
       start,
       end,
-      if part < count { 6 } else if base is none { 14 } else { 23 },
+      if part < count { part_overhead } else { last_overhead(base) },
     )
 
     prove sms.width(outgoing.piece.body).septets
@@ -235,7 +241,7 @@ fn cut(widths: [Width], overhead: Size) -> List<Size>? {
   var ends = List<Size>(), start: Size = 0
   while reach(widths, start, overhead) < widths.size {
     invariant start == start_of(ends, ends.size) and start <= widths.size
-    invariant every i, end in ends { fit(widths, start_of(ends, i), end, 6) }
+    invariant every i, end in ends { fit(widths, start_of(ends, i), end, part_overhead) }
     invariant every other: List<Int> {
       if is_cutting(widths, other, overhead) {
         ends.size < other.size and start_of(other, ends.size) <= start
@@ -292,6 +298,10 @@ spec fn fit(widths: [Width], start: Int, end: Int, digits: Int) -> Bool {
       or digits + widths[start..end].sum(width => width.units) <= 70)
 }
 
+spec fn last_overhead(base: u32?) -> Int {
+  if base is none { book_end_overhead } else { addition_end_overhead }
+}
+
 spec fn start_of(ends: [Int], index: Int) -> Int {
   if 1 <= index <= ends.size { ends[index - 1] } else { 0 }
 }
@@ -300,15 +310,15 @@ spec fn start_of(ends: [Int], index: Int) -> Int {
 // overhead.
 spec fn is_cutting(widths: [Width], ends: [Int], overhead: Int) -> Bool {
   ends.size >= 1 and ends[ends.size - 1] == widths.size and every i, end in ends {
-    fit(widths, start_of(ends, i), end, if i == ends.size - 1 { overhead } else { 6 })
+    fit(widths, start_of(ends, i), end, if i == ends.size - 1 { overhead } else { part_overhead })
   }
 }
 
 // No cutting gets past a letter that fits in no text.
 proof fn no_text_passes(widths: [Width], ends: [Int], overhead: Int, letter: Int, count: Int) {
-  require overhead >= 6 and 0 <= letter and 0 <= count <= ends.size
+  require overhead >= part_overhead and 0 <= letter and 0 <= count <= ends.size
   require every from in 0..=letter {
-    every to in letter + 1..=widths.size { not fit(widths, from, to, 6) }
+    every to in letter + 1..=widths.size { not fit(widths, from, to, part_overhead) }
   }
 
   claim if is_cutting(widths, ends, overhead) { start_of(ends, count) <= letter }
