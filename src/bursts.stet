@@ -4,26 +4,39 @@
 // right.
 import ./fragment { Piece }
 import ./history { History, Trace }
-import ./pile { Pile, Place }
+import ./pile { Pile, Place, SendOrder }
 
 const max_pause = 1h
 
-// Its places are in order of part number, with at most one for each part. It ends a book if its
-// closing fragment has the checksum of one that was joined in this pile.
-pub data Burst { places: List<Place>, let_go: List<Trace> = [], ends_a_book: Bool = false }
+// One sending of a fragment, whether the pile still holds it or has let it go.
+pub type SentCopy {
+  pub readonly order: SendOrder,
+  pub readonly checksum: u32?,
+  pub readonly base: u32?,
+  kept: Kept,
+}
+
+type Kept = held(Place) | let_go(Trace)
+
+pub fn SentCopy.is_in(self, pile: Pile, way: [Piece]) -> Bool {
+  piece = way[@order.slot]
+  match @kept {
+    :held(place) => pile.held(place).piece == piece
+    :let_go(trace) => trace.is_of(piece)
+  }
+}
+
+// Its copies are in order of part number, with at most one for each part, and `places` says where
+// the pile has those that it holds. It ends a book if its closing fragment has the checksum of one
+// that was joined in this pile.
+pub data Burst { copies: List<SentCopy> = [], places: List<Place> = [], ends_a_book: Bool = false }
 
 // Whether the burst has the way's closing fragment, or else has nothing that isn't in the way.
 pub fn Burst.is_of(self, pile: Pile, way: [Piece]) -> Bool {
-  own = @places.filter(place => pile.held(place).piece == way[place.slot])
-  own_let_go = @let_go.filter(trace => trace.is_of(way[trace.slot]))
-  own.last()?.slot == way.size - 1
-    or own_let_go.last()?.slot == way.size - 1
-    or (own.size == @places.size and own_let_go.size == @let_go.size)
+  last = @copies[@copies.size - 1]
+  (last.checksum is not none and last.is_in(pile, way))
+    or @copies.all(each => each.is_in(pile, way))
 }
-
-// A fragment that the phone has sent, and what's left of it.
-data Entry { sent: Moment, slot: Size, rank: Int, checksum: u32?, kept: Kept }
-type Kept = held(Place) | let_go(Trace)
 
 // Returns the bursts that the pile holds some of, earliest first. Every fragment that's held is in
 // exactly one.
@@ -36,53 +49,47 @@ pub fn split(pile: Pile, history: History) -> List<Burst> {
 // Returns the bursts that have been wholly let go as well.
 pub fn split_all(pile: Pile, history: History) -> List<Burst> {
   var bursts = List<Burst>()
-  all = entries(pile, history)
-  for at, entry in all {
-    if at == 0 or not follows(all[at - 1], entry) { bursts.push(Burst { places: [] }) }
+  all = copies_as_sent(pile, history)
+  for at, each in all {
+    if at == 0 or not follows(all[at - 1].order, each.order) { bursts.push(Burst {}) }
 
     edit burst = bursts[bursts.size - 1]
-    match entry.kept {
-      :held(place) => burst.places.push(place)
-      :let_go(trace) => burst.let_go.push(trace)
-    }
-
-    if entry.checksum is some(checksum) { burst.ends_a_book = history.has_book(pile, checksum) }
+    burst.copies.push(each)
+    if each.kept is :held(place) { burst.places.push(place) }
+    if each.checksum is some(checksum) { burst.ends_a_book = history.has_book(pile, checksum) }
   }
 
   bursts
 }
 
-// Returns the fragments in the order that they were sent.
-fn entries(pile: Pile, history: History) -> List<Entry> {
-  var found = List<Entry>()
+fn copies_as_sent(pile: Pile, history: History) -> List<SentCopy> {
+  var found = List<SentCopy>()
   for trace in history.traces {
     // The gateway may have passed this very one again.
     copies = pile.slots[trace.slot].copies
     if copies.any(held => held.sent == trace.sent and trace.is_of(held.piece)) { continue }
-    found.push(Entry {
-      sent: trace.sent,
-      slot: trace.slot,
-      rank: trace.rank,
+    found.push(SentCopy {
+      order: trace.order(),
       checksum: trace.checksum,
+      base: trace.base,
       kept: :let_go(trace),
     })
   }
 
   for place in pile.places() {
     held = pile.held(place)
-    found.push(Entry {
-      sent: held.sent,
-      slot: place.slot,
-      rank: held.rank,
+    found.push(SentCopy {
+      order: held.order(place.slot),
       checksum: held.piece.checksum,
+      base: held.piece.base,
       kept: :held(place),
     })
   }
 
-  found.sort_by(entry => (entry.sent, entry.slot, entry.rank))
+  found.sort_by(each => each.order)
   found
 }
 
-fn follows(earlier: Entry, later: Entry) -> Bool {
+fn follows(earlier: SendOrder, later: SendOrder) -> Bool {
   later.slot > earlier.slot and later.sent - earlier.sent <= max_pause
 }

@@ -2,7 +2,7 @@
 // them, but they still show what a pending fragment was sent with.
 import crc
 import ./fragment { Piece }
-import ./pile { Held, Pile }
+import ./pile { Held, Pile, SendOrder }
 
 // All that's left of one copy.
 pub data Trace {
@@ -26,6 +26,8 @@ pub fn trace_of(slot: Size, held: Held) -> Trace {
     long_sum: crc.crc64(0, held.piece.body),
   }
 }
+
+pub fn Trace.order(self) -> SendOrder { SendOrder { sent: @sent, slot: @slot, rank: @rank } }
 
 pub fn Trace.is_of(self, piece: Piece) -> Bool {
   @checksum == piece.checksum

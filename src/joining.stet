@@ -202,12 +202,12 @@ fn next_way_past_stalled(
 fn time_of(pile: Pile, history: History, way: [Piece]) -> Moment {
   for burst in bursts.split_all(pile, history) {
     if not burst.is_of(pile, way) { continue }
-    held = burst.places.filter(place => pile.held(place).piece == way[place.slot])
-    let_go = burst.let_go.filter(trace => trace.is_of(way[trace.slot]))
-    own = held.map(place => (pile.held(place).sent, place.slot))
-      + let_go.map(trace => (trace.sent, trace.slot))
-    first = own.filter(((_, slot)) => not pile.slots[slot].has_joined(way[slot])).min()
-    if first is some((sent, _)) { return sent }
+    first = burst.copies.first_where(each => {
+      slot = each.order.slot
+      each.is_in(pile, way) and not pile.slots[slot].has_joined(way[slot])
+    })
+
+    if first is some(each) { return each.order.sent }
   }
 
   panic("the closing fragment was pending")

@@ -83,13 +83,9 @@ pub fn is_unfinished(pile: Pile, burst: Burst) -> Bool {
 
 // Whether the burst will be strays, or have nothing pending, if these additions are ever joined.
 fn is_stalled(pile: Pile, burst: Burst, additions: [Stalled]) -> Bool {
-  last = pile.held(burst.places[burst.places.size - 1]).piece
-  ends_one = additions.any(each => {
-    sums = (each.closing.base, each.closing.checksum)
-    (last.base, last.checksum) == sums
-      or burst.let_go.any(trace => (trace.base, trace.checksum) == sums)
-  })
-
+  last = burst.copies[burst.copies.size - 1]
+  ends_one =
+    additions.any(each => last.base == each.closing.base and last.checksum == each.closing.checksum)
   ends_one or burst.places.all(place => {
     held = pile.held(place)
     held.is_joined or additions.any(each => each.way is some(way) and way[place.slot] == held.piece)

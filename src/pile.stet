@@ -15,6 +15,12 @@ pub const soft_copy_limit = max_pending + 1
 // to arrive has the lowest `rank`.
 pub data Held { piece: Piece, sent: Moment, is_joined: Bool = false, rank: Int = 0 }
 
+// Puts a pile's copies in the order that they were sent, whether they're held or were let go.
+pub data SendOrder { sent: Moment, slot: Size, rank: Int }
+pub SendOrder is Ordered
+
+pub fn Held.order(self, slot: Size) -> SendOrder { SendOrder { sent: @sent, slot, rank: @rank } }
+
 // Every fragment that claims one part number, in the order that they arrived.
 pub data Slot { copies: List<Held> = [] }
 

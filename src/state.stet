@@ -6,7 +6,7 @@ import ./bases { Base, Bases }
 import ./book { Book }
 import ./fragment { PartNumber, Piece, Reference }
 import ./history { History, Trace, trace_of }
-import ./pile { Held, Pile, Slot }
+import ./pile { Held, Pile, SendOrder, Slot }
 import ./rejection { Rejection }
 import ./ways { bodies, parts_of }
 
@@ -93,11 +93,11 @@ RetiredIndexes is store.Indexes<AdditionKey, ()> {
   }
 }
 
-// A pile's traces are in the order that they were sent, by time, then slot and then rank.
+// A pile's traces are in the order that they were sent.
 type TraceKey = (Phone, Reference, PartNumber, Moment, Int, Int)
 
-fn PileId.trace_key(self, sent: Moment, slot: Size, rank: Int) -> TraceKey {
-  (@phone, @reference, @count, sent, slot, rank)
+fn PileId.trace_key(self, order: SendOrder) -> TraceKey {
+  (@phone, @reference, @count, order.sent, order.slot, order.rank)
 }
 
 fn PileId.sums_key(self, slot: Size, piece: Piece) -> SumsKey {
@@ -542,10 +542,10 @@ fn State.forget_finished_ways(edit self, id: PileId, pile: Pile) {
 pub fn State.save_trace(edit self, id: PileId, index: Size, held: Held) {
   // A copy that was passed again has a trace already, and an older one may have another rank.
   if @trace_of_copy(id, index, held.piece, held.sent) is some(earlier) {
-    @traces.remove(id.trace_key(held.sent, index, earlier.rank))
+    @traces.remove(id.trace_key(earlier.order()))
   }
 
-  @traces.put(id.trace_key(held.sent, index, held.rank), trace_of(index, held))
+  @traces.put(id.trace_key(held.order(index)), trace_of(index, held))
 }
 
 fn State.trace_of_copy(self, id: PileId, index: Size, piece: Piece, sent: Moment) -> Trace? {
@@ -567,7 +567,7 @@ pub fn State.drop_traces(edit self, id: PileId, pile: Pile, cutoff: Moment?) {
     for piece in slot.pending_pieces() {
       for trace in @traces_of(id, index, piece) {
         if cutoff is some(time) and trace.sent >= time { continue }
-        @traces.remove(id.trace_key(trace.sent, index, trace.rank))
+        @traces.remove(id.trace_key(trace.order()))
       }
     }
   }
@@ -622,7 +622,7 @@ fn State.traces_near(self, id: PileId, pile: Pile, way: [Piece]) -> List<Trace> 
   var keys = @gaps_with_held(id, pile)
   for index, piece in way {
     if pile.slots[index].has_joined(piece) { continue }
-    keys += @traces_of(id, index, piece).map(trace => id.trace_key(trace.sent, index, trace.rank))
+    keys += @traces_of(id, index, piece).map(trace => id.trace_key(trace.order()))
   }
 
   keys.sort()
@@ -646,16 +646,16 @@ fn State.traces_near(self, id: PileId, pile: Pile, way: [Piece]) -> List<Trace> 
 
 // Returns one key from each gap between the pile's traces in which a copy that's held was sent.
 fn State.gaps_with_held(self, id: PileId, pile: Pile) -> List<TraceKey> {
-  held = pile.places().map(place => (pile.held(place).sent, place.slot, pile.held(place).rank))
-  var keys = List<TraceKey>(), gap_end: Trace? = none
-  for (sent, slot, rank) in held.sorted() {
-    if gap_end is some(end) and (sent, slot, rank) <= (end.sent, end.slot, end.rank) { continue }
+  held = pile.places().map(place => pile.held(place).order(place.slot))
+  var keys = List<TraceKey>(), gap_end: SendOrder? = none
+  for order in held.sorted() {
+    if gap_end is some(end) and order <= end { continue }
 
-    key = id.trace_key(sent, slot, rank)
+    key = id.trace_key(order)
     keys.push(key)
     next = @traces.all().under((id.phone, id.reference, id.count)).from(key).limit(1).values()
     if next.is_empty() { break }
-    gap_end = next[0]
+    gap_end = next[0].order()
   }
 
   keys
