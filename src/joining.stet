@@ -6,7 +6,7 @@ import ./fragment { Piece }
 import ./history { History }
 import ./pending
 import ./pile { Pile }
-import ./search
+import ./search { Source }
 import ./stalled
 import ./ways { agrees, bodies, is_ambiguous, is_small, is_way, parts_of }
 
@@ -111,10 +111,10 @@ pub fn join_books(
 
   // One join changes which fragments are likeliest for the next, so start again after each.
   loop {
-    all_bursts = bursts.split(pile, history)
-    sources = copy all_bursts + pending.complete_uploads(pile, history)
+    held_bursts = bursts.split(pile, history)
+    sources = pending.sources(held_bursts, pending.uploads(pile, history))
     way = next_way(pile, sources, bases, history.waiting)
-      else next_way_past_stalled(pile, history, all_bursts, bases)
+      else next_way_past_stalled(pile, history, held_bursts, bases)
       else break
     began = time_of(pile, history_of(pile, way), way)
     mark_joined(edit pile, way)
@@ -143,12 +143,7 @@ pub spec fn marks_match_joins(before: Pile, after: Pile, joins: [Join]) -> Bool 
   }
 }
 
-fn next_way(
-  pile: Pile,
-  all_bursts: [bursts.Burst],
-  bases: Bases,
-  waiting: [List<Piece>],
-) -> List<Piece>? {
+fn next_way(pile: Pile, sources: [Source], bases: Bases, waiting: [List<Piece>]) -> List<Piece>? {
   claim if result is some(way) {
     way.last() is some(closing)
       and agrees(parts_of(pile), closing, way)
@@ -157,7 +152,7 @@ fn next_way(
 
   // In a pile of any size, nothing is joined whose findings are ambiguous.
   claim if result is some(way) and way.last() is some(closing) {
-    search.find_ways(pile, all_bursts, closing, waiting) is :one(_)
+    search.find_ways(pile, sources, closing, waiting) is :one(_)
   }
 
   claim if is_small(parts_of(pile)) {
@@ -172,7 +167,7 @@ fn next_way(
   closings = pile.pending_closings()
   for closing in closings {
     if not bases.allow(closing, 0) { continue }  // There's no need to search yet.
-    :one(pieces) = search.find_ways(pile, all_bursts, closing, waiting) else continue
+    :one(pieces) = search.find_ways(pile, sources, closing, waiting) else continue
     if bases.allow(closing, search.text_of(pieces).size) { return pieces }
   }
 
@@ -183,7 +178,7 @@ fn next_way(
 fn next_way_past_stalled(
   pile: Pile,
   history: History,
-  all_bursts: [bursts.Burst],
+  held_bursts: [bursts.Burst],
   bases: Bases,
 ) -> List<Piece>? {
   if not pile.pending_closings().any(closing => bases.allow(closing, 0)) { return none }
@@ -191,7 +186,7 @@ fn next_way_past_stalled(
   if additions.is_empty() { return none }
   next_way(
     pile,
-    all_bursts + pending.complete_uploads(pile, history, additions),
+    pending.sources(held_bursts, pending.uploads(pile, history, additions)),
     bases,
     history.waiting,
   )

@@ -5,6 +5,7 @@ import ./fragment { PartNumber }
 import ./history { History }
 import ./pile { Pile, Place }
 import ./repeats { is_rising }
+import ./search { Source }
 import ./stalled { Stalled }
 
 // `parts` has a fragment for each slot, or none where it's missing.
@@ -27,8 +28,8 @@ pub fn strays(pile: Pile, history: History) -> List<Strays> {
   found
 }
 
-pub spec fn has_only_strays(pile: Pile, all_bursts: [Burst]) -> Bool {
-  every burst in all_bursts {
+pub spec fn has_only_strays(pile: Pile, held_bursts: [Burst]) -> Bool {
+  every burst in held_bursts {
     burst.ends_a_book or every place in burst.places {
       pile.slots.get(place.slot)?.copies.get(place.position)?.is_joined == true
     }
@@ -61,11 +62,17 @@ pub fn uploads(pile: Pile, history: History, additions: [Stalled] = []) -> List<
   found
 }
 
-// Returns each upload that lacks no parts as if it had come in one burst, so that the search tries
-// it before it's called ambiguous.
-pub fn complete_uploads(pile: Pile, history: History, additions: [Stalled] = []) -> List<Burst> {
-  complete = uploads(pile, history, additions).filter(upload => upload.missing().is_empty())
-  complete.map(upload => Burst { places: upload.parts.filter_map(part => part) })
+// Returns the bursts, and then each upload that lacks no parts, so that the search tries it before
+// it's called ambiguous.
+pub fn sources(held_bursts: [Burst], gathered: [Upload]) -> List<Source> {
+  var found = held_bursts.map(burst => Source { places: burst.places })
+  for upload in gathered {
+    if upload.missing().is_empty() {
+      found.push(Source { places: upload.parts.filter_map(part => part) })
+    }
+  }
+
+  found
 }
 
 // Returns the positions of a slot's copies that came as part of an upload that isn't joined yet.

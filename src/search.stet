@@ -1,10 +1,9 @@
 // Looks for ways of choosing one fragment for each part that agree with a closing checksum.
 //
 // Two uploads of 40 parts can be mixed in 2^39 ways, and a hundred wrong ones would agree by
-// chance. So there are two short searches. One takes whole bursts, and the other takes each part by
-// itself, which covers every way in a small pile.
+// chance. So there are two short searches. One takes whole sources, and the other takes each part
+// by itself, which covers every way in a small pile.
 import crc
-import ./bursts { Burst }
 import ./fragment { Piece }
 import ./pile { Held, Pile, Place, Slot }
 import ./shortcut { it_reads_the_text, Shortcut }
@@ -15,6 +14,10 @@ import ./ways {
 
 // This bounds the work, and also the risk, as each wrong way has one chance in 2^32 of agreeing.
 const max_ways = 1_024
+
+// Fragments that are most likely all from one upload, in order of part number. They may have come
+// in one burst, or have been gathered from several.
+pub data Source { places: List<Place> }
 
 // The ways that agreed. Those that make the same text count as one.
 pub type Findings = nothing | one(List<Piece>) | ambiguous
@@ -68,11 +71,11 @@ spec fn Findings.follow(self, earlier: Findings) -> Bool {
   earlier is :nothing or self == earlier or self is :ambiguous
 }
 
-// Searches from each copy of a closing fragment, since each has its own time and burst. It
+// Searches from each copy of a closing fragment, since each has its own time and source. It
 // also tries the `known` ways, which an earlier search found and this one might not.
 pub fn find_ways(
   pile: Pile,
-  all_bursts: [Burst],
+  sources: [Source],
   closing: Piece,
   known: [List<Piece>] = [],
 ) -> Findings {
@@ -90,9 +93,9 @@ pub fn find_ways(
 
   var findings = Findings.nothing
   goal = Goal { pile, closing }
-  for burst in all_bursts {
-    last = burst.places[burst.places.size - 1]
-    if pile.held(last).piece == closing { search_bursts(goal, all_bursts, burst, edit findings) }
+  for source in sources {
+    last = source.places[source.places.size - 1]
+    if pile.held(last).piece == closing { search_sources(goal, sources, source, edit findings) }
   }
 
   stretches = stretches_in(pile)
@@ -401,17 +404,17 @@ fn try_parts(
   }
 }
 
-// ## Taking whole bursts
+// ## Taking whole sources
 
-// Begins with the burst `start`, and fills the parts that it lacks from the others.
-fn search_bursts(goal: Goal, all_bursts: [Burst], start: Burst, edit findings: Findings) {
+// Begins with the source `start`, and fills the parts that it lacks from the others.
+fn search_sources(goal: Goal, sources: [Source], start: Source, edit findings: Findings) {
   claim if goal.allows(old findings) { goal.allows(findings) }
   claim findings.follow(old findings)
 
   pile = goal.pile
   var offers = List.filled(pile.slots.size, List<Offer>())
-  for source, burst in all_bursts {
-    for place in burst.places { offers[place.slot].push(Offer { place, source }) }
+  for at, source in sources {
+    for place in source.places { offers[place.slot].push(Offer { place, source: at }) }
   }
 
   closed = pile.held(start.places[start.places.size - 1]).sent
@@ -419,25 +422,25 @@ fn search_bursts(goal: Goal, all_bursts: [Burst], start: Burst, edit findings: F
     each.sort_by(offer => unlikeliness(pile.held(offer.place), closed))
   }
 
-  var way = Way { chosen: List.filled(pile.slots.size, none) }, picked = List<Size>()
-  _ = way.fill(start)
-  options = Options { sources: all_bursts, offers }
-  way.extend(goal, options, edit picked, goal.first_sum(), edit findings)
+  var search = SourceSearch { chosen: List.filled(pile.slots.size, none) }, picked = List<Size>()
+  _ = search.fill(start)
+  options = Options { sources, offers }
+  search.extend(goal, options, edit picked, goal.first_sum(), edit findings)
 }
 
-// A fragment that could fill a part, and the position of its burst among the sources.
+// A fragment that could fill a part, and the position of the source that has it.
 data Offer { place: Place, source: Size }
 
 // `offers` has a list for each slot, likeliest first.
-data Options { sources: [Burst], offers: [List<Offer>] }
+data Options { sources: [Source], offers: [List<Offer>] }
 
-// `chosen` has a position for each slot that's filled.
-type Way { chosen: List<Size?>, tries_left: Size = max_ways }
+// How far a search of the sources has got. `chosen` has a position for each slot that's filled.
+type SourceSearch { chosen: List<Size?>, tries_left: Size = max_ways }
 
-// Fills every empty slot that the burst can, and returns those slots.
-fn Way.fill(edit self, burst: Burst) -> List<Size> {
+// Fills every empty slot that the source can, and returns those slots.
+fn SourceSearch.fill(edit self, source: Source) -> List<Size> {
   var filled = List<Size>()
-  for place in burst.places {
+  for place in source.places {
     if @chosen[place.slot] is none {
       @chosen[place.slot] = place.position
       filled.push(place.slot)
@@ -449,7 +452,7 @@ fn Way.fill(edit self, burst: Burst) -> List<Size> {
 
 // Tries the ways of filling the slots after the fragments at `picked`, whose checksum is `sum`.
 // allow(may-not-terminate): each call fills its slot or moves to the next, and there are 255 at most
-fn Way.extend(
+fn SourceSearch.extend(
   edit self,
   goal: Goal,
   options: Options,

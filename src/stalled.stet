@@ -5,7 +5,7 @@ import ./fragment { Piece }
 import ./history { History }
 import ./pending
 import ./pile { Pile }
-import ./search
+import ./search { Source }
 
 pub type Cause = waiting(base: u32) | oversize
 
@@ -27,10 +27,10 @@ pub fn find(pile: Pile, history: History, bases: Bases) -> List<Stalled> {
   closings.retain(closing => not (closing.checksum is some(sum) and history.has_book(pile, sum)))
 
   // Setting some aside changes how the rest are sorted into uploads, so try those again.
-  all_bursts = bursts.split(pile, history)
+  held_bursts = bursts.split(pile, history)
   while not closings.is_empty() {
-    sources = copy all_bursts + pending.complete_uploads(pile, history, found)
-    more = closings.filter_map(closing => examine(pile, all_bursts, sources, closing, bases))
+    sources = pending.sources(held_bursts, pending.uploads(pile, history, found))
+    more = closings.filter_map(closing => examine(pile, held_bursts, sources, closing, bases))
     if more.is_empty() { break }
     closings.retain(closing => not more.any(each => each.closing == closing))
     found += more
@@ -55,8 +55,8 @@ pub fn new_ways(pile: Pile, history: History, bases: Bases) -> List<List<Piece>>
 
 fn examine(
   pile: Pile,
-  all_bursts: [Burst],
-  sources: [Burst],
+  held_bursts: [Burst],
+  sources: [Source],
   closing: Piece,
   bases: Bases,
 ) -> Stalled? {
@@ -69,7 +69,7 @@ fn examine(
 
     // Parts that came apart and don't agree may be from two uploads, and the other may even be the
     // base. So they're still asked for.
-    :nothing => try whole_way(pile, all_bursts, closing)
+    :nothing => try whole_way(pile, pending.sources(held_bursts, []), closing)
   }
 
   base = try closing.base
@@ -80,7 +80,7 @@ fn examine(
     else => return none
   }
 
-  first = all_bursts.first_where(burst => {
+  first = held_bursts.first_where(burst => {
     pending.is_unfinished(pile, burst) and burst.is_of(pile, way)
   }) else panic("the closing fragment is pending")
 
@@ -94,10 +94,10 @@ fn examine(
   }
 }
 
-// Returns the pieces of the first burst that has every part, and ends with this closing fragment.
-fn whole_way(pile: Pile, candidates: [Burst], closing: Piece) -> List<Piece>? {
-  whole = try candidates.first_where(burst => {
-    burst.places.get(pile.slots.size - 1) is some(last) and pile.held(last).piece == closing
+// Returns the pieces of the first source that has every part, and ends with this closing fragment.
+fn whole_way(pile: Pile, sources: [Source], closing: Piece) -> List<Piece>? {
+  whole = try sources.first_where(source => {
+    source.places.get(pile.slots.size - 1) is some(last) and pile.held(last).piece == closing
   })
 
   whole.places.map(place => pile.held(place).piece)
