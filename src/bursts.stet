@@ -38,6 +38,20 @@ pub fn Burst.is_of(self, pile: Pile, way: [Piece]) -> Bool {
     or @copies.all(each => each.is_in(pile, way))
 }
 
+// Whether the burst is from an upload that isn't joined yet. A joined piece in it is most likely
+// one that two backups share.
+pub fn Burst.is_unfinished(self, pile: Pile) -> Bool {
+  not @ends_a_book and @places.any(place => not pile.held(place).is_joined)
+}
+
+pub spec fn has_only_strays(pile: Pile, held_bursts: [Burst]) -> Bool {
+  every burst in held_bursts {
+    burst.ends_a_book or every place in burst.places {
+      pile.slots.get(place.slot)?.copies.get(place.position)?.is_joined == true
+    }
+  }
+}
+
 // Returns the bursts that the pile holds some of, earliest first. Every fragment that's held is in
 // exactly one.
 pub fn split(pile: Pile, history: History) -> List<Burst> {

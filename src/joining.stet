@@ -4,10 +4,10 @@ import ./book { Book }
 import ./bursts
 import ./fragment { Piece }
 import ./history { History }
-import ./pending
 import ./pile { Pile }
 import ./search { Source }
 import ./stalled
+import ./uploads
 import ./ways { agrees, bodies, is_ambiguous, is_small, is_way, parts_of }
 
 // The pieces that make a book, the time of their upload, and the number of an addition's base.
@@ -112,7 +112,7 @@ pub fn join_books(
   // One join changes which fragments are likeliest for the next, so start again after each.
   loop {
     held_bursts = bursts.split(pile, history)
-    sources = pending.sources(held_bursts, pending.uploads(pile, history))
+    sources = uploads.sources(held_bursts, stalled.other_uploads(pile, held_bursts, []))
     way = next_way(pile, sources, bases, history.waiting)
       else next_way_past_stalled(pile, history, held_bursts, bases)
       else break
@@ -186,7 +186,7 @@ fn next_way_past_stalled(
   if additions.is_empty() { return none }
   next_way(
     pile,
-    pending.sources(held_bursts, pending.uploads(pile, history, additions)),
+    uploads.sources(held_bursts, stalled.other_uploads(pile, held_bursts, additions)),
     bases,
     history.waiting,
   )

@@ -1,15 +1,11 @@
-// Sorts a pile's pending fragments into the uploads that they most likely belong to, and the
-// strays, which belong to none.
-import ./bursts { Burst }
+// What's pending in a pile: its uploads, the strays that belong to none, and the parts to ask for.
+import ./bursts { has_only_strays }
 import ./fragment { PartNumber }
 import ./history { History }
-import ./pile { Pile, Place }
+import ./pile { Pile }
 import ./repeats { is_rising }
-import ./search { Source }
 import ./stalled { Stalled }
-
-// `parts` has a fragment for each slot, or none where it's missing.
-pub data Upload { began: Moment, parts: List<Place?> }
+import ./uploads { Upload }
 
 // The pending fragments of a burst that ends a book. They're most likely left over from that book,
 // as a garbled copy is, so nothing is asked for on their account.
@@ -28,110 +24,18 @@ pub fn strays(pile: Pile, history: History) -> List<Strays> {
   found
 }
 
-pub spec fn has_only_strays(pile: Pile, held_bursts: [Burst]) -> Bool {
-  every burst in held_bursts {
-    burst.ends_a_book or every place in burst.places {
-      pile.slots.get(place.slot)?.copies.get(place.position)?.is_joined == true
-    }
-  }
-}
-
 // Returns the uploads that aren't joined yet, earliest first, apart from the stalled additions.
-pub fn uploads(pile: Pile, history: History, additions: [Stalled] = []) -> List<Upload> {
+pub fn unfinished_uploads(pile: Pile, history: History, additions: [Stalled]) -> List<Upload> {
   claim if has_only_strays(pile, bursts.split(pile, history)) { result.is_empty() }
 
-  var found = List<Upload>()
-  for burst in bursts.split(pile, history) {
-    if not is_unfinished(pile, burst) or is_stalled(pile, burst, additions) { continue }
-    places = burst.places
-
-    // Repeats belong to an earlier upload.
-    if best_match(pile, found, places) is some(at) {
-      found[at].fill(places)
-    } else {
-      var upload = Upload {
-        began: pile.held(places[0]).sent,
-        parts: List.filled(pile.slots.size, none),
-      }
-
-      upload.fill(places)
-      found.push(upload)
-    }
-  }
-
-  found
-}
-
-// Returns the bursts, and then each upload that lacks no parts, so that the search tries it before
-// it's called ambiguous.
-pub fn sources(held_bursts: [Burst], gathered: [Upload]) -> List<Source> {
-  var found = held_bursts.map(burst => Source { places: burst.places })
-  for upload in gathered {
-    if upload.missing().is_empty() {
-      found.push(Source { places: upload.parts.filter_map(part => part) })
-    }
-  }
-
-  found
+  stalled.other_uploads(pile, bursts.split(pile, history), additions)
 }
 
 // Returns the positions of a slot's copies that came as part of an upload that isn't joined yet.
 pub fn copies_in_use(pile: Pile, history: History, slot: Size) -> List<Size> {
-  unfinished = bursts.split(pile, history).filter(burst => is_unfinished(pile, burst))
+  unfinished = bursts.split(pile, history).filter(burst => burst.is_unfinished(pile))
   places = unfinished.flat_map(burst => burst.places)
   places.filter(place => place.slot == slot).map(place => place.position)
-}
-
-// Whether the burst is from an upload that isn't joined yet. A joined piece in it is most likely
-// one that two backups share.
-pub fn is_unfinished(pile: Pile, burst: Burst) -> Bool {
-  not burst.ends_a_book and burst.places.any(place => not pile.held(place).is_joined)
-}
-
-// Whether the burst will be strays, or have nothing pending, if these additions are ever joined.
-fn is_stalled(pile: Pile, burst: Burst, additions: [Stalled]) -> Bool {
-  last = burst.copies[burst.copies.size - 1]
-  ends_one =
-    additions.any(each => last.base == each.closing.base and last.checksum == each.closing.checksum)
-  ends_one or burst.places.all(place => {
-    held = pile.held(place)
-    held.is_joined or additions.any(each => each.way is some(way) and way[place.slot] == held.piece)
-  })
-}
-
-// Of the uploads that the fragments don't contradict, returns the one whose gaps they fill most,
-// and then the latest.
-fn best_match(pile: Pile, candidates: [Upload], places: [Place]) -> Size? {
-  var best: Size? = none, most_filled = 0
-  for at, upload in candidates {
-    if places.any(place => upload.contradicts(pile, place)) { continue }
-    filled = places.count(place => upload.parts[place.slot] is none)
-    if filled >= most_filled {
-      best = at
-      most_filled = filled
-    }
-  }
-
-  best
-}
-
-fn Upload.contradicts(self, pile: Pile, place: Place) -> Bool {
-  @parts[place.slot] is some(own) and pile.held(own).piece != pile.held(place).piece
-}
-
-fn Upload.fill(edit self, places: [Place]) {
-  for place in places { @parts[place.slot] = place }
-}
-
-// An upload that lacks no parts is pending because it's ambiguous: either no way of joining it was
-// found to agree with the checksum, or more than one was.
-pub fn Upload.missing(self) -> List<PartNumber> {
-  var numbers = List<PartNumber>()
-  for slot, part in @parts {
-    if part is none { numbers.push(slot + 1) }
-  }
-
-  numbers
 }
 
 // Returns the parts to ask the phone for, in rising order. Any part of an ambiguous upload may be
@@ -146,7 +50,7 @@ pub fn wanted_parts(pile: Pile, history: History, additions: [Stalled]) -> List<
 
   repeated = last_known_repeats(pile, history)
   var wanted = Set<PartNumber>()
-  for upload in uploads(pile, history, additions) {
+  for upload in unfinished_uploads(pile, history, additions) {
     missing = upload.missing()
     if missing.is_empty() {
       return List.filled_by(pile.slots.size, slot => PartNumber(slot + 1))

@@ -119,7 +119,7 @@ fn statuses(pile: Pile, history: History, bases: Bases) -> List<(Moment, Text)> 
     found.push((each.began, status))
   }
 
-  for upload in pending.uploads(pile, history, additions) {
+  for upload in pending.unfinished_uploads(pile, history, additions) {
     missing = upload.missing()
     status: Text = if missing.is_empty() { "ambiguous" } else { "missing {ranges(missing)}" }
     found.push((upload.began, status))

@@ -3,9 +3,9 @@ import ./bases { Bases }
 import ./bursts { Burst }
 import ./fragment { Piece }
 import ./history { History }
-import ./pending
 import ./pile { Pile }
 import ./search { Source }
+import ./uploads { Upload }
 
 pub type Cause = waiting(base: u32) | oversize
 
@@ -29,7 +29,7 @@ pub fn find(pile: Pile, history: History, bases: Bases) -> List<Stalled> {
   // Setting some aside changes how the rest are sorted into uploads, so try those again.
   held_bursts = bursts.split(pile, history)
   while not closings.is_empty() {
-    sources = pending.sources(held_bursts, pending.uploads(pile, history, found))
+    sources = uploads.sources(held_bursts, other_uploads(pile, held_bursts, found))
     more = closings.filter_map(closing => examine(pile, held_bursts, sources, closing, bases))
     if more.is_empty() { break }
     closings.retain(closing => not more.any(each => each.closing == closing))
@@ -37,6 +37,22 @@ pub fn find(pile: Pile, history: History, bases: Bases) -> List<Stalled> {
   }
 
   found
+}
+
+// Returns the uploads that are left once these additions are set aside.
+pub fn other_uploads(pile: Pile, held_bursts: [Burst], additions: [Stalled]) -> List<Upload> {
+  uploads.gather(pile, held_bursts, burst => is_stalled(pile, burst, additions))
+}
+
+// Whether the burst will be strays, or have nothing pending, if these additions are ever joined.
+fn is_stalled(pile: Pile, burst: Burst, additions: [Stalled]) -> Bool {
+  last = burst.copies[burst.copies.size - 1]
+  ends_one =
+    additions.any(each => last.base == each.closing.base and last.checksum == each.closing.checksum)
+  ends_one or burst.places.all(place => {
+    held = pile.held(place)
+    held.is_joined or additions.any(each => each.way is some(way) and way[place.slot] == held.piece)
+  })
 }
 
 // Returns the ways of the additions that lack nothing but a base, apart from those in the history.
@@ -69,7 +85,7 @@ fn examine(
 
     // Parts that came apart and don't agree may be from two uploads, and the other may even be the
     // base. So they're still asked for.
-    :nothing => try whole_way(pile, pending.sources(held_bursts, []), closing)
+    :nothing => try whole_way(pile, uploads.sources(held_bursts, []), closing)
   }
 
   base = try closing.base
@@ -80,9 +96,8 @@ fn examine(
     else => return none
   }
 
-  first = held_bursts.first_where(burst => {
-    pending.is_unfinished(pile, burst) and burst.is_of(pile, way)
-  }) else panic("the closing fragment is pending")
+  first = held_bursts.first_where(burst => { burst.is_unfinished(pile) and burst.is_of(pile, way) })
+    else panic("the closing fragment is pending")
 
   began = pile.held(first.places[0]).sent
   Stalled {

@@ -53,7 +53,8 @@ fn expect_no_book_is_listed(state: State) {
   for id in state.pending_piles(ama) {
     pile = state.pile(id)
     history = state.history(id, pile)
-    uploads = pending.uploads(pile, history, stalled.find(pile, history, state.bases(ama, pile)))
+    additions = stalled.find(pile, history, state.bases(ama, pile))
+    uploads = pending.unfinished_uploads(pile, history, additions)
     for listed in uploads.filter(each => each.missing().is_empty()) {
       pieces = listed.parts.filter_map(part => part).map(place => pile.held(place).piece)
       expect pieces.last()?.checksum
