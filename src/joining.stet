@@ -4,10 +4,9 @@ import ./book { Book }
 import ./bursts
 import ./fragment { Piece }
 import ./history { History }
+import ./pending { Grouping }
 import ./pile { Pile }
 import ./search { Source }
-import ./stalled
-import ./uploads
 import ./ways { agrees, bodies, is_ambiguous, is_small, is_way, parts_of }
 
 // The pieces that make a book, the time of their upload, and the number of an addition's base.
@@ -111,11 +110,7 @@ pub fn join_books(
 
   // One join changes which fragments are likeliest for the next, so start again after each.
   loop {
-    held_bursts = bursts.split(pile, history)
-    sources = uploads.sources(held_bursts, stalled.other_uploads(pile, held_bursts, []))
-    way = next_way(pile, sources, bases, history.waiting)
-      else next_way_past_stalled(pile, history, held_bursts, bases)
-      else break
+    way = next_way(pile, history, bases, history.waiting) else break
     began = time_of(pile, history_of(pile, way), way)
     mark_joined(edit pile, way)
     joins.push(Join { way, began, base: bases.number_for(way[way.size - 1]) })
@@ -143,7 +138,20 @@ pub spec fn marks_match_joins(before: Pile, after: Pile, joins: [Join]) -> Bool 
   }
 }
 
-fn next_way(pile: Pile, sources: [Source], bases: Bases, waiting: [List<Piece>]) -> List<Piece>? {
+// Returns the first way that's found to make a book. The groupings aren't searched together, since
+// each has its own limit on tries.
+fn next_way(pile: Pile, history: History, bases: Bases, waiting: [List<Piece>]) -> List<Piece>? {
+  if not pile.pending_closings().any(closing => bases.allow(closing, 0)) { return none }
+
+  for grouping in Grouping.all {
+    sources = pending.sources(pile, history, bases, grouping) else continue
+    if way_from(pile, sources, bases, waiting) is some(way) { return way }
+  }
+
+  none
+}
+
+fn way_from(pile: Pile, sources: [Source], bases: Bases, waiting: [List<Piece>]) -> List<Piece>? {
   claim if result is some(way) {
     way.last() is some(closing)
       and agrees(parts_of(pile), closing, way)
@@ -172,24 +180,6 @@ fn next_way(pile: Pile, sources: [Source], bases: Bases, waiting: [List<Piece>])
   }
 
   none
-}
-
-// PENDING sets stalled additions aside before it sorts the rest into uploads, so try those too.
-fn next_way_past_stalled(
-  pile: Pile,
-  history: History,
-  held_bursts: [bursts.Burst],
-  bases: Bases,
-) -> List<Piece>? {
-  if not pile.pending_closings().any(closing => bases.allow(closing, 0)) { return none }
-  additions = stalled.find(pile, history, bases)
-  if additions.is_empty() { return none }
-  next_way(
-    pile,
-    uploads.sources(held_bursts, stalled.other_uploads(pile, held_bursts, additions)),
-    bases,
-    history.waiting,
-  )
 }
 
 // Returns when the first copy of a way's pending fragments was sent, whether it's held or was let

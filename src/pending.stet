@@ -1,9 +1,11 @@
 // What's pending in a pile: its uploads, the strays that belong to none, and the parts to ask for.
+import ./bases { Bases }
 import ./bursts { has_only_strays }
 import ./fragment { PartNumber }
 import ./history { History }
 import ./pile { Pile }
 import ./repeats { is_rising }
+import ./search { Source }
 import ./stalled { Stalled }
 import ./uploads { Upload }
 
@@ -29,6 +31,23 @@ pub fn unfinished_uploads(pile: Pile, history: History, additions: [Stalled]) ->
   claim if has_only_strays(pile, bursts.split(pile, history)) { result.is_empty() }
 
   stalled.other_uploads(pile, bursts.split(pile, history), additions)
+}
+
+// A stalled addition's fragments can fill another upload's gaps, so which uploads come out whole
+// depends on whether it's set aside. PENDING lists them with it set aside.
+pub type Grouping = with_stalled | without_stalled
+
+// Returns what the search should try for a grouping, or none if that's the same as for the one
+// before.
+pub fn sources(pile: Pile, history: History, bases: Bases, grouping: Grouping) -> List<Source>? {
+  var additions = List<Stalled>()
+  if grouping is :without_stalled {
+    additions = stalled.find(pile, history, bases)
+    if additions.is_empty() { return none }
+  }
+
+  held_bursts = bursts.split(pile, history)
+  uploads.sources(held_bursts, stalled.other_uploads(pile, held_bursts, additions))
 }
 
 // Returns the positions of a slot's copies that came as part of an upload that isn't joined yet.
