@@ -198,7 +198,6 @@ fn take_fragment(edit state: State, phone: Phone, sent: Moment, fragment: Fragme
 fn copies_to_keep(state: State, id: PileId, pile: Pile, index: Size) -> (List<Size>, List<Size>) {
   if pile.slots[index].copies.size < soft_copy_limit { return ([], []) }
 
-  history = state.history(id, pile)
-  needed = history.waiting.filter_map(way => pile.slots[index].only_copy_of(way[index]))
-  (pending.copies_in_use(pile, history, index), needed)
+  needed = state.waiting_ways(id).filter_map(way => pile.slots[index].only_copy_of(way[index]))
+  (pending.copies_in_use(pile, state.history(id, pile), index), needed)
 }

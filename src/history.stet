@@ -40,7 +40,6 @@ pub fn Trace.is_of(self, piece: Piece) -> Bool {
 pub data History {
   traces: List<Trace> = [],
   book_checksums: Set<u32> = Set(),  // This may leave out a book whose closing fragment is held.
-  waiting: List<List<Piece>> = [],   // the ways that were found for additions that had no base
 }
 
 // Returns whether a book with this checksum has been joined in the pile.

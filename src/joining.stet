@@ -73,12 +73,12 @@ spec fn leaves_none_of(ways: [List<Piece>], pile: Pile, bases: Bases) -> Bool {
   }
 }
 
-// Returns the books that can now be joined, and marks their fragments. `history_of` looks up as
-// much of the pile's past as it takes to date a way.
+// Returns the books that can now be joined, and marks their fragments. `history_of` looks up the
+// pile's past, and goes back far enough to date any way that it's given.
 pub fn join_books(
   edit pile: Pile,
-  history: History,
   bases: Bases,
+  waiting_ways: [List<Piece>],
   history_of: fn(Pile, [Piece]) -> History,
 ) -> List<Join> {
   claim every each in result { each.is_from(parts_of(pile)) and each.is_on(bases) }
@@ -103,14 +103,16 @@ pub fn join_books(
   }
 
   // In a pile of any size, an addition that was waiting is joined if it now has a base.
-  claim leaves_none_of(history.waiting, pile, bases)
+  claim leaves_none_of(waiting_ways, pile, bases)
 
   var joins = List<Join>()
   if pile.slots.any(slot => slot.copies.is_empty()) { return joins }
 
+  history = history_of(pile, [])
+
   // One join changes which fragments are likeliest for the next, so start again after each.
   loop {
-    way = next_way(pile, history, bases, history.waiting) else break
+    way = next_way(pile, history, bases, waiting_ways) else break
     began = time_of(pile, history_of(pile, way), way)
     mark_joined(edit pile, way)
     joins.push(Join { way, began, base: bases.number_for(way[way.size - 1]) })
@@ -140,18 +142,28 @@ pub spec fn marks_match_joins(before: Pile, after: Pile, joins: [Join]) -> Bool 
 
 // Returns the first way that's found to make a book. The groupings aren't searched together, since
 // each has its own limit on tries.
-fn next_way(pile: Pile, history: History, bases: Bases, waiting: [List<Piece>]) -> List<Piece>? {
+fn next_way(
+  pile: Pile,
+  history: History,
+  bases: Bases,
+  waiting_ways: [List<Piece>],
+) -> List<Piece>? {
   if not pile.pending_closings().any(closing => bases.allow(closing, 0)) { return none }
 
   for grouping in Grouping.all {
     sources = pending.sources(pile, history, bases, grouping) else continue
-    if way_from(pile, sources, bases, waiting) is some(way) { return way }
+    if way_from(pile, sources, bases, waiting_ways) is some(way) { return way }
   }
 
   none
 }
 
-fn way_from(pile: Pile, sources: [Source], bases: Bases, waiting: [List<Piece>]) -> List<Piece>? {
+fn way_from(
+  pile: Pile,
+  sources: [Source],
+  bases: Bases,
+  waiting_ways: [List<Piece>],
+) -> List<Piece>? {
   claim if result is some(way) {
     way.last() is some(closing)
       and agrees(parts_of(pile), closing, way)
@@ -160,7 +172,7 @@ fn way_from(pile: Pile, sources: [Source], bases: Bases, waiting: [List<Piece>])
 
   // In a pile of any size, nothing is joined whose findings are ambiguous.
   claim if result is some(way) and way.last() is some(closing) {
-    search.find_ways(pile, sources, closing, waiting) is :one(_)
+    search.find_ways(pile, sources, closing, waiting_ways) is :one(_)
   }
 
   claim if is_small(parts_of(pile)) {
@@ -170,12 +182,12 @@ fn way_from(pile: Pile, sources: [Source], bases: Bases, waiting: [List<Piece>])
   }
 
   claim if is_small(parts_of(pile)) and result is none { has_no_book_left(pile, bases) }
-  claim if result is none { leaves_none_of(waiting, pile, bases) }
+  claim if result is none { leaves_none_of(waiting_ways, pile, bases) }
 
   closings = pile.pending_closings()
   for closing in closings {
     if not bases.allow(closing, 0) { continue }  // There's no need to search yet.
-    :one(pieces) = search.find_ways(pile, sources, closing, waiting) else continue
+    :one(pieces) = search.find_ways(pile, sources, closing, waiting_ways) else continue
     if bases.allow(closing, search.text_of(pieces).size) { return pieces }
   }
 

@@ -8,7 +8,7 @@ fn empty_pile(count: Size) -> Pile { Pile { slots: List.filled(count, Slot {}) }
 fn deliver(edit pile: Pile, sent: Duration, text: Str) -> List<Text> {
   parsed = fragment.parse(text) else panic("not a fragment")
   _ = pile.slots[parsed.part - 1].add(parsed.piece, at(sent))
-  joins = join_books(edit pile, History {}, Bases {}, (_, _) => History {})
+  joins = join_books(edit pile, Bases {}, [], (_, _) => History {})
   joins.map(each => each.book(none).text)
 }
 

@@ -69,8 +69,8 @@ pub fn join_pile(edit state: State, id: PileId, take pile: Pile) -> List<Join> {
 
   joins = joining.join_books(
     edit pile,
-    state.history(id, pile),
     state.bases(id.phone, pile),
+    state.waiting_ways(id),
     (marked, way) => state.history(id, marked, way),
   )
 
@@ -238,7 +238,8 @@ pub fn remember_waiting(edit state: State, id: PileId) {
   if not state.has_pending_addition(id) or state.lacks_a_part(id) { return }
 
   pile = state.pile(id)
-  ways = stalled.new_ways(pile, state.history(id, pile), state.bases(id.phone, pile))
+  bases = state.bases(id.phone, pile)
+  ways = stalled.new_waiting_ways(pile, state.history(id, pile), bases, state.waiting_ways(id))
   state.add_waiting(id, ways)
 }
 

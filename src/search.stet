@@ -72,12 +72,12 @@ spec fn Findings.follow(self, earlier: Findings) -> Bool {
 }
 
 // Searches from each copy of a closing fragment, since each has its own time and source. It
-// also tries the `known` ways, which an earlier search found and this one might not.
+// also tries the `waiting_ways`, which an earlier search found and this one might not.
 pub fn find_ways(
   pile: Pile,
   sources: [Source],
   closing: Piece,
-  known: [List<Piece>] = [],
+  waiting_ways: [List<Piece>] = [],
 ) -> Findings {
   proved require pile.slots[pile.slots.size - 1].holds(closing)
   claim result.are_true(parts_of(pile), closing)
@@ -87,7 +87,7 @@ pub fn find_ways(
     if is_small(parts_of(pile)) and agrees(parts_of(pile), closing, way) { result.cover(way) }
   }
 
-  claim every way in known {
+  claim every way in waiting_ways {
     if agrees(parts_of(pile), closing, way) { result.cover(way) }
   }
 
@@ -110,7 +110,7 @@ pub fn find_ways(
     if held.piece == closing { search_parts(goal, stretches, held.sent, edit findings) }
   }
 
-  for way in known {
+  for way in waiting_ways {
     if goal.is_met_by(way) { findings.add(way) }
   }
 

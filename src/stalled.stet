@@ -55,12 +55,17 @@ fn is_stalled(pile: Pile, burst: Burst, additions: [Stalled]) -> Bool {
   })
 }
 
-// Returns the ways of the additions that lack nothing but a base, apart from those in the history.
-pub fn new_ways(pile: Pile, history: History, bases: Bases) -> List<List<Piece>> {
+// Returns the ways of the additions that lack nothing but a base, apart from `waiting_ways`.
+pub fn new_waiting_ways(
+  pile: Pile,
+  history: History,
+  bases: Bases,
+  waiting_ways: [List<Piece>],
+) -> List<List<Piece>> {
   closings = pile.pending_closings().filter(closing => {
     closing.base is some(checksum)
       and not bases.by_checksum.has(checksum)
-      and not history.waiting.any(way => way.last() == closing)
+      and not waiting_ways.any(way => way.last() == closing)
   })
 
   if closings.is_empty() { return [] }

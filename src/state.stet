@@ -515,7 +515,7 @@ pub fn State.has_pending_addition(self, id: PileId) -> Bool {
   }) == true
 }
 
-fn State.waiting_ways(self, id: PileId) -> List<List<Piece>> {
+pub fn State.waiting_ways(self, id: PileId) -> List<List<Piece>> {
   @waiting.get((id.phone, id.reference, id.count))?.ways else []
 }
 
@@ -601,7 +601,6 @@ pub fn State.history(self, id: PileId, pile: Pile, way: [Piece] = []) -> History
   History {
     traces,
     book_checksums: Set.of(checksums.filter(checksum => @has_book_in(id, checksum))),
-    waiting: @waiting_ways(id),
   }
 }
 

@@ -159,12 +159,12 @@ test "the way that's kept for a waiting addition goes when it's joined or droppe
   var state = State.new()
   id = PileId { phone: ama, reference: 2, count: 2 }
   expect receive_on(edit state, 11, week_2 + week_2) == "OK pending"
-  expect state.history(id, state.pile(id)).waiting.size == 1
+  expect state.waiting_ways(id).size == 1
 
   request = each(request_on(4, week_1[0]), "DROP {ama} 2 2 2027-01-11T10:00:01Z")
   expect send(edit state, request)
     == if request.starts_with("DROP") { "OK 1" } else { "OK joined 1 2" }
-  expect state.history(id, state.pile(id)).waiting.is_empty()
+  expect state.waiting_ways(id).is_empty()
 }
 
 test "a waiting addition keeps a piece that it shares with a book, even from its own base" {
