@@ -1,4 +1,6 @@
 // The stored data, and the rules that every change to it has to follow.
+part state/books, state/newest
+
 import crc
 import server/saved_state
 import server/store
@@ -10,7 +12,6 @@ import ./pile { Held, Pile, SendOrder, Slot }
 import ./rejection { Rejection }
 import ./ways { bodies, parts_of }
 
-const max_books_per_phone = 10_000
 const max_pending_parts_per_phone = 10_000
 
 // Only the international form is allowed, so that one phone has one spelling.
@@ -23,12 +24,6 @@ fn is_phone(text: Str) -> Bool {
 
 // Each phone's books are numbered from 1, in the order that they were joined or copied.
 pub type BookKey = (Phone, Int)
-
-data BookIndexes { checksum: store.Index<(Phone, u32)> }
-
-BookIndexes is store.Indexes<BookKey, Book> {
-  fn add_keys(edit self, key: BookKey, book: Book) { @checksum.add((key.0, book.checksum)) }
-}
 
 pub data PileId { phone: Phone, reference: Reference, count: PartNumber }
 
@@ -309,40 +304,6 @@ spec fn State.has_base(self, phone: Phone, checksum: u32, base: Base?) -> Bool {
       and @books.row((phone, number)) is some(book)
       and book.checksum == checksum
       and book.text.size == size
-  }
-}
-
-spec fn State.text_at(self, phone: Phone, number: Int) -> [u8] {
-  book = @books.row((phone, number)) else return []
-  book.text.bytes
-}
-
-spec fn State.is_extended_by(self, phone: Phone, number: Int, other: Int) -> Bool {
-  @text_at(phone, number).size < @text_at(phone, other).size
-    and @text_at(phone, number).is_prefix_of(@text_at(phone, other))
-}
-
-// Whether the phone has this book, and none with a later time.
-spec fn State.is_latest(self, phone: Phone, number: Int) -> Bool {
-  @books.row((phone, number)) is some(book) and every other: Int {
-    if @books.row((phone, other)) is some(rival) { rival.sent <= book.sent }
-  }
-}
-
-// Whether the book's whole text is only the beginning of another with the same time.
-pub spec fn State.is_passed_over(self, phone: Phone, number: Int) -> Bool {
-  @books.row((phone, number)) is some(book) and any other: Int {
-    @books.row((phone, other)) is some(longer)
-      and longer.sent == book.sent
-      and longer.text.size > book.text.size
-      and book.text.bytes.is_prefix_of(longer.text.bytes)
-  }
-}
-
-// Whether it's the highest number among the books with the latest time that aren't passed over.
-pub spec fn State.is_newest(self, phone: Phone, number: Int) -> Bool {
-  @is_latest(phone, number) and not @is_passed_over(phone, number) and every other: Int {
-    if other > number and @is_latest(phone, other) { @is_passed_over(phone, other) }
   }
 }
 
@@ -658,236 +619,4 @@ fn State.gaps_with_held(self, id: PileId, pile: Pile) -> List<TraceKey> {
   }
 
   keys
-}
-
-// ## Books
-
-// Returns the book's number. A book that the phone already has keeps the one that it had, and
-// takes the later of the two times.
-pub fn State.add_book(edit self, phone: Phone, take book: Book) -> Int {
-  claim if fails { @is_at_a_quota(phone) }
-  claim @has_piles_of(old self) and @has_books_of(old self)
-  claim if succeeds {
-    @books.row((phone, result)) is some(saved)
-      and saved.text == (old book).text
-      and saved.checksum == (old book).checksum
-  }
-
-  claim if (old self).has_text(phone, (old book).text) {
-    succeeds and (old @books).row((phone, result)) is not none
-  }
-
-  // It never looks older than this backup, or than it did before.
-  claim if succeeds {
-    before = (old @books).row((phone, result)) else old book
-    @books.row((phone, result))?.sent == max(before.sent, (old book).sent)
-  }
-
-  claim every key: BookKey {
-    @books.row(key) == (old @books).row(key) or (key.0 == phone and @books.row(key) == old book)
-  }
-
-  claim if succeeds {
-    every key: BookKey {
-      key == (phone, result) or @books.row(key) == (old @books).row(key)
-    }
-  }
-
-  for key in @books.all_with_key(it => it.checksum, (phone, book.checksum)).keys() {
-    saved = @books.get(key) else panic("the index has just named it")
-    if saved.text != book.text { continue }
-    if book.sent > saved.sent { @books.put(key, book) }
-    return key.1
-  }
-
-  number = @books.count_under(phone) + 1
-  if number > max_books_per_phone { fail Rejection.full }
-  @books.insert((phone, number), book)
-  number
-}
-
-pub fn State.book(self, key: BookKey) -> Book { @books.get(key) else fail Rejection.missing }
-
-// Looks up the books that a pile's pending additions name.
-pub fn State.bases(self, phone: Phone, pile: Pile) -> Bases {
-  claim every checksum: u32 {
-    if result.by_checksum.get(checksum) is some(base) { @has_base(phone, checksum, base) }
-  }
-
-  claim every closing: Piece {
-    if pile.slots[pile.slots.size - 1].is_pending(closing) and closing.base is some(checksum) {
-      @has_base(phone, checksum, result.by_checksum.get(checksum))
-    }
-  }
-
-  var bases = Bases {}
-  closings = pile.pending_closings()
-  for at, closing in closings {
-    invariant every done in closings[..at] {
-      if done.base is some(sum) { bases.by_checksum.has(sum) or not @has_checksum(phone, sum) }
-    }
-
-    checksum = closing.base else continue
-    if @base(phone, checksum) is some(base) { bases.by_checksum[checksum] = base }
-  }
-
-  bases
-}
-
-// Returns none if none of the phone's books has this checksum.
-pub fn State.base(self, phone: Phone, checksum: u32) -> Base? {
-  claim @has_base(phone, checksum, result)
-
-  keys = @books.all_with_key(it => it.checksum, (phone, checksum)).keys()
-  prove every key in keys {
-    key.0 == phone and @books.row((phone, key.1))?.checksum == checksum
-  }
-
-  if keys.size > 1 { return :several }
-  key = try keys.first()
-  :one(key.1, @books.read(key, book => book.text.size) else panic("the index has just named it"))
-}
-
-// Returns the book to restore, or none if the phone has no books.
-pub fn State.newest_book(self, phone: Phone) -> Book? {
-  claim if result is some(book) {
-    any number: Int {
-      @is_newest(phone, number) and @book_at((phone, number)) == book
-    }
-  } else {
-    every number: Int { @book_at((phone, number)) is none }
-  }
-
-  // Thousands of long books may have one time, so they aren't compared in pairs. In order of text,
-  // those that begin with a book come straight after it.
-  var numbers = @latest_books(phone)
-  numbers.sort_with((one, other) => @sorts_before(phone, one, other))
-  prove every number: Int { numbers.has(number) == @is_latest(phone, number) }
-  prove every one in 0..numbers.size, other in one..numbers.size {
-    not @text_at(phone, numbers[other]).less(@text_at(phone, numbers[one]))
-  }
-
-  var newest: Int? = none, last_kept: Int? = none
-  for at, number in reverse numbers {
-    invariant if last_kept is some(kept) {
-      at < numbers.size
-        and @is_latest(phone, kept)
-        and not @is_passed_over(phone, kept)
-        and @text_at(phone, numbers[at]).is_prefix_of(@text_at(phone, kept))
-    } else {
-      at == numbers.size
-    }
-
-    invariant if newest is some(best) {
-      @is_latest(phone, best)
-        and not @is_passed_over(phone, best)
-        and every done in numbers[at..] { done <= best or @is_passed_over(phone, done) }
-    } else {
-      at == numbers.size
-    }
-
-    if last_kept is some(other) and @is_beginning_of(phone, number, other) { continue }
-    prove every later in at + 1..numbers.size {
-      if @text_at(phone, number).is_prefix_of(@text_at(phone, numbers[later])) {
-        @text_at(phone, number).is_prefix_of(@text_at(phone, numbers[at + 1]))
-      }
-    } by {
-      beginnings_sort_together(
-        @text_at(phone, number),
-        @text_at(phone, numbers[at + 1]),
-        @text_at(phone, numbers[later]),
-      )
-    }
-
-    prove every other: Int {
-      if @is_latest(phone, other) and @is_extended_by(phone, number, other) {
-        any later in at + 1..numbers.size { numbers[later] == other }
-      }
-    } by {
-      if @is_extended_by(phone, number, other) {
-        less_past(@text_at(phone, number), @text_at(phone, other), @text_at(phone, number).size)
-      }
-    }
-
-    prove every other: Int {
-      if @is_latest(phone, other) { not @is_extended_by(phone, number, other) }
-    }
-
-    proof passed_over_for_a_latest(self, phone, number)
-    prove not @is_passed_over(phone, number)
-    last_kept = number
-    newest = max(number, newest else number)
-  }
-
-  @books.get((phone, try newest))
-}
-
-// Returns the numbers of the phone's books that have the latest time.
-fn State.latest_books(self, phone: Phone) -> List<Int> {
-  claim every number: Int { result.has(number) == @is_latest(phone, number) }
-  claim if result.is_empty() {
-    every number: Int { @book_at((phone, number)) is none }
-  }
-
-  var numbers = List<Int>(), latest = Moment.epoch()
-  keys = @books.keys_in(:under(phone))
-  for at, key in keys {
-    invariant numbers.is_empty() == (at == 0)
-    invariant every number in numbers { @books.row((phone, number))?.sent == latest }
-    invariant every done in keys[..at] {
-      @books.row(done) is some(book)
-        and (book.sent < latest or (book.sent == latest and numbers.has(done.1)))
-    }
-
-    sent = @books.read(key, book => book.sent) else panic("the table has just named it")
-    if numbers.is_empty() or sent > latest {
-      numbers = [key.1]
-      latest = sent
-    } else if sent == latest {
-      numbers.push(key.1)
-    }
-  }
-
-  numbers
-}
-
-fn State.sorts_before(self, phone: Phone, one: Int, other: Int) -> Bool {
-  claim result == @text_at(phone, one).less(@text_at(phone, other))
-
-  @compare_texts(phone, one, other, (first, second) => first < second)
-}
-
-fn State.is_beginning_of(self, phone: Phone, one: Int, other: Int) -> Bool {
-  claim result == @is_extended_by(phone, one, other)
-
-  @compare_texts(phone, one, other, (start, whole) => {
-    start.size < whole.size and whole.starts_with(start)
-  })
-}
-
-// Reads two books' texts without copying them.
-fn State.compare_texts(self, phone: Phone, one: Int, other: Int, f: fn(Str, Str) -> Bool) -> Bool {
-  @books.read((phone, one), first => {
-    @books.read((phone, other), second => f(first.text, second.text)) else panic("no such book")
-  }) else panic("no such book")
-}
-
-proof fn passed_over_for_a_latest(state: State, phone: Phone, number: Int) {
-  require state.is_latest(phone, number)
-  claim state.is_passed_over(phone, number) == any other: Int {
-    state.is_latest(phone, other) and state.is_extended_by(phone, number, other)
-  }
-}
-
-proof fn beginnings_sort_together(start: [u8], between: [u8], whole: [u8]) {
-  claim if start.is_prefix_of(whole) and not between.less(start) and not whole.less(between) {
-    start.is_prefix_of(between)
-  }
-}
-
-// Describes each of a phone's books, given its number.
-pub fn State.map_books(self, phone: Phone, describe: fn(Int, Book) -> Text) -> List<Text> {
-  var lines = List<Text>()
-  for row in @books.all().under(phone) { lines.push(describe(row.key().1, row.value())) }
-  lines
 }
