@@ -5,7 +5,7 @@ import ./pile { soft_copy_limit, Pile }
 import ./protocol { Command }
 import ./rejection { Rejection }
 import ./rounds
-import ./state { BookKey, new_marks_are_in_books, Phone, PileId, SlotKey, State }
+import ./state { BookId, new_marks_are_in_books, Phone, PileId, SlotKey, State }
 
 // Returns the reply.
 pub fn run(edit state: State, command: Command) -> Text {
@@ -36,7 +36,8 @@ pub fn run(edit state: State, command: Command) -> Text {
   // The reply names the copy. Any addition that it completes in a small pile is joined.
   claim if succeeds and command is :copy_book(original, other) {
     (old state).book_at(original) is some(book) and any number: Int {
-      result == "OK {number}" and rounds.copies_rightly(old state, state, book, (other, number))
+      result == "OK {number}"
+        and rounds.copies_rightly(old state, state, book, BookId { phone: other, number })
     }
   }
 
@@ -71,8 +72,8 @@ spec fn pile_of(phone: Phone, fragment: Fragment) -> PileId {
 // Whether other piles and other phones' books are unchanged, and this phone still has its books.
 spec fn touches_only(before: State, after: State, id: PileId) -> Bool {
   after.has_books_of(before)
-    and (every key: BookKey {
-      key.0 == id.phone or after.book_at(key) == before.book_at(key)
+    and (every book: BookId {
+      book.phone == id.phone or after.book_at(book) == before.book_at(book)
     })
     and (every key: SlotKey { id.owns(key) or after.slot_at(key) == before.slot_at(key) })
     and every key: SlotKey, piece: Piece {
@@ -94,7 +95,9 @@ spec fn spares_other_piles(before: State, after: State, id: PileId) -> Bool {
 // Whether nothing has changed of any phone but this one.
 spec fn spares_other_phones(before: State, after: State, phone: Phone) -> Bool {
   after.has_traces_of(before)
-    and (every key: BookKey { key.0 == phone or after.book_at(key) == before.book_at(key) })
+    and (every book: BookId {
+      book.phone == phone or after.book_at(book) == before.book_at(book)
+    })
     and every key: SlotKey { key.0 == phone or after.has_slot_of(before, key) }
 }
 

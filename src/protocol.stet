@@ -4,14 +4,14 @@ import time
 import ./fragment { Fragment, PartNumber, Reference }
 import ./rejection { Rejection }
 import ./sms
-import ./state { BookKey, Phone, PileId }
+import ./state { BookId, Phone, PileId }
 
 pub type Request = query(Query) | command(Command)
 
 pub type Query =
   | books(phone: Phone)
-  | book(BookKey)
-  | send(key: BookKey, held: Int?)
+  | book(BookId)
+  | send(id: BookId, held: Int?)
   | pending(phone: Phone)
   | ask(phone: Phone)
   | receipt(phone: Phone)
@@ -19,7 +19,7 @@ pub type Query =
 pub type Command =
   | receive(phone: Phone, sent: Moment, fragment: Fragment)
   | drop(id: PileId, cutoff: Moment?)
-  | copy_book(original: BookKey, other: Phone)
+  | copy_book(original: BookId, other: Phone)
 
 pub fn parse(line: [u8]) -> Request {
   text = line.utf8() else fail Rejection.unknown
@@ -33,12 +33,12 @@ pub fn parse(line: [u8]) -> Request {
     "DROP" => :command(parse_drop(arguments))
     "COPY" => {
       [phone, number, other] = arguments.split(' ').list() else fail Rejection.bad
-      :command(:copy_book(parse_book_key(phone, number), parse_phone(other)))
+      :command(:copy_book(parse_book_id(phone, number), parse_phone(other)))
     }
     "BOOKS" => :query(:books(parse_phone(arguments)))
     "BOOK" => {
       [phone, number] = arguments.split(' ').list() else fail Rejection.bad
-      :query(:book(parse_book_key(phone, number)))
+      :query(:book(parse_book_id(phone, number)))
     }
     "SEND" => :query(parse_send(arguments))
     else => fail Rejection.unknown
@@ -62,13 +62,15 @@ fn parse_drop(arguments: Str) -> Command {
 
 fn parse_send(arguments: Str) -> Query {
   match arguments.split(' ').list() {
-    [phone, number] => :send(parse_book_key(phone, number), none)
-    [phone, number, held] => :send(parse_book_key(phone, number), parse_number(held))
+    [phone, number] => :send(parse_book_id(phone, number), none)
+    [phone, number, held] => :send(parse_book_id(phone, number), parse_number(held))
     else => fail Rejection.bad
   }
 }
 
-fn parse_book_key(phone: Str, number: Str) -> BookKey { (parse_phone(phone), parse_number(number)) }
+fn parse_book_id(phone: Str, number: Str) -> BookId {
+  BookId { phone: parse_phone(phone), number: parse_number(number) }
+}
 
 fn parse_pile_id(phone: Str, reference: Str, count: Str) -> PileId {
   PileId {

@@ -12,7 +12,7 @@ import ./rejection { Rejection }
 import ./repeats { Wanted }
 import ./sms { Sms }
 import ./stalled
-import ./state { Phone, State }
+import ./state { BookId, Phone, State }
 
 // Returns the reply.
 pub fn run(state: State, query: Query) -> Text {
@@ -23,13 +23,14 @@ pub fn run(state: State, query: Query) -> Text {
     :books(phone) => listing(
       state.map_books(phone, (number, book) => "{number} {time.format(book.sent)} {book.text.size}")
     )
-    :book(key) => "OK {json.encode(state.book(key).text)}"
-    :send(key, held) => {
+    :book(id) => "OK {json.encode(state.book(id).text)}"
+    :send(id, held) => {
       // References wrap round on the way back too.
-      reference = u8.wrap(key.1)
-      book = state.book(key)
+      reference = u8.wrap(id.number)
+      book = state.book(id)
       messages = match held {
-        some(number) => packing.pack_after(book, state.book((key.0, number)), reference)
+        some(number) =>
+          packing.pack_after(book, state.book(BookId { phone: id.phone, number }), reference)
         none => packing.pack(book, reference)
       }
 
@@ -63,13 +64,13 @@ fn ask_for_repeats(state: State, phone: Phone) -> List<Sms> {
 fn receipt(state: State, phone: Phone) -> List<Sms> {
   claim result.size <= 1
   claim if result.is_empty() {
-    every number: Int { state.book_at((phone, number)) is none }
+    every number: Int { state.book_at(BookId { phone, number }) is none }
   }
 
   claim every message in result {
     any number: Int {
       state.is_newest(phone, number)
-        and state.book_at((phone, number)) is some(book)
+        and state.book_at(BookId { phone, number }) is some(book)
         and message.text == "!{Int(book.checksum).hex(8)}"
     }
   }
@@ -77,10 +78,10 @@ fn receipt(state: State, phone: Phone) -> List<Sms> {
   // Whoever restores the book that's named loses no pages that we have with its time.
   claim every message in result {
     any number: Int {
-      state.book_at((phone, number)) is some(book)
+      state.book_at(BookId { phone, number }) is some(book)
         and message.text == "!{Int(book.checksum).hex(8)}"
         and every other: Int {
-          if state.book_at((phone, other)) is some(rival)
+          if state.book_at(BookId { phone, number: other }) is some(rival)
               and rival.sent >= book.sent
               and book.text.bytes.is_prefix_of(rival.text.bytes) {
             rival.text == book.text

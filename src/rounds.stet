@@ -5,7 +5,7 @@ import ./fragment { Piece }
 import ./joining { Join }
 import ./pile { Pile }
 import ./stalled
-import ./state { BookKey, new_marks_are_in_books, Phone, PileId, SlotKey, State }
+import ./state { BookId, new_marks_are_in_books, Phone, PileId, SlotKey, State }
 import ./ways { agrees, bodies, is_ambiguous, is_small, parts_of }
 
 // Saves a pile with what can be joined in it marked, and returns those books for the caller to
@@ -120,7 +120,10 @@ pub fn save_copy(edit state: State, phone: Phone, book: Book) -> Int {
     state.is_at_a_quota(phone) and not (old state).has_text(phone, book.text)
   }
 
-  claim if succeeds { copies_rightly(old state, state, book, (phone, result)) }
+  claim if succeeds {
+    copies_rightly(old state, state, book, BookId { phone, number: result })
+  }
+
   claim if succeeds {
     piles_keep_their_fragments(old state, state, phone) and new_marks_are_in_books(old state, state)
   }
@@ -162,7 +165,7 @@ fn save_books(
   for each in joins {
     invariant state.has_piles_of(start) and adds_rightly(start, state, phone)
 
-    book = each.book(each.base.map(number => state.book((phone, number))))
+    book = each.book(each.base.map(number => state.book(BookId { phone, number })))
     if state.base(phone, book.checksum) is none {
       new_checksums.push(book.checksum)
       remember_waiting_for(edit state, phone, book.checksum)
@@ -269,17 +272,17 @@ pub spec fn is_ready(state: State, phone: Phone, join: Join) -> Bool {
 
 // Whether no book is lost, and each that's new or has a new time was rightly joined.
 pub spec fn adds_rightly(before: State, after: State, phone: Phone) -> Bool {
-  after.has_books_of(before) and every key: BookKey {
-    after.book_at(key) == before.book_at(key) or is_rightly_joined(before, after, phone, key)
+  after.has_books_of(before) and every id: BookId {
+    after.book_at(id) == before.book_at(id) or is_rightly_joined(before, after, phone, id)
   }
 }
 
 // Whether the book is this phone's, and is made of a way that was found. If that's an addition, it
 // has at most 100,000 bytes, and its base had no rival beforehand.
-spec fn is_rightly_joined(before: State, after: State, phone: Phone, key: BookKey) -> Bool {
+spec fn is_rightly_joined(before: State, after: State, phone: Phone, id: BookId) -> Bool {
   any way: List<Piece> {
-    key.0 == phone
-      and after.book_at(key) is some(book)
+    id.phone == phone
+      and after.book_at(id) is some(book)
       and after.is_made_of(phone, book, way)
       and is_found(after, phone, way)
       and if way.last()?.base is some(checksum) {
@@ -291,16 +294,16 @@ spec fn is_rightly_joined(before: State, after: State, phone: Phone, key: BookKe
 // Whether the book at `target` has the original's text and is no older, and is new only if its
 // phone lacked that text. No book is lost, and any other that's new or has a new time was rightly
 // joined.
-pub spec fn copies_rightly(before: State, after: State, original: Book, target: BookKey) -> Bool {
+pub spec fn copies_rightly(before: State, after: State, original: Book, target: BookId) -> Bool {
   after.book_at(target) is some(book)
     and book.text == original.text
     and book.sent >= original.sent
-    and (before.book_at(target) is not none or not before.has_text(target.0, original.text))
+    and (before.book_at(target) is not none or not before.has_text(target.phone, original.text))
     and after.has_books_of(before)
-    and every key: BookKey {
-      key == target
-        or after.book_at(key) == before.book_at(key)
-        or is_rightly_joined(before, after, target.0, key)
+    and every id: BookId {
+      id == target
+        or after.book_at(id) == before.book_at(id)
+        or is_rightly_joined(before, after, target.phone, id)
     }
 }
 

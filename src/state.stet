@@ -1,5 +1,5 @@
 // The stored data, and the rules that every change to it has to follow.
-part state/books, state/newest, state/piles, state/terms, state/traces, state/waiting
+part state/books, state/ids, state/newest, state/piles, state/terms, state/traces, state/waiting
 
 import crc
 import server/saved_state
@@ -12,18 +12,9 @@ import ./pile { Held, Pile, SendOrder, Slot }
 import ./rejection { Rejection }
 import ./ways { bodies, parts_of }
 
-// Only the international form is allowed, so that one phone has one spelling.
-pub type Phone = Text where is_phone(it)
+type BookKey = (Phone, Int)
 
-fn is_phone(text: Str) -> Bool {
-  digits = text.strip_prefix("+") else return false
-  1 <= digits.size <= 15 and digits[0] != '0' and digits.bytes.all(byte => byte.is_digit())
-}
-
-// Each phone's books are numbered from 1, in the order that they were joined or copied.
-pub type BookKey = (Phone, Int)
-
-pub data PileId { phone: Phone, reference: Reference, count: PartNumber }
+fn BookId.key(self) -> BookKey { (@phone, @number) }
 
 // A pile has a row for each part, so that a new fragment doesn't rewrite all of it.
 pub type SlotKey = (Phone, Reference, PartNumber, Int)

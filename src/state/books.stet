@@ -6,7 +6,10 @@ const max_books_per_phone = 10_000
 data BookIndexes { checksum: store.Index<(Phone, u32)> }
 
 BookIndexes is store.Indexes<BookKey, Book> {
-  fn add_keys(edit self, key: BookKey, book: Book) { @checksum.add((key.0, book.checksum)) }
+  fn add_keys(edit self, key: BookKey, book: Book) {
+    (phone, _) = key
+    @checksum.add((phone, book.checksum))
+  }
 }
 
 // Returns the book's number. A book that the phone already has keeps the one that it had, and
@@ -31,7 +34,8 @@ pub fn State.add_book(edit self, phone: Phone, take book: Book) -> Int {
   }
 
   claim every key: BookKey {
-    @books.row(key) == (old @books).row(key) or (key.0 == phone and @books.row(key) == old book)
+    (owner, _) = key
+    @books.row(key) == (old @books).row(key) or (owner == phone and @books.row(key) == old book)
   }
 
   claim if succeeds {
@@ -40,11 +44,11 @@ pub fn State.add_book(edit self, phone: Phone, take book: Book) -> Int {
     }
   }
 
-  for key in @books.all_with_key(it => it.checksum, (phone, book.checksum)).keys() {
-    saved = @books.get(key) else panic("the index has just named it")
+  for (_, number) in @books.all_with_key(it => it.checksum, (phone, book.checksum)).keys() {
+    saved = @books.get((phone, number)) else panic("the index has just named it")
     if saved.text != book.text { continue }
-    if book.sent > saved.sent { @books.put(key, book) }
-    return key.1
+    if book.sent > saved.sent { @books.put((phone, number), book) }
+    return number
   }
 
   number = @books.count_under(phone) + 1
@@ -53,7 +57,7 @@ pub fn State.add_book(edit self, phone: Phone, take book: Book) -> Int {
   number
 }
 
-pub fn State.book(self, key: BookKey) -> Book { @books.get(key) else fail Rejection.missing }
+pub fn State.book(self, id: BookId) -> Book { @books.get(id.key()) else fail Rejection.missing }
 
 // Looks up the books that a pile's pending additions name.
 pub fn State.bases(self, phone: Phone, pile: Pile) -> Bases {
@@ -87,17 +91,23 @@ pub fn State.base(self, phone: Phone, checksum: u32) -> Base? {
 
   keys = @books.all_with_key(it => it.checksum, (phone, checksum)).keys()
   prove every key in keys {
-    key.0 == phone and @books.row((phone, key.1))?.checksum == checksum
+    (owner, number) = key
+    owner == phone and @books.row((phone, number))?.checksum == checksum
   }
 
   if keys.size > 1 { return :several }
-  key = try keys.first()
-  :one(key.1, @books.read(key, book => book.text.size) else panic("the index has just named it"))
+  (_, number) = try keys.first()
+  size = @books.read((phone, number), book => book.text.size)
+  :one(number, size else panic("the index has just named it"))
 }
 
 // Describes each of a phone's books, given its number.
 pub fn State.map_books(self, phone: Phone, describe: fn(Int, Book) -> Text) -> List<Text> {
   var lines = List<Text>()
-  for row in @books.all().under(phone) { lines.push(describe(row.key().1, row.value())) }
+  for row in @books.all().under(phone) {
+    (_, number) = row.key()
+    lines.push(describe(number, row.value()))
+  }
+
   lines
 }

@@ -5,10 +5,10 @@ part of state
 pub fn State.newest_book(self, phone: Phone) -> Book? {
   claim if result is some(book) {
     any number: Int {
-      @is_newest(phone, number) and @book_at((phone, number)) == book
+      @is_newest(phone, number) and @book_at(BookId { phone, number }) == book
     }
   } else {
-    every number: Int { @book_at((phone, number)) is none }
+    every number: Int { @book_at(BookId { phone, number }) is none }
   }
 
   // Thousands of long books may have one time, so they aren't compared in pairs. In order of text,
@@ -79,7 +79,7 @@ pub fn State.newest_book(self, phone: Phone) -> Book? {
 fn State.latest_books(self, phone: Phone) -> List<Int> {
   claim every number: Int { result.has(number) == @is_latest(phone, number) }
   claim if result.is_empty() {
-    every number: Int { @book_at((phone, number)) is none }
+    every number: Int { @book_at(BookId { phone, number }) is none }
   }
 
   var numbers = List<Int>(), latest = Moment.epoch()
@@ -88,16 +88,18 @@ fn State.latest_books(self, phone: Phone) -> List<Int> {
     invariant numbers.is_empty() == (at == 0)
     invariant every number in numbers { @books.row((phone, number))?.sent == latest }
     invariant every done in keys[..at] {
+      (_, number) = done
       @books.row(done) is some(book)
-        and (book.sent < latest or (book.sent == latest and numbers.has(done.1)))
+        and (book.sent < latest or (book.sent == latest and numbers.has(number)))
     }
 
+    (_, number) = key
     sent = @books.read(key, book => book.sent) else panic("the table has just named it")
     if numbers.is_empty() or sent > latest {
-      numbers = [key.1]
+      numbers = [number]
       latest = sent
     } else if sent == latest {
-      numbers.push(key.1)
+      numbers.push(number)
     }
   }
 

@@ -3,7 +3,7 @@ part of state
 
 pub spec fn State.slot_at(self, key: SlotKey) -> Slot { @slots.row(key) else Slot {} }
 
-pub spec fn State.book_at(self, key: BookKey) -> Book? { @books.row(key) }
+pub spec fn State.book_at(self, id: BookId) -> Book? { @books.row(id.key()) }
 
 // The pieces that are held for each part of a pile.
 pub spec fn State.parts(self, id: PileId) -> [[Piece]] {

@@ -1,6 +1,6 @@
 // COPY. Ama's is the circle's old number, and Kofi's is the new one.
 import ../helpers { addition, ama, kofi, texts_in, upload }
-import ../state { State }
+import ../state { BookId, State }
 import ./gateway { kofi_sends, pending_lines, receipt_for, receive_on, saved_texts, send }
 import ./samples { state_with_the_largest_book, state_with_week_1, week_2, week_3 }
 
@@ -87,7 +87,7 @@ test "books that are too long to send whole can be copied" {
   var state = state_with_the_largest_book()
   expect send(edit state, "COPY {ama} 3 {kofi}") == "OK 1"
   expect send(edit state, "COPY {ama} 4 {kofi}") == "OK 2"
-  expect state.book((kofi, 2)).text == "x".repeat(100_000)
+  expect state.book(BookId { phone: kofi, number: 2 }).text == "x".repeat(100_000)
   expect send(edit state, "RECEIPT {kofi}") == receipt_for("fe071171")
   expect texts_in(send(edit state, "SEND {kofi} 2 1")).size == 163
 }

@@ -1,11 +1,13 @@
 // Which time a book is given.
 import time
 import ../helpers { ama, garbled_a, upload, upload_a, upload_b }
-import ../state { State }
+import ../state { BookId, State }
 import ./gateway { pending_lines, receipt_for, receive, receive_on, send }
 import ./samples { esi_book, receive_many_books }
 
-fn time_of_book(state: State, number: Int) -> Text { time.format(state.book((ama, number)).sent) }
+fn time_of_book(state: State, number: Int) -> Text {
+  time.format(state.book(BookId { phone: ama, number }).sent)
+}
 
 // Sends texts five seconds apart, from 10:00 on this day.
 fn receive_run(edit state: State, day: Int, texts: [Text]) {

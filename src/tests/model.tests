@@ -8,7 +8,7 @@ import ../helpers {
   addition, ama, at, checksum_of, kofi, pages, request_on, tangled_scraps, text_request, upload,
 }
 import ../pile { Held }
-import ../state { Phone, PileId, State }
+import ../state { BookId, Phone, PileId, State }
 import ./gateway { request, saved_texts }
 
 type Count = Int where 1 <= it <= 4
@@ -435,7 +435,11 @@ test "a receipt names the highest of the latest books that isn't the beginning o
     sent = if is_later { 1s } else { 0s }
     _ = request(edit state, text_request(ama, sent, upload(index, [text])[0]))
 
-    saved = List.filled_by(saved_texts(state).size, before => state.book((ama, before + 1)))
+    saved = List.filled_by(saved_texts(state).size, before => state.book(BookId {
+      phone: ama,
+      number: before + 1,
+    }))
+
     latest = saved.filter(book => saved.all(other => other.sent <= book.sent))
     newest = latest.last_where(book => {
       latest.count(other => other.text.starts_with(book.text)) == 1
@@ -479,7 +483,7 @@ test "with copies among the texts, each phone's books are just those that it cou
 
       number = (books.find(originals[index]) else books.size) + 1
       expect request(edit state, "COPY {source} {index + 1} {other}") == "OK {number}"
-      expect state.book((other, number)).text == originals[index]
+      expect state.book(BookId { phone: other, number }).text == originals[index]
       expect listings_of(edit state, bystander) == listings
       logs[target].copied.push_unique(originals[index])
     }

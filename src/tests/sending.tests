@@ -1,6 +1,6 @@
 // SEND, of a whole book or of what follows one that the phone has.
 import ../helpers { addition, ama, kofi, pages, text_request, texts_in, upload }
-import ../state { State }
+import ../state { BookId, State }
 import ./gateway { all_parts, receive_on, receive_parts, send }
 import ./samples { state_with_the_largest_book, state_with_week_1, week_2, week_3 }
 
@@ -13,7 +13,7 @@ test "a book that's sent back can be uploaded again unchanged" {
     expect send(edit state, text_request(kofi, 24h, text)).starts_with("OK")
   }
 
-  expect state.book((kofi, 1)).text == pieces.join("")
+  expect state.book(BookId { phone: kofi, number: 1 }).text == pieces.join("")
 }
 
 test "a book with a letter that fits in no text isn't sent, but can be read" {
@@ -64,7 +64,7 @@ test "a book that's too long to send whole is restored in steps" {
     }
   }
 
-  expect state.book((kofi, 4)).text == "x".repeat(100_000)
+  expect state.book(BookId { phone: kofi, number: 4 }).text == "x".repeat(100_000)
 }
 
 test "a book is sent back with its number, modulo 256, as its reference" {

@@ -2,7 +2,7 @@
 import ../helpers {
   addition, ama, checksum_of, kofi, pages, request_on, tangled_scraps, text_request, upload,
 }
-import ../state { PileId, State }
+import ../state { BookId, PileId, State }
 import ./gateway {
   answer_request, asked_for, expect_unasked, kofi_sends, pending_lines, receipt_for, receive_on,
   saved_texts, send,
@@ -189,7 +189,7 @@ test "a waiting addition keeps a piece that it shares with a book, even from its
 test "an addition that would make a book of over 100,000 bytes is oversize" {
   set_time_limit(120s)
   var state = state_with_the_largest_book()
-  expect state.book((ama, 4)).text.size == 100_000
+  expect state.book(BookId { phone: ama, number: 4 }).text.size == 100_000
   oversize = "5 1 2027-01-11T10:00:00.000Z oversize"
   expect receive_on(edit state, 11, ["+050101xfe071171ab205038"]) == "OK pending"
   expect_unasked(edit state, [oversize])
