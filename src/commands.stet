@@ -5,7 +5,7 @@ import ./pile { soft_copy_limit, Pile }
 import ./protocol { Command }
 import ./rejection { Rejection }
 import ./rounds
-import ./state { BookId, new_marks_are_in_books, Phone, PileId, SlotKey, State }
+import ./state { BookId, new_marks_are_in_books, Phone, PileId, SlotId, State }
 
 // Returns the reply.
 pub fn run(edit state: State, command: Command) -> Text {
@@ -14,13 +14,13 @@ pub fn run(edit state: State, command: Command) -> Text {
   // A fragment that's confirmed is held for the search, even if a book has it already. Only a book
   // takes one that was pending before.
   claim if succeeds and command is :receive(phone, sent, fragment) {
-    is_kept(state, pile_of(phone, fragment).slot_key(fragment.part - 1), fragment.piece, sent)
+    is_kept(state, slot_of(phone, fragment), fragment.piece, sent)
       and keeps_pending(old state, state)
   }
 
   claim if succeeds and command is :receive(phone, _, fragment) {
-    joins_rightly(old state, state, pile_of(phone, fragment))
-      and spares_other_piles(old state, state, pile_of(phone, fragment))
+    joins_rightly(old state, state, slot_of(phone, fragment).pile)
+      and spares_other_piles(old state, state, slot_of(phone, fragment).pile)
   }
 
   claim if succeeds and command is :drop(id, cutoff) {
@@ -30,7 +30,7 @@ pub fn run(edit state: State, command: Command) -> Text {
   // A fragment is refused only for want of room. One that's in a book, or completes one, never
   // finds its slot full.
   claim if fails and command is :receive(phone, _, fragment) {
-    is_quota_or_slot_full(old state, state, pile_of(phone, fragment), fragment)
+    is_quota_or_slot_full(old state, state, slot_of(phone, fragment), fragment.piece)
   }
 
   // The reply names the copy. Any addition that it completes in a small pile is joined.
@@ -56,7 +56,10 @@ pub fn run(edit state: State, command: Command) -> Text {
   }
 
   match command {
-    :receive(phone, sent, fragment) => take_fragment(edit state, phone, sent, fragment)
+    :receive(phone, sent, fragment) => {
+      id = PileId { phone, reference: fragment.reference, count: fragment.count }
+      take_fragment(edit state, id.slot(fragment.part - 1), fragment.piece, sent)
+    }
     :drop(id, cutoff) => drop_pile(edit state, id, cutoff)
     :copy_book(original, other) => {
       number = rounds.save_copy(edit state, other, state.book(original))
@@ -65,8 +68,8 @@ pub fn run(edit state: State, command: Command) -> Text {
   }
 }
 
-spec fn pile_of(phone: Phone, fragment: Fragment) -> PileId {
-  PileId { phone, reference: fragment.reference, count: fragment.count }
+spec fn slot_of(phone: Phone, fragment: Fragment) -> SlotId {
+  PileId { phone, reference: fragment.reference, count: fragment.count }.slot(fragment.part - 1)
 }
 
 // Whether other piles and other phones' books are unchanged, and this phone still has its books.
@@ -75,20 +78,22 @@ spec fn touches_only(before: State, after: State, id: PileId) -> Bool {
     and (every book: BookId {
       book.phone == id.phone or after.book_at(book) == before.book_at(book)
     })
-    and (every key: SlotKey { id.owns(key) or after.slot_at(key) == before.slot_at(key) })
-    and every key: SlotKey, piece: Piece {
-      id.owns(key) or after.is_joined(key, piece) == before.is_joined(key, piece)
+    and (every slot: SlotId { id.owns(slot) or after.slot_at(slot) == before.slot_at(slot) })
+    and every slot: SlotId, piece: Piece {
+      id.owns(slot) or after.is_joined(slot, piece) == before.is_joined(slot, piece)
     }
 }
 
 // Whether other piles are unchanged, but for marks in those of this phone that hold an addition.
 spec fn spares_other_piles(before: State, after: State, id: PileId) -> Bool {
-  every key: SlotKey {
-    id.owns(key)
-      or after.has_slot_of(before, key)
-      or (key.0 == id.phone and after.holds_an_addition(key) and every piece: Piece, sent: Moment {
-        is_kept(after, key, piece, sent) == is_kept(before, key, piece, sent)
-      })
+  every slot: SlotId {
+    id.owns(slot)
+      or after.has_slot_of(before, slot)
+      or (slot.pile.phone == id.phone
+        and after.holds_an_addition(slot.pile)
+        and every piece: Piece, sent: Moment {
+          is_kept(after, slot, piece, sent) == is_kept(before, slot, piece, sent)
+        })
   }
 }
 
@@ -98,19 +103,19 @@ spec fn spares_other_phones(before: State, after: State, phone: Phone) -> Bool {
     and (every book: BookId {
       book.phone == phone or after.book_at(book) == before.book_at(book)
     })
-    and every key: SlotKey { key.0 == phone or after.has_slot_of(before, key) }
+    and every slot: SlotId { slot.pile.phone == phone or after.has_slot_of(before, slot) }
 }
 
-spec fn is_kept(state: State, key: SlotKey, piece: Piece, sent: Moment) -> Bool {
-  state.slot_at(key).holds_since(piece, sent)
+spec fn is_kept(state: State, slot: SlotId, piece: Piece, sent: Moment) -> Bool {
+  state.slot_at(slot).holds_since(piece, sent)
 }
 
 // Whether each pending piece is now in a book, or is still pending with a time that's no earlier.
 spec fn keeps_pending(before: State, after: State) -> Bool {
-  every key: SlotKey, piece: Piece, sent: Moment {
-    if before.is_pending(key, piece) and is_kept(before, key, piece, sent) {
-      (after.is_pending(key, piece) and is_kept(after, key, piece, sent))
-        or after.is_in_a_book(key, piece)
+  every slot: SlotId, piece: Piece, sent: Moment {
+    if before.is_pending(slot, piece) and is_kept(before, slot, piece, sent) {
+      (after.is_pending(slot, piece) and is_kept(after, slot, piece, sent))
+        or after.is_in_a_book(slot, piece)
     }
   }
 }
@@ -124,20 +129,19 @@ spec fn joins_rightly(before: State, after: State, id: PileId) -> Bool {
 }
 
 // Whether the phone is at a quota, or the slot is full and the fragment was tried in vain.
-spec fn is_quota_or_slot_full(before: State, draft: State, id: PileId, fragment: Fragment) -> Bool {
-  key = id.slot_key(fragment.part - 1)
-  draft.is_at_a_quota(id.phone)
-    or (before.slot_at(key).is_full_of_others(fragment.piece)
-      and draft.is_pending(key, fragment.piece)
-      and not before.is_joined(key, fragment.piece)
-      and rounds.is_searched(draft, id))
+spec fn is_quota_or_slot_full(before: State, draft: State, slot: SlotId, piece: Piece) -> Bool {
+  draft.is_at_a_quota(slot.pile.phone)
+    or (before.slot_at(slot).is_full_of_others(piece)
+      and draft.is_pending(slot, piece)
+      and not before.is_joined(slot, piece)
+      and rounds.is_searched(draft, slot.pile))
 }
 
 // Whether the pile has lost just the copies that the DROP covers, and no book is new or later.
 spec fn is_dropped(before: State, after: State, id: PileId, cutoff: Moment?) -> Bool {
-  before.has_books_of(after) and every key: SlotKey {
-    if id.owns(key) {
-      after.slot_at(key).copies == before.slot_at(key).left_by_drop(cutoff)
+  before.has_books_of(after) and every slot: SlotId {
+    if id.owns(slot) {
+      after.slot_at(slot).copies == before.slot_at(slot).left_by_drop(cutoff)
     }
   }
 }
@@ -155,38 +159,32 @@ fn drop_pile(edit state: State, id: PileId, cutoff: Moment?) -> Text {
   "OK {dropped}"
 }
 
-fn take_fragment(edit state: State, phone: Phone, sent: Moment, fragment: Fragment) -> Text {
-  spec pile_id = PileId { phone, reference: fragment.reference, count: fragment.count }
-  claim if succeeds { spares_other_piles(old state, state, pile_id) }
+fn take_fragment(edit state: State, slot: SlotId, piece: Piece, sent: Moment) -> Text {
+  claim if succeeds { spares_other_piles(old state, state, slot.pile) }
   claim if succeeds { new_marks_are_in_books(old state, state) }
-  claim if succeeds {
-    is_kept(state, pile_id.slot_key(fragment.part - 1), fragment.piece, sent)
-  }
-
+  claim if succeeds { is_kept(state, slot, piece, sent) }
   claim if succeeds { keeps_pending(old state, state) }
-  claim if succeeds { joins_rightly(old state, state, pile_id) }
-  claim if fails { is_quota_or_slot_full(old state, state, pile_id, fragment) }
+  claim if succeeds { joins_rightly(old state, state, slot.pile) }
+  claim if fails { is_quota_or_slot_full(old state, state, slot, piece) }
 
-  id = PileId { phone, reference: fragment.reference, count: fragment.count }
+  id = slot.pile
   spec start = state
   rounds.remember_waiting(edit state, id)
   var pile = state.pile(id)
-  is_known = state.has_joined(id, fragment.part - 1, fragment.piece)
-  can_stay = is_known or pile.slots[fragment.part - 1].can_keep_pending(fragment.piece)
-  (in_use, needed) = copies_to_keep(state, id, pile, fragment.part - 1)
-  rank = state.rank_for(id, pile, fragment.part - 1, fragment.piece, sent)
-  let_go = pile.slots[fragment.part - 1].add(fragment.piece, sent, is_known, in_use, needed, rank)
-  if let_go is some(held) { state.save_trace(id, fragment.part - 1, held) }
+  is_known = state.has_joined(slot, piece)
+  can_stay = is_known or pile.slots[slot.index].can_keep_pending(piece)
+  (in_use, needed) = copies_to_keep(state, slot, pile)
+  rank = state.rank_for(slot, pile, piece, sent)
+  let_go = pile.slots[slot.index].add(piece, sent, is_known, in_use, needed, rank)
+  if let_go is some(held) { state.save_trace(slot, held) }
 
   joins = rounds.join_pile(edit state, id, pile)
   spec marked = state
-  prove rounds.leaves_no_more(start, marked, phone)
-  numbers = rounds.save_with_additions(edit state, phone, joins)
-  proof rounds.marks_change_little(marked, state, phone)
+  prove rounds.leaves_no_more(start, marked, id.phone)
+  numbers = rounds.save_with_additions(edit state, id.phone, joins)
+  proof rounds.marks_change_little(marked, state, id.phone)
   prove new_marks_are_in_books(start, state)
-  if not can_stay and not state.has_joined(id, fragment.part - 1, fragment.piece) {
-    fail Rejection.full
-  }
+  if not can_stay and not state.has_joined(slot, piece) { fail Rejection.full }
 
   if numbers.is_empty() {
     return if is_known { "OK known" } else { "OK pending" }
@@ -198,9 +196,10 @@ fn take_fragment(edit state: State, phone: Phone, sent: Moment, fragment: Fragme
 // Returns the positions of a slot's copies that pending uploads are counting on, and of those that
 // a waiting addition can't do without. That takes time to work out, and only matters if one has to
 // go.
-fn copies_to_keep(state: State, id: PileId, pile: Pile, index: Size) -> (List<Size>, List<Size>) {
-  if pile.slots[index].copies.size < soft_copy_limit { return ([], []) }
+fn copies_to_keep(state: State, slot: SlotId, pile: Pile) -> (List<Size>, List<Size>) {
+  if pile.slots[slot.index].copies.size < soft_copy_limit { return ([], []) }
 
-  needed = state.waiting_ways(id).filter_map(way => pile.slots[index].only_copy_of(way[index]))
-  (pending.copies_in_use(pile, state.history(id, pile), index), needed)
+  needed = state.waiting_ways(slot.pile)
+    .filter_map(way => pile.slots[slot.index].only_copy_of(way[slot.index]))
+  (pending.copies_in_use(pile, state.history(slot.pile, pile), slot.index), needed)
 }

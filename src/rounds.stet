@@ -5,7 +5,7 @@ import ./fragment { Piece }
 import ./joining { Join }
 import ./pile { Pile }
 import ./stalled
-import ./state { BookId, new_marks_are_in_books, Phone, PileId, SlotKey, State }
+import ./state { BookId, new_marks_are_in_books, Phone, PileId, SlotId, State }
 import ./ways { agrees, bodies, is_ambiguous, is_small, parts_of }
 
 // Saves a pile with what can be joined in it marked, and returns those books for the caller to
@@ -29,41 +29,41 @@ pub fn join_pile(edit state: State, id: PileId, take pile: Pile) -> List<Join> {
   }
 
   claim if succeeds {
-    every key: SlotKey {
-      id.owns(key) or state.slot_at(key) == (old state).slot_at(key)
+    every slot: SlotId {
+      id.owns(slot) or state.slot_at(slot) == (old state).slot_at(slot)
     }
   }
 
   claim if succeeds {
-    every key: SlotKey, piece: Piece {
-      if id.owns(key) {
-        state.slot_at(key).holds(piece) == (old pile).slots[key.3 - 1].holds(piece)
+    every slot: SlotId, piece: Piece {
+      if id.owns(slot) {
+        state.slot_at(slot).holds(piece) == (old pile).slots[slot.index].holds(piece)
       }
     }
   }
 
   claim if succeeds {
-    every key: SlotKey, piece: Piece, sent: Moment {
-      if id.owns(key) {
-        state.slot_at(key).holds_since(piece, sent)
-          == (old pile).slots[key.3 - 1].holds_since(piece, sent)
+    every slot: SlotId, piece: Piece, sent: Moment {
+      if id.owns(slot) {
+        state.slot_at(slot).holds_since(piece, sent)
+          == (old pile).slots[slot.index].holds_since(piece, sent)
       }
     }
   }
 
   claim if succeeds {
-    every key: SlotKey, piece: Piece {
-      if id.owns(key) {
-        state.slot_at(key).has_joined(piece)
-          == ((old pile).slots[key.3 - 1].has_joined(piece) or has_piece(result, key, piece))
+    every slot: SlotId, piece: Piece {
+      if id.owns(slot) {
+        state.slot_at(slot).has_joined(piece)
+          == ((old pile).slots[slot.index].has_joined(piece) or has_piece(result, slot, piece))
       }
     }
   }
 
   claim if succeeds {
-    every key: SlotKey, piece: Piece {
-      state.is_joined(key, piece)
-        == ((old state).is_joined(key, piece) or state.slot_at(key).has_joined(piece))
+    every slot: SlotId, piece: Piece {
+      state.is_joined(slot, piece)
+        == ((old state).is_joined(slot, piece) or state.slot_at(slot).has_joined(piece))
     }
   }
 
@@ -218,7 +218,7 @@ fn join_additions(edit state: State, phone: Phone, checksums: [u32]) -> List<Joi
 fn join_saved_pile(edit state: State, id: PileId) -> List<Join> {
   claim if fails { state.is_at_a_quota(id.phone) }
   claim if succeeds { state.has_same_books(old state) and is_searched(state, id) }
-  claim if succeeds and (old state).holds_an_addition(id.slot_key(0)) {
+  claim if succeeds and (old state).holds_an_addition(id) {
     piles_keep_their_fragments(old state, state, id.phone)
   }
 
@@ -310,7 +310,7 @@ pub spec fn copies_rightly(before: State, after: State, original: Book, target: 
 // Whether a small pile has a pending closing fragment that ought to be joined, by this way.
 pub spec fn is_left(state: State, id: PileId, closing: Piece, way: [Piece]) -> Bool {
   is_small(state.parts(id))
-    and state.slot_at(id.slot_key(id.count - 1)).is_pending(closing)
+    and state.slot_at(id.closing_slot()).is_pending(closing)
     and agrees(state.parts(id), closing, way)
     and not is_ambiguous(state.parts(id), closing)
     and state.base_can_take(id.phone, closing, bodies(way).size)
@@ -342,17 +342,18 @@ spec fn has_new_checksums(before: State, after: State, phone: Phone, checksums: 
 // Whether the piles have only gained marks, and only those of this phone that hold an addition.
 pub spec fn piles_keep_their_fragments(before: State, after: State, phone: Phone) -> Bool {
   (every id: PileId { after.parts(id) == before.parts(id) })
-    and (every key: SlotKey, piece: Piece, sent: Moment {
-      after.slot_at(key).holds_since(piece, sent) == before.slot_at(key).holds_since(piece, sent)
+    and (every slot: SlotId, piece: Piece, sent: Moment {
+      after.slot_at(slot).holds_since(piece, sent) == before.slot_at(slot).holds_since(piece, sent)
     })
-    and (every key: SlotKey, piece: Piece {
-      after.slot_at(key).holds(piece) == before.slot_at(key).holds(piece)
+    and (every slot: SlotId, piece: Piece {
+      after.slot_at(slot).holds(piece) == before.slot_at(slot).holds(piece)
     })
-    and (every key: SlotKey, piece: Piece {
-      if before.slot_at(key).has_joined(piece) { after.slot_at(key).has_joined(piece) }
+    and (every slot: SlotId, piece: Piece {
+      if before.slot_at(slot).has_joined(piece) { after.slot_at(slot).has_joined(piece) }
     })
-    and every key: SlotKey {
-      (key.0 == phone and before.holds_an_addition(key)) or after.has_slot_of(before, key)
+    and every slot: SlotId {
+      (slot.pile.phone == phone and before.holds_an_addition(slot.pile))
+        or after.has_slot_of(before, slot)
     }
 }
 
@@ -364,28 +365,28 @@ spec fn new_marks_are_saved_or_due(
   phone: Phone,
   joins: [Join],
 ) -> Bool {
-  every key: SlotKey, piece: Piece {
-    if before.is_joined(key, piece) {
-      after.is_joined(key, piece)
+  every slot: SlotId, piece: Piece {
+    if before.is_joined(slot, piece) {
+      after.is_joined(slot, piece)
     } else {
-      not after.is_joined(key, piece)
-        or after.is_in_a_book(key, piece)
-        or (key.0 == phone and has_piece(joins, key, piece))
+      not after.is_joined(slot, piece)
+        or after.is_in_a_book(slot, piece)
+        or (slot.pile.phone == phone and has_piece(joins, slot, piece))
     }
   }
 }
 
-pub spec fn has_piece(joins: [Join], key: SlotKey, piece: Piece) -> Bool {
-  any each in joins { each.way.size == key.2 and each.way.get(key.3 - 1) == piece }
+pub spec fn has_piece(joins: [Join], slot: SlotId, piece: Piece) -> Bool {
+  any each in joins {
+    each.way.size == slot.pile.count and each.way.get(slot.index) == piece
+  }
 }
 
 // ## Lemmas
 
 pub proof fn marks_change_little(before: State, after: State, phone: Phone) {
   require piles_keep_their_fragments(before, after, phone)
-  claim every key: SlotKey {
-    after.holds_an_addition(key) == before.holds_an_addition(key)
-  }
+  claim every id: PileId { after.holds_an_addition(id) == before.holds_an_addition(id) }
 
   claim if after.has_same_books(before) { leaves_no_more(before, after, phone) }
   claim every each: Join {

@@ -17,12 +17,18 @@ type BookKey = (Phone, Int)
 fn BookId.key(self) -> BookKey { (@phone, @number) }
 
 // A pile has a row for each part, so that a new fragment doesn't rewrite all of it.
-pub type SlotKey = (Phone, Reference, PartNumber, Int)
+type SlotKey = (Phone, Reference, PartNumber, Int)
 
-pub fn PileId.slot_key(self, index: Size) -> SlotKey { (@phone, @reference, @count, index + 1) }
+fn SlotId.key(self) -> SlotKey { (@pile.phone, @pile.reference, @pile.count, @index + 1) }
 
-pub spec fn PileId.owns(self, key: SlotKey) -> Bool {
-  key.0 == @phone and key.1 == @reference and key.2 == @count and 1 <= key.3 <= @count
+fn phone_in(key: SlotKey) -> Phone {
+  (phone, _, _, _) = key
+  phone
+}
+
+fn slot_with_key(key: SlotKey) -> SlotId {
+  (phone, reference, count, part) = key
+  PileId { phone, reference, count }.slot(part - 1)
 }
 
 // A slot's key, and then a piece's body and its checksum, or -1 if it has none.
@@ -61,8 +67,15 @@ fn PileId.trace_key(self, order: SendOrder) -> TraceKey {
   (@phone, @reference, @count, order.sent, order.slot, order.rank)
 }
 
-fn PileId.sums_key(self, slot: Size, piece: Piece) -> SumsKey {
-  (@phone, @reference, @count, slot, crc.crc32(0, piece.body), piece.checksum else 0)
+fn SlotId.sums_key(self, piece: Piece) -> SumsKey {
+  (
+    @pile.phone,
+    @pile.reference,
+    @pile.count,
+    @index,
+    crc.crc32(0, piece.body),
+    piece.checksum else 0,
+  )
 }
 
 fn with_first_rank(old: (Phone, Reference, PartNumber, Moment, Int)) -> TraceKey? {

@@ -36,9 +36,9 @@ test "a copy that an earlier version let go keeps its rank, and never has two tr
   held = Held { piece: Piece { body: "Ama " }, sent: at(0s), rank: 3 }
   key = with_first_rank((id.phone, 7, 2, at(0s), 0)) else panic("every key can be upgraded")
   state.traces.put(key, Trace { ..trace_of(0, held), rank: 0, long_sum: none })
-  expect state.rank_for(id, state.pile(id), 0, held.piece, at(0s)) == 0
-  expect state.rank_for(id, state.pile(id), 0, Piece { body: "Kofi " }, at(0s)) == 1
+  expect state.rank_for(id.slot(0), state.pile(id), held.piece, at(0s)) == 0
+  expect state.rank_for(id.slot(0), state.pile(id), Piece { body: "Kofi " }, at(0s)) == 1
 
-  state.save_trace(id, 0, held)
+  state.save_trace(id.slot(0), held)
   expect state.traces.all().values() == [trace_of(0, held)]
 }

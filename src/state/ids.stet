@@ -1,4 +1,4 @@
-// What names a phone, and each of its books and piles.
+// What names a phone, and each of its books, piles and slots.
 part of state
 
 // Only the international form is allowed, so that one phone has one spelling.
@@ -13,3 +13,12 @@ fn is_phone(text: Str) -> Bool {
 pub data BookId { phone: Phone, number: Int }
 
 pub data PileId { phone: Phone, reference: Reference, count: PartNumber }
+
+// A pile has a slot for each part. `index` counts them from 0, as `Pile.slots` does.
+pub data SlotId { pile: PileId, index: Size }
+
+pub fn PileId.slot(self, index: Size) -> SlotId { SlotId { pile: self, index } }
+
+pub fn PileId.closing_slot(self) -> SlotId { @slot(@count - 1) }
+
+pub spec fn PileId.owns(self, slot: SlotId) -> Bool { slot.pile == self and slot.index < @count }

@@ -1,7 +1,7 @@
 // What the claims say about the saved data. None of this is built.
 part of state
 
-pub spec fn State.slot_at(self, key: SlotKey) -> Slot { @slots.row(key) else Slot {} }
+pub spec fn State.slot_at(self, slot: SlotId) -> Slot { @slots.row(slot.key()) else Slot {} }
 
 pub spec fn State.book_at(self, id: BookId) -> Book? { @books.row(id.key()) }
 
@@ -9,7 +9,7 @@ pub spec fn State.book_at(self, id: BookId) -> Book? { @books.row(id.key()) }
 pub spec fn State.parts(self, id: PileId) -> [[Piece]] {
   claim result.size == id.count
   claim every index in 0..id.count {
-    result[index] == @slot_at(id.slot_key(index)).copies.map(held => held.piece)
+    result[index] == @slot_at(id.slot(index)).copies.map(held => held.piece)
   }
 
   range_list(0, id.count).map(index => @pieces_at(id, index))
@@ -17,37 +17,33 @@ pub spec fn State.parts(self, id: PileId) -> [[Piece]] {
 
 spec fn State.pieces_at(self, id: PileId, index: Int) -> [Piece] {
   if index < 0 or index >= id.count { return [] }
-  @slot_at(id.slot_key(index)).copies.map(held => held.piece)
+  @slot_at(id.slot(index)).copies.map(held => held.piece)
 }
 
-// Whether the slot's pile holds an addition's closing fragment.
-pub spec fn State.holds_an_addition(self, key: SlotKey) -> Bool {
-  any other: SlotKey, closing: Piece {
-    other.0 == key.0
-      and other.1 == key.1
-      and other.2 == key.2
-      and closing.base is not none
-      and @slot_at(other).holds(closing)
+// Whether the pile holds an addition's closing fragment.
+pub spec fn State.holds_an_addition(self, id: PileId) -> Bool {
+  any slot: SlotId, closing: Piece {
+    slot.pile == id and closing.base is not none and @slot_at(slot).holds(closing)
   }
 }
 
-pub spec fn State.has_slot_of(self, earlier: State, key: SlotKey) -> Bool {
-  @slot_at(key) == earlier.slot_at(key)
-    and every piece: Piece { @is_joined(key, piece) == earlier.is_joined(key, piece) }
+pub spec fn State.has_slot_of(self, earlier: State, slot: SlotId) -> Bool {
+  @slot_at(slot) == earlier.slot_at(slot)
+    and every piece: Piece { @is_joined(slot, piece) == earlier.is_joined(slot, piece) }
 }
 
 // Whether a piece is marked as being in a book, in its slot or after leaving it.
-pub spec fn State.is_joined(self, key: SlotKey, piece: Piece) -> Bool {
-  @slot_at(key).has_joined(piece) or @is_retired(key, piece)
+pub spec fn State.is_joined(self, slot: SlotId, piece: Piece) -> Bool {
+  @slot_at(slot).has_joined(piece) or @is_retired(slot, piece)
 }
 
-spec fn State.is_retired(self, key: SlotKey, piece: Piece) -> Bool {
-  base = piece.base else return @retired.row(piece_key(key, piece)) is not none
-  @retired_additions.row(addition_key(piece_key(key, piece), base)) is not none
+spec fn State.is_retired(self, slot: SlotId, piece: Piece) -> Bool {
+  base = piece.base else return @retired.row(piece_key(slot.key(), piece)) is not none
+  @retired_additions.row(addition_key(piece_key(slot.key(), piece), base)) is not none
 }
 
-pub spec fn State.is_pending(self, key: SlotKey, piece: Piece) -> Bool {
-  @slot_at(key).holds(piece) and not @is_joined(key, piece)
+pub spec fn State.is_pending(self, slot: SlotId, piece: Piece) -> Bool {
+  @slot_at(slot).holds(piece) and not @is_joined(slot, piece)
 }
 
 // Whether a book has this way's checksum and text. An addition's text follows that of one of the
@@ -70,19 +66,21 @@ pub spec fn State.has_book_of(self, phone: Phone, way: [Piece]) -> Bool {
 }
 
 // Whether one of the phone's books has this piece as this part.
-pub spec fn State.is_in_a_book(self, key: SlotKey, piece: Piece) -> Bool {
+pub spec fn State.is_in_a_book(self, slot: SlotId, piece: Piece) -> Bool {
   any way: List<Piece> {
-    way.size == key.2 and way.get(key.3 - 1) == piece and @has_book_of(key.0, way)
+    way.size == slot.pile.count
+      and way.get(slot.index) == piece
+      and @has_book_of(slot.pile.phone, way)
   }
 }
 
 // Whether every mark is kept, and each new one is on a piece of a saved book.
 pub spec fn new_marks_are_in_books(before: State, after: State) -> Bool {
-  every key: SlotKey, piece: Piece {
-    if before.is_joined(key, piece) {
-      after.is_joined(key, piece)
+  every slot: SlotId, piece: Piece {
+    if before.is_joined(slot, piece) {
+      after.is_joined(slot, piece)
     } else {
-      not after.is_joined(key, piece) or after.is_in_a_book(key, piece)
+      not after.is_joined(slot, piece) or after.is_in_a_book(slot, piece)
     }
   }
 }

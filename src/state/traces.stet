@@ -9,24 +9,24 @@ TraceIndexes is store.Indexes<TraceKey, Trace> {
   }
 }
 
-pub fn State.save_trace(edit self, id: PileId, index: Size, held: Held) {
+pub fn State.save_trace(edit self, slot: SlotId, held: Held) {
   // A copy that was passed again has a trace already, and an older one may have another rank.
-  if @trace_of_copy(id, index, held.piece, held.sent) is some(earlier) {
-    @traces.remove(id.trace_key(earlier.order()))
+  if @trace_of_copy(slot, held.piece, held.sent) is some(earlier) {
+    @traces.remove(slot.pile.trace_key(earlier.order()))
   }
 
-  @traces.put(id.trace_key(held.order(index)), trace_of(index, held))
+  @traces.put(slot.pile.trace_key(held.order(slot.index)), trace_of(slot.index, held))
 }
 
-fn State.trace_of_copy(self, id: PileId, index: Size, piece: Piece, sent: Moment) -> Trace? {
-  tied = (id.phone, id.reference, id.count, sent)
-  traces = @traces.all_with_key(it => it.piece, id.sums_key(index, piece)).under(tied).values()
+fn State.trace_of_copy(self, slot: SlotId, piece: Piece, sent: Moment) -> Trace? {
+  tied = (slot.pile.phone, slot.pile.reference, slot.pile.count, sent)
+  traces = @traces.all_with_key(it => it.piece, slot.sums_key(piece)).under(tied).values()
   traces.first_where(trace => trace.is_of(piece))
 }
 
 // Returns the traces of all of a piece's copies.
-fn State.traces_of(self, id: PileId, index: Size, piece: Piece) -> List<Trace> {
-  traces = @traces.all_with_key(it => it.piece, id.sums_key(index, piece)).values()
+fn State.traces_of(self, slot: SlotId, piece: Piece) -> List<Trace> {
+  traces = @traces.all_with_key(it => it.piece, slot.sums_key(piece)).values()
   traces.filter(trace => trace.is_of(piece))
 }
 
@@ -35,7 +35,7 @@ fn State.traces_of(self, id: PileId, index: Size, piece: Piece) -> List<Trace> {
 pub fn State.drop_traces(edit self, id: PileId, pile: Pile, cutoff: Moment?) {
   for index, slot in pile.slots {
     for piece in slot.pending_pieces() {
-      for trace in @traces_of(id, index, piece) {
+      for trace in @traces_of(id.slot(index), piece) {
         if cutoff is some(time) and trace.sent >= time { continue }
         @traces.remove(id.trace_key(trace.order()))
       }
@@ -45,19 +45,12 @@ pub fn State.drop_traces(edit self, id: PileId, pile: Pile, cutoff: Moment?) {
 
 // Returns the rank of a copy that's arriving. It goes after the others with its time and part
 // number, unless it's one of them that was let go.
-pub fn State.rank_for(
-  self,
-  id: PileId,
-  pile: Pile,
-  index: Size,
-  piece: Piece,
-  sent: Moment,
-) -> Int {
-  if @trace_of_copy(id, index, piece, sent) is some(trace) { return trace.rank }
+pub fn State.rank_for(self, slot: SlotId, pile: Pile, piece: Piece, sent: Moment) -> Int {
+  if @trace_of_copy(slot, piece, sent) is some(trace) { return trace.rank }
 
-  tied = (id.phone, id.reference, id.count, sent, index)
+  tied = (slot.pile.phone, slot.pile.reference, slot.pile.count, sent, slot.index)
   ranks = @traces.all().under(tied).reversed().limit(1).values().map(trace => trace.rank)
-    + pile.slots[index].copies.filter(held => held.sent == sent).map(held => held.rank)
+    + pile.slots[slot.index].copies.filter(held => held.sent == sent).map(held => held.rank)
   (ranks.max() else 0) + 1
 }
 
@@ -78,7 +71,7 @@ fn State.has_book_in(self, id: PileId, checksum: u32) -> Bool {
   key = (id.phone, id.reference, id.count, checksum)
   @retired.count_by(it => it.closing, key) > 0
     or @retired_additions.count_by(it => it.closing, key) > 0
-    or @slots.read(id.slot_key(id.count - 1), slot => slot.closes_a_book(checksum)) == true
+    or @slots.read(id.closing_slot().key(), slot => slot.closes_a_book(checksum)) == true
 }
 
 // Returns the traces on each side of each copy that's held, or is of one of the way's pending
@@ -91,7 +84,7 @@ fn State.traces_near(self, id: PileId, pile: Pile, way: [Piece]) -> List<Trace> 
   var keys = @gaps_with_held(id, pile)
   for index, piece in way {
     if pile.slots[index].has_joined(piece) { continue }
-    keys += @traces_of(id, index, piece).map(trace => id.trace_key(trace.order()))
+    keys += @traces_of(id.slot(index), piece).map(trace => id.trace_key(trace.order()))
   }
 
   keys.sort()

@@ -4,7 +4,7 @@ part of state
 data Waiting { ways: List<List<Piece>> }
 
 pub fn State.has_pending_addition(self, id: PileId) -> Bool {
-  @slots.read(id.slot_key(id.count - 1), slot => {
+  @slots.read(id.closing_slot().key(), slot => {
     slot.copies.any(held => not held.is_joined and held.piece.base is not none)
   }) == true
 }
