@@ -13,9 +13,11 @@ fn is_phone(text: Str) -> Bool {
 pub data BookId { phone: Phone, number: Int }
 
 pub data PileId { phone: Phone, reference: Reference, count: PartNumber }
+pub PileId is Ordered
 
 // A pile has a slot for each part. `index` counts them from 0, as `Pile.slots` does.
 pub data SlotId { pile: PileId, index: Size }
+pub SlotId is Ordered
 
 pub fn PileId.slot(self, index: Size) -> SlotId { SlotId { pile: self, index } }
 

@@ -109,8 +109,8 @@ pub fn State.has_joined(self, slot: SlotId, piece: Piece) -> Bool {
   claim result == @is_joined(slot, piece)
 
   if @slots.get(slot.key()) is some(saved) and saved.has_joined(piece) { return true }
-  base = piece.base else return @retired.has(piece_key(slot.key(), piece))
-  @retired_additions.has(addition_key(piece_key(slot.key(), piece), base))
+  base = piece.base else return @retired.has(slot.piece_key(piece))
+  @retired_additions.has(slot.addition_key(piece, base))
 }
 
 pub fn State.save_pile(edit self, id: PileId, pile: Pile) {
@@ -176,6 +176,6 @@ fn State.save_slot(edit self, slot: SlotId, contents: Slot) {
 }
 
 fn State.retire(edit self, slot: SlotId, piece: Piece) {
-  base = piece.base else return @retired.put(piece_key(slot.key(), piece), ())
-  @retired_additions.put(addition_key(piece_key(slot.key(), piece), base), ())
+  base = piece.base else return @retired.put(slot.piece_key(piece), ())
+  @retired_additions.put(slot.addition_key(piece, base), ())
 }

@@ -38,8 +38,8 @@ pub spec fn State.is_joined(self, slot: SlotId, piece: Piece) -> Bool {
 }
 
 spec fn State.is_retired(self, slot: SlotId, piece: Piece) -> Bool {
-  base = piece.base else return @retired.row(piece_key(slot.key(), piece)) is not none
-  @retired_additions.row(addition_key(piece_key(slot.key(), piece), base)) is not none
+  base = piece.base else return @retired.row(slot.piece_key(piece)) is not none
+  @retired_additions.row(slot.addition_key(piece, base)) is not none
 }
 
 pub spec fn State.is_pending(self, slot: SlotId, piece: Piece) -> Bool {

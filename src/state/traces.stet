@@ -1,12 +1,17 @@
 // Saves a trace of each copy that a slot lets go, and reads those back as a pile's history.
 part of state
 
-data TraceIndexes { piece: store.Index<SumsKey> }
+// `piece` finds a piece's traces by its slot, the CRC-32 of its body, and its checksum.
+data TraceIndexes { piece: store.Index<(SlotId, u32, Int)> }
 
 TraceIndexes is store.Indexes<TraceKey, Trace> {
   fn add_keys(edit self, key: TraceKey, trace: Trace) {
-    @piece.add((key.0, key.1, key.2, key.4, trace.body_sum, trace.checksum else 0))
+    @piece.add((slot_of_trace(key), trace.body_sum, checksum_in_key(trace.checksum)))
   }
+}
+
+fn SlotId.sums_key(self, piece: Piece) -> (SlotId, u32, Int) {
+  (self, crc.crc32(0, piece.body), checksum_in_key(piece.checksum))
 }
 
 pub fn State.save_trace(edit self, slot: SlotId, held: Held) {
@@ -19,7 +24,7 @@ pub fn State.save_trace(edit self, slot: SlotId, held: Held) {
 }
 
 fn State.trace_of_copy(self, slot: SlotId, piece: Piece, sent: Moment) -> Trace? {
-  tied = (slot.pile.phone, slot.pile.reference, slot.pile.count, sent)
+  tied = slot.tie_key(sent)
   traces = @traces.all_with_key(it => it.piece, slot.sums_key(piece)).under(tied).values()
   traces.first_where(trace => trace.is_of(piece))
 }
@@ -48,7 +53,7 @@ pub fn State.drop_traces(edit self, id: PileId, pile: Pile, cutoff: Moment?) {
 pub fn State.rank_for(self, slot: SlotId, pile: Pile, piece: Piece, sent: Moment) -> Int {
   if @trace_of_copy(slot, piece, sent) is some(trace) { return trace.rank }
 
-  tied = (slot.pile.phone, slot.pile.reference, slot.pile.count, sent, slot.index)
+  tied = slot.tie_key(sent)
   ranks = @traces.all().under(tied).reversed().limit(1).values().map(trace => trace.rank)
     + pile.slots[slot.index].copies.filter(held => held.sent == sent).map(held => held.rank)
   (ranks.max() else 0) + 1
@@ -68,7 +73,7 @@ pub fn State.history(self, id: PileId, pile: Pile, way: [Piece] = []) -> History
 }
 
 fn State.has_book_in(self, id: PileId, checksum: u32) -> Bool {
-  key = (id.phone, id.reference, id.count, checksum)
+  key = (id, checksum)
   @retired.count_by(it => it.closing, key) > 0
     or @retired_additions.count_by(it => it.closing, key) > 0
     or @slots.read(id.closing_slot().key(), slot => slot.closes_a_book(checksum)) == true
@@ -78,7 +83,7 @@ fn State.has_book_in(self, id: PileId, checksum: u32) -> Bool {
 // pieces, as far as its burst could reach. The rest aren't read, so a long history doesn't slow a
 // pile down.
 fn State.traces_near(self, id: PileId, pile: Pile, way: [Piece]) -> List<Trace> {
-  prefix = (id.phone, id.reference, id.count)
+  prefix = id.key()
   if @traces.count_under(prefix) == 0 { return [] }
 
   var keys = @gaps_with_held(id, pile)
@@ -115,7 +120,7 @@ fn State.gaps_with_held(self, id: PileId, pile: Pile) -> List<TraceKey> {
 
     key = id.trace_key(order)
     keys.push(key)
-    next = @traces.all().under((id.phone, id.reference, id.count)).from(key).limit(1).values()
+    next = @traces.all().under(id.key()).from(key).limit(1).values()
     if next.is_empty() { break }
     gap_end = next[0].order()
   }

@@ -10,12 +10,12 @@ pub fn State.has_pending_addition(self, id: PileId) -> Bool {
 }
 
 pub fn State.waiting_ways(self, id: PileId) -> List<List<Piece>> {
-  @waiting.get((id.phone, id.reference, id.count))?.ways else []
+  @waiting.get(id.key())?.ways else []
 }
 
 pub fn State.add_waiting(edit self, id: PileId, ways: [List<Piece>]) {
   if ways.is_empty() { return }
-  @waiting.put((id.phone, id.reference, id.count), Waiting { ways: @waiting_ways(id) + ways })
+  @waiting.put(id.key(), Waiting { ways: @waiting_ways(id) + ways })
 }
 
 // Forgets the ways that have been joined, or have lost a piece to a DROP.
@@ -27,6 +27,5 @@ fn State.forget_finished_ways(edit self, id: PileId, pile: Pile) {
   )
   if ways.size == size_before { return }
 
-  key = (id.phone, id.reference, id.count)
-  if ways.is_empty() { @waiting.remove(key) } else { @waiting.put(key, Waiting { ways }) }
+  if ways.is_empty() { @waiting.remove(id.key()) } else { @waiting.put(id.key(), Waiting { ways }) }
 }
