@@ -4,7 +4,7 @@ part state/ids
 part state/keys
 part state/newest
 part state/piles
-part state/terms
+part state/retired, state/terms
 part state/traces
 part state/waiting
 
@@ -19,27 +19,9 @@ import ./pile { Held, Pile, SendOrder, Slot }
 import ./rejection { Rejection }
 import ./ways { bodies, parts_of }
 
-data RetiredIndexes { closing: store.Index<(PileId, u32)> }
-
-RetiredIndexes is store.Indexes<PieceKey, ()> {
-  fn add_keys(edit self, key: PieceKey, _row: ()) {
-    if book_closed_by(key) is some(book) { @closing.add(book) }
-  }
-}
-
-RetiredIndexes is store.Indexes<AdditionKey, ()> {
-  fn add_keys(edit self, key: AdditionKey, _row: ()) {
-    if book_closed_by(without_base(key)) is some(book) { @closing.add(book) }
-  }
-}
-
 pub type State {
   slots: store.Table<SlotKey, Slot, store.InMemory, SlotIndexes> = store.Table(),
-
-  // The joined pieces that their slots have had no room for. A phone repeats a part of all the
-  // uploads that it has kept, and the old ones would otherwise fill the slot as if they were new.
-  retired: store.Table<PieceKey, (), store.InMemory, RetiredIndexes> = store.Table(),
-  retired_additions: store.Table<AdditionKey, (), store.InMemory, RetiredIndexes> = store.Table(),
+  retired: Retired = Retired {},
 
   // Only a DROP removes these, since a fragment that was sent with one may arrive however late.
   traces: store.Table<TraceKey, Trace, store.InMemory, TraceIndexes> = store.Table(),
@@ -50,7 +32,10 @@ pub type State {
   books: store.Table<BookKey, Book, store.InMemory, BookIndexes> = store.Table(),
 }
 
-pub State is store.Tables { traces as store.key_version(2, by: with_first_rank) }
+pub State is store.Tables {
+  retired as store.flat
+  traces as store.key_version(2, by: with_first_rank)
+}
 
 pub const database = saved_state.Database<State>.new()
 

@@ -109,8 +109,7 @@ pub fn State.has_joined(self, slot: SlotId, piece: Piece) -> Bool {
   claim result == @is_joined(slot, piece)
 
   if @slots.get(slot.key()) is some(saved) and saved.has_joined(piece) { return true }
-  base = piece.base else return @retired.has(slot.piece_key(piece))
-  @retired_additions.has(slot.addition_key(piece, base))
+  @retired.has(slot, piece)
 }
 
 pub fn State.save_pile(edit self, id: PileId, pile: Pile) {
@@ -162,10 +161,10 @@ fn State.save_slot(edit self, slot: SlotId, contents: Slot) {
 
   for at, held in saved.copies {
     invariant every done in saved.copies[..at] {
-      if done.is_joined and not contents.has_joined(done.piece) { @is_retired(slot, done.piece) }
+      if done.is_joined and not contents.has_joined(done.piece) { @retired.holds(slot, done.piece) }
     }
 
-    if held.is_joined and not contents.has_joined(held.piece) { @retire(slot, held.piece) }
+    if held.is_joined and not contents.has_joined(held.piece) { @retired.add(slot, held.piece) }
   }
 
   if contents.copies.is_empty() {
@@ -173,9 +172,4 @@ fn State.save_slot(edit self, slot: SlotId, contents: Slot) {
   } else {
     @slots.put(slot.key(), contents)
   }
-}
-
-fn State.retire(edit self, slot: SlotId, piece: Piece) {
-  base = piece.base else return @retired.put(slot.piece_key(piece), ())
-  @retired_additions.put(slot.addition_key(piece, base), ())
 }

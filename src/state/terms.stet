@@ -34,12 +34,7 @@ pub spec fn State.has_slot_of(self, earlier: State, slot: SlotId) -> Bool {
 
 // Whether a piece is marked as being in a book, in its slot or after leaving it.
 pub spec fn State.is_joined(self, slot: SlotId, piece: Piece) -> Bool {
-  @slot_at(slot).has_joined(piece) or @is_retired(slot, piece)
-}
-
-spec fn State.is_retired(self, slot: SlotId, piece: Piece) -> Bool {
-  base = piece.base else return @retired.row(slot.piece_key(piece)) is not none
-  @retired_additions.row(slot.addition_key(piece, base)) is not none
+  @slot_at(slot).has_joined(piece) or @retired.holds(slot, piece)
 }
 
 pub spec fn State.is_pending(self, slot: SlotId, piece: Piece) -> Bool {
@@ -153,9 +148,7 @@ pub spec fn State.is_at_a_quota(self, phone: Phone) -> Bool {
 }
 
 pub spec fn State.has_piles_of(self, earlier: State) -> Bool {
-  identical(@slots, earlier.slots)
-    and identical(@retired, earlier.retired)
-    and identical(@retired_additions, earlier.retired_additions)
+  identical(@slots, earlier.slots) and identical(@retired, earlier.retired)
 }
 
 pub spec fn State.has_traces_of(self, earlier: State) -> Bool { identical(@traces, earlier.traces) }

@@ -73,9 +73,7 @@ pub fn State.history(self, id: PileId, pile: Pile, way: [Piece] = []) -> History
 }
 
 fn State.has_book_in(self, id: PileId, checksum: u32) -> Bool {
-  key = (id, checksum)
-  @retired.count_by(it => it.closing, key) > 0
-    or @retired_additions.count_by(it => it.closing, key) > 0
+  @retired.closes_a_book(id, checksum)
     or @slots.read(id.closing_slot().key(), slot => slot.closes_a_book(checksum)) == true
 }
 
