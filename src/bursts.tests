@@ -1,10 +1,13 @@
 import ./helpers { at }
-import ./pile { Slot }
+import ./pile { Held, Reserved, Slot }
 
 // Takes each fragment's part number and time, and returns the part numbers in each burst.
 fn parts_by_burst(arrivals: [(Int, Duration)]) -> List<List<Int>> {
   var pile = Pile { slots: List.filled(5, Slot {}) }
-  for (part, sent) in arrivals { _ = pile.slots[part - 1].add(Piece { body: "" }, at(sent)) }
+  for (part, sent) in arrivals {
+    _ = pile.slots[part - 1].add(Held { piece: Piece { body: "" }, sent: at(sent) }, Reserved {})
+  }
+
   split(pile, History {}).map(burst => burst.places.map(place => place.slot + 1))
 }
 

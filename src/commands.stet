@@ -1,7 +1,7 @@
 // The commands that write. Each edits a draft of the State, which is discarded if it's rejected.
 import ./fragment { Fragment, Piece }
 import ./pending
-import ./pile { soft_copy_limit, Pile }
+import ./pile { Held, Pile, Reserved, soft_copy_limit }
 import ./protocol { Command }
 import ./rejection { Rejection }
 import ./rounds
@@ -173,9 +173,9 @@ fn take_fragment(edit state: State, slot: SlotId, piece: Piece, sent: Moment) ->
   var pile = state.pile(id)
   is_known = state.has_joined(slot, piece)
   can_stay = is_known or pile.slots[slot.index].can_keep_pending(piece)
-  (in_use, needed) = copies_to_keep(state, slot, pile)
-  rank = state.rank_for(slot, pile, piece, sent)
-  let_go = pile.slots[slot.index].add(piece, sent, is_known, in_use, needed, rank)
+  arrival = Held { piece, sent, is_joined: is_known, rank: state.rank_for(slot, pile, piece, sent) }
+  reserved = reserved_copies(state, slot, pile)
+  let_go = pile.slots[slot.index].add(arrival, reserved)
   if let_go is some(held) { state.save_trace(slot, held) }
 
   joins = rounds.join_pile(edit state, id, pile)
@@ -193,13 +193,13 @@ fn take_fragment(edit state: State, slot: SlotId, piece: Piece, sent: Moment) ->
   "OK joined {numbers.map(number => "{number}").join(" ")}"
 }
 
-// Returns the positions of a slot's copies that pending uploads are counting on, and of those that
-// a waiting addition can't do without. That takes time to work out, and only matters if one has to
-// go.
-fn copies_to_keep(state: State, slot: SlotId, pile: Pile) -> (List<Size>, List<Size>) {
-  if pile.slots[slot.index].copies.size < soft_copy_limit { return ([], []) }
+// These take time to work out, and only matter if a copy has to go.
+fn reserved_copies(state: State, slot: SlotId, pile: Pile) -> Reserved {
+  contents = pile.slots[slot.index]
+  if contents.copies.size < soft_copy_limit { return Reserved {} }
 
-  needed = state.waiting_ways(slot.pile)
-    .filter_map(way => pile.slots[slot.index].only_copy_of(way[slot.index]))
-  (pending.copies_in_use(pile, state.history(slot.pile, pile), slot.index), needed)
+  Reserved {
+    in_use: pending.copies_in_use(pile, state.history(slot.pile, pile), slot.index),
+    needed: state.waiting_ways(slot.pile).filter_map(way => contents.only_copy_of(way[slot.index])),
+  }
 }

@@ -1,13 +1,13 @@
 import ./fragment
 import ./helpers { at, pages, upload }
-import ./pile { soft_copy_limit, Slot }
+import ./pile { Held, Reserved, Slot, soft_copy_limit }
 
 fn empty_pile(count: Size) -> Pile { Pile { slots: List.filled(count, Slot {}) } }
 
 // Returns the books that the text completes.
 fn deliver(edit pile: Pile, sent: Duration, text: Str) -> List<Text> {
   parsed = fragment.parse(text) else panic("not a fragment")
-  _ = pile.slots[parsed.part - 1].add(parsed.piece, at(sent))
+  _ = pile.slots[parsed.part - 1].add(Held { piece: parsed.piece, sent: at(sent) }, Reserved {})
   joins = join_books(edit pile, Bases {}, [], (_, _) => History {})
   joins.map(each => each.book(none).text)
 }

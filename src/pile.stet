@@ -135,52 +135,52 @@ pub fn Slot.can_keep_pending(self, piece: Piece) -> Bool {
   others.size < max_pending
 }
 
-// Holds a fragment, unless the gateway has passed this very one before. `was_joined` says that its
-// piece is in a book, which the slot can't tell once that piece has left it. `in_use` has the
-// positions of the copies that pending uploads are counting on, and `needed` has those that must
-// stay even if the slot has to grow. Returns the copy that was let go to make room, if any.
-pub fn Slot.add(
-  edit self,
-  piece: Piece,
-  sent: Moment,
-  was_joined: Bool = false,
-  in_use: [Size] = [],
-  needed: [Size] = [],
-  rank: Int = 0,
-) -> Held? {
+// The positions of the copies that a full slot should hold on to.
+pub data Reserved {
+  in_use: List<Size> = [],  // Pending uploads are counting on these, so they go last.
+  needed: List<Size> = [],  // Waiting additions need these, so they stay even if the slot grows.
+}
+
+// Holds a copy, unless the gateway has passed this very one before. It has to be marked if its
+// piece is in a book, which the slot can't tell once that piece has left it. Returns the copy that
+// was let go to make room, if any.
+pub fn Slot.add(edit self, arrival: Held, reserved: Reserved) -> Held? {
   // Making room never loses a piece that isn't in a book yet, whether it's old or new, or leaves
   // only an earlier copy of it.
   claim every held in old @copies { held.is_joined or @holds_since(held.piece, held.sent) }
-  claim @holds_since(piece, sent)
+  claim @holds_since(arrival.piece, arrival.sent)
 
   // Nothing is made up, and nothing comes to count as joined unless it's already in a book.
   claim every other: Piece {
-    if @holds(other) { other == piece or (old self).holds(other) }
+    if @holds(other) { other == arrival.piece or (old self).holds(other) }
   }
 
   claim every other: Piece {
     if @has_joined(other) {
-      (old self).has_joined(other) or (was_joined and other == piece)
+      (old self).has_joined(other) or (arrival.is_joined and other == arrival.piece)
     }
   }
 
   // So a pending piece stays pending.
   claim every other: Piece {
-    if (old self).is_pending(other) and not (was_joined and other == piece) { @is_pending(other) }
+    if (old self).is_pending(other) and not (arrival.is_joined and other == arrival.piece) {
+      @is_pending(other)
+    }
   }
 
-  if @copies.any(held => held.piece == piece and held.sent == sent) { return none }
+  if @copies.any(held => held.piece == arrival.piece and held.sent == arrival.sent) { return none }
 
-  is_joined = was_joined or @has_joined(piece)
-  @copies.push(Held { piece, sent, is_joined, rank })
+  is_joined = arrival.is_joined or @has_joined(arrival.piece)
+  @copies.push(Held { ..arrival, is_joined })
   if @copies.size <= soft_copy_limit { return none }
 
   // A book's copy goes first, then a stray's, and a pending upload's last.
   newest = @copies.size - 1
   pending = List.filled_by(newest, at => Size(at)).filter(at => not @copies[at].is_joined)
-  kept = needed + [newest]
-  spare =
-    @first_spare(in_use + pending + kept) else @first_spare(in_use + kept) else @first_spare(kept)
+  kept = reserved.needed + [newest]
+  spare = @first_spare(reserved.in_use + pending + kept)
+    else @first_spare(reserved.in_use + kept)
+    else @first_spare(kept)
   @copies.remove(try spare)
 }
 
