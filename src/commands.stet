@@ -151,8 +151,7 @@ fn drop_pile(edit state: State, id: PileId, cutoff: Moment?) -> Text {
   claim if succeeds { new_marks_are_in_books(old state, state) }
   claim if succeeds { is_dropped(old state, state, id, cutoff) }
 
-  rounds.remember_waiting(edit state, id)
-  var pile = state.pile(id), dropped = 0
+  var pile = state.pile_to_edit(id), dropped = 0
   state.drop_traces(id, pile, cutoff)
   for edit slot in pile.slots { dropped += slot.drop_pending(cutoff) }
   state.save_pile(id, pile)
@@ -169,8 +168,7 @@ fn take_fragment(edit state: State, slot: SlotId, piece: Piece, sent: Moment) ->
 
   id = slot.pile
   spec start = state
-  rounds.remember_waiting(edit state, id)
-  var pile = state.pile(id)
+  var pile = state.pile_to_edit(id)
   is_known = state.has_joined(slot, piece)
   can_stay = is_known or pile.slots[slot.index].can_keep_pending(piece)
   arrival = Held { piece, sent, is_joined: is_known, rank: state.rank_for(slot, pile, piece, sent) }

@@ -130,15 +130,13 @@ pub fn save_copy(edit state: State, phone: Phone, book: Book) -> Int {
 
   claim if succeeds { leaves_no_more(old state, state, phone) }
 
-  is_new_base = state.base(phone, book.checksum) is none
-  if is_new_base { remember_waiting_for(edit state, phone, book.checksum) }
-  number = state.add_book(phone, book)
-  if is_new_base {
+  added = state.add_book(phone, book)
+  if added.is_new_base {
     joins = join_additions(edit state, phone, [book.checksum])
     _ = save_with_additions(edit state, phone, joins)
   }
 
-  number
+  added.number
 }
 
 // Returns the checksums that the phone had no book for until now.
@@ -166,12 +164,10 @@ fn save_books(
     invariant state.has_piles_of(start) and adds_rightly(start, state, phone)
 
     book = each.book(each.base.map(number => state.book(BookId { phone, number })))
-    if state.base(phone, book.checksum) is none {
-      new_checksums.push(book.checksum)
-      remember_waiting_for(edit state, phone, book.checksum)
-    }
-
-    numbers.push(state.add_book(phone, book))
+    checksum = book.checksum
+    added = state.add_book(phone, book)
+    numbers.push(added.number)
+    if added.is_new_base { new_checksums.push(checksum) }
   }
 
   new_checksums
@@ -232,22 +228,6 @@ fn join_saved_pile(edit state: State, id: PileId) -> List<Join> {
 
   if state.lacks_a_part(id) { return [] }  // This is much quicker than reading the pile.
   join_pile(edit state, id, state.pile(id))
-}
-
-// Saves the ways of the additions that PENDING would list as waiting. What a search of a large pile
-// finds depends on all that's in it, and on which bases are saved, so this has to come before any
-// change to those.
-pub fn remember_waiting(edit state: State, id: PileId) {
-  if not state.has_pending_addition(id) or state.lacks_a_part(id) { return }
-
-  pile = state.pile(id)
-  bases = state.bases(id.phone, pile)
-  ways = stalled.new_waiting_ways(pile, state.history(id, pile), bases, state.waiting_ways(id))
-  state.add_waiting(id, ways)
-}
-
-fn remember_waiting_for(edit state: State, phone: Phone, base: u32) {
-  for id in state.piles_adding_to(phone, [base]) { remember_waiting(edit state, id) }
 }
 
 // ## What the claims say

@@ -17,6 +17,7 @@ import ./fragment { PartNumber, Piece, Reference }
 import ./history { History, Trace, trace_of }
 import ./pile { Held, Pile, SendOrder, Slot }
 import ./rejection { Rejection }
+import ./stalled
 import ./ways { bodies, parts_of }
 
 pub type State {

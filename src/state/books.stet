@@ -12,9 +12,21 @@ BookIndexes is store.Indexes<BookKey, Book> {
   }
 }
 
+// A book is a new base if the phone had none with its checksum until now.
+pub data Added { number: Int, is_new_base: Bool }
+
+pub fn State.add_book(edit self, phone: Phone, take book: Book) -> Added {
+  is_new_base = @base(phone, book.checksum) is none
+  if is_new_base {
+    for id in @piles_adding_to(phone, [book.checksum]) { @save_waiting_ways(id) }
+  }
+
+  Added { number: @save_book(phone, book), is_new_base }
+}
+
 // Returns the book's number. A book that the phone already has keeps the one that it had, and
 // takes the later of the two times.
-pub fn State.add_book(edit self, phone: Phone, take book: Book) -> Int {
+fn State.save_book(edit self, phone: Phone, take book: Book) -> Int {
   claim if fails { @is_at_a_quota(phone) }
   claim @has_piles_of(old self) and @has_books_of(old self)
   claim if succeeds {
@@ -86,7 +98,7 @@ pub fn State.bases(self, phone: Phone, pile: Pile) -> Bases {
 }
 
 // Returns none if none of the phone's books has this checksum.
-pub fn State.base(self, phone: Phone, checksum: u32) -> Base? {
+fn State.base(self, phone: Phone, checksum: u32) -> Base? {
   claim @has_base(phone, checksum, result)
 
   keys = @books.all_with_key(it => it.checksum, (phone, checksum)).keys()

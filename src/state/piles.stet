@@ -37,6 +37,12 @@ pub fn State.pile(self, id: PileId) -> Pile {
   Pile { slots: List.filled_by(id.count, index => @slots.get(id.slot(index).key()) else Slot {}) }
 }
 
+// Returns a pile for a command to add fragments to, or drop them from, and then save.
+pub fn State.pile_to_edit(edit self, id: PileId) -> Pile {
+  @save_waiting_ways(id)
+  @pile(id)
+}
+
 // Returns the phone's piles that have a pending fragment, in order of reference and part count.
 pub fn State.pending_piles(self, phone: Phone) -> List<PileId> {
   claim result.all_distinct(id => id) and every id in result { id.phone == phone }
