@@ -1,21 +1,21 @@
 // What's pending in a pile: its uploads, the strays that belong to none, and the parts to ask for.
 import ./bases { Bases }
-import ./bursts { has_only_strays }
+import ./bursts { Burst, has_only_strays }
 import ./fragment { PartNumber }
 import ./history { History }
 import ./pile { Pile }
 import ./repeats { is_rising }
 import ./search { Source }
 import ./stalled { Stalled }
-import ./uploads { Upload }
+import ./uploads
 
 // The pending fragments of a burst that ends a book. They're most likely left over from that book,
 // as a garbled copy is, so nothing is asked for on their account.
 pub data Strays { began: Moment, parts: List<PartNumber> }
 
-pub fn strays(pile: Pile, history: History) -> List<Strays> {
+pub fn strays(pile: Pile, held_bursts: [Burst]) -> List<Strays> {
   var found = List<Strays>()
-  for burst in bursts.split(pile, history) {
+  for burst in held_bursts {
     if not burst.ends_a_book { continue }
     pending = burst.places.filter(place => not pile.held(place).is_joined)
     first = pending.first() else continue
@@ -24,13 +24,6 @@ pub fn strays(pile: Pile, history: History) -> List<Strays> {
   }
 
   found
-}
-
-// Returns the uploads that aren't joined yet, earliest first, apart from the stalled additions.
-pub fn unfinished_uploads(pile: Pile, history: History, additions: [Stalled]) -> List<Upload> {
-  claim if has_only_strays(pile, bursts.split(pile, history)) { result.is_empty() }
-
-  stalled.other_uploads(pile, bursts.split(pile, history), additions)
 }
 
 // A stalled addition's fragments can fill another upload's gaps, so which uploads come out whole
@@ -67,9 +60,10 @@ pub fn wanted_parts(pile: Pile, history: History, additions: [Stalled]) -> List<
   claim is_rising(result)
   claim if has_only_strays(pile, bursts.split(pile, history)) { result.is_empty() }
 
-  repeated = last_known_repeats(pile, history)
+  held_bursts = bursts.split(pile, history)
+  repeated = last_known_repeats(pile, held_bursts)
   var wanted = Set<PartNumber>()
-  for upload in unfinished_uploads(pile, history, additions) {
+  for upload in stalled.other_uploads(pile, held_bursts, additions) {
     missing = upload.missing()
     if missing.is_empty() {
       return List.filled_by(pile.slots.size, slot => PartNumber(slot + 1))
@@ -85,9 +79,9 @@ pub fn wanted_parts(pile: Pile, history: History, additions: [Stalled]) -> List<
 }
 
 // Returns when each part last came as a piece of a book, in a burst that didn't end one.
-fn last_known_repeats(pile: Pile, history: History) -> List<Moment?> {
+fn last_known_repeats(pile: Pile, held_bursts: [Burst]) -> List<Moment?> {
   var times: List<Moment?> = List.filled(pile.slots.size, none)
-  for burst in bursts.split(pile, history) {
+  for burst in held_bursts {
     if burst.ends_a_book { continue }
     for place in burst.places {
       if pile.held(place).is_joined { times[place.slot] = pile.held(place).sent }

@@ -2,6 +2,7 @@
 import json
 import time
 import ./bases { Bases }
+import ./bursts
 import ./fragment { checksum_size, PartNumber }
 import ./history { History }
 import ./packing
@@ -120,13 +121,14 @@ fn statuses(pile: Pile, history: History, bases: Bases) -> List<(Moment, Text)> 
     found.push((each.began, status))
   }
 
-  for upload in pending.unfinished_uploads(pile, history, additions) {
+  held_bursts = bursts.split(pile, history)
+  for upload in stalled.other_uploads(pile, held_bursts, additions) {
     missing = upload.missing()
     status: Text = if missing.is_empty() { "ambiguous" } else { "missing {ranges(missing)}" }
     found.push((upload.began, status))
   }
 
-  for strays in pending.strays(pile, history) {
+  for strays in pending.strays(pile, held_bursts) {
     found.push((strays.began, "stray {ranges(strays.parts)}"))
   }
 

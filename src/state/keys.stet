@@ -21,7 +21,7 @@ fn SlotId.key(self) -> SlotKey { (@pile.phone, @pile.reference, @pile.count, @in
 
 fn slot_with_key(key: SlotKey) -> SlotId {
   (phone, reference, count, part) = key
-  PileId { phone, reference, count }.slot(part - 1)
+  SlotId { pile: PileId { phone, reference, count }, index: part - 1 }
 }
 
 fn phone_in(key: SlotKey) -> Phone {
@@ -73,22 +73,20 @@ type TraceKey = (Phone, Reference, PartNumber, Moment, Int, Int)
 type TieKey = (Phone, Reference, PartNumber, Moment, Int)
 
 fn PileId.trace_key(self, order: SendOrder) -> TraceKey {
-  with_rank(@slot(order.slot).tie_key(order.sent), order.rank)
+  (@phone, @reference, @count, order.sent, order.slot, order.rank)
 }
 
 fn SlotId.tie_key(self, sent: Moment) -> TieKey {
   (@pile.phone, @pile.reference, @pile.count, sent, @index)
 }
 
-fn with_rank(key: TieKey, rank: Int) -> TraceKey {
-  (phone, reference, count, sent, index) = key
-  (phone, reference, count, sent, index, rank)
-}
-
 // Converts a key that was saved before copies had ranks.
-fn with_first_rank(old: TieKey) -> TraceKey? { with_rank(old, 0) }
+fn with_first_rank(saved: TieKey) -> TraceKey? {
+  (phone, reference, count, sent, index) = saved
+  (phone, reference, count, sent, index, 0)
+}
 
 fn slot_of_trace(key: TraceKey) -> SlotId {
   (phone, reference, count, _, index, _) = key
-  PileId { phone, reference, count }.slot(index)
+  SlotId { pile: PileId { phone, reference, count }, index }
 }

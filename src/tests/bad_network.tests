@@ -1,8 +1,8 @@
 // A phone answers every request for repeats, over a network that loses and delays its texts.
 import crc
 import random
+import ../bursts
 import ../helpers { addition, ama, pages, upload }
-import ../pending
 import ../stalled
 import ../state { State }
 import ./gateway {
@@ -54,7 +54,7 @@ fn expect_no_book_is_listed(state: State) {
     pile = state.pile(id)
     history = state.history(id, pile)
     additions = stalled.find(pile, history, state.bases(ama, pile))
-    uploads = pending.unfinished_uploads(pile, history, additions)
+    uploads = stalled.other_uploads(pile, bursts.split(pile, history), additions)
     for listed in uploads.filter(each => each.missing().is_empty()) {
       pieces = listed.parts.filter_map(part => part).map(place => pile.held(place).piece)
       expect pieces.last()?.checksum
