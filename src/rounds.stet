@@ -4,7 +4,6 @@ import ./book { Book }
 import ./fragment { Piece }
 import ./joining { Join }
 import ./pile { Pile }
-import ./stalled
 import ./state { BookId, new_marks_are_in_books, Phone, PileId, SlotId, State }
 import ./ways { agrees, bodies, is_ambiguous, is_small, parts_of }
 

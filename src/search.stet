@@ -71,8 +71,8 @@ spec fn Findings.follow(self, earlier: Findings) -> Bool {
   earlier is :nothing or self == earlier or self is :ambiguous
 }
 
-// Searches from each copy of a closing fragment, since each has its own time and source. It
-// also tries the `waiting_ways`, which an earlier search found and this one might not.
+// Searches from each copy of a closing fragment, since each has its own time and source. It also
+// tries the `waiting_ways`, which an earlier search found and this one might not.
 pub fn find_ways(
   pile: Pile,
   sources: [Source],

@@ -4,7 +4,8 @@ part state/ids
 part state/keys
 part state/newest
 part state/piles
-part state/retired, state/terms
+part state/retired
+part state/terms
 part state/traces
 part state/waiting
 
