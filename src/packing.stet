@@ -128,6 +128,7 @@ fn pack_letters(letters: [Str], reference: Reference, sum: u32, base: u32?) -> L
       if part < count { part_overhead } else { last_overhead(base) },
     )
 
+    // In both encodings, the body is as wide as its letters.
     prove sms.width(outgoing.piece.body).septets
       == widths_of(letters)[start..end].sum(width => width.septets)
     prove sms.width(outgoing.piece.body).units
